@@ -1,0 +1,64 @@
+// These tests run the real main on a simulated network and clock.
+import tasks
+import server/scenarios { checkpoint, send_sigterm, write_bytes }
+
+with scenarios
+
+fn with_server(scenario: fn()) {
+  scenarios.run(main, settings: ["--listen", "127.0.0.1:8090"], scenario)
+}
+
+// Sends text on the named connection, which stays open, and returns what arrives within a second.
+fn send(connection: Str, text: Str) -> Text {
+  write_bytes(connection, text, 1s).bytes().utf8_lossy()
+}
+
+test "callers share one deck" {
+  with_server(() => {
+    expect send("a", "PLACE 2 pcr96\nPLACE 12 tips200\n") == "OK\nOK\n"
+    expect send("b", "PLACE 2 flat96\n") == "ERR occupied - the slot is taken\n"
+    expect send("b", "DECK\n") == "OK 2\nslot 2 pcr96\nslot 12 tips200\n"
+  })
+}
+
+test "blank lines and comments get no reply" {
+  with_server(() => {
+    expect send("a", "\n# 50 µL\n  PLACE  1\tpcr96 # samples\r\n") == "OK\n"
+  })
+}
+
+test "a line that isn't a command closes the connection, and the lines after it aren't run" {
+  with_server(() => {
+    reply = write_bytes("stranger", "HELLO\nPLACE 1 pcr96\n", 1s)
+    expect reply.bytes() == "ERR unknown - there is no such command\n"
+    expect reply.is_closed()
+    expect send("a", "DECK\n") == "OK 0\n"
+  })
+}
+
+test "a line that is too long closes the connection" {
+  with_server(() => {
+    reply = write_bytes("a", "DECK{" ".repeat(2_000)}\n", 1s)
+    expect reply.bytes() == "ERR long - a line has at most 1024 bytes\n"
+    expect reply.is_closed()
+  })
+}
+
+test "when callers want the same slot at once, one gets it" {
+  with_server(() => {
+    replies = simulate(only: [], () => tasks.map_index(3, i => send("c{i}", "PLACE 1 pcr96\n")))
+    expect replies.count(reply => reply == "OK\n") == 1
+    expect replies.count(reply => reply.starts_with("ERR occupied")) == 2
+  })
+}
+
+test "a shutdown doesn't wait for an idle caller" {
+  with_server(() => {
+    expect send("a", "DECK\n") == "OK 0\n"
+    since = checkpoint()
+    send_sigterm()
+    expect since.exit_codes() == [0]
+    elapsed_ms = checkpoint().at - since.at
+    expect elapsed_ms < 1000
+  })
+}

@@ -1,0 +1,54 @@
+// Handles one connection: it reads each line, carries it out, and sends the reply.
+import net
+import shared_state { SharedState }
+import server/listener
+import ./commands
+import ./deck { Deck }
+import ./protocol
+import ./reports
+
+const max_line_size = 1_024
+
+// All connections drive the same robot, one whole request at a time.
+pub shared port Robot = SharedState<Deck>
+
+pub const options: listener.Options = listener.Options {
+  idle_timeout: 10m,  // A person may be typing the commands.
+  request_read_timeout: 30s,
+  shutdown_timeout: 4s,
+  files_per_connection: 0,
+}
+
+pub fn handle_connection(edit connection: listener.Connection) {
+  loop {
+    connection.mark_idle()  // A shutdown doesn't wait for a connection that is between requests.
+    line = connection.read_line(max_line_size)
+    reply = respond(line) catch reason {
+      connection.send("ERR {reason.name} - {reason.message}\n")
+
+      // The client may be speaking another protocol, so its later lines mustn't run as commands.
+      if reason is :unknown { return }
+      continue
+    }
+
+    if reply is some(text) { connection.send("{text}\n") }
+  }
+}
+
+fn respond(line: [u8]) -> Text? {
+  match try protocol.parse(line) {
+    :query(query) => shared_state.read(Robot, deck => reports.answer(deck, query))
+    :command(command) => {
+      shared_state.change(Robot, (deck, _) => commands.run(edit deck, command))
+      "OK"
+    }
+  }
+}
+
+pub fn send_goodbye(socket: net.Conn, reason: listener.EndReason) {
+  match reason {
+    :full => _ = Net.write(socket, "ERR busy - the server is full\n")
+    :too_long => _ = Net.write(socket, "ERR long - a line has at most {max_line_size} bytes\n")
+    :draining | :idle | :stopped(_) | :closed | :aborted => {}
+  }
+}
