@@ -1,0 +1,111 @@
+// A liquid and its ingredients, counted in whole nanoliters.
+
+pub type Nanoliters = Int where it >= 0
+
+pub type Kind = sample | reagent
+pub type Name = Text where is_name(it)
+pub data Ingredient { kind: Kind, name: Name }
+
+fn is_name(text: Str) -> Bool {
+  1 <= text.size <= 48
+    and text.bytes.all(c => c is 'a'..='z' | 'A'..='Z' | '0'..='9' | '-' | '_' | '.')
+}
+
+// What a well, a tip or the waste holds. An ingredient is never forgotten: when none of it is left,
+// or it was only touched, it stays as a trace, which is an amount of 0.
+pub type Liquid {
+  pub readonly volume: Nanoliters,
+  // Every change drafts a copy of the deck, and the wells that it leaves alone share these maps.
+  pub readonly amounts: Frozen<Map<Ingredient, Nanoliters>>,
+}
+  claim @volume == @amounts.value.values().sum()
+
+pub fn Liquid.empty() -> Liquid { Liquid { volume: 0, amounts: Frozen.of(Map()) } }
+
+pub fn Liquid.of(ingredient: Ingredient, volume: Nanoliters) -> Liquid {
+  claim result.volume == volume and result.amount(ingredient) == volume
+  claim every other: Ingredient { result.has(other) == (other == ingredient) }
+
+  var amounts = Map<Ingredient, Nanoliters>()
+  amounts[ingredient] = volume
+  Liquid { volume, amounts: Frozen.of(amounts) }
+}
+
+// Whether the ingredient is here, even as a trace.
+pub fn Liquid.has(self, ingredient: Ingredient) -> Bool { @amounts.value.has(ingredient) }
+
+pub fn Liquid.amount(self, ingredient: Ingredient) -> Nanoliters {
+  @amounts.value.get(ingredient) else 0
+}
+
+pub fn Liquid.add(edit self, other: Liquid) {
+  claim @volume == old @volume + other.volume
+  claim every ingredient: Ingredient {
+    @amount(ingredient) == old @amount(ingredient) + other.amount(ingredient)
+      and @has(ingredient) == (old @has(ingredient) or other.has(ingredient))
+  }
+
+  var amounts = copy @amounts.value
+  for ingredient, amount in other.amounts.value {
+    invariant amounts.values().sum() + _rest.entry_list().sum(entry => entry.value) == @volume + other.volume
+    invariant every each: Ingredient {
+      is_done = other.has(each) and not _rest.has(each)
+      (amounts.get(each) else 0) == @amount(each) + (if is_done { other.amount(each) } else { 0 })
+        and amounts.has(each) == (@has(each) or is_done)
+    }
+
+    amounts.get_or_insert(ingredient, 0) += amount
+  }
+
+  @volume += other.volume
+  @amounts = Frozen.of(amounts)
+}
+
+// Takes out a portion that has the same makeup, as nearly as whole nanoliters allow. Both parts
+// keep a trace of every ingredient.
+pub fn Liquid.withdraw(edit self, volume: Nanoliters) -> Liquid {
+  require 0 < volume <= @volume
+
+  claim result.volume == volume and @volume == old @volume - volume
+  claim every ingredient: Ingredient {
+    @amount(ingredient) + result.amount(ingredient) == old @amount(ingredient)
+      and @has(ingredient) == old @has(ingredient)
+      and result.has(ingredient) == old @has(ingredient)
+  }
+
+  // Each ingredient's part is less than a nanoliter from its exact share.
+  claim every ingredient: Ingredient {
+    -(old @volume)
+      < result.amount(ingredient) * old @volume - old @amount(ingredient) * volume
+      < old @volume
+  }
+
+  // What one share loses by rounding is carried to the next, so that the shares add up exactly.
+  // Starting from a half rounds to the nearest nanoliter, and not always down.
+  var taken = Map<Ingredient, Nanoliters>(), left = Map<Ingredient, Nanoliters>()
+  var carry = @volume / 2
+  for ingredient, amount in @amounts.value {
+    invariant 0 <= carry < @volume
+    invariant taken.values().sum() + left.values().sum() + _rest.entry_list().sum(entry => entry.value) == @volume
+    invariant taken.values().sum() * @volume + carry
+      == (@volume - _rest.entry_list().sum(entry => entry.value)) * volume + @volume / 2
+    invariant every each: Ingredient {
+      is_done = @has(each) and not _rest.has(each)
+      taken.has(each) == is_done and left.has(each) == is_done
+    }
+    invariant every each, share in taken {
+      share + (left.get(each) else 0) == @amount(each)
+        and -@volume < share * @volume - @amount(each) * volume < @volume
+    }
+
+    due = amount * volume + carry
+    share = due / @volume
+    carry = due % @volume
+    taken[ingredient] = share
+    left[ingredient] = amount - share
+  }
+
+  @volume -= volume
+  @amounts = Frozen.of(left)
+  Liquid { volume, amounts: Frozen.of(taken) }
+}
