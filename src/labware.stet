@@ -1,4 +1,5 @@
 // The plates and tip racks that the robot knows.
+import ./shape { Shape }
 
 pub const slot_count = 12
 
@@ -12,6 +13,17 @@ pub table PlateModel | rows: Int | columns: Int {
   flat384            | 16        | 24
   trough12           | 1         | 12
   trough1            | 1         | 1
+}
+
+// These are typical sizes, and not any one maker's.
+pub table well_shape(model: PlateModel) -> Shape {
+  :pcr96    => Shape { section: :circle(5_500), bottom: :pointed(11_000), depth: 16_000 }
+  :flat96   => Shape { section: :circle(6_500), bottom: :flat, depth: 10_800 }
+  :round96  => Shape { section: :circle(6_900), bottom: :rounded(3_450), depth: 10_800 }
+  :deep96   => Shape { section: :rectangle(8_200, 8_200), bottom: :pointed(4_000), depth: 36_000 }
+  :flat384  => Shape { section: :rectangle(3_300, 3_300), bottom: :flat, depth: 11_500 }
+  :trough12 => Shape { section: :rectangle(8_200, 71_000), bottom: :grooved(2_000), depth: 27_000 }
+  :trough1  => Shape { section: :rectangle(107_000, 71_000), bottom: :flat, depth: 25_000 }
 }
 
 pub type RackModel = tips20 | tips200 | tips1000

@@ -47,7 +47,8 @@ pub fn Liquid.add(edit self, other: Liquid) {
 
   var amounts = copy @amounts.value
   for ingredient, amount in other.amounts.value {
-    invariant amounts.values().sum() + _rest.entry_list().sum(entry => entry.value) == @volume + other.volume
+    invariant amounts.values().sum() + _rest.entry_list().sum(entry => entry.value)
+      == @volume + other.volume
     invariant every each: Ingredient {
       is_done = other.has(each) and not _rest.has(each)
       (amounts.get(each) else 0) == @amount(each) + (if is_done { other.amount(each) } else { 0 })
@@ -86,13 +87,17 @@ pub fn Liquid.withdraw(edit self, volume: Nanoliters) -> Liquid {
   var carry = @volume / 2
   for ingredient, amount in @amounts.value {
     invariant 0 <= carry < @volume
-    invariant taken.values().sum() + left.values().sum() + _rest.entry_list().sum(entry => entry.value) == @volume
+    invariant taken.values().sum()
+        + left.values().sum()
+        + _rest.entry_list().sum(entry => entry.value)
+      == @volume
     invariant taken.values().sum() * @volume + carry
       == (@volume - _rest.entry_list().sum(entry => entry.value)) * volume + @volume / 2
     invariant every each: Ingredient {
       is_done = @has(each) and not _rest.has(each)
       taken.has(each) == is_done and left.has(each) == is_done
     }
+
     invariant every each, share in taken {
       share + (left.get(each) else 0) == @amount(each)
         and -@volume < share * @volume - @amount(each) * volume < @volume
