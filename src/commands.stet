@@ -1,9 +1,25 @@
 // The requests that change the deck.
-import ./deck { Deck }
+import ./address { Block }
+import ./deck { Deck, Portion }
+import ./liquid { Ingredient, Name, Nanoliters }
 import ./protocol { Command }
+import ./refusal { Reason }
 
 pub fn run(edit deck: Deck, command: Command) {
   match command {
     :place(slot, model) => deck.place(slot, model)
+    :load(wells, ingredient, volume) => deck.load(wells.slot, portions(wells, ingredient, volume))
   }
+}
+
+// A reagent is the same throughout a block, but each well has its own sample, such as dna-A1.
+fn portions(wells: Block, ingredient: Ingredient, volume: Nanoliters) -> List<Portion> {
+  wells.positions().map(position => {
+    if ingredient.kind is :reagent or wells.first == wells.last {
+      return Portion { position, ingredient, volume }
+    }
+
+    name = Name.of("{ingredient.name}-{position}") else fail Reason.name
+    Portion { position, ingredient: Ingredient { kind: :sample, name }, volume }
+  })
 }

@@ -1,18 +1,77 @@
 // The whole robot, and the commands that change it.
-import ./labware { Model, PlateModel, RackModel, SlotNumber }
-import ./refusal { Reason }
+import ./address { Address, Position, SlotNumber }
+import ./labware { Model, RackModel }
+import ./liquid { Ingredient, Liquid, Measure, Nanoliters }
+import ./plate { Plate }
+import ./refusal { Reason, Refusal }
+import ./well { Well }
 
-pub type Slot = vacant | plate(PlateModel) | rack(RackModel)
+// This bounds the time that one step can take, since a well may hold every ingredient.
+const max_ingredients = 20_000
 
-pub type Deck { pub readonly slots: List<Slot> }
-  claim @slots.size == labware.slot_count
+pub type Slot = vacant | plate(Plate) | rack(RackModel)
 
-pub fn Deck.new() -> Deck { Deck { slots: List.filled(labware.slot_count, Slot.vacant) } }
+pub spec fn Slot.quantity(self, measure: Measure) -> Int {
+  if self is :plate(plate) { plate.quantity(measure) } else { 0 }
+}
+
+pub type Deck {
+  pub readonly slots: List<Slot>,
+  pub readonly loaded: Liquid,  // All that callers have put in wells by hand.
+}
+  claim @slots.size == address.slot_count
+
+  // No liquid appears or vanishes.
+  claim every measure: Measure {
+    @slots.sum(slot => slot.quantity(measure)) == @loaded.quantity(measure)
+  }
+
+pub fn Deck.new() -> Deck {
+  Deck { slots: List.filled(address.slot_count, Slot.vacant), loaded: Liquid.empty() }
+}
+
+pub fn Deck.plate(self, slot: SlotNumber) -> read Plate {
+  :plate(plate) = @slots[slot - 1] else fail Reason.no_plate
+  plate
+}
+
+pub fn Deck.well(self, address: Address) -> read Well {
+  plate = @plate(address.slot)
+  plate.wells[plate.index_of(address.position) else fail Reason.reach]
+}
+
+// ## Laying out
 
 pub fn Deck.place(edit self, slot: SlotNumber, model: Model) {
   if @slots[slot - 1] is not :vacant { fail Reason.occupied }
   @slots[slot - 1] = match model {
-    :plate(plate_model) => :plate(plate_model)
+    :plate(plate_model) => :plate(Plate.new(plate_model))
     :rack(rack_model) => :rack(rack_model)
   }
+}
+
+pub data Portion { position: Position, ingredient: Ingredient, volume: Nanoliters }
+
+// Puts liquid in a plate's wells by hand.
+pub fn Deck.load(edit self, slot: SlotNumber, portions: [Portion]) {
+  var plate = copy @plate(slot), added = Liquid.empty()
+  for Portion { position, ingredient, volume } in portions {
+    {
+      index = plate.index_of(position) else fail Reason.reach
+
+      // Samples are told apart by their names, so a second one with this name could hide a mix-up.
+      is_known = @loaded.has(ingredient) or added.has(ingredient)
+      if ingredient.kind is :sample and is_known { fail Reason.duplicate }
+      plate.wells[index].load(ingredient, volume)
+    } catch reason {
+      fail Refusal { reason, well: Address { slot, position } }
+    }
+
+    added.add(Liquid.of(ingredient, volume))
+  }
+
+  added.add(@loaded)
+  if added.amounts.value.size > max_ingredients { fail Reason.quota }
+  @loaded = added
+  @slots[slot - 1] = :plate(plate)
 }

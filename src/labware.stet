@@ -1,10 +1,6 @@
 // The plates and tip racks that the robot knows.
 import ./shape { Shape }
 
-pub const slot_count = 12
-
-pub type SlotNumber = Int where 1 <= it <= slot_count
-
 pub table PlateModel | rows: Int | columns: Int {
   pcr96              | 8         | 12
   flat96             | 8         | 12

@@ -38,6 +38,25 @@ pub fn Liquid.amount(self, ingredient: Ingredient) -> Nanoliters {
   @amounts.value.get(ingredient) else 0
 }
 
+// What a claim about conservation counts.
+pub type Measure = everything | only(Ingredient)
+
+pub spec fn Liquid.quantity(self, measure: Measure) -> Int {
+  if measure is :only(ingredient) { @amount(ingredient) } else { @volume }
+}
+
+pub spec fn Liquid.is_free_of_samples(self) -> Bool {
+  every ingredient: Ingredient {
+    if @has(ingredient) { ingredient.kind is not :sample }
+  }
+}
+
+pub fn Liquid.has_sample(self) -> Bool {
+  claim result == not @is_free_of_samples()
+
+  @amounts.value.any((ingredient, _) => ingredient.kind is :sample)
+}
+
 pub fn Liquid.add(edit self, other: Liquid) {
   claim @volume == old @volume + other.volume
   claim every ingredient: Ingredient {

@@ -1,12 +1,17 @@
 // Parses a line into a request. README.md lists the commands.
-import ./labware { Model, SlotNumber }
+import ./address { Address, Block, Column, Position, Row, SlotNumber }
+import ./labware { Model }
+import ./liquid { Ingredient, Kind, Name, Nanoliters }
 import ./refusal { Reason }
+import ./units
 
 pub type Request = command(Command) | query(Query)
 
-pub type Command = place(slot: SlotNumber, model: Model)
+pub type Command =
+  | place(slot: SlotNumber, model: Model)
+  | load(wells: Block, ingredient: Ingredient, volume: Nanoliters)
 
-pub type Query = | deck
+pub type Query = deck | well(Address)
 
 // Returns none for a line that is blank, or has only a comment.
 pub fn parse(line: [u8]) -> Request? {
@@ -19,6 +24,9 @@ pub fn parse(line: [u8]) -> Request? {
       [slot, model] = arguments else fail Reason.syntax
       :command(:place(parse_slot(slot), Model.named(model) else fail Reason.model))
     }
+    "SAMPLE" => :command(parse_load(:sample, arguments))
+    "REAGENT" => :command(parse_load(:reagent, arguments))
+    "WELL" => :query(:well(parse_address(only_argument(arguments))))
     "DECK" => without_arguments(arguments, :query(:deck))
     else => fail Reason.unknown
   }
@@ -29,6 +37,46 @@ fn without_arguments(arguments: [Str], take request: Request) -> Request {
   request
 }
 
+fn only_argument(arguments: [Str]) -> Str {
+  [argument] = arguments else fail Reason.syntax
+  argument
+}
+
+fn parse_load(kind: Kind, arguments: [Str]) -> Command {
+  [wells, name, volume] = arguments else fail Reason.syntax
+  block = parse_block(wells)
+  :load(block, Ingredient { kind, name: Name.of(name) else fail Reason.name }, parse_volume(volume))
+}
+
+fn parse_volume(word: Str) -> Nanoliters {
+  nanoliters = units.parse_thousandths(word) else fail Reason.volume
+  if nanoliters <= 0 { fail Reason.volume }
+  nanoliters
+}
+
+// ## Addresses
+
 fn parse_slot(word: Str) -> SlotNumber {
   SlotNumber.of(word.parse_digits(10) else fail Reason.slot) else fail Reason.slot
+}
+
+fn parse_position(word: Str) -> Position {
+  [letter, ..] = word.bytes else fail Reason.address
+  row = Row.of(Int(letter) - 'A') else fail Reason.address
+  number = word.bytes[1..].parse_digits(10) else fail Reason.address
+  Position { row, column: Column.of(number - 1) else fail Reason.address }
+}
+
+fn parse_address(word: Str) -> Address {
+  (slot, rest) = word.cut(':')
+  position = parse_position(rest else fail Reason.address)
+  Address { slot: parse_slot(slot), position }
+}
+
+fn parse_block(word: Str) -> Block {
+  (start, end) = word.cut('-')
+  Address { slot, position: first } = parse_address(start)
+  last = if end is some(corner) { parse_position(corner) } else { first }
+  if last.row < first.row or last.column < first.column { fail Reason.address }
+  Block { slot, first, last }
 }

@@ -1,4 +1,5 @@
 // Why the robot refused a request.
+import ./address { Address }
 
 // The caller gets the case's name, for scripts, and its message, for people.
 pub table Reason | message: Str {
@@ -6,5 +7,24 @@ pub table Reason | message: Str {
   syntax         | "the arguments don't fit the command"
   slot           | "a slot is a number from 1 to 12"
   model          | "there is no such labware"
+  address        | "a well is written as 2:A1, and a block of wells as 2:A1-H12"
+  volume         | "a volume is a positive number of microliters, with at most 3 decimals"
+  name           | "a name is 1 to 48 letters, digits, dashes, underscores or dots"
   occupied       | "the slot is taken"
+  no_plate       | "there is no plate in that slot"
+  reach          | "that is off the edge of the labware"
+  duplicate      | "a sample already has that name"
+  quota          | "there are too many samples and reagents"
+  spill          | "the well would overflow"
+  shared         | "a sample would get into a shared reagent"
+  mixup          | "different samples would meet"
+}
+
+// A reason, and where it applies.
+pub data Refusal { reason: Reason, well: Address? = none }
+
+pub fn Refusal.line(self) -> Text {
+  var line = "ERR {@reason.name}"
+  if @well is some(address) { line.add(" well={address}") }
+  "{line} - {@reason.message}"
 }

@@ -1,11 +1,15 @@
 // The requests that only read.
+import ./address { Address }
 import ./deck { Deck }
+import ./liquid { Liquid }
 import ./protocol { Query }
+import ./units { format_thousandths }
 
 // Returns the reply, which is a count of lines and then those lines.
 pub fn answer(deck: Deck, query: Query) -> Text {
   lines = match query {
     :deck => slot_lines(deck)
+    :well(address) => well_lines(deck, address)
   }
 
   var reply = "OK {lines.size}"
@@ -18,10 +22,30 @@ fn slot_lines(deck: Deck) -> List<Text> {
   for index, slot in deck.slots {
     match slot {
       :vacant => {}
-      :plate(model) => lines.push("slot {index + 1} {model.name}")
+      :plate(plate) => lines.push("slot {index + 1} {plate.model.name}")
       :rack(model) => lines.push("slot {index + 1} {model.name}")
     }
   }
 
+  lines
+}
+
+fn well_lines(deck: Deck, address: Address) -> List<Text> {
+  well = deck.well(address)
+  volume = format_thousandths(well.liquid.volume)
+  height = format_thousandths(well.height())
+  capacity = format_thousandths(well.shape.capacity())
+  heading = "well {address} {well.role.name} volume={volume} height={height} capacity={capacity}"
+  [heading] + ingredient_lines(well.liquid)
+}
+
+// These are sorted, so that a report doesn't depend on the order in which things were added.
+fn ingredient_lines(liquid: Liquid) -> List<Text> {
+  var lines = liquid.amounts.value.map((ingredient, amount) => {
+    quantity: Text = if amount == 0 { "trace" } else { format_thousandths(amount) }
+    "{ingredient.kind.name} {ingredient.name} {quantity}"
+  })
+
+  lines.sort()
   lines
 }

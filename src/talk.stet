@@ -5,6 +5,7 @@ import server/listener
 import ./commands
 import ./deck { Deck }
 import ./protocol
+import ./refusal { Reason, Refusal }
 import ./reports
 
 const max_line_size = 1_024
@@ -23,11 +24,16 @@ pub fn handle_connection(edit connection: listener.Connection) {
   loop {
     connection.mark_idle()  // A shutdown doesn't wait for a connection that is between requests.
     line = connection.read_line(max_line_size)
-    reply = respond(line) catch reason {
-      connection.send("ERR {reason.name} - {reason.message}\n")
+    reply = respond(line) catch failure {
+      refusal = match failure {
+        Reason(reason) => Refusal { reason }
+        Refusal(located) => located
+      }
+
+      connection.send("{refusal.line()}\n")
 
       // The client may be speaking another protocol, so its later lines mustn't run as commands.
-      if reason is :unknown { return }
+      if refusal.reason is :unknown { return }
       continue
     }
 

@@ -1,0 +1,24 @@
+// A plate or a trough, which is a grid of wells.
+import ./address { Position }
+import ./labware { PlateModel }
+import ./liquid { Measure }
+import ./well { Well }
+
+pub data Plate { model: PlateModel, wells: List<Well> }
+
+pub fn Plate.new(model: PlateModel) -> Plate {
+  claim every measure: Measure { result.quantity(measure) == 0 }
+
+  well = Well.new(labware.well_shape(model))
+  Plate { model, wells: List.filled(model.rows * model.columns, well) }
+}
+
+// Where a well is in `wells`, or none if the plate doesn't go that far.
+pub fn Plate.index_of(self, position: Position) -> Size? {
+  if position.row >= @model.rows or position.column >= @model.columns { return none }
+  position.column * @model.rows + position.row
+}
+
+pub spec fn Plate.quantity(self, measure: Measure) -> Int {
+  @wells.sum(well => well.liquid.quantity(measure))
+}
