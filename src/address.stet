@@ -19,6 +19,10 @@ pub Address is Shown {
   fn text(self) -> Text { "{@slot}:{@position}" }
 }
 
+pub fn Address.rows_down(self, rows: Size) -> Address? {
+  Address { ..self, position: Position { ..@position, row: try Row.of(@position.row + rows) } }
+}
+
 // A rectangle of wells, which includes both of its corners.
 pub data Block { slot: SlotNumber, first: Position, last: Position }
 

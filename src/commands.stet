@@ -9,6 +9,8 @@ pub fn run(edit deck: Deck, command: Command) {
   match command {
     :place(slot, model) => deck.place(slot, model)
     :load(wells, ingredient, volume) => deck.load(wells.slot, portions(wells, ingredient, volume))
+    :pick_up(first, count) => deck.pick_up(first, count)
+    :drop_tips => deck.drop_tips()
   }
 }
 

@@ -50,6 +50,12 @@ test "a request that makes no sense is told why" {
     ("PLACE 0 pcr96", "slot"),
     ("PLACE 13 pcr96", "slot"),
     ("PLACE 3 teacup", "model"),
+    ("PICKUP", "syntax"),
+    ("PICKUP 2:A1 0", "count"),
+    ("PICKUP 2:A1 9", "count"),
+    ("PICKUP 1:A1", "no_rack"),
+    ("PICKUP 2:A13", "reach tip=1 well=2:A13"),
+    ("DROP", "no_tips"),
     ("WELL A1", "address"),
     ("WELL 1:", "address"),
     ("WELL 1:A0", "address"),
@@ -70,4 +76,23 @@ test "a request that makes no sense is told why" {
   ] {
     expect send(edit deck, line) == "ERR {reason}"
   }
+}
+
+// ## Tips
+
+test "a column of tips can be taken whole or in parts, and each tip only once" {
+  var deck = deck_after(["PLACE 1 tips20", "PICKUP 1:A1", "DROP", "PICKUP 1:A2 2"])
+  expect send(edit deck, "TIPS") == "OK 2\ntip 1 volume=0 capacity=20\ntip 2 volume=0 capacity=20"
+  expect send(edit deck, "PICKUP 1:A3") == "ERR has_tips"
+  perform(edit deck, ["DROP", "PICKUP 1:C2 6", "DROP"])
+  expect send(edit deck, "PICKUP 1:H1 1") == "ERR used tip=1 well=1:H1"
+  expect send(edit deck, "TIPS") == "OK 0"
+  expect send(edit deck, "DECK") == "OK 1\nslot 1 tips20 tips=80"
+}
+
+test "if the eighth tip isn't there, the other seven stay in the rack" {
+  var deck = deck_after(["PLACE 1 tips200", "PICKUP 1:H1 1", "DROP"])
+  expect send(edit deck, "PICKUP 1:A1") == "ERR used tip=8 well=1:H1"
+  expect send(edit deck, "PICKUP 1:B2") == "ERR reach tip=8 well=1:I2"
+  expect send(edit deck, "DECK") == "OK 1\nslot 1 tips200 tips=95"
 }

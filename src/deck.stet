@@ -1,15 +1,17 @@
 // The whole robot, and the commands that change it.
 import ./address { Address, Position, SlotNumber }
-import ./labware { Model, RackModel }
+import ./labware { Model }
 import ./liquid { Ingredient, Liquid, Measure, Nanoliters }
 import ./plate { Plate }
+import ./rack { Rack }
 import ./refusal { Reason, Refusal }
+import ./tip { Tip, TipCount }
 import ./well { Well }
 
 // This bounds the time that one step can take, since a well may hold every ingredient.
 const max_ingredients = 20_000
 
-pub type Slot = vacant | plate(Plate) | rack(RackModel)
+pub type Slot = vacant | plate(Plate) | rack(Rack)
 
 pub spec fn Slot.quantity(self, measure: Measure) -> Int {
   if self is :plate(plate) { plate.quantity(measure) } else { 0 }
@@ -17,17 +19,27 @@ pub spec fn Slot.quantity(self, measure: Measure) -> Int {
 
 pub type Deck {
   pub readonly slots: List<Slot>,
+  pub readonly tips: List<Tip>,  // Those on the head, starting with the one nearest to row A.
+  pub readonly waste: Liquid,
   pub readonly loaded: Liquid,  // All that callers have put in wells by hand.
 }
-  claim @slots.size == address.slot_count
+  claim @slots.size == address.slot_count and @tips.size <= tip.tips_per_head
 
   // No liquid appears or vanishes.
   claim every measure: Measure {
-    @slots.sum(slot => slot.quantity(measure)) == @loaded.quantity(measure)
+    @slots.sum(slot => slot.quantity(measure))
+        + @tips.sum(tip => tip.liquid.quantity(measure))
+        + @waste.quantity(measure)
+      == @loaded.quantity(measure)
   }
 
 pub fn Deck.new() -> Deck {
-  Deck { slots: List.filled(address.slot_count, Slot.vacant), loaded: Liquid.empty() }
+  Deck {
+    slots: List.filled(address.slot_count, Slot.vacant),
+    tips: [],
+    waste: Liquid.empty(),
+    loaded: Liquid.empty(),
+  }
 }
 
 pub fn Deck.plate(self, slot: SlotNumber) -> read Plate {
@@ -46,7 +58,7 @@ pub fn Deck.place(edit self, slot: SlotNumber, model: Model) {
   if @slots[slot - 1] is not :vacant { fail Reason.occupied }
   @slots[slot - 1] = match model {
     :plate(plate_model) => :plate(Plate.new(plate_model))
-    :rack(rack_model) => :rack(rack_model)
+    :rack(rack_model) => :rack(Rack.new(rack_model))
   }
 }
 
@@ -74,4 +86,39 @@ pub fn Deck.load(edit self, slot: SlotNumber, portions: [Portion]) {
   if added.amounts.value.size > max_ingredients { fail Reason.quota }
   @loaded = added
   @slots[slot - 1] = :plate(plate)
+}
+
+// ## Tips
+
+// Takes tips from one column of a rack, starting at `first`.
+pub fn Deck.pick_up(edit self, first: Address, count: TipCount) {
+  if not @tips.is_empty() { fail Reason.has_tips }
+  :rack(before) = @slots[first.slot - 1] else fail Reason.no_rack
+
+  var rack = copy before
+  for index in 0..count {
+    place = first.rows_down(index) else fail Refusal { reason: :reach, tip: index + 1 }
+    rack.take_tip(place.position) catch reason {
+      fail Refusal { reason, tip: index + 1, well: place }
+    }
+  }
+
+  @tips = List.filled(count, Tip.new(rack.model))
+  @slots[first.slot - 1] = :rack(rack)
+}
+
+// Whatever the tips hold goes in the waste with them.
+pub fn Deck.drop_tips(edit self) {
+  if @tips.is_empty() { fail Reason.no_tips }
+
+  for index, tip in @tips {
+    invariant every measure: Measure {
+      @waste.quantity(measure)
+        == old @waste.quantity(measure) + @tips[..index].sum(each => each.liquid.quantity(measure))
+    }
+
+    @waste.add(tip.liquid)
+  }
+
+  @tips = []
 }

@@ -1,4 +1,5 @@
 // The plates and tip racks that the robot knows.
+import ./liquid { Nanoliters }
 import ./shape { Shape }
 
 pub table PlateModel | rows: Int | columns: Int {
@@ -22,7 +23,11 @@ pub table well_shape(model: PlateModel) -> Shape {
   :trough1  => Shape { section: :rectangle(107_000, 71_000), bottom: :flat, depth: 25_000 }
 }
 
-pub type RackModel = tips20 | tips200 | tips1000
+pub table RackModel | tip_capacity: Nanoliters {
+  tips20            | 20_000
+  tips200           | 200_000
+  tips1000          | 1_000_000
+}
 
 pub type Model = plate(PlateModel) | rack(RackModel)
 

@@ -17,7 +17,7 @@ test "callers share one deck" {
   with_server(() => {
     expect send("a", "PLACE 2 pcr96\nPLACE 12 tips200\n") == "OK\nOK\n"
     expect send("b", "PLACE 2 flat96\n") == "ERR occupied - the slot is taken\n"
-    expect send("b", "DECK\n") == "OK 2\nslot 2 pcr96\nslot 12 tips200\n"
+    expect send("b", "DECK\n") == "OK 2\nslot 2 pcr96\nslot 12 tips200 tips=96\n"
   })
 }
 

@@ -3,6 +3,7 @@ import ./address { Address, Block, Column, Position, Row, SlotNumber }
 import ./labware { Model }
 import ./liquid { Ingredient, Kind, Name, Nanoliters }
 import ./refusal { Reason }
+import ./tip { TipCount }
 import ./units
 
 pub type Request = command(Command) | query(Query)
@@ -10,8 +11,10 @@ pub type Request = command(Command) | query(Query)
 pub type Command =
   | place(slot: SlotNumber, model: Model)
   | load(wells: Block, ingredient: Ingredient, volume: Nanoliters)
+  | pick_up(first: Address, count: TipCount)
+  | drop_tips
 
-pub type Query = deck | well(Address)
+pub type Query = deck | well(Address) | tips
 
 // Returns none for a line that is blank, or has only a comment.
 pub fn parse(line: [u8]) -> Request? {
@@ -26,6 +29,9 @@ pub fn parse(line: [u8]) -> Request? {
     }
     "SAMPLE" => :command(parse_load(:sample, arguments))
     "REAGENT" => :command(parse_load(:reagent, arguments))
+    "PICKUP" => :command(parse_pick_up(arguments))
+    "DROP" => without_arguments(arguments, :command(:drop_tips))
+    "TIPS" => without_arguments(arguments, :query(:tips))
     "WELL" => :query(:well(parse_address(only_argument(arguments))))
     "DECK" => without_arguments(arguments, :query(:deck))
     else => fail Reason.unknown
@@ -46,6 +52,18 @@ fn parse_load(kind: Kind, arguments: [Str]) -> Command {
   [wells, name, volume] = arguments else fail Reason.syntax
   block = parse_block(wells)
   :load(block, Ingredient { kind, name: Name.of(name) else fail Reason.name }, parse_volume(volume))
+}
+
+fn parse_pick_up(arguments: [Str]) -> Command {
+  match arguments {
+    [first] => :pick_up(parse_address(first), tip.tips_per_head)
+    [first, count] => :pick_up(parse_address(first), parse_tip_count(count))
+    else => fail Reason.syntax
+  }
+}
+
+fn parse_tip_count(word: Str) -> TipCount {
+  TipCount.of(word.parse_digits(10) else fail Reason.count) else fail Reason.count
 }
 
 fn parse_volume(word: Str) -> Nanoliters {

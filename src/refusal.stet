@@ -10,8 +10,13 @@ pub table Reason | message: Str {
   address        | "a well is written as 2:A1, and a block of wells as 2:A1-H12"
   volume         | "a volume is a positive number of microliters, with at most 3 decimals"
   name           | "a name is 1 to 48 letters, digits, dashes, underscores or dots"
+  count          | "the head has 1 to 8 tips"
   occupied       | "the slot is taken"
   no_plate       | "there is no plate in that slot"
+  no_rack        | "there is no tip rack in that slot"
+  used           | "that tip has already been taken"
+  has_tips       | "the head already has tips"
+  no_tips        | "the head has no tips"
   reach          | "that is off the edge of the labware"
   duplicate      | "a sample already has that name"
   quota          | "there are too many samples and reagents"
@@ -20,11 +25,12 @@ pub table Reason | message: Str {
   mixup          | "different samples would meet"
 }
 
-// A reason, and where it applies.
-pub data Refusal { reason: Reason, well: Address? = none }
+// A reason, and where it applies. Tips count from 1.
+pub data Refusal { reason: Reason, tip: Int? = none, well: Address? = none }
 
 pub fn Refusal.line(self) -> Text {
   var line = "ERR {@reason.name}"
+  if @tip is some(number) { line.add(" tip={number}") }
   if @well is some(address) { line.add(" well={address}") }
   "{line} - {@reason.message}"
 }

@@ -10,6 +10,7 @@ pub fn answer(deck: Deck, query: Query) -> Text {
   lines = match query {
     :deck => slot_lines(deck)
     :well(address) => well_lines(deck, address)
+    :tips => tip_lines(deck)
   }
 
   var reply = "OK {lines.size}"
@@ -23,7 +24,7 @@ fn slot_lines(deck: Deck) -> List<Text> {
     match slot {
       :vacant => {}
       :plate(plate) => lines.push("slot {index + 1} {plate.model.name}")
-      :rack(model) => lines.push("slot {index + 1} {model.name}")
+      :rack(rack) => lines.push("slot {index + 1} {rack.model.name} tips={rack.tips_left()}")
     }
   }
 
@@ -37,6 +38,18 @@ fn well_lines(deck: Deck, address: Address) -> List<Text> {
   capacity = format_thousandths(well.shape.capacity())
   heading = "well {address} {well.role.name} volume={volume} height={height} capacity={capacity}"
   [heading] + ingredient_lines(well.liquid)
+}
+
+fn tip_lines(deck: Deck) -> List<Text> {
+  var lines = List<Text>()
+  for index, tip in deck.tips {
+    volume = format_thousandths(tip.liquid.volume)
+    capacity = format_thousandths(tip.model.tip_capacity)
+    lines.push("tip {index + 1} volume={volume} capacity={capacity}")
+    lines.append(ingredient_lines(tip.liquid))
+  }
+
+  lines
 }
 
 // These are sorted, so that a report doesn't depend on the order in which things were added.
