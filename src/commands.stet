@@ -11,6 +11,7 @@ pub fn run(edit deck: Deck, command: Command) {
     :load(wells, ingredient, volume) => deck.load(wells.slot, portions(wells, ingredient, volume))
     :pick_up(first, count) => deck.pick_up(first, count)
     :drop_tips => deck.drop_tips()
+    :pipette(step) => deck.pipette(step)
   }
 }
 

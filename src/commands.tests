@@ -1,3 +1,4 @@
+import ./deck { Deck }
 import ./driver { deck_after, ingredients, perform, send }
 
 // ## Laying out
@@ -56,6 +57,15 @@ test "a request that makes no sense is told why" {
     ("PICKUP 1:A1", "no_rack"),
     ("PICKUP 2:A13", "reach tip=1 well=2:A13"),
     ("DROP", "no_tips"),
+    ("DRAW 1:A1 5", "no_tips"),
+    ("DRAW 2:A1 5", "no_plate"),
+    ("DRAW 1:A1 5 AT", "syntax"),
+    ("DRAW 1:A1 5 AT -1", "height"),
+    ("DRAW 1:A1 5 AT 1000.001", "height"),
+    ("DRAW 1:A1 0", "volume"),
+    ("DRAW 1:A1 5,,5", "volume"),
+    ("DRAW 1:A1 5,-5", "volume"),
+    ("DISPENSE 1:A1 5 AT 1", "syntax"),
     ("WELL A1", "address"),
     ("WELL 1:", "address"),
     ("WELL 1:A0", "address"),
@@ -95,4 +105,79 @@ test "if the eighth tip isn't there, the other seven stay in the rack" {
   expect send(edit deck, "PICKUP 1:A1") == "ERR used tip=8 well=1:H1"
   expect send(edit deck, "PICKUP 1:B2") == "ERR reach tip=8 well=1:I2"
   expect send(edit deck, "DECK") == "OK 1\nslot 1 tips200 tips=95"
+}
+
+// ## Drawing and dispensing
+
+// Has tips in slot 1, water in 2:A1, eight samples in column 1 of slot 3, and an empty plate in 4.
+fn bench(then: [Str]) -> Deck {
+  var deck = deck_after([
+    "PLACE 1 tips200",
+    "PLACE 2 trough12",
+    "PLACE 3 pcr96",
+    "PLACE 4 flat96",
+    "REAGENT 2:A1 water 10000",
+    "SAMPLE 3:A1-H1 dna 50",
+  ])
+  perform(edit deck, then)
+  deck
+}
+
+test "eight tips draw from one trough, and each dispenses into its own well" {
+  var deck = bench(["PICKUP 1:A1", "DRAW 2:A1 100", "DISPENSE 3:A1 30.5"])
+  expect ingredients(edit deck, "2:A1") == "reagent water 9200"
+  expect ingredients(edit deck, "3:A1") == "reagent water 30.5, sample dna-A1 50"
+  expect ingredients(edit deck, "3:H1") == "reagent water 30.5, sample dna-H1 50"
+  expect send(edit deck, "TIPS").lines()[1] == "tip 1 volume=69.5 capacity=200"
+}
+
+test "on a 384-well plate the tips reach every other row" {
+  var deck = bench(["PLACE 5 flat384", "PICKUP 1:A1", "DRAW 3:A1 10", "DISPENSE 5:B24 4"])
+  expect ingredients(edit deck, "5:B24") == "sample dna-A1 4"
+  expect ingredients(edit deck, "5:C24") == ""
+  expect ingredients(edit deck, "5:P24") == "sample dna-H1 4"
+  expect send(edit deck, "DISPENSE 5:C1 4") == "ERR reach tip=8 well=5:Q1"
+}
+
+test "each tip can have its own volume, and one with 0 stays up, even past the plate's edge" {
+  var deck = bench(["PICKUP 1:A1 3", "DRAW 3:A1 5,6,7", "DISPENSE 4:G1 0,6,0"])
+  expect ingredients(edit deck, "4:G1") == ""
+  expect ingredients(edit deck, "4:H1") == "sample dna-B1 6"
+  expect send(edit deck, "DISPENSE 4:A2 1,1") == "ERR mismatch"
+  expect send(edit deck, "DISPENSE 4:A2 1,1,1,1") == "ERR mismatch"
+}
+
+test "a draw is refused if the liquid would fall below the tip" {
+  // In this well, 16.592 µL reach the usual height of 0.5 mm, and 66.367 µL reach 2 mm.
+  var deck = bench(["REAGENT 4:A1 tris 100", "PICKUP 1:A1 1"])
+  expect send(edit deck, "DRAW 4:A1 33.634 AT 2") == "ERR air tip=1 well=4:A1"
+  perform(edit deck, ["DRAW 4:A1 33.633 AT 2"])
+  expect send(edit deck, "DRAW 4:A1 49.776") == "ERR air tip=1 well=4:A1"
+  perform(edit deck, ["DRAW 4:A1 49.775"])
+  expect send(edit deck, "DRAW 4:A1 16.593 AT 0") == "ERR air tip=1 well=4:A1"
+  perform(edit deck, ["DRAW 4:A1 16.592 AT 0"])
+  expect ingredients(edit deck, "4:A1") == "reagent tris trace"
+  expect send(edit deck, "DRAW 2:A1 1 AT 1000") == "ERR air tip=1 well=2:A1"
+}
+
+test "a tip takes no more than fits, and gives no more than it holds" {
+  var deck = bench(["PICKUP 1:A1", "DRAW 2:A1 150", "DRAW 2:A1 50"])
+  expect send(edit deck, "DRAW 2:A1 0.001") == "ERR overfill tip=1 well=2:A1"
+  expect send(edit deck, "DRAW 2:A1 9223372036854775.807") == "ERR overfill tip=1 well=2:A1"
+  expect send(edit deck, "DISPENSE 4:A1 200.001") == "ERR short tip=1 well=4:A1"
+}
+
+test "if the eighth tip can't draw or dispense, none does" {
+  var deck = bench(["REAGENT 2:A2 tris 700", "REAGENT 4:H1 tris 300", "PICKUP 1:A1"])
+  expect send(edit deck, "DRAW 2:A2 90") == "ERR air tip=8 well=2:A2"
+  expect ingredients(edit deck, "2:A2") == "reagent tris 700"
+  perform(edit deck, ["DRAW 2:A1 100"])
+  expect send(edit deck, "DISPENSE 4:A1 100") == "ERR spill tip=8 well=4:H1"
+  expect ingredients(edit deck, "4:A1") == ""
+}
+
+test "what eight tips dispense into one trough adds up" {
+  var deck = bench(["REAGENT 2:A1 water 5000", "PICKUP 1:A1", "DRAW 2:A1 100"])
+  perform(edit deck, ["REAGENT 2:A1 water 200"])
+  expect send(edit deck, "DISPENSE 2:A1 100") == "ERR spill tip=8 well=2:A1"
 }

@@ -5,6 +5,7 @@ import ./liquid { Ingredient, Liquid, Measure, Nanoliters }
 import ./plate { Plate }
 import ./rack { Rack }
 import ./refusal { Reason, Refusal }
+import ./steps { Step }
 import ./tip { Tip, TipCount }
 import ./well { Well }
 
@@ -121,4 +122,15 @@ pub fn Deck.drop_tips(edit self) {
   }
 
   @tips = []
+}
+
+// ## Pipetting
+
+pub fn Deck.pipette(edit self, step: Step) {
+  slot = step.address.slot
+  var plate = copy @plate(slot), tips = copy @tips
+  strokes = step.strokes(plate, tips.size)
+  steps.perform(edit plate.wells, edit tips, strokes, step.action)
+  @slots[slot - 1] = :plate(plate)
+  @tips = tips
 }

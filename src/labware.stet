@@ -2,14 +2,15 @@
 import ./liquid { Nanoliters }
 import ./shape { Shape }
 
-pub table PlateModel | rows: Int | columns: Int {
-  pcr96              | 8         | 12
-  flat96             | 8         | 12
-  round96            | 8         | 12
-  deep96             | 8         | 12
-  flat384            | 16        | 24
-  trough12           | 1         | 12
-  trough1            | 1         | 1
+// The tips are 9 mm apart, which is `rows_per_tip` rows. A trough's one row is under all of them.
+pub table PlateModel | rows: Size | columns: Size | rows_per_tip: Size {
+  pcr96              | 8          | 12            | 1
+  flat96             | 8          | 12            | 1
+  round96            | 8          | 12            | 1
+  deep96             | 8          | 12            | 1
+  flat384            | 16         | 24            | 2
+  trough12           | 1          | 12            | 0
+  trough1            | 1          | 1             | 0
 }
 
 // These are typical sizes, and not any one maker's.

@@ -57,6 +57,14 @@ pub fn Liquid.has_sample(self) -> Bool {
   @amounts.value.any((ingredient, _) => ingredient.kind is :sample)
 }
 
+pub fn Liquid.has_same_samples(self, other: Liquid) -> Bool {
+  @has_all_samples_of(other) and other.has_all_samples_of(self)
+}
+
+fn Liquid.has_all_samples_of(self, other: Liquid) -> Bool {
+  other.amounts.value.all((ingredient, _) => ingredient.kind is not :sample or @has(ingredient))
+}
+
 pub fn Liquid.add(edit self, other: Liquid) {
   claim @volume == old @volume + other.volume
   claim every ingredient: Ingredient {

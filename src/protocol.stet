@@ -3,8 +3,13 @@ import ./address { Address, Block, Column, Position, Row, SlotNumber }
 import ./labware { Model }
 import ./liquid { Ingredient, Kind, Name, Nanoliters }
 import ./refusal { Reason }
+import ./shape { Micrometers }
+import ./steps { Action, Step, Volumes }
 import ./tip { TipCount }
 import ./units
+
+// How far above the bottom of a well the tips stop, unless the caller says.
+const default_height: Micrometers = 500
 
 pub type Request = command(Command) | query(Query)
 
@@ -13,6 +18,7 @@ pub type Command =
   | load(wells: Block, ingredient: Ingredient, volume: Nanoliters)
   | pick_up(first: Address, count: TipCount)
   | drop_tips
+  | pipette(Step)
 
 pub type Query = deck | well(Address) | tips
 
@@ -30,6 +36,11 @@ pub fn parse(line: [u8]) -> Request? {
     "SAMPLE" => :command(parse_load(:sample, arguments))
     "REAGENT" => :command(parse_load(:reagent, arguments))
     "PICKUP" => :command(parse_pick_up(arguments))
+    "DRAW" => {
+      (rest, height) = split_height(arguments)
+      :command(parse_step(:draw(height), rest))
+    }
+    "DISPENSE" => :command(parse_step(:dispense, arguments))
     "DROP" => without_arguments(arguments, :command(:drop_tips))
     "TIPS" => without_arguments(arguments, :query(:tips))
     "WELL" => :query(:well(parse_address(only_argument(arguments))))
@@ -66,10 +77,33 @@ fn parse_tip_count(word: Str) -> TipCount {
   TipCount.of(word.parse_digits(10) else fail Reason.count) else fail Reason.count
 }
 
+fn parse_step(action: Action, arguments: [Str]) -> Command {
+  [address, volumes] = arguments else fail Reason.syntax
+  :pipette(Step { action, address: parse_address(address), volumes: parse_volumes(volumes) })
+}
+
+// Takes an optional "AT height" off the end of the arguments.
+fn split_height(arguments: [Str]) -> ([Str], Micrometers) {
+  [_, _, "AT", word] = arguments else return (arguments, default_height)
+  micrometers = units.parse_thousandths(word) else fail Reason.height
+  (arguments[..2], Micrometers.of(micrometers) else fail Reason.height)
+}
+
+// ## Volumes
+
+fn parse_volume_or_zero(word: Str) -> Nanoliters {
+  Nanoliters.of(units.parse_thousandths(word) else fail Reason.volume) else fail Reason.volume
+}
+
 fn parse_volume(word: Str) -> Nanoliters {
-  nanoliters = units.parse_thousandths(word) else fail Reason.volume
-  if nanoliters <= 0 { fail Reason.volume }
-  nanoliters
+  volume = parse_volume_or_zero(word)
+  if volume == 0 { fail Reason.volume }
+  volume
+}
+
+fn parse_volumes(word: Str) -> Volumes {
+  if not word.has(',') { return :same(parse_volume(word)) }
+  :per_tip(word.split(',').map(item => parse_volume_or_zero(item)))
 }
 
 // ## Addresses

@@ -9,6 +9,7 @@ pub table Reason | message: Str {
   model          | "there is no such labware"
   address        | "a well is written as 2:A1, and a block of wells as 2:A1-H12"
   volume         | "a volume is a positive number of microliters, with at most 3 decimals"
+  height         | "a height is 0 to 1000 millimeters, with at most 3 decimals"
   name           | "a name is 1 to 48 letters, digits, dashes, underscores or dots"
   count          | "the head has 1 to 8 tips"
   occupied       | "the slot is taken"
@@ -17,10 +18,14 @@ pub table Reason | message: Str {
   used           | "that tip has already been taken"
   has_tips       | "the head already has tips"
   no_tips        | "the head has no tips"
+  mismatch       | "the list needs one volume for each tip on the head"
   reach          | "that is off the edge of the labware"
   duplicate      | "a sample already has that name"
   quota          | "there are too many samples and reagents"
   spill          | "the well would overflow"
+  overfill       | "the tip can't hold that much"
+  air            | "the liquid would fall below the tip, which would draw air"
+  short          | "the tip holds less than that"
   shared         | "a sample would get into a shared reagent"
   mixup          | "different samples would meet"
 }

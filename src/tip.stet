@@ -1,6 +1,9 @@
 // One tip on the robot's head.
 import ./labware { RackModel }
-import ./liquid { Liquid }
+import ./liquid { Liquid, Nanoliters }
+import ./refusal { Reason }
+import ./shape { Micrometers }
+import ./well { Well }
 
 pub const tips_per_head = 8
 
@@ -12,3 +15,14 @@ pub type Tip { pub readonly model: RackModel, pub readonly liquid: Liquid }
   claim @liquid.volume <= @model.tip_capacity
 
 pub fn Tip.new(model: RackModel) -> Tip { Tip { model, liquid: Liquid.empty() } }
+
+pub fn Tip.draw(edit self, edit well: Well, volume: Nanoliters, height: Micrometers) {
+  if volume > @model.tip_capacity - @liquid.volume { fail Reason.overfill }
+  @liquid.add(well.give(volume, height))
+}
+
+// If the well refuses the liquid, discard this tip, which has already let go of it.
+pub fn Tip.dispense(edit self, edit well: Well, volume: Nanoliters) {
+  if volume > @liquid.volume { fail Reason.short }
+  well.receive(@liquid.withdraw(volume))
+}

@@ -22,19 +22,31 @@ pub fn Well.height(self) -> Micrometers { @shape.height_of(@liquid.volume) }
 pub fn Well.load(edit self, ingredient: Ingredient, volume: Nanoliters) {
   claim if succeeds and ingredient.kind is :reagent { @role is :shared }
 
-  match ingredient.kind {
-    :reagent => if @liquid.has_sample() { fail Reason.shared }
-    :sample => {
-      if @role is :shared { fail Reason.shared }
-      if @liquid.has_sample() { fail Reason.mixup }
-    }
-  }
-
-  @check_room(volume)
-  @liquid.add(Liquid.of(ingredient, volume))
+  if ingredient.kind is :reagent and @liquid.has_sample() { fail Reason.shared }
+  @receive(Liquid.of(ingredient, volume))
   if ingredient.kind is :reagent { @role = :shared }
 }
 
-fn Well.check_room(self, volume: Nanoliters) {
-  if volume > @shape.capacity() - @liquid.volume { fail Reason.spill }
+pub fn Well.receive(edit self, incoming: Liquid) {
+  if incoming.has_sample() {
+    if @role is :shared { fail Reason.shared }
+    if @liquid.has_sample() and not @liquid.has_same_samples(incoming) { fail Reason.mixup }
+  }
+
+  if incoming.volume > @shape.capacity() - @liquid.volume { fail Reason.spill }
+  @liquid.add(incoming)
+}
+
+// Gives liquid to a tip whose end is at this height.
+pub fn Well.give(edit self, volume: Nanoliters, height: Micrometers) -> Liquid {
+  require volume > 0
+
+  // No tip draws air, and a draw that leaves the liquid touching the tip is never refused.
+  claim succeeds == (old @liquid.volume - volume >= @shape.volume_to_reach(height))
+  claim if succeeds {
+    result.volume == volume and @liquid.volume == old @liquid.volume - volume
+  }
+
+  if @liquid.volume - volume < @shape.volume_to_reach(height) { fail Reason.air }
+  @liquid.withdraw(volume)
 }

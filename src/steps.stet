@@ -1,0 +1,96 @@
+// One step of the head, in which each tip goes into a well and moves some liquid.
+import ./address { Address }
+import ./liquid { Measure, Nanoliters }
+import ./plate { Plate }
+import ./refusal { Reason, Refusal }
+import ./shape { Micrometers }
+import ./tip { Tip }
+import ./well { Well }
+
+// A height is that of the tips' ends, above the lowest point of their wells.
+pub type Action = draw(height: Micrometers) | dispense
+
+// In a list, 0 keeps that tip up and out of the plate.
+pub type Volumes = same(Nanoliters) | per_tip(List<Nanoliters>)
+
+// The address is the one under the first tip.
+pub data Step { action: Action, address: Address, volumes: Volumes }
+
+// One tip's part in a step. `tip` and `well` are indexes into the head and the plate.
+pub data Stroke { tip: Size, well: Size, address: Address, volume: Nanoliters }
+
+// Finds the well under each tip that takes part. In a trough, they're all over the same one.
+pub fn Step.strokes(self, plate: Plate, tip_count: Size) -> List<Stroke> {
+  if tip_count == 0 { fail Reason.no_tips }
+  volumes = match @volumes {
+    :same(volume) => List.filled(tip_count, volume)
+    :per_tip(listed) => listed
+  }
+
+  if volumes.size != tip_count { fail Reason.mismatch }
+
+  var strokes = List<Stroke>()
+  for tip, volume in volumes {
+    if volume == 0 { continue }
+    address = @address.rows_down(tip * plate.model.rows_per_tip)
+      else fail Refusal { reason: :reach, tip: tip + 1 }
+    well = plate.index_of(address.position)
+      else fail Refusal { reason: :reach, tip: tip + 1, well: address }
+    strokes.push(Stroke { tip, well, address, volume })
+  }
+
+  strokes
+}
+
+fn Stroke.refusal(self, reason: Reason) -> Refusal {
+  Refusal { reason, tip: @tip + 1, well: @address }
+}
+
+pub spec fn total(wells: [Well], tips: [Tip], measure: Measure) -> Int {
+  wells.sum(well => well.liquid.quantity(measure)) + tips.sum(tip => tip.liquid.quantity(measure))
+}
+
+// If this fails, discard the wells and the tips, since some strokes may have been made.
+pub fn perform(edit wells: List<Well>, edit tips: List<Tip>, strokes: [Stroke], action: Action) {
+  claim tips.size == (old tips).size
+  claim if succeeds {
+    every measure: Measure {
+      total(wells, tips, measure) == total(old wells, old tips, measure)
+    }
+  }
+
+  match action {
+    :draw(height) => draw(edit wells, edit tips, strokes, height)
+    :dispense => dispense(edit wells, edit tips, strokes)
+  }
+}
+
+fn draw(edit wells: List<Well>, edit tips: List<Tip>, strokes: [Stroke], height: Micrometers) {
+  claim tips.size == (old tips).size
+  claim if succeeds {
+    every measure: Measure {
+      total(wells, tips, measure) == total(old wells, old tips, measure)
+    }
+  }
+
+  for stroke in strokes {
+    tips[stroke.tip].draw(edit wells[stroke.well], stroke.volume, height) catch reason {
+      fail stroke.refusal(reason)
+    }
+  }
+}
+
+fn dispense(edit wells: List<Well>, edit tips: List<Tip>, strokes: [Stroke]) {
+  claim tips.size == (old tips).size
+  claim if succeeds {
+    every measure: Measure {
+      total(wells, tips, measure) == total(old wells, old tips, measure)
+    }
+  }
+
+  for stroke in strokes {
+    tips[stroke.tip].dispense(edit wells[stroke.well], stroke.volume) catch reason {
+      fail stroke.refusal(reason)
+    }
+  }
+}
