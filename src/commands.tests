@@ -181,3 +181,51 @@ test "what eight tips dispense into one trough adds up" {
   perform(edit deck, ["REAGENT 2:A1 water 200"])
   expect send(edit deck, "DISPENSE 2:A1 100") == "ERR spill tip=8 well=2:A1"
 }
+
+// ## What the tips have touched
+
+test "a tip that has touched a sample never enters a shared reagent, even when it's empty" {
+  var deck = bench(["PICKUP 1:A1", "DRAW 2:A1 20", "DISPENSE 3:A1 10"])
+  expect send(edit deck, "DISPENSE 2:A1 10") == "ERR shared tip=1 well=2:A1"
+  perform(edit deck, ["DISPENSE 3:A1 10"])
+  expect send(edit deck, "TIPS").lines()[1..4].join(", ")
+    == "tip 1 volume=0 capacity=200, reagent water trace, sample dna-A1 trace"
+  expect send(edit deck, "DRAW 2:A1 20") == "ERR shared tip=1 well=2:A1"
+  perform(edit deck, ["DROP", "PICKUP 1:A2", "DRAW 2:A1 20"])
+}
+
+test "one used tip keeps the whole row out of a reagent, unless it stays up" {
+  var deck = bench(["PICKUP 1:A1", "DRAW 3:A1 0,0,0,0,0,0,0,1"])
+  expect send(edit deck, "DRAW 2:A1 20") == "ERR shared tip=8 well=2:A1"
+  perform(edit deck, ["DRAW 2:A1 20,20,20,20,20,20,20,0"])
+  expect ingredients(edit deck, "2:A1") == "reagent water 9860"
+}
+
+test "a tip can go back to its own sample, but not to another" {
+  var deck = bench(["PICKUP 1:A1 2", "DRAW 3:A1 5", "DISPENSE 4:A1 5", "DRAW 3:A1 5"])
+  expect send(edit deck, "DRAW 3:B1 5") == "ERR mixup tip=1 well=3:B1"
+  expect send(edit deck, "DISPENSE 4:B1 5") == "ERR mixup tip=1 well=4:B1"
+  expect send(edit deck, "DISPENSE 2:A2 5") == "ERR mixup tip=2 well=2:A2"
+}
+
+test "a sample is followed through a well that a used tip only drew from" {
+  var deck = bench(["PICKUP 1:A1 1", "DRAW 2:A1 100", "DISPENSE 4:A1 100", "DRAW 3:A1 1"])
+  perform(edit deck, ["DRAW 4:A1 1", "DROP", "PICKUP 1:B1 1", "DRAW 4:A1 1"])
+  expect ingredients(edit deck, "4:A1") == "reagent water 98, sample dna-A1 trace"
+  expect send(edit deck, "DRAW 2:A1 1") == "ERR shared tip=1 well=2:A1"
+  expect send(edit deck, "DISPENSE 3:B1 1") == "ERR mixup tip=1 well=3:B1"
+}
+
+test "in a trough, the first tip picks up what the last one brings" {
+  var deck = bench(["PICKUP 1:A1", "DRAW 2:A1 200", "DISPENSE 2:A2 200"])
+  perform(edit deck, ["DRAW 3:A1 0,0,0,0,0,0,0,1", "DRAW 2:A2 1"])
+  expect send(edit deck, "DRAW 2:A1 1,0,0,0,0,0,0,0") == "ERR shared tip=1 well=2:A1"
+}
+
+test "an emptied well is still a reagent's or a sample's" {
+  var deck =
+    bench(["REAGENT 4:A1 tris 5", "PICKUP 1:A1 1", "DRAW 4:A1 5 AT 0", "DRAW 3:A1 50 AT 0"])
+  expect send(edit deck, "DISPENSE 4:A1 5") == "ERR shared tip=1 well=4:A1"
+  expect send(edit deck, "SAMPLE 3:A1 bob 5") == "ERR mixup well=3:A1"
+  expect send(edit deck, "REAGENT 3:A1 tris 5") == "ERR shared well=3:A1"
+}

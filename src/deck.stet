@@ -34,6 +34,11 @@ pub type Deck {
       == @loaded.quantity(measure)
   }
 
+  // A command that is refused changes nothing, so if one tip can't perform a step, none does.
+  claim every method {
+    if fails { identical(self, old self) }
+  }
+
 pub fn Deck.new() -> Deck {
   Deck {
     slots: List.filled(address.slot_count, Slot.vacant),

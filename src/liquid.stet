@@ -51,6 +51,12 @@ pub spec fn Liquid.is_free_of_samples(self) -> Bool {
   }
 }
 
+pub spec fn Liquid.has_all_of(self, other: Liquid) -> Bool {
+  every ingredient: Ingredient {
+    if other.has(ingredient) { @has(ingredient) }
+  }
+}
+
 pub fn Liquid.has_sample(self) -> Bool {
   claim result == not @is_free_of_samples()
 
@@ -87,6 +93,18 @@ pub fn Liquid.add(edit self, other: Liquid) {
 
   @volume += other.volume
   @amounts = Frozen.of(amounts)
+}
+
+// What rubs off on anything that touches this liquid: every ingredient, and no volume.
+pub fn Liquid.traces(self) -> Liquid {
+  claim result.volume == 0
+  claim every ingredient: Ingredient {
+    result.has(ingredient) == @has(ingredient) and result.amount(ingredient) == 0
+  }
+
+  var amounts = Map<Ingredient, Nanoliters>()
+  for ingredient, _ in @amounts.value { amounts[ingredient] = 0 }
+  Liquid { volume: 0, amounts: Frozen.of(amounts) }
 }
 
 // Takes out a portion that has the same makeup, as nearly as whole nanoliters allow. Both parts

@@ -46,32 +46,74 @@ fn Stroke.refusal(self, reason: Reason) -> Refusal {
   Refusal { reason, tip: @tip + 1, well: @address }
 }
 
-pub spec fn total(wells: [Well], tips: [Tip], measure: Measure) -> Int {
-  wells.sum(well => well.liquid.quantity(measure)) + tips.sum(tip => tip.liquid.quantity(measure))
+// Whether the wells and the tips together hold the same as before, in all and of each ingredient.
+pub spec fn is_conserved(wells: [Well], tips: [Tip], old_wells: [Well], old_tips: [Tip]) -> Bool {
+  every measure: Measure {
+    wells.sum(well => well.liquid.quantity(measure)) + tips.sum(tip => tip.liquid.quantity(measure))
+      == old_wells.sum(well => well.liquid.quantity(measure))
+        + old_tips.sum(tip => tip.liquid.quantity(measure))
+  }
 }
 
 // If this fails, discard the wells and the tips, since some strokes may have been made.
 pub fn perform(edit wells: List<Well>, edit tips: List<Tip>, strokes: [Stroke], action: Action) {
+  require every stroke in strokes { stroke.well < wells.size and stroke.tip < tips.size }
+
   claim tips.size == (old tips).size
+  claim if succeeds { is_conserved(wells, tips, old wells, old tips) }
+
+  // A tip that has touched a sample never enters a shared reagent.
   claim if succeeds {
-    every measure: Measure {
-      total(wells, tips, measure) == total(old wells, old tips, measure)
+    every stroke in strokes {
+      if (old wells)[stroke.well].role is :shared {
+        (old tips)[stroke.tip].liquid.is_free_of_samples()
+      }
     }
   }
 
+  // The tips go down together, so in a trough the first tip also picks up what the last one brings.
+  leave_traces(edit wells, tips, strokes)
+  pick_up_traces(wells, edit tips, strokes)
   match action {
     :draw(height) => draw(edit wells, edit tips, strokes, height)
     :dispense => dispense(edit wells, edit tips, strokes)
   }
 }
 
-fn draw(edit wells: List<Well>, edit tips: List<Tip>, strokes: [Stroke], height: Micrometers) {
-  claim tips.size == (old tips).size
+fn leave_traces(edit wells: List<Well>, tips: [Tip], strokes: [Stroke]) {
+  require every stroke in strokes { stroke.well < wells.size and stroke.tip < tips.size }
+
+  claim wells.size == (old wells).size
+  claim is_conserved(wells, tips, old wells, tips)
+  claim every index, well in wells { well.role == (old wells)[index].role }
   claim if succeeds {
-    every measure: Measure {
-      total(wells, tips, measure) == total(old wells, old tips, measure)
+    every stroke in strokes {
+      wells[stroke.well].liquid.has_all_of(tips[stroke.tip].liquid)
     }
   }
+
+  for stroke in strokes {
+    wells[stroke.well].receive(tips[stroke.tip].liquid.traces()) catch reason {
+      fail stroke.refusal(reason)
+    }
+  }
+}
+
+fn pick_up_traces(wells: [Well], edit tips: List<Tip>, strokes: [Stroke]) {
+  require every stroke in strokes { stroke.well < wells.size and stroke.tip < tips.size }
+
+  claim tips.size == (old tips).size
+  claim is_conserved(wells, tips, wells, old tips)
+  claim every stroke in strokes {
+    tips[stroke.tip].liquid.has_all_of(wells[stroke.well].liquid)
+  }
+
+  for stroke in strokes { tips[stroke.tip].touch(wells[stroke.well]) }
+}
+
+fn draw(edit wells: List<Well>, edit tips: List<Tip>, strokes: [Stroke], height: Micrometers) {
+  claim tips.size == (old tips).size
+  claim if succeeds { is_conserved(wells, tips, old wells, old tips) }
 
   for stroke in strokes {
     tips[stroke.tip].draw(edit wells[stroke.well], stroke.volume, height) catch reason {
@@ -82,11 +124,7 @@ fn draw(edit wells: List<Well>, edit tips: List<Tip>, strokes: [Stroke], height:
 
 fn dispense(edit wells: List<Well>, edit tips: List<Tip>, strokes: [Stroke]) {
   claim tips.size == (old tips).size
-  claim if succeeds {
-    every measure: Measure {
-      total(wells, tips, measure) == total(old wells, old tips, measure)
-    }
-  }
+  claim if succeeds { is_conserved(wells, tips, old wells, old tips) }
 
   for stroke in strokes {
     tips[stroke.tip].dispense(edit wells[stroke.well], stroke.volume) catch reason {

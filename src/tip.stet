@@ -14,7 +14,12 @@ pub type Tip { pub readonly model: RackModel, pub readonly liquid: Liquid }
   // Nothing is drawn up into the head.
   claim @liquid.volume <= @model.tip_capacity
 
+  // A tip never gets clean again.
+  claim every method { @liquid.has_all_of(old @liquid) }
+
 pub fn Tip.new(model: RackModel) -> Tip { Tip { model, liquid: Liquid.empty() } }
+
+pub fn Tip.touch(edit self, well: Well) { @liquid.add(well.liquid.traces()) }
 
 pub fn Tip.draw(edit self, edit well: Well, volume: Nanoliters, height: Micrometers) {
   if volume > @model.tip_capacity - @liquid.volume { fail Reason.overfill }

@@ -14,6 +14,20 @@ pub type Well { pub readonly shape: Shape, pub readonly role: Role, pub readonly
   // A shared reagent never has even a trace of a sample.
   claim if @role is :shared { @liquid.is_free_of_samples() }
 
+  // A well never gets clean again, and a shared reagent stays shared.
+  claim every method {
+    @liquid.has_all_of(old @liquid) and (if old @role is not :plain { @role == old @role })
+  }
+
+  // A well that has a sample never gains another.
+  claim every method {
+    if not (old @liquid).is_free_of_samples() {
+      every ingredient: Ingredient {
+        if ingredient.kind is :sample and @liquid.has(ingredient) { old @liquid.has(ingredient) }
+      }
+    }
+  }
+
 pub fn Well.new(shape: Shape) -> Well { Well { shape, role: :plain, liquid: Liquid.empty() } }
 
 pub fn Well.height(self) -> Micrometers { @shape.height_of(@liquid.volume) }
