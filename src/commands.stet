@@ -8,10 +8,14 @@ import ./refusal { Reason }
 pub fn run(edit deck: Deck, command: Command) {
   match command {
     :place(slot, model) => deck.place(slot, model)
+    :discard(slot) => deck.discard(slot)
     :load(wells, ingredient, volume) => deck.load(wells.slot, portions(wells, ingredient, volume))
+    :make_pools(wells) => deck.make_pools(wells)
     :pick_up(first, count) => deck.pick_up(first, count)
+    :blow_out => deck.blow_out()
     :drop_tips => deck.drop_tips()
     :pipette(step) => deck.pipette(step)
+    :reset => deck = Deck.new()
   }
 }
 

@@ -51,11 +51,14 @@ test "a request that makes no sense is told why" {
     ("PLACE 0 pcr96", "slot"),
     ("PLACE 13 pcr96", "slot"),
     ("PLACE 3 teacup", "model"),
+    ("POOL 1:H1-I1", "reach well=1:I1"),
     ("PICKUP", "syntax"),
     ("PICKUP 2:A1 0", "count"),
     ("PICKUP 2:A1 9", "count"),
     ("PICKUP 1:A1", "no_rack"),
     ("PICKUP 2:A13", "reach tip=1 well=2:A13"),
+    ("DISCARD 3", "vacant"),
+    ("BLOWOUT", "no_tips"),
     ("DROP", "no_tips"),
     ("DRAW 1:A1 5", "no_tips"),
     ("DRAW 2:A1 5", "no_plate"),
@@ -228,4 +231,73 @@ test "an emptied well is still a reagent's or a sample's" {
   expect send(edit deck, "DISPENSE 4:A1 5") == "ERR shared tip=1 well=4:A1"
   expect send(edit deck, "SAMPLE 3:A1 bob 5") == "ERR mixup well=3:A1"
   expect send(edit deck, "REAGENT 3:A1 tris 5") == "ERR shared well=3:A1"
+}
+
+// ## Mixing and pooling
+
+test "mixing with an empty tip leaves the well as it was, and the tip used" {
+  var deck = bench(["PICKUP 1:A1", "DRAW 2:A1 33.333", "DISPENSE 3:A1 33.333", "MIX 3:A1 71"])
+  expect ingredients(edit deck, "3:C1") == "reagent water 33.333, sample dna-C1 50"
+  perform(edit deck, ["DROP", "PICKUP 1:A2", "MIX 3:A1 20"])
+  expect send(edit deck, "MIX 2:A1 20") == "ERR shared tip=1 well=2:A1"
+}
+
+test "mixing blends in what the tip already holds" {
+  var deck = bench(["PICKUP 1:A1", "DRAW 2:A1 20", "MIX 3:A1 20"])
+  expect ingredients(edit deck, "3:A1") == "reagent water 10, sample dna-A1 40"
+  expect send(edit deck, "MIX 3:A1 181") == "ERR overfill tip=1 well=3:A1"
+}
+
+test "a mix needs enough liquid for all the tips at once" {
+  var deck = bench(["REAGENT 2:A2 tris 700", "PICKUP 1:A1"])
+  expect send(edit deck, "MIX 2:A2 90") == "ERR air tip=8 well=2:A2"
+  expect send(edit deck, "MIX 3:A1 40 AT 6") == "ERR air tip=1 well=3:A1"
+  perform(edit deck, ["MIX 3:A1 40 AT 5"])
+}
+
+test "samples can be dispensed into a pool, and portions taken from it" {
+  var deck = bench(["POOL 2:A2", "PICKUP 1:A1 2", "DRAW 3:A1 30,10", "DISPENSE 2:A2 30,10"])
+  expect send(edit deck, "DRAW 3:A1 1") == "ERR mixup tip=1 well=3:A1"
+  perform(edit deck, ["MIX 2:A2 1", "DRAW 2:A2 2 AT 0", "DISPENSE 4:A1 2"])
+  expect ingredients(edit deck, "4:A1") == "sample dna-A1 1.5, sample dna-B1 0.5"
+}
+
+test "a pool takes a new sample only from a dispense, and a portion of it isn't a pool" {
+  var deck = bench(["POOL 3:A1", "PICKUP 1:A1 1", "DRAW 3:B1 10"])
+  expect send(edit deck, "DRAW 3:A1 1") == "ERR mixup tip=1 well=3:A1"
+  expect send(edit deck, "MIX 3:A1 1") == "ERR mixup tip=1 well=3:A1"
+  expect send(edit deck, "SAMPLE 3:A1 bob 1") == "ERR mixup well=3:A1"
+  perform(edit deck, ["DISPENSE 3:A1 5", "DISPENSE 4:A1 5", "DROP", "PICKUP 1:B1 1", "DRAW 3:B1 5"])
+  expect send(edit deck, "DISPENSE 4:A1 5") == "ERR mixup tip=1 well=4:A1"
+}
+
+test "a well can't be both a pool and a shared reagent" {
+  var deck = bench(["POOL 2:A2", "REAGENT 2:A4 tris 5"])
+  expect send(edit deck, "POOL 2:A3-A4") == "ERR shared well=2:A4"
+  expect send(edit deck, "REAGENT 2:A2 tris 5") == "ERR shared well=2:A2"
+}
+
+// ## Waste
+
+test "all that was loaded is in the wells, the tips or the waste" {
+  var deck = bench(["PICKUP 1:A1 2", "DRAW 3:A1 10", "BLOWOUT", "DRAW 3:A1 1", "DROP"])
+  perform(edit deck, ["PICKUP 1:A2 1", "DRAW 2:A1 0.007"])
+  expect send(edit deck, "WASTE") == "OK 3\nwaste volume=22\nsample dna-A1 11\nsample dna-B1 11"
+  expect send(edit deck, "TOTALS") == "OK 4\nloaded 10400\nwells 10377.993\ntips 0.007\nwaste 22"
+  perform(edit deck, ["DISCARD 3", "DISCARD 1"])
+  expect send(edit deck, "TOTALS") == "OK 4\nloaded 10400\nwells 9999.993\ntips 0.007\nwaste 400"
+  expect send(edit deck, "DECK") == "OK 2\nslot 2 trough12\nslot 4 flat96"
+}
+
+test "blowing out a tip doesn't clean it, or make a clean one dirty" {
+  var deck = bench(["PICKUP 1:A1", "DRAW 3:A1 10", "BLOWOUT"])
+  expect send(edit deck, "DRAW 2:A1 10") == "ERR shared tip=1 well=2:A1"
+  perform(edit deck, ["DROP", "PICKUP 1:A2", "DRAW 2:A1 10", "BLOWOUT", "DRAW 2:A1 10"])
+}
+
+test "a sample's name stays taken after its plate is discarded, until a reset" {
+  var deck = bench(["PICKUP 1:A1", "DRAW 3:A1 10", "DISCARD 3"])
+  expect send(edit deck, "SAMPLE 4:A1-H1 dna 5") == "ERR duplicate well=4:A1"
+  perform(edit deck, ["RESET"])
+  expect deck == Deck.new()
 }

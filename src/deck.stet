@@ -1,5 +1,5 @@
 // The whole robot, and the commands that change it.
-import ./address { Address, Position, SlotNumber }
+import ./address { Address, Block, Position, SlotNumber }
 import ./labware { Model }
 import ./liquid { Ingredient, Liquid, Measure, Nanoliters }
 import ./plate { Plate }
@@ -58,6 +58,19 @@ pub fn Deck.well(self, address: Address) -> read Well {
   plate.wells[plate.index_of(address.position) else fail Reason.reach]
 }
 
+pub data Totals { loaded: Int, wells: Int, tips: Int, waste: Int }
+
+pub fn Deck.totals(self) -> Totals {
+  claim result.wells + result.tips + result.waste == result.loaded
+
+  Totals {
+    loaded: @loaded.volume,
+    wells: @slots.sum(slot => if slot is :plate(plate) { plate.volume() } else { 0 }),
+    tips: @tips.sum(tip => tip.liquid.volume),
+    waste: @waste.volume,
+  }
+}
+
 // ## Laying out
 
 pub fn Deck.place(edit self, slot: SlotNumber, model: Model) {
@@ -68,29 +81,53 @@ pub fn Deck.place(edit self, slot: SlotNumber, model: Model) {
   }
 }
 
+// Whatever a plate holds goes in the waste with it.
+pub fn Deck.discard(edit self, slot: SlotNumber) {
+  match @slots[slot - 1] {
+    :vacant => fail Reason.vacant
+    :plate(plate) => @waste.add(plate.contents())
+    :rack(_) => {}
+  }
+
+  @slots[slot - 1] = :vacant
+}
+
 pub data Portion { position: Position, ingredient: Ingredient, volume: Nanoliters }
 
 // Puts liquid in a plate's wells by hand.
 pub fn Deck.load(edit self, slot: SlotNumber, portions: [Portion]) {
   var plate = copy @plate(slot), added = Liquid.empty()
   for Portion { position, ingredient, volume } in portions {
-    {
-      index = plate.index_of(position) else fail Reason.reach
-
-      // Samples are told apart by their names, so a second one with this name could hide a mix-up.
-      is_known = @loaded.has(ingredient) or added.has(ingredient)
-      if ingredient.kind is :sample and is_known { fail Reason.duplicate }
-      plate.wells[index].load(ingredient, volume)
-    } catch reason {
-      fail Refusal { reason, well: Address { slot, position } }
+    invariant every measure: Measure {
+      plate.quantity(measure) == @slots[slot - 1].quantity(measure) + added.quantity(measure)
     }
 
+    well = Address { slot, position }
+    index = plate.index_of(position) else fail Refusal { reason: :reach, well }
+
+    // Samples are told apart by their names, so a second one with this name could hide a mix-up.
+    is_known = @loaded.has(ingredient) or added.has(ingredient)
+    if ingredient.kind is :sample and is_known { fail Refusal { reason: :duplicate, well } }
+
+    plate.wells[index].load(ingredient, volume) catch reason { fail Refusal { reason, well } }
     added.add(Liquid.of(ingredient, volume))
   }
 
   added.add(@loaded)
   if added.amounts.value.size > max_ingredients { fail Reason.quota }
   @loaded = added
+  @slots[slot - 1] = :plate(plate)
+}
+
+pub fn Deck.make_pools(edit self, block: Block) {
+  slot = block.slot
+  var plate = copy @plate(slot)
+  for position in block.positions() {
+    well = Address { slot, position }
+    index = plate.index_of(position) else fail Refusal { reason: :reach, well }
+    plate.wells[index].make_pool() catch reason { fail Refusal { reason, well } }
+  }
+
   @slots[slot - 1] = :plate(plate)
 }
 
@@ -111,6 +148,12 @@ pub fn Deck.pick_up(edit self, first: Address, count: TipCount) {
 
   @tips = List.filled(count, Tip.new(rack.model))
   @slots[first.slot - 1] = :rack(rack)
+}
+
+// Empties the tips from above the waste, so that they touch nothing.
+pub fn Deck.blow_out(edit self) {
+  if @tips.is_empty() { fail Reason.no_tips }
+  for index in 0..@tips.size { @waste.add(@tips[index].blow_out()) }
 }
 
 // Whatever the tips hold goes in the waste with them.

@@ -1,7 +1,7 @@
 // A plate or a trough, which is a grid of wells.
 import ./address { Position }
 import ./labware { PlateModel }
-import ./liquid { Measure }
+import ./liquid { Liquid, Measure }
 import ./well { Well }
 
 pub data Plate { model: PlateModel, wells: List<Well> }
@@ -21,4 +21,26 @@ pub fn Plate.index_of(self, position: Position) -> Size? {
 
 pub spec fn Plate.quantity(self, measure: Measure) -> Int {
   @wells.sum(well => well.liquid.quantity(measure))
+}
+
+// All that's in the wells, poured together.
+pub fn Plate.contents(self) -> Liquid {
+  claim every measure: Measure { result.quantity(measure) == @quantity(measure) }
+
+  var contents = Liquid.empty()
+  for index, well in @wells {
+    invariant every measure: Measure {
+      contents.quantity(measure) == @wells[..index].sum(each => each.liquid.quantity(measure))
+    }
+
+    contents.add(well.liquid)
+  }
+
+  contents
+}
+
+pub fn Plate.volume(self) -> Int {
+  claim result == @quantity(:everything)
+
+  @wells.sum(well => well.liquid.volume)
 }

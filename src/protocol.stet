@@ -15,12 +15,16 @@ pub type Request = command(Command) | query(Query)
 
 pub type Command =
   | place(slot: SlotNumber, model: Model)
+  | discard(SlotNumber)
   | load(wells: Block, ingredient: Ingredient, volume: Nanoliters)
+  | make_pools(Block)
   | pick_up(first: Address, count: TipCount)
+  | blow_out
   | drop_tips
   | pipette(Step)
+  | reset
 
-pub type Query = deck | well(Address) | tips
+pub type Query = deck | well(Address) | tips | waste | totals
 
 // Returns none for a line that is blank, or has only a comment.
 pub fn parse(line: [u8]) -> Request? {
@@ -33,17 +37,27 @@ pub fn parse(line: [u8]) -> Request? {
       [slot, model] = arguments else fail Reason.syntax
       :command(:place(parse_slot(slot), Model.named(model) else fail Reason.model))
     }
+    "DISCARD" => :command(:discard(parse_slot(only_argument(arguments))))
     "SAMPLE" => :command(parse_load(:sample, arguments))
     "REAGENT" => :command(parse_load(:reagent, arguments))
+    "POOL" => :command(:make_pools(parse_block(only_argument(arguments))))
     "PICKUP" => :command(parse_pick_up(arguments))
     "DRAW" => {
       (rest, height) = split_height(arguments)
       :command(parse_step(:draw(height), rest))
     }
     "DISPENSE" => :command(parse_step(:dispense, arguments))
+    "MIX" => {
+      (rest, height) = split_height(arguments)
+      :command(parse_step(:mix(height), rest))
+    }
+    "BLOWOUT" => without_arguments(arguments, :command(:blow_out))
     "DROP" => without_arguments(arguments, :command(:drop_tips))
+    "RESET" => without_arguments(arguments, :command(:reset))
     "TIPS" => without_arguments(arguments, :query(:tips))
     "WELL" => :query(:well(parse_address(only_argument(arguments))))
+    "WASTE" => without_arguments(arguments, :query(:waste))
+    "TOTALS" => without_arguments(arguments, :query(:totals))
     "DECK" => without_arguments(arguments, :query(:deck))
     else => fail Reason.unknown
   }

@@ -13,6 +13,7 @@ pub table Reason | message: Str {
   name           | "a name is 1 to 48 letters, digits, dashes, underscores or dots"
   count          | "the head has 1 to 8 tips"
   occupied       | "the slot is taken"
+  vacant         | "the slot is empty"
   no_plate       | "there is no plate in that slot"
   no_rack        | "there is no tip rack in that slot"
   used           | "that tip has already been taken"

@@ -11,6 +11,8 @@ pub fn answer(deck: Deck, query: Query) -> Text {
     :deck => slot_lines(deck)
     :well(address) => well_lines(deck, address)
     :tips => tip_lines(deck)
+    :waste => waste_lines(deck)
+    :totals => total_lines(deck)
   }
 
   var reply = "OK {lines.size}"
@@ -50,6 +52,20 @@ fn tip_lines(deck: Deck) -> List<Text> {
   }
 
   lines
+}
+
+fn waste_lines(deck: Deck) -> List<Text> {
+  ["waste volume={format_thousandths(deck.waste.volume)}"] + ingredient_lines(deck.waste)
+}
+
+fn total_lines(deck: Deck) -> List<Text> {
+  totals = deck.totals()
+  [
+    "loaded {format_thousandths(totals.loaded)}",
+    "wells {format_thousandths(totals.wells)}",
+    "tips {format_thousandths(totals.tips)}",
+    "waste {format_thousandths(totals.waste)}",
+  ]
 }
 
 // These are sorted, so that a report doesn't depend on the order in which things were added.

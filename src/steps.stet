@@ -5,10 +5,10 @@ import ./plate { Plate }
 import ./refusal { Reason, Refusal }
 import ./shape { Micrometers }
 import ./tip { Tip }
-import ./well { Well }
+import ./well { Arrival, Well }
 
 // A height is that of the tips' ends, above the lowest point of their wells.
-pub type Action = draw(height: Micrometers) | dispense
+pub type Action = draw(height: Micrometers) | dispense | mix(height: Micrometers)
 
 // In a list, 0 keeps that tip up and out of the plate.
 pub type Volumes = same(Nanoliters) | per_tip(List<Nanoliters>)
@@ -72,15 +72,19 @@ pub fn perform(edit wells: List<Well>, edit tips: List<Tip>, strokes: [Stroke], 
   }
 
   // The tips go down together, so in a trough the first tip also picks up what the last one brings.
-  leave_traces(edit wells, tips, strokes)
+  leave_traces(edit wells, tips, strokes, if action is :dispense { :dispensed } else { :touched })
   pick_up_traces(wells, edit tips, strokes)
   match action {
     :draw(height) => draw(edit wells, edit tips, strokes, height)
     :dispense => dispense(edit wells, edit tips, strokes)
+    :mix(height) => {
+      draw(edit wells, edit tips, strokes, height)
+      dispense(edit wells, edit tips, strokes)
+    }
   }
 }
 
-fn leave_traces(edit wells: List<Well>, tips: [Tip], strokes: [Stroke]) {
+fn leave_traces(edit wells: List<Well>, tips: [Tip], strokes: [Stroke], arrival: Arrival) {
   require every stroke in strokes { stroke.well < wells.size and stroke.tip < tips.size }
 
   claim wells.size == (old wells).size
@@ -93,7 +97,7 @@ fn leave_traces(edit wells: List<Well>, tips: [Tip], strokes: [Stroke]) {
   }
 
   for stroke in strokes {
-    wells[stroke.well].receive(tips[stroke.tip].liquid.traces()) catch reason {
+    wells[stroke.well].receive(tips[stroke.tip].liquid.traces(), arrival) catch reason {
       fail stroke.refusal(reason)
     }
   }

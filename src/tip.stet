@@ -29,5 +29,8 @@ pub fn Tip.draw(edit self, edit well: Well, volume: Nanoliters, height: Micromet
 // If the well refuses the liquid, discard this tip, which has already let go of it.
 pub fn Tip.dispense(edit self, edit well: Well, volume: Nanoliters) {
   if volume > @liquid.volume { fail Reason.short }
-  well.receive(@liquid.withdraw(volume))
+  well.receive(@liquid.withdraw(volume), :dispensed)
 }
+
+// Returns all that the tip holds, and leaves it with the traces.
+pub fn Tip.blow_out(edit self) -> Liquid { replace(edit @liquid, @liquid.traces()) }

@@ -1,11 +1,15 @@
 // One well, and what may go into it.
-import ./liquid { Ingredient, Liquid, Nanoliters }
+import ./liquid { Ingredient, Liquid, Measure, Nanoliters }
 import ./refusal { Reason }
 import ./shape { Micrometers, Shape }
 
 pub type Role =
   | plain
   | shared  // A caller loaded a reagent here, which any number of samples may depend on.
+  | pool    // A caller means to combine samples here.
+
+// How liquid gets into a well. A tip that goes in to draw or to mix isn't dispensing.
+pub type Arrival = dispensed | loaded | touched
 
 pub type Well { pub readonly shape: Shape, pub readonly role: Role, pub readonly liquid: Liquid }
   // Nothing spills.
@@ -14,14 +18,14 @@ pub type Well { pub readonly shape: Shape, pub readonly role: Role, pub readonly
   // A shared reagent never has even a trace of a sample.
   claim if @role is :shared { @liquid.is_free_of_samples() }
 
-  // A well never gets clean again, and a shared reagent stays shared.
+  // A well never gets clean again, and a shared reagent or a pool stays one.
   claim every method {
     @liquid.has_all_of(old @liquid) and (if old @role is not :plain { @role == old @role })
   }
 
-  // A well that has a sample never gains another.
+  // A well that has a sample never gains another, unless it's a pool.
   claim every method {
-    if not (old @liquid).is_free_of_samples() {
+    if old @role is not :pool and not (old @liquid).is_free_of_samples() {
       every ingredient: Ingredient {
         if ingredient.kind is :sample and @liquid.has(ingredient) { old @liquid.has(ingredient) }
       }
@@ -35,16 +39,31 @@ pub fn Well.height(self) -> Micrometers { @shape.height_of(@liquid.volume) }
 // Adds liquid by hand.
 pub fn Well.load(edit self, ingredient: Ingredient, volume: Nanoliters) {
   claim if succeeds and ingredient.kind is :reagent { @role is :shared }
+  claim if succeeds {
+    every measure: Measure {
+      is_counted = measure is :everything or measure == :only(ingredient)
+      @liquid.quantity(measure)
+        == old @liquid.quantity(measure) + if is_counted { volume } else { 0 }
+    }
+  }
 
-  if ingredient.kind is :reagent and @liquid.has_sample() { fail Reason.shared }
-  @receive(Liquid.of(ingredient, volume))
+  if ingredient.kind is :reagent and (@role is :pool or @liquid.has_sample()) { fail Reason.shared }
+  @receive(Liquid.of(ingredient, volume), :loaded)
   if ingredient.kind is :reagent { @role = :shared }
 }
 
-pub fn Well.receive(edit self, incoming: Liquid) {
+pub fn Well.make_pool(edit self) {
+  if @role is :shared { fail Reason.shared }
+  @role = :pool
+}
+
+pub fn Well.receive(edit self, incoming: Liquid, arrival: Arrival) {
   if incoming.has_sample() {
     if @role is :shared { fail Reason.shared }
-    if @liquid.has_sample() and not @liquid.has_same_samples(incoming) { fail Reason.mixup }
+    is_pooling = @role is :pool and arrival is :dispensed
+    if not is_pooling and @liquid.has_sample() and not @liquid.has_same_samples(incoming) {
+      fail Reason.mixup
+    }
   }
 
   if incoming.volume > @shape.capacity() - @liquid.volume { fail Reason.spill }
