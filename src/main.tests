@@ -52,6 +52,19 @@ test "when callers want the same slot at once, one gets it" {
   })
 }
 
+test "when callers want the last of a reagent at once, one gets it for all eight tips" {
+  with_server(() => {
+    simulate(only: [], () => {
+      setup = "PLACE 1 tips200\nPLACE 2 trough12\nREAGENT 2:A1 water 700\nPICKUP 1:A1\n"
+      expect send("owner", setup) == "OK\n".repeat(4)
+      replies = tasks.map_index(3, i => send("c{i}", "DRAW 2:A1 50\n"))
+      expect replies.count(reply => reply == "OK\n") == 1
+      expect replies.count(reply => reply.starts_with("ERR air tip=6 well=2:A1 - ")) == 2
+      expect send("owner", "TOTALS\n") == "OK 4\nloaded 700\nwells 300\ntips 400\nwaste 0\n"
+    })
+  })
+}
+
 test "a shutdown doesn't wait for an idle caller" {
   with_server(() => {
     expect send("a", "DECK\n") == "OK 0\n"
