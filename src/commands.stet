@@ -1,7 +1,7 @@
 // The requests that change the deck.
 import ./address { Block }
 import ./deck { Deck, Portion }
-import ./liquid { Ingredient, Name, Nanoliters }
+import ./liquid { Ingredient, Nanoliters }
 import ./protocol { Command }
 import ./refusal { Reason }
 
@@ -26,7 +26,7 @@ fn portions(wells: Block, ingredient: Ingredient, volume: Nanoliters) -> List<Po
       return Portion { position, ingredient, volume }
     }
 
-    name = Name.of("{ingredient.name}-{position}") else fail Reason.name
-    Portion { position, ingredient: Ingredient { kind: :sample, name }, volume }
+    sample = Ingredient.new(:sample, "{ingredient.name.value}-{position}") else fail Reason.name
+    Portion { position, ingredient: sample, volume }
   })
 }

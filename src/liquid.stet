@@ -3,8 +3,18 @@
 pub type Nanoliters = Int where it >= 0
 
 pub type Kind = sample | reagent
-pub type Name = Text where is_name(it)
-pub data Ingredient { kind: Kind, name: Name }
+type Name = Text where is_name(it)
+
+// A pooled ingredient can be in thousands of wells, which all share one copy of its name.
+pub data Ingredient { kind: Kind, name: Frozen<Name> }
+
+pub fn Ingredient.new(kind: Kind, name: Str) -> Ingredient? {
+  Ingredient { kind, name: Frozen.of(try Name.of(name)) }
+}
+
+pub Ingredient is Shown {
+  fn text(self) -> Text { "{@kind.name} {@name.value}" }
+}
 
 fn is_name(text: Str) -> Bool {
   1 <= text.size <= 48

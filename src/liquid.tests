@@ -1,4 +1,6 @@
-fn reagent(number: Int) -> Ingredient { Ingredient { kind: :reagent, name: "r{number}" } }
+fn reagent(number: Int) -> Ingredient {
+  Ingredient.new(:reagent, "r{number}") else panic("that is a name")
+}
 
 fn blend(amounts: [Int]) -> Liquid {
   var liquid = Liquid.empty()

@@ -136,8 +136,7 @@ fn random_move(edit rng: random.Rng, tip_count: Int) -> Move {
 
 fn expect_same(real: Liquid, modeled: Vessel) {
   expect real.volume == modeled.volume
-  expect Set.of(real.amounts.value.map((each, _) => "{each.kind.name} {each.name}"))
-    == modeled.touched
+  expect Set.of(real.amounts.value.map((each, _) => "{each}")) == modeled.touched
 }
 
 fn expect_agreement(edit deck: Deck, model: Model) {

@@ -1,7 +1,7 @@
 // Parses a line into a request. README.md lists the commands.
 import ./address { Address, Block, Column, Position, Row, SlotNumber }
 import ./labware { Model }
-import ./liquid { Ingredient, Kind, Name, Nanoliters }
+import ./liquid { Ingredient, Kind, Nanoliters }
 import ./refusal { Reason }
 import ./shape { Micrometers }
 import ./steps { Action, Step, Volumes }
@@ -76,7 +76,7 @@ fn only_argument(arguments: [Str]) -> Str {
 fn parse_load(kind: Kind, arguments: [Str]) -> Command {
   [wells, name, volume] = arguments else fail Reason.syntax
   block = parse_block(wells)
-  :load(block, Ingredient { kind, name: Name.of(name) else fail Reason.name }, parse_volume(volume))
+  :load(block, Ingredient.new(kind, name) else fail Reason.name, parse_volume(volume))
 }
 
 fn parse_pick_up(arguments: [Str]) -> Command {

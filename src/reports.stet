@@ -72,7 +72,7 @@ fn total_lines(deck: Deck) -> List<Text> {
 fn ingredient_lines(liquid: Liquid) -> List<Text> {
   var lines = liquid.amounts.value.map((ingredient, amount) => {
     quantity: Text = if amount == 0 { "trace" } else { format_thousandths(amount) }
-    "{ingredient.kind.name} {ingredient.name} {quantity}"
+    "{ingredient} {quantity}"
   })
 
   lines.sort()
