@@ -19,6 +19,14 @@ pub fn run(edit deck: Deck, command: Command) {
   }
 }
 
+// The others are allowed even when memory is short, so that a caller can free some.
+pub fn may_grow_deck(command: Command) -> Bool {
+  match command {
+    :place(_, _) | :load(_, _, _) | :pipette(_) => true
+    :discard(_) | :make_pools(_) | :pick_up(_, _) | :blow_out | :drop_tips | :reset => false
+  }
+}
+
 // A reagent is the same throughout a block, but each well has its own sample, such as dna-A1.
 fn portions(wells: Block, ingredient: Ingredient, volume: Nanoliters) -> List<Portion> {
   wells.positions().map(position => {

@@ -42,6 +42,17 @@ test "loading can't mix up samples, or put one with a shared reagent" {
   expect send(edit deck, "REAGENT 1:A1 water 5") == "ERR shared well=1:A1"
 }
 
+test "a run can have 20,000 ingredients, and then only more of the reagents that it has" {
+  var deck = deck_after(["PLACE 1 pcr96", "REAGENT 1:H12 water 1", "SAMPLE 1:A1-F5 dna 1"])
+  for number in 0..52 {
+    perform(edit deck, ["PLACE 2 flat384", "SAMPLE 2:A1-P24 plate{number} 1", "DISCARD 2"])
+  }
+
+  perform(edit deck, ["SAMPLE 1:A6 last 1", "REAGENT 1:A7 water 1"])
+  expect send(edit deck, "SAMPLE 1:A8 extra 1") == "ERR quota"
+  expect send(edit deck, "REAGENT 1:A8 tris 1") == "ERR quota"
+}
+
 test "a request that makes no sense is told why" {
   var deck = deck_after(["PLACE 1 pcr96", "PLACE 2 tips20"])
   for (line, reason) in [

@@ -5,6 +5,7 @@ import ./liquid { Liquid, Measure }
 import ./well { Well }
 
 pub data Plate { model: PlateModel, wells: List<Well> }
+  where wells.size == model.rows * model.columns
 
 pub fn Plate.new(model: PlateModel) -> Plate {
   claim every measure: Measure { result.quantity(measure) == 0 }

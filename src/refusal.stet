@@ -23,6 +23,7 @@ pub table Reason | message: Str {
   reach          | "that is off the edge of the labware"
   duplicate      | "a sample already has that name"
   quota          | "there are too many samples and reagents"
+  memory         | "the server is low on memory, so discard a plate or reset"
   spill          | "the well would overflow"
   overfill       | "the tip can't hold that much"
   air            | "the liquid would fall below the tip, which would draw air"

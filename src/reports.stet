@@ -3,7 +3,10 @@ import ./address { Address }
 import ./deck { Deck }
 import ./liquid { Liquid }
 import ./protocol { Query }
+import ./tip
 import ./units { format_thousandths }
+
+const memory_per_line = 256  // In bytes, for the line itself and its copy in the reply.
 
 // Returns the reply, which is a count of lines and then those lines.
 pub fn answer(deck: Deck, query: Query) -> Text {
@@ -18,6 +21,17 @@ pub fn answer(deck: Deck, query: Query) -> Text {
   var reply = "OK {lines.size}"
   for line in lines { reply.add("\n{line}") }
   reply
+}
+
+// An upper bound on the memory for a reply's lists of ingredients.
+pub fn memory_for(deck: Deck, query: Query) -> Int {
+  lists = match query {
+    :deck | :totals => 0
+    :well(_) | :waste => 1
+    :tips => tip.tips_per_head
+  }
+
+  lists * deck.loaded.amounts.value.size * memory_per_line
 }
 
 fn slot_lines(deck: Deck) -> List<Text> {

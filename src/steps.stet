@@ -21,6 +21,10 @@ pub data Stroke { tip: Size, well: Size, address: Address, volume: Nanoliters }
 
 // Finds the well under each tip that takes part. In a trough, they're all over the same one.
 pub fn Step.strokes(self, plate: Plate, tip_count: Size) -> List<Stroke> {
+  claim if succeeds {
+    every stroke in result { stroke.well < plate.wells.size and stroke.tip < tip_count }
+  }
+
   if tip_count == 0 { fail Reason.no_tips }
   volumes = match @volumes {
     :same(volume) => List.filled(tip_count, volume)

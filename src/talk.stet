@@ -1,6 +1,7 @@
 // Handles one connection: it reads each line, carries it out, and sends the reply.
 import net
 import shared_state { SharedState }
+import server/config
 import server/listener
 import ./commands
 import ./deck { Deck }
@@ -24,10 +25,11 @@ pub fn handle_connection(edit connection: listener.Connection) {
   loop {
     connection.mark_idle()  // A shutdown doesn't wait for a connection that is between requests.
     line = connection.read_line(max_line_size)
-    reply = respond(line) catch failure {
+    reply = respond(edit connection, line) catch failure {
       refusal = match failure {
         Reason(reason) => Refusal { reason }
         Refusal(located) => located
+        listener.EndReason(end) => fail end
       }
 
       connection.send("{refusal.line()}\n")
@@ -41,14 +43,23 @@ pub fn handle_connection(edit connection: listener.Connection) {
   }
 }
 
-fn respond(line: [u8]) -> Text? {
+fn respond(edit connection: listener.Connection, line: [u8]) -> Text? {
   match try protocol.parse(line) {
-    :query(query) => shared_state.read(Robot, deck => reports.answer(deck, query))
+    :query(query) => {
+      connection.reserve_memory(shared_state.read(Robot, deck => reports.memory_for(deck, query)))
+      shared_state.read(Robot, deck => reports.answer(deck, query))
+    }
     :command(command) => {
+      if commands.may_grow_deck(command) and not has_room_to_grow() { fail Reason.memory }
       shared_state.change(Robot, (deck, _) => commands.run(edit deck, command))
       "OK"
     }
   }
+}
+
+// The deck stops growing while there's still room to report on it.
+fn has_room_to_grow() -> Bool {
+  config.has_memory_for_growth(shared_state.read(Robot, deck => reports.memory_for(deck, :tips)))
 }
 
 pub fn send_goodbye(socket: net.Conn, reason: listener.EndReason) {
