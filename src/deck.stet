@@ -34,6 +34,9 @@ pub type Deck {
       == @loaded.quantity(measure)
   }
 
+  // Only loading changes what the total has to be.
+  claim every method except [load] { identical(@loaded, old @loaded) }
+
   // A command that is refused changes nothing, so if one tip can't perform a step, none does.
   claim every method {
     if fails { identical(self, old self) }

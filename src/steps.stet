@@ -75,6 +75,13 @@ pub fn perform(edit wells: List<Well>, edit tips: List<Tip>, strokes: [Stroke], 
     }
   }
 
+  // A tip that has been in a well has touched all that was there.
+  claim if succeeds {
+    every stroke in strokes {
+      tips[stroke.tip].liquid.has_all_of((old wells)[stroke.well].liquid)
+    }
+  }
+
   // The tips go down together, so in a trough the first tip also picks up what the last one brings.
   leave_traces(edit wells, tips, strokes, if action is :dispense { :dispensed } else { :touched })
   pick_up_traces(wells, edit tips, strokes)
@@ -93,7 +100,10 @@ fn leave_traces(edit wells: List<Well>, tips: [Tip], strokes: [Stroke], arrival:
 
   claim wells.size == (old wells).size
   claim is_conserved(wells, tips, old wells, tips)
-  claim every index, well in wells { well.role == (old wells)[index].role }
+  claim every index, well in wells {
+    well.role == (old wells)[index].role and well.liquid.has_all_of((old wells)[index].liquid)
+  }
+
   claim if succeeds {
     every stroke in strokes {
       wells[stroke.well].liquid.has_all_of(tips[stroke.tip].liquid)
@@ -122,6 +132,7 @@ fn pick_up_traces(wells: [Well], edit tips: List<Tip>, strokes: [Stroke]) {
 fn draw(edit wells: List<Well>, edit tips: List<Tip>, strokes: [Stroke], height: Micrometers) {
   claim tips.size == (old tips).size
   claim if succeeds { is_conserved(wells, tips, old wells, old tips) }
+  claim every index, tip in tips { tip.liquid.has_all_of((old tips)[index].liquid) }
 
   for stroke in strokes {
     tips[stroke.tip].draw(edit wells[stroke.well], stroke.volume, height) catch reason {
@@ -133,6 +144,7 @@ fn draw(edit wells: List<Well>, edit tips: List<Tip>, strokes: [Stroke], height:
 fn dispense(edit wells: List<Well>, edit tips: List<Tip>, strokes: [Stroke]) {
   claim tips.size == (old tips).size
   claim if succeeds { is_conserved(wells, tips, old wells, old tips) }
+  claim every index, tip in tips { tip.liquid.has_all_of((old tips)[index].liquid) }
 
   for stroke in strokes {
     tips[stroke.tip].dispense(edit wells[stroke.well], stroke.volume) catch reason {
