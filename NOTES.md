@@ -13,3 +13,17 @@
 4. Nothing spills. No well or tip ever holds more than fits in it.
 5. No tip draws air. The liquid still reaches the end of the tip when a draw is over.
 6. My samples never meet, even as a trace, unless I dispense them into a pool.
+
+## Other rules
+- A tip touches every well that it draws from, dispenses into or mixes, however low the liquid is. Both then have a trace of all that either had.
+- If a tip and a well both have samples, they have to be the same ones, unless the tip is dispensing into a pool. That goes for tips that share a trough, too.
+- A tip that has dispensed into a pool has touched the whole pool. A portion of a pool can be moved to another well, which doesn't become a pool.
+- A tip that has touched only reagents may enter any reagent. The trace shows in the well's report.
+- Emptying a well doesn't clean it, and a shared reagent or a pool stays one until its plate is discarded.
+- A reagent can't be loaded into a pool or a well that has a sample, and a sample can't be loaded where there is another.
+- Each sample needs a name of its own, which stays taken until a reset.
+- Liquids blend at once, so mixing only changes a well's makeup if the tip already holds something.
+- A well spills only above its brim. Tips displace nothing, and nothing evaporates or clings.
+- The volume that reaches a height is rounded up to a nanoliter, and a reported height is rounded down to a micrometer.
+- A tip is used once, and the head has to drop its tips before it picks up more.
+- Blank lines and comments get no reply. After a refusal that leaves the connection open, a script's later lines still run.
