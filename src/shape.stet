@@ -59,6 +59,8 @@ pub fn Shape.height_of(self, volume: Nanoliters) -> Micrometers {
   var reached = 0, too_high = @depth + 1
   while too_high - reached > 1 {
     invariant 0 <= reached < too_high <= @depth + 1 and @volume_to_reach(reached) <= volume
+
+    // The height is below `too_high`, which is over the brim or takes more liquid than there is.
     invariant too_high > @depth or volume < @volume_to_reach(too_high)
 
     middle = (reached + too_high) / 2
