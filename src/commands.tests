@@ -312,3 +312,25 @@ test "a sample's name stays taken after its plate is discarded, until a reset" {
   perform(edit deck, ["RESET"])
   expect deck == Deck.new()
 }
+
+// ## Odd input
+
+// `send` fails the test if a refusal changes the deck.
+test "any arguments get a reply, and none makes a request panic" (text: Text, number: Int) {
+  var deck = bench(["PICKUP 1:A1 2", "DRAW 2:A1 20"])
+  for word in [text, "{number}", "{number}.5"] {
+    for line in [
+      "PLACE {word} pcr96",
+      "WELL 3:A{word}",
+      "POOL 4:A1-{word}",
+      "SAMPLE 4:A1-B1 {word} 1",
+      "REAGENT 2:A1 water {word}",
+      "PICKUP 1:A2 {word}",
+      "DRAW {word} 1",
+      "MIX 2:A1 1 AT {word}",
+      "DISPENSE 4:A2 1,{word}",
+    ] {
+      expect send(edit deck, line).words().first() is some("OK" | "ERR")
+    }
+  }
+}
