@@ -4,8 +4,13 @@ import ./deck { Deck, Portion }
 import ./liquid { Ingredient, Nanoliters }
 import ./protocol { Command }
 import ./refusal { Reason }
+import ./rules
 
 pub fn run(edit deck: Deck, command: Command) {
+  // Deck's own claims wouldn't stop this from calling the wrong method, or replacing the deck.
+  claim if fails { identical(deck, old deck) }
+  claim if succeeds and command is :pipette(step) { rules.is_carried_out(step, old deck, deck) }
+
   match command {
     :place(slot, model) => deck.place(slot, model)
     :discard(slot) => deck.discard(slot)

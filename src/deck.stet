@@ -5,6 +5,7 @@ import ./liquid { Ingredient, Liquid, Measure, Nanoliters }
 import ./plate { Plate }
 import ./rack { Rack }
 import ./refusal { Reason, Refusal }
+import ./rules
 import ./steps { Step }
 import ./tip { Tip, TipCount }
 import ./well { Well }
@@ -57,6 +58,16 @@ pub fn Deck.plate(self, slot: SlotNumber) -> read Plate {
 }
 
 pub fn Deck.well(self, address: Address) -> read Well {
+  // A report looks at the well that a step's first tip goes into, when both have this address.
+  claim if succeeds {
+    @slots[address.slot - 1] is :plate(found)
+      and address.position.row < found.model.rows
+      and identical(
+        result,
+        found.wells[address.position.column * found.model.rows + address.position.row],
+      )
+  }
+
   plate = @plate(address.slot)
   plate.wells[plate.index_of(address.position) else fail Reason.reach]
 }
@@ -178,6 +189,8 @@ pub fn Deck.drop_tips(edit self) {
 // ## Pipetting
 
 pub fn Deck.pipette(edit self, step: Step) {
+  claim if succeeds { rules.is_carried_out(step, old self, self) }
+
   slot = step.address.slot
   var plate = copy @plate(slot), tips = copy @tips
   strokes = step.strokes(plate, tips.size)

@@ -1,8 +1,11 @@
 // One step of the head, in which each tip goes into a well and moves some liquid.
+part step_terms
+
 import ./address { Address }
 import ./liquid { Measure, Nanoliters }
 import ./plate { Plate }
 import ./refusal { Reason, Refusal }
+import ./rules
 import ./shape { Micrometers }
 import ./tip { Tip }
 import ./well { Arrival, Well }
@@ -22,7 +25,22 @@ pub data Stroke { tip: Size, well: Size, address: Address, volume: Nanoliters }
 // Finds the well under each tip that takes part. In a trough, they're all over the same one.
 pub fn Step.strokes(self, plate: Plate, tip_count: Size) -> List<Stroke> {
   claim if succeeds {
-    every stroke in result { stroke.well < plate.wells.size and stroke.tip < tip_count }
+    every stroke in result {
+      stroke.well < plate.wells.size and stroke.tip < tip_count and stroke.volume > 0
+    }
+  }
+
+  claim if succeeds {
+    every tip in 0..tip_count {
+      volume_by_tip(result, tip) == rules.volume_for(self, tip)
+        and (if rules.volume_for(self, tip) > 0 { rules.is_over_plate(self, plate.model, tip) })
+    }
+  }
+
+  claim if succeeds {
+    every well in 0..plate.wells.size {
+      volume_by_well(result, well) == rules.volume_at(self, plate.model, tip_count, well)
+    }
   }
 
   if tip_count == 0 { fail Reason.no_tips }
@@ -35,6 +53,14 @@ pub fn Step.strokes(self, plate: Plate, tip_count: Size) -> List<Stroke> {
 
   var strokes = List<Stroke>()
   for tip, volume in volumes {
+    invariant every each in 0..tip_count {
+      volume_by_tip(strokes, each) == if each < tip { rules.volume_for(self, each) } else { 0 }
+    }
+
+    invariant every each in 0..plate.wells.size {
+      volume_by_well(strokes, each) == rules.volume_at(self, plate.model, tip, each)
+    }
+
     if volume == 0 { continue }
     address = @address.rows_down(tip * plate.model.rows_per_tip)
       else fail Refusal { reason: :reach, tip: tip + 1 }
@@ -50,21 +76,14 @@ fn Stroke.refusal(self, reason: Reason) -> Refusal {
   Refusal { reason, tip: @tip + 1, well: @address }
 }
 
-// Whether the wells and the tips together hold the same as before, in all and of each ingredient.
-pub spec fn is_conserved(wells: [Well], tips: [Tip], old_wells: [Well], old_tips: [Tip]) -> Bool {
-  every measure: Measure {
-    wells.sum(well => well.liquid.quantity(measure)) + tips.sum(tip => tip.liquid.quantity(measure))
-      == old_wells.sum(well => well.liquid.quantity(measure))
-        + old_tips.sum(tip => tip.liquid.quantity(measure))
-  }
-}
-
 // If this fails, discard the wells and the tips, since some strokes may have been made.
 pub fn perform(edit wells: List<Well>, edit tips: List<Tip>, strokes: [Stroke], action: Action) {
   require every stroke in strokes { stroke.well < wells.size and stroke.tip < tips.size }
 
   claim tips.size == (old tips).size
   claim if succeeds { is_conserved(wells, tips, old wells, old tips) }
+  claim if succeeds { is_moved(wells, tips, old wells, old tips, strokes, action) }
+  claim keeps_idle_tips(tips, old tips, strokes) and keeps_idle_wells(wells, old wells, strokes)
 
   // A tip that has touched a sample never enters a shared reagent.
   claim if succeeds {
@@ -100,6 +119,8 @@ fn leave_traces(edit wells: List<Well>, tips: [Tip], strokes: [Stroke], arrival:
 
   claim wells.size == (old wells).size
   claim is_conserved(wells, tips, old wells, tips)
+  claim keeps_idle_wells(wells, old wells, strokes)
+  claim every index, well in wells { well.liquid.volume == (old wells)[index].liquid.volume }
   claim every index, well in wells {
     well.role == (old wells)[index].role and well.liquid.has_all_of((old wells)[index].liquid)
   }
@@ -122,6 +143,8 @@ fn pick_up_traces(wells: [Well], edit tips: List<Tip>, strokes: [Stroke]) {
 
   claim tips.size == (old tips).size
   claim is_conserved(wells, tips, wells, old tips)
+  claim keeps_idle_tips(tips, old tips, strokes)
+  claim every index, tip in tips { tip.liquid.volume == (old tips)[index].liquid.volume }
   claim every stroke in strokes {
     tips[stroke.tip].liquid.has_all_of(wells[stroke.well].liquid)
   }
@@ -133,8 +156,14 @@ fn draw(edit wells: List<Well>, edit tips: List<Tip>, strokes: [Stroke], height:
   claim tips.size == (old tips).size
   claim if succeeds { is_conserved(wells, tips, old wells, old tips) }
   claim every index, tip in tips { tip.liquid.has_all_of((old tips)[index].liquid) }
+  claim keeps_idle_tips(tips, old tips, strokes) and keeps_idle_wells(wells, old wells, strokes)
+  claim if succeeds {
+    is_moved(wells, tips, old wells, old tips, strokes, :draw(height))
+  }
 
-  for stroke in strokes {
+  for at, stroke in strokes {
+    invariant is_moved(wells, tips, old wells, old tips, strokes[..at], :draw(height))
+
     tips[stroke.tip].draw(edit wells[stroke.well], stroke.volume, height) catch reason {
       fail stroke.refusal(reason)
     }
@@ -145,8 +174,14 @@ fn dispense(edit wells: List<Well>, edit tips: List<Tip>, strokes: [Stroke]) {
   claim tips.size == (old tips).size
   claim if succeeds { is_conserved(wells, tips, old wells, old tips) }
   claim every index, tip in tips { tip.liquid.has_all_of((old tips)[index].liquid) }
+  claim keeps_idle_tips(tips, old tips, strokes) and keeps_idle_wells(wells, old wells, strokes)
+  claim if succeeds {
+    is_moved(wells, tips, old wells, old tips, strokes, :dispense)
+  }
 
-  for stroke in strokes {
+  for at, stroke in strokes {
+    invariant is_moved(wells, tips, old wells, old tips, strokes[..at], :dispense)
+
     tips[stroke.tip].dispense(edit wells[stroke.well], stroke.volume) catch reason {
       fail stroke.refusal(reason)
     }

@@ -1,0 +1,85 @@
+// The terms of the claims about whole commands. They speak of what the caller wrote and of the deck
+// before and after, and they call none of the code that carries a command out.
+import ./deck { Deck }
+import ./labware { PlateModel }
+import ./plate { Plate }
+import ./steps { Action, Step }
+import ./tip { Tip }
+
+// ## What a step asks for
+
+pub spec fn volume_for(step: Step, tip: Int) -> Int {
+  match step.volumes {
+    :same(volume) => volume
+    :per_tip(listed) => listed.get(tip) else 0
+  }
+}
+
+pub spec fn row_under(step: Step, model: PlateModel, tip: Int) -> Int {
+  step.address.position.row + tip * model.rows_per_tip
+}
+
+pub spec fn is_over_plate(step: Step, model: PlateModel, tip: Int) -> Bool {
+  row_under(step, model, tip) < model.rows and step.address.position.column < model.columns
+}
+
+// An index into the plate's wells, if the tip is over the plate.
+pub spec fn well_under(step: Step, model: PlateModel, tip: Int) -> Int {
+  step.address.position.column * model.rows + row_under(step, model, tip)
+}
+
+// The volumes of all the tips that go into one well, which in a trough can be eight.
+pub spec fn volume_at(step: Step, model: PlateModel, tip_count: Int, well: Int) -> Int {
+  range_list(0, tip_count).sum(tip => {
+    if well_under(step, model, tip) == well { volume_for(step, tip) } else { 0 }
+  })
+}
+
+// How much more a tip holds after it has moved this volume.
+pub spec fn gain(action: Action, volume: Int) -> Int {
+  match action {
+    :draw(_) => volume
+    :dispense => -volume
+    :mix(_) => 0
+  }
+}
+
+// ## What an accepted step does
+
+// Every tip that has a volume moved just that much, and the other tips are as they were.
+pub spec fn moved_tips(step: Step, before: [Tip], after: [Tip]) -> Bool {
+  after.size == before.size and every index, tip in after {
+    volume = volume_for(step, index)
+    tip.liquid.volume == before[index].liquid.volume + gain(step.action, volume)
+      and (if volume == 0 { identical(tip, before[index]) })
+  }
+}
+
+// Every well lost what the tips in it gained, and the other wells are as they were.
+pub spec fn moved_wells(step: Step, tip_count: Int, before: Plate, after: Plate) -> Bool {
+  after.model == before.model and every index, well in after.wells {
+    volume = volume_at(step, before.model, tip_count, index)
+    well.liquid.volume == before.wells[index].liquid.volume - gain(step.action, volume)
+      and (if volume == 0 { identical(well, before.wells[index]) })
+  }
+}
+
+pub spec fn keeps_other_slots(slot: Int, before: Deck, after: Deck) -> Bool {
+  every index, each in after.slots {
+    if index != slot - 1 { identical(each, before.slots[index]) }
+  }
+}
+
+// The step did all that the caller asked for, and nothing else.
+pub spec fn is_carried_out(step: Step, before: Deck, after: Deck) -> Bool {
+  slot = step.address.slot
+  :plate(plate) = before.slots[slot - 1] else return false
+  :plate(changed) = after.slots[slot - 1] else return false
+  moved_tips(step, before.tips, after.tips)
+    and moved_wells(step, before.tips.size, plate, changed)
+    and every tip in 0..before.tips.size {
+      if volume_for(step, tip) > 0 { is_over_plate(step, plate.model, tip) }
+    }
+    and keeps_other_slots(slot, before, after)
+    and identical(after.waste, before.waste)
+}

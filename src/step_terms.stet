@@ -1,0 +1,58 @@
+// The terms of the claims about strokes, from which the rules in rules.stet are proved.
+part of steps
+
+pub spec fn volume_by_tip(strokes: [Stroke], tip: Int) -> Int {
+  claim result >= 0
+
+  strokes.sum(stroke => if stroke.tip == tip { stroke.volume } else { 0 })
+}
+
+pub spec fn volume_by_well(strokes: [Stroke], well: Int) -> Int {
+  claim result >= 0
+
+  strokes.sum(stroke => if stroke.well == well { stroke.volume } else { 0 })
+}
+
+// Whether the wells and the tips together hold the same as before, in all and of each ingredient.
+pub spec fn is_conserved(wells: [Well], tips: [Tip], old_wells: [Well], old_tips: [Tip]) -> Bool {
+  every measure: Measure {
+    wells.sum(well => well.liquid.quantity(measure)) + tips.sum(tip => tip.liquid.quantity(measure))
+      == old_wells.sum(well => well.liquid.quantity(measure))
+        + old_tips.sum(tip => tip.liquid.quantity(measure))
+  }
+}
+
+// Whether the tips that have no stroke are as they were.
+pub spec fn keeps_idle_tips(tips: [Tip], old_tips: [Tip], strokes: [Stroke]) -> Bool {
+  tips.size == old_tips.size and every index, tip in tips {
+    if every stroke in strokes { stroke.tip != index } { identical(tip, old_tips[index]) }
+  }
+}
+
+// Whether the wells that have no stroke are as they were.
+pub spec fn keeps_idle_wells(wells: [Well], old_wells: [Well], strokes: [Stroke]) -> Bool {
+  wells.size == old_wells.size and every index, well in wells {
+    if every stroke in strokes { stroke.well != index } { identical(well, old_wells[index]) }
+  }
+}
+
+// Whether each stroke's volume went between its well and its tip, as the action says.
+pub spec fn is_moved(
+  wells: [Well],
+  tips: [Tip],
+  old_wells: [Well],
+  old_tips: [Tip],
+  strokes: [Stroke],
+  action: Action,
+) -> Bool {
+  tips.size == old_tips.size
+    and wells.size == old_wells.size
+    and every index, tip in tips {
+      tip.liquid.volume
+        == old_tips[index].liquid.volume + rules.gain(action, volume_by_tip(strokes, index))
+    }
+    and every index, well in wells {
+      well.liquid.volume
+        == old_wells[index].liquid.volume - rules.gain(action, volume_by_well(strokes, index))
+    }
+}
