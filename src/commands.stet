@@ -9,7 +9,11 @@ import ./rules
 pub fn run(edit deck: Deck, command: Command) {
   // Deck's own claims wouldn't stop this from calling the wrong method, or replacing the deck.
   claim if fails { identical(deck, old deck) }
-  claim if succeeds and command is :pipette(step) { rules.is_carried_out(step, old deck, deck) }
+  claim if succeeds and command is :pipette(step) {
+    rules.is_carried_out(step, old deck, deck)
+      and rules.draws_no_air(step, old deck)
+      and rules.leaves_tips_covered(step, deck)
+  }
 
   match command {
     :place(slot, model) => deck.place(slot, model)

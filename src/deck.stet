@@ -190,6 +190,9 @@ pub fn Deck.drop_tips(edit self) {
 
 pub fn Deck.pipette(edit self, step: Step) {
   claim if succeeds { rules.is_carried_out(step, old self, self) }
+  claim if succeeds {
+    rules.draws_no_air(step, old self) and rules.leaves_tips_covered(step, self)
+  }
 
   slot = step.address.slot
   var plate = copy @plate(slot), tips = copy @tips

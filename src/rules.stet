@@ -83,3 +83,28 @@ pub spec fn is_carried_out(step: Step, before: Deck, after: Deck) -> Bool {
     and keeps_other_slots(slot, before, after)
     and identical(after.waste, before.waste)
 }
+
+// Every well that is drawn from or mixed still reaches the tips' height, even at the moment when
+// all the tips in it have drawn. For a mix, that's before any of them dispenses.
+pub spec fn draws_no_air(step: Step, before: Deck) -> Bool {
+  :draw(height) | :mix(height) = step.action else return true
+  :plate(plate) = before.slots[step.address.slot - 1] else return false
+  every index, well in plate.wells {
+    volume = volume_at(step, plate.model, before.tips.size, index)
+    if volume > 0 {
+      well.liquid.volume - volume >= well.shape.volume_to_reach(height)
+    }
+  }
+}
+
+// The same from the caller's side: afterward, WELL reports at least that height under every tip.
+// `Well.height` claims that this is what `reaches` means.
+pub spec fn leaves_tips_covered(step: Step, after: Deck) -> Bool {
+  :draw(height) | :mix(height) = step.action else return true
+  :plate(plate) = after.slots[step.address.slot - 1] else return false
+  every tip in 0..after.tips.size {
+    if volume_for(step, tip) > 0 {
+      plate.wells.get(well_under(step, plate.model, tip)) is some(well) and well.reaches(height)
+    }
+  }
+}

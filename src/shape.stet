@@ -1,4 +1,6 @@
 // The inside of a well, and how high a volume of liquid stands in it.
+part shape_lemmas
+
 import ./liquid { Nanoliters }
 
 const cubic_micrometers_per_nanoliter = 1_000_000
@@ -55,6 +57,17 @@ pub fn Shape.capacity(self) -> Nanoliters { @volume_to_reach(@depth) }
 pub fn Shape.height_of(self, volume: Nanoliters) -> Micrometers {
   claim result <= @depth and @volume_to_reach(result) <= volume
   claim result == @depth or volume < @volume_to_reach(result + 1)
+
+  // The search misses no height that the liquid reaches.
+  claim every height: Micrometers {
+    (height <= result) == (height <= @depth and @volume_to_reach(height) <= volume)
+  } by {
+    if height <= result {
+      higher_takes_more(self, height, result)
+    } else {
+      higher_takes_more(self, result + 1, height)
+    }
+  }
 
   var reached = 0, too_high = @depth + 1
   while too_high - reached > 1 {

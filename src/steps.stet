@@ -26,7 +26,10 @@ pub data Stroke { tip: Size, well: Size, address: Address, volume: Nanoliters }
 pub fn Step.strokes(self, plate: Plate, tip_count: Size) -> List<Stroke> {
   claim if succeeds {
     every stroke in result {
-      stroke.well < plate.wells.size and stroke.tip < tip_count and stroke.volume > 0
+      stroke.well < plate.wells.size
+        and stroke.tip < tip_count
+        and stroke.volume > 0
+        and stroke.well == rules.well_under(self, plate.model, stroke.tip)
     }
   }
 
@@ -34,6 +37,14 @@ pub fn Step.strokes(self, plate: Plate, tip_count: Size) -> List<Stroke> {
     every tip in 0..tip_count {
       volume_by_tip(result, tip) == rules.volume_for(self, tip)
         and (if rules.volume_for(self, tip) > 0 { rules.is_over_plate(self, plate.model, tip) })
+    }
+  }
+
+  claim if succeeds {
+    every tip in 0..tip_count {
+      if rules.volume_for(self, tip) > 0 {
+        any stroke in result { stroke.tip == tip }
+      }
     }
   }
 
@@ -84,6 +95,20 @@ pub fn perform(edit wells: List<Well>, edit tips: List<Tip>, strokes: [Stroke], 
   claim if succeeds { is_conserved(wells, tips, old wells, old tips) }
   claim if succeeds { is_moved(wells, tips, old wells, old tips, strokes, action) }
   claim keeps_idle_tips(tips, old tips, strokes) and keeps_idle_wells(wells, old wells, strokes)
+  claim every index, well in wells { well.shape == (old wells)[index].shape }
+
+  // No tip draws air, however many share its well.
+  claim if succeeds and action is :draw(height) | :mix(height) {
+    every stroke in strokes {
+      well = (old wells)[stroke.well]
+      well.liquid.volume - volume_by_well(strokes, stroke.well)
+        >= well.shape.volume_to_reach(height)
+    }
+  }
+
+  claim if succeeds and action is :draw(height) | :mix(height) {
+    every stroke in strokes { wells[stroke.well].reaches(height) }
+  }
 
   // A tip that has touched a sample never enters a shared reagent.
   claim if succeeds {
@@ -159,6 +184,10 @@ fn draw(edit wells: List<Well>, edit tips: List<Tip>, strokes: [Stroke], height:
   claim keeps_idle_tips(tips, old tips, strokes) and keeps_idle_wells(wells, old wells, strokes)
   claim if succeeds {
     is_moved(wells, tips, old wells, old tips, strokes, :draw(height))
+  }
+
+  claim if succeeds {
+    every stroke in strokes { wells[stroke.well].reaches(height) }
   }
 
   for at, stroke in strokes {

@@ -34,7 +34,15 @@ pub type Well { pub readonly shape: Shape, pub readonly role: Role, pub readonly
 
 pub fn Well.new(shape: Shape) -> Well { Well { shape, role: :plain, liquid: Liquid.empty() } }
 
-pub fn Well.height(self) -> Micrometers { @shape.height_of(@liquid.volume) }
+pub spec fn Well.reaches(self, height: Micrometers) -> Bool {
+  height <= @shape.depth and @shape.volume_to_reach(height) <= @liquid.volume
+}
+
+pub fn Well.height(self) -> Micrometers {
+  claim every height: Micrometers { (height <= result) == @reaches(height) }
+
+  @shape.height_of(@liquid.volume)
+}
 
 // Adds liquid by hand.
 pub fn Well.load(edit self, ingredient: Ingredient, volume: Nanoliters) {
@@ -80,6 +88,9 @@ pub fn Well.give(edit self, volume: Nanoliters, height: Micrometers) -> Liquid {
     result.volume == volume and @liquid.volume == old @liquid.volume - volume
   }
 
+  claim if succeeds { @reaches(height) }
+
+  proof shape.higher_takes_more(@shape, min(height, @shape.depth), height)
   if @liquid.volume - volume < @shape.volume_to_reach(height) { fail Reason.air }
   @liquid.withdraw(volume)
 }
