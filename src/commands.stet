@@ -13,6 +13,20 @@ pub fn run(edit deck: Deck, command: Command) {
     rules.is_carried_out(step, old deck, deck)
       and rules.draws_no_air(step, old deck)
       and rules.leaves_tips_covered(step, deck)
+      and rules.spares_reagents(step, old deck)
+      and rules.exchanges_traces(step, deck)
+  }
+
+  // No command swaps a used tip or well for a clean one.
+  claim rules.keeps_tip_traces(old deck.tips, deck.tips)
+    or (command is :drop_tips | :reset and deck.tips.is_empty())
+  claim if succeeds {
+    match command {
+      :discard(slot) =>
+        deck.slots[slot - 1] is :vacant and rules.keeps_other_slots(slot, old deck, deck)
+      :reset => every slot in deck.slots { slot is :vacant }
+      else => rules.keeps_plates(old deck, deck)
+    }
   }
 
   match command {

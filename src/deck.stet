@@ -43,6 +43,10 @@ pub type Deck {
     if fails { identical(self, old self) }
   }
 
+  // The only way to get a clean tip is to drop them all, and a clean well, to discard its plate.
+  claim every method except [drop_tips] { rules.keeps_tip_traces(old @tips, @tips) }
+  claim every method except [discard] { rules.keeps_plates(old self, self) }
+
 pub fn Deck.new() -> Deck {
   Deck {
     slots: List.filled(address.slot_count, Slot.vacant),
@@ -97,6 +101,10 @@ pub fn Deck.place(edit self, slot: SlotNumber, model: Model) {
 
 // Whatever a plate holds goes in the waste with it.
 pub fn Deck.discard(edit self, slot: SlotNumber) {
+  claim if succeeds {
+    @slots[slot - 1] is :vacant and rules.keeps_other_slots(slot, old self, self)
+  }
+
   match @slots[slot - 1] {
     :vacant => fail Reason.vacant
     :plate(plate) => @waste.add(plate.contents())
@@ -172,6 +180,8 @@ pub fn Deck.blow_out(edit self) {
 
 // Whatever the tips hold goes in the waste with them.
 pub fn Deck.drop_tips(edit self) {
+  claim if succeeds { @tips.is_empty() }
+
   if @tips.is_empty() { fail Reason.no_tips }
 
   for index, tip in @tips {
@@ -192,6 +202,10 @@ pub fn Deck.pipette(edit self, step: Step) {
   claim if succeeds { rules.is_carried_out(step, old self, self) }
   claim if succeeds {
     rules.draws_no_air(step, old self) and rules.leaves_tips_covered(step, self)
+  }
+
+  claim if succeeds {
+    rules.spares_reagents(step, old self) and rules.exchanges_traces(step, self)
   }
 
   slot = step.address.slot

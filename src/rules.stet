@@ -5,6 +5,7 @@ import ./labware { PlateModel }
 import ./plate { Plate }
 import ./steps { Action, Step }
 import ./tip { Tip }
+import ./well { Well }
 
 // ## What a step asks for
 
@@ -105,6 +106,58 @@ pub spec fn leaves_tips_covered(step: Step, after: Deck) -> Bool {
   every tip in 0..after.tips.size {
     if volume_for(step, tip) > 0 {
       plate.wells.get(well_under(step, plate.model, tip)) is some(well) and well.reaches(height)
+    }
+  }
+}
+
+// ## What is never forgotten
+
+// Every tip that was on the head is still in its place, with a trace of all that it had touched.
+pub spec fn keeps_tip_traces(before: [Tip], after: [Tip]) -> Bool {
+  before.size <= after.size and every index, tip in before {
+    after[index].model == tip.model and after[index].liquid.has_all_of(tip.liquid)
+  }
+}
+
+// Every well has its shape and its traces, and a shared reagent or a pool is still one.
+pub spec fn keeps_well_traces(before: [Well], after: [Well]) -> Bool {
+  after.size == before.size and every index, well in before {
+    after[index].shape == well.shape
+      and after[index].liquid.has_all_of(well.liquid)
+      and (if well.role is not :plain { after[index].role == well.role })
+  }
+}
+
+// Every plate is still in its slot, and none of its wells has forgotten anything.
+pub spec fn keeps_plates(before: Deck, after: Deck) -> Bool {
+  every index, slot in before.slots {
+    if slot is :plate(plate) {
+      after.slots[index] is :plate(later)
+        and later.model == plate.model
+        and keeps_well_traces(plate.wells, later.wells)
+    }
+  }
+}
+
+// A tip and the well that it has been in both have a trace of all that either has.
+pub spec fn exchanges_traces(step: Step, after: Deck) -> Bool {
+  :plate(plate) = after.slots[step.address.slot - 1] else return false
+  every index, tip in after.tips {
+    if volume_for(step, index) > 0 {
+      plate.wells.get(well_under(step, plate.model, index)) is some(well)
+        and tip.liquid.has_all_of(well.liquid)
+        and well.liquid.has_all_of(tip.liquid)
+    }
+  }
+}
+
+// No tip that has touched a sample goes into a shared reagent.
+pub spec fn spares_reagents(step: Step, before: Deck) -> Bool {
+  :plate(plate) = before.slots[step.address.slot - 1] else return false
+  every index, tip in before.tips {
+    if volume_for(step, index) > 0 and not tip.liquid.is_free_of_samples() {
+      plate.wells.get(well_under(step, plate.model, index)) is some(well)
+        and well.role is not :shared
     }
   }
 }

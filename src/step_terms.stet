@@ -56,3 +56,31 @@ pub spec fn is_moved(
         == old_wells[index].liquid.volume - rules.gain(action, volume_by_well(strokes, index))
     }
 }
+
+pub spec fn is_marked_alike(tip: Tip, well: Well) -> Bool {
+  tip.liquid.has_all_of(well.liquid) and well.liquid.has_all_of(tip.liquid)
+}
+
+// Whether no tip has two strokes.
+pub spec fn has_distinct_tips(strokes: [Stroke]) -> Bool {
+  every i in 0..strokes.size {
+    every j in 0..i { strokes[j].tip < strokes[i].tip }
+  }
+}
+
+// Whether each tip and each well has touched just what it had before.
+pub spec fn has_same_traces(
+  wells: [Well],
+  tips: [Tip],
+  old_wells: [Well],
+  old_tips: [Tip],
+) -> Bool {
+  tips.size == old_tips.size and wells.size == old_wells.size and every ingredient: Ingredient {
+    every index, tip in tips {
+      tip.liquid.has(ingredient) == old_tips[index].liquid.has(ingredient)
+    }
+      and every index, well in wells {
+        well.liquid.has(ingredient) == old_wells[index].liquid.has(ingredient)
+      }
+  }
+}

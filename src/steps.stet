@@ -2,7 +2,7 @@
 part step_terms
 
 import ./address { Address }
-import ./liquid { Measure, Nanoliters }
+import ./liquid { Ingredient, Measure, Nanoliters }
 import ./plate { Plate }
 import ./refusal { Reason, Refusal }
 import ./rules
@@ -33,6 +33,7 @@ pub fn Step.strokes(self, plate: Plate, tip_count: Size) -> List<Stroke> {
     }
   }
 
+  claim if succeeds { has_distinct_tips(result) }
   claim if succeeds {
     every tip in 0..tip_count {
       volume_by_tip(result, tip) == rules.volume_for(self, tip)
@@ -90,12 +91,13 @@ fn Stroke.refusal(self, reason: Reason) -> Refusal {
 // If this fails, discard the wells and the tips, since some strokes may have been made.
 pub fn perform(edit wells: List<Well>, edit tips: List<Tip>, strokes: [Stroke], action: Action) {
   require every stroke in strokes { stroke.well < wells.size and stroke.tip < tips.size }
+  proved require has_distinct_tips(strokes)
 
   claim tips.size == (old tips).size
   claim if succeeds { is_conserved(wells, tips, old wells, old tips) }
   claim if succeeds { is_moved(wells, tips, old wells, old tips, strokes, action) }
   claim keeps_idle_tips(tips, old tips, strokes) and keeps_idle_wells(wells, old wells, strokes)
-  claim every index, well in wells { well.shape == (old wells)[index].shape }
+  claim rules.keeps_tip_traces(old tips, tips) and rules.keeps_well_traces(old wells, wells)
 
   // No tip draws air, however many share its well.
   claim if succeeds and action is :draw(height) | :mix(height) {
@@ -124,6 +126,10 @@ pub fn perform(edit wells: List<Well>, edit tips: List<Tip>, strokes: [Stroke], 
     every stroke in strokes {
       tips[stroke.tip].liquid.has_all_of((old wells)[stroke.well].liquid)
     }
+  }
+
+  claim if succeeds {
+    every stroke in strokes { is_marked_alike(tips[stroke.tip], wells[stroke.well]) }
   }
 
   // The tips go down together, so in a trough the first tip also picks up what the last one brings.
@@ -165,7 +171,12 @@ fn leave_traces(edit wells: List<Well>, tips: [Tip], strokes: [Stroke], arrival:
 
 fn pick_up_traces(wells: [Well], edit tips: List<Tip>, strokes: [Stroke]) {
   require every stroke in strokes { stroke.well < wells.size and stroke.tip < tips.size }
+  proved require has_distinct_tips(strokes)
+  proved require every stroke in strokes {
+    wells[stroke.well].liquid.has_all_of(tips[stroke.tip].liquid)
+  }
 
+  claim every stroke in strokes { is_marked_alike(tips[stroke.tip], wells[stroke.well]) }
   claim tips.size == (old tips).size
   claim is_conserved(wells, tips, wells, old tips)
   claim keeps_idle_tips(tips, old tips, strokes)
@@ -174,10 +185,24 @@ fn pick_up_traces(wells: [Well], edit tips: List<Tip>, strokes: [Stroke]) {
     tips[stroke.tip].liquid.has_all_of(wells[stroke.well].liquid)
   }
 
-  for stroke in strokes { tips[stroke.tip].touch(wells[stroke.well]) }
+  for at, stroke in strokes {
+    invariant every each in strokes { wells[each.well].liquid.has_all_of(tips[each.tip].liquid) }
+    invariant every each in strokes[..at] {
+      tips[each.tip].liquid.has_all_of(wells[each.well].liquid)
+    }
+
+    tips[stroke.tip].touch(wells[stroke.well])
+  }
 }
 
 fn draw(edit wells: List<Well>, edit tips: List<Tip>, strokes: [Stroke], height: Micrometers) {
+  proved require every stroke in strokes {
+    stroke.well < wells.size
+      and stroke.tip < tips.size
+      and is_marked_alike(tips[stroke.tip], wells[stroke.well])
+  }
+
+  claim has_same_traces(wells, tips, old wells, old tips)
   claim tips.size == (old tips).size
   claim if succeeds { is_conserved(wells, tips, old wells, old tips) }
   claim every index, tip in tips { tip.liquid.has_all_of((old tips)[index].liquid) }
@@ -191,6 +216,7 @@ fn draw(edit wells: List<Well>, edit tips: List<Tip>, strokes: [Stroke], height:
   }
 
   for at, stroke in strokes {
+    invariant has_same_traces(wells, tips, old wells, old tips)
     invariant is_moved(wells, tips, old wells, old tips, strokes[..at], :draw(height))
 
     tips[stroke.tip].draw(edit wells[stroke.well], stroke.volume, height) catch reason {
@@ -200,6 +226,13 @@ fn draw(edit wells: List<Well>, edit tips: List<Tip>, strokes: [Stroke], height:
 }
 
 fn dispense(edit wells: List<Well>, edit tips: List<Tip>, strokes: [Stroke]) {
+  proved require every stroke in strokes {
+    stroke.well < wells.size
+      and stroke.tip < tips.size
+      and is_marked_alike(tips[stroke.tip], wells[stroke.well])
+  }
+
+  claim has_same_traces(wells, tips, old wells, old tips)
   claim tips.size == (old tips).size
   claim if succeeds { is_conserved(wells, tips, old wells, old tips) }
   claim every index, tip in tips { tip.liquid.has_all_of((old tips)[index].liquid) }
@@ -209,6 +242,7 @@ fn dispense(edit wells: List<Well>, edit tips: List<Tip>, strokes: [Stroke]) {
   }
 
   for at, stroke in strokes {
+    invariant has_same_traces(wells, tips, old wells, old tips)
     invariant is_moved(wells, tips, old wells, old tips, strokes[..at], :dispense)
 
     tips[stroke.tip].dispense(edit wells[stroke.well], stroke.volume) catch reason {
