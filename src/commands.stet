@@ -15,6 +15,13 @@ pub fn run(edit deck: Deck, command: Command) {
       and rules.leaves_tips_covered(step, deck)
       and rules.spares_reagents(step, old deck)
       and rules.exchanges_traces(step, deck)
+      and rules.avoids_mixups(step, old deck)
+      and rules.adds_only_to_pools(step, old deck, deck)
+      and rules.joins_samples_only_in_pools(step, old deck, deck)
+  }
+
+  claim if command is not :pipette(_) {
+    rules.adds_to_no_sample(old deck, deck) and rules.keeps_samples_apart(old deck, deck)
   }
 
   // No command swaps a used tip or well for a clean one.

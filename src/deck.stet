@@ -47,6 +47,10 @@ pub type Deck {
   claim every method except [drop_tips] { rules.keeps_tip_traces(old @tips, @tips) }
   claim every method except [discard] { rules.keeps_plates(old self, self) }
 
+  // Only a step can bring samples together, and `pipette` claims which steps do.
+  claim every method except [pipette] { rules.adds_to_no_sample(old self, self) }
+  claim every method except [pipette] { rules.keeps_samples_apart(old self, self) }
+
 pub fn Deck.new() -> Deck {
   Deck {
     slots: List.filled(address.slot_count, Slot.vacant),
@@ -119,9 +123,16 @@ pub data Portion { position: Position, ingredient: Ingredient, volume: Nanoliter
 // Puts liquid in a plate's wells by hand.
 pub fn Deck.load(edit self, slot: SlotNumber, portions: [Portion]) {
   var plate = copy @plate(slot), added = Liquid.empty()
+  spec original = plate
   for Portion { position, ingredient, volume } in portions {
     invariant every measure: Measure {
       plate.quantity(measure) == @slots[slot - 1].quantity(measure) + added.quantity(measure)
+    }
+
+    invariant rules.keeps_well_traces(original.wells, plate.wells)
+    invariant every at, each in plate.wells { rules.gains_no_sample(original.wells[at], each) }
+    invariant every at, each in plate.wells {
+      rules.joins_no_samples(original.wells[at].liquid, each.liquid)
     }
 
     well = Address { slot, position }
@@ -207,6 +218,10 @@ pub fn Deck.pipette(edit self, step: Step) {
   claim if succeeds {
     rules.spares_reagents(step, old self) and rules.exchanges_traces(step, self)
   }
+
+  claim if succeeds { rules.avoids_mixups(step, old self) }
+  claim if succeeds { rules.adds_only_to_pools(step, old self, self) }
+  claim if succeeds { rules.joins_samples_only_in_pools(step, old self, self) }
 
   slot = step.address.slot
   var plate = copy @plate(slot), tips = copy @tips

@@ -67,6 +67,19 @@ pub spec fn Liquid.has_all_of(self, other: Liquid) -> Bool {
   }
 }
 
+pub spec fn Liquid.has_samples_of(self, other: Liquid) -> Bool {
+  every ingredient: Ingredient {
+    if ingredient.kind is :sample and other.has(ingredient) { @has(ingredient) }
+  }
+}
+
+// Whether the two can touch without either's samples meeting a new one.
+pub spec fn Liquid.may_meet(self, other: Liquid) -> Bool {
+  @is_free_of_samples()
+    or other.is_free_of_samples()
+    or (@has_samples_of(other) and other.has_samples_of(self))
+}
+
 pub fn Liquid.has_sample(self) -> Bool {
   claim result == not @is_free_of_samples()
 
@@ -74,6 +87,8 @@ pub fn Liquid.has_sample(self) -> Bool {
 }
 
 pub fn Liquid.has_same_samples(self, other: Liquid) -> Bool {
+  claim result == (@has_samples_of(other) and other.has_samples_of(self))
+
   @has_all_samples_of(other) and other.has_all_samples_of(self)
 }
 

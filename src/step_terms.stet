@@ -84,3 +84,46 @@ pub spec fn has_same_traces(
       }
   }
 }
+
+// Whether each well has touched nothing but what it had, and what the tips in it had.
+pub spec fn has_known_traces(
+  wells: [Well],
+  old_wells: [Well],
+  old_tips: [Tip],
+  strokes: [Stroke],
+) -> Bool {
+  wells.size == old_wells.size and every index, well in wells {
+    every ingredient: Ingredient {
+      if well.liquid.has(ingredient) and not old_wells[index].liquid.has(ingredient) {
+        any stroke in strokes {
+          stroke.well == index
+            and stroke.tip < old_tips.size
+            and old_tips[stroke.tip].liquid.has(ingredient)
+        }
+      }
+    }
+  }
+}
+
+// Whether a well ends with no samples but those of any tip that brought some, and those that it
+// had, if it had any. `may_pool` lets the pools off.
+pub spec fn has_no_mixup(
+  wells: [Well],
+  old_wells: [Well],
+  old_tips: [Tip],
+  strokes: [Stroke],
+  may_pool: Bool,
+) -> Bool {
+  wells.size == old_wells.size
+    and every index, well in wells {
+      (may_pool and well.role is :pool) or rules.gains_no_sample(old_wells[index], well)
+    }
+    and every stroke in strokes {
+      wells.get(stroke.well) is some(well)
+        and old_tips.get(stroke.tip) is some(tip)
+        and well.liquid.has_all_of(tip.liquid)
+        and ((may_pool and well.role is :pool)
+          or tip.liquid.is_free_of_samples()
+          or tip.liquid.has_samples_of(well.liquid))
+    }
+}

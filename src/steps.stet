@@ -132,6 +132,12 @@ pub fn perform(edit wells: List<Well>, edit tips: List<Tip>, strokes: [Stroke], 
     every stroke in strokes { is_marked_alike(tips[stroke.tip], wells[stroke.well]) }
   }
 
+  claim every index, well in wells { well.role == (old wells)[index].role }
+  claim if succeeds { has_known_traces(wells, old wells, old tips, strokes) }
+  claim if succeeds {
+    has_no_mixup(wells, old wells, old tips, strokes, action is :dispense)
+  }
+
   // The tips go down together, so in a trough the first tip also picks up what the last one brings.
   leave_traces(edit wells, tips, strokes, if action is :dispense { :dispensed } else { :touched })
   pick_up_traces(wells, edit tips, strokes)
@@ -162,10 +168,30 @@ fn leave_traces(edit wells: List<Well>, tips: [Tip], strokes: [Stroke], arrival:
     }
   }
 
-  for stroke in strokes {
+  claim if succeeds { has_known_traces(wells, old wells, tips, strokes) }
+  claim if succeeds {
+    has_no_mixup(wells, old wells, tips, strokes, arrival is :dispensed)
+  }
+
+  for at, stroke in strokes {
+    invariant is_conserved(wells, tips, old wells, tips)
+    invariant rules.keeps_well_traces(old wells, wells)
+    invariant has_known_traces(wells, old wells, tips, strokes[..at])
+    invariant has_no_mixup(wells, old wells, tips, strokes[..at], arrival is :dispensed)
+
+    spec before = wells[stroke.well]
     wells[stroke.well].receive(tips[stroke.tip].liquid.traces(), arrival) catch reason {
       fail stroke.refusal(reason)
     }
+
+    spec after = wells[stroke.well]
+    spec tip = tips[stroke.tip]
+    spec is_pooling = arrival is :dispensed and after.role is :pool
+    prove after.role == before.role
+      and after.liquid.has_all_of(before.liquid)
+      and after.liquid.has_all_of(tip.liquid)
+    prove is_pooling or rules.gains_no_sample(before, after)
+    prove is_pooling or tip.liquid.is_free_of_samples() or tip.liquid.has_samples_of(after.liquid)
   }
 }
 

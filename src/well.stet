@@ -66,6 +66,11 @@ pub fn Well.make_pool(edit self) {
 }
 
 pub fn Well.receive(edit self, incoming: Liquid, arrival: Arrival) {
+  // Different samples meet only when they're dispensed into a pool.
+  claim if succeeds and not (@role is :pool and arrival is :dispensed) {
+    (old @liquid).may_meet(incoming)
+  }
+
   if incoming.has_sample() {
     if @role is :shared { fail Reason.shared }
     is_pooling = @role is :pool and arrival is :dispensed
