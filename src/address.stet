@@ -26,11 +26,26 @@ pub fn Address.rows_down(self, rows: Size) -> Address? {
 // A rectangle of wells, which includes both of its corners.
 pub data Block { slot: SlotNumber, first: Position, last: Position }
 
+pub spec fn Block.has(self, position: Position) -> Bool {
+  @first.row <= position.row <= @last.row and @first.column <= position.column <= @last.column
+}
+
 // Column by column, as the robot works.
 pub fn Block.positions(self) -> List<Position> {
+  claim every position: Position { result.has(position) == @has(position) }
+
   var positions = List<Position>()
   for column in @first.column..=@last.column {
-    for row in @first.row..=@last.row { positions.push(Position { row, column }) }
+    invariant every each: Position { positions.has(each) == (@has(each) and each.column < column) }
+
+    for row in @first.row..=@last.row {
+      invariant every each: Position {
+        positions.has(each)
+          == (@has(each) and (each.column < column or (each.column == column and each.row < row)))
+      }
+
+      positions.push(Position { row, column })
+    }
   }
 
   positions

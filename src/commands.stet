@@ -24,6 +24,16 @@ pub fn run(edit deck: Deck, command: Command) {
     rules.adds_to_no_sample(old deck, deck) and rules.keeps_samples_apart(old deck, deck)
   }
 
+  claim if succeeds {
+    if command is :make_pools(block) {
+      rules.makes_pools_of(block, old deck, deck)
+    } else {
+      rules.makes_no_pool(old deck, deck)
+    }
+  }
+
+  claim if command is not :load(_, _, _) | :reset { identical(deck.loaded, old deck.loaded) }
+
   // No command swaps a used tip or well for a clean one.
   claim rules.keeps_tip_traces(old deck.tips, deck.tips)
     or (command is :drop_tips | :reset and deck.tips.is_empty())

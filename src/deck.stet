@@ -8,7 +8,7 @@ import ./refusal { Reason, Refusal }
 import ./rules
 import ./steps { Step }
 import ./tip { Tip, TipCount }
-import ./well { Well }
+import ./well { Role, Well }
 
 // This bounds the time that one step can take, since a well may hold every ingredient.
 const max_ingredients = 20_000
@@ -50,6 +50,9 @@ pub type Deck {
   // Only a step can bring samples together, and `pipette` claims which steps do.
   claim every method except [pipette] { rules.adds_to_no_sample(old self, self) }
   claim every method except [pipette] { rules.keeps_samples_apart(old self, self) }
+
+  // The rules let pools off, so only a caller may make one.
+  claim every method except [make_pools] { rules.makes_no_pool(old self, self) }
 
 pub fn Deck.new() -> Deck {
   Deck {
@@ -122,11 +125,50 @@ pub data Portion { position: Position, ingredient: Ingredient, volume: Nanoliter
 
 // Puts liquid in a plate's wells by hand.
 pub fn Deck.load(edit self, slot: SlotNumber, portions: [Portion]) {
+  // The total that liquid is conserved against is what callers really loaded.
+  claim if succeeds {
+    every measure: Measure {
+      @loaded.quantity(measure)
+        == old @loaded.quantity(measure)
+          + portions.sum(portion => rules.portion_quantity(portion, measure))
+    }
+  }
+
+  claim if succeeds {
+    (old @slots)[slot - 1] is :plate(before)
+      and @slots[slot - 1] is :plate(after)
+      and rules.has_portions(before, after, portions)
+  }
+
+  claim rules.keeps_other_slots(slot, old self, self)
+    and identical(@tips, old @tips)
+    and identical(@waste, old @waste)
+
+  // A sample's name is taken for good.
+  claim if succeeds { rules.are_new_samples(portions, old @loaded) }
+  claim if succeeds {
+    every portion in portions { @loaded.has(portion.ingredient) }
+  }
+
+  claim @loaded.has_all_of(old @loaded)
+
   var plate = copy @plate(slot), added = Liquid.empty()
   spec original = plate
-  for Portion { position, ingredient, volume } in portions {
+  for done, Portion { position, ingredient, volume } in portions {
     invariant every measure: Measure {
       plate.quantity(measure) == @slots[slot - 1].quantity(measure) + added.quantity(measure)
+    }
+
+    invariant every measure: Measure {
+      added.quantity(measure)
+        == portions[..done].sum(portion => rules.portion_quantity(portion, measure))
+    }
+
+    invariant every portion in portions[..done] { added.has(portion.ingredient) }
+    invariant rules.are_new_samples(portions[..done], @loaded)
+    invariant rules.has_portions(original, plate, portions[..done])
+    invariant every at, each in plate.wells {
+      if each.role is :pool { original.wells[at].role is :pool }
     }
 
     invariant rules.keeps_well_traces(original.wells, plate.wells)
@@ -153,9 +195,19 @@ pub fn Deck.load(edit self, slot: SlotNumber, portions: [Portion]) {
 }
 
 pub fn Deck.make_pools(edit self, block: Block) {
+  claim if succeeds { rules.makes_pools_of(block, old self, self) }
+
   slot = block.slot
   var plate = copy @plate(slot)
-  for position in block.positions() {
+  spec original = plate
+  positions = block.positions()
+  for done, position in positions {
+    invariant every at, each in plate.wells {
+      is_named = any named in positions[..done] { rules.is_well_at(plate.model, at, named) }
+      each.role == (if is_named { Role.pool } else { original.wells[at].role })
+        and identical(each.liquid, original.wells[at].liquid)
+    }
+
     well = Address { slot, position }
     index = plate.index_of(position) else fail Refusal { reason: :reach, well }
     plate.wells[index].make_pool() catch reason { fail Refusal { reason, well } }

@@ -1,12 +1,13 @@
 // The terms of the claims about whole commands. They speak of what the caller wrote and of the deck
 // before and after, and they call none of the code that carries a command out.
-import ./deck { Deck }
+import ./address { Block, Position }
+import ./deck { Deck, Portion, Slot }
 import ./labware { PlateModel }
-import ./liquid { Ingredient, Liquid }
+import ./liquid { Ingredient, Liquid, Measure }
 import ./plate { Plate }
 import ./steps { Action, Step }
 import ./tip { Tip }
-import ./well { Well }
+import ./well { Role, Well }
 
 // ## What a step asks for
 
@@ -264,6 +265,75 @@ pub spec fn joins_samples_only_in_pools(step: Step, before: Deck, after: Deck) -
             }
           }
       }
+    }
+  }
+}
+
+// ## Laying out
+
+pub spec fn is_well_at(model: PlateModel, index: Int, position: Position) -> Bool {
+  position.row < model.rows and index == position.column * model.rows + position.row
+}
+
+// Whether the well with this index is a pool.
+pub spec fn has_pool(slot: Slot, index: Int) -> Bool {
+  slot is :plate(plate) and plate.wells.get(index) is some(well) and well.role is :pool
+}
+
+pub spec fn makes_no_pool(before: Deck, after: Deck) -> Bool {
+  every index, slot in after.slots {
+    every at: Int {
+      if has_pool(slot, at) { has_pool(before.slots[index], at) }
+    }
+  }
+}
+
+// The block's wells are pools, no other well has become one, and no liquid has moved.
+pub spec fn makes_pools_of(block: Block, before: Deck, after: Deck) -> Bool {
+  :plate(plate) = before.slots[block.slot - 1] else return false
+  :plate(later) = after.slots[block.slot - 1] else return false
+  keeps_other_slots(block.slot, before, after) and every index, well in plate.wells {
+    is_named = any position: Position {
+      block.has(position) and is_well_at(plate.model, index, position)
+    }
+
+    later.wells.get(index) is some(changed)
+      and changed.role == (if is_named { Role.pool } else { well.role })
+      and identical(changed.liquid, well.liquid)
+  }
+}
+
+pub spec fn portion_quantity(portion: Portion, measure: Measure) -> Int {
+  if measure is :only(ingredient) and ingredient != portion.ingredient { 0 } else { portion.volume }
+}
+
+// Each well gained just the portions that were meant for it, and is shared if one was a reagent.
+pub spec fn has_portions(before: Plate, after: Plate, portions: [Portion]) -> Bool {
+  after.wells.size == before.wells.size and every index, well in after.wells {
+    every measure: Measure {
+      well.liquid.quantity(measure)
+        == before.wells[index].liquid.quantity(measure)
+          + portions.sum(portion => if is_well_at(before.model, index, portion.position) {
+            portion_quantity(portion, measure)
+          } else {
+            0
+          })
+    }
+      and every portion in portions {
+        if portion.ingredient.kind is :reagent
+            and is_well_at(before.model, index, portion.position) {
+          well.role is :shared
+        }
+      }
+  }
+}
+
+// No sample has the name of one that was loaded before it.
+pub spec fn are_new_samples(portions: [Portion], loaded: Liquid) -> Bool {
+  every index, portion in portions {
+    if portion.ingredient.kind is :sample {
+      not loaded.has(portion.ingredient)
+        and every earlier in portions[..index] { earlier.ingredient != portion.ingredient }
     }
   }
 }
