@@ -51,6 +51,9 @@ pub type Deck {
   claim every method except [pipette] { rules.adds_to_no_sample(old self, self) }
   claim every method except [pipette] { rules.keeps_samples_apart(old self, self) }
 
+  // Nothing is thrown away unless a caller says so.
+  claim every method except [blow_out, discard, drop_tips] { identical(@waste, old @waste) }
+
   // The rules let pools off, so only a caller may make one.
   claim every method except [make_pools] { rules.makes_no_pool(old self, self) }
 
@@ -108,6 +111,7 @@ pub fn Deck.place(edit self, slot: SlotNumber, model: Model) {
 
 // Whatever a plate holds goes in the waste with it.
 pub fn Deck.discard(edit self, slot: SlotNumber) {
+  claim succeeds == ((old @slots)[slot - 1] is not :vacant) and identical(@tips, old @tips)
   claim if succeeds {
     @slots[slot - 1] is :vacant and rules.keeps_other_slots(slot, old self, self)
   }
@@ -140,9 +144,7 @@ pub fn Deck.load(edit self, slot: SlotNumber, portions: [Portion]) {
       and rules.has_portions(before, after, portions)
   }
 
-  claim rules.keeps_other_slots(slot, old self, self)
-    and identical(@tips, old @tips)
-    and identical(@waste, old @waste)
+  claim rules.keeps_other_slots(slot, old self, self) and identical(@tips, old @tips)
 
   // A sample's name is taken for good.
   claim if succeeds { rules.are_new_samples(portions, old @loaded) }
@@ -220,11 +222,15 @@ pub fn Deck.make_pools(edit self, block: Block) {
 
 // Takes tips from one column of a rack, starting at `first`.
 pub fn Deck.pick_up(edit self, first: Address, count: TipCount) {
+  claim if succeeds { rules.takes_tips(first, count, old self, self) }
+
   if not @tips.is_empty() { fail Reason.has_tips }
   :rack(before) = @slots[first.slot - 1] else fail Reason.no_rack
 
   var rack = copy before
   for index in 0..count {
+    invariant rules.is_taken(first.position, index, before, rack)
+
     place = first.rows_down(index) else fail Refusal { reason: :reach, tip: index + 1 }
     rack.take_tip(place.position) catch reason {
       fail Refusal { reason, tip: index + 1, well: place }
@@ -237,13 +243,18 @@ pub fn Deck.pick_up(edit self, first: Address, count: TipCount) {
 
 // Empties the tips from above the waste, so that they touch nothing.
 pub fn Deck.blow_out(edit self) {
+  claim succeeds == not (old @tips).is_empty()
+  claim every tip in @tips { tip.liquid.volume == 0 }
+  claim @tips.size == (old @tips).size and identical(@slots, old @slots)
+
   if @tips.is_empty() { fail Reason.no_tips }
   for index in 0..@tips.size { @waste.add(@tips[index].blow_out()) }
 }
 
 // Whatever the tips hold goes in the waste with them.
 pub fn Deck.drop_tips(edit self) {
-  claim if succeeds { @tips.is_empty() }
+  claim succeeds == not (old @tips).is_empty()
+  claim @tips.is_empty() and identical(@slots, old @slots)
 
   if @tips.is_empty() { fail Reason.no_tips }
 

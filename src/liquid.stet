@@ -55,6 +55,10 @@ pub spec fn Liquid.quantity(self, measure: Measure) -> Int {
   if measure is :only(ingredient) { @amount(ingredient) } else { @volume }
 }
 
+pub spec fn Liquid.is_clean(self) -> Bool {
+  @volume == 0 and every ingredient: Ingredient { not @has(ingredient) }
+}
+
 pub spec fn Liquid.is_free_of_samples(self) -> Bool {
   every ingredient: Ingredient {
     if @has(ingredient) { ingredient.kind is not :sample }

@@ -9,6 +9,10 @@ pub data Plate { model: PlateModel, wells: List<Well> }
 
 pub fn Plate.new(model: PlateModel) -> Plate {
   claim every measure: Measure { result.quantity(measure) == 0 }
+  claim result.model == model
+  claim every each in result.wells {
+    each.shape == labware.well_shape(model) and each.role is :plain and each.liquid.is_clean()
+  }
 
   well = Well.new(labware.well_shape(model))
   Plate { model, wells: List.filled(model.rows * model.columns, well) }

@@ -1,10 +1,11 @@
 // The terms of the claims about whole commands. They speak of what the caller wrote and of the deck
 // before and after, and they call none of the code that carries a command out.
-import ./address { Block, Position }
+import ./address { Address, Block, Position }
 import ./deck { Deck, Portion, Slot }
 import ./labware { PlateModel }
 import ./liquid { Ingredient, Liquid, Measure }
 import ./plate { Plate }
+import ./rack { Rack }
 import ./steps { Action, Step }
 import ./tip { Tip }
 import ./well { Role, Well }
@@ -334,6 +335,28 @@ pub spec fn are_new_samples(portions: [Portion], loaded: Liquid) -> Bool {
     if portion.ingredient.kind is :sample {
       not loaded.has(portion.ingredient)
         and every earlier in portions[..index] { earlier.ingredient != portion.ingredient }
+    }
+  }
+}
+
+// ## Tips
+
+// The head has that many clean tips, which were all in the rack, and are the only ones to leave it.
+pub spec fn takes_tips(first: Address, count: Int, before: Deck, after: Deck) -> Bool {
+  :rack(rack) = before.slots[first.slot - 1] else return false
+  :rack(later) = after.slots[first.slot - 1] else return false
+  after.tips.size == count
+    and every tip in after.tips { tip.model == rack.model and tip.liquid.is_clean() }
+    and is_taken(first.position, count, rack, later)
+    and keeps_other_slots(first.slot, before, after)
+}
+
+pub spec fn is_taken(first: Position, count: Int, before: Rack, after: Rack) -> Bool {
+  after.model == before.model and every position: Position {
+    if position.column == first.column and first.row <= position.row < first.row + count {
+      before.has_tip(position) and not after.has_tip(position)
+    } else {
+      after.has_tip(position) == before.has_tip(position)
     }
   }
 }
