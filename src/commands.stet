@@ -9,6 +9,7 @@ import ./rules
 pub fn run(edit deck: Deck, command: Command) {
   // Deck's own claims wouldn't stop this from calling the wrong method, or replacing the deck.
   claim if fails { identical(deck, old deck) }
+  claim if command is :pipette(step) { succeeds == rules.is_safe(step, old deck) }
   claim if succeeds and command is :pipette(step) {
     rules.is_carried_out(step, old deck, deck)
       and rules.draws_no_air(step, old deck)

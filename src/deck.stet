@@ -273,6 +273,7 @@ pub fn Deck.drop_tips(edit self) {
 // ## Pipetting
 
 pub fn Deck.pipette(edit self, step: Step) {
+  claim succeeds == rules.is_safe(step, old self)
   claim if succeeds { rules.is_carried_out(step, old self, self) }
   claim if succeeds {
     rules.draws_no_air(step, old self) and rules.leaves_tips_covered(step, self)

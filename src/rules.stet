@@ -270,6 +270,43 @@ pub spec fn joins_samples_only_in_pools(step: Step, before: Deck, after: Deck) -
   }
 }
 
+// ## Which steps are accepted
+
+// There's a volume for each tip on the head, and those that go down are over the plate.
+pub spec fn fits_head(step: Step, model: PlateModel, tip_count: Int) -> Bool {
+  tip_count > 0
+    and (if step.volumes is :per_tip(listed) { listed.size == tip_count })
+    and every tip in 0..tip_count {
+      if volume_for(step, tip) > 0 { is_over_plate(step, model, tip) }
+    }
+}
+
+pub spec fn can_move(action: Action, tip: Tip, volume: Int) -> Bool {
+  if action is :dispense {
+    volume <= tip.liquid.volume
+  } else {
+    tip.liquid.volume + volume <= tip.model.tip_capacity
+  }
+}
+
+pub spec fn has_room(well: Well, volume: Int) -> Bool {
+  well.liquid.volume + volume <= well.shape.capacity()
+}
+
+pub spec fn is_safe(step: Step, deck: Deck) -> Bool {
+  :plate(plate) = deck.slots[step.address.slot - 1] else return false
+  fits_head(step, plate.model, deck.tips.size)
+    and every index, tip in deck.tips { can_move(step.action, tip, volume_for(step, index)) }
+    and every index, well in plate.wells {
+      if step.action is :dispense {
+        has_room(well, volume_at(step, plate.model, deck.tips.size, index))
+      }
+    }
+    and draws_no_air(step, deck)
+    and spares_reagents(step, deck)
+    and avoids_mixups(step, deck)
+}
+
 // ## Laying out
 
 pub spec fn is_well_at(model: PlateModel, index: Int, position: Position) -> Bool {

@@ -127,3 +127,32 @@ pub spec fn has_no_mixup(
           or tip.liquid.has_samples_of(well.liquid))
     }
 }
+
+// Whether the tips may go into their wells, given what they have all touched.
+pub spec fn may_enter(wells: [Well], tips: [Tip], strokes: [Stroke], may_pool: Bool) -> Bool {
+  every stroke in strokes {
+    wells.get(stroke.well) is some(well)
+      and tips.get(stroke.tip) is some(tip)
+      and (if well.role is :shared { tip.liquid.is_free_of_samples() })
+      and (if not (may_pool and well.role is :pool) {
+        tip.liquid.may_meet(well.liquid) and every other in strokes {
+          if other.well == stroke.well and tips.get(other.tip) is some(neighbor) {
+            tip.liquid.may_meet(neighbor.liquid)
+          }
+        }
+      })
+  }
+}
+
+// Whether the tips and the wells have enough liquid, and enough room, for all the strokes.
+pub spec fn can_move(wells: [Well], tips: [Tip], strokes: [Stroke], action: Action) -> Bool {
+  every index, tip in tips { rules.can_move(action, tip, volume_by_tip(strokes, index)) }
+    and every index, well in wells {
+      volume = volume_by_well(strokes, index)
+      match action {
+        :dispense => rules.has_room(well, volume)
+        :draw(height) | :mix(height) =>
+          volume == 0 or well.liquid.volume - volume >= well.shape.volume_to_reach(height)
+      }
+    }
+}

@@ -24,6 +24,7 @@ pub data Stroke { tip: Size, well: Size, address: Address, volume: Nanoliters }
 
 // Finds the well under each tip that takes part. In a trough, they're all over the same one.
 pub fn Step.strokes(self, plate: Plate, tip_count: Size) -> List<Stroke> {
+  claim succeeds == rules.fits_head(self, plate.model, tip_count)
   claim if succeeds {
     every stroke in result {
       stroke.well < plate.wells.size
@@ -35,10 +36,7 @@ pub fn Step.strokes(self, plate: Plate, tip_count: Size) -> List<Stroke> {
 
   claim if succeeds { has_distinct_tips(result) }
   claim if succeeds {
-    every tip in 0..tip_count {
-      volume_by_tip(result, tip) == rules.volume_for(self, tip)
-        and (if rules.volume_for(self, tip) > 0 { rules.is_over_plate(self, plate.model, tip) })
-    }
+    every tip in 0..tip_count { volume_by_tip(result, tip) == rules.volume_for(self, tip) }
   }
 
   claim if succeeds {
@@ -93,6 +91,10 @@ pub fn perform(edit wells: List<Well>, edit tips: List<Tip>, strokes: [Stroke], 
   require every stroke in strokes { stroke.well < wells.size and stroke.tip < tips.size }
   proved require has_distinct_tips(strokes)
 
+  claim succeeds
+    == (may_enter(old wells, old tips, strokes, action is :dispense)
+      and can_move(old wells, old tips, strokes, action))
+
   claim tips.size == (old tips).size
   claim if succeeds { is_conserved(wells, tips, old wells, old tips) }
   claim if succeeds { is_moved(wells, tips, old wells, old tips, strokes, action) }
@@ -100,14 +102,6 @@ pub fn perform(edit wells: List<Well>, edit tips: List<Tip>, strokes: [Stroke], 
   claim rules.keeps_tip_traces(old tips, tips) and rules.keeps_well_traces(old wells, wells)
 
   // No tip draws air, however many share its well.
-  claim if succeeds and action is :draw(height) | :mix(height) {
-    every stroke in strokes {
-      well = (old wells)[stroke.well]
-      well.liquid.volume - volume_by_well(strokes, stroke.well)
-        >= well.shape.volume_to_reach(height)
-    }
-  }
-
   claim if succeeds and action is :draw(height) | :mix(height) {
     every stroke in strokes { wells[stroke.well].reaches(height) }
   }
@@ -132,6 +126,7 @@ pub fn perform(edit wells: List<Well>, edit tips: List<Tip>, strokes: [Stroke], 
     every stroke in strokes { is_marked_alike(tips[stroke.tip], wells[stroke.well]) }
   }
 
+  // Samples meet only in a pool that is being dispensed into.
   claim every index, well in wells { well.role == (old wells)[index].role }
   claim if succeeds { has_known_traces(wells, old wells, old tips, strokes) }
   claim if succeeds {
@@ -154,6 +149,7 @@ pub fn perform(edit wells: List<Well>, edit tips: List<Tip>, strokes: [Stroke], 
 fn leave_traces(edit wells: List<Well>, tips: [Tip], strokes: [Stroke], arrival: Arrival) {
   require every stroke in strokes { stroke.well < wells.size and stroke.tip < tips.size }
 
+  claim succeeds == may_enter(old wells, tips, strokes, arrival is :dispensed)
   claim wells.size == (old wells).size
   claim is_conserved(wells, tips, old wells, tips)
   claim keeps_idle_wells(wells, old wells, strokes)
@@ -228,6 +224,7 @@ fn draw(edit wells: List<Well>, edit tips: List<Tip>, strokes: [Stroke], height:
       and is_marked_alike(tips[stroke.tip], wells[stroke.well])
   }
 
+  claim succeeds == can_move(old wells, old tips, strokes, :draw(height))
   claim has_same_traces(wells, tips, old wells, old tips)
   claim tips.size == (old tips).size
   claim if succeeds { is_conserved(wells, tips, old wells, old tips) }
@@ -258,6 +255,7 @@ fn dispense(edit wells: List<Well>, edit tips: List<Tip>, strokes: [Stroke]) {
       and is_marked_alike(tips[stroke.tip], wells[stroke.well])
   }
 
+  claim succeeds == can_move(old wells, old tips, strokes, :dispense)
   claim has_same_traces(wells, tips, old wells, old tips)
   claim tips.size == (old tips).size
   claim if succeeds { is_conserved(wells, tips, old wells, old tips) }
