@@ -1,20 +1,47 @@
 // Compares the robot with a plain model of the rules, over random scripts. The model knows each
-// vessel's volume and what it has touched, and shares no code with the robot.
+// vessel's volume and ingredients, and shares no code with the robot.
 import random
 import ./deck { Deck }
 import ./driver { deck_after, perform, send }
-import ./liquid { Liquid }
 
-// Names are written as in a report, such as "sample dna-A1".
-type Vessel { capacity: Int, role: Text = "plain", volume: Int = 0, touched: Set<Text> = Set() }
+type Vessel {
+  capacity: Int,
+  role: Text = "plain",
+  volume: Int = 0,
+  // In nanoliters, and not rounded. A name is written as in a report, and a trace is 0.
+  amounts: Map<Text, F64> = Map(),
+  // How many splits have affected the amounts since they were last compared. The robot may round
+  // each by less than a nanoliter.
+  splits: Int = 0,
+}
 
 fn Vessel.samples(self) -> Set<Text> {
-  Set.of(@touched.keys().filter(name => name.starts_with("sample")))
+  Set.of(@amounts.keys().filter(name => name.starts_with("sample")))
+}
+
+fn Vessel.touch(edit self, other: Vessel) {
+  for name, _ in other.amounts { _ = @amounts.get_or_insert(name, 0.0) }
+}
+
+fn Vessel.pour(edit self, edit target: Vessel, volume: Int) {
+  for name in @amounts.keys() {
+    share = if volume == 0 { 0.0 } else { @amounts[name] * F64(volume) / F64(@volume) }
+    @amounts[name] -= share
+    target.amounts.get_or_insert(name, 0.0) += share
+  }
+
+  @volume -= volume
+  target.volume += volume
 }
 
 type Verb = draw | dispense | mix
 type Move { verb: Verb, in_trough: Bool, row: Int, column: Int, volumes: List<Int>, is_low: Bool }
-type Model { wells: Map<Text, Vessel> = Map(), tips: List<Vessel> = [], waste: Int = 0 }
+
+type Model {
+  wells: Map<Text, Vessel> = Map(),
+  tips: List<Vessel> = [],
+  waste: Vessel = Vessel { capacity: 0 },
+}
 
 fn microliters(nanoliters: Int) -> Text { "{nanoliters / 1000}.{(nanoliters % 1000).zero_pad(3)}" }
 
@@ -39,7 +66,6 @@ fn may_meet(first: Vessel, second: Vessel) -> Bool {
 
 // Judges the move by looking at all the tips at once. Returns none if it has to be refused.
 fn Model.after(self, move: Move) -> Model? {
-  var next = copy self
   active = List.filled_by(@tips.size, tip => tip).filter(tip => move.volumes[tip] > 0)
   for index in active {
     (tip, volume, address) = (@tips[index], move.volumes[index], move.well_under(index))
@@ -58,18 +84,23 @@ fn Model.after(self, move: Move) -> Model? {
     }
 
     if not fits { return none }
+  }
 
-    var touched = copy well.touched
-    for other in together { touched.add_all(@tips[other].touched) }
-    gain = match move.verb {
-      :draw => volume
-      :dispense => -volume
-      :mix => 0
-    }
+  var next = copy self
+  for index in active { next.wells[move.well_under(index)].touch(@tips[index]) }
+  for index in active {
+    edit well = next.wells[move.well_under(index)]
+    edit tip = next.tips[index]
+    together = active.count(other => move.well_under(other) == move.well_under(index))
+    well.splits = if move.verb is :mix { 2 * together } else { together }
+    tip.splits = well.splits
+    tip.touch(well)
+    if move.verb is not :dispense { well.pour(edit tip, move.volumes[index]) }
+  }
 
-    next.tips[index] = Vessel { ..tip, volume: tip.volume + gain, touched }
-    next.wells[address].volume -= gain
-    next.wells[address].touched = touched
+  if move.verb is :draw { return next }
+  for index in active {
+    next.tips[index].pour(edit next.wells[move.well_under(index)], move.volumes[index])
   }
 
   next
@@ -95,7 +126,7 @@ fn Model.laid_out() -> Model {
     ..lane,
     role: "shared",
     volume: 2_000_000,
-    touched: only("reagent water"),
+    amounts: only("reagent water", 2_000_000),
   }
 
   wells["2:A2"] = Vessel { ..lane, role: "pool" }
@@ -103,9 +134,14 @@ fn Model.laid_out() -> Model {
 
   well = Vessel { capacity: 125_235 }
   for row in "ABCDEFGHIJKLMNOP".chars {
-    wells["3:{row}1"] = Vessel { ..well, volume: 100_000, touched: only("sample dna-{row}1") }
+    wells["3:{row}1"] = Vessel {
+      ..well,
+      volume: 100_000,
+      amounts: only("sample dna-{row}1", 100_000),
+    }
+
     wells["3:{row}2"] = if row <= 'H' {
-      Vessel { ..well, role: "shared", volume: 100_000, touched: only("reagent tris") }
+      Vessel { ..well, role: "shared", volume: 100_000, amounts: only("reagent tris", 100_000) }
     } else {
       Vessel { ..well, role: "pool" }
     }
@@ -116,7 +152,7 @@ fn Model.laid_out() -> Model {
   Model { wells }
 }
 
-fn only(name: Str) -> Set<Text> { Set.of([copy name]) }
+fn only(name: Text, volume: Int) -> Map<Text, F64> { Map.of_pairs([(name, F64(volume))]) }
 
 fn random_move(edit rng: random.Rng, tip_count: Int) -> Move {
   largest = [3, 5_000, 40_000, 120_000][rng.below(4)]
@@ -134,20 +170,39 @@ fn random_move(edit rng: random.Rng, tip_count: Int) -> Move {
   }
 }
 
-fn expect_same(real: Liquid, modeled: Vessel) {
-  expect real.volume == modeled.volume
-  expect Set.of(real.amounts.value.map((each, _) => "{each}")) == modeled.touched
+fn nanoliters(word: Str) -> F64 {
+  if word == "trace" { return 0.0 }
+  ((word.to_float() else panic("{word} isn't a volume")) * 1000.0).round()
 }
 
-fn expect_agreement(edit deck: Deck, model: Model) {
-  for address, vessel in model.wells {
-    report = send(edit deck, "WELL {address}").lines()
-    volume = report[1].words().list()[3].trim_prefix("volume=").to_float() else panic("no volume")
-    expect (volume * 1000.0).round() == F64(vessel.volume)
-    expect Set.of(report[2..].map(line => copy line.cut_last(' ').0)) == vessel.touched
+// Checks a report's heading and ingredients. The model then takes on the robot's rounding, so that
+// the allowance for it never builds up.
+fn Vessel.expect_report(edit self, lines: [Str]) {
+  volume = lines[0].words().first_where(word => word.starts_with("volume=")) else panic("no volume")
+  expect nanoliters(volume.trim_prefix("volume=")) == F64(@volume)
+  expect Set.of(lines[1..].map(line => copy line.cut_last(' ').0)) == Set.of(@amounts.keys())
+  for line in lines[1..] {
+    (name, amount) = line.cut_last(' ')
+    real = nanoliters(amount else panic("no amount"))
+    expect real == @amounts[name] or (real - @amounts[name]).abs() < F64(@splits)
+    @amounts[name] = real
   }
 
-  expect deck.waste.volume == model.waste
+  @splits = 0
+}
+
+// Compares these wells, the tips and the waste.
+fn Model.expect_agreement(edit self, edit deck: Deck, addresses: [Text]) {
+  for address in addresses {
+    @wells[address].expect_report(send(edit deck, "WELL {address}").lines()[1..])
+  }
+
+  report = send(edit deck, "TIPS")
+  tips = report.split_text("\ntip ").list()[1..]
+  expect tips.size == @tips.size
+  for index, tip in tips { @tips[index].expect_report(tip.lines()) }
+
+  @waste.expect_report(send(edit deck, "WASTE").lines()[1..])
 }
 
 test "the robot accepts the same moves as the model, and ends in the same state" {
@@ -168,12 +223,16 @@ test "the robot accepts the same moves as the model, and ends in the same state"
         accepted += 1
       }
 
-      for index, tip in deck.tips { expect_same(tip.liquid, model.tips[index]) }
+      model.expect_agreement(
+        edit deck,
+        model.wells.keys().filter(each => model.wells[each].splits > 0),
+      )
     }
 
     perform(edit deck, ["DROP"])
-    model.waste += model.tips.sum(tip => tip.volume)
-    expect_agreement(edit deck, model)
+    for edit tip in model.tips { tip.pour(edit model.waste, tip.volume) }
+    model.tips = []
+    model.expect_agreement(edit deck, model.wells.keys())
   }
 
   expect accepted >= 20  // Or the script would show little.
