@@ -1,10 +1,91 @@
-// Compares the robot with a plain model of the rules, over random scripts. The model knows each
-// vessel's volume and ingredients, and shares no code with the robot.
-import random
+// A plain model of the rules, which scripts.tests compares the robot with. It knows each vessel's
+// volume and ingredients, and shares no code with the robot.
 import ./deck { Deck }
-import ./driver { deck_after, perform, send }
+import ./driver { send }
 
-type Vessel {
+// ## Labware
+
+// Volumes are in nanoliters, and were worked out by hand from the wells' sizes. `below_tip` is the
+// liquid below a tip at 0.5 mm.
+pub table Labware | rows: Int | columns: Int | rows_per_tip: Int | capacity: Int | below_tip: Int {
+  flat384         | 16        | 24           | 2                 | 125_235       | 5_445
+  trough12        | 1         | 12           | 0                 | 15_137_200    | 36_388
+}
+
+pub table Rack | capacity: Int {
+  tips200      | 200_000
+}
+
+// ## Commands
+
+// Rows count from 0, and columns from 1.
+pub data Spot { slot: Int, row: Int, column: Int }
+pub data Block { first: Spot, rows: Int = 1, columns: Int = 1 }
+pub type Kind = sample | reagent
+pub type Verb = draw | dispense | mix
+pub data Move { verb: Verb, first: Spot, volumes: List<Int>, is_low: Bool }
+
+pub type Command =
+  | place(Int, Labware)
+  | place_rack(Int, Rack)
+  | load(Kind, Block, Text, Int)
+  | pool(Block)
+  | pick_up(Spot, Int)
+  | move(Move)
+  | blow_out
+  | drop
+  | discard(Int)
+  | reset
+
+fn microliters(nanoliters: Int) -> Text { "{nanoliters / 1000}.{(nanoliters % 1000).zero_pad(3)}" }
+
+fn Spot.position(self) -> Text { "{Char('A' + u8(@row))}{@column}" }
+
+fn Spot.address(self) -> Text { "{@slot}:{@position()}" }
+
+fn Block.spots(self) -> List<Spot> {
+  List.filled_by(@rows * @columns, index => {
+    Spot { ..@first, row: @first.row + index % @rows, column: @first.column + index / @rows }
+  })
+}
+
+fn Block.address(self) -> Text {
+  "{@first.address()}-{@spots()[@rows * @columns - 1].position()}"
+}
+
+pub fn Command.line(self) -> Text {
+  match self {
+    :place(slot, labware) => "PLACE {slot} {labware.name}"
+    :place_rack(slot, rack) => "PLACE {slot} {rack.name}"
+    :load(kind, block, name, volume) =>
+      "{kind.name.upper_ascii()} {block.address()} {name} {microliters(volume)}"
+    :pool(block) => "POOL {block.address()}"
+    :pick_up(first, count) => "PICKUP {first.address()} {count}"
+    :move(move) => move.line()
+    :blow_out => "BLOWOUT"
+    :drop => "DROP"
+    :discard(slot) => "DISCARD {slot}"
+    :reset => "RESET"
+  }
+}
+
+fn Move.line(self) -> Text {
+  volumes = @volumes.map(volume => microliters(volume)).join(",")
+  height: Str = if @is_low and @verb is not :dispense { " AT 0" } else { "" }
+  "{@verb.name.upper_ascii()} {@first.address()} {volumes}{height}"
+}
+
+pub fn Move.spot_under(self, labware: Labware, tip: Int) -> Spot {
+  Spot { ..@first, row: @first.row + tip * labware.rows_per_tip }
+}
+
+pub fn Move.out_of_reach(self, labware: Labware) -> Int {
+  if @is_low { 0 } else { labware.below_tip }
+}
+
+// ## The rules
+
+pub data Vessel {
   capacity: Int,
   role: Text = "plain",
   volume: Int = 0,
@@ -34,140 +115,195 @@ fn Vessel.pour(edit self, edit target: Vessel, volume: Int) {
   target.volume += volume
 }
 
-type Verb = draw | dispense | mix
-type Move { verb: Verb, in_trough: Bool, row: Int, column: Int, volumes: List<Int>, is_low: Bool }
-
-type Model {
-  wells: Map<Text, Vessel> = Map(),
-  tips: List<Vessel> = [],
-  waste: Vessel = Vessel { capacity: 0 },
-}
-
-fn microliters(nanoliters: Int) -> Text { "{nanoliters / 1000}.{(nanoliters % 1000).zero_pad(3)}" }
-
-fn Move.well_under(self, tip: Int) -> Text {
-  if @in_trough { "2:A{@column}" } else { "3:{Char('A' + u8(@row + 2 * tip))}{@column}" }
-}
-
-// The liquid below a tip at 0.5 mm, worked out by hand from the wells' sizes.
-fn Move.out_of_reach(self) -> Int {
-  if @is_low { 0 } else if @in_trough { 36_388 } else { 5_445 }
-}
-
-fn Move.line(self) -> Text {
-  volumes = @volumes.map(volume => microliters(volume)).join(",")
-  height: Str = if @is_low and @verb is not :dispense { " AT 0" } else { "" }
-  "{@verb.name.upper_ascii()} {@well_under(0)} {volumes}{height}"
-}
-
 fn may_meet(first: Vessel, second: Vessel) -> Bool {
   first.samples().is_empty() or second.samples().is_empty() or first.samples() == second.samples()
 }
 
-// Judges the move by looking at all the tips at once. Returns none if it has to be refused.
-fn Model.after(self, move: Move) -> Model? {
-  active = List.filled_by(@tips.size, tip => tip).filter(tip => move.volumes[tip] > 0)
-  for index in active {
-    (tip, volume, address) = (@tips[index], move.volumes[index], move.well_under(index))
-    well = try @wells.get(address)
-    together = active.filter(other => move.well_under(other) == address)
-    moved = together.sum(other => move.volumes[other])
+pub data Model {
+  plates: Map<Int, Labware> = Map(),
+  racks: Map<Int, Rack> = Map(),
+  wells: Map<Spot, Vessel> = Map(),  // Only those that have been used.
+  taken_tips: Set<Spot> = Set(),
+  tips: List<Vessel> = [],
+  waste: Vessel = Vessel { capacity: 0 },
+  names: Set<Text> = Set(),
+  loaded: Int = 0,
+}
 
-    if well.role == "shared" and not tip.samples().is_empty() { return none }
-    are_apart = may_meet(tip, well) and together.all(other => may_meet(tip, @tips[other]))
-    if not are_apart and not (well.role == "pool" and move.verb is :dispense) { return none }
+pub fn Model.well(self, spot: Spot) -> Vessel? {
+  labware = try @plates.get(spot.slot)
+  if spot.row >= labware.rows or spot.column > labware.columns { return none }
+  if @wells.get(spot) is some(well) { well } else { Vessel { capacity: labware.capacity } }
+}
 
-    fits = if move.verb is :dispense {
-      volume <= tip.volume and well.volume + moved <= well.capacity
-    } else {
-      tip.volume + volume <= tip.capacity and well.volume - moved >= move.out_of_reach()
+// Returns none if the command has to be refused.
+pub fn Model.after(self, command: Command) -> Model? {
+  var next = copy self
+  match command {
+    :place(slot, _) | :place_rack(slot, _) if @has_labware(slot) => return none
+    :place(slot, labware) => next.plates[slot] = labware
+    :place_rack(slot, rack) => next.racks[slot] = rack
+    :load(kind, block, name, volume) => return @after_loading(kind, block, name, volume)
+    :pool(block) => for spot in block.spots() {
+      well = try @well(spot)
+      if well.role == "shared" { return none }
+      next.wells[spot] = Vessel { ..well, role: "pool" }
     }
+    :pick_up(first, count) => {
+      if not @tips.is_empty() or first.row + count > 8 or first.column > 12 { return none }
+      next.tips = List.filled(count, Vessel { capacity: (try @racks.get(first.slot)).capacity })
+      for spot in (Block { first, rows: count }).spots() {
+        if not next.taken_tips.add(spot) { return none }
+      }
+    }
+    :move(move) => return if @allows(move) { @after_moving(move) } else { none }
+    :blow_out | :drop => {
+      if @tips.is_empty() { return none }
+      for edit tip in next.tips { tip.pour(edit next.waste, tip.volume) }
+      if command is :drop { next.tips = [] }
+    }
+    :discard(slot) => {
+      if not @has_labware(slot) { return none }
+      for spot in @wells.keys().filter(spot => spot.slot == slot) {
+        next.wells[spot].pour(edit next.waste, @wells[spot].volume)
+      }
 
-    if not fits { return none }
+      next.plates.retain((each, _) => each != slot)
+      next.racks.retain((each, _) => each != slot)
+      next.wells.retain((spot, _) => spot.slot != slot)
+      next.taken_tips.retain(spot => spot.slot != slot)
+    }
+    :reset => return Model {}
   }
 
+  next
+}
+
+fn Model.has_labware(self, slot: Int) -> Bool { @plates.has(slot) or @racks.has(slot) }
+
+fn Model.after_loading(self, kind: Kind, block: Block, name: Str, volume: Int) -> Model? {
   var next = copy self
-  for index in active { next.wells[move.well_under(index)].touch(@tips[index]) }
-  for index in active {
-    edit well = next.wells[move.well_under(index)]
+  for spot in block.spots() {
+    is_numbered = kind is :sample and block.spots().size > 1
+    label = if is_numbered { "sample {name}-{spot.position()}" } else { "{kind.name} {name}" }
+    var well = try @well(spot)
+    if not well.samples().is_empty() or well.volume + volume > well.capacity { return none }
+    match kind {
+      :sample => if well.role == "shared" or not next.names.add(label) { return none }
+      :reagent if well.role == "pool" => return none
+      :reagent => well.role = "shared"
+    }
+
+    well.volume += volume
+    well.amounts.get_or_insert(label, 0.0) += F64(volume)
+    next.wells[spot] = well
+    next.loaded += volume
+  }
+
+  next
+}
+
+fn Move.active_tips(self) -> List<Int> {
+  List.filled_by(@volumes.size, tip => tip).filter(tip => @volumes[tip] > 0)
+}
+
+// The tips that go into the same well as this one, including itself.
+fn Move.tips_with(self, labware: Labware, tip: Int) -> List<Int> {
+  @active_tips().filter(other => @spot_under(labware, other) == @spot_under(labware, tip))
+}
+
+// Judges the move by looking at all the tips at once.
+pub fn Model.allows(self, move: Move) -> Bool {
+  labware = @plates.get(move.first.slot) else return false
+  move.volumes.size == @tips.size and move.active_tips().all(index => {
+    (tip, volume) = (@tips[index], move.volumes[index])
+    well = @well(move.spot_under(labware, index)) else return false
+    together = move.tips_with(labware, index)
+    moved = together.sum(other => move.volumes[other])
+
+    if well.role == "shared" and not tip.samples().is_empty() { return false }
+    are_apart = may_meet(tip, well) and together.all(other => may_meet(tip, @tips[other]))
+    if not are_apart and not (well.role == "pool" and move.verb is :dispense) { return false }
+
+    if move.verb is :dispense {
+      volume <= tip.volume and well.volume + moved <= well.capacity
+    } else {
+      tip.volume + volume <= tip.capacity and well.volume - moved >= move.out_of_reach(labware)
+    }
+  })
+}
+
+fn Model.after_moving(self, move: Move) -> Model {
+  labware = @plates[move.first.slot]
+  var next = copy self
+  for index in move.active_tips() {
+    spot = move.spot_under(labware, index)
+    next.wells.get_or_insert(spot, Vessel { capacity: labware.capacity }).touch(@tips[index])
+  }
+
+  for index in move.active_tips() {
+    edit well = next.wells[move.spot_under(labware, index)]
     edit tip = next.tips[index]
-    together = active.count(other => move.well_under(other) == move.well_under(index))
-    well.splits = if move.verb is :mix { 2 * together } else { together }
+    well.splits = move.tips_with(labware, index).size * if move.verb is :mix { 2 } else { 1 }
     tip.splits = well.splits
     tip.touch(well)
     if move.verb is not :dispense { well.pour(edit tip, move.volumes[index]) }
   }
 
   if move.verb is :draw { return next }
-  for index in active {
-    next.tips[index].pour(edit next.wells[move.well_under(index)], move.volumes[index])
+  for index in move.active_tips() {
+    next.tips[index].pour(edit next.wells[move.spot_under(labware, index)], move.volumes[index])
   }
 
   next
 }
 
-// Slot 2 has a reagent, a pool and a plain lane. Slot 3 has samples, reagents, pools and plain
-// wells.
-const layout: List<Text> = [
-  "PLACE 1 tips200",
-  "PLACE 2 trough12",
-  "PLACE 3 flat384",
-  "REAGENT 2:A1 water 2000",
-  "POOL 2:A2",
-  "SAMPLE 3:A1-P1 dna 100",
-  "REAGENT 3:A2-H2 tris 100",
-  "POOL 3:I2-P2",
-]
+// ## Comparing it with the robot
 
-fn Model.laid_out() -> Model {
-  var wells = Map<Text, Vessel>()
-  lane = Vessel { capacity: 15_137_200 }
-  wells["2:A1"] = Vessel {
-    ..lane,
-    role: "shared",
-    volume: 2_000_000,
-    amounts: only("reagent water", 2_000_000),
-  }
+// Gives the command to both, and returns whether they accepted it.
+pub fn Model.run_with(edit self, edit deck: Deck, command: Command) -> Bool {
+  expected = @after(command)
+  line = command.line()
+  expect (line, send(edit deck, line) == "OK") == (line, expected is not none)
+  next = expected else return false
 
-  wells["2:A2"] = Vessel { ..lane, role: "pool" }
-  wells["2:A3"] = lane
+  changed = next.wells.keys().filter(spot => next.wells.get(spot) != @wells.get(spot))
+  self = copy next
+  for spot in changed { @expect_well(edit deck, spot) }
 
-  well = Vessel { capacity: 125_235 }
-  for row in "ABCDEFGHIJKLMNOP".chars {
-    wells["3:{row}1"] = Vessel {
-      ..well,
-      volume: 100_000,
-      amounts: only("sample dna-{row}1", 100_000),
-    }
+  report = send(edit deck, "TIPS")
+  tips = report.split_text("\ntip ").list()[1..]
+  expect tips.size == @tips.size
+  for index, tip in tips { @tips[index].expect_report(tip.lines()) }
 
-    wells["3:{row}2"] = if row <= 'H' {
-      Vessel { ..well, role: "shared", volume: 100_000, amounts: only("reagent tris", 100_000) }
-    } else {
-      Vessel { ..well, role: "pool" }
-    }
-
-    wells["3:{row}3"] = well
-  }
-
-  Model { wells }
+  @waste.expect_report(send(edit deck, "WASTE").lines()[1..])
+  totals = [
+    @loaded,
+    @wells.values().sum(well => well.volume),
+    @tips.sum(tip => tip.volume),
+    @waste.volume,
+  ]
+  expect send(edit deck, "TOTALS").lines()[1..].map(each => nanoliters(each.cut(' ').1 else ""))
+    == totals.map(total => F64(total))
+  true
 }
 
-fn only(name: Text, volume: Int) -> Map<Text, F64> { Map.of_pairs([(name, F64(volume))]) }
-
-fn random_move(edit rng: random.Rng, tip_count: Int) -> Move {
-  largest = [3, 5_000, 40_000, 120_000][rng.below(4)]
-  Move {
-    verb: Verb.all[rng.below(3)],
-    in_trough: rng.below(3) == 0,
-    row: rng.below(18 - 2 * tip_count + 1),
-    column: 1 + rng.below(3),
-    volumes: List.filled_by(tip_count, tip => if tip > 0 and rng.below(4) == 0 {
-      0
-    } else {
-      1 + rng.below(largest)
-    }),
-    is_low: rng.below(2) == 0,
+// Compares every well, even those that no command was meant to reach.
+pub fn Model.expect_all_wells(edit self, edit deck: Deck) {
+  for slot, labware in copy @plates {
+    first = Spot { slot, row: 0, column: 1 }
+    for spot in (Block { first, rows: labware.rows, columns: labware.columns }).spots() {
+      @expect_well(edit deck, spot)
+    }
   }
+}
+
+fn Model.expect_well(edit self, edit deck: Deck, spot: Spot) {
+  var well = @well(spot) else panic("there is no such well")
+  report = send(edit deck, "WELL {spot.address()}")
+  expect report.lines()[1].starts_with("well {spot.address()} {well.role} ")
+  well.expect_report(report.lines()[1..])
+  if @wells.has(spot) { @wells[spot] = well }
 }
 
 fn nanoliters(word: Str) -> F64 {
@@ -189,51 +325,4 @@ fn Vessel.expect_report(edit self, lines: [Str]) {
   }
 
   @splits = 0
-}
-
-// Compares these wells, the tips and the waste.
-fn Model.expect_agreement(edit self, edit deck: Deck, addresses: [Text]) {
-  for address in addresses {
-    @wells[address].expect_report(send(edit deck, "WELL {address}").lines()[1..])
-  }
-
-  report = send(edit deck, "TIPS")
-  tips = report.split_text("\ntip ").list()[1..]
-  expect tips.size == @tips.size
-  for index, tip in tips { @tips[index].expect_report(tip.lines()) }
-
-  @waste.expect_report(send(edit deck, "WASTE").lines()[1..])
-}
-
-test "the robot accepts the same moves as the model, and ends in the same state" {
-  var rng = random.new(each(0..40)), deck = deck_after(layout.map(line => line[..]))
-  var model = Model.laid_out(), accepted = 0
-  for column in 1..=12 {
-    count = [1, 2, 3, 8][rng.below(4)]
-    perform(edit deck, ["PICKUP 1:A{column} {count}"])
-    model.tips = List.filled(count, Vessel { capacity: 200_000 })
-
-    for _ in 0..25 {
-      move = random_move(edit rng, count)
-      expected = model.after(move)
-      was_accepted = send(edit deck, move.line()) == "OK"
-      expect (move.line(), was_accepted) == (move.line(), expected is not none)
-      if expected is some(next) {
-        model = copy next
-        accepted += 1
-      }
-
-      model.expect_agreement(
-        edit deck,
-        model.wells.keys().filter(each => model.wells[each].splits > 0),
-      )
-    }
-
-    perform(edit deck, ["DROP"])
-    for edit tip in model.tips { tip.pour(edit model.waste, tip.volume) }
-    model.tips = []
-    model.expect_agreement(edit deck, model.wells.keys())
-  }
-
-  expect accepted >= 20  // Or the script would show little.
 }

@@ -1,0 +1,177 @@
+// Gives random scripts to both the robot and a plain model, and compares them after every command.
+import random { Rng }
+import ./deck { Deck }
+import ./model { Block, Command, Kind, Labware, Model, Move, Rack, Spot, Verb }
+
+fn block(slot: Int, row: Int, column: Int, rows: Int = 1) -> Block {
+  Block { first: Spot { slot, row, column }, rows }
+}
+
+// Slot 2 has a reagent, a pool and a plain lane. Slot 3 has samples, reagents, pools and plain
+// wells.
+fn layout() -> List<Command> {
+  [
+    :place_rack(1, :tips200),
+    :place(2, :trough12),
+    :place(3, :flat384),
+    :load(:reagent, block(2, 0, 1), "water", 2_000_000),
+    :pool(block(2, 0, 2)),
+    :load(:sample, block(3, 0, 1, rows: 16), "dna", 100_000),
+    :load(:reagent, block(3, 0, 2, rows: 8), "tris", 100_000),
+    :pool(block(3, 8, 2, rows: 8)),
+  ]
+}
+
+fn random_volume(edit rng: Rng, largest: Int) -> Int { 1 + rng.below(largest) }
+
+fn random_move(edit rng: Rng, tip_count: Int) -> Move {
+  largest = [3, 5_000, 40_000, 120_000][rng.below(4)]
+  in_trough = rng.below(3) == 0
+  row = if in_trough { 0 } else { rng.below(18 - 2 * tip_count + 1) }
+  Move {
+    verb: Verb.all[rng.below(3)],
+    first: Spot { slot: if in_trough { 2 } else { 3 }, row, column: 1 + rng.below(3) },
+    volumes: List.filled_by(tip_count, tip => {
+      if tip > 0 and rng.below(4) == 0 { 0 } else { random_volume(edit rng, largest) }
+    }),
+    is_low: rng.below(2) == 0,
+  }
+}
+
+test "the robot accepts the same moves as the model, and ends in the same state" {
+  var rng = random.new(each(0..40)), deck = Deck.new(), model = Model {}, accepted = 0
+  for command in layout() { expect model.run_with(edit deck, command) }
+  for column in 1..=12 {
+    count = [1, 2, 3, 8][rng.below(4)]
+    expect model.run_with(edit deck, :pick_up(Spot { slot: 1, row: 0, column }, count))
+    for _ in 0..25 {
+      if model.run_with(edit deck, :move(random_move(edit rng, count))) { accepted += 1 }
+    }
+
+    expect model.run_with(edit deck, :drop)
+    model.expect_all_wells(edit deck)
+  }
+
+  expect accepted >= 20  // Or the script would show little.
+}
+
+// ## Every kind of command
+
+// Keeps to a corner of the plate, so that commands often meet. Now and then it's over the edge.
+fn random_spot(edit rng: Rng, model: Model) -> Spot {
+  slot = if rng.below(30) == 0 { 1 } else { 2 + rng.below(2) }
+  labware = model.plates.get(slot) else return Spot { slot, row: 0, column: 1 }
+  if rng.below(12) == 0 {
+    return Spot { slot, row: rng.below(labware.rows + 1), column: labware.columns + rng.below(2) }
+  }
+
+  Spot {
+    slot,
+    row: rng.below(min(labware.rows, 3)),
+    column: 1 + rng.below(min(labware.columns, 3)),
+  }
+}
+
+fn random_block(edit rng: Rng, model: Model) -> Block {
+  Block {
+    first: random_spot(edit rng, model),
+    rows: [1, 1, 2, 8][rng.below(4)],
+    columns: [1, 1, 1, 2][rng.below(4)],
+  }
+}
+
+fn random_load(edit rng: Rng, model: Model) -> Command {
+  wells = random_block(edit rng, model)
+  room = if model.well(wells.first) is some(well) { well.capacity - well.volume } else { 0 }
+  volume = [room, room + 1, room / 2, rng.below(room + 1), rng.below(room + 1)][rng.below(5)]
+
+  // A sample and a reagent can have the same name, and so can two samples.
+  :load(Kind.all[rng.below(2)], wells, "n{rng.below(12)}", max(volume, 1))
+}
+
+// Now and then, a tip's volume is just all that it or its well can take, or a nanoliter more.
+fn random_close_move(edit rng: Rng, model: Model) -> Move {
+  var move = Move { ..random_move(edit rng, model.tips.size), first: random_spot(edit rng, model) }
+  labware = model.plates.get(move.first.slot) else return move
+  if move.verb is :dispense and rng.below(4) > 0 {
+    for index, tip in model.tips { move.volumes[index] = min(move.volumes[index], tip.volume) }
+    move.volumes[0] = max(move.volumes[0], 1)
+  }
+
+  if rng.below(3) > 0 { return move }
+  index = rng.below(model.tips.size)
+  tip = model.tips[index]
+  spot = move.spot_under(labware, index)
+  well = model.well(spot) else return move
+  others = if labware.rows_per_tip == 0 { move.volumes.sum() - move.volumes[index] } else { 0 }
+  limit = if move.verb is :dispense {
+    min(tip.volume, well.capacity - well.volume - others)
+  } else {
+    min(tip.capacity - tip.volume, well.volume - move.out_of_reach(labware) - others)
+  }
+
+  move.volumes[index] = max(limit + rng.below(2), 1)
+  move
+}
+
+// Most random moves are refused, so half of the time this looks for one that isn't.
+fn likely_move(edit rng: Rng, model: Model) -> Move {
+  for _ in 0..20 * rng.below(2) {
+    move = random_close_move(edit rng, model)
+    if model.allows(move) { return move }
+  }
+
+  random_close_move(edit rng, model)
+}
+
+fn random_command(edit rng: Rng, model: Model) -> Command {
+  slot = 1 + rng.below(3)
+  is_vacant = not model.plates.has(slot) and not model.racks.has(slot)
+  if is_vacant and rng.below(2) == 0 or rng.below(100) == 0 {
+    if slot == 1 { return :place_rack(slot, Rack.all[rng.below(Rack.all.size)]) }
+    return :place(slot, Labware.all[rng.below(Labware.all.size)])
+  }
+
+  if rng.below(if model.tips.is_empty() { 2 } else { 100 }) == 0 {
+    first = Spot { slot: 1, row: [0, 0, 1, 6][rng.below(4)], column: 1 + rng.below(13) }
+    return :pick_up(first, [1, 2, 3, 8][rng.below(4)])
+  }
+
+  match rng.below(400) {
+    0 => :reset
+    1..=8 => :discard(1 + rng.below(4))  // Slot 4 is always vacant.
+    9..=20 => :blow_out
+    21..=44 => :drop
+    45..=60 => :pool(random_block(edit rng, model))
+    61..=130 => random_load(edit rng, model)
+    _ if model.tips.is_empty() => random_load(edit rng, model)
+    else => :move(likely_move(edit rng, model))
+  }
+}
+
+// Returns the verb of each command, and whether it was accepted.
+fn run_random_script(seed: u64, length: Int) -> Set<(Text, Bool)> {
+  var rng = random.new(seed), deck = Deck.new(), model = Model {}, outcomes = Set<(Text, Bool)>()
+  for _ in 0..length {
+    command = random_command(edit rng, model)
+    if command is :discard(_) | :reset { model.expect_all_wells(edit deck) }
+    outcomes.add((copy command.line().cut(' ').0, model.run_with(edit deck, command)))
+  }
+
+  model.expect_all_wells(edit deck)
+  outcomes
+}
+
+test "the robot agrees with the model on a script with any commands" (seed: u64) {
+  _ = run_random_script(seed, 200)
+}
+
+test "a long script has every command accepted, and all but RESET refused" {
+  set_time_limit(120s)
+  outcomes = run_random_script(each(1, 2), 5_000)
+  for verb in "PLACE SAMPLE REAGENT POOL PICKUP DRAW DISPENSE MIX BLOWOUT DROP DISCARD".words() {
+    expect outcomes.has((copy verb, true)) and outcomes.has((copy verb, false))
+  }
+
+  expect outcomes.has(("RESET", true))
+}
