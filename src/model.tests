@@ -5,15 +5,46 @@ import ./driver { send }
 
 // ## Labware
 
-// Volumes are in nanoliters, and were worked out by hand from the wells' sizes. `below_tip` is the
-// liquid below a tip at 0.5 mm.
-pub table Labware | rows: Int | columns: Int | rows_per_tip: Int | capacity: Int | below_tip: Int {
-  flat384         | 16        | 24           | 2                 | 125_235       | 5_445
-  trough12        | 1         | 12           | 0                 | 15_137_200    | 36_388
+// The volumes here are in nanoliters, and were worked out apart from the robot, from the wells'
+// sizes.
+pub table Labware | rows: Int | columns: Int | rows_per_tip: Int | capacity: Int {
+  pcr96           | 8         | 12           | 1                 | 205_906
+  flat96          | 8         | 12           | 1                 | 358_378
+  round96         | 8         | 12           | 1                 | 360_841
+  deep96          | 8         | 12           | 1                 | 2_241_334
+  flat384         | 16        | 24           | 2                 | 125_235
+  trough12        | 1         | 12           | 0                 | 15_137_200
+  trough1         | 1         | 1            | 0                 | 189_925_000
 }
 
+// Several are at the top of one well's narrow bottom, or next to it. Two are above some brims.
+pub table Height | micrometers: Int {
+  bottom         | 0
+  usual          | 500
+  in_groove      | 1_999
+  top_of_bowl    | 3_450
+  middle         | 7_000
+  above_cone     | 11_001
+  high           | 26_000
+}
+
+// The liquid below a tip at each of those heights, as if the walls went on above the brim.
+table volumes_below(labware: Labware) -> [Int; 7] {
+  :pcr96    => [0, 9, 523, 2_688, 22_450, 87_138, 443_489]
+  :flat96   => [0, 16_592, 66_333, 114_482, 232_282, 365_047, 862_760]
+  :round96  => [0, 2_579, 34_946, 86_004, 218_748, 368_357, 929_212]
+  :deep96   => [0, 176, 11_190, 57_524, 291_374, 560_401, 1_568_934]
+  :flat384  => [0, 5_445, 21_770, 37_571, 76_230, 119_801, 283_140]
+  :trough12 => [0, 36_388, 581_618, 1_426_390, 3_493_200, 5_822_583, 14_555_000]
+  :trough1  => [0, 3_798_500, 15_186_403, 26_209_650, 53_179_000, 83_574_597, 197_522_000]
+}
+
+pub fn Labware.volume_below(self, height: Height) -> Int { volumes_below(self)[Int(height)] }
+
 pub table Rack | capacity: Int {
+  tips20       | 20_000
   tips200      | 200_000
+  tips1000     | 1_000_000
 }
 
 // ## Commands
@@ -23,7 +54,7 @@ pub data Spot { slot: Int, row: Int, column: Int }
 pub data Block { first: Spot, rows: Int = 1, columns: Int = 1 }
 pub type Kind = sample | reagent
 pub type Verb = draw | dispense | mix
-pub data Move { verb: Verb, first: Spot, volumes: List<Int>, is_low: Bool }
+pub data Move { verb: Verb, first: Spot, volumes: List<Int>, height: Height }
 
 pub type Command =
   | place(Int, Labware)
@@ -37,7 +68,7 @@ pub type Command =
   | discard(Int)
   | reset
 
-fn microliters(nanoliters: Int) -> Text { "{nanoliters / 1000}.{(nanoliters % 1000).zero_pad(3)}" }
+fn thousandths(count: Int) -> Text { "{count / 1000}.{(count % 1000).zero_pad(3)}" }
 
 fn Spot.position(self) -> Text { "{Char('A' + u8(@row))}{@column}" }
 
@@ -58,7 +89,7 @@ pub fn Command.line(self) -> Text {
     :place(slot, labware) => "PLACE {slot} {labware.name}"
     :place_rack(slot, rack) => "PLACE {slot} {rack.name}"
     :load(kind, block, name, volume) =>
-      "{kind.name.upper_ascii()} {block.address()} {name} {microliters(volume)}"
+      "{kind.name.upper_ascii()} {block.address()} {name} {thousandths(volume)}"
     :pool(block) => "POOL {block.address()}"
     :pick_up(first, count) => "PICKUP {first.address()} {count}"
     :move(move) => move.line()
@@ -70,17 +101,14 @@ pub fn Command.line(self) -> Text {
 }
 
 fn Move.line(self) -> Text {
-  volumes = @volumes.map(volume => microliters(volume)).join(",")
-  height: Str = if @is_low and @verb is not :dispense { " AT 0" } else { "" }
-  "{@verb.name.upper_ascii()} {@first.address()} {volumes}{height}"
+  volumes = @volumes.map(volume => thousandths(volume)).join(",")
+  line = "{@verb.name.upper_ascii()} {@first.address()} {volumes}"
+  if @verb is :dispense or @height is :usual { return line }
+  "{line} AT {thousandths(@height.micrometers)}"
 }
 
 pub fn Move.spot_under(self, labware: Labware, tip: Int) -> Spot {
   Spot { ..@first, row: @first.row + tip * labware.rows_per_tip }
-}
-
-pub fn Move.out_of_reach(self, labware: Labware) -> Int {
-  if @is_low { 0 } else { labware.below_tip }
 }
 
 // ## The rules
@@ -105,8 +133,10 @@ fn Vessel.touch(edit self, other: Vessel) {
 }
 
 fn Vessel.pour(edit self, edit target: Vessel, volume: Int) {
+  // Dividing first keeps the amounts exact when all of it is poured.
+  fraction = if volume == 0 { 0.0 } else { F64(volume) / F64(@volume) }
   for name in @amounts.keys() {
-    share = if volume == 0 { 0.0 } else { @amounts[name] * F64(volume) / F64(@volume) }
+    share = @amounts[name] * fraction
     @amounts[name] -= share
     target.amounts.get_or_insert(name, 0.0) += share
   }
@@ -228,7 +258,8 @@ pub fn Model.allows(self, move: Move) -> Bool {
     if move.verb is :dispense {
       volume <= tip.volume and well.volume + moved <= well.capacity
     } else {
-      tip.volume + volume <= tip.capacity and well.volume - moved >= move.out_of_reach(labware)
+      tip.volume + volume <= tip.capacity
+        and well.volume - moved >= labware.volume_below(move.height)
     }
   })
 }

@@ -1,7 +1,8 @@
 // Gives random scripts to both the robot and a plain model, and compares them after every command.
 import random { Rng }
 import ./deck { Deck }
-import ./model { Block, Command, Kind, Labware, Model, Move, Rack, Spot, Verb }
+import ./driver { send }
+import ./model { Block, Command, Height, Kind, Labware, Model, Move, Rack, Spot, Verb }
 
 fn block(slot: Int, row: Int, column: Int, rows: Int = 1) -> Block {
   Block { first: Spot { slot, row, column }, rows }
@@ -34,7 +35,7 @@ fn random_move(edit rng: Rng, tip_count: Int) -> Move {
     volumes: List.filled_by(tip_count, tip => {
       if tip > 0 and rng.below(4) == 0 { 0 } else { random_volume(edit rng, largest) }
     }),
-    is_low: rng.below(2) == 0,
+    height: Height.all[rng.below(if rng.below(2) == 0 { 2 } else { Height.all.size })],
   }
 }
 
@@ -44,7 +45,7 @@ test "the robot accepts the same moves as the model, and ends in the same state"
   for column in 1..=12 {
     count = [1, 2, 3, 8][rng.below(4)]
     expect model.run_with(edit deck, :pick_up(Spot { slot: 1, row: 0, column }, count))
-    for _ in 0..25 {
+    for _ in 0..40 {
       if model.run_with(edit deck, :move(random_move(edit rng, count))) { accepted += 1 }
     }
 
@@ -53,6 +54,36 @@ test "the robot accepts the same moves as the model, and ends in the same state"
   }
 
   expect accepted >= 20  // Or the script would show little.
+}
+
+test "eight tips can draw or mix down to any height in any labware, and not a nanoliter below it" {
+  (labware, height, verb) = (each(Labware.all), each(Height.all), each(Verb.draw, Verb.mix))
+  first = Spot { slot: 2, row: 0, column: 1 }
+  drawn_from_each = if labware.rows_per_tip == 0 { 8 * 1_000 } else { 1_000 }
+  needed = labware.volume_below(height) + drawn_from_each
+  setup: List<Command> = [
+    :place_rack(1, :tips20),
+    :place(2, labware),
+    :load(:reagent, Block { first, rows: labware.rows }, "water", min(needed, labware.capacity)),
+    :pick_up(Spot { slot: 1, row: 0, column: 1 }, 8),
+  ]
+
+  var deck = Deck.new(), model = Model {}
+  for command in setup { expect model.run_with(edit deck, command) }
+
+  move = Move { verb, first, volumes: List.filled(8, 1_000), height }
+  expect not model.run_with(edit deck, :move(Move {
+    ..move,
+    volumes: List.filled(7, 1_000) + [1_001],
+  }))
+
+  expect model.run_with(edit deck, :move(move)) == (needed <= labware.capacity)
+
+  if verb is :draw and needed <= labware.capacity {
+    (_, after) = send(edit deck, "WELL 2:A1").cut_text("height=")
+    millimeters = (after else "").cut(' ').0.to_float() else panic("no height")
+    expect (millimeters * 1000.0).round() >= F64(height.micrometers)
+  }
 }
 
 // ## Every kind of command
@@ -107,7 +138,7 @@ fn random_close_move(edit rng: Rng, model: Model) -> Move {
   limit = if move.verb is :dispense {
     min(tip.volume, well.capacity - well.volume - others)
   } else {
-    min(tip.capacity - tip.volume, well.volume - move.out_of_reach(labware) - others)
+    min(tip.capacity - tip.volume, well.volume - labware.volume_below(move.height) - others)
   }
 
   move.volumes[index] = max(limit + rng.below(2), 1)
@@ -164,6 +195,10 @@ fn run_random_script(seed: u64, length: Int) -> Set<(Text, Bool)> {
 
 test "the robot agrees with the model on a script with any commands" (seed: u64) {
   _ = run_random_script(seed, 200)
+}
+
+test "the model stays exact in a script that discards a tray with 120 mL" {
+  _ = run_random_script(4_294_967_301, 200)
 }
 
 test "a long script has every command accepted, and all but RESET refused" {
