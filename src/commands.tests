@@ -161,6 +161,18 @@ test "each tip can have its own volume, and one with 0 stays up, even past the p
   expect send(edit deck, "DISPENSE 4:A2 1,1,1,1") == "ERR mismatch"
 }
 
+test "a step with every tip up changes nothing" {
+  var deck = bench(["PICKUP 1:A1 2", "DRAW 3:A1 5"])
+  before = copy deck
+  perform(edit deck, ["DRAW 2:A1 0,0", "DISPENSE 3:B1 0,0", "MIX 4:Z99 0,0 AT 1000"])
+  expect deck == before
+}
+
+test "a tip beyond row Z has no address, and is off the edge" {
+  var deck = bench(["PICKUP 1:A1 2"])
+  expect send(edit deck, "DRAW 3:Z1 0,5") == "ERR reach tip=2"
+}
+
 test "a draw is refused if the liquid would fall below the tip" {
   // In this well, 16.592 µL reach the usual height of 0.5 mm, and 66.367 µL reach 2 mm.
   var deck = bench(["REAGENT 4:A1 tris 100", "PICKUP 1:A1 1"])
@@ -280,6 +292,13 @@ test "a pool takes a new sample only from a dispense, and a portion of it isn't 
   expect send(edit deck, "SAMPLE 3:A1 bob 1") == "ERR mixup well=3:A1"
   perform(edit deck, ["DISPENSE 3:A1 5", "DISPENSE 4:A1 5", "DROP", "PICKUP 1:B1 1", "DRAW 3:B1 5"])
   expect send(edit deck, "DISPENSE 4:A1 5") == "ERR mixup tip=1 well=4:A1"
+}
+
+test "a pool's first sample can be loaded, or come on a tip that only draws" {
+  var deck = bench(["POOL 4:A1-A2", "SAMPLE 4:A1 ann 5", "PICKUP 1:A1 1", "DRAW 2:A1 100"])
+  perform(edit deck, ["DISPENSE 4:A2 100", "DRAW 3:A1 1", "DRAW 4:A2 1"])
+  expect ingredients(edit deck, "4:A2") == "reagent water 99, sample dna-A1 trace"
+  expect send(edit deck, "SAMPLE 4:A2 bob 5") == "ERR mixup well=4:A2"
 }
 
 test "a well can't be both a pool and a shared reagent" {

@@ -36,6 +36,14 @@ test "a line that isn't a command closes the connection, and the lines after it 
   })
 }
 
+test "a line that isn't UTF-8 closes the connection" {
+  with_server(() => {
+    reply = write_bytes("a", concat(["PLACE 1 pcr96", [0xff], "\n"]), 1s)
+    expect reply.bytes() == "ERR unknown - there is no such command\n"
+    expect reply.is_closed()
+  })
+}
+
 test "a line that is too long closes the connection" {
   with_server(() => {
     reply = write_bytes("a", "DECK{" ".repeat(2_000)}\n", 1s)
