@@ -36,8 +36,6 @@ pub fn Block.positions(self) -> List<Position> {
 
   var positions = List<Position>()
   for column in @first.column..=@last.column {
-    invariant every each: Position { positions.has(each) == (@has(each) and each.column < column) }
-
     for row in @first.row..=@last.row {
       invariant every each: Position {
         positions.has(each)

@@ -167,7 +167,6 @@ pub fn Deck.load(edit self, slot: SlotNumber, portions: [Portion]) {
     }
 
     invariant every portion in portions[..done] { added.has(portion.ingredient) }
-    invariant rules.are_new_samples(portions[..done], @loaded)
     invariant rules.has_portions(original, plate, portions[..done])
     invariant every at, each in plate.wells {
       if each.role is :pool { original.wells[at].role is :pool }

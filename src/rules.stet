@@ -1,5 +1,6 @@
 // The terms of the claims about whole commands. They speak of what the caller wrote and of the deck
-// before and after, and they call none of the code that carries a command out.
+// before and after. They mustn't call the code that decides on a command or carries it out, or one
+// slip would change both. They do rely on the labware's sizes and the formulas in shape.stet.
 import ./address { Address, Block, Position }
 import ./deck { Deck, Portion, Slot }
 import ./labware { PlateModel }

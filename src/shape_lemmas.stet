@@ -43,9 +43,9 @@ proof fn bowl_rises(low: Int, high: Int, top: Int) {
     low * low * (3 * top - low) <= high * high * (3 * top - high)
   }
 
-  if 0 <= low <= high <= top {
-    prove low * low <= low * top and high * high <= high * top and low * high <= low * top
-    prove (high - low) * (3 * top * (high + low) - low * low - low * high - high * high) >= 0
+  // This is the difference between the two sides, and neither factor is negative.
+  prove if 0 <= low <= high <= top {
+    (high - low) * (3 * top * (high + low) - low * low - low * high - high * high) >= 0
   }
 }
 
@@ -54,10 +54,7 @@ proof fn rounding_up_keeps_order(area: Int, a: Int, b: Int, c: Int, d: Int) {
 
   claim (area * a + b - 1) / b <= (area * c + d - 1) / d
 
+  // A whole number that is at least the larger fraction is at least the smaller one, rounded up.
   rounded = (area * c + d - 1) / d
-  prove c >= 0
   prove area * c <= rounded * d
-  prove area * a * d <= area * c * b
-  prove area * c * b <= rounded * d * b
-  prove area * a <= rounded * b
 }

@@ -63,10 +63,6 @@ pub fn Step.strokes(self, plate: Plate, tip_count: Size) -> List<Stroke> {
 
   var strokes = List<Stroke>()
   for tip, volume in volumes {
-    invariant every each in 0..tip_count {
-      volume_by_tip(strokes, each) == if each < tip { rules.volume_for(self, each) } else { 0 }
-    }
-
     invariant every each in 0..plate.wells.size {
       volume_by_well(strokes, each) == rules.volume_at(self, plate.model, tip, each)
     }
