@@ -90,6 +90,8 @@ pub data Totals { loaded: Int, wells: Int, tips: Int, waste: Int }
 
 pub fn Deck.totals(self) -> Totals {
   claim result.wells + result.tips + result.waste == result.loaded
+  claim result.loaded == @loaded.volume and result.waste == @waste.volume
+  claim result.wells == @slots.sum(slot => slot.quantity(:everything))
 
   Totals {
     loaded: @loaded.volume,
