@@ -17,6 +17,9 @@
 ## Other rules
 - A tip touches every well that it draws from, dispenses into or mixes, however low the liquid is. Both then have a trace of all that either had.
 - If a tip and a well both have samples, they have to be the same ones, unless the tip is dispensing into a pool. That goes for tips that share a trough, too.
+- A pool's first sample can arrive in any way, as in a plain well, since it meets no other. Later ones have to be dispensed.
+- Samples do meet in the waste, which nothing is ever drawn from.
+- A step whose volumes are all 0 keeps every tip up, and is accepted without changing anything.
 - A tip that has dispensed into a pool has touched the whole pool. A portion of a pool can be moved to another well, which doesn't become a pool.
 - A tip that has touched only reagents may enter any reagent. The trace shows in the well's report.
 - Emptying a well doesn't clean it, and a shared reagent or a pool stays one until its plate is discarded.

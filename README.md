@@ -74,16 +74,39 @@ A command's reply is `OK`, and a report's is `OK n` followed by n lines. A refus
 A run can have 20,000 different samples and reagents. Time and memory grow with the size of a pool: pooling 3,840 samples takes about 5 seconds, and all 20,000 under 3 minutes. A plate with that largest pool in all 384 wells takes 400 MB. `STET_MEMORY=2G` limits the server's memory, and near the limit it replies `ERR memory`.
 
 ## What's proved
-- The wells, the tips and the waste always add up to what was loaded, to the nanoliter, in all and for each ingredient.
+These hold for every deck and every command, once its line has been parsed. src/rules.stet defines the terms of the claims. A *step* is a `DRAW`, a `DISPENSE` or a `MIX`.
+
+**Liquid**
+- The wells, the tips and the waste always add up to what was loaded, to the nanoliter, in all and for each ingredient. Only loading or a `RESET` changes that total, and each portion that is loaded goes into its own well and is counted once.
 - When liquid is split, each ingredient's part is less than a nanoliter from its exact share.
-- A tip that has touched a sample never enters a shared reagent, and a shared reagent never has a trace of a sample. A tip picks up a trace of all that's in a well that it enters, and never loses one.
-- A well that has a sample never gains another, unless it's a pool.
-- A refused command leaves the deck exactly as it was, so if one tip can't perform a step, none does.
 - No well or tip holds more than its capacity.
-- A well gives liquid exactly when what's left still reaches the tip's height.
+
+**Steps**
+- A refused command leaves the deck exactly as it was, so if one tip can't perform a step, none does.
+- In an accepted step, every tip with a volume touches the well under it. A draw or a dispense moves just that volume between the two, and a mix leaves both volumes as they were. The other tips, the other wells and the waste don't change.
+- No tip draws air. After a draw or a mix, the liquid in each of its wells stands at least as high as the caller asked, even with all eight tips in one trough. A mix is only accepted if that also holds while all the tips have drawn.
+- A step is refused only if it names no plate, doesn't match the tips on the head, goes off the plate, overfills a tip, asks a tip for more than it holds, spills, draws air, or breaks a rule on samples below.
+
+**Samples and traces**
+- A tip that has touched a sample never enters a shared reagent, and a shared reagent never has a trace of a sample. A well is shared once a reagent has been loaded into it.
+- A tip and the well that it enters both end with a trace of all that either had.
+- No command takes a trace off a tip or swaps the tip for another, except that `DROP` and `RESET` leave the head empty. A well keeps its traces, and a shared reagent or a pool stays one, until its plate is discarded or the deck is reset.
+- A tip with samples stays out of a well that has different ones, and doesn't share a trough with a tip that has, unless it's dispensing into a pool.
+- A well that has a sample gains another only if it's a pool, and then only by a dispense. Only `POOL` makes a pool, and only of the wells that it names.
+- Two samples that are in no well or tip together can first meet only in a pool that is being dispensed into, and on the tips in it. The waste doesn't count.
+- No two samples are loaded under one name between resets.
+- Tips are picked up clean, and each leaves its place in the rack empty.
+
+## Where the proofs stop
+- They take the labware's sizes, and the formula for the volume below a height, as given. That a greater height never takes less liquid is proved.
+- They cover calls that return, so they don't rule out a panic. Indexes and sums that aren't proved safe are checked at run time. A command runs on a draft of the deck, so a failed check ends only that connection.
+- They start at a parsed command, and end at the deck. The server can also refuse a safe step with `ERR memory`.
 
 ## What's only tested
-- Reading requests and writing reports, and which well each tip is over.
+- Reading requests and writing reports, and that a command other than a step or `POOL` reaches the right operation on the deck. That includes turning a `SAMPLE` or a `REAGENT` into one portion for each well of its block.
+- How much of each ingredient a whole step moves, and so that a mix really blends the tip's liquid with the well's.
+- That a valid `PLACE`, `SAMPLE`, `REAGENT`, `POOL` or `PICKUP` is accepted, and which reason a refusal gives.
 - The formulas that turn a well's shape into its capacity and heights, which are compared with a sum of thin slices at every micrometer.
-- That a safe step is accepted and moves the volumes asked for, and the rest of the rule on mix-ups. Random scripts are compared with a plain model.
 - Callers that act at the same time, and the built server with a pool of 3,072 samples and too little memory.
+
+Random scripts are compared with a plain model, which shares no code with the robot. They have every command that changes the deck, every model of labware and seven heights, and they often aim at a limit or a nanoliter past it. After each accepted command, they compare the amount of every ingredient in the tips, the waste and the wells that changed.
