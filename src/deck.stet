@@ -191,9 +191,10 @@ pub fn Deck.load(edit self, slot: SlotNumber, portions: [Portion]) {
     added.add(Liquid.of(ingredient, volume))
   }
 
-  added.add(@loaded)
-  if added.amounts.value.size > max_ingredients { fail Reason.quota }
-  @loaded = added
+  var loaded = copy @loaded
+  loaded.add(added)
+  if loaded.ingredients.value.size > max_ingredients { fail Reason.quota }
+  @loaded = loaded
   @slots[slot - 1] = :plate(plate)
 }
 

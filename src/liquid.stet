@@ -21,28 +21,39 @@ fn is_name(text: Str) -> Bool {
     and text.bytes.all(c => c is 'a'..='z' | 'A'..='Z' | '0'..='9' | '-' | '_' | '.')
 }
 
-// What a well, a tip or the waste holds. An ingredient is never forgotten: when none of it is left,
-// or it was only touched, it stays as a trace, which is an amount of 0.
+// What a well, a tip or the waste holds, and all that has touched it. Every change drafts a copy of
+// the deck, and the wells that it leaves alone share their maps and sets with the original.
 pub type Liquid {
   pub readonly volume: Nanoliters,
-  // Every change drafts a copy of the deck, and the wells that it leaves alone share these maps.
+  // What is in the liquid. An ingredient that's diluted to under a nanoliter has an amount of 0.
   pub readonly amounts: Frozen<Map<Ingredient, Nanoliters>>,
+  // Those, and whatever was used up or only rubbed off here. Nothing is ever forgotten.
+  pub readonly ingredients: Frozen<Set<Ingredient>>,
 }
   claim @volume == @amounts.value.values().sum()
+  claim every ingredient: Ingredient {
+    if @holds(ingredient) { @has(ingredient) and @volume > 0 }
+  }
 
-pub fn Liquid.empty() -> Liquid { Liquid { volume: 0, amounts: Frozen.of(Map()) } }
+pub fn Liquid.empty() -> Liquid {
+  Liquid { volume: 0, amounts: Frozen.of(Map()), ingredients: Frozen.of(Set()) }
+}
 
 pub fn Liquid.of(ingredient: Ingredient, volume: Nanoliters) -> Liquid {
   claim result.volume == volume and result.amount(ingredient) == volume
   claim every other: Ingredient { result.has(other) == (other == ingredient) }
+  claim result.holds(ingredient) == (volume > 0)
 
   var amounts = Map<Ingredient, Nanoliters>()
-  amounts[ingredient] = volume
-  Liquid { volume, amounts: Frozen.of(amounts) }
+  if volume > 0 { amounts[ingredient] = volume }
+  Liquid { volume, amounts: Frozen.of(amounts), ingredients: Frozen.of(Set.of([ingredient])) }
 }
 
 // Whether the ingredient is here, even as a trace.
-pub fn Liquid.has(self, ingredient: Ingredient) -> Bool { @amounts.value.has(ingredient) }
+pub fn Liquid.has(self, ingredient: Ingredient) -> Bool { @ingredients.value.has(ingredient) }
+
+// Whether the ingredient is part of the liquid, however diluted.
+pub fn Liquid.holds(self, ingredient: Ingredient) -> Bool { @amounts.value.has(ingredient) }
 
 pub fn Liquid.amount(self, ingredient: Ingredient) -> Nanoliters {
   @amounts.value.get(ingredient) else 0
@@ -87,7 +98,7 @@ pub spec fn Liquid.may_meet(self, other: Liquid) -> Bool {
 pub fn Liquid.has_sample(self) -> Bool {
   claim result == not @is_free_of_samples()
 
-  @amounts.value.any((ingredient, _) => ingredient.kind is :sample)
+  @ingredients.value.any(ingredient => ingredient.kind is :sample)
 }
 
 pub fn Liquid.has_same_samples(self, other: Liquid) -> Bool {
@@ -97,7 +108,7 @@ pub fn Liquid.has_same_samples(self, other: Liquid) -> Bool {
 }
 
 fn Liquid.has_all_samples_of(self, other: Liquid) -> Bool {
-  other.amounts.value.all((ingredient, _) => ingredient.kind is not :sample or @has(ingredient))
+  other.ingredients.value.all(ingredient => ingredient.kind is not :sample or @has(ingredient))
 }
 
 pub fn Liquid.add(edit self, other: Liquid) {
@@ -105,6 +116,13 @@ pub fn Liquid.add(edit self, other: Liquid) {
   claim every ingredient: Ingredient {
     @amount(ingredient) == old @amount(ingredient) + other.amount(ingredient)
       and @has(ingredient) == (old @has(ingredient) or other.has(ingredient))
+      and @holds(ingredient) == (old @holds(ingredient) or other.holds(ingredient))
+  }
+
+  ingredients = union(@ingredients, other.ingredients)
+  if other.volume == 0 {
+    @ingredients = ingredients
+    return
   }
 
   var amounts = copy @amounts.value
@@ -112,16 +130,25 @@ pub fn Liquid.add(edit self, other: Liquid) {
     invariant amounts.values().sum() + _rest.entry_list().sum(entry => entry.value)
       == @volume + other.volume
     invariant every each: Ingredient {
-      is_done = other.has(each) and not _rest.has(each)
+      is_done = other.holds(each) and not _rest.has(each)
       (amounts.get(each) else 0) == @amount(each) + (if is_done { other.amount(each) } else { 0 })
-        and amounts.has(each) == (@has(each) or is_done)
+        and amounts.has(each) == (@holds(each) or is_done)
     }
 
     amounts.get_or_insert(ingredient, 0) += amount
   }
 
-  @volume += other.volume
-  @amounts = Frozen.of(amounts)
+  self = Liquid { volume: @volume + other.volume, amounts: Frozen.of(amounts), ingredients }
+}
+
+// Shares one of the two sets if it can, so that the portions of a pool don't each have a copy.
+fn union(
+  first: Frozen<Set<Ingredient>>,
+  second: Frozen<Set<Ingredient>>,
+) -> Frozen<Set<Ingredient>> {
+  if first.value.has_all(second.value) { return first }
+  if second.value.has_all(first.value) { return second }
+  Frozen.of(first.value.union(second.value))
 }
 
 // What rubs off on anything that touches this liquid: every ingredient, and no volume.
@@ -131,9 +158,7 @@ pub fn Liquid.traces(self) -> Liquid {
     result.has(ingredient) == @has(ingredient) and result.amount(ingredient) == 0
   }
 
-  var amounts = Map<Ingredient, Nanoliters>()
-  for ingredient, _ in @amounts.value { amounts[ingredient] = 0 }
-  Liquid { volume: 0, amounts: Frozen.of(amounts) }
+  Liquid { volume: 0, amounts: Frozen.of(Map()), ingredients: @ingredients }
 }
 
 // Takes out a portion that has the same makeup, as nearly as whole nanoliters allow. Both parts
@@ -146,6 +171,8 @@ pub fn Liquid.withdraw(edit self, volume: Nanoliters) -> Liquid {
     @amount(ingredient) + result.amount(ingredient) == old @amount(ingredient)
       and @has(ingredient) == old @has(ingredient)
       and result.has(ingredient) == old @has(ingredient)
+      and @holds(ingredient) == (old @holds(ingredient) and @volume > 0)
+      and result.holds(ingredient) == old @holds(ingredient)
   }
 
   // Each ingredient's part is less than a nanoliter from its exact share.
@@ -154,6 +181,8 @@ pub fn Liquid.withdraw(edit self, volume: Nanoliters) -> Liquid {
       < result.amount(ingredient) * old @volume - old @amount(ingredient) * volume
       < old @volume
   }
+
+  if volume == @volume { return replace(edit self, @traces()) }
 
   // What one share loses by rounding is carried to the next, so that the shares add up exactly.
   // Starting from a half rounds to the nearest nanoliter, and not always down.
@@ -168,7 +197,7 @@ pub fn Liquid.withdraw(edit self, volume: Nanoliters) -> Liquid {
     invariant taken.values().sum() * @volume + carry
       == (@volume - _rest.entry_list().sum(entry => entry.value)) * volume + @volume / 2
     invariant every each: Ingredient {
-      is_done = @has(each) and not _rest.has(each)
+      is_done = @holds(each) and not _rest.has(each)
       taken.has(each) == is_done and left.has(each) == is_done
     }
 
@@ -186,5 +215,5 @@ pub fn Liquid.withdraw(edit self, volume: Nanoliters) -> Liquid {
 
   @volume -= volume
   @amounts = Frozen.of(left)
-  Liquid { volume, amounts: Frozen.of(taken) }
+  Liquid { volume, amounts: Frozen.of(taken), ingredients: @ingredients }
 }

@@ -28,6 +28,18 @@ test "a liquid that is used up leaves traces" {
   expect liquid.volume == 0 and liquid.has(reagent(0)) and liquid.has(reagent(1))
 }
 
+test "a liquid holds what is diluted in it, but not what touched it or was used up" {
+  var liquid = blend([1, 99_999])
+  liquid.add(Liquid.of(reagent(2), 5).traces())
+  portion = liquid.withdraw(1_000)
+  expect portion.amount(reagent(0)) == 0 and portion.holds(reagent(0))
+  expect portion.has(reagent(2)) and not portion.holds(reagent(2))
+
+  _ = liquid.withdraw(99_000)
+  liquid.add(blend([7]))
+  expect liquid.has(reagent(1)) and not liquid.holds(reagent(1))
+}
+
 test "putting a portion back restores the liquid" (amounts: List<u16>, wanted: u16) {
   whole = blend(amounts.map(amount => Int(amount)) + [1])
   volume = 1 + Int(wanted) % whole.volume

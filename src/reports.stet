@@ -31,7 +31,7 @@ pub fn memory_for(deck: Deck, query: Query) -> Int {
     :tips => tip.tips_per_head
   }
 
-  lists * deck.loaded.amounts.value.size * memory_per_line
+  lists * deck.loaded.ingredients.value.size * memory_per_line
 }
 
 fn slot_lines(deck: Deck) -> List<Text> {
@@ -84,7 +84,8 @@ fn total_lines(deck: Deck) -> List<Text> {
 
 // These are sorted, so that a report doesn't depend on the order in which things were added.
 fn ingredient_lines(liquid: Liquid) -> List<Text> {
-  var lines = liquid.amounts.value.map((ingredient, amount) => {
+  var lines = liquid.ingredients.value.map(ingredient => {
+    amount = liquid.amount(ingredient)
     quantity: Text = if amount == 0 { "trace" } else { format_thousandths(amount) }
     "{ingredient} {quantity}"
   })
