@@ -307,6 +307,58 @@ test "a well can't be both a pool and a shared reagent" {
   expect send(edit deck, "REAGENT 2:A2 tris 5") == "ERR shared well=2:A2"
 }
 
+// ## Carrying a sample over on a tip
+
+// Also has three pools: 4:A1 with dna-A1, 4:A2 with dna-B1, and 4:A3, which is empty. There's one
+// new tip on the head.
+fn bench_with_pools(then: [Str]) -> Deck {
+  var deck = bench(["POOL 4:A1-A3", "PICKUP 1:A1 1", "DRAW 3:A1 40", "DISPENSE 4:A1 40", "DROP"])
+  perform(edit deck, ["PICKUP 1:B1 1", "DRAW 3:B1 40", "DISPENSE 4:A2 40", "DROP", "PICKUP 1:C1 1"])
+  perform(edit deck, then)
+  deck
+}
+
+test "a tip that tops up one pool with water can't go on to another" {
+  var deck = bench_with_pools(["DRAW 2:A1 30", "DISPENSE 4:A1 10"])
+  expect send(edit deck, "DISPENSE 4:A2 10") == "ERR carryover well=4:A2"
+  expect send(edit deck, "DISPENSE 4:A3 10") == "ERR carryover well=4:A3"
+  perform(edit deck, ["DISPENSE 4:A1 10"])
+}
+
+test "the rest of a sample that went into a pool can't take the pool's other samples elsewhere" {
+  var deck = bench_with_pools(["DRAW 3:C1 40", "DISPENSE 4:A1 10"])
+  for well in ["4:A2", "4:A3", "4:A4"] {
+    expect send(edit deck, "DISPENSE {well} 10") == "ERR carryover well={well}"
+  }
+
+  perform(edit deck, ["DISPENSE 4:A1 10"])
+}
+
+test "a trace is still carried over if it goes by way of a plain well" {
+  var deck = bench_with_pools(["DRAW 2:A1 100", "DISPENSE 4:A1 10", "DISPENSE 4:A4 90", "DROP"])
+  perform(edit deck, ["PICKUP 1:D1 1", "DRAW 4:A4 10"])
+  expect send(edit deck, "DISPENSE 4:A2 10") == "ERR carryover well=4:A2"
+}
+
+test "a well that was emptied of one sample can't start a pool of others" {
+  (emptied, volume) = each(("3:D1", 50), ("4:A1", 40))
+  var deck = bench_with_pools(["DRAW {emptied} {volume} AT 0"])
+  perform(edit deck, ["DROP", "POOL {emptied}", "PICKUP 1:D1 1", "DRAW 3:C1 10"])
+  expect send(edit deck, "DISPENSE {emptied} 10") == "ERR carryover well={emptied}"
+}
+
+test "eight samples can be split between two pools" {
+  var deck = bench(["POOL 2:A2-A3", "PICKUP 1:A1", "DRAW 3:A1 20", "DISPENSE 2:A2 10"])
+  expect send(edit deck, "DISPENSE 2:A3 10,10,10,10,10,10,10,0") == "ERR carryover well=2:A3"
+  perform(edit deck, ["DISPENSE 2:A3 10"])
+}
+
+test "a sample that is diluted to under a nanoliter can still be pooled" {
+  var deck = bench_with_pools(["DRAW 2:A1 100", "DRAW 3:C1 0.001", "DISPENSE 4:A4 100", "DROP"])
+  perform(edit deck, ["PICKUP 1:D1 1", "DRAW 4:A4 1", "DISPENSE 4:A1 1"])
+  expect ingredients(edit deck, "4:A1") == "reagent water 1, sample dna-A1 40, sample dna-C1 trace"
+}
+
 // ## Waste
 
 test "all that was loaded is in the wells, the tips or the waste" {
