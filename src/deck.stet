@@ -35,6 +35,9 @@ pub type Deck {
       == @loaded.quantity(measure)
   }
 
+  // A well that holds a sample has no trace of one that wasn't poured into it.
+  claim every slot in @slots { rules.has_no_contamination(slot) }
+
   // Only loading changes what the total has to be.
   claim every method except [load] { identical(@loaded, old @loaded) }
 
@@ -288,6 +291,7 @@ pub fn Deck.pipette(edit self, step: Step) {
   claim if succeeds { rules.avoids_mixups(step, old self) }
   claim if succeeds { rules.adds_only_to_pools(step, old self, self) }
   claim if succeeds { rules.joins_samples_only_in_pools(step, old self, self) }
+  claim if succeeds { rules.pools_only_what_is_poured(step, old self, self) }
 
   slot = step.address.slot
   var plate = copy @plate(slot), tips = copy @tips

@@ -119,6 +119,8 @@ pub data Vessel {
   volume: Int = 0,
   // In nanoliters, and not rounded. A name is written as in a report, and a trace is 0.
   amounts: Map<Text, F64> = Map(),
+  // The samples that were loaded or poured here since it was last empty.
+  poured: Set<Text> = Set(),
   // How many splits have affected the amounts since they were last compared. The robot may round
   // each by less than a nanoliter.
   splits: Int = 0,
@@ -143,6 +145,16 @@ fn Vessel.pour(edit self, edit target: Vessel, volume: Int) {
 
   @volume -= volume
   target.volume += volume
+  target.poured.add_all(@poured)
+  if @volume == 0 { @poured.clear() }
+}
+
+// A sample that only came by touch spoils any that was put here on purpose, and a pool that it's
+// new to.
+fn Vessel.is_spoiled(self, before: Vessel) -> Bool {
+  @samples().difference(@poured).any(stray => {
+    not @poured.is_empty() or (@role == "pool" and not before.amounts.has(stray))
+  })
 }
 
 fn may_meet(first: Vessel, second: Vessel) -> Bool {
@@ -186,7 +198,13 @@ pub fn Model.after(self, command: Command) -> Model? {
         if not next.taken_tips.add(spot) { return none }
       }
     }
-    :move(move) => return if @allows(move) { @after_moving(move) } else { none }
+    :move(move) => {
+      if not @allows(move) { return none }
+      next = @after_moving(move)
+      for spot, well in next.wells {
+        if well.is_spoiled(try @well(spot)) { return none }
+      }
+    }
     :blow_out | :drop => {
       if @tips.is_empty() { return none }
       for edit tip in next.tips { tip.pour(edit next.waste, tip.volume) }
@@ -224,6 +242,7 @@ fn Model.after_loading(self, kind: Kind, block: Block, name: Str, volume: Int) -
       :reagent => well.role = "shared"
     }
 
+    if kind is :sample { well.poured.add(label) }
     well.volume += volume
     well.amounts.get_or_insert(label, 0.0) += F64(volume)
     next.wells[spot] = well
@@ -242,7 +261,7 @@ fn Move.tips_with(self, labware: Labware, tip: Int) -> List<Int> {
   @active_tips().filter(other => @spot_under(labware, other) == @spot_under(labware, tip))
 }
 
-// Judges the move by looking at all the tips at once.
+// Judges the move by looking at all the tips at once. `after` also looks at what it leaves behind.
 pub fn Model.allows(self, move: Move) -> Bool {
   labware = @plates.get(move.first.slot) else return false
   move.volumes.size == @tips.size and move.active_tips().all(index => {

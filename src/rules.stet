@@ -271,6 +271,50 @@ pub spec fn joins_samples_only_in_pools(step: Step, before: Deck, after: Deck) -
   }
 }
 
+// ## Carrying samples over
+// The rules above let off any dispense into a pool, and samples that have met before. These don't.
+
+// Whether a liquid that holds a sample also has a trace of one that was never poured into it.
+pub spec fn is_contaminated(liquid: Liquid) -> Bool {
+  any held: Ingredient { held.kind is :sample and liquid.holds(held) } and any stray: Ingredient {
+    stray.kind is :sample and liquid.has(stray) and not liquid.holds(stray)
+  }
+}
+
+pub spec fn has_no_contamination(slot: Slot) -> Bool {
+  if slot is :plate(plate) {
+    every well in plate.wells { not is_contaminated(well.liquid) }
+  }
+}
+
+// Whether a tip that empties liquid into the well with this index holds the ingredient.
+pub spec fn pours(
+  step: Step,
+  model: PlateModel,
+  tips: [Tip],
+  well: Int,
+  ingredient: Ingredient,
+) -> Bool {
+  step.action is not :draw(_) and any index, tip in tips {
+    volume_for(step, index) > 0
+      and well_under(step, model, index) == well
+      and tip.liquid.holds(ingredient)
+  }
+}
+
+// A pool gains a sample only from a tip that pours it in.
+pub spec fn pools_only_what_is_poured(step: Step, before: Deck, after: Deck) -> Bool {
+  :plate(plate) = before.slots[step.address.slot - 1] else return false
+  :plate(later) = after.slots[step.address.slot - 1] else return false
+  every at, well in plate.wells {
+    later.wells.get(at) is some(changed) and every sample: Ingredient {
+      if well.role is :pool and sample.kind is :sample and changed.liquid.has(sample) {
+        well.liquid.has(sample) or pours(step, plate.model, before.tips, at, sample)
+      }
+    }
+  }
+}
+
 // ## Which steps are accepted
 
 // There's a volume for each tip on the head, and those that go down are over the plate.
