@@ -13,14 +13,18 @@
 4. Nothing spills. No well or tip ever holds more than fits in it.
 5. No tip draws air. The liquid still reaches the end of the tip when a draw is over.
 6. My samples never meet, even as a trace, unless I dispense them into a pool.
+7. A used tip never carries a sample over. A pool gains only the samples that I pour into it, and a well that holds a sample has no trace of one that I didn't pour there.
 
 ## Other rules
 - A tip touches every well that it draws from, dispenses into or mixes, however low the liquid is. Both then have a trace of all that either had.
 - If a tip and a well both have samples, they have to be the same ones, unless the tip is dispensing into a pool. That goes for tips that share a trough, too.
-- A pool's first sample can arrive in any way, as in a plain well, since it meets no other. Later ones have to be dispensed.
+- A pool's first sample can be loaded, dispensed or mixed in. Later ones have to be dispensed.
+- A well or a tip *holds* a sample that was loaded or poured into it, however diluted, until it's completely empty. Any other trace of a sample is *stray*, and a step that would break rule 7 with one gets `ERR carryover`. A report shows both as `trace`.
+- So a well that was emptied of one sample, even a pool, can't start a pool of others. Stray traces may go into a plain well that holds no sample.
 - Samples do meet in the waste, which nothing is ever drawn from.
 - A step whose volumes are all 0 keeps every tip up, and is accepted without changing anything.
-- A tip that has dispensed into a pool has touched the whole pool. A portion of a pool can be moved to another well, which doesn't become a pool.
+- A tip that has dispensed into a pool has touched the whole pool, so the rest of its sample can only go where those samples are poured too.
+- A portion of a pool can be drawn and moved to another well, which doesn't become a pool.
 - A tip that has touched only reagents may enter any reagent. The trace shows in the well's report.
 - Emptying a well doesn't clean it, and a shared reagent or a pool stays one until its plate is discarded.
 - A reagent can't be loaded into a pool or a well that has a sample, and a sample can't be loaded where there is another.

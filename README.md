@@ -94,6 +94,7 @@ These hold for every deck and every command, once its line has been parsed. src/
 - A tip with samples stays out of a well that has different ones, and doesn't share a trough with a tip that has, unless it's dispensing into a pool.
 - A well that has a sample gains another only if it's a pool, and then only by a dispense. Only `POOL` makes a pool, and only of the wells that it names.
 - Two samples that are in no well or tip together can first meet only in a pool that is being dispensed into, and on the tips in it. The waste doesn't count.
+- A well that holds a sample has no trace of one that only came by touch, or that was left when it ran dry. A step gives a pool a new sample only from a tip that holds it and pours it in. Each step's result is checked for these two, and it's proved that no other command can break the first.
 - No two samples are loaded under one name between resets.
 - Tips are picked up clean, and each leaves its place in the rack empty.
 

@@ -290,14 +290,17 @@ test "a pool takes a new sample only from a dispense, and a portion of it isn't 
   expect send(edit deck, "DRAW 3:A1 1") == "ERR mixup tip=1 well=3:A1"
   expect send(edit deck, "MIX 3:A1 1") == "ERR mixup tip=1 well=3:A1"
   expect send(edit deck, "SAMPLE 3:A1 bob 1") == "ERR mixup well=3:A1"
-  perform(edit deck, ["DISPENSE 3:A1 5", "DISPENSE 4:A1 5", "DROP", "PICKUP 1:B1 1", "DRAW 3:B1 5"])
+  perform(edit deck, ["DISPENSE 3:A1 10", "DRAW 3:A1 5", "DISPENSE 4:A1 5", "DROP"])
+  perform(edit deck, ["PICKUP 1:B1 1", "DRAW 3:B1 5"])
   expect send(edit deck, "DISPENSE 4:A1 5") == "ERR mixup tip=1 well=4:A1"
 }
 
-test "a pool's first sample can be loaded, or come on a tip that only draws" {
+test "a pool's first sample can be loaded, but can't come on a tip that only draws" {
   var deck = bench(["POOL 4:A1-A2", "SAMPLE 4:A1 ann 5", "PICKUP 1:A1 1", "DRAW 2:A1 100"])
-  perform(edit deck, ["DISPENSE 4:A2 100", "DRAW 3:A1 1", "DRAW 4:A2 1"])
-  expect ingredients(edit deck, "4:A2") == "reagent water 99, sample dna-A1 trace"
+  perform(edit deck, ["DISPENSE 4:A2 100", "DRAW 3:A1 1"])
+  expect send(edit deck, "DRAW 4:A2 1") == "ERR carryover well=4:A2"
+  perform(edit deck, ["DISPENSE 4:A2 1"])
+  expect ingredients(edit deck, "4:A2") == "reagent water 100, sample dna-A1 1"
   expect send(edit deck, "SAMPLE 4:A2 bob 5") == "ERR mixup well=4:A2"
 }
 

@@ -297,6 +297,10 @@ pub fn Deck.pipette(edit self, step: Step) {
   var plate = copy @plate(slot), tips = copy @tips
   strokes = step.strokes(plate, tips.size)
   steps.perform(edit plate.wells, edit tips, strokes, step.action)
+  spec original = @plate(slot)
+  proof steps.strokes_pass_ingredients(step, original, @tips, strokes, plate)
+  proof steps.carryover_shows(step, self, original, plate)
+  steps.check_carryover(@plate(slot).wells, plate.wells, strokes)
   @slots[slot - 1] = :plate(plate)
   @tips = tips
 }

@@ -82,6 +82,10 @@ pub spec fn Liquid.has_all_of(self, other: Liquid) -> Bool {
   }
 }
 
+pub spec fn Liquid.holds_same_as(self, other: Liquid) -> Bool {
+  every ingredient: Ingredient { @holds(ingredient) == other.holds(ingredient) }
+}
+
 pub spec fn Liquid.has_samples_of(self, other: Liquid) -> Bool {
   every ingredient: Ingredient {
     if ingredient.kind is :sample and other.has(ingredient) { @has(ingredient) }
@@ -99,6 +103,17 @@ pub fn Liquid.has_sample(self) -> Bool {
   claim result == not @is_free_of_samples()
 
   @ingredients.value.any(ingredient => ingredient.kind is :sample)
+}
+
+// Whether this is a sample that only rubbed off here, or was left behind when the liquid ran out.
+pub fn Liquid.is_stray(self, ingredient: Ingredient) -> Bool {
+  ingredient.kind is :sample and @has(ingredient) and not @holds(ingredient)
+}
+
+pub fn Liquid.holds_sample(self) -> Bool {
+  claim result == any ingredient: Ingredient { ingredient.kind is :sample and @holds(ingredient) }
+
+  @amounts.value.any((ingredient, _) => ingredient.kind is :sample)
 }
 
 pub fn Liquid.has_same_samples(self, other: Liquid) -> Bool {

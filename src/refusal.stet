@@ -30,6 +30,7 @@ pub table Reason | message: Str {
   short          | "the tip holds less than that"
   shared         | "a sample would get into a shared reagent"
   mixup          | "different samples would meet"
+  carryover      | "a stray trace of a sample would end up in a pool or in another sample"
 }
 
 // A reason, and where it applies. Tips count from 1.

@@ -315,6 +315,64 @@ pub spec fn pools_only_what_is_poured(step: Step, before: Deck, after: Deck) -> 
   }
 }
 
+// Whether a tip that goes into the well with this index has touched the ingredient.
+pub spec fn brings(
+  step: Step,
+  model: PlateModel,
+  tips: [Tip],
+  well: Int,
+  ingredient: Ingredient,
+) -> Bool {
+  any index, tip in tips {
+    volume_for(step, index) > 0
+      and well_under(step, model, index) == well
+      and tip.liquid.has(ingredient)
+  }
+}
+
+// Each well ends with a trace of just what it had and what its tips brought. It holds what they
+// poured, and what it held unless it's now empty.
+pub spec fn passes_ingredients(step: Step, tips: [Tip], before: Plate, after: Plate) -> Bool {
+  after.wells.size == before.wells.size and every at, well in after.wells {
+    every each: Ingredient {
+      earlier = before.wells[at].liquid
+      well.liquid.has(each) == (earlier.has(each) or brings(step, before.model, tips, at, each))
+        and well.liquid.holds(each)
+          == (pours(step, before.model, tips, at, each)
+            or (earlier.holds(each) and well.liquid.volume > 0))
+    }
+  }
+}
+
+pub spec fn shows_carryover(before: Well, after: Well) -> Bool {
+  is_contaminated(after.liquid)
+    or (after.role is :pool and any stray: Ingredient {
+      stray.kind is :sample
+        and after.liquid.has(stray)
+        and not after.liquid.holds(stray)
+        and not before.liquid.has(stray)
+    })
+}
+
+// A sample is stray if the well or a tip in it has a trace, but the well doesn't hold it and no tip
+// pours it. One mustn't be new to a pool, or be with a sample that is held or poured.
+pub spec fn avoids_carryover(step: Step, before: Deck) -> Bool {
+  :plate(plate) = before.slots[step.address.slot - 1] else return false
+  every at, well in plate.wells {
+    every stray: Ingredient {
+      if stray.kind is :sample
+          and (well.liquid.has(stray) or brings(step, plate.model, before.tips, at, stray))
+          and not (well.liquid.holds(stray) or pours(step, plate.model, before.tips, at, stray)) {
+        (if well.role is :pool { well.liquid.has(stray) }) and every other: Ingredient {
+          if other.kind is :sample {
+            not (well.liquid.holds(other) or pours(step, plate.model, before.tips, at, other))
+          }
+        }
+      }
+    }
+  }
+}
+
 // ## Which steps are accepted
 
 // There's a volume for each tip on the head, and those that go down are over the plate.
@@ -350,6 +408,7 @@ pub spec fn is_safe(step: Step, deck: Deck) -> Bool {
     and draws_no_air(step, deck)
     and spares_reagents(step, deck)
     and avoids_mixups(step, deck)
+    and avoids_carryover(step, deck)
 }
 
 // ## Laying out

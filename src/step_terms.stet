@@ -105,6 +105,36 @@ pub spec fn has_known_traces(
   }
 }
 
+// Whether each well holds what it did, unless it's now empty, and what was poured in.
+pub spec fn has_known_contents(
+  wells: [Well],
+  old_wells: [Well],
+  old_tips: [Tip],
+  strokes: [Stroke],
+  is_pouring: Bool,
+) -> Bool {
+  wells.size == old_wells.size and every index, well in wells {
+    every ingredient: Ingredient {
+      is_poured = is_pouring and any stroke in strokes {
+        stroke.well == index
+          and stroke.tip < old_tips.size
+          and old_tips[stroke.tip].liquid.holds(ingredient)
+      }
+
+      well.liquid.holds(ingredient)
+        == (is_poured or (old_wells[index].liquid.holds(ingredient) and well.liquid.volume > 0))
+    }
+  }
+}
+
+// Whether a tip that drew from a well holds just what the two held before.
+pub spec fn has_drawn(tip: Tip, old_tip: Tip, old_well: Well) -> Bool {
+  every ingredient: Ingredient {
+    tip.liquid.holds(ingredient)
+      == (old_tip.liquid.holds(ingredient) or old_well.liquid.holds(ingredient))
+  }
+}
+
 // Whether a well ends with no samples but those of any tip that brought some, and those that it
 // had, if it had any. `may_pool` lets the pools off.
 pub spec fn has_no_mixup(

@@ -1,7 +1,8 @@
 // One step of the head, in which each tip goes into a well and moves some liquid.
-part step_terms
+part step_terms, step_lemmas
 
 import ./address { Address }
+import ./deck { Deck }
 import ./liquid { Ingredient, Measure, Nanoliters }
 import ./plate { Plate }
 import ./refusal { Reason, Refusal }
@@ -129,6 +130,10 @@ pub fn perform(edit wells: List<Well>, edit tips: List<Tip>, strokes: [Stroke], 
     has_no_mixup(wells, old wells, old tips, strokes, action is :dispense)
   }
 
+  claim if succeeds {
+    has_known_contents(wells, old wells, old tips, strokes, action is not :draw(_))
+  }
+
   // The tips go down together, so in a trough the first tip also picks up what the last one brings.
   leave_traces(edit wells, tips, strokes, if action is :dispense { :dispensed } else { :touched })
   pick_up_traces(wells, edit tips, strokes)
@@ -142,6 +147,22 @@ pub fn perform(edit wells: List<Well>, edit tips: List<Tip>, strokes: [Stroke], 
   }
 }
 
+// This looks at the finished step, since in a trough one tip may pour in the sample that another
+// has only touched. For the same reason, a refusal names no tip.
+pub fn check_carryover(before: [Well], after: [Well], strokes: [Stroke]) {
+  require every stroke in strokes { stroke.well < before.size and stroke.well < after.size }
+
+  claim succeeds == every stroke in strokes {
+    not rules.shows_carryover(before[stroke.well], after[stroke.well])
+  }
+
+  for stroke in strokes {
+    if after[stroke.well].has_carryover(before[stroke.well]) {
+      fail Refusal { reason: :carryover, well: stroke.address }
+    }
+  }
+}
+
 fn leave_traces(edit wells: List<Well>, tips: [Tip], strokes: [Stroke], arrival: Arrival) {
   require every stroke in strokes { stroke.well < wells.size and stroke.tip < tips.size }
 
@@ -150,6 +171,7 @@ fn leave_traces(edit wells: List<Well>, tips: [Tip], strokes: [Stroke], arrival:
   claim is_conserved(wells, tips, old wells, tips)
   claim keeps_idle_wells(wells, old wells, strokes)
   claim every index, well in wells { well.liquid.volume == (old wells)[index].liquid.volume }
+  claim every index, well in wells { well.liquid.holds_same_as((old wells)[index].liquid) }
   claim every index, well in wells {
     well.role == (old wells)[index].role and well.liquid.has_all_of((old wells)[index].liquid)
   }
@@ -199,6 +221,7 @@ fn pick_up_traces(wells: [Well], edit tips: List<Tip>, strokes: [Stroke]) {
   claim is_conserved(wells, tips, wells, old tips)
   claim keeps_idle_tips(tips, old tips, strokes)
   claim every index, tip in tips { tip.liquid.volume == (old tips)[index].liquid.volume }
+  claim every index, tip in tips { tip.liquid.holds_same_as((old tips)[index].liquid) }
   claim every stroke in strokes {
     tips[stroke.tip].liquid.has_all_of(wells[stroke.well].liquid)
   }
@@ -220,7 +243,19 @@ fn draw(edit wells: List<Well>, edit tips: List<Tip>, strokes: [Stroke], height:
       and is_marked_alike(tips[stroke.tip], wells[stroke.well])
   }
 
+  proved require has_distinct_tips(strokes)
+
   claim succeeds == can_move(old wells, old tips, strokes, :draw(height))
+  claim if succeeds {
+    has_known_contents(wells, old wells, old tips, strokes, false)
+  }
+
+  claim if succeeds {
+    every stroke in strokes {
+      has_drawn(tips[stroke.tip], (old tips)[stroke.tip], (old wells)[stroke.well])
+    }
+  }
+
   claim has_same_traces(wells, tips, old wells, old tips)
   claim tips.size == (old tips).size
   claim if succeeds { is_conserved(wells, tips, old wells, old tips) }
@@ -237,6 +272,11 @@ fn draw(edit wells: List<Well>, edit tips: List<Tip>, strokes: [Stroke], height:
   for at, stroke in strokes {
     invariant has_same_traces(wells, tips, old wells, old tips)
     invariant is_moved(wells, tips, old wells, old tips, strokes[..at], :draw(height))
+    invariant has_known_contents(wells, old wells, old tips, strokes, false)
+    invariant keeps_idle_tips(tips, old tips, strokes[..at])
+    invariant every each in strokes[..at] {
+      has_drawn(tips[each.tip], (old tips)[each.tip], (old wells)[each.well])
+    }
 
     tips[stroke.tip].draw(edit wells[stroke.well], stroke.volume, height) catch reason {
       fail stroke.refusal(reason)
@@ -251,7 +291,13 @@ fn dispense(edit wells: List<Well>, edit tips: List<Tip>, strokes: [Stroke]) {
       and is_marked_alike(tips[stroke.tip], wells[stroke.well])
   }
 
+  proved require has_distinct_tips(strokes)
+
   claim succeeds == can_move(old wells, old tips, strokes, :dispense)
+  claim if succeeds {
+    has_known_contents(wells, old wells, old tips, strokes, true)
+  }
+
   claim has_same_traces(wells, tips, old wells, old tips)
   claim tips.size == (old tips).size
   claim if succeeds { is_conserved(wells, tips, old wells, old tips) }
@@ -264,6 +310,8 @@ fn dispense(edit wells: List<Well>, edit tips: List<Tip>, strokes: [Stroke]) {
   for at, stroke in strokes {
     invariant has_same_traces(wells, tips, old wells, old tips)
     invariant is_moved(wells, tips, old wells, old tips, strokes[..at], :dispense)
+    invariant has_known_contents(wells, old wells, old tips, strokes[..at], true)
+    invariant keeps_idle_tips(tips, old tips, strokes[..at])
 
     tips[stroke.tip].dispense(edit wells[stroke.well], stroke.volume) catch reason {
       fail stroke.refusal(reason)

@@ -1,6 +1,7 @@
 // One well, and what may go into it.
 import ./liquid { Ingredient, Liquid, Measure, Nanoliters }
 import ./refusal { Reason }
+import ./rules
 import ./shape { Micrometers, Shape }
 
 pub type Role =
@@ -81,6 +82,16 @@ pub fn Well.receive(edit self, incoming: Liquid, arrival: Arrival) {
 
   if incoming.volume > @shape.capacity() - @liquid.volume { fail Reason.spill }
   @liquid.add(incoming)
+}
+
+// Whether a step has left a stray sample with one that the well holds, or brought one into a pool.
+pub fn Well.has_carryover(self, before: Well) -> Bool {
+  claim result == rules.shows_carryover(before, self)
+
+  holds_sample = @liquid.holds_sample()
+  @liquid.ingredients.value.any(each => {
+    @liquid.is_stray(each) and (holds_sample or (@role is :pool and not before.liquid.has(each)))
+  })
 }
 
 // Gives liquid to a tip whose end is at this height.
