@@ -52,6 +52,14 @@ fn race_for_a_slot(port: net.Port) {
   if placed != 1 { panic("{placed} plates are in one slot") }
 }
 
+fn end_a_script_without_a_newline(port: net.Port) {
+  var client = Client.new(port)
+  client.socket.add("TIPS\nDISCARD 12".bytes)
+  _ = Net.shutdown(client.socket)
+  if client.read_line() != "OK 0" { panic("the whole line got the wrong reply") }
+  if not client.read_line().starts_with("ERR unfinished") { panic("the last line wasn't refused") }
+}
+
 fn pool_thousands_of_samples(edit client: Client) {
   client.perform(["POOL 12:A1"])
   for plate in 0..plate_count {
@@ -99,6 +107,7 @@ fn main() {
   if Exec.stream(server, :output)?.next() is none { panic("the server didn't start") }
 
   race_for_a_slot(port)
+  end_a_script_without_a_newline(port)
 
   var client = Client.new(port)
   pool_thousands_of_samples(edit client)
