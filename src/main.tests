@@ -52,6 +52,23 @@ test "a line that is too long closes the connection" {
   })
 }
 
+test "wherever a script breaks off, each request gets a reply, and no part of one runs" {
+  (first, comment, second) = ("PLACE 1 pcr96\n", " # a\n", "DISCARD 12 # b\r\n")
+  script = first + comment + second
+  sent = script.first_bytes(each(1..=script.size))
+  is_placed = sent.size >= first.size
+  var expected: List<Text> = [if is_placed { "OK" } else { "ERR unfinished" }]
+  if sent.size > first.size + comment.size {
+    expected.push(if sent == script { "ERR vacant" } else { "ERR unfinished" })
+  }
+
+  with_server(() => {
+    replies = send("a", sent) + write_bytes("a", "", 1m).bytes().utf8_lossy()
+    expect replies.lines().map(line => copy line.cut_text(" - ").0) == expected
+    expect send("b", "DECK\n") == if is_placed { "OK 1\nslot 1 pcr96\n" } else { "OK 0\n" }
+  })
+}
+
 test "when callers want the same slot at once, one gets it" {
   with_server(() => {
     replies = simulate(only: [], () => tasks.map_index(3, i => send("c{i}", "PLACE 1 pcr96\n")))
