@@ -26,10 +26,13 @@ pub type Command =
 
 pub type Query = deck | well(Address) | tips | waste | totals
 
+fn without_comment(line: [u8]) -> [u8] { line.cut('#').0 }
+
+pub fn has_request(line: [u8]) -> Bool { not without_comment(line).trim().is_empty() }
+
 // Returns none for a line that is blank, or has only a comment.
 pub fn parse(line: [u8]) -> Request? {
-  (code, _) = line.cut('#')
-  words = (code.utf8() else fail Reason.unknown).words().list()
+  words = (without_comment(line).utf8() else fail Reason.unknown).words().list()
   verb = try words.first()
   arguments = words[1..]
   match verb {

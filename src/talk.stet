@@ -24,7 +24,11 @@ pub const options: listener.Options = listener.Options {
 pub fn handle_connection(edit connection: listener.Connection) {
   loop {
     connection.mark_idle()  // A shutdown doesn't wait for a connection that is between requests.
-    line = connection.read_line(max_line_size)
+    line = connection.read_line(max_line_size) catch end {
+      if end is :closed | :idle { refuse_unfinished_line(edit connection) }
+      fail end
+    }
+
     reply = respond(edit connection, line) catch failure {
       refusal = match failure {
         Reason(reason) => Refusal { reason }
@@ -41,6 +45,15 @@ pub fn handle_connection(edit connection: listener.Connection) {
 
     if reply is some(text) { connection.send("{text}\n") }
   }
+}
+
+// A line without its newline may have been cut short, so it isn't run. But the caller has to be
+// told, or a script would seem to pass without its last step.
+fn refuse_unfinished_line(edit connection: listener.Connection) {
+  if not protocol.has_request(connection.buffered()) { return }
+  connection.send("{Refusal { reason: :unfinished }.line()}\n")
+  connection.mark_idle()
+  connection.flush()
 }
 
 fn respond(edit connection: listener.Connection, line: [u8]) -> Text? {
