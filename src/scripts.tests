@@ -80,10 +80,47 @@ test "eight tips can draw or mix down to any height in any labware, and not a na
   expect model.run_with(edit deck, :move(move)) == (needed <= labware.capacity)
 
   if verb is :draw and needed <= labware.capacity {
-    (_, after) = send(edit deck, "WELL 2:A1").cut_text("height=")
-    millimeters = (after else "").cut(' ').0.to_float() else panic("no height")
-    expect (millimeters * 1000.0).round() >= F64(height.micrometers)
+    expect reported(edit deck, "height") >= height.micrometers
   }
+}
+
+// A number from the report on the well 2:A1, in thousandths.
+fn reported(edit deck: Deck, field: Str) -> Int {
+  (_, after) = send(edit deck, "WELL 2:A1").lines()[1].cut_text(" {field}=")
+  number = (after else "").cut(' ').0.to_float() else panic("no {field}")
+  (number * 1000.0).round().to_int() else panic("{field} is too large")
+}
+
+test "a report gives any labware's capacity, and a height from the nanoliter that reaches it" {
+  (labware, height) = (each(Labware.all), each(Height.all))
+  needed = labware.volume_below(height)
+  if not (0 < needed <= labware.capacity) { return }
+
+  var deck = Deck.new(), model = Model {}
+  expect model.run_with(edit deck, :place(2, labware))
+  expect reported(edit deck, "capacity") == labware.capacity
+
+  expect model.run_with(edit deck, :load(:reagent, block(2, 0, 1), "water", needed - 1))
+  expect reported(edit deck, "height") < height.micrometers
+  expect model.run_with(edit deck, :load(:reagent, block(2, 0, 1), "water", 1))
+  expect reported(edit deck, "height") >= height.micrometers
+}
+
+test "a full well's liquid is as high as its brim" {
+  (labware, depth) = each(
+    (Labware.pcr96, 16_000),
+    (Labware.flat96, 10_800),
+    (Labware.round96, 10_800),
+    (Labware.deep96, 36_000),
+    (Labware.flat384, 11_500),
+    (Labware.trough12, 27_000),
+    (Labware.trough1, 25_000),
+  )
+
+  var deck = Deck.new(), model = Model {}
+  expect model.run_with(edit deck, :place(2, labware))
+  expect model.run_with(edit deck, :load(:reagent, block(2, 0, 1), "water", labware.capacity))
+  expect reported(edit deck, "height") == depth
 }
 
 // ## Every kind of command

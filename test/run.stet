@@ -113,6 +113,10 @@ fn main() {
   pool_thousands_of_samples(edit client)
   spread_until_memory_is_short(edit client)
 
+  for request in ["PLACE 11 flat384", "REAGENT 1:P24 water 1"] {
+    if not client.send(request).starts_with("ERR memory") { panic("{request} ignored the limit") }
+  }
+
   // A full server still reports, and discarding a plate lets the work go on.
   if client.report("TIPS").size != 8 * (1 + plate_count * 384) { panic("the tips lost a sample") }
   client.perform(["DISCARD 1", "PLACE 1 flat384", "DISPENSE 1:A1 0.3", "DROP"])
