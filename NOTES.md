@@ -4,7 +4,10 @@
 - **Is there one robot, or one for each caller?** SPEC.md says that the server "plays one", so all callers share one deck. Two scripts that are checked at the same time need two servers.
 - **Should the deck outlive the server?** SPEC.md doesn't ask for it, and a script starts from a bare deck, so nothing is saved.
 - **Is pooling a mix-up?** Sequencing centers combine samples on purpose, so a caller may declare a well to be a pool. Anywhere else, it's refused.
-- **Which reagents are shared?** Every well that a caller loads with a reagent is. A portion that the robot has dispensed elsewhere isn't, or no sample could ever be added to it.
+- **Which reagents are shared?** Every well that a caller loads with a reagent is. A portion that the robot has dispensed elsewhere isn't, or no sample could ever be added to it. So a used tip may go back into a master mix that the robot made, and the refusal only comes when that mix reaches another sample or a pool. Loading a nanoliter of reagent into the mix protects it. A command that marks a well as shared would be plainer.
+- **May one reagent get into another's shared well?** SPEC.md only keeps samples out, so enzyme can be dispensed into the water trough. The alternative is to refuse any ingredient that the well doesn't have.
+- **Is it a mix-up if a tip takes a pool's traces elsewhere?** It's taken to be, so splitting one tip's sample between two different pools, or topping both up with one tip, is refused. A lab that dispenses from above without touching would need a command for that.
+- **Are whole nanoliters fine enough for each ingredient?** Every draw rounds each share, and repeated draws round the same way. After 1,000 draws of 1 µL from an even pool of 3,840 samples, each should have 4.74 µL left, and reports show 4 to 5. The totals stay exact. The alternative is to count in smaller units.
 
 ## Rules that must always hold
 1. No liquid appears or vanishes. For every ingredient, the wells, the tips and the waste add up to what was loaded, to the nanoliter.

@@ -44,7 +44,7 @@ Volumes are in microliters and heights in millimeters, with up to three decimals
 | `PLACE slot model` | Puts an empty plate or a full tip rack on the deck. |
 | `SAMPLE wells name volume` | Loads a new sample. In a block each well gets its own, such as `dna-C1`. |
 | `REAGENT wells name volume` | Loads a reagent, and marks the wells as shared. |
-| `POOL wells` | Allows different samples to be dispensed into these wells. |
+| `POOL wells` | Allows different samples to be dispensed into these wells. A tip that has only touched a sample can't bring it in. |
 | `PICKUP well [count]` | Takes eight tips from a rack, or fewer, going down the column. |
 | `DRAW well volumes [AT height]` | Draws with the tips' ends at that height above the bottom, or at 0.5. |
 | `DISPENSE well volumes` | Dispenses into the wells, which the tips touch. |
@@ -71,7 +71,7 @@ A command's reply is `OK`, and a report's is `OK n` followed by n lines. A refus
 | `trough1` | 1 | a flat tray | 189 mL |
 | `tips20`, `tips200`, `tips1000` | 8 × 12 | tips | 20, 200 or 1,000 µL |
 
-A run can have 20,000 different samples and reagents. Time and memory grow with the size of a pool: pooling 3,840 samples takes about 5 seconds, and all 20,000 under 3 minutes. A plate with that largest pool in all 384 wells takes 400 MB. `STET_MEMORY=2G` limits the server's memory, and near the limit it replies `ERR memory`.
+A run can have 20,000 different samples and reagents. Time and memory grow with the size of a pool: pooling 3,840 samples takes about a second, and all 20,000 about 20 seconds. A plate with that largest pool in all 384 wells takes 400 MB. `STET_MEMORY=2G` limits the server's memory, and near the limit it replies `ERR memory`.
 
 ## What's proved
 These hold for every deck and every command, once its line has been parsed. src/rules.stet defines the terms of the claims. A *step* is a `DRAW`, a `DISPENSE` or a `MIX`.
@@ -94,7 +94,7 @@ These hold for every deck and every command, once its line has been parsed. src/
 - A tip with samples stays out of a well that has different ones, and doesn't share a trough with a tip that has, unless it's dispensing into a pool.
 - A well that has a sample gains another only if it's a pool, and then only by a dispense. Only `POOL` makes a pool, and only of the wells that it names.
 - Two samples that are in no well or tip together can first meet only in a pool that is being dispensed into, and on the tips in it. The waste doesn't count.
-- A well that holds a sample has no trace of one that only came by touch, or that was left when it ran dry. A step gives a pool a new sample only from a tip that holds it and pours it in. Each step's result is checked for these two, and it's proved that no other command can break the first.
+- A well whose liquid has a sample has no trace of one that only came by touch, or was left when the well ran dry. A step gives a pool a new sample only if it's in the liquid of a tip that dispenses or mixes there. Both are checked on every step's result, and it's proved that the check refuses nothing else.
 - No two samples are loaded under one name between resets.
 - Tips are picked up clean, and each leaves its place in the rack empty.
 
@@ -105,7 +105,7 @@ These hold for every deck and every command, once its line has been parsed. src/
 
 ## What's only tested
 - Reading requests and writing reports, and that a command other than a step or `POOL` reaches the right operation on the deck. That includes turning a `SAMPLE` or a `REAGENT` into one portion for each well of its block.
-- How much of each ingredient a whole step moves, and so that a mix really blends the tip's liquid with the well's.
+- How much of each ingredient a whole step moves, and so that a mix really blends the tip's liquid with the well's. Likewise, which samples count as being in a tip's liquid after a step, and which it has only touched.
 - That a valid `PLACE`, `SAMPLE`, `REAGENT`, `POOL` or `PICKUP` is accepted, and which reason a refusal gives.
 - The formulas that turn a well's shape into its capacity and heights, which are compared with a sum of thin slices at every micrometer.
 - Callers that act at the same time, and the built server with a pool of 3,072 samples and too little memory.
