@@ -1,14 +1,5 @@
 # Notes
 
-## Open questions
-- **Is there one robot, or one for each caller?** SPEC.md says that the server "plays one", so all callers share one deck. Two scripts that are checked at the same time need two servers.
-- **Should the deck outlive the server?** SPEC.md doesn't ask for it, and a script starts from a bare deck, so nothing is saved.
-- **Is pooling a mix-up?** Sequencing centers combine samples on purpose, so a caller may declare a well to be a pool. Anywhere else, it's refused.
-- **Which reagents are shared?** Every well that a caller loads with a reagent is. A portion that the robot has dispensed elsewhere isn't, or no sample could ever be added to it. So a used tip may go back into a master mix that the robot made, and the refusal only comes when that mix reaches another sample or a pool. Loading a nanoliter of reagent into the mix protects it. A command that marks a well as shared would be plainer.
-- **May one reagent get into another's shared well?** SPEC.md only keeps samples out, so enzyme can be dispensed into the water trough. The alternative is to refuse any ingredient that the well doesn't have.
-- **Is it a mix-up if a tip takes a pool's traces elsewhere?** It's taken to be, so splitting one tip's sample between two different pools, or topping both up with one tip, is refused. A lab that dispenses from above without touching would need a command for that.
-- **Are whole nanoliters fine enough for each ingredient?** Every draw rounds each share, and repeated draws round the same way. After 1,000 draws of 1 µL from an even pool of 3,840 samples, each should have 4.74 µL left, and reports show 4 to 5. The totals stay exact. The alternative is to count in smaller units.
-
 ## Rules that must always hold
 1. No liquid appears or vanishes. For every ingredient, the wells, the tips and the waste add up to what was loaded, to the nanoliter.
 2. A tip that has touched a sample never enters a shared reagent.
@@ -17,6 +8,9 @@
 5. No tip draws air. The liquid still reaches the end of the tip when a draw is over.
 6. My samples never meet, even as a trace, unless I dispense them into a pool.
 7. A used tip never carries a sample over. A pool gains only the samples that I pour into it, and a well that holds a sample has no trace of one that I didn't pour there.
+8. No step gives a shared well an ingredient that it didn't have, even as a trace.
+9. A well that I've marked with `SHARE` never has a trace of a sample, and stays shared until its plate is discarded or the deck is reset.
+10. Only `REAGENT` and `SHARE` make a well shared, and only the wells that they name.
 
 ## Other rules
 - A tip touches every well that it draws from, dispenses into or mixes, however low the liquid is. Both then have a trace of all that either had.
@@ -28,7 +22,10 @@
 - A step whose volumes are all 0 keeps every tip up, and is accepted without changing anything.
 - A tip that has dispensed into a pool has touched the whole pool, so the rest of its sample can only go where those samples are poured too.
 - A portion of a pool can be drawn and moved to another well, which doesn't become a pool.
-- A tip that has touched only reagents may enter any reagent. The trace shows in the well's report.
+- `SHARE` moves and loads nothing, and makes each well a shared reagent in every way. Until then, a mix that the robot made is a plain well, and a used tip may go back into it.
+- `SHARE` gets `ERR shared` for a pool or a well with any trace of a sample, and `ERR empty` for any other well that has no liquid. But a well that's already shared is always accepted. A refusal names the first well at fault, going down each column in turn.
+- A step gets `ERR foreign` if a tip would enter a shared well with a reagent, even a trace, that the well's report didn't list before the step. It names the first tip that brings one. Any other reason to refuse the step comes first, whichever tip is the cause.
+- Reagents with the same name are the same, wherever they were loaded. `REAGENT` may add a different one to a shared well, and steps may combine them in wells that aren't shared.
 - Emptying a well doesn't clean it, and a shared reagent or a pool stays one until its plate is discarded.
 - A reagent can't be loaded into a pool or a well that has a sample, and a sample can't be loaded where there is another.
 - Each sample needs a name of its own, which stays taken until a reset.
