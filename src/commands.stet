@@ -53,6 +53,7 @@ pub fn run(edit deck: Deck, command: Command) {
     :discard(slot) => deck.discard(slot)
     :load(wells, ingredient, volume) => deck.load(wells.slot, portions(wells, ingredient, volume))
     :make_pools(wells) => deck.make_pools(wells)
+    :share(wells) => deck.share(wells)
     :pick_up(first, count) => deck.pick_up(first, count)
     :blow_out => deck.blow_out()
     :drop_tips => deck.drop_tips()
@@ -65,7 +66,8 @@ pub fn run(edit deck: Deck, command: Command) {
 pub fn may_grow_deck(command: Command) -> Bool {
   match command {
     :place(_, _) | :load(_, _, _) | :pipette(_) => true
-    :discard(_) | :make_pools(_) | :pick_up(_, _) | :blow_out | :drop_tips | :reset => false
+    :discard(_) | :make_pools(_) | :share(_) | :pick_up(_, _) | :blow_out | :drop_tips | :reset =>
+      false
   }
 }
 

@@ -1,5 +1,5 @@
 import ./deck { Deck }
-import ./driver { deck_after, ingredients, perform, send }
+import ./driver { deck_after, ingredients, perform, role, send }
 
 // ## Laying out
 
@@ -63,6 +63,11 @@ test "a request that makes no sense is told why" {
     ("PLACE 13 pcr96", "slot"),
     ("PLACE 3 teacup", "model"),
     ("POOL 1:H1-I1", "reach well=1:I1"),
+    ("SHARE", "syntax"),
+    ("SHARE 1:A1 1:B1", "syntax"),
+    ("SHARE 13:A1", "slot"),
+    ("SHARE 1:B1-A1", "address"),
+    ("SHARE 3:A1", "no_plate"),
     ("PICKUP", "syntax"),
     ("PICKUP 2:A1 0", "count"),
     ("PICKUP 2:A1 9", "count"),
@@ -362,6 +367,89 @@ test "a sample that is diluted to under a nanoliter can still be pooled" {
   expect ingredients(edit deck, "4:A1") == "reagent water 1, sample dna-A1 40, sample dna-C1 trace"
 }
 
+// ## Sharing a master mix
+
+// Has tips in slot 1, water in 2:A1, enzyme in 2:A2, ann in 3:A1, and an empty plate in 4.
+fn bench_with_stocks(then: [Str]) -> Deck {
+  var deck = deck_after([
+    "PLACE 1 tips200",
+    "PLACE 2 trough12",
+    "PLACE 3 pcr96",
+    "PLACE 4 deep96",
+    "REAGENT 2:A1 water 5000",
+    "REAGENT 2:A2 enzyme 1000",
+    "SAMPLE 3:A1 ann 20",
+  ])
+  perform(edit deck, then)
+  deck
+}
+
+// Also has a mix of water and enzyme in 4:A1. The tip that added the enzyme is still on the head.
+fn bench_with_mix(then: [Str]) -> Deck {
+  var deck = bench_with_stocks(["PICKUP 1:A1 1", "DRAW 2:A1 150", "DISPENSE 4:A1 150", "DROP"])
+  perform(edit deck, ["PICKUP 1:B1 1", "DRAW 2:A2 50", "DISPENSE 4:A1 50"])
+  perform(edit deck, then)
+  deck
+}
+
+test "a mix that is marked as shared is protected like any reagent" {
+  var deck = bench_with_mix(["SHARE 4:A1", "DRAW 4:A1 20", "DISPENSE 3:A1 20"])
+  expect send(edit deck, "DRAW 4:A1 20") == "ERR shared tip=1 well=4:A1"
+  expect send(edit deck, "WELL 4:A1") == """
+    OK 3
+    well 4:A1 shared volume=180 height=5.343 capacity=2241.334
+    reagent enzyme 45
+    reagent water 135
+    """
+  expect send(edit deck, "POOL 4:A1") == "ERR shared well=4:A1"
+  expect send(edit deck, "SAMPLE 4:A1 bob 5") == "ERR shared well=4:A1"
+  expect send(edit deck, "TOTALS").lines()[1] == "loaded 6020"
+}
+
+test "a mix can't be shared once a used tip has been back in it" {
+  var deck = bench_with_mix(["DRAW 4:A1 20", "DISPENSE 3:A1 20", "DRAW 4:A1 20"])
+  expect send(edit deck, "SHARE 4:A1") == "ERR shared well=4:A1"
+}
+
+test "a refused SHARE names the first well at fault, going down each column, and marks none" {
+  var deck = bench_with_mix(["POOL 4:A2"])
+  expect send(edit deck, "SHARE 4:A1-B2") == "ERR empty well=4:B1"
+  expect role(edit deck, "4:A1") == "plain"
+  expect send(edit deck, "SHARE 4:A2") == "ERR shared well=4:A2"
+  expect send(edit deck, "SHARE 1:A1") == "ERR no_plate"
+  expect send(edit deck, "SHARE 4:A13") == "ERR reach well=4:A13"
+  expect send(edit deck, "SHARE 4:A1-Z99") == "ERR empty well=4:B1"
+  expect send(edit deck, "SHARE 2:A1-B3") == "ERR reach well=2:B1"
+}
+
+test "a block is shared whole, and the wells beside it aren't" {
+  var deck = bench_with_stocks(["PICKUP 1:A1 3", "DRAW 2:A1 30", "DISPENSE 4:A1 10"])
+  perform(edit deck, ["DISPENSE 4:A2 0.001", "DISPENSE 4:A3 10", "SHARE 4:A1-B2"])
+  for well in ["4:A1", "4:B1", "4:A2", "4:B2"] { expect role(edit deck, well) == "shared" }
+  for well in ["4:C1", "4:A3", "3:A1"] { expect role(edit deck, well) == "plain" }
+}
+
+test "a pool can't be shared even if it has only a reagent, nor a sample even if it's used up" {
+  var deck = bench_with_mix(["POOL 4:A1"])
+  expect send(edit deck, "SHARE 4:A1") == "ERR shared well=4:A1"
+  expect send(edit deck, "SHARE 3:A1") == "ERR shared well=3:A1"
+  perform(edit deck, ["DRAW 3:A1 20 AT 0"])
+  expect send(edit deck, "SHARE 3:A1") == "ERR shared well=3:A1"
+}
+
+test "a mix that is used up can't be shared" {
+  var deck = bench_with_mix(["DRAW 4:A1 200 AT 0"])
+  expect send(edit deck, "SHARE 4:A1") == "ERR empty well=4:A1"
+}
+
+test "sharing a shared well changes nothing, even if it's empty" {
+  var deck = bench_with_stocks(["REAGENT 4:H1 water 30", "PICKUP 1:A1 1", "DRAW 4:H1 30 AT 0"])
+  before = copy deck
+  perform(edit deck, ["SHARE 4:H1", "SHARE 2:A1-A2"])
+  expect deck == before
+  perform(edit deck, ["DRAW 2:A1 20", "DISPENSE 4:H1 50"])
+}
+
 // ## Waste
 
 test "all that was loaded is in the wells, the tips or the waste" {
@@ -397,6 +485,7 @@ test "any arguments get a reply, and none makes a request panic" (text: Text, nu
       "PLACE {word} pcr96",
       "WELL 3:A{word}",
       "POOL 4:A1-{word}",
+      "SHARE 2:A1-{word}",
       "SAMPLE 4:A1-B1 {word} 1",
       "REAGENT 2:A1 water {word}",
       "PICKUP 1:A2 {word}",

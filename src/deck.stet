@@ -223,6 +223,19 @@ pub fn Deck.make_pools(edit self, block: Block) {
   @slots[slot - 1] = :plate(plate)
 }
 
+// Makes shared reagents of what the wells already have, such as a mix that the robot made.
+pub fn Deck.share(edit self, block: Block) {
+  slot = block.slot
+  var plate = copy @plate(slot)
+  for position in block.positions() {
+    well = Address { slot, position }
+    index = plate.index_of(position) else fail Refusal { reason: :reach, well }
+    plate.wells[index].share() catch reason { fail Refusal { reason, well } }
+  }
+
+  @slots[slot - 1] = :plate(plate)
+}
+
 // ## Tips
 
 // Takes tips from one column of a rack, starting at `first`.

@@ -45,3 +45,8 @@ pub fn deck_after(lines: [Str]) -> Deck {
 pub fn ingredients(edit deck: Deck, well: Str) -> Text {
   send(edit deck, "WELL {well}").lines()[2..].join(", ")
 }
+
+// Whether a well's report calls it plain, shared or a pool.
+pub fn role(edit deck: Deck, well: Str) -> Text {
+  send(edit deck, "WELL {well}").lines()[1].words().list()[2]
+}

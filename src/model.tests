@@ -61,6 +61,7 @@ pub type Command =
   | place_rack(Int, Rack)
   | load(Kind, Block, Text, Int)
   | pool(Block)
+  | share(Block)
   | pick_up(Spot, Int)
   | move(Move)
   | blow_out
@@ -91,6 +92,7 @@ pub fn Command.line(self) -> Text {
     :load(kind, block, name, volume) =>
       "{kind.name.upper_ascii()} {block.address()} {name} {thousandths(volume)}"
     :pool(block) => "POOL {block.address()}"
+    :share(block) => "SHARE {block.address()}"
     :pick_up(first, count) => "PICKUP {first.address()} {count}"
     :move(move) => move.line()
     :blow_out => "BLOWOUT"
@@ -190,6 +192,12 @@ pub fn Model.after(self, command: Command) -> Model? {
       well = try @well(spot)
       if well.role == "shared" { return none }
       next.wells[spot] = Vessel { ..well, role: "pool" }
+    }
+    :share(block) => for spot in block.spots() {
+      well = try @well(spot)
+      is_mix = well.role == "plain" and well.samples().is_empty() and well.volume > 0
+      if well.role != "shared" and not is_mix { return none }
+      next.wells[spot] = Vessel { ..well, role: "shared" }
     }
     :pick_up(first, count) => {
       if not @tips.is_empty() or first.row + count > 8 or first.column > 12 { return none }

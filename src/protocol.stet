@@ -18,6 +18,7 @@ pub type Command =
   | discard(SlotNumber)
   | load(wells: Block, ingredient: Ingredient, volume: Nanoliters)
   | make_pools(Block)
+  | share(Block)
   | pick_up(first: Address, count: TipCount)
   | blow_out
   | drop_tips
@@ -44,6 +45,7 @@ pub fn parse(line: [u8]) -> Request? {
     "SAMPLE" => :command(parse_load(:sample, arguments))
     "REAGENT" => :command(parse_load(:reagent, arguments))
     "POOL" => :command(:make_pools(parse_block(only_argument(arguments))))
+    "SHARE" => :command(:share(parse_block(only_argument(arguments))))
     "PICKUP" => :command(parse_pick_up(arguments))
     "DRAW" => {
       (rest, height) = split_height(arguments)

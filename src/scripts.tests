@@ -157,6 +157,16 @@ fn random_load(edit rng: Rng, model: Model) -> Command {
   :load(Kind.all[rng.below(2)], wells, "n{rng.below(12)}", max(volume, 1))
 }
 
+// Few random blocks can be shared, so this often aims at a plain well that has been used.
+fn random_share(edit rng: Rng, model: Model) -> Command {
+  used = model.wells.keys().filter(spot => {
+    model.wells[spot].role == "plain" and model.wells[spot].poured.is_empty()
+  })
+
+  if used.is_empty() or rng.below(3) == 0 { return :share(random_block(edit rng, model)) }
+  :share(Block { first: used[rng.below(used.size)], rows: [1, 1, 2][rng.below(3)] })
+}
+
 // Now and then, a tip's volume is just all that it or its well can take, or a nanoliter more.
 fn random_close_move(edit rng: Rng, model: Model) -> Move {
   var move = Move { ..random_move(edit rng, model.tips.size), first: random_spot(edit rng, model) }
@@ -212,6 +222,7 @@ fn random_command(edit rng: Rng, model: Model) -> Command {
     21..=44 => :drop
     45..=60 => :pool(random_block(edit rng, model))
     61..=130 => random_load(edit rng, model)
+    131..=145 => random_share(edit rng, model)
     _ if model.tips.is_empty() => random_load(edit rng, model)
     else => :move(likely_move(edit rng, model))
   }
@@ -235,13 +246,21 @@ test "the robot agrees with the model on a script with any commands" (seed: u64)
 }
 
 test "the model stays exact in a script that discards a tray with 120 mL" {
-  _ = run_random_script(4_294_967_301, 200)
+  script: List<Command> = [
+    :place(2, :trough1),
+    :load(:sample, block(2, 0, 1), "dna", 119_948_589),
+    :discard(2),
+  ]
+
+  var deck = Deck.new(), model = Model {}
+  for command in script { expect model.run_with(edit deck, command) }
 }
 
 test "a long script has every command accepted, and all but RESET refused" {
   set_time_limit(120s)
   outcomes = run_random_script(each(1, 2), 5_000)
-  for verb in "PLACE SAMPLE REAGENT POOL PICKUP DRAW DISPENSE MIX BLOWOUT DROP DISCARD".words() {
+  verbs = "PLACE SAMPLE REAGENT POOL SHARE PICKUP DRAW DISPENSE MIX BLOWOUT DROP DISCARD"
+  for verb in verbs.words() {
     expect outcomes.has((copy verb, true)) and outcomes.has((copy verb, false))
   }
 

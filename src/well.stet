@@ -6,7 +6,7 @@ import ./shape { Micrometers, Shape }
 
 pub type Role =
   | plain
-  | shared  // A caller loaded a reagent here, which any number of samples may depend on.
+  | shared  // A caller loaded or marked a reagent here, which any number of samples may depend on.
   | pool    // A caller means to combine samples here.
 
 // How liquid gets into a well. A tip that goes in to draw or to mix isn't dispensing.
@@ -64,6 +64,13 @@ pub fn Well.load(edit self, ingredient: Ingredient, volume: Nanoliters) {
 pub fn Well.make_pool(edit self) {
   if @role is :shared { fail Reason.shared }
   @role = :pool
+}
+
+pub fn Well.share(edit self) {
+  if @role is :shared { return }
+  if @role is :pool or @liquid.has_sample() { fail Reason.shared }
+  if @liquid.volume == 0 { fail Reason.empty }
+  @role = :shared
 }
 
 pub fn Well.receive(edit self, incoming: Liquid, arrival: Arrival) {
