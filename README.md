@@ -1,5 +1,5 @@
 # Pipetting Robot Deck
-A TCP server that plays a liquid handling robot with a row of eight tips, so that scripts can be checked without wasting material. It tracks the contents of every well and tip, and refuses a step that would spill, draw air or mix up samples.
+A TCP server that plays a liquid handling robot with a row of eight tips, so that scripts can be checked without wasting material. It tracks the contents of every well and tip, and refuses a step that would spill, draw air, mix up samples or spoil a shared reagent.
 
     stet build
     tmp/main --listen 127.0.0.1:7000
@@ -58,6 +58,8 @@ Volumes are in microliters and heights in millimeters, with up to three decimals
 | `DECK`, `TOTALS` | Report what's in each slot, and where all the loaded liquid is. |
 
 In `DRAW`, `DISPENSE` and `MIX`, the well is the one under the first tip. The others go to the next rows, to every other row of a 384-well plate, or to the same lane of a trough. `volumes` is one number for all the tips, or a list with one for each, such as `10,12.5,0`, in which 0 keeps a tip up.
+
+A tip may enter a shared well only if that well's report already lists all that the tip has, even as a trace. A sample gets `ERR shared`. Another reagent gets `ERR foreign`, if nothing else is wrong with the step. So make a master mix in a plain well, with new tips for each stock, and then `SHARE` it.
 
 A command's reply is `OK`, and a report's is `OK n` followed by n lines. A refusal is `ERR reason [tip=n] [well=w] - message`, and src/refusal.stet lists the reasons. The connection is closed after `ERR unknown`, `ERR long` (a line of over 1,024 bytes), `ERR busy` (the server is full), `ERR unfinished` (a request whose newline didn't come before the input ended, or within 30 seconds) or ten idle minutes.
 

@@ -450,6 +450,84 @@ test "sharing a shared well changes nothing, even if it's empty" {
   perform(edit deck, ["DRAW 2:A1 20", "DISPENSE 4:H1 50"])
 }
 
+// ## Keeping a shared reagent pure
+
+test "a tip can't take one reagent into another's stock, even as a trace" {
+  var deck = bench_with_stocks(["PICKUP 1:A1 1", "DRAW 2:A2 50"])
+  expect send(edit deck, "DISPENSE 2:A1 50") == "ERR foreign tip=1 well=2:A1"
+  expect send(edit deck, "DISPENSE 2:A1 51") == "ERR short tip=1 well=2:A1"
+  perform(edit deck, ["BLOWOUT"])
+  expect send(edit deck, "DRAW 2:A1 10") == "ERR foreign tip=1 well=2:A1"
+  expect send(edit deck, "MIX 2:A1 10") == "ERR foreign tip=1 well=2:A1"
+  expect ingredients(edit deck, "2:A1") == "reagent water 5000"
+}
+
+test "the first tip that brings a foreign reagent is named, unless it stays up" {
+  var deck = bench_with_stocks(["PICKUP 1:A1 3", "DRAW 2:A2 0,10,10"])
+  expect send(edit deck, "DRAW 2:A1 10") == "ERR foreign tip=2 well=2:A1"
+  expect send(edit deck, "TIPS").lines()[1..3].join(", ")
+    == "tip 1 volume=0 capacity=200, tip 2 volume=10 capacity=200"
+  expect send(edit deck, "DRAW 2:A1 10,0,10") == "ERR foreign tip=3 well=2:A1"
+  perform(edit deck, ["DRAW 2:A1 10,0,0"])
+}
+
+test "each tip can go back to its own primer, but not on to the next" {
+  var deck = bench_with_stocks(["REAGENT 4:A1-B1 i701 50", "REAGENT 4:C1 i702 50", "PICKUP 1:A1 2"])
+  perform(edit deck, ["DRAW 4:B1 5", "DRAW 4:B1 5"])
+  expect send(edit deck, "DRAW 4:A1 5") == "ERR foreign tip=2 well=4:B1"
+}
+
+test "any other refusal outranks a foreign reagent, even if a later tip is its cause" {
+  var deck = bench_with_stocks(["SAMPLE 3:B1 bob 20", "PICKUP 1:A1 2"])
+  perform(edit deck, ["DRAW 2:A2 10,0", "DRAW 3:A1 0,5"])
+  expect send(edit deck, "DRAW 2:A1 10") == "ERR shared tip=2 well=2:A1"
+
+  // The first tip has enzyme, and is over water in each of these steps.
+  perform(edit deck, ["REAGENT 3:A2-A4 water 50", "SAMPLE 3:B3 cat 20"])
+  perform(edit deck, ["DISPENSE 3:A4 0,5"])
+  for (line, refusal) in [
+    ("DRAW 3:A4 1", "foreign tip=1 well=3:A4"),
+    ("DRAW 3:A4 1,6", "air tip=2 well=3:B4"),
+    ("MIX 3:A4 1,201", "overfill tip=2 well=3:B4"),
+    ("DISPENSE 3:A4 1", "short tip=2 well=3:B4"),
+    ("DRAW 3:A3 1", "mixup tip=2 well=3:B3"),
+  ] {
+    expect send(edit deck, line) == "ERR {refusal}"
+  }
+}
+
+test "a later tip's spill or carryover outranks a foreign reagent too" {
+  var deck = bench_with_stocks(["REAGENT 3:A2-A3 water 50", "REAGENT 3:B2 water 205", "POOL 3:B3"])
+  perform(edit deck, ["SAMPLE 3:B1 bob 20", "PICKUP 1:A1 2", "DRAW 2:A2 10,0", "DRAW 2:A1 0,10"])
+  expect send(edit deck, "DISPENSE 3:A2 5") == "ERR spill tip=2 well=3:B2"
+  perform(edit deck, ["DISPENSE 3:A1 0,5"])
+  expect send(edit deck, "DISPENSE 3:A3 5") == "ERR carryover well=3:B3"
+}
+
+test "a shared mix takes more of what it has, and a stock takes a new reagent only by hand" {
+  var deck = bench_with_mix(["SHARE 4:A1"])
+  expect send(edit deck, "DRAW 2:A2 10") == "ERR foreign tip=1 well=2:A2"
+  perform(edit deck, ["DROP", "PICKUP 1:C1 1", "DRAW 2:A1 20", "DISPENSE 4:A1 20"])
+  expect send(edit deck, "DRAW 2:A1 20") == "ERR foreign tip=1 well=2:A1"
+  perform(edit deck, ["REAGENT 2:A1 enzyme 1", "DRAW 2:A1 20"])
+  perform(edit deck, ["REAGENT 2:A1 tris 1", "DRAW 2:A1 20"])
+  expect send(edit deck, "DISPENSE 4:A1 20") == "ERR foreign tip=1 well=4:A1"
+}
+
+test "a reagent isn't foreign to a shared well that lists it as a trace" {
+  var deck = bench_with_mix(["REAGENT 2:A3 tris 100", "DROP", "PICKUP 1:C1 1", "DRAW 2:A3 10"])
+  perform(edit deck, ["DRAW 4:A1 20", "SHARE 4:A1"])
+  expect ingredients(edit deck, "4:A1")
+    == "reagent enzyme 45, reagent tris trace, reagent water 135"
+  perform(edit deck, ["DISPENSE 4:A1 30"])
+}
+
+test "a stock that is used up still takes no other reagent" {
+  var deck = bench_with_stocks(["REAGENT 4:H1 water 30", "PICKUP 1:A1 1", "DRAW 4:H1 30 AT 0"])
+  perform(edit deck, ["DROP", "PICKUP 1:B1 1", "DRAW 2:A2 10"])
+  expect send(edit deck, "DISPENSE 4:H1 10") == "ERR foreign tip=1 well=4:H1"
+}
+
 // ## Waste
 
 test "all that was loaded is in the wells, the tips or the waste" {

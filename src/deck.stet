@@ -314,6 +314,9 @@ pub fn Deck.pipette(edit self, step: Step) {
   proof steps.strokes_pass_ingredients(step, original, @tips, strokes, plate)
   proof steps.carryover_shows(step, self, original, plate)
   steps.check_carryover(@plate(slot).wells, plate.wells, strokes)
+
+  // This comes last, since any other reason to refuse the step outranks it.
+  steps.check_foreign_reagents(@plate(slot).wells, @tips, strokes)
   @slots[slot - 1] = :plate(plate)
   @tips = tips
 }

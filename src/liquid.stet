@@ -116,6 +116,10 @@ pub fn Liquid.holds_sample(self) -> Bool {
   @amounts.value.any((ingredient, _) => ingredient.kind is :sample)
 }
 
+pub fn Liquid.has_ingredients_of(self, other: Liquid) -> Bool {
+  @ingredients.value.has_all(other.ingredients.value)
+}
+
 pub fn Liquid.has_same_samples(self, other: Liquid) -> Bool {
   claim result == (@has_samples_of(other) and other.has_samples_of(self))
 

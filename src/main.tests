@@ -90,6 +90,24 @@ test "when callers want the last of a reagent at once, one gets it for all eight
   })
 }
 
+test "when callers send the same tips into different reagents at once, they only enter one" {
+  with_server(() => {
+    simulate(only: [], () => {
+      expect send("owner", "PLACE 1 tips200\nPLACE 2 trough12\nPICKUP 1:A1\n") == "OK\n".repeat(3)
+      for lane in 1..=3 {
+        expect send("owner", "REAGENT 2:A{lane} i70{lane} 700\n") == "OK\n"
+      }
+
+      replies = tasks.map_index(3, i => send("c{i}", "DRAW 2:A{i + 1} 10\n"))
+      expect replies.count(reply => reply == "OK\n") == 1
+      message = "the tip would bring a different reagent into a shared one"
+      for i, reply in replies {
+        expect reply == "OK\n" or reply == "ERR foreign tip=1 well=2:A{i + 1} - {message}\n"
+      }
+    })
+  })
+}
+
 test "a shutdown doesn't wait for an idle caller" {
   with_server(() => {
     expect send("a", "DECK\n") == "OK 0\n"

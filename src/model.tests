@@ -206,13 +206,8 @@ pub fn Model.after(self, command: Command) -> Model? {
         if not next.taken_tips.add(spot) { return none }
       }
     }
-    :move(move) => {
-      if not @allows(move) { return none }
-      next = @after_moving(move)
-      for spot, well in next.wells {
-        if well.is_spoiled(try @well(spot)) { return none }
-      }
-    }
+    :move(move) if @foreign_refusal(move) is not none => return none
+    :move(move) => return @after_safe_move(move)
     :blow_out | :drop => {
       if @tips.is_empty() { return none }
       for edit tip in next.tips { tip.pour(edit next.waste, tip.volume) }
@@ -269,7 +264,8 @@ fn Move.tips_with(self, labware: Labware, tip: Int) -> List<Int> {
   @active_tips().filter(other => @spot_under(labware, other) == @spot_under(labware, tip))
 }
 
-// Judges the move by looking at all the tips at once. `after` also looks at what it leaves behind.
+// Judges the move by looking at all the tips at once. `after` also looks for foreign reagents, and
+// at what the move leaves behind.
 pub fn Model.allows(self, move: Move) -> Bool {
   labware = @plates.get(move.first.slot) else return false
   move.volumes.size == @tips.size and move.active_tips().all(index => {
@@ -289,6 +285,33 @@ pub fn Model.allows(self, move: Move) -> Bool {
         and well.volume - moved >= labware.volume_below(move.height)
     }
   })
+}
+
+// The reply to a move whose only fault is a reagent that a shared well doesn't list.
+fn Model.foreign_refusal(self, move: Move) -> Text? {
+  if not @allows(move) { return none }
+  for index in move.active_tips() {
+    spot = move.spot_under(@plates[move.first.slot], index)
+    well = try @well(spot)
+    reagents = @tips[index].amounts.keys().filter(name => name.starts_with("reagent"))
+    if well.role == "shared" and reagents.any(name => not well.amounts.has(name)) {
+      if @after_safe_move(move) is none { return none }
+      return "ERR foreign tip={index + 1} well={spot.address()}"
+    }
+  }
+
+  none
+}
+
+// Returns none if the move has any fault other than a foreign reagent.
+fn Model.after_safe_move(self, move: Move) -> Model? {
+  if not @allows(move) { return none }
+  next = @after_moving(move)
+  for spot, well in next.wells {
+    if well.is_spoiled(try @well(spot)) { return none }
+  }
+
+  next
 }
 
 fn Model.after_moving(self, move: Move) -> Model {
@@ -322,7 +345,14 @@ fn Model.after_moving(self, move: Move) -> Model {
 pub fn Model.run_with(edit self, edit deck: Deck, command: Command) -> Bool {
   expected = @after(command)
   line = command.line()
-  expect (line, send(edit deck, line) == "OK") == (line, expected is not none)
+  reply = send(edit deck, line)
+  expect (line, reply == "OK") == (line, expected is not none)
+  if command is :move(move) and @foreign_refusal(move) is some(refusal) {
+    expect reply == refusal
+  } else {
+    expect not reply.starts_with("ERR foreign")
+  }
+
   next = expected else return false
 
   changed = next.wells.keys().filter(spot => next.wells.get(spot) != @wells.get(spot))

@@ -31,6 +31,7 @@ pub table Reason | message: Str {
   air            | "the liquid would fall below the tip, which would draw air"
   short          | "the tip holds less than that"
   shared         | "a sample would get into a shared reagent"
+  foreign        | "the tip would bring a different reagent into a shared one"
   mixup          | "different samples would meet"
   carryover      | "a stray trace of a sample would end up in a pool or in another sample"
 }

@@ -163,6 +163,19 @@ pub fn check_carryover(before: [Well], after: [Well], strokes: [Stroke]) {
   }
 }
 
+// Give this the wells and the tips from before the step, since in a trough a clean tip picks up
+// what another brings. `perform` keeps samples out, so anything new here is a reagent.
+pub fn check_foreign_reagents(wells: [Well], tips: [Tip], strokes: [Stroke]) {
+  require every stroke in strokes { stroke.well < wells.size and stroke.tip < tips.size }
+
+  for stroke in strokes {
+    well = wells[stroke.well]
+    if well.role is :shared and not well.liquid.has_ingredients_of(tips[stroke.tip].liquid) {
+      fail stroke.refusal(:foreign)
+    }
+  }
+}
+
 fn leave_traces(edit wells: List<Well>, tips: [Tip], strokes: [Stroke], arrival: Arrival) {
   require every stroke in strokes { stroke.well < wells.size and stroke.tip < tips.size }
 
