@@ -20,6 +20,7 @@ pub fn run(edit deck: Deck, command: Command) {
       and rules.adds_only_to_pools(step, old deck, deck)
       and rules.joins_samples_only_in_pools(step, old deck, deck)
       and rules.pools_only_what_is_poured(step, old deck, deck)
+      and rules.keeps_reagents_pure(old deck, deck)
   }
 
   claim if command is not :pipette(_) {

@@ -117,6 +117,8 @@ pub fn Liquid.holds_sample(self) -> Bool {
 }
 
 pub fn Liquid.has_ingredients_of(self, other: Liquid) -> Bool {
+  claim result == @has_all_of(other)
+
   @ingredients.value.has_all(other.ingredients.value)
 }
 

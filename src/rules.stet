@@ -166,6 +166,35 @@ pub spec fn spares_reagents(step: Step, before: Deck) -> Bool {
   }
 }
 
+// ## Keeping shared reagents pure
+
+// No tip goes into a shared well with a reagent that the well has no trace of.
+pub spec fn avoids_foreign_reagents(step: Step, before: Deck) -> Bool {
+  :plate(plate) = before.slots[step.address.slot - 1] else return false
+  every index, tip in before.tips {
+    if volume_for(step, index) > 0
+        and plate.wells.get(well_under(step, plate.model, index)) is some(well)
+        and well.role is :shared {
+      every each: Ingredient {
+        if each.kind is :reagent and tip.liquid.has(each) { well.liquid.has(each) }
+      }
+    }
+  }
+}
+
+// The harm itself is that a shared well, anywhere on the deck, gains an ingredient of either kind.
+pub spec fn keeps_reagents_pure(before: Deck, after: Deck) -> Bool {
+  every index, slot in before.slots {
+    if slot is :plate(plate) {
+      after.slots[index] is :plate(later) and every at, well in plate.wells {
+        if well.role is :shared {
+          later.wells.get(at) is some(changed) and well.liquid.has_all_of(changed.liquid)
+        }
+      }
+    }
+  }
+}
+
 // ## Keeping samples apart
 
 pub spec fn is_pooling(action: Action, well: Well) -> Bool {
@@ -409,6 +438,7 @@ pub spec fn is_safe(step: Step, deck: Deck) -> Bool {
     and spares_reagents(step, deck)
     and avoids_mixups(step, deck)
     and avoids_carryover(step, deck)
+    and avoids_foreign_reagents(step, deck)
 }
 
 // ## Laying out

@@ -168,6 +168,12 @@ pub fn check_carryover(before: [Well], after: [Well], strokes: [Stroke]) {
 pub fn check_foreign_reagents(wells: [Well], tips: [Tip], strokes: [Stroke]) {
   require every stroke in strokes { stroke.well < wells.size and stroke.tip < tips.size }
 
+  claim succeeds == every stroke in strokes {
+    if wells[stroke.well].role is :shared {
+      wells[stroke.well].liquid.has_all_of(tips[stroke.tip].liquid)
+    }
+  }
+
   for stroke in strokes {
     well = wells[stroke.well]
     if well.role is :shared and not well.liquid.has_ingredients_of(tips[stroke.tip].liquid) {
