@@ -1,5 +1,5 @@
 // The requests that change the deck.
-import ./address { Block }
+import ./address { Block, Position }
 import ./deck { Deck, Portion }
 import ./liquid { Ingredient, Nanoliters }
 import ./protocol { Command }
@@ -29,9 +29,25 @@ pub fn run(edit deck: Deck, command: Command) {
 
   claim if succeeds {
     if command is :make_pools(block) {
-      rules.makes_pools_of(block, old deck, deck)
+      rules.marks_block(block, :pool, old deck, deck)
     } else {
       rules.makes_no_pool(old deck, deck)
+    }
+  }
+
+  claim if command is :share(block) {
+    succeeds == rules.can_share(block, old deck)
+      and identical(deck.tips, old deck.tips)
+      and identical(deck.waste, old deck.waste)
+  }
+
+  // Only REAGENT and SHARE make a well shared, and only the wells that they name.
+  claim if succeeds {
+    match command {
+      :share(block) => rules.marks_block(block, :shared, old deck, deck)
+      :load(block, ingredient, _) if ingredient.kind is :reagent =>
+        rules.shares_block(block, old deck, deck)
+      else => rules.shares_no_well(old deck, deck)
     }
   }
 
@@ -74,6 +90,20 @@ pub fn may_grow_deck(command: Command) -> Bool {
 
 // A reagent is the same throughout a block, but each well has its own sample, such as dna-A1.
 fn portions(wells: Block, ingredient: Ingredient, volume: Nanoliters) -> List<Portion> {
+  claim if succeeds {
+    every portion in result {
+      wells.has(portion.position) and portion.ingredient.kind == ingredient.kind
+    }
+  }
+
+  claim if succeeds {
+    every position: Position {
+      if wells.has(position) {
+        any portion in result { portion.position == position }
+      }
+    }
+  }
+
   wells.positions().map(position => {
     if ingredient.kind is :reagent or wells.first == wells.last {
       return Portion { position, ingredient, volume }

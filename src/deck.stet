@@ -60,6 +60,9 @@ pub type Deck {
   // The rules let pools off, so only a caller may make one.
   claim every method except [make_pools] { rules.makes_no_pool(old self, self) }
 
+  // A well is only shared because a caller said so.
+  claim every method except [load, share] { rules.shares_no_well(old self, self) }
+
 pub fn Deck.new() -> Deck {
   Deck {
     slots: List.filled(address.slot_count, Slot.vacant),
@@ -147,6 +150,7 @@ pub fn Deck.load(edit self, slot: SlotNumber, portions: [Portion]) {
     (old @slots)[slot - 1] is :plate(before)
       and @slots[slot - 1] is :plate(after)
       and rules.has_portions(before, after, portions)
+      and rules.shares_only_reagents(before, after, portions)
   }
 
   claim rules.keeps_other_slots(slot, old self, self) and identical(@tips, old @tips)
@@ -173,6 +177,7 @@ pub fn Deck.load(edit self, slot: SlotNumber, portions: [Portion]) {
 
     invariant every portion in portions[..done] { added.has(portion.ingredient) }
     invariant rules.has_portions(original, plate, portions[..done])
+    invariant rules.shares_only_reagents(original, plate, portions[..done])
     invariant every at, each in plate.wells {
       if each.role is :pool { original.wells[at].role is :pool }
     }
@@ -202,7 +207,7 @@ pub fn Deck.load(edit self, slot: SlotNumber, portions: [Portion]) {
 }
 
 pub fn Deck.make_pools(edit self, block: Block) {
-  claim if succeeds { rules.makes_pools_of(block, old self, self) }
+  claim if succeeds { rules.marks_block(block, :pool, old self, self) }
 
   slot = block.slot
   var plate = copy @plate(slot)
@@ -225,9 +230,22 @@ pub fn Deck.make_pools(edit self, block: Block) {
 
 // Makes shared reagents of what the wells already have, such as a mix that the robot made.
 pub fn Deck.share(edit self, block: Block) {
+  claim succeeds == rules.can_share(block, old self)
+  claim if succeeds { rules.marks_block(block, :shared, old self, self) }
+  claim identical(@tips, old @tips)
+
   slot = block.slot
   var plate = copy @plate(slot)
-  for position in block.positions() {
+  spec original = plate
+  positions = block.positions()
+  for done, position in positions {
+    invariant every named in positions[..done] { rules.can_share_at(original, named) }
+    invariant every at, each in plate.wells {
+      is_named = any named in positions[..done] { rules.is_well_at(plate.model, at, named) }
+      each.role == (if is_named { Role.shared } else { original.wells[at].role })
+        and identical(each.liquid, original.wells[at].liquid)
+    }
+
     well = Address { slot, position }
     index = plate.index_of(position) else fail Refusal { reason: :reach, well }
     plate.wells[index].share() catch reason { fail Refusal { reason, well } }
