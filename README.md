@@ -34,7 +34,7 @@ Send it lines of text, as with `nc 127.0.0.1 7000`. Here `>` marks what you type
     reagent water 30
     sample dna-C1 20
 
-All callers share one robot, which is kept in memory. There's no sign-in, so listen only where you trust everyone.
+All callers share one robot, which is kept in memory and never saved. There's no sign-in, so listen only where you trust everyone.
 
 ## Commands
 Volumes are in microliters and heights in millimeters, with up to three decimals. The slots are 1 to 12. `3:C1` is the well in slot 3, row C and column 1, and `3:A1-H2` is a block of wells. `#` starts a comment.
@@ -61,7 +61,7 @@ In `DRAW`, `DISPENSE` and `MIX`, the well is the one under the first tip. The ot
 
 A tip may enter a shared well only if that well's report already lists all that the tip has, even as a trace. A sample gets `ERR shared`. Another reagent gets `ERR foreign`, if nothing else is wrong with the step. So make a master mix in a plain well, with new tips for each stock, and then `SHARE` it.
 
-A command's reply is `OK`, and a report's is `OK n` followed by n lines. A refusal is `ERR reason [tip=n] [well=w] - message`, and src/refusal.stet lists the reasons. The connection is closed after `ERR unknown`, `ERR long` (a line of over 1,024 bytes), `ERR busy` (the server is full), `ERR unfinished` (a request whose newline didn't come before the input ended, or within 30 seconds) or ten idle minutes.
+A command's reply is `OK`, and a report's is `OK n` followed by n lines. A refusal is `ERR reason [tip=n] [well=w] - message`, and src/refusal.stet lists the reasons. The connection is closed after `ERR unknown`, `ERR long` (a line of over 1,024 bytes), `ERR busy` (the server is full), `ERR unfinished` (a request whose newline didn't come before the input ended, or within 30 seconds) or ten idle minutes. A first line that looks like an HTTP request, even the comment `# see HTTP/1.1`, may close the connection with no reply.
 
 | Model | Wells | Shape | Each holds about |
 |-|-|-|-|
@@ -76,6 +76,8 @@ A command's reply is `OK`, and a report's is `OK n` followed by n lines. A refus
 
 A run can have 20,000 different samples and reagents. Time and memory grow with the size of a pool: pooling 3,840 samples takes about a second, and all 20,000 about 20 seconds. A plate with that largest pool in all 384 wells takes 400 MB. `STET_MEMORY=2G` limits the server's memory, and near the limit it replies `ERR memory`.
 
+Each ingredient is counted in whole nanoliters. Repeated small draws from a large pool round the same way, so one sample's amount can drift, though the totals are exact. After 1,000 draws of 1 µL from a pool with 5 µL each of 3,840 samples, reports show 4 to 5 µL where 4.74 is right.
+
 ## What's proved
 These hold for every deck and every command, once its line has been parsed. src/rules.stet defines the terms of the claims. A *step* is a `DRAW`, a `DISPENSE` or a `MIX`.
 
@@ -88,10 +90,15 @@ These hold for every deck and every command, once its line has been parsed. src/
 - A refused command leaves the deck exactly as it was, so if one tip can't perform a step, none does.
 - In an accepted step, every tip with a volume touches the well under it. A draw or a dispense moves just that volume between the two, and a mix leaves both volumes as they were. The other tips, the other wells and the waste don't change.
 - No tip draws air. After a draw or a mix, the liquid in each of its wells stands at least as high as the caller asked, even with all eight tips in one trough. A mix is only accepted if that also holds while all the tips have drawn.
-- A step is refused only if it names no plate, doesn't match the tips on the head, goes off the plate, overfills a tip, asks a tip for more than it holds, spills, draws air, or breaks a rule on samples below.
+- A step is refused only if it names no plate, doesn't match the tips on the head, goes off the plate, overfills a tip, asks a tip for more than it holds, spills, draws air, or breaks a rule on samples or shared reagents below.
+
+**Shared reagents**
+- An accepted `REAGENT` or `SHARE` makes all the wells that it names shared. Nothing else makes a well shared.
+- `SHARE` is accepted exactly when each of its wells is on a plate, and either is shared already or has liquid, has no trace of a sample and isn't a pool. It moves and loads nothing.
+- A tip that has touched a sample never enters a shared reagent, and a shared reagent never has a trace of a sample.
+- No tip enters a shared well with a reagent that the well has no trace of. No step gives a shared well an ingredient that it didn't have, even as a trace.
 
 **Samples and traces**
-- A tip that has touched a sample never enters a shared reagent, and a shared reagent never has a trace of a sample. A well is shared once a reagent has been loaded into it.
 - A tip and the well that it enters both end with a trace of all that either had.
 - No command takes a trace off a tip or swaps the tip for another, except that `DROP` and `RESET` leave the head empty. A well keeps its traces, and a shared reagent or a pool stays one, until its plate is discarded or the deck is reset.
 - A tip with samples stays out of a well that has different ones, and doesn't share a trough with a tip that has, unless it's dispensing into a pool.
@@ -107,9 +114,9 @@ These hold for every deck and every command, once its line has been parsed. src/
 - They start at a parsed command, and end at the deck. The server can also refuse a safe step with `ERR memory`.
 
 ## What's only tested
-- Reading requests and writing reports, and that a command other than a step or `POOL` reaches the right operation on the deck. That includes turning a `SAMPLE` or a `REAGENT` into one portion for each well of its block.
+- Reading requests and writing reports, and that a command other than a step, `POOL` or `SHARE` reaches the right operation on the deck. That includes turning a `SAMPLE` or a `REAGENT` into one portion for each well of its block.
 - How much of each ingredient a whole step moves, and so that a mix really blends the tip's liquid with the well's. Likewise, which samples count as being in a tip's liquid after a step, and which it has only touched.
-- That a valid `PLACE`, `SAMPLE`, `REAGENT`, `POOL` or `PICKUP` is accepted, and which reason a refusal gives.
+- That a valid `PLACE`, `SAMPLE`, `REAGENT`, `POOL` or `PICKUP` is accepted, and which reason, tip and well a refusal gives. That includes `ERR foreign` giving way to every other refusal.
 - The formulas that turn a well's shape into its capacity and heights, which are compared with a sum of thin slices at every micrometer.
 - Callers that act at the same time, and the built server with a pool of 3,072 samples and too little memory.
 

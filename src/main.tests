@@ -36,6 +36,15 @@ test "a line that isn't a command closes the connection, and the lines after it 
   })
 }
 
+test "a first line that looks like an HTTP request closes the connection with no reply" {
+  first = each("POST / HTTP/1.1", "# see HTTP/1.1")
+  with_server(() => {
+    reply = write_bytes("browser", "{first}\r\nPLACE 1 pcr96\n", 1s)
+    expect reply.bytes() == "" and reply.is_closed()
+    expect send("a", "DECK\n") == "OK 0\n"
+  })
+}
+
 test "a line that isn't UTF-8 closes the connection" {
   with_server(() => {
     reply = write_bytes("a", concat(["PLACE 1 pcr96", [0xff], "\n"]), 1s)
