@@ -11,16 +11,21 @@
 8. No step gives a shared well an ingredient that it didn't have, even as a trace.
 9. A well that I've marked with `SHARE` never has a trace of a sample, and stays shared until its plate is discarded or the deck is reset.
 10. Only `REAGENT` and `SHARE` make a well shared, and only the wells that they name.
+11. No DNA or beads appear or vanish. For each, the wells, the tips and the waste add up to what was loaded.
+12. A well or a tip that has a sample's DNA holds that sample.
+13. No step on the magnet takes beads or bound DNA out of a well.
+14. A tip that dispenses from above gains no trace, and nothing gets into a well that way that an ordinary dispense couldn't put there.
 
 ## Other rules
 - A tip touches every well that it draws from, dispenses into or mixes, however low the liquid is. Both then have a trace of all that either had.
+- The exception is `ABOVE`. That dispense is refused just as it would be without, and leaves the wells just the same, so they still get the tips' traces. The tips gain none, from the wells or from each other.
 - If a tip and a well both have samples, they have to be the same ones, unless the tip is dispensing into a pool. That goes for tips that share a trough, too.
 - A pool's first sample can be loaded, dispensed or mixed in. Later ones have to be dispensed.
-- A well or a tip *holds* a sample that was loaded or poured into it, however diluted, until it's completely empty. Any other trace of a sample is *stray*, and a step that would break rule 7 with one gets `ERR carryover`. A report shows both as `trace`.
+- A well or a tip *holds* a sample that was loaded or poured into it, however diluted, until it has neither liquid nor DNA. Liquid that's drawn from a well holds all that the well did. Any other trace of a sample is *stray*, and a step that would break rule 7 with one gets `ERR carryover`. A report shows both as `trace`.
 - So a well that was emptied of one sample, even a pool, can't start a pool of others. Stray traces may go into a plain well that holds no sample.
 - Samples do meet in the waste, which nothing is ever drawn from.
 - A step whose volumes are all 0 keeps every tip up, and is accepted without changing anything.
-- A tip that has dispensed into a pool has touched the whole pool, so the rest of its sample can only go where those samples are poured too.
+- A tip that has dispensed into a pool, unless from above, has touched the whole pool, so the rest of its sample can only go where those samples are poured too.
 - A portion of a pool can be drawn and moved to another well, which doesn't become a pool.
 - `SHARE` moves and loads nothing, and makes each well a shared reagent in every way. Until then, a mix that the robot made is a plain well, and a used tip may go back into it.
 - `SHARE` gets `ERR shared` for a pool or a well with any trace of a sample, and `ERR empty` for any other well that has no liquid. But a well that's already shared is always accepted. A refusal names the first well at fault, going down each column in turn.
@@ -29,6 +34,12 @@
 - Emptying a well doesn't clean it, and a shared reagent or a pool stays one until its plate is discarded.
 - A reagent can't be loaded into a pool or a well that has a sample, and a sample can't be loaded where there is another.
 - Each sample needs a name of its own, which stays taken until a reset.
+- A reagent's name is always loaded the same way until a reset: plain, `BINDS` or `BEADS`. `ERR kind` names no well, and any other refusal comes first. A refused line settles nothing, and a sample with a binder's name isn't a binder.
+- DNA and beads aren't ingredients. They take up no volume, leave no trace, and don't count toward the 20,000 samples and reagents. So beads are never foreign to a shared well, though the reagent that brought them can be.
+- Except on the magnet, DNA and beads go with the liquid in proportion, to the nearest thousandth. Tips that share a trough take their parts one after another.
+- All of a well's DNA is *bound* if it has beads, and binders together are at least a third of its volume. That goes by its report before the step, for every tip in a trough.
+- On the magnet, a draw or the drawing half of a mix takes no beads and no bound DNA. The magnet never acts on what's in a tip, and it's off for a newly placed plate.
+- `BLOWOUT`, `DROP` and `DISCARD` put DNA and beads in the waste, even from a dry well or a plate on the magnet.
 - Liquids blend at once, so mixing only changes a well's makeup if the tip already holds something.
 - A well spills only above its brim. Tips displace nothing, and nothing evaporates or clings.
 - The volume that reaches a height is rounded up to a nanoliter, and a reported height is rounded down to a micrometer.
