@@ -48,7 +48,7 @@ Volumes are in microliters and heights in millimeters, with up to three decimals
 | `POOL wells` | Allows different samples to be dispensed into these wells. A tip that has only touched a sample can't bring it in. |
 | `PICKUP well [count]` | Takes eight tips from a rack, or fewer, going down the column. |
 | `DRAW well volumes [AT height]` | Draws with the tips' ends at that height above the bottom, or at 0.5. |
-| `DISPENSE well volumes` | Dispenses into the wells, which the tips touch. |
+| `DISPENSE well volumes [ABOVE]` | Dispenses into the wells, which the tips touch. With `ABOVE` the tips stay over the rim and gain no trace, and all else is the same. |
 | `MIX well volumes [AT height]` | Draws, and dispenses the same volume back. |
 | `BLOWOUT` | Empties the tips into the waste, and keeps them. |
 | `DROP` | Puts the tips in the waste, with what they hold. |

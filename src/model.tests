@@ -54,7 +54,14 @@ pub data Spot { slot: Int, row: Int, column: Int }
 pub data Block { first: Spot, rows: Int = 1, columns: Int = 1 }
 pub type Kind = sample | reagent
 pub type Verb = draw | dispense | mix
-pub data Move { verb: Verb, first: Spot, volumes: List<Int>, height: Height }
+
+pub data Move {
+  verb: Verb,
+  first: Spot,
+  volumes: List<Int>,
+  height: Height,
+  is_above: Bool = false,
+}
 
 pub type Command =
   | place(Int, Labware)
@@ -105,6 +112,7 @@ pub fn Command.line(self) -> Text {
 fn Move.line(self) -> Text {
   volumes = @volumes.map(volume => thousandths(volume)).join(",")
   line = "{@verb.name.upper_ascii()} {@first.address()} {volumes}"
+  if @is_above { return "{line} ABOVE" }
   if @verb is :dispense or @height is :usual { return line }
   "{line} AT {thousandths(@height.micrometers)}"
 }
@@ -327,7 +335,7 @@ fn Model.after_moving(self, move: Move) -> Model {
     edit tip = next.tips[index]
     well.splits = move.tips_with(labware, index).size * if move.verb is :mix { 2 } else { 1 }
     tip.splits = well.splits
-    tip.touch(well)
+    if not move.is_above { tip.touch(well) }
     if move.verb is not :dispense { well.pour(edit tip, move.volumes[index]) }
   }
 

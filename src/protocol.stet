@@ -4,7 +4,7 @@ import ./labware { Model }
 import ./liquid { Ingredient, Kind, Nanoliters }
 import ./refusal { Reason }
 import ./shape { Micrometers }
-import ./steps { Action, Step, Volumes }
+import ./steps { Action, Level, Step, Volumes }
 import ./tip { TipCount }
 import ./units
 
@@ -51,7 +51,10 @@ pub fn parse(line: [u8]) -> Request? {
       (rest, height) = split_height(arguments)
       :command(parse_step(:draw(height), rest))
     }
-    "DISPENSE" => :command(parse_step(:dispense, arguments))
+    "DISPENSE" => {
+      (rest, level) = split_level(arguments)
+      :command(parse_step(:dispense(level), rest))
+    }
     "MIX" => {
       (rest, height) = split_height(arguments)
       :command(parse_step(:mix(height), rest))
@@ -106,6 +109,11 @@ fn split_height(arguments: [Str]) -> ([Str], Micrometers) {
   [_, _, "AT", word] = arguments else return (arguments, default_height)
   micrometers = units.parse_thousandths(word) else fail Reason.height
   (arguments[..2], Micrometers.of(micrometers) else fail Reason.height)
+}
+
+// Takes an optional "ABOVE" off the end of the arguments.
+fn split_level(arguments: [Str]) -> ([Str], Level) {
+  if arguments is [_, _, "ABOVE"] { (arguments[..2], :above) } else { (arguments, :inside) }
 }
 
 // ## Volumes

@@ -44,7 +44,7 @@ pub spec fn volume_at(step: Step, model: PlateModel, tip_count: Int, well: Int) 
 pub spec fn gain(action: Action, volume: Int) -> Int {
   match action {
     :draw(_) => volume
-    :dispense => -volume
+    :dispense(_) => -volume
     :mix(_) => 0
   }
 }
@@ -143,13 +143,14 @@ pub spec fn keeps_plates(before: Deck, after: Deck) -> Bool {
   }
 }
 
-// A tip and the well that it has been in both have a trace of all that either has.
+// A tip and the well that it has been in both have a trace of all that either has. After a
+// dispense from above, that only goes for the well.
 pub spec fn exchanges_traces(step: Step, after: Deck) -> Bool {
   :plate(plate) = after.slots[step.address.slot - 1] else return false
   every index, tip in after.tips {
     if volume_for(step, index) > 0 {
       plate.wells.get(well_under(step, plate.model, index)) is some(well)
-        and tip.liquid.has_all_of(well.liquid)
+        and (step.action is :dispense(:above) or tip.liquid.has_all_of(well.liquid))
         and well.liquid.has_all_of(tip.liquid)
     }
   }
@@ -198,7 +199,7 @@ pub spec fn keeps_reagents_pure(before: Deck, after: Deck) -> Bool {
 // ## Keeping samples apart
 
 pub spec fn is_pooling(action: Action, well: Well) -> Bool {
-  action is :dispense and well.role is :pool
+  action is :dispense(_) and well.role is :pool
 }
 
 // Unless it's dispensing into a pool, a tip with a sample stays out of a well that has other ones,
@@ -414,7 +415,7 @@ pub spec fn fits_head(step: Step, model: PlateModel, tip_count: Int) -> Bool {
 }
 
 pub spec fn can_move(action: Action, tip: Tip, volume: Int) -> Bool {
-  if action is :dispense {
+  if action is :dispense(_) {
     volume <= tip.liquid.volume
   } else {
     tip.liquid.volume + volume <= tip.model.tip_capacity
@@ -430,7 +431,7 @@ pub spec fn is_safe(step: Step, deck: Deck) -> Bool {
   fits_head(step, plate.model, deck.tips.size)
     and every index, tip in deck.tips { can_move(step.action, tip, volume_for(step, index)) }
     and every index, well in plate.wells {
-      if step.action is :dispense {
+      if step.action is :dispense(_) {
         has_room(well, volume_at(step, plate.model, deck.tips.size, index))
       }
     }

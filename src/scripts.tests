@@ -29,13 +29,15 @@ fn random_move(edit rng: Rng, tip_count: Int) -> Move {
   largest = [3, 5_000, 40_000, 120_000][rng.below(4)]
   in_trough = rng.below(3) == 0
   row = if in_trough { 0 } else { rng.below(18 - 2 * tip_count + 1) }
+  verb = Verb.all[rng.below(3)]
   Move {
-    verb: Verb.all[rng.below(3)],
+    verb,
     first: Spot { slot: if in_trough { 2 } else { 3 }, row, column: 1 + rng.below(3) },
     volumes: List.filled_by(tip_count, tip => {
       if tip > 0 and rng.below(4) == 0 { 0 } else { random_volume(edit rng, largest) }
     }),
     height: Height.all[rng.below(if rng.below(2) == 0 { 2 } else { Height.all.size })],
+    is_above: verb is :dispense and rng.below(2) == 0,
   }
 }
 
@@ -228,12 +230,21 @@ fn random_command(edit rng: Rng, model: Model) -> Command {
   }
 }
 
+// The model doesn't know most refusals' reasons, so this compares the robot with itself.
+fn expect_same_as_from_inside(deck: Deck, move: Move) {
+  var above = copy deck, inside = copy deck
+  expect send(edit above, Command.move(move).line())
+    == send(edit inside, Command.move(Move { ..move, is_above: false }).line())
+  expect above.slots == inside.slots
+}
+
 // Returns the verb of each command, and whether it was accepted.
 fn run_random_script(seed: u64, length: Int) -> Set<(Text, Bool)> {
   var rng = random.new(seed), deck = Deck.new(), model = Model {}, outcomes = Set<(Text, Bool)>()
   for _ in 0..length {
     command = random_command(edit rng, model)
     if command is :discard(_) | :reset { model.expect_all_wells(edit deck) }
+    if command is :move(move) and move.is_above { expect_same_as_from_inside(deck, move) }
     outcomes.add((copy command.line().cut(' ').0, model.run_with(edit deck, command)))
   }
 

@@ -180,7 +180,7 @@ pub spec fn can_move(wells: [Well], tips: [Tip], strokes: [Stroke], action: Acti
     and every index, well in wells {
       volume = volume_by_well(strokes, index)
       match action {
-        :dispense => rules.has_room(well, volume)
+        :dispense(_) => rules.has_room(well, volume)
         :draw(height) | :mix(height) =>
           volume == 0 or well.liquid.volume - volume >= well.shape.volume_to_reach(height)
       }

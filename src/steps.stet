@@ -11,8 +11,11 @@ import ./shape { Micrometers }
 import ./tip { Tip }
 import ./well { Arrival, Well }
 
+// Tips that dispense from above stay over the rim, where they touch nothing.
+pub type Level = inside | above
+
 // A height is that of the tips' ends, above the lowest point of their wells.
-pub type Action = draw(height: Micrometers) | dispense | mix(height: Micrometers)
+pub type Action = draw(height: Micrometers) | dispense(Level) | mix(height: Micrometers)
 
 // In a list, 0 keeps that tip up and out of the plate.
 pub type Volumes = same(Nanoliters) | per_tip(List<Nanoliters>)
@@ -89,7 +92,7 @@ pub fn perform(edit wells: List<Well>, edit tips: List<Tip>, strokes: [Stroke], 
   proved require has_distinct_tips(strokes)
 
   claim succeeds
-    == (may_enter(old wells, old tips, strokes, action is :dispense)
+    == (may_enter(old wells, old tips, strokes, action is :dispense(_))
       and can_move(old wells, old tips, strokes, action))
 
   claim tips.size == (old tips).size
@@ -113,13 +116,13 @@ pub fn perform(edit wells: List<Well>, edit tips: List<Tip>, strokes: [Stroke], 
   }
 
   // A tip that has been in a well has touched all that was there.
-  claim if succeeds {
+  claim if succeeds and action is not :dispense(:above) {
     every stroke in strokes {
       tips[stroke.tip].liquid.has_all_of((old wells)[stroke.well].liquid)
     }
   }
 
-  claim if succeeds {
+  claim if succeeds and action is not :dispense(:above) {
     every stroke in strokes { is_marked_alike(tips[stroke.tip], wells[stroke.well]) }
   }
 
@@ -127,7 +130,7 @@ pub fn perform(edit wells: List<Well>, edit tips: List<Tip>, strokes: [Stroke], 
   claim every index, well in wells { well.role == (old wells)[index].role }
   claim if succeeds { has_known_traces(wells, old wells, old tips, strokes) }
   claim if succeeds {
-    has_no_mixup(wells, old wells, old tips, strokes, action is :dispense)
+    has_no_mixup(wells, old wells, old tips, strokes, action is :dispense(_))
   }
 
   claim if succeeds {
@@ -135,12 +138,24 @@ pub fn perform(edit wells: List<Well>, edit tips: List<Tip>, strokes: [Stroke], 
   }
 
   // The tips go down together, so in a trough the first tip also picks up what the last one brings.
-  leave_traces(edit wells, tips, strokes, if action is :dispense { :dispensed } else { :touched })
-  pick_up_traces(wells, edit tips, strokes)
+  leave_traces(
+    edit wells,
+    tips,
+    strokes,
+    if action is :dispense(_) { :dispensed } else { :touched },
+  )
   match action {
-    :draw(height) => draw(edit wells, edit tips, strokes, height)
-    :dispense => dispense(edit wells, edit tips, strokes)
+    :draw(height) => {
+      pick_up_traces(wells, edit tips, strokes)
+      draw(edit wells, edit tips, strokes, height)
+    }
+    :dispense(level) => {
+      // The level matters only once the wells are done, so it can't change them or a refusal.
+      dispense(edit wells, edit tips, strokes)
+      if level is :inside { pick_up_traces(wells, edit tips, strokes) }
+    }
     :mix(height) => {
+      pick_up_traces(wells, edit tips, strokes)
       draw(edit wells, edit tips, strokes, height)
       dispense(edit wells, edit tips, strokes)
     }
@@ -303,16 +318,17 @@ fn draw(edit wells: List<Well>, edit tips: List<Tip>, strokes: [Stroke], height:
   }
 }
 
+// This moves the liquid and gives the tips no traces, as a dispense from above does.
 fn dispense(edit wells: List<Well>, edit tips: List<Tip>, strokes: [Stroke]) {
   proved require every stroke in strokes {
     stroke.well < wells.size
       and stroke.tip < tips.size
-      and is_marked_alike(tips[stroke.tip], wells[stroke.well])
+      and wells[stroke.well].liquid.has_all_of(tips[stroke.tip].liquid)
   }
 
   proved require has_distinct_tips(strokes)
 
-  claim succeeds == can_move(old wells, old tips, strokes, :dispense)
+  claim succeeds == can_move(old wells, old tips, strokes, :dispense(:above))
   claim if succeeds {
     has_known_contents(wells, old wells, old tips, strokes, true)
   }
@@ -323,12 +339,12 @@ fn dispense(edit wells: List<Well>, edit tips: List<Tip>, strokes: [Stroke]) {
   claim every index, tip in tips { tip.liquid.has_all_of((old tips)[index].liquid) }
   claim keeps_idle_tips(tips, old tips, strokes) and keeps_idle_wells(wells, old wells, strokes)
   claim if succeeds {
-    is_moved(wells, tips, old wells, old tips, strokes, :dispense)
+    is_moved(wells, tips, old wells, old tips, strokes, :dispense(:above))
   }
 
   for at, stroke in strokes {
     invariant has_same_traces(wells, tips, old wells, old tips)
-    invariant is_moved(wells, tips, old wells, old tips, strokes[..at], :dispense)
+    invariant is_moved(wells, tips, old wells, old tips, strokes[..at], :dispense(:above))
     invariant has_known_contents(wells, old wells, old tips, strokes[..at], true)
     invariant keeps_idle_tips(tips, old tips, strokes[..at])
 

@@ -1,0 +1,69 @@
+// A bead cleanup and its parts, from the caller's side.
+import ./deck { Deck }
+import ./driver { deck_after, ingredients, perform, send }
+
+// Has tips in slot 1, three reagents in 2:A1-A3, ann in 3:A1, and an empty plate in slot 4.
+fn bench(then: [Str]) -> Deck {
+  var deck = deck_after([
+    "PLACE 1 tips200",
+    "PLACE 2 trough12",
+    "PLACE 3 pcr96",
+    "PLACE 4 pcr96",
+    "REAGENT 2:A1 ampure 5000",
+    "REAGENT 2:A2 ethanol 5000",
+    "REAGENT 2:A3 water 5000",
+    "SAMPLE 3:A1 ann 50",
+  ])
+  perform(edit deck, then)
+  deck
+}
+
+// The lines of a report that come after its first heading.
+fn listed(edit deck: Deck, request: Str) -> Text {
+  send(edit deck, request).lines()[2..].join(", ")
+}
+
+// ## Dispensing from above
+
+test "one tip serves two samples from above, and is refused as if it went in" {
+  var deck = bench(["SAMPLE 3:A2 bob 50", "PICKUP 1:A1 1", "DRAW 2:A2 200"])
+  perform(edit deck, ["DISPENSE 3:A1 100 ABOVE", "DISPENSE 3:A2 100 ABOVE"])
+  expect listed(edit deck, "TIPS") == "reagent ethanol trace"
+  perform(edit deck, ["DRAW 2:A2 100"])
+  expect send(edit deck, "DISPENSE 3:A1 56 ABOVE") == "ERR spill tip=1 well=3:A1"
+  expect send(edit deck, "DISPENSE 2:A3 10 ABOVE") == "ERR foreign tip=1 well=2:A3"
+  perform(edit deck, ["DRAW 3:A1 10"])
+  expect send(edit deck, "DISPENSE 2:A2 10 ABOVE") == "ERR shared tip=1 well=2:A2"
+  expect send(edit deck, "DISPENSE 3:A2 10 ABOVE") == "ERR mixup tip=1 well=3:A2"
+}
+
+test "two tips over one pool gain nothing from each other" {
+  var deck = bench(["SAMPLE 3:B1 bob 50", "POOL 2:A4", "PICKUP 1:A1 2", "DRAW 3:A1 20"])
+  perform(edit deck, ["DISPENSE 2:A4 10 ABOVE", "DISPENSE 4:A1 10"])
+  expect ingredients(edit deck, "2:A4") == "sample ann 10, sample bob 10"
+  expect ingredients(edit deck, "4:B1") == "sample bob 10"
+}
+
+test "a tip's traces still get into a well from above, so they can't be carried over that way" {
+  var deck = bench(["POOL 4:A2", "PICKUP 1:A1 1", "DRAW 2:A3 30", "DISPENSE 3:A1 10"])
+  expect send(edit deck, "DISPENSE 4:A2 10 ABOVE") == "ERR carryover well=4:A2"
+  perform(edit deck, ["DISPENSE 4:A1 10 ABOVE"])
+  expect ingredients(edit deck, "4:A1") == "reagent water 10, sample ann trace"
+}
+
+// ## Bad lines
+
+test "a word that doesn't belong after the arguments is refused" {
+  var deck = bench(["PICKUP 1:A1 1", "DRAW 2:A3 20"])
+  for line in [
+    "DRAW 2:A3 10 ABOVE",
+    "MIX 2:A3 10 ABOVE",
+    "DISPENSE 4:A1 10 above",
+    "DISPENSE 4:A1 10 ABOVE 1",
+    "DISPENSE 4:A1 10 ABOVE ABOVE",
+  ] {
+    expect (line, send(edit deck, line)) == (line, "ERR syntax")
+  }
+
+  expect send(edit deck, "DISPENSE 4:A1 ABOVE") == "ERR volume"
+}
