@@ -12,7 +12,7 @@ fn bench(then: [Str]) -> Deck {
     "REAGENT 2:A1 ampure 5000",
     "REAGENT 2:A2 ethanol 5000",
     "REAGENT 2:A3 water 5000",
-    "SAMPLE 3:A1 ann 50",
+    "SAMPLE 3:A1 ann 50 DNA 500",
   ])
   perform(edit deck, then)
   deck
@@ -38,10 +38,10 @@ test "one tip serves two samples from above, and is refused as if it went in" {
 }
 
 test "two tips over one pool gain nothing from each other" {
-  var deck = bench(["SAMPLE 3:B1 bob 50", "POOL 2:A4", "PICKUP 1:A1 2", "DRAW 3:A1 20"])
+  var deck = bench(["SAMPLE 3:B1 bob 50 DNA 100", "POOL 2:A4", "PICKUP 1:A1 2", "DRAW 3:A1 20"])
   perform(edit deck, ["DISPENSE 2:A4 10 ABOVE", "DISPENSE 4:A1 10"])
-  expect ingredients(edit deck, "2:A4") == "sample ann 10, sample bob 10"
-  expect ingredients(edit deck, "4:B1") == "sample bob 10"
+  expect ingredients(edit deck, "2:A4") == "dna ann 100, dna bob 20, sample ann 10, sample bob 10"
+  expect ingredients(edit deck, "4:B1") == "dna bob 20, sample bob 10"
 }
 
 test "a tip's traces still get into a well from above, so they can't be carried over that way" {
@@ -51,7 +51,33 @@ test "a tip's traces still get into a well from above, so they can't be carried 
   expect ingredients(edit deck, "4:A1") == "reagent water 10, sample ann trace"
 }
 
+// ## DNA and beads
+
+test "each sample of a block gets the whole mass of DNA, which isn't counted as liquid" {
+  var deck = bench(["SAMPLE 4:A1-B1 lib 10 DNA 1000000", "SAMPLE 4:C1 cy 10 DNA 0.001"])
+  expect ingredients(edit deck, "4:B1") == "dna lib-B1 1000000, sample lib-B1 10"
+  expect ingredients(edit deck, "4:C1") == "dna cy 0.001, sample cy 10"
+  expect send(edit deck, "TOTALS") == "OK 4\nloaded 15080\nwells 15080\ntips 0\nwaste 0"
+}
+
+test "DNA goes with the liquid to the nearest thousandth, and leaves no trace" {
+  var deck = bench(["SAMPLE 4:A1 cy 10 DNA 0.001", "PICKUP 1:A1 1", "DRAW 4:A1 4"])
+  expect listed(edit deck, "TIPS") == "sample cy 4"
+  perform(edit deck, ["DRAW 4:A1 4"])
+  expect ingredients(edit deck, "4:A1") == "sample cy 2"
+  expect listed(edit deck, "TIPS") == "dna cy 0.001, sample cy 8"
+  perform(edit deck, ["BLOWOUT"])
+  expect listed(edit deck, "TIPS") == "sample cy trace"
+  expect listed(edit deck, "WASTE") == "dna cy 0.001, sample cy 8"
+}
+
 // ## Bad lines
+
+test "a mass is 0.001 to 1000000, with up to three decimals" {
+  var deck = bench([])
+  mass = each("0", "1000000.001", "-1", "0.0001", "1.0005", "much", "99999999999999999999")
+  expect send(edit deck, "SAMPLE 4:C1 cy 10 DNA {mass}") == "ERR mass"
+}
 
 test "a word that doesn't belong after the arguments is refused" {
   var deck = bench(["PICKUP 1:A1 1", "DRAW 2:A3 20"])
@@ -61,6 +87,10 @@ test "a word that doesn't belong after the arguments is refused" {
     "DISPENSE 4:A1 10 above",
     "DISPENSE 4:A1 10 ABOVE 1",
     "DISPENSE 4:A1 10 ABOVE ABOVE",
+    "SAMPLE 4:C1 cy 10 DNA",
+    "SAMPLE 4:C1 cy 10 DNA 5 5",
+    "SAMPLE 4:C1 cy 10 RNA 5",
+    "REAGENT 2:A5 salt 10 DNA 5",
   ] {
     expect (line, send(edit deck, line)) == (line, "ERR syntax")
   }

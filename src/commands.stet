@@ -5,6 +5,7 @@ import ./liquid { Ingredient, Nanoliters }
 import ./protocol { Command }
 import ./refusal { Reason }
 import ./rules
+import ./solids { Mass }
 
 pub fn run(edit deck: Deck, command: Command) {
   // Deck's own claims wouldn't stop this from calling the wrong method, or replacing the deck.
@@ -45,13 +46,13 @@ pub fn run(edit deck: Deck, command: Command) {
   claim if succeeds {
     match command {
       :share(block) => rules.marks_block(block, :shared, old deck, deck)
-      :load(block, ingredient, _) if ingredient.kind is :reagent =>
+      :load(block, ingredient, _, _) if ingredient.kind is :reagent =>
         rules.shares_block(block, old deck, deck)
       else => rules.shares_no_well(old deck, deck)
     }
   }
 
-  claim if command is not :load(_, _, _) | :reset { identical(deck.loaded, old deck.loaded) }
+  claim if command is not :load(_, _, _, _) | :reset { identical(deck.loaded, old deck.loaded) }
 
   // No command swaps a used tip or well for a clean one.
   claim rules.keeps_tip_traces(old deck.tips, deck.tips)
@@ -68,7 +69,8 @@ pub fn run(edit deck: Deck, command: Command) {
   match command {
     :place(slot, model) => deck.place(slot, model)
     :discard(slot) => deck.discard(slot)
-    :load(wells, ingredient, volume) => deck.load(wells.slot, portions(wells, ingredient, volume))
+    :load(wells, ingredient, volume, dna) =>
+      deck.load(wells.slot, portions(wells, ingredient, volume, dna))
     :make_pools(wells) => deck.make_pools(wells)
     :share(wells) => deck.share(wells)
     :pick_up(first, count) => deck.pick_up(first, count)
@@ -82,14 +84,14 @@ pub fn run(edit deck: Deck, command: Command) {
 // The others are allowed even when memory is short, so that a caller can free some.
 pub fn may_grow_deck(command: Command) -> Bool {
   match command {
-    :place(_, _) | :load(_, _, _) | :pipette(_) => true
+    :place(_, _) | :load(_, _, _, _) | :pipette(_) => true
     :discard(_) | :make_pools(_) | :share(_) | :pick_up(_, _) | :blow_out | :drop_tips | :reset =>
       false
   }
 }
 
 // A reagent is the same throughout a block, but each well has its own sample, such as dna-A1.
-fn portions(wells: Block, ingredient: Ingredient, volume: Nanoliters) -> List<Portion> {
+fn portions(wells: Block, ingredient: Ingredient, volume: Nanoliters, dna: Mass) -> List<Portion> {
   claim if succeeds {
     every portion in result {
       wells.has(portion.position) and portion.ingredient.kind == ingredient.kind
@@ -106,10 +108,10 @@ fn portions(wells: Block, ingredient: Ingredient, volume: Nanoliters) -> List<Po
 
   wells.positions().map(position => {
     if ingredient.kind is :reagent or wells.first == wells.last {
-      return Portion { position, ingredient, volume }
+      return Portion { position, ingredient, volume, dna }
     }
 
     sample = Ingredient.new(:sample, "{ingredient.name.value}-{position}") else fail Reason.name
-    Portion { position, ingredient: sample, volume }
+    Portion { position, ingredient: sample, volume, dna }
   })
 }

@@ -565,6 +565,7 @@ test "any arguments get a reply, and none makes a request panic" (text: Text, nu
       "POOL 4:A1-{word}",
       "SHARE 2:A1-{word}",
       "SAMPLE 4:A1-B1 {word} 1",
+      "SAMPLE 4:C1 cy 1 DNA {word}",
       "REAGENT 2:A1 water {word}",
       "PICKUP 1:A2 {word}",
       "DRAW {word} 1",

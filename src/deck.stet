@@ -6,6 +6,7 @@ import ./plate { Plate }
 import ./rack { Rack }
 import ./refusal { Reason, Refusal }
 import ./rules
+import ./solids { Mass }
 import ./steps { Step }
 import ./tip { Tip, TipCount }
 import ./well { Role, Well }
@@ -27,7 +28,7 @@ pub type Deck {
 }
   claim @slots.size == address.slot_count and @tips.size <= tip.tips_per_head
 
-  // No liquid appears or vanishes.
+  // No liquid or DNA appears or vanishes.
   claim every measure: Measure {
     @slots.sum(slot => slot.quantity(measure))
         + @tips.sum(tip => tip.liquid.quantity(measure))
@@ -133,7 +134,7 @@ pub fn Deck.discard(edit self, slot: SlotNumber) {
   @slots[slot - 1] = :vacant
 }
 
-pub data Portion { position: Position, ingredient: Ingredient, volume: Nanoliters }
+pub data Portion { position: Position, ingredient: Ingredient, volume: Nanoliters, dna: Mass }
 
 // Puts liquid in a plate's wells by hand.
 pub fn Deck.load(edit self, slot: SlotNumber, portions: [Portion]) {
@@ -165,7 +166,7 @@ pub fn Deck.load(edit self, slot: SlotNumber, portions: [Portion]) {
 
   var plate = copy @plate(slot), added = Liquid.empty()
   spec original = plate
-  for done, Portion { position, ingredient, volume } in portions {
+  for done, Portion { position, ingredient, volume, dna } in portions {
     invariant every measure: Measure {
       plate.quantity(measure) == @slots[slot - 1].quantity(measure) + added.quantity(measure)
     }
@@ -195,8 +196,8 @@ pub fn Deck.load(edit self, slot: SlotNumber, portions: [Portion]) {
     is_known = @loaded.has(ingredient) or added.has(ingredient)
     if ingredient.kind is :sample and is_known { fail Refusal { reason: :duplicate, well } }
 
-    plate.wells[index].load(ingredient, volume) catch reason { fail Refusal { reason, well } }
-    added.add(Liquid.of(ingredient, volume))
+    plate.wells[index].load(ingredient, volume, dna) catch reason { fail Refusal { reason, well } }
+    added.add(Liquid.of(ingredient, volume, dna))
   }
 
   var loaded = copy @loaded

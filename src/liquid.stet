@@ -1,4 +1,5 @@
 // A liquid and its ingredients, counted in whole nanoliters.
+import ./solids { Mass, Solid, Solids }
 
 pub type Nanoliters = Int where it >= 0
 
@@ -29,6 +30,7 @@ pub type Liquid {
   pub readonly amounts: Frozen<Map<Ingredient, Nanoliters>>,
   // Those, and whatever was used up or only rubbed off here. Nothing is ever forgotten.
   pub readonly ingredients: Frozen<Set<Ingredient>>,
+  pub readonly solids: Solids,
 }
   claim @volume == @amounts.value.values().sum()
   claim every ingredient: Ingredient {
@@ -36,17 +38,27 @@ pub type Liquid {
   }
 
 pub fn Liquid.empty() -> Liquid {
-  Liquid { volume: 0, amounts: Frozen.of(Map()), ingredients: Frozen.of(Set()) }
+  Liquid {
+    volume: 0,
+    amounts: Frozen.of(Map()),
+    ingredients: Frozen.of(Set()),
+    solids: Solids.empty(),
+  }
 }
 
-pub fn Liquid.of(ingredient: Ingredient, volume: Nanoliters) -> Liquid {
+pub fn Liquid.of(ingredient: Ingredient, volume: Nanoliters, dna: Mass = 0) -> Liquid {
   claim result.volume == volume and result.amount(ingredient) == volume
   claim every other: Ingredient { result.has(other) == (other == ingredient) }
   claim result.holds(ingredient) == (volume > 0)
 
   var amounts = Map<Ingredient, Nanoliters>()
   if volume > 0 { amounts[ingredient] = volume }
-  Liquid { volume, amounts: Frozen.of(amounts), ingredients: Frozen.of(Set.of([ingredient])) }
+  Liquid {
+    volume,
+    amounts: Frozen.of(amounts),
+    ingredients: Frozen.of(Set.of([ingredient])),
+    solids: Solids.of(:dna(ingredient), dna),
+  }
 }
 
 // Whether the ingredient is here, even as a trace.
@@ -60,10 +72,14 @@ pub fn Liquid.amount(self, ingredient: Ingredient) -> Nanoliters {
 }
 
 // What a claim about conservation counts.
-pub type Measure = everything | only(Ingredient)
+pub type Measure = everything | only(Ingredient) | solid(Solid)
 
 pub spec fn Liquid.quantity(self, measure: Measure) -> Int {
-  if measure is :only(ingredient) { @amount(ingredient) } else { @volume }
+  match measure {
+    :everything => @volume
+    :only(ingredient) => @amount(ingredient)
+    :solid(solid) => @solids.mass(solid)
+  }
 }
 
 pub spec fn Liquid.is_clean(self) -> Bool {
@@ -140,6 +156,11 @@ pub fn Liquid.add(edit self, other: Liquid) {
       and @holds(ingredient) == (old @holds(ingredient) or other.holds(ingredient))
   }
 
+  claim every solid: Solid {
+    @solids.mass(solid) == old @solids.mass(solid) + other.solids.mass(solid)
+  }
+
+  @solids.add(other.solids)
   ingredients = union(@ingredients, other.ingredients)
   if other.volume == 0 {
     @ingredients = ingredients
@@ -159,7 +180,12 @@ pub fn Liquid.add(edit self, other: Liquid) {
     amounts.get_or_insert(ingredient, 0) += amount
   }
 
-  self = Liquid { volume: @volume + other.volume, amounts: Frozen.of(amounts), ingredients }
+  self = Liquid {
+    volume: @volume + other.volume,
+    amounts: Frozen.of(amounts),
+    ingredients,
+    solids: @solids,
+  }
 }
 
 // Shares one of the two sets if it can, so that the portions of a pool don't each have a copy.
@@ -172,14 +198,16 @@ fn union(
   Frozen.of(first.value.union(second.value))
 }
 
-// What rubs off on anything that touches this liquid: every ingredient, and no volume.
+// What rubs off on anything that touches this liquid: every ingredient, and nothing else.
 pub fn Liquid.traces(self) -> Liquid {
   claim result.volume == 0
   claim every ingredient: Ingredient {
     result.has(ingredient) == @has(ingredient) and result.amount(ingredient) == 0
   }
 
-  Liquid { volume: 0, amounts: Frozen.of(Map()), ingredients: @ingredients }
+  claim every solid: Solid { result.solids.mass(solid) == 0 }
+
+  Liquid { volume: 0, amounts: Frozen.of(Map()), ingredients: @ingredients, solids: Solids.empty() }
 }
 
 // Takes out a portion that has the same makeup, as nearly as whole nanoliters allow. Both parts
@@ -201,6 +229,14 @@ pub fn Liquid.withdraw(edit self, volume: Nanoliters) -> Liquid {
     -(old @volume)
       < result.amount(ingredient) * old @volume - old @amount(ingredient) * volume
       < old @volume
+  }
+
+  // So is each solid's, by less than a thousandth.
+  claim every solid: Solid {
+    @solids.mass(solid) + result.solids.mass(solid) == old @solids.mass(solid)
+      and -(old @volume)
+        < result.solids.mass(solid) * old @volume - old @solids.mass(solid) * volume
+        < old @volume
   }
 
   if volume == @volume { return replace(edit self, @traces()) }
@@ -234,7 +270,8 @@ pub fn Liquid.withdraw(edit self, volume: Nanoliters) -> Liquid {
     left[ingredient] = amount - share
   }
 
+  carried = @solids.withdraw(volume, @volume)
   @volume -= volume
   @amounts = Frozen.of(left)
-  Liquid { volume, amounts: Frozen.of(taken), ingredients: @ingredients }
+  Liquid { volume, amounts: Frozen.of(taken), ingredients: @ingredients, solids: carried }
 }

@@ -53,6 +53,7 @@ pub table Rack | capacity: Int {
 pub data Spot { slot: Int, row: Int, column: Int }
 pub data Block { first: Spot, rows: Int = 1, columns: Int = 1 }
 pub type Kind = sample | reagent
+pub data Load { kind: Kind, block: Block, name: Text, volume: Int, dna: Int = 0 }
 pub type Verb = draw | dispense | mix
 
 pub data Move {
@@ -66,7 +67,7 @@ pub data Move {
 pub type Command =
   | place(Int, Labware)
   | place_rack(Int, Rack)
-  | load(Kind, Block, Text, Int)
+  | load(Load)
   | pool(Block)
   | share(Block)
   | pick_up(Spot, Int)
@@ -96,8 +97,7 @@ pub fn Command.line(self) -> Text {
   match self {
     :place(slot, labware) => "PLACE {slot} {labware.name}"
     :place_rack(slot, rack) => "PLACE {slot} {rack.name}"
-    :load(kind, block, name, volume) =>
-      "{kind.name.upper_ascii()} {block.address()} {name} {thousandths(volume)}"
+    :load(load) => load.line()
     :pool(block) => "POOL {block.address()}"
     :share(block) => "SHARE {block.address()}"
     :pick_up(first, count) => "PICKUP {first.address()} {count}"
@@ -107,6 +107,11 @@ pub fn Command.line(self) -> Text {
     :discard(slot) => "DISCARD {slot}"
     :reset => "RESET"
   }
+}
+
+fn Load.line(self) -> Text {
+  line = "{@kind.name.upper_ascii()} {@block.address()} {@name} {thousandths(@volume)}"
+  if @dna > 0 { "{line} DNA {thousandths(@dna)}" } else { line }
 }
 
 fn Move.line(self) -> Text {
@@ -129,6 +134,8 @@ pub data Vessel {
   volume: Int = 0,
   // In nanoliters, and not rounded. A name is written as in a report, and a trace is 0.
   amounts: Map<Text, F64> = Map(),
+  // The same for DNA, in thousandths. One that isn't in a report is 0, or isn't here.
+  solids: Map<Text, F64> = Map(),
   // The samples that were loaded or poured here since it was last empty.
   poured: Set<Text> = Set(),
   // How many splits have affected the amounts since they were last compared. The robot may round
@@ -151,6 +158,12 @@ fn Vessel.pour(edit self, edit target: Vessel, volume: Int) {
     share = @amounts[name] * fraction
     @amounts[name] -= share
     target.amounts.get_or_insert(name, 0.0) += share
+  }
+
+  for name in @solids.keys() {
+    share = @solids[name] * fraction
+    @solids[name] -= share
+    target.solids.get_or_insert(name, 0.0) += share
   }
 
   @volume -= volume
@@ -195,7 +208,7 @@ pub fn Model.after(self, command: Command) -> Model? {
     :place(slot, _) | :place_rack(slot, _) if @has_labware(slot) => return none
     :place(slot, labware) => next.plates[slot] = labware
     :place_rack(slot, rack) => next.racks[slot] = rack
-    :load(kind, block, name, volume) => return @after_loading(kind, block, name, volume)
+    :load(load) => return @after_loading(load)
     :pool(block) => for spot in block.spots() {
       well = try @well(spot)
       if well.role == "shared" { return none }
@@ -240,7 +253,8 @@ pub fn Model.after(self, command: Command) -> Model? {
 
 fn Model.has_labware(self, slot: Int) -> Bool { @plates.has(slot) or @racks.has(slot) }
 
-fn Model.after_loading(self, kind: Kind, block: Block, name: Str, volume: Int) -> Model? {
+fn Model.after_loading(self, load: Load) -> Model? {
+  Load { kind, block, name, volume, dna } = load
   var next = copy self
   for spot in block.spots() {
     is_numbered = kind is :sample and block.spots().size > 1
@@ -256,6 +270,7 @@ fn Model.after_loading(self, kind: Kind, block: Block, name: Str, volume: Int) -
     if kind is :sample { well.poured.add(label) }
     well.volume += volume
     well.amounts.get_or_insert(label, 0.0) += F64(volume)
+    if dna > 0 { well.solids["dna {label.trim_prefix("sample ")}"] = F64(dna) }
     next.wells[spot] = well
     next.loaded += volume
   }
@@ -407,18 +422,32 @@ fn nanoliters(word: Str) -> F64 {
   ((word.to_float() else panic("{word} isn't a volume")) * 1000.0).round()
 }
 
-// Checks a report's heading and ingredients. The model then takes on the robot's rounding, so that
+// Checks a report's heading and its list. The model then takes on the robot's rounding, so that
 // the allowance for it never builds up.
 fn Vessel.expect_report(edit self, lines: [Str]) {
   volume = lines[0].words().first_where(word => word.starts_with("volume=")) else panic("no volume")
   expect nanoliters(volume.trim_prefix("volume=")) == F64(@volume)
-  expect Set.of(lines[1..].map(line => copy line.cut_last(' ').0)) == Set.of(@amounts.keys())
+  expect lines[1..].is_sorted()
+  var amounts = Map<Text, F64>(), solids = Map<Text, F64>()
   for line in lines[1..] {
     (name, amount) = line.cut_last(' ')
     real = nanoliters(amount else panic("no amount"))
-    expect real == @amounts[name] or (real - @amounts[name]).abs() < F64(@splits)
-    @amounts[name] = real
+    if name.starts_with("sample ") or name.starts_with("reagent ") {
+      amounts[name] = real
+    } else {
+      expect real > 0.0 and @solids.has(name)
+      solids[name] = real
+    }
   }
 
+  expect Set.of(amounts.keys()) == Set.of(@amounts.keys())
+  for name, exact in @amounts { expect @is_close(amounts[name], exact) }
+  for name, exact in @solids { expect @is_close(solids.get(name) else 0.0, exact) }
+  @amounts = amounts
+  @solids = solids
   @splits = 0
+}
+
+fn Vessel.is_close(self, real: F64, exact: F64) -> Bool {
+  real == exact or (real - exact).abs() < F64(@splits)
 }

@@ -4,6 +4,7 @@ import ./labware { Model }
 import ./liquid { Ingredient, Kind, Nanoliters }
 import ./refusal { Reason }
 import ./shape { Micrometers }
+import ./solids { Mass }
 import ./steps { Action, Level, Step, Volumes }
 import ./tip { TipCount }
 import ./units
@@ -11,12 +12,14 @@ import ./units
 // How far above the bottom of a well the tips stop, unless the caller says.
 const default_height: Micrometers = 500
 
+const max_dna: Mass = 1_000_000_000  // A million nanograms.
+
 pub type Request = command(Command) | query(Query)
 
 pub type Command =
   | place(slot: SlotNumber, model: Model)
   | discard(SlotNumber)
-  | load(wells: Block, ingredient: Ingredient, volume: Nanoliters)
+  | load(wells: Block, ingredient: Ingredient, volume: Nanoliters, dna: Mass)
   | make_pools(Block)
   | share(Block)
   | pick_up(first: Address, count: TipCount)
@@ -82,9 +85,27 @@ fn only_argument(arguments: [Str]) -> Str {
 }
 
 fn parse_load(kind: Kind, arguments: [Str]) -> Command {
-  [wells, name, volume] = arguments else fail Reason.syntax
+  [wells, name, volume, ..] = arguments else fail Reason.syntax
+  mass: Str? = match arguments[3..] {
+    [] => none
+    ["DNA", word] if kind is :sample => word
+    else => fail Reason.syntax
+  }
+
   block = parse_block(wells)
-  :load(block, Ingredient.new(kind, name) else fail Reason.name, parse_volume(volume))
+  ingredient = Ingredient.new(kind, name) else fail Reason.name
+  :load(
+    block,
+    ingredient,
+    parse_volume(volume),
+    if mass is some(word) { parse_mass(word) } else { 0 },
+  )
+}
+
+fn parse_mass(word: Str) -> Mass {
+  mass = units.parse_thousandths(word) else fail Reason.mass
+  if not (0 < mass <= max_dna) { fail Reason.mass }
+  mass
 }
 
 fn parse_pick_up(arguments: [Str]) -> Command {

@@ -10,6 +10,7 @@ pub table Reason | message: Str {
   model          | "there is no such labware"
   address        | "a well is written as 2:A1, and a block of wells as 2:A1-H12"
   volume         | "a volume is a positive number of microliters, with at most 3 decimals"
+  mass           | "a mass is 0.001 to 1000000 nanograms, with at most 3 decimals"
   height         | "a height is 0 to 1000 millimeters, with at most 3 decimals"
   name           | "a name is 1 to 48 letters, digits, dashes, underscores or dots"
   count          | "the head has 1 to 8 tips"

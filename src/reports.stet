@@ -23,7 +23,7 @@ pub fn answer(deck: Deck, query: Query) -> Text {
   reply
 }
 
-// An upper bound on the memory for a reply's lists of ingredients.
+// An upper bound on the memory for a reply's lists of ingredients and solids.
 pub fn memory_for(deck: Deck, query: Query) -> Int {
   lists = match query {
     :deck | :totals => 0
@@ -31,7 +31,8 @@ pub fn memory_for(deck: Deck, query: Query) -> Int {
     :tips => tip.tips_per_head
   }
 
-  lists * deck.loaded.ingredients.value.size * memory_per_line
+  lines = deck.loaded.ingredients.value.size + deck.loaded.solids.masses.value.size
+  lists * lines * memory_per_line
 }
 
 fn slot_lines(deck: Deck) -> List<Text> {
@@ -89,6 +90,8 @@ fn ingredient_lines(liquid: Liquid) -> List<Text> {
     quantity: Text = if amount == 0 { "trace" } else { format_thousandths(amount) }
     "{ingredient} {quantity}"
   })
+
+  for solid, mass in liquid.solids.masses.value { lines.push("{solid} {format_thousandths(mass)}") }
 
   lines.sort()
   lines

@@ -520,7 +520,20 @@ pub spec fn can_share(block: Block, deck: Deck) -> Bool {
 }
 
 pub spec fn portion_quantity(portion: Portion, measure: Measure) -> Int {
-  if measure is :only(ingredient) and ingredient != portion.ingredient { 0 } else { portion.volume }
+  loaded_quantity(portion.ingredient, portion.volume, portion.dna, measure)
+}
+
+pub spec fn loaded_quantity(
+  ingredient: Ingredient,
+  volume: Int,
+  dna: Int,
+  measure: Measure,
+) -> Int {
+  match measure {
+    :everything => volume
+    :only(counted) => if counted == ingredient { volume } else { 0 }
+    :solid(:dna(sample)) => if sample == ingredient { dna } else { 0 }
+  }
 }
 
 // Each well gained just the portions that were meant for it, and is shared if one was a reagent.

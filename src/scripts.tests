@@ -2,10 +2,18 @@
 import random { Rng }
 import ./deck { Deck }
 import ./driver { send }
-import ./model { Block, Command, Height, Kind, Labware, Model, Move, Rack, Spot, Verb }
+import ./model { Block, Command, Height, Labware, Load, Model, Move, Rack, Spot, Verb }
 
 fn block(slot: Int, row: Int, column: Int, rows: Int = 1) -> Block {
   Block { first: Spot { slot, row, column }, rows }
+}
+
+fn reagent(wells: Block, name: Str, volume: Int) -> Command {
+  :load(Load { kind: :reagent, block: wells, name, volume })
+}
+
+fn sample(wells: Block, name: Str, volume: Int, dna: Int = 0) -> Command {
+  :load(Load { kind: :sample, block: wells, name, volume, dna })
 }
 
 // Slot 2 has a reagent, a pool and a plain lane. Slot 3 has samples, reagents, pools and plain
@@ -15,10 +23,10 @@ fn layout() -> List<Command> {
     :place_rack(1, :tips200),
     :place(2, :trough12),
     :place(3, :flat384),
-    :load(:reagent, block(2, 0, 1), "water", 2_000_000),
+    reagent(block(2, 0, 1), "water", 2_000_000),
     :pool(block(2, 0, 2)),
-    :load(:sample, block(3, 0, 1, rows: 16), "dna", 100_000),
-    :load(:reagent, block(3, 0, 2, rows: 8), "tris", 100_000),
+    sample(block(3, 0, 1, rows: 16), "dna", 100_000, dna: 777_777),
+    reagent(block(3, 0, 2, rows: 8), "tris", 100_000),
     :pool(block(3, 8, 2, rows: 8)),
   ]
 }
@@ -66,7 +74,7 @@ test "eight tips can draw or mix down to any height in any labware, and not a na
   setup: List<Command> = [
     :place_rack(1, :tips20),
     :place(2, labware),
-    :load(:reagent, Block { first, rows: labware.rows }, "water", min(needed, labware.capacity)),
+    reagent(Block { first, rows: labware.rows }, "water", min(needed, labware.capacity)),
     :pick_up(Spot { slot: 1, row: 0, column: 1 }, 8),
   ]
 
@@ -102,9 +110,9 @@ test "a report gives any labware's capacity, and a height from the nanoliter tha
   expect model.run_with(edit deck, :place(2, labware))
   expect reported(edit deck, "capacity") == labware.capacity
 
-  expect model.run_with(edit deck, :load(:reagent, block(2, 0, 1), "water", needed - 1))
+  expect model.run_with(edit deck, reagent(block(2, 0, 1), "water", needed - 1))
   expect reported(edit deck, "height") < height.micrometers
-  expect model.run_with(edit deck, :load(:reagent, block(2, 0, 1), "water", 1))
+  expect model.run_with(edit deck, reagent(block(2, 0, 1), "water", 1))
   expect reported(edit deck, "height") >= height.micrometers
 }
 
@@ -121,7 +129,7 @@ test "a full well's liquid is as high as its brim" {
 
   var deck = Deck.new(), model = Model {}
   expect model.run_with(edit deck, :place(2, labware))
-  expect model.run_with(edit deck, :load(:reagent, block(2, 0, 1), "water", labware.capacity))
+  expect model.run_with(edit deck, reagent(block(2, 0, 1), "water", labware.capacity))
   expect reported(edit deck, "height") == depth
 }
 
@@ -156,7 +164,9 @@ fn random_load(edit rng: Rng, model: Model) -> Command {
   volume = [room, room + 1, room / 2, rng.below(room + 1), rng.below(room + 1)][rng.below(5)]
 
   // A sample and a reagent can have the same name, and so can two samples.
-  :load(Kind.all[rng.below(2)], wells, "n{rng.below(12)}", max(volume, 1))
+  name = "n{rng.below(12)}"
+  if rng.below(2) == 0 { return reagent(wells, name, max(volume, 1)) }
+  sample(wells, name, max(volume, 1), [0, 1, 1 + rng.below(500_000), 1_000_000_000][rng.below(4)])
 }
 
 // Few random blocks can be shared, so this often aims at a plain well that has been used.
@@ -259,7 +269,7 @@ test "the robot agrees with the model on a script with any commands" (seed: u64)
 test "the model stays exact in a script that discards a tray with 120 mL" {
   script: List<Command> = [
     :place(2, :trough1),
-    :load(:sample, block(2, 0, 1), "dna", 119_948_589),
+    sample(block(2, 0, 1), "dna", 119_948_589),
     :discard(2),
   ]
 

@@ -1,4 +1,4 @@
-// Callers write microliters and millimeters, and the robot counts thousandths of those.
+// Callers write microliters, millimeters and nanograms, and the robot counts thousandths of those.
 
 type Thousandths = Decimal(3)
 

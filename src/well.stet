@@ -3,6 +3,7 @@ import ./liquid { Ingredient, Liquid, Measure, Nanoliters }
 import ./refusal { Reason }
 import ./rules
 import ./shape { Micrometers, Shape }
+import ./solids { Mass }
 
 pub type Role =
   | plain
@@ -46,18 +47,17 @@ pub fn Well.height(self) -> Micrometers {
 }
 
 // Adds liquid by hand.
-pub fn Well.load(edit self, ingredient: Ingredient, volume: Nanoliters) {
+pub fn Well.load(edit self, ingredient: Ingredient, volume: Nanoliters, dna: Mass) {
   claim if succeeds and ingredient.kind is :reagent { @role is :shared }
   claim if succeeds {
     every measure: Measure {
-      is_counted = measure is :everything or measure == :only(ingredient)
       @liquid.quantity(measure)
-        == old @liquid.quantity(measure) + if is_counted { volume } else { 0 }
+        == old @liquid.quantity(measure) + rules.loaded_quantity(ingredient, volume, dna, measure)
     }
   }
 
   if ingredient.kind is :reagent and (@role is :pool or @liquid.has_sample()) { fail Reason.shared }
-  @receive(Liquid.of(ingredient, volume), :loaded)
+  @receive(Liquid.of(ingredient, volume, dna), :loaded)
   if ingredient.kind is :reagent { @role = :shared }
 }
 

@@ -1,0 +1,63 @@
+// What a liquid carries without its taking up any volume.
+import ./liquid { Ingredient, Nanoliters }
+
+// In thousandths of a nanogram.
+pub type Mass = Int where it >= 0
+
+pub type Solid = dna(sample: Ingredient)
+
+pub Solid is Shown {
+  fn text(self) -> Text {
+    match self {
+      :dna(sample) => "dna {sample.name.value}"
+    }
+  }
+}
+
+// A solid leaves no trace, so one that is used up has no entry.
+pub type Solids { pub readonly masses: Frozen<Map<Solid, Mass>> }
+  claim every _, mass in @masses.value { mass > 0 }
+
+pub fn Solids.empty() -> Solids { Solids { masses: Frozen.of(Map()) } }
+
+pub fn Solids.of(solid: Solid, mass: Mass) -> Solids {
+  claim every each: Solid {
+    result.mass(each) == if each == solid { mass } else { 0 }
+  }
+
+  var masses = Map<Solid, Mass>()
+  if mass > 0 { masses[solid] = mass }
+  Solids { masses: Frozen.of(masses) }
+}
+
+pub fn Solids.mass(self, solid: Solid) -> Mass { @masses.value.get(solid) else 0 }
+
+pub fn Solids.add(edit self, other: Solids) {
+  claim every solid: Solid { @mass(solid) == old @mass(solid) + other.mass(solid) }
+
+  if other.masses.value.is_empty() { return }
+  var masses = copy @masses.value
+  for solid, mass in other.masses.value { masses.get_or_insert(solid, 0) += mass }
+  @masses = Frozen.of(masses)
+}
+
+// Takes out what goes with a part of the liquid, to the nearest thousandth.
+pub fn Solids.withdraw(edit self, part: Nanoliters, whole: Nanoliters) -> Solids {
+  require 0 < part <= whole
+
+  claim every solid: Solid { @mass(solid) + result.mass(solid) == old @mass(solid) }
+  claim every solid: Solid {
+    -whole < result.mass(solid) * whole - old @mass(solid) * part < whole
+  }
+
+  if @masses.value.is_empty() { return self }
+  var taken = Map<Solid, Mass>(), left = Map<Solid, Mass>()
+  for solid, mass in @masses.value {
+    share = mass.mul_div(part, whole, :half_up) else never
+    if share > 0 { taken[solid] = share }
+    if share < mass { left[solid] = mass - share }
+  }
+
+  @masses = Frozen.of(left)
+  Solids { masses: Frozen.of(taken) }
+}
