@@ -43,7 +43,7 @@ Volumes are in microliters and heights in millimeters, with up to three decimals
 |-|-|
 | `PLACE slot model` | Puts an empty plate or a full tip rack on the deck. |
 | `SAMPLE wells name volume [DNA mass]` | Loads a new sample, with 0.001 to 1000000 ng of DNA or with none. In a block each well gets its own, such as `dna-C1`. |
-| `REAGENT wells name volume` | Loads a reagent, and marks the wells as shared. |
+| `REAGENT wells name volume [BINDS or BEADS]` | Loads a reagent, and marks the wells as shared. `BINDS` makes it a binder, such as ethanol, and `BEADS` a binder with 1 µg of beads in each µL. Until a reset, a name is always loaded the same way, or gets `ERR kind`. |
 | `SHARE wells` | Marks wells as shared, such as a master mix that the robot made. Unless it's shared already, each needs some liquid, and can't be a pool or have a trace of a sample. |
 | `POOL wells` | Allows different samples to be dispensed into these wells. A tip that has only touched a sample can't bring it in. |
 | `PICKUP well [count]` | Takes eight tips from a rack, or fewer, going down the column. |

@@ -9,11 +9,18 @@ fn bench(then: [Str]) -> Deck {
     "PLACE 2 trough12",
     "PLACE 3 pcr96",
     "PLACE 4 pcr96",
-    "REAGENT 2:A1 ampure 5000",
-    "REAGENT 2:A2 ethanol 5000",
+    "REAGENT 2:A1 ampure 5000 BEADS",
+    "REAGENT 2:A2 ethanol 5000 BINDS",
     "REAGENT 2:A3 water 5000",
     "SAMPLE 3:A1 ann 50 DNA 500",
   ])
+  perform(edit deck, then)
+  deck
+}
+
+// Also has 50 µL of ampure in with ann. The tip that added it is still on the head.
+fn bench_after_binding(then: [Str]) -> Deck {
+  var deck = bench(["PICKUP 1:A1 1", "DRAW 2:A1 50", "DISPENSE 3:A1 50"])
   perform(edit deck, then)
   deck
 }
@@ -71,6 +78,38 @@ test "DNA goes with the liquid to the nearest thousandth, and leaves no trace" {
   expect listed(edit deck, "WASTE") == "dna cy 0.001, sample cy 8"
 }
 
+test "beads come with their reagent, and go with the liquid into the waste" {
+  var deck =
+    bench_after_binding(["DRAW 3:A1 90", each("BLOWOUT", "DROP"), "REAGENT 2:A1 ampure 1.5 BEADS"])
+  expect listed(edit deck, "WASTE") == "beads 45, dna ann 450, reagent ampure 45, sample ann 45"
+  expect ingredients(edit deck, "2:A1") == "beads 4951.5, reagent ampure 4951.5"
+  expect ingredients(edit deck, "2:A2") == "reagent ethanol 5000"
+}
+
+test "a reagent is always loaded the same way until a reset, even once it's all in the waste" {
+  var deck = bench(["DISCARD 2", "PLACE 2 trough12"])
+  for line in ["ethanol 10", "ethanol 10 BEADS", "water 10 BINDS", "ampure 10 BINDS", "ampure 10"] {
+    expect (line, send(edit deck, "REAGENT 2:A5 {line}")) == (line, "ERR kind")
+  }
+
+  perform(edit deck, [
+    "REAGENT 2:A5 ethanol 10 BINDS",
+    "SAMPLE 4:A1 ethanol 10",
+    "REAGENT 2:A6 ann 1 BINDS",
+  ])
+  perform(edit deck, ["RESET", "PLACE 2 trough12", "REAGENT 2:A5 ethanol 10"])
+}
+
+test "any other refusal outranks a reagent's kind, and a refused line doesn't settle it" {
+  var deck = bench(["REAGENT 4:B1 water 200"])
+  expect send(edit deck, "REAGENT 3:A1 ethanol 10") == "ERR shared well=3:A1"
+  expect send(edit deck, "REAGENT 4:A1-B1 ethanol 10") == "ERR spill well=4:B1"
+  expect send(edit deck, "REAGENT 4:H1-I1 ethanol 10") == "ERR reach well=4:I1"
+  expect send(edit deck, "REAGENT 5:A1 ethanol 10") == "ERR no_plate"
+  expect send(edit deck, "REAGENT 4:A1-B1 salt 10 BINDS") == "ERR spill well=4:B1"
+  perform(edit deck, ["REAGENT 4:A1 salt 10"])
+}
+
 // ## Bad lines
 
 test "a mass is 0.001 to 1000000, with up to three decimals" {
@@ -90,7 +129,10 @@ test "a word that doesn't belong after the arguments is refused" {
     "SAMPLE 4:C1 cy 10 DNA",
     "SAMPLE 4:C1 cy 10 DNA 5 5",
     "SAMPLE 4:C1 cy 10 RNA 5",
+    "SAMPLE 4:C1 cy 10 BEADS",
+    "SAMPLE 4:C1 cy 10 BINDS",
     "REAGENT 2:A5 salt 10 DNA 5",
+    "REAGENT 2:A5 salt 10 BINDS BEADS",
   ] {
     expect (line, send(edit deck, line)) == (line, "ERR syntax")
   }

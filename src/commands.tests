@@ -51,6 +51,7 @@ test "a run can have 20,000 ingredients, and then only more of the reagents that
   perform(edit deck, ["SAMPLE 1:A6 last 1", "REAGENT 1:A7 water 1"])
   expect send(edit deck, "SAMPLE 1:A8 extra 1") == "ERR quota"
   expect send(edit deck, "REAGENT 1:A8 tris 1") == "ERR quota"
+  expect send(edit deck, "REAGENT 1:A8 water 1 BEADS") == "ERR kind"
 }
 
 test "a request that makes no sense is told why" {

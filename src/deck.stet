@@ -28,7 +28,7 @@ pub type Deck {
 }
   claim @slots.size == address.slot_count and @tips.size <= tip.tips_per_head
 
-  // No liquid or DNA appears or vanishes.
+  // No liquid, DNA or beads appear or vanish.
   claim every measure: Measure {
     @slots.sum(slot => slot.quantity(measure))
         + @tips.sum(tip => tip.liquid.quantity(measure))
@@ -202,6 +202,9 @@ pub fn Deck.load(edit self, slot: SlotNumber, portions: [Portion]) {
 
   var loaded = copy @loaded
   loaded.add(added)
+
+  // Any well's refusal outranks this. The quota doesn't apply, since the name isn't new.
+  if portions.any(portion => loaded.has_variant_of(portion.ingredient)) { fail Reason.kind }
   if loaded.ingredients.value.size > max_ingredients { fail Reason.quota }
   @loaded = loaded
   @slots[slot - 1] = :plate(plate)

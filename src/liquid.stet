@@ -6,11 +6,14 @@ pub type Nanoliters = Int where it >= 0
 pub type Kind = sample | reagent
 type Name = Text where is_name(it)
 
-// A pooled ingredient can be in thousands of wells, which all share one copy of its name.
-pub data Ingredient { kind: Kind, name: Frozen<Name> }
+// A binder keeps DNA on beads. With `beads` it also brings them, at 1 µg in each µL.
+pub type Binding = plain | binds | beads
 
-pub fn Ingredient.new(kind: Kind, name: Str) -> Ingredient? {
-  Ingredient { kind, name: Frozen.of(try Name.of(name)) }
+// A pooled ingredient can be in thousands of wells, which all share one copy of its name.
+pub data Ingredient { kind: Kind, binding: Binding, name: Frozen<Name> }
+
+pub fn Ingredient.new(kind: Kind, name: Str, binding: Binding = :plain) -> Ingredient? {
+  Ingredient { kind, binding, name: Frozen.of(try Name.of(name)) }
 }
 
 pub Ingredient is Shown {
@@ -53,11 +56,12 @@ pub fn Liquid.of(ingredient: Ingredient, volume: Nanoliters, dna: Mass = 0) -> L
 
   var amounts = Map<Ingredient, Nanoliters>()
   if volume > 0 { amounts[ingredient] = volume }
+  beads = if ingredient.binding is :beads { volume } else { 0 }
   Liquid {
     volume,
     amounts: Frozen.of(amounts),
     ingredients: Frozen.of(Set.of([ingredient])),
-    solids: Solids.of(:dna(ingredient), dna),
+    solids: Solids.of(beads, ingredient, dna),
   }
 }
 
@@ -130,6 +134,13 @@ pub fn Liquid.holds_sample(self) -> Bool {
   claim result == any ingredient: Ingredient { ingredient.kind is :sample and @holds(ingredient) }
 
   @amounts.value.any((ingredient, _) => ingredient.kind is :sample)
+}
+
+// Whether the ingredient's name is here with another binding.
+pub fn Liquid.has_variant_of(self, ingredient: Ingredient) -> Bool {
+  Binding.all.any(
+    binding => binding != ingredient.binding and @has(Ingredient { ..ingredient, binding })
+  )
 }
 
 pub fn Liquid.has_ingredients_of(self, other: Liquid) -> Bool {

@@ -53,7 +53,9 @@ pub table Rack | capacity: Int {
 pub data Spot { slot: Int, row: Int, column: Int }
 pub data Block { first: Spot, rows: Int = 1, columns: Int = 1 }
 pub type Kind = sample | reagent
-pub data Load { kind: Kind, block: Block, name: Text, volume: Int, dna: Int = 0 }
+
+// The way that a reagent is loaded is "", "BINDS" or "BEADS".
+pub data Load { kind: Kind, block: Block, name: Text, volume: Int, dna: Int = 0, way: Text = "" }
 pub type Verb = draw | dispense | mix
 
 pub data Move {
@@ -111,7 +113,7 @@ pub fn Command.line(self) -> Text {
 
 fn Load.line(self) -> Text {
   line = "{@kind.name.upper_ascii()} {@block.address()} {@name} {thousandths(@volume)}"
-  if @dna > 0 { "{line} DNA {thousandths(@dna)}" } else { line }
+  if @dna > 0 { "{line} DNA {thousandths(@dna)}" } else { "{line} {@way}" }
 }
 
 fn Move.line(self) -> Text {
@@ -134,7 +136,7 @@ pub data Vessel {
   volume: Int = 0,
   // In nanoliters, and not rounded. A name is written as in a report, and a trace is 0.
   amounts: Map<Text, F64> = Map(),
-  // The same for DNA, in thousandths. One that isn't in a report is 0, or isn't here.
+  // The same for DNA and beads, in thousandths. One that isn't in a report is 0, or isn't here.
   solids: Map<Text, F64> = Map(),
   // The samples that were loaded or poured here since it was last empty.
   poured: Set<Text> = Set(),
@@ -192,6 +194,7 @@ pub data Model {
   tips: List<Vessel> = [],
   waste: Vessel = Vessel { capacity: 0 },
   names: Set<Text> = Set(),
+  ways: Map<Text, Text> = Map(),  // How each reagent was loaded, by its name in a report.
   loaded: Int = 0,
 }
 
@@ -208,6 +211,7 @@ pub fn Model.after(self, command: Command) -> Model? {
     :place(slot, _) | :place_rack(slot, _) if @has_labware(slot) => return none
     :place(slot, labware) => next.plates[slot] = labware
     :place_rack(slot, rack) => next.racks[slot] = rack
+    :load(load) if @is_wrong_kind(load) => return none
     :load(load) => return @after_loading(load)
     :pool(block) => for spot in block.spots() {
       well = try @well(spot)
@@ -253,8 +257,14 @@ pub fn Model.after(self, command: Command) -> Model? {
 
 fn Model.has_labware(self, slot: Int) -> Bool { @plates.has(slot) or @racks.has(slot) }
 
+// Whether the only fault is a reagent that was loaded another way before.
+fn Model.is_wrong_kind(self, load: Load) -> Bool {
+  way = @ways.get("{load.kind.name} {load.name}") else return false
+  way != load.way and @after_loading(load) is not none
+}
+
 fn Model.after_loading(self, load: Load) -> Model? {
-  Load { kind, block, name, volume, dna } = load
+  Load { kind, block, name, volume, dna, way } = load
   var next = copy self
   for spot in block.spots() {
     is_numbered = kind is :sample and block.spots().size > 1
@@ -271,6 +281,8 @@ fn Model.after_loading(self, load: Load) -> Model? {
     well.volume += volume
     well.amounts.get_or_insert(label, 0.0) += F64(volume)
     if dna > 0 { well.solids["dna {label.trim_prefix("sample ")}"] = F64(dna) }
+    if way == "BEADS" { well.solids.get_or_insert("beads", 0.0) += F64(volume) }
+    if kind is :reagent { next.ways[label] = way }
     next.wells[spot] = well
     next.loaded += volume
   }
@@ -376,6 +388,7 @@ pub fn Model.run_with(edit self, edit deck: Deck, command: Command) -> Bool {
     expect not reply.starts_with("ERR foreign")
   }
 
+  expect reply.starts_with("ERR kind") == (command is :load(load) and @is_wrong_kind(load))
   next = expected else return false
 
   changed = next.wells.keys().filter(spot => next.wells.get(spot) != @wells.get(spot))

@@ -24,6 +24,7 @@ pub table Reason | message: Str {
   mismatch       | "the list needs one volume for each tip on the head"
   reach          | "that is off the edge of the labware"
   duplicate      | "a sample already has that name"
+  kind           | "that reagent was loaded another way: plain, BINDS or BEADS"
   empty          | "the well has no liquid, so make the mix first"
   quota          | "there are too many samples and reagents"
   memory         | "the server is low on memory, so discard a plate or reset"

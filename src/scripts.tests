@@ -8,8 +8,8 @@ fn block(slot: Int, row: Int, column: Int, rows: Int = 1) -> Block {
   Block { first: Spot { slot, row, column }, rows }
 }
 
-fn reagent(wells: Block, name: Str, volume: Int) -> Command {
-  :load(Load { kind: :reagent, block: wells, name, volume })
+fn reagent(wells: Block, name: Str, volume: Int, way: Str = "") -> Command {
+  :load(Load { kind: :reagent, block: wells, name, volume, way })
 }
 
 fn sample(wells: Block, name: Str, volume: Int, dna: Int = 0) -> Command {
@@ -26,7 +26,7 @@ fn layout() -> List<Command> {
     reagent(block(2, 0, 1), "water", 2_000_000),
     :pool(block(2, 0, 2)),
     sample(block(3, 0, 1, rows: 16), "dna", 100_000, dna: 777_777),
-    reagent(block(3, 0, 2, rows: 8), "tris", 100_000),
+    reagent(block(3, 0, 2, rows: 8), "ampure", 100_000, "BEADS"),
     :pool(block(3, 8, 2, rows: 8)),
   ]
 }
@@ -164,8 +164,13 @@ fn random_load(edit rng: Rng, model: Model) -> Command {
   volume = [room, room + 1, room / 2, rng.below(room + 1), rng.below(room + 1)][rng.below(5)]
 
   // A sample and a reagent can have the same name, and so can two samples.
-  name = "n{rng.below(12)}"
-  if rng.below(2) == 0 { return reagent(wells, name, max(volume, 1)) }
+  number = rng.below(12)
+  name = "n{number}"
+  if rng.below(2) == 0 {
+    way = ["", "BINDS", "BEADS"][if rng.below(8) == 0 { rng.below(3) } else { number % 3 }]
+    return reagent(wells, name, max(volume, 1), way)
+  }
+
   sample(wells, name, max(volume, 1), [0, 1, 1 + rng.below(500_000), 1_000_000_000][rng.below(4)])
 }
 

@@ -1,14 +1,15 @@
 // What a liquid carries without its taking up any volume.
 import ./liquid { Ingredient, Nanoliters }
 
-// In thousandths of a nanogram.
+// In thousandths of a nanogram of DNA, or of a microgram of beads.
 pub type Mass = Int where it >= 0
 
-pub type Solid = dna(sample: Ingredient)
+pub type Solid = beads | dna(sample: Ingredient)
 
 pub Solid is Shown {
   fn text(self) -> Text {
     match self {
+      :beads => "beads"
       :dna(sample) => "dna {sample.name.value}"
     }
   }
@@ -20,13 +21,15 @@ pub type Solids { pub readonly masses: Frozen<Map<Solid, Mass>> }
 
 pub fn Solids.empty() -> Solids { Solids { masses: Frozen.of(Map()) } }
 
-pub fn Solids.of(solid: Solid, mass: Mass) -> Solids {
-  claim every each: Solid {
-    result.mass(each) == if each == solid { mass } else { 0 }
+pub fn Solids.of(beads: Mass, sample: Ingredient, dna: Mass) -> Solids {
+  claim result.mass(:beads) == beads
+  claim every each: Ingredient {
+    result.mass(:dna(each)) == if each == sample { dna } else { 0 }
   }
 
   var masses = Map<Solid, Mass>()
-  if mass > 0 { masses[solid] = mass }
+  if beads > 0 { masses[:beads] = beads }
+  if dna > 0 { masses[:dna(sample)] = dna }
   Solids { masses: Frozen.of(masses) }
 }
 
