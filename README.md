@@ -46,6 +46,7 @@ Volumes are in microliters and heights in millimeters, with up to three decimals
 | `REAGENT wells name volume [BINDS or BEADS]` | Loads a reagent, and marks the wells as shared. `BINDS` makes it a binder, such as ethanol, and `BEADS` a binder with 1 µg of beads in each µL. Until a reset, a name is always loaded the same way, or gets `ERR kind`. |
 | `SHARE wells` | Marks wells as shared, such as a master mix that the robot made. Unless it's shared already, each needs some liquid, and can't be a pool or have a trace of a sample. |
 | `POOL wells` | Allows different samples to be dispensed into these wells. A tip that has only touched a sample can't bring it in. |
+| `MAGNET slot ON`, `MAGNET slot OFF` | Switches the magnet under any plate. While it's on, that slot's line in `DECK` ends with `magnet`. |
 | `PICKUP well [count]` | Takes eight tips from a rack, or fewer, going down the column. |
 | `DRAW well volumes [AT height]` | Draws with the tips' ends at that height above the bottom, or at 0.5. |
 | `DISPENSE well volumes [ABOVE]` | Dispenses into the wells, which the tips touch. With `ABOVE` the tips stay over the rim and gain no trace, and all else is the same. |

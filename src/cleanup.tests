@@ -110,6 +110,34 @@ test "any other refusal outranks a reagent's kind, and a refused line doesn't se
   perform(edit deck, ["REAGENT 4:A1 salt 10"])
 }
 
+// ## The magnet
+
+test "the magnet shows in DECK, and a plate's beads are discarded with it, even when dry" {
+  var deck =
+    bench_after_binding(["DRAW 3:A1 90", "BLOWOUT", "MAGNET 3 ON", "MAGNET 3 ON", "MAGNET 4 OFF"])
+  expect send(edit deck, "DECK").lines()[2..].join(", ")
+    == "slot 2 trough12, slot 3 pcr96 magnet, slot 4 pcr96"
+  perform(edit deck, ["DRAW 3:A1 10 AT 0", "DISCARD 3"])
+  expect send(edit deck, "WASTE").lines()[2] == "beads 50"
+  perform(edit deck, ["PLACE 3 pcr96"])
+  expect send(edit deck, "DECK").lines()[3] == "slot 3 pcr96"
+}
+
+test "the magnet keeps beads in a trough, but doesn't act on a tip or on another plate" {
+  var deck = bench([
+    "PICKUP 1:A1", "MAGNET 3 ON", "DRAW 2:A1 10", "DISPENSE 3:A2 5", "MAGNET 2 ON", "DRAW 2:A1 100",
+  ])
+  expect ingredients(edit deck, "3:H2") == "beads 5, reagent ampure 5"
+  expect ingredients(edit deck, "2:A1") == "beads 4920, reagent ampure 4120"
+}
+
+test "a magnet needs a plate" {
+  var deck = bench([])
+  expect send(edit deck, "MAGNET 1 ON") == "ERR no_plate"
+  expect send(edit deck, "MAGNET 5 OFF") == "ERR no_plate"
+  expect send(edit deck, "MAGNET 13 ON") == "ERR slot"
+}
+
 // ## Bad lines
 
 test "a mass is 0.001 to 1000000, with up to three decimals" {
@@ -133,6 +161,9 @@ test "a word that doesn't belong after the arguments is refused" {
     "SAMPLE 4:C1 cy 10 BINDS",
     "REAGENT 2:A5 salt 10 DNA 5",
     "REAGENT 2:A5 salt 10 BINDS BEADS",
+    "MAGNET 3",
+    "MAGNET 3 on",
+    "MAGNET 3 ON OFF",
   ] {
     expect (line, send(edit deck, line)) == (line, "ERR syntax")
   }

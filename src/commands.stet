@@ -73,6 +73,7 @@ pub fn run(edit deck: Deck, command: Command) {
       deck.load(wells.slot, portions(wells, ingredient, volume, dna))
     :make_pools(wells) => deck.make_pools(wells)
     :share(wells) => deck.share(wells)
+    :set_magnet(slot, is_on) => deck.set_magnet(slot, is_on)
     :pick_up(first, count) => deck.pick_up(first, count)
     :blow_out => deck.blow_out()
     :drop_tips => deck.drop_tips()
@@ -85,8 +86,14 @@ pub fn run(edit deck: Deck, command: Command) {
 pub fn may_grow_deck(command: Command) -> Bool {
   match command {
     :place(_, _) | :load(_, _, _, _) | :pipette(_) => true
-    :discard(_) | :make_pools(_) | :share(_) | :pick_up(_, _) | :blow_out | :drop_tips | :reset =>
-      false
+    :discard(_)
+      | :make_pools(_)
+      | :share(_)
+      | :set_magnet(_, _)
+      | :pick_up(_, _)
+      | :blow_out
+      | :drop_tips
+      | :reset => false
   }
 }
 

@@ -568,6 +568,7 @@ test "any arguments get a reply, and none makes a request panic" (text: Text, nu
       "SAMPLE 4:A1-B1 {word} 1",
       "SAMPLE 4:C1 cy 1 DNA {word}",
       "REAGENT 2:A1 water {word}",
+      "MAGNET {word} ON",
       "PICKUP 1:A2 {word}",
       "DRAW {word} 1",
       "MIX 2:A1 1 AT {word}",

@@ -258,6 +258,11 @@ pub fn Deck.share(edit self, block: Block) {
   @slots[slot - 1] = :plate(plate)
 }
 
+pub fn Deck.set_magnet(edit self, slot: SlotNumber, is_on: Bool) {
+  :plate(plate) = edit @slots[slot - 1] else fail Reason.no_plate
+  plate.is_on_magnet = is_on
+}
+
 // ## Tips
 
 // Takes tips from one column of a rack, starting at `first`.

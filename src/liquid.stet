@@ -1,5 +1,5 @@
 // A liquid and its ingredients, counted in whole nanoliters.
-import ./solids { Mass, Solid, Solids }
+import ./solids { Mass, Pellet, Solid, Solids }
 
 pub type Nanoliters = Int where it >= 0
 
@@ -223,7 +223,7 @@ pub fn Liquid.traces(self) -> Liquid {
 
 // Takes out a portion that has the same makeup, as nearly as whole nanoliters allow. Both parts
 // keep a trace of every ingredient.
-pub fn Liquid.withdraw(edit self, volume: Nanoliters) -> Liquid {
+pub fn Liquid.withdraw(edit self, volume: Nanoliters, pellet: Pellet = :nothing) -> Liquid {
   require 0 < volume <= @volume
 
   claim result.volume == volume and @volume == old @volume - volume
@@ -242,15 +242,23 @@ pub fn Liquid.withdraw(edit self, volume: Nanoliters) -> Liquid {
       < old @volume
   }
 
-  // So is each solid's, by less than a thousandth.
+  // So is each solid's, by less than a thousandth, unless it's in the pellet.
   claim every solid: Solid {
     @solids.mass(solid) + result.solids.mass(solid) == old @solids.mass(solid)
-      and -(old @volume)
-        < result.solids.mass(solid) * old @volume - old @solids.mass(solid) * volume
-        < old @volume
+      and if solids.keeps(pellet, solid) {
+        result.solids.mass(solid) == 0
+      } else {
+        -(old @volume)
+          < result.solids.mass(solid) * old @volume - old @solids.mass(solid) * volume
+          < old @volume
+      }
   }
 
-  if volume == @volume { return replace(edit self, @traces()) }
+  carried = @solids.withdraw(volume, @volume, pellet)
+  if volume == @volume {
+    whole = replace(edit self, Liquid { ..@traces(), solids: @solids })
+    return Liquid { ..whole, solids: carried }
+  }
 
   // What one share loses by rounding is carried to the next, so that the shares add up exactly.
   // Starting from a half rounds to the nearest nanoliter, and not always down.
@@ -281,7 +289,6 @@ pub fn Liquid.withdraw(edit self, volume: Nanoliters) -> Liquid {
     left[ingredient] = amount - share
   }
 
-  carried = @solids.withdraw(volume, @volume)
   @volume -= volume
   @amounts = Frozen.of(left)
   Liquid { volume, amounts: Frozen.of(taken), ingredients: @ingredients, solids: carried }

@@ -72,6 +72,7 @@ pub type Command =
   | load(Load)
   | pool(Block)
   | share(Block)
+  | magnet(Int, Bool)
   | pick_up(Spot, Int)
   | move(Move)
   | blow_out
@@ -102,6 +103,7 @@ pub fn Command.line(self) -> Text {
     :load(load) => load.line()
     :pool(block) => "POOL {block.address()}"
     :share(block) => "SHARE {block.address()}"
+    :magnet(slot, is_on) => "MAGNET {slot} {if is_on { "ON" } else { "OFF" }}"
     :pick_up(first, count) => "PICKUP {first.address()} {count}"
     :move(move) => move.line()
     :blow_out => "BLOWOUT"
@@ -153,16 +155,17 @@ fn Vessel.touch(edit self, other: Vessel) {
   for name, _ in other.amounts { _ = @amounts.get_or_insert(name, 0.0) }
 }
 
-fn Vessel.pour(edit self, edit target: Vessel, volume: Int) {
+// The solids that are named in `kept` stay behind.
+fn Vessel.pour(edit self, edit target: Vessel, volume: Int, kept: [Text] = []) {
   // Dividing first keeps the amounts exact when all of it is poured.
-  fraction = if volume == 0 { 0.0 } else { F64(volume) / F64(@volume) }
+  fraction = if volume == @volume { 1.0 } else { F64(volume) / F64(@volume) }
   for name in @amounts.keys() {
     share = @amounts[name] * fraction
     @amounts[name] -= share
     target.amounts.get_or_insert(name, 0.0) += share
   }
 
-  for name in @solids.keys() {
+  for name in @solids.keys().filter(name => not kept.has(name)) {
     share = @solids[name] * fraction
     @solids[name] -= share
     target.solids.get_or_insert(name, 0.0) += share
@@ -190,6 +193,7 @@ pub data Model {
   plates: Map<Int, Labware> = Map(),
   racks: Map<Int, Rack> = Map(),
   wells: Map<Spot, Vessel> = Map(),  // Only those that have been used.
+  magnets: Set<Int> = Set(),
   taken_tips: Set<Spot> = Set(),
   tips: List<Vessel> = [],
   waste: Vessel = Vessel { capacity: 0 },
@@ -224,6 +228,9 @@ pub fn Model.after(self, command: Command) -> Model? {
       if well.role != "shared" and not is_mix { return none }
       next.wells[spot] = Vessel { ..well, role: "shared" }
     }
+    :magnet(slot, _) if not @plates.has(slot) => return none
+    :magnet(slot, true) => _ = next.magnets.add(slot)
+    :magnet(slot, false) => _ = next.magnets.swap_remove(slot)
     :pick_up(first, count) => {
       if not @tips.is_empty() or first.row + count > 8 or first.column > 12 { return none }
       next.tips = List.filled(count, Vessel { capacity: (try @racks.get(first.slot)).capacity })
@@ -245,6 +252,7 @@ pub fn Model.after(self, command: Command) -> Model? {
       }
 
       next.plates.retain((each, _) => each != slot)
+      next.magnets.retain(each => each != slot)
       next.racks.retain((each, _) => each != slot)
       next.wells.retain((spot, _) => spot.slot != slot)
       next.taken_tips.retain(spot => spot.slot != slot)
@@ -349,6 +357,11 @@ fn Model.after_safe_move(self, move: Move) -> Model? {
   next
 }
 
+// The names of the solids that a tip can't draw from this well.
+fn Model.on_magnet(self, spot: Spot) -> List<Text> {
+  if @magnets.has(spot.slot) { ["beads"] } else { [] }
+}
+
 fn Model.after_moving(self, move: Move) -> Model {
   labware = @plates[move.first.slot]
   var next = copy self
@@ -358,12 +371,13 @@ fn Model.after_moving(self, move: Move) -> Model {
   }
 
   for index in move.active_tips() {
-    edit well = next.wells[move.spot_under(labware, index)]
+    spot = move.spot_under(labware, index)
+    edit well = next.wells[spot]
     edit tip = next.tips[index]
     well.splits = move.tips_with(labware, index).size * if move.verb is :mix { 2 } else { 1 }
     tip.splits = well.splits
     if not move.is_above { tip.touch(well) }
-    if move.verb is not :dispense { well.pour(edit tip, move.volumes[index]) }
+    if move.verb is not :dispense { well.pour(edit tip, move.volumes[index], @on_magnet(spot)) }
   }
 
   if move.verb is :draw { return next }
@@ -394,6 +408,9 @@ pub fn Model.run_with(edit self, edit deck: Deck, command: Command) -> Bool {
   changed = next.wells.keys().filter(spot => next.wells.get(spot) != @wells.get(spot))
   self = copy next
   for spot in changed { @expect_well(edit deck, spot) }
+
+  marked = send(edit deck, "DECK").lines().filter(each => each.ends_with(" magnet"))
+  expect Set.of(marked.filter_map(each => each.words().list()[1].to_int())) == @magnets
 
   report = send(edit deck, "TIPS")
   tips = report.split_text("\ntip ").list()[1..]

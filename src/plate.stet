@@ -2,14 +2,15 @@
 import ./address { Position }
 import ./labware { PlateModel }
 import ./liquid { Liquid, Measure }
+import ./solids { Pellet }
 import ./well { Well }
 
-pub data Plate { model: PlateModel, wells: List<Well> }
+pub data Plate { model: PlateModel, wells: List<Well>, is_on_magnet: Bool = false }
   where wells.size == model.rows * model.columns
 
 pub fn Plate.new(model: PlateModel) -> Plate {
   claim every measure: Measure { result.quantity(measure) == 0 }
-  claim result.model == model
+  claim result.model == model and not result.is_on_magnet
   claim every each in result.wells {
     each.shape == labware.well_shape(model) and each.role is :plain and each.liquid.is_clean()
   }
@@ -22,6 +23,11 @@ pub fn Plate.new(model: PlateModel) -> Plate {
 pub fn Plate.index_of(self, position: Position) -> Size? {
   if position.row >= @model.rows or position.column >= @model.columns { return none }
   position.column * @model.rows + position.row
+}
+
+// What a draw would leave behind in a well.
+pub fn Plate.pellet(self) -> Pellet {
+  if @is_on_magnet { :beads } else { :nothing }
 }
 
 pub spec fn Plate.quantity(self, measure: Measure) -> Int {

@@ -22,6 +22,7 @@ pub type Command =
   | load(wells: Block, ingredient: Ingredient, volume: Nanoliters, dna: Mass)
   | make_pools(Block)
   | share(Block)
+  | set_magnet(slot: SlotNumber, is_on: Bool)
   | pick_up(first: Address, count: TipCount)
   | blow_out
   | drop_tips
@@ -49,6 +50,7 @@ pub fn parse(line: [u8]) -> Request? {
     "REAGENT" => :command(parse_load(:reagent, arguments))
     "POOL" => :command(:make_pools(parse_block(only_argument(arguments))))
     "SHARE" => :command(:share(parse_block(only_argument(arguments))))
+    "MAGNET" => :command(parse_magnet(arguments))
     "PICKUP" => :command(parse_pick_up(arguments))
     "DRAW" => {
       (rest, height) = split_height(arguments)
@@ -109,6 +111,14 @@ fn parse_mass(word: Str) -> Mass {
   mass = units.parse_thousandths(word) else fail Reason.mass
   if not (0 < mass <= max_dna) { fail Reason.mass }
   mass
+}
+
+fn parse_magnet(arguments: [Str]) -> Command {
+  match arguments {
+    [slot, "ON"] => :set_magnet(parse_slot(slot), true)
+    [slot, "OFF"] => :set_magnet(parse_slot(slot), false)
+    else => fail Reason.syntax
+  }
 }
 
 fn parse_pick_up(arguments: [Str]) -> Command {

@@ -40,6 +40,8 @@ fn slot_lines(deck: Deck) -> List<Text> {
   for index, slot in deck.slots {
     match slot {
       :vacant => {}
+      :plate(plate) if plate.is_on_magnet =>
+        lines.push("slot {index + 1} {plate.model.name} magnet")
       :plate(plate) => lines.push("slot {index + 1} {plate.model.name}")
       :rack(rack) => lines.push("slot {index + 1} {rack.model.name} tips={rack.tips_left()}")
     }

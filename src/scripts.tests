@@ -53,6 +53,7 @@ test "the robot accepts the same moves as the model, and ends in the same state"
   var rng = random.new(each(0..40)), deck = Deck.new(), model = Model {}, accepted = 0
   for command in layout() { expect model.run_with(edit deck, command) }
   for column in 1..=12 {
+    expect model.run_with(edit deck, :magnet(2 + rng.below(2), rng.below(2) == 0))
     count = [1, 2, 3, 8][rng.below(4)]
     expect model.run_with(edit deck, :pick_up(Spot { slot: 1, row: 0, column }, count))
     for _ in 0..40 {
@@ -240,6 +241,7 @@ fn random_command(edit rng: Rng, model: Model) -> Command {
     45..=60 => :pool(random_block(edit rng, model))
     61..=130 => random_load(edit rng, model)
     131..=145 => random_share(edit rng, model)
+    146..=165 => :magnet(1 + rng.below(4), rng.below(3) > 0)
     _ if model.tips.is_empty() => random_load(edit rng, model)
     else => :move(likely_move(edit rng, model))
   }
@@ -285,7 +287,7 @@ test "the model stays exact in a script that discards a tray with 120 mL" {
 test "a long script has every command accepted, and all but RESET refused" {
   set_time_limit(120s)
   outcomes = run_random_script(each(1, 2), 5_000)
-  verbs = "PLACE SAMPLE REAGENT POOL SHARE PICKUP DRAW DISPENSE MIX BLOWOUT DROP DISCARD"
+  verbs = "PLACE SAMPLE REAGENT POOL SHARE MAGNET PICKUP DRAW DISPENSE MIX BLOWOUT DROP DISCARD"
   for verb in verbs.words() {
     expect outcomes.has((copy verb, true)) and outcomes.has((copy verb, false))
   }

@@ -15,6 +15,14 @@ pub Solid is Shown {
   }
 }
 
+// What a magnet keeps in a well while a tip draws from it.
+pub type Pellet = nothing | beads
+
+pub table keeps(pellet: Pellet, solid: Solid) -> Bool {
+  :beads | :beads => true
+  _      | _      => false
+}
+
 // A solid leaves no trace, so one that is used up has no entry.
 pub type Solids { pub readonly masses: Frozen<Map<Solid, Mass>> }
   claim every _, mass in @masses.value { mass > 0 }
@@ -44,19 +52,23 @@ pub fn Solids.add(edit self, other: Solids) {
   @masses = Frozen.of(masses)
 }
 
-// Takes out what goes with a part of the liquid, to the nearest thousandth.
-pub fn Solids.withdraw(edit self, part: Nanoliters, whole: Nanoliters) -> Solids {
+// Takes out what goes with a part of the liquid, to the nearest thousandth. The pellet stays.
+pub fn Solids.withdraw(edit self, part: Nanoliters, whole: Nanoliters, pellet: Pellet) -> Solids {
   require 0 < part <= whole
 
   claim every solid: Solid { @mass(solid) + result.mass(solid) == old @mass(solid) }
   claim every solid: Solid {
-    -whole < result.mass(solid) * whole - old @mass(solid) * part < whole
+    if keeps(pellet, solid) {
+      result.mass(solid) == 0
+    } else {
+      -whole < result.mass(solid) * whole - old @mass(solid) * part < whole
+    }
   }
 
   if @masses.value.is_empty() { return self }
   var taken = Map<Solid, Mass>(), left = Map<Solid, Mass>()
   for solid, mass in @masses.value {
-    share = mass.mul_div(part, whole, :half_up) else never
+    share = if keeps(pellet, solid) { 0 } else { mass.mul_div(part, whole, :half_up) else never }
     if share > 0 { taken[solid] = share }
     if share < mass { left[solid] = mass - share }
   }

@@ -8,6 +8,7 @@ import ./plate { Plate }
 import ./refusal { Reason, Refusal }
 import ./rules
 import ./shape { Micrometers }
+import ./solids { Pellet }
 import ./tip { Tip }
 import ./well { Arrival, Well }
 
@@ -24,7 +25,7 @@ pub type Volumes = same(Nanoliters) | per_tip(List<Nanoliters>)
 pub data Step { action: Action, address: Address, volumes: Volumes }
 
 // One tip's part in a step. `tip` and `well` are indexes into the head and the plate.
-pub data Stroke { tip: Size, well: Size, address: Address, volume: Nanoliters }
+pub data Stroke { tip: Size, well: Size, address: Address, volume: Nanoliters, pellet: Pellet }
 
 // Finds the well under each tip that takes part. In a trough, they're all over the same one.
 pub fn Step.strokes(self, plate: Plate, tip_count: Size) -> List<Stroke> {
@@ -76,7 +77,7 @@ pub fn Step.strokes(self, plate: Plate, tip_count: Size) -> List<Stroke> {
       else fail Refusal { reason: :reach, tip: tip + 1 }
     well = plate.index_of(address.position)
       else fail Refusal { reason: :reach, tip: tip + 1, well: address }
-    strokes.push(Stroke { tip, well, address, volume })
+    strokes.push(Stroke { tip, well, address, volume, pellet: plate.pellet() })
   }
 
   strokes
@@ -312,7 +313,12 @@ fn draw(edit wells: List<Well>, edit tips: List<Tip>, strokes: [Stroke], height:
       has_drawn(tips[each.tip], (old tips)[each.tip], (old wells)[each.well])
     }
 
-    tips[stroke.tip].draw(edit wells[stroke.well], stroke.volume, height) catch reason {
+    tips[stroke.tip].draw(
+      edit wells[stroke.well],
+      stroke.volume,
+      height,
+      stroke.pellet,
+    ) catch reason {
       fail stroke.refusal(reason)
     }
   }

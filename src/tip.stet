@@ -3,6 +3,7 @@ import ./labware { RackModel }
 import ./liquid { Liquid, Nanoliters }
 import ./refusal { Reason }
 import ./shape { Micrometers }
+import ./solids { Pellet }
 import ./well { Well }
 
 pub const tips_per_head = 8
@@ -21,9 +22,15 @@ pub fn Tip.new(model: RackModel) -> Tip { Tip { model, liquid: Liquid.empty() } 
 
 pub fn Tip.touch(edit self, well: Well) { @liquid.add(well.liquid.traces()) }
 
-pub fn Tip.draw(edit self, edit well: Well, volume: Nanoliters, height: Micrometers) {
+pub fn Tip.draw(
+  edit self,
+  edit well: Well,
+  volume: Nanoliters,
+  height: Micrometers,
+  pellet: Pellet,
+) {
   if volume > @model.tip_capacity - @liquid.volume { fail Reason.overfill }
-  @liquid.add(well.give(volume, height))
+  @liquid.add(well.give(volume, height, pellet))
 }
 
 // If the well refuses the liquid, discard this tip, which has already let go of it.

@@ -3,7 +3,7 @@ import ./liquid { Ingredient, Liquid, Measure, Nanoliters }
 import ./refusal { Reason }
 import ./rules
 import ./shape { Micrometers, Shape }
-import ./solids { Mass }
+import ./solids { Mass, Pellet }
 
 pub type Role =
   | plain
@@ -102,7 +102,7 @@ pub fn Well.has_carryover(self, before: Well) -> Bool {
 }
 
 // Gives liquid to a tip whose end is at this height.
-pub fn Well.give(edit self, volume: Nanoliters, height: Micrometers) -> Liquid {
+pub fn Well.give(edit self, volume: Nanoliters, height: Micrometers, pellet: Pellet) -> Liquid {
   require volume > 0
 
   // No tip draws air, and a draw that leaves the liquid touching the tip is never refused.
@@ -115,5 +115,5 @@ pub fn Well.give(edit self, volume: Nanoliters, height: Micrometers) -> Liquid {
 
   proof shape.higher_takes_more(@shape, min(height, @shape.depth), height)
   if @liquid.volume - volume < @shape.volume_to_reach(height) { fail Reason.air }
-  @liquid.withdraw(volume)
+  @liquid.withdraw(volume, pellet)
 }
