@@ -112,13 +112,13 @@ test "any other refusal outranks a reagent's kind, and a refused line doesn't se
 
 // ## The magnet
 
-test "the magnet shows in DECK, and a plate's beads are discarded with it, even when dry" {
+test "the magnet shows in DECK, and a plate's beads and DNA are discarded with it, even when dry" {
   var deck =
     bench_after_binding(["DRAW 3:A1 90", "BLOWOUT", "MAGNET 3 ON", "MAGNET 3 ON", "MAGNET 4 OFF"])
   expect send(edit deck, "DECK").lines()[2..].join(", ")
     == "slot 2 trough12, slot 3 pcr96 magnet, slot 4 pcr96"
   perform(edit deck, ["DRAW 3:A1 10 AT 0", "DISCARD 3"])
-  expect send(edit deck, "WASTE").lines()[2] == "beads 50"
+  expect listed(edit deck, "WASTE") == "beads 50, dna ann 500, reagent ampure 45, sample ann 45"
   perform(edit deck, ["PLACE 3 pcr96"])
   expect send(edit deck, "DECK").lines()[3] == "slot 3 pcr96"
 }
@@ -136,6 +136,100 @@ test "a magnet needs a plate" {
   expect send(edit deck, "MAGNET 1 ON") == "ERR no_plate"
   expect send(edit deck, "MAGNET 5 OFF") == "ERR no_plate"
   expect send(edit deck, "MAGNET 13 ON") == "ERR slot"
+}
+
+// ## Bound DNA
+
+test "a whole cleanup takes the DNA to a new plate, and none of it to the waste" {
+  var deck = bench_after_binding(["MAGNET 3 ON", "DRAW 3:A1 90", "DROP"])
+  perform(edit deck, ["PICKUP 1:B1 1", "DRAW 2:A2 190", "DISPENSE 3:A1 190 ABOVE", "DRAW 3:A1 196"])
+  perform(edit deck, ["DROP", "MAGNET 3 OFF", "PICKUP 1:C1 1", "DRAW 2:A3 36", "DISPENSE 3:A1 36"])
+  perform(edit deck, ["MIX 3:A1 30", "MAGNET 3 ON", "DRAW 3:A1 30", "DISPENSE 4:A1 30"])
+  expect send(edit deck, "WELL 4:A1").lines()[0] == "OK 6"
+  expect ingredients(edit deck, "4:A1")
+    == "dna ann 375, reagent ampure 0.075, reagent ethanol 2.85, reagent water 27, sample ann 0.075"
+  expect ingredients(edit deck, "3:A1")
+    == "beads 50, dna ann 125, reagent ampure 0.025, reagent ethanol 0.95, reagent water 9, "
+      + "sample ann 0.025"
+  expect listed(edit deck, "WASTE") == "reagent ampure 49.9, reagent ethanol 186.2, sample ann 49.9"
+  expect send(edit deck, "TOTALS").lines()[1] == "loaded 15050"
+}
+
+test "DNA is bound only with beads, and from just a third of binder" {
+  (lane, added, drawn, expected) = each(
+    ("2:A1", "25", "75", "reagent ampure 25, sample ann 50"),
+    ("2:A1", "24.999", "74.999", "dna ann 500, reagent ampure 24.999, sample ann 50"),
+    ("2:A2", "25", "75", "dna ann 500, reagent ethanol 25, sample ann 50"),
+  )
+
+  var deck = bench(["PICKUP 1:A1 1", "DRAW {lane} {added}", "DISPENSE 3:A1 {added}", "MAGNET 3 ON"])
+  perform(edit deck, ["DRAW 3:A1 {drawn} AT 0"])
+  expect listed(edit deck, "TIPS") == expected
+}
+
+test "binders count together, and a sample with a binder's name isn't one" {
+  var deck =
+    bench(["SAMPLE 3:A2 ethanol 50 DNA 70", "MAGNET 3 ON", "PICKUP 1:A1 1", "DRAW 2:A1 40"])
+  perform(edit deck, ["DISPENSE 3:A1 20 ABOVE", "DISPENSE 3:A2 20", "DRAW 3:A2 7"])
+  expect listed(edit deck, "TIPS") == "dna ethanol 7, reagent ampure 2, sample ethanol 5"
+  perform(edit deck, ["DROP", "PICKUP 1:B1 1", "DRAW 2:A2 5", "DISPENSE 3:A1 5", "DRAW 3:A1 15"])
+  expect listed(edit deck, "TIPS") == "reagent ampure 4, reagent ethanol 1, sample ann 10"
+}
+
+test "in a trough, DNA is bound for all the tips or for none, however the first one's part rounds" {
+  // In both cases, what the first tip leaves is on the other side of a third.
+  (sample, ampure, is_bound) = each(("50.001", "25", false), ("0.002", "0.001", true))
+  var deck = bench(["SAMPLE 2:A4 bob {sample} DNA 900", "PICKUP 1:A1 1", "DRAW 2:A1 {ampure}"])
+  perform(edit deck, ["DISPENSE 2:A4 {ampure}", "DROP", "MAGNET 2 ON", "PICKUP 1:A2 2"])
+  perform(edit deck, ["DRAW 2:A4 {if is_bound { "0.002,0.001" } else { "0.001,10" }} AT 0"])
+  expect listed(edit deck, "TIPS").contains("dna bob") == not is_bound
+  expect send(edit deck, "TIPS").cut_text("tip 2").1?.contains("dna bob") == not is_bound
+}
+
+test "a mix on the magnet draws no beads or bound DNA, and gives back part of the tip's" {
+  var deck = bench_after_binding(["DRAW 3:A1 20", "MAGNET 3 ON", "MIX 3:A1 20"])
+  expect listed(edit deck, "TIPS") == "beads 5, dna ann 50, reagent ampure 10, sample ann 10"
+  expect ingredients(edit deck, "3:A1") == "beads 45, dna ann 450, reagent ampure 40, sample ann 40"
+  perform(edit deck, ["DROP", "MAGNET 2 ON", "PICKUP 1:A2", "DRAW 2:A1 100"])
+  expect ingredients(edit deck, "2:A1") == "beads 4950, reagent ampure 4150"
+}
+
+// Draws the sample in this well dry on the magnet, and then takes 10 µL of eluate from it.
+fn dry_and_elute(edit deck: Deck, well: Str, pellet: Str) {
+  perform(edit deck, ["PICKUP 1:A1 1", "DRAW 2:A1 50", "DISPENSE {well} 50", "MAGNET 3 ON"])
+  perform(edit deck, ["DRAW {well} 100 AT 0", "DROP"])
+  expect send(edit deck, "WELL {well}").contains(" volume=0 ")
+  expect ingredients(edit deck, well) == pellet
+  perform(edit deck, ["PICKUP 1:B1 1", "DRAW 2:A3 20", "DISPENSE {well} 20", "DRAW {well} 10"])
+}
+
+test "a dry pellet still holds its sample, so its eluate can be pooled" {
+  var deck = bench(["SAMPLE 4:A1 bob 10 DNA 20", "POOL 4:A1"])
+  dry_and_elute(edit deck, "3:A1", "beads 50, dna ann 500, reagent ampure trace, sample ann trace")
+  perform(edit deck, ["DISPENSE 4:A1 10"])
+  expect ingredients(edit deck, "4:A1")
+    == "dna ann 250, dna bob 20, reagent ampure trace, reagent water 10, sample ann trace, "
+      + "sample bob 10"
+}
+
+test "dry beads with no DNA hold no sample" {
+  var deck = bench(["SAMPLE 4:A1 bob 10 DNA 20", "POOL 4:A1", "SAMPLE 3:A2 cy 50"])
+  dry_and_elute(edit deck, "3:A2", "beads 50, reagent ampure trace, sample cy trace")
+  expect send(edit deck, "DISPENSE 4:A1 10") == "ERR carryover well=4:A1"
+}
+
+test "a dry pool holds even its samples that have no DNA, until the DNA has left too" {
+  var deck =
+    bench(["SAMPLE 3:B1 bob 50", "POOL 3:A1", "POOL 4:A1", "PICKUP 1:A2 1", "DRAW 3:B1 10"])
+  perform(edit deck, ["DISPENSE 3:A1 10", "DRAW 3:A1 10", "DROP"])
+  dry_and_elute(
+    edit deck,
+    "3:A1",
+    "beads 50, dna ann 416.667, reagent ampure trace, sample ann trace, sample bob trace",
+  )
+  perform(edit deck, ["DISPENSE 4:A1 10", "DRAW 3:A1 10 AT 0", "DROP", "SAMPLE 3:C1 cy 10"])
+  perform(edit deck, ["PICKUP 1:C1 1", "DRAW 3:C1 5"])
+  expect send(edit deck, "DISPENSE 3:A1 5") == "ERR carryover well=3:A1"
 }
 
 // ## Bad lines

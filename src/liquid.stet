@@ -29,7 +29,8 @@ fn is_name(text: Str) -> Bool {
 // the deck, and the wells that it leaves alone share their maps and sets with the original.
 pub type Liquid {
   pub readonly volume: Nanoliters,
-  // What is in the liquid. An ingredient that's diluted to under a nanoliter has an amount of 0.
+  // What is in the liquid. An ingredient that's diluted to under a nanoliter has an amount of 0,
+  // and so have all those of a well that is drawn dry but keeps some DNA.
   pub readonly amounts: Frozen<Map<Ingredient, Nanoliters>>,
   // Those, and whatever was used up or only rubbed off here. Nothing is ever forgotten.
   pub readonly ingredients: Frozen<Set<Ingredient>>,
@@ -37,7 +38,7 @@ pub type Liquid {
 }
   claim @volume == @amounts.value.values().sum()
   claim every ingredient: Ingredient {
-    if @holds(ingredient) { @has(ingredient) and @volume > 0 }
+    if @holds(ingredient) { @has(ingredient) and not @is_used_up() }
   }
 
 pub fn Liquid.empty() -> Liquid {
@@ -52,10 +53,10 @@ pub fn Liquid.empty() -> Liquid {
 pub fn Liquid.of(ingredient: Ingredient, volume: Nanoliters, dna: Mass = 0) -> Liquid {
   claim result.volume == volume and result.amount(ingredient) == volume
   claim every other: Ingredient { result.has(other) == (other == ingredient) }
-  claim result.holds(ingredient) == (volume > 0)
+  claim result.holds(ingredient) == (volume > 0 or dna > 0)
 
   var amounts = Map<Ingredient, Nanoliters>()
-  if volume > 0 { amounts[ingredient] = volume }
+  if volume > 0 or dna > 0 { amounts[ingredient] = volume }
   beads = if ingredient.binding is :beads { volume } else { 0 }
   Liquid {
     volume,
@@ -86,8 +87,14 @@ pub spec fn Liquid.quantity(self, measure: Measure) -> Int {
   }
 }
 
+pub spec fn Liquid.is_used_up(self) -> Bool {
+  @volume == 0 and every sample: Ingredient { @solids.mass(:dna(sample)) == 0 }
+}
+
 pub spec fn Liquid.is_clean(self) -> Bool {
-  @volume == 0 and every ingredient: Ingredient { not @has(ingredient) }
+  @volume == 0
+    and every ingredient: Ingredient { not @has(ingredient) }
+    and every solid: Solid { @solids.mass(solid) == 0 }
 }
 
 pub spec fn Liquid.is_free_of_samples(self) -> Bool {
@@ -136,6 +143,17 @@ pub fn Liquid.holds_sample(self) -> Bool {
   @amounts.value.any((ingredient, _) => ingredient.kind is :sample)
 }
 
+// Whether there are beads, and binders are at least a third of the volume.
+pub fn Liquid.binds_dna(self) -> Bool {
+  if @solids.mass(:beads) == 0 { return false }
+  var binders = 0
+  for ingredient, amount in @amounts.value {
+    if ingredient.binding is not :plain { binders += amount }
+  }
+
+  3 * binders >= @volume
+}
+
 // Whether the ingredient's name is here with another binding.
 pub fn Liquid.has_variant_of(self, ingredient: Ingredient) -> Bool {
   Binding.all.any(
@@ -173,7 +191,7 @@ pub fn Liquid.add(edit self, other: Liquid) {
 
   @solids.add(other.solids)
   ingredients = union(@ingredients, other.ingredients)
-  if other.volume == 0 {
+  if other.amounts.value.is_empty() {
     @ingredients = ingredients
     return
   }
@@ -231,7 +249,7 @@ pub fn Liquid.withdraw(edit self, volume: Nanoliters, pellet: Pellet = :nothing)
     @amount(ingredient) + result.amount(ingredient) == old @amount(ingredient)
       and @has(ingredient) == old @has(ingredient)
       and result.has(ingredient) == old @has(ingredient)
-      and @holds(ingredient) == (old @holds(ingredient) and @volume > 0)
+      and @holds(ingredient) == (old @holds(ingredient) and not @is_used_up())
       and result.holds(ingredient) == old @holds(ingredient)
   }
 
@@ -255,7 +273,7 @@ pub fn Liquid.withdraw(edit self, volume: Nanoliters, pellet: Pellet = :nothing)
   }
 
   carried = @solids.withdraw(volume, @volume, pellet)
-  if volume == @volume {
+  if volume == @volume and not @solids.has_dna() {
     whole = replace(edit self, Liquid { ..@traces(), solids: @solids })
     return Liquid { ..whole, solids: carried }
   }

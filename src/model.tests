@@ -140,7 +140,7 @@ pub data Vessel {
   amounts: Map<Text, F64> = Map(),
   // The same for DNA and beads, in thousandths. One that isn't in a report is 0, or isn't here.
   solids: Map<Text, F64> = Map(),
-  // The samples that were loaded or poured here since it was last empty.
+  // The samples that were loaded or poured here since it last had neither liquid nor DNA.
   poured: Set<Text> = Set(),
   // How many splits have affected the amounts since they were last compared. The robot may round
   // each by less than a nanoliter.
@@ -174,7 +174,8 @@ fn Vessel.pour(edit self, edit target: Vessel, volume: Int, kept: [Text] = []) {
   @volume -= volume
   target.volume += volume
   target.poured.add_all(@poured)
-  if @volume == 0 { @poured.clear() }
+  has_dna = @solids.any((name, mass) => name != "beads" and mass > 0.0)
+  if @volume == 0 and not has_dna { @poured.clear() }
 }
 
 // A sample that only came by touch spoils any that was put here on purpose, and a pool that it's
@@ -359,7 +360,12 @@ fn Model.after_safe_move(self, move: Move) -> Model? {
 
 // The names of the solids that a tip can't draw from this well.
 fn Model.on_magnet(self, spot: Spot) -> List<Text> {
-  if @magnets.has(spot.slot) { ["beads"] } else { [] }
+  if not @magnets.has(spot.slot) { return [] }
+  well = @wells[spot]
+  binders = well.amounts.keys().filter(name => @ways.get(name) is some("BINDS" | "BEADS"))
+  is_bound =
+    well.solids.has("beads") and binders.sum(name => well.amounts[name]) >= F64(well.volume) / 3.0
+  if is_bound { well.solids.keys() } else { ["beads"] }
 }
 
 fn Model.after_moving(self, move: Move) -> Model {

@@ -25,9 +25,10 @@ pub fn Plate.index_of(self, position: Position) -> Size? {
   position.column * @model.rows + position.row
 }
 
-// What a draw would leave behind in a well.
-pub fn Plate.pellet(self) -> Pellet {
-  if @is_on_magnet { :beads } else { :nothing }
+// What a draw would leave behind in this well of the plate.
+pub fn Plate.pellet(self, well: Well) -> Pellet {
+  if not @is_on_magnet { return :nothing }
+  if well.liquid.binds_dna() { :beads_and_dna } else { :beads }
 }
 
 pub spec fn Plate.quantity(self, measure: Measure) -> Int {

@@ -361,7 +361,7 @@ pub spec fn brings(
 }
 
 // Each well ends with a trace of just what it had and what its tips brought. It holds what they
-// poured, and what it held unless it's now empty.
+// poured, and what it held unless it now has neither liquid nor DNA.
 pub spec fn passes_ingredients(step: Step, tips: [Tip], before: Plate, after: Plate) -> Bool {
   after.wells.size == before.wells.size and every at, well in after.wells {
     every each: Ingredient {
@@ -369,7 +369,7 @@ pub spec fn passes_ingredients(step: Step, tips: [Tip], before: Plate, after: Pl
       well.liquid.has(each) == (earlier.has(each) or brings(step, before.model, tips, at, each))
         and well.liquid.holds(each)
           == (pours(step, before.model, tips, at, each)
-            or (earlier.holds(each) and well.liquid.volume > 0))
+            or (earlier.holds(each) and not well.liquid.is_used_up()))
     }
   }
 }

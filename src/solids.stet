@@ -16,11 +16,12 @@ pub Solid is Shown {
 }
 
 // What a magnet keeps in a well while a tip draws from it.
-pub type Pellet = nothing | beads
+pub type Pellet = nothing | beads | beads_and_dna
 
 pub table keeps(pellet: Pellet, solid: Solid) -> Bool {
-  :beads | :beads => true
-  _      | _      => false
+  :beads         | :beads => true
+  :beads_and_dna | _      => true
+  _              | _      => false
 }
 
 // A solid leaves no trace, so one that is used up has no entry.
@@ -42,6 +43,12 @@ pub fn Solids.of(beads: Mass, sample: Ingredient, dna: Mass) -> Solids {
 }
 
 pub fn Solids.mass(self, solid: Solid) -> Mass { @masses.value.get(solid) else 0 }
+
+pub fn Solids.has_dna(self) -> Bool {
+  claim result == any sample: Ingredient { @mass(:dna(sample)) > 0 }
+
+  @masses.value.any((solid, _) => solid is :dna(_))
+}
 
 pub fn Solids.add(edit self, other: Solids) {
   claim every solid: Solid { @mass(solid) == old @mass(solid) + other.mass(solid) }

@@ -105,7 +105,7 @@ pub spec fn has_known_traces(
   }
 }
 
-// Whether each well holds what it did, unless it's now empty, and what was poured in.
+// Whether each well holds what it did, unless it's now used up, and what was poured in.
 pub spec fn has_known_contents(
   wells: [Well],
   old_wells: [Well],
@@ -122,7 +122,8 @@ pub spec fn has_known_contents(
       }
 
       well.liquid.holds(ingredient)
-        == (is_poured or (old_wells[index].liquid.holds(ingredient) and well.liquid.volume > 0))
+        == (is_poured
+          or (old_wells[index].liquid.holds(ingredient) and not well.liquid.is_used_up()))
     }
   }
 }

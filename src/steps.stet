@@ -24,7 +24,8 @@ pub type Volumes = same(Nanoliters) | per_tip(List<Nanoliters>)
 // The address is the one under the first tip.
 pub data Step { action: Action, address: Address, volumes: Volumes }
 
-// One tip's part in a step. `tip` and `well` are indexes into the head and the plate.
+// One tip's part in a step. `tip` and `well` are indexes into the head and the plate. The
+// pellet goes by the well before the step, so that in a trough it's the same for every tip.
 pub data Stroke { tip: Size, well: Size, address: Address, volume: Nanoliters, pellet: Pellet }
 
 // Finds the well under each tip that takes part. In a trough, they're all over the same one.
@@ -77,7 +78,7 @@ pub fn Step.strokes(self, plate: Plate, tip_count: Size) -> List<Stroke> {
       else fail Refusal { reason: :reach, tip: tip + 1 }
     well = plate.index_of(address.position)
       else fail Refusal { reason: :reach, tip: tip + 1, well: address }
-    strokes.push(Stroke { tip, well, address, volume, pellet: plate.pellet() })
+    strokes.push(Stroke { tip, well, address, volume, pellet: plate.pellet(plate.wells[well]) })
   }
 
   strokes
