@@ -117,6 +117,20 @@ test "when callers send the same tips into different reagents at once, they only
   })
 }
 
+test "when one caller switches the magnet on as another draws, all eight tips get beads or none" {
+  with_server(() => {
+    simulate(only: [], () => {
+      setup = "PLACE 1 tips200\nPLACE 2 trough12\nREAGENT 2:A1 ampure 700 BEADS\nPICKUP 1:A1\n"
+      expect send("owner", setup) == "OK\n".repeat(4)
+      requests = ["MAGNET 2 ON\n", "DRAW 2:A1 50\n"]
+      expect tasks.map_index(2, i => send("c{i}", requests[i])).all(reply => reply == "OK\n")
+      left = send("owner", "WELL 2:A1\n").lines()[2]
+      with_beads = send("owner", "TIPS\n").count("\nbeads 50\n")
+      expect (left == "beads 700" and with_beads == 0) or (left == "beads 300" and with_beads == 8)
+    })
+  })
+}
+
 test "a shutdown doesn't wait for an idle caller" {
   with_server(() => {
     expect send("a", "DECK\n") == "OK 0\n"

@@ -294,3 +294,80 @@ test "a long script has every command accepted, and all but RESET refused" {
 
   expect outcomes.has(("RESET", true))
 }
+
+// ## Bead cleanups
+
+// The scripts above seldom bind any DNA. Here, the first three rows of slot 3 have samples in
+// column 1 and pools in column 2, and slot 2 has a sample in a lane that all the tips share.
+fn cleanup_layout() -> List<Command> {
+  [
+    :place_rack(1, :tips200),
+    :place(2, :trough12),
+    :place(3, :pcr96),
+    reagent(block(2, 0, 1), "ampure", 9_000_000, "BEADS"),
+    reagent(block(2, 0, 2), "ethanol", 9_000_000, "BINDS"),
+    reagent(block(2, 0, 3), "water", 9_000_000),
+    sample(block(2, 0, 4), "bulk", 60_000, dna: 1_000_000_000),
+    sample(block(3, 0, 1, rows: 2), "lib", 30_000, dna: 333_333),
+    sample(block(3, 2, 1), "blank", 30_000),
+    :pool(block(3, 0, 2, rows: 3)),
+  ]
+}
+
+// Often takes all that a tip or a well has, so that wells run dry.
+fn random_cleanup_move(edit rng: Rng, model: Model, verb: Verb, first: Spot) -> Move {
+  var move = Move { ..random_move(edit rng, model.tips.size), verb, first, height: :bottom }
+  move.is_above = verb is :dispense and rng.below(2) == 0
+  labware = model.plates[first.slot]
+  for index, tip in model.tips {
+    well = model.well(move.spot_under(labware, index)) else panic("the tips are over the plate")
+    others = if labware.rows_per_tip == 0 { move.volumes[..index].sum() } else { 0 }
+    limit = if verb is :dispense { tip.volume } else { well.volume - others }
+    is_stock = well.role == "shared"
+    wanted = if is_stock or rng.below(2) == 0 { random_volume(edit rng, 40_000) } else { limit }
+    move.volumes[index] = max(min(wanted, limit), if index == 0 { 1 } else { 0 })
+  }
+
+  move
+}
+
+// Returns whether a dry well ever had DNA.
+fn run_random_cleanup(seed: u64) -> Bool {
+  var rng = random.new(seed), deck = Deck.new(), model = Model {}, has_dried_dna = false
+  for command in cleanup_layout() { expect model.run_with(edit deck, command) }
+  for column in 1..=12 {
+    expect model.run_with(edit deck, :pick_up(Spot { slot: 1, row: 0, column }, 1 + rng.below(3)))
+    stock = Spot { slot: 2, row: 0, column: if column < 4 { 1 } else { 1 + rng.below(3) } }
+    _ = model.run_with(edit deck, :move(random_cleanup_move(edit rng, model, :draw, stock)))
+    for turn in 0..6 {
+      (slot, lane) = [(3, 1), (3, 1), (3, 1), (3, 2), (3, 3), (2, 4)][rng.below(6)]
+      expect model.run_with(edit deck, :magnet(slot, rng.below(4) > 0))
+      verb = if turn == 0 { Verb.dispense } else { Verb.all[rng.below(3)] }
+      move = random_cleanup_move(edit rng, model, verb, Spot { slot, row: 0, column: lane })
+      if move.is_above { expect_same_as_from_inside(deck, move) }
+      _ = model.run_with(edit deck, :move(move))
+      for _, well in model.wells {
+        if well.volume == 0 and well.solids.any((name, _) => name != "beads") {
+          has_dried_dna = true
+        }
+      }
+    }
+
+    expect model.run_with(edit deck, :drop)
+  }
+
+  model.expect_all_wells(edit deck)
+  for slot in 2..=3 { expect model.run_with(edit deck, :discard(slot)) }
+  has_dried_dna
+}
+
+test "the robot agrees with the model on a random cleanup" (seed: u64) {
+  _ = run_random_cleanup(seed)
+}
+
+test "random cleanups often leave DNA in a dry well" {
+  expect List
+      .filled_by(30, seed => run_random_cleanup(u64(seed)))
+      .count(has_dried_dna => has_dried_dna)
+    >= 10
+}
