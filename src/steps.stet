@@ -314,6 +314,8 @@ fn draw(edit wells: List<Well>, edit tips: List<Tip>, strokes: [Stroke], height:
       has_drawn(tips[each.tip], (old tips)[each.tip], (old wells)[each.well])
     }
 
+    invariant can_move(old wells, old tips, strokes[..at], :draw(height))
+
     tips[stroke.tip].draw(
       edit wells[stroke.well],
       stroke.volume,
@@ -330,7 +332,7 @@ fn dispense(edit wells: List<Well>, edit tips: List<Tip>, strokes: [Stroke]) {
   proved require every stroke in strokes {
     stroke.well < wells.size
       and stroke.tip < tips.size
-      and wells[stroke.well].liquid.has_all_of(tips[stroke.tip].liquid)
+      and tips[stroke.tip].is_admitted(wells[stroke.well])
   }
 
   proved require has_distinct_tips(strokes)
@@ -354,6 +356,11 @@ fn dispense(edit wells: List<Well>, edit tips: List<Tip>, strokes: [Stroke]) {
     invariant is_moved(wells, tips, old wells, old tips, strokes[..at], :dispense(:above))
     invariant has_known_contents(wells, old wells, old tips, strokes[..at], true)
     invariant keeps_idle_tips(tips, old tips, strokes[..at])
+    invariant every index, well in wells {
+      every each: Ingredient {
+        if (old wells)[index].liquid.holds(each) { well.liquid.holds(each) }
+      }
+    }
 
     tips[stroke.tip].dispense(edit wells[stroke.well], stroke.volume) catch reason {
       fail stroke.refusal(reason)
