@@ -289,7 +289,10 @@ pub fn Deck.pick_up(edit self, first: Address, count: TipCount) {
 // Empties the tips from above the waste, so that they touch nothing.
 pub fn Deck.blow_out(edit self) {
   claim succeeds == not (old @tips).is_empty()
-  claim every tip in @tips { tip.liquid.volume == 0 }
+  claim every tip in @tips {
+    every measure: Measure { tip.liquid.quantity(measure) == 0 }
+  }
+
   claim @tips.size == (old @tips).size and identical(@slots, old @slots)
 
   if @tips.is_empty() { fail Reason.no_tips }

@@ -41,6 +41,11 @@ pub type Liquid {
     if @holds(ingredient) { @has(ingredient) and not @is_used_up() }
   }
 
+  // Whatever has a sample's DNA holds that sample, so the rules on samples cover the DNA too.
+  claim every sample: Ingredient {
+    if @solids.mass(:dna(sample)) > 0 { @holds(sample) }
+  }
+
 pub fn Liquid.empty() -> Liquid {
   Liquid {
     volume: 0,
@@ -189,9 +194,9 @@ pub fn Liquid.add(edit self, other: Liquid) {
     @solids.mass(solid) == old @solids.mass(solid) + other.solids.mass(solid)
   }
 
-  @solids.add(other.solids)
   ingredients = union(@ingredients, other.ingredients)
   if other.amounts.value.is_empty() {
+    @solids.add(other.solids)
     @ingredients = ingredients
     return
   }
@@ -209,6 +214,7 @@ pub fn Liquid.add(edit self, other: Liquid) {
     amounts.get_or_insert(ingredient, 0) += amount
   }
 
+  @solids.add(other.solids)
   self = Liquid {
     volume: @volume + other.volume,
     amounts: Frozen.of(amounts),
