@@ -22,6 +22,7 @@ pub fn run(edit deck: Deck, command: Command) {
       and rules.joins_samples_only_in_pools(step, old deck, deck)
       and rules.pools_only_what_is_poured(step, old deck, deck)
       and rules.keeps_reagents_pure(old deck, deck)
+      and rules.keeps_pellets(old deck, deck)
   }
 
   claim if command is not :pipette(_) {

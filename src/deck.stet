@@ -336,6 +336,7 @@ pub fn Deck.pipette(edit self, step: Step) {
   claim if succeeds { rules.joins_samples_only_in_pools(step, old self, self) }
   claim if succeeds { rules.pools_only_what_is_poured(step, old self, self) }
   claim rules.keeps_reagents_pure(old self, self)
+  claim rules.keeps_pellets(old self, self)
 
   slot = step.address.slot
   var plate = copy @plate(slot), tips = copy @tips

@@ -1,4 +1,5 @@
 // A liquid and its ingredients, counted in whole nanoliters.
+import ./rules
 import ./solids { Mass, Pellet, Solid, Solids }
 
 pub type Nanoliters = Int where it >= 0
@@ -150,6 +151,8 @@ pub fn Liquid.holds_sample(self) -> Bool {
 
 // Whether there are beads, and binders are at least a third of the volume.
 pub fn Liquid.binds_dna(self) -> Bool {
+  claim result == rules.is_bound(self)
+
   if @solids.mass(:beads) == 0 { return false }
   var binders = 0
   for ingredient, amount in @amounts.value {

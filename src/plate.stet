@@ -2,7 +2,8 @@
 import ./address { Position }
 import ./labware { PlateModel }
 import ./liquid { Liquid, Measure }
-import ./solids { Pellet }
+import ./rules
+import ./solids { Pellet, Solid }
 import ./well { Well }
 
 pub data Plate { model: PlateModel, wells: List<Well>, is_on_magnet: Bool = false }
@@ -27,6 +28,10 @@ pub fn Plate.index_of(self, position: Position) -> Size? {
 
 // What a draw would leave behind in this well of the plate.
 pub fn Plate.pellet(self, well: Well) -> Pellet {
+  claim every solid: Solid {
+    solids.keeps(result, solid) == rules.is_in_pellet(self, well, solid)
+  }
+
   if not @is_on_magnet { return :nothing }
   if well.liquid.binds_dna() { :beads_and_dna } else { :beads }
 }

@@ -7,6 +7,7 @@ import ./labware { PlateModel }
 import ./liquid { Ingredient, Liquid, Measure }
 import ./plate { Plate }
 import ./rack { Rack }
+import ./solids { Solid }
 import ./steps { Action, Step }
 import ./tip { Tip }
 import ./well { Role, Well }
@@ -396,6 +397,37 @@ pub spec fn avoids_carryover(step: Step, before: Deck) -> Bool {
         (if well.role is :pool { well.liquid.has(stray) }) and every other: Ingredient {
           if other.kind is :sample {
             not (well.liquid.holds(other) or pours(step, plate.model, before.tips, at, other))
+          }
+        }
+      }
+    }
+  }
+}
+
+// ## The magnet
+
+pub spec fn binder_volume(liquid: Liquid) -> Int {
+  liquid.amounts.value.entry_list().sum(entry => {
+    if entry.key.binding is :binds | :beads { entry.value } else { 0 }
+  })
+}
+
+pub spec fn is_bound(liquid: Liquid) -> Bool {
+  liquid.solids.mass(:beads) > 0 and 3 * binder_volume(liquid) >= liquid.volume
+}
+
+pub spec fn is_in_pellet(plate: Plate, well: Well, solid: Solid) -> Bool {
+  plate.is_on_magnet and (solid is :beads or is_bound(well.liquid))
+}
+
+// No well on a magnet, anywhere on the deck, ends with less of its beads or its bound DNA.
+pub spec fn keeps_pellets(before: Deck, after: Deck) -> Bool {
+  every index, slot in before.slots {
+    if slot is :plate(plate) {
+      after.slots[index] is :plate(later) and every at, well in plate.wells {
+        later.wells.get(at) is some(changed) and every solid: Solid {
+          if is_in_pellet(plate, well, solid) {
+            changed.liquid.solids.mass(solid) >= well.liquid.solids.mass(solid)
           }
         }
       }

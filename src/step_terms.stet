@@ -136,6 +136,18 @@ pub spec fn has_drawn(tip: Tip, old_tip: Tip, old_well: Well) -> Bool {
   }
 }
 
+// Whether each well has at least as much as before of any solid that all its strokes leave behind.
+pub spec fn keeps_pellets(wells: [Well], old_wells: [Well], strokes: [Stroke]) -> Bool {
+  wells.size == old_wells.size and every index, well in wells {
+    every solid: Solid {
+      well.liquid.solids.mass(solid) >= old_wells[index].liquid.solids.mass(solid)
+        or any stroke in strokes {
+          stroke.well == index and not solids.keeps(stroke.pellet, solid)
+        }
+    }
+  }
+}
+
 // Whether a well ends with no samples but those of any tip that brought some, and those that it
 // had, if it had any. `may_pool` lets the pools off.
 pub spec fn has_no_mixup(

@@ -8,7 +8,7 @@ import ./plate { Plate }
 import ./refusal { Reason, Refusal }
 import ./rules
 import ./shape { Micrometers }
-import ./solids { Pellet }
+import ./solids { Pellet, Solid }
 import ./tip { Tip }
 import ./well { Arrival, Well }
 
@@ -37,6 +37,15 @@ pub fn Step.strokes(self, plate: Plate, tip_count: Size) -> List<Stroke> {
         and stroke.tip < tip_count
         and stroke.volume > 0
         and stroke.well == rules.well_under(self, plate.model, stroke.tip)
+    }
+  }
+
+  claim if succeeds {
+    every stroke in result {
+      every solid: Solid {
+        solids.keeps(stroke.pellet, solid)
+          == rules.is_in_pellet(plate, plate.wells[stroke.well], solid)
+      }
     }
   }
 
@@ -102,6 +111,8 @@ pub fn perform(edit wells: List<Well>, edit tips: List<Tip>, strokes: [Stroke], 
   claim if succeeds { is_moved(wells, tips, old wells, old tips, strokes, action) }
   claim keeps_idle_tips(tips, old tips, strokes) and keeps_idle_wells(wells, old wells, strokes)
   claim rules.keeps_tip_traces(old tips, tips) and rules.keeps_well_traces(old wells, wells)
+
+  claim if succeeds { keeps_pellets(wells, old wells, strokes) }
 
   // No tip draws air, however many share its well.
   claim if succeeds and action is :draw(height) | :mix(height) {
@@ -204,7 +215,7 @@ fn leave_traces(edit wells: List<Well>, tips: [Tip], strokes: [Stroke], arrival:
 
   claim succeeds == may_enter(old wells, tips, strokes, arrival is :dispensed)
   claim wells.size == (old wells).size
-  claim is_conserved(wells, tips, old wells, tips)
+  claim is_conserved(wells, tips, old wells, tips) and keeps_pellets(wells, old wells, [])
   claim keeps_idle_wells(wells, old wells, strokes)
   claim every index, well in wells { well.liquid.volume == (old wells)[index].liquid.volume }
   claim every index, well in wells { well.liquid.holds_same_as((old wells)[index].liquid) }
@@ -225,6 +236,7 @@ fn leave_traces(edit wells: List<Well>, tips: [Tip], strokes: [Stroke], arrival:
 
   for at, stroke in strokes {
     invariant is_conserved(wells, tips, old wells, tips)
+    invariant keeps_pellets(wells, old wells, [])
     invariant rules.keeps_well_traces(old wells, wells)
     invariant has_known_traces(wells, old wells, tips, strokes[..at])
     invariant has_no_mixup(wells, old wells, tips, strokes[..at], arrival is :dispensed)
@@ -301,6 +313,7 @@ fn draw(edit wells: List<Well>, edit tips: List<Tip>, strokes: [Stroke], height:
     is_moved(wells, tips, old wells, old tips, strokes, :draw(height))
   }
 
+  claim keeps_pellets(wells, old wells, strokes)
   claim if succeeds {
     every stroke in strokes { wells[stroke.well].reaches(height) }
   }
@@ -338,6 +351,7 @@ fn dispense(edit wells: List<Well>, edit tips: List<Tip>, strokes: [Stroke]) {
   proved require has_distinct_tips(strokes)
 
   claim succeeds == can_move(old wells, old tips, strokes, :dispense(:above))
+  claim keeps_pellets(wells, old wells, [])
   claim if succeeds {
     has_known_contents(wells, old wells, old tips, strokes, true)
   }

@@ -4,7 +4,7 @@ import ./liquid { Ingredient, Liquid, Measure, Nanoliters }
 import ./refusal { Reason }
 import ./rules
 import ./shape { Micrometers }
-import ./solids { Pellet }
+import ./solids { Pellet, Solid }
 import ./well { Well }
 
 pub const tips_per_head = 8
@@ -42,6 +42,12 @@ pub fn Tip.draw(
       and is_transfer(volume, (old well).liquid, well.liquid, old @liquid, @liquid)
   }
 
+  claim every solid: Solid {
+    if solids.keeps(pellet, solid) {
+      well.liquid.solids.mass(solid) == (old well).liquid.solids.mass(solid)
+    }
+  }
+
   if volume > @model.tip_capacity - @liquid.volume { fail Reason.overfill }
   @liquid.add(well.give(volume, height, pellet))
 }
@@ -67,6 +73,10 @@ pub fn Tip.dispense(edit self, edit well: Well, volume: Nanoliters) {
 
   claim if succeeds {
     is_transfer(volume, old @liquid, @liquid, (old well).liquid, well.liquid)
+  }
+
+  claim every solid: Solid {
+    well.liquid.solids.mass(solid) >= (old well).liquid.solids.mass(solid)
   }
 
   if volume > @liquid.volume { fail Reason.short }
