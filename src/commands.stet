@@ -53,6 +53,13 @@ pub fn run(edit deck: Deck, command: Command) {
     }
   }
 
+  claim match command {
+    :set_magnet(slot, is_on) => succeeds == ((old deck).slots[slot - 1] is :plate(_))
+      and (if succeeds { rules.sets_magnet(slot, is_on, old deck, deck) })
+    :discard(_) | :reset => true
+    else => rules.keeps_magnets(old deck, deck)
+  }
+
   claim if command is not :load(_, _, _, _) | :reset { identical(deck.loaded, old deck.loaded) }
 
   // No command swaps a used tip or well for a clean one.

@@ -64,6 +64,9 @@ pub type Deck {
   // A well is only shared because a caller said so.
   claim every method except [load, share] { rules.shares_no_well(old self, self) }
 
+  // A magnet is off for a new plate, and stays as a caller set it until the plate is discarded.
+  claim every method except [discard, set_magnet] { rules.keeps_magnets(old self, self) }
+
 pub fn Deck.new() -> Deck {
   Deck {
     slots: List.filled(address.slot_count, Slot.vacant),
@@ -259,6 +262,9 @@ pub fn Deck.share(edit self, block: Block) {
 }
 
 pub fn Deck.set_magnet(edit self, slot: SlotNumber, is_on: Bool) {
+  claim succeeds == ((old @slots)[slot - 1] is :plate(_))
+  claim if succeeds { rules.sets_magnet(slot, is_on, old self, self) }
+
   :plate(plate) = edit @slots[slot - 1] else fail Reason.no_plate
   plate.is_on_magnet = is_on
 }

@@ -406,6 +406,22 @@ pub spec fn avoids_carryover(step: Step, before: Deck) -> Bool {
 
 // ## The magnet
 
+pub spec fn has_magnet(slot: Slot) -> Bool { slot is :plate(plate) and plate.is_on_magnet }
+
+pub spec fn keeps_magnets(before: Deck, after: Deck) -> Bool {
+  every index, slot in after.slots { has_magnet(slot) == has_magnet(before.slots[index]) }
+}
+
+// The slot's magnet is as the caller asked, and nothing has moved.
+pub spec fn sets_magnet(slot: Int, is_on: Bool, before: Deck, after: Deck) -> Bool {
+  :plate(plate) = before.slots[slot - 1] else return false
+  :plate(later) = after.slots[slot - 1] else return false
+  later.is_on_magnet == is_on
+    and identical(later.wells, plate.wells)
+    and keeps_other_slots(slot, before, after)
+    and identical(after.tips, before.tips)
+}
+
 pub spec fn binder_volume(liquid: Liquid) -> Int {
   liquid.amounts.value.entry_list().sum(entry => {
     if entry.key.binding is :binds | :beads { entry.value } else { 0 }
