@@ -1,11 +1,12 @@
 // The requests that change the deck.
-import ./address { Block, Position }
+import ./address { Address, Block, Position }
 import ./deck { Deck, Portion }
 import ./liquid { Ingredient, Nanoliters }
 import ./protocol { Command }
 import ./refusal { Reason }
 import ./rules
 import ./solids { Mass }
+import ./steps { Step, Volumes }
 
 pub fn run(edit deck: Deck, command: Command) {
   // Deck's own claims wouldn't stop this from calling the wrong method, or replacing the deck.
@@ -23,6 +24,7 @@ pub fn run(edit deck: Deck, command: Command) {
       and rules.pools_only_what_is_poured(step, old deck, deck)
       and rules.keeps_reagents_pure(old deck, deck)
       and rules.keeps_pellets(old deck, deck)
+      and rules.spares_tips_above(step, old deck, deck)
   }
 
   claim if command is not :pipette(_) {
@@ -129,4 +131,20 @@ fn portions(wells: Block, ingredient: Ingredient, volume: Nanoliters, dna: Mass)
     sample = Ingredient.new(:sample, "{ingredient.name.value}-{position}") else fail Reason.name
     Portion { position, ingredient: sample, volume, dna }
   })
+}
+
+// Nothing calls this. Its claim is that ABOVE changes neither whether a dispense is accepted, nor
+// anything that it leaves in a well.
+pub fn is_same_from_above(deck: Deck, address: Address, volumes: Volumes) -> ProofOnly<Bool> {
+  claim result
+
+  var above = copy deck, inside = copy deck
+  accepts_above = accepts(edit above, Step { action: :dispense(:above), address, volumes })
+  accepts_inside = accepts(edit inside, Step { action: :dispense(:inside), address, volumes })
+  proof_only(accepts_above == accepts_inside and identical(above.slots, inside.slots))
+}
+
+fn accepts(edit deck: Deck, step: Step) -> Bool {
+  run(edit deck, :pipette(step)) catch _ { return false }
+  true
 }

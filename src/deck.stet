@@ -343,6 +343,7 @@ pub fn Deck.pipette(edit self, step: Step) {
   claim if succeeds { rules.pools_only_what_is_poured(step, old self, self) }
   claim rules.keeps_reagents_pure(old self, self)
   claim rules.keeps_pellets(old self, self)
+  claim rules.spares_tips_above(step, old self, self)
 
   slot = step.address.slot
   var plate = copy @plate(slot), tips = copy @tips

@@ -157,6 +157,15 @@ pub spec fn exchanges_traces(step: Step, after: Deck) -> Bool {
   }
 }
 
+// A tip that dispenses from above gains no trace, from its well or from another tip.
+pub spec fn spares_tips_above(step: Step, before: Deck, after: Deck) -> Bool {
+  if step.action is :dispense(:above) {
+    every index, tip in after.tips {
+      before.tips.get(index) is some(earlier) and earlier.liquid.has_all_of(tip.liquid)
+    }
+  }
+}
+
 // No tip that has touched a sample goes into a shared reagent.
 pub spec fn spares_reagents(step: Step, before: Deck) -> Bool {
   :plate(plate) = before.slots[step.address.slot - 1] else return false

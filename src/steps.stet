@@ -139,6 +139,10 @@ pub fn perform(edit wells: List<Well>, edit tips: List<Tip>, strokes: [Stroke], 
     every stroke in strokes { is_marked_alike(tips[stroke.tip], wells[stroke.well]) }
   }
 
+  claim if action is :dispense(:above) {
+    every index, tip in tips { (old tips)[index].liquid.has_all_of(tip.liquid) }
+  }
+
   // Samples meet only in a pool that is being dispensed into.
   claim every index, well in wells { well.role == (old wells)[index].role }
   claim if succeeds { has_known_traces(wells, old wells, old tips, strokes) }
