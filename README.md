@@ -55,12 +55,12 @@ Volumes are in microliters and heights in millimeters, with up to three decimals
 | `DROP` | Puts the tips in the waste, with what they hold. |
 | `DISCARD slot` | Puts a plate or a rack in the waste, with what it holds. |
 | `RESET` | Starts again with a bare deck. |
-| `WELL well`, `TIPS`, `WASTE` | Report volumes and ingredients. A `trace` was touched, or is under a nanoliter. |
+| `WELL well`, `TIPS`, `WASTE` | Report volumes, ingredients, DNA and beads. A `trace` was touched, or is under a nanoliter. |
 | `DECK`, `TOTALS` | Report what's in each slot, and where all the loaded liquid is. |
 
 In `DRAW`, `DISPENSE` and `MIX`, the well is the one under the first tip. The others go to the next rows, to every other row of a 384-well plate, or to the same lane of a trough. `volumes` is one number for all the tips, or a list with one for each, such as `10,12.5,0`, in which 0 keeps a tip up.
 
-A tip may enter a shared well only if that well's report already lists all that the tip has, even as a trace. A sample gets `ERR shared`. Another reagent gets `ERR foreign`, if nothing else is wrong with the step. So make a master mix in a plain well, with new tips for each stock, and then `SHARE` it.
+A tip may enter a shared well, or dispense into it from above, only if that well's report already lists every sample and reagent that the tip has, even as a trace. A sample gets `ERR shared`. Another reagent gets `ERR foreign`, if nothing else is wrong with the step. So make a master mix in a plain well, with new tips for each stock, and then `SHARE` it.
 
 A command's reply is `OK`, and a report's is `OK n` followed by n lines. A refusal is `ERR reason [tip=n] [well=w] - message`, and src/refusal.stet lists the reasons. The connection is closed after `ERR unknown`, `ERR long` (a line of over 1,024 bytes), `ERR busy` (the server is full), `ERR unfinished` (a request whose newline didn't come before the input ended, or within 30 seconds) or ten idle minutes. A first line that looks like an HTTP request, even the comment `# see HTTP/1.1`, may close the connection with no reply.
 
@@ -78,6 +78,64 @@ A command's reply is `OK`, and a report's is `OK n` followed by n lines. A refus
 A run can have 20,000 different samples and reagents. Time and memory grow with the size of a pool: pooling 3,840 samples takes about a second, and all 20,000 about 20 seconds. A plate with that largest pool in all 384 wells takes 400 MB. `STET_MEMORY=2G` limits the server's memory, and near the limit it replies `ERR memory`.
 
 Each ingredient is counted in whole nanoliters. Repeated small draws from a large pool round the same way, so one sample's amount can drift, though the totals are exact. After 1,000 draws of 1 µL from a pool with 5 µL each of 3,840 samples, reports show 4 to 5 µL where 4.74 is right.
+
+## A bead cleanup
+This script cleans up a column of eight samples. Send it as it is, and each command gets `OK`.
+
+    RESET
+    PLACE 1 tips200
+    PLACE 2 trough12
+    PLACE 3 pcr96
+    PLACE 4 pcr96
+    REAGENT 2:A1 ampure 5000 BEADS
+    REAGENT 2:A2 ethanol 5000 BINDS
+    REAGENT 2:A3 water 5000
+    SAMPLE 3:A1-H1 lib 50 DNA 500
+    # Bind the DNA to the beads, and take off the supernatant.
+    PICKUP 1:A1
+    DRAW 2:A1 50
+    DISPENSE 3:A1 50
+    MIX 3:A1 80
+    MAGNET 3 ON
+    DRAW 3:A1 90
+    DROP
+    # Wash. After a dispense from above, the same tips could go back for more ethanol.
+    PICKUP 1:A2
+    DRAW 2:A2 190
+    DISPENSE 3:A1 190 ABOVE
+    DRAW 3:A1 196
+    DROP
+    # Elute in water, and move the eluate to a new plate without the beads.
+    MAGNET 3 OFF
+    PICKUP 1:A3
+    DRAW 2:A3 36
+    DISPENSE 3:A1 36
+    MIX 3:A1 30
+    MAGNET 3 ON
+    DRAW 3:A1 30
+    DISPENSE 4:A1 30
+    DROP
+
+`WELL 4:C1` then shows that 375 of that sample's 500 ng have arrived, with no beads but some ethanol.
+
+    OK 6
+    well 4:C1 plain volume=30 height=7.71 capacity=205.906
+    dna lib-C1 375
+    reagent ampure 0.075
+    reagent ethanol 2.85
+    reagent water 27
+    sample lib-C1 0.075
+
+- Reports give DNA in nanograms and beads in micrograms, as `dna lib-C1 375` and `beads 50`. Both are counted in whole thousandths, take up no volume and leave no trace. `TOTALS` counts only liquid.
+- They go with the liquid in proportion, except on the magnet. There a `DRAW`, or the drawing half of a `MIX`, takes no beads and no bound DNA. The magnet never acts on what's in a tip.
+- All of a well's DNA is *bound* if, before the step, the well has beads and binders make up at least a third of its volume. So ethanol keeps DNA on the beads, and water sets it free.
+- A well that's drawn dry but keeps some DNA still holds its samples, so its eluate can be pooled.
+
+These aren't modeled, so a script that passes here can still fail at the bench:
+- **Waiting.** DNA binds and elutes at once, and beads reach the magnet at once. Nothing dries.
+- **The need to mix.** Liquids and beads blend at once, so the script above gives the same result without its `MIX` lines.
+- **Fragment sizes.** All DNA binds alike, so the ratio of beads to sample selects no size.
+- **Imperfect binding.** A well's DNA is all bound or all free. Beads never fill up, and none escape the magnet.
 
 ## What's proved
 These hold for every deck and every command, once its line has been parsed. src/rules.stet defines the terms of the claims. A *step* is a `DRAW`, a `DISPENSE` or a `MIX`.

@@ -155,6 +155,21 @@ test "a whole cleanup takes the DNA to a new plate, and none of it to the waste"
   expect send(edit deck, "TOTALS").lines()[1] == "loaded 15050"
 }
 
+const readme: [u8] = embed "../README.md"
+
+test "the cleanup in README.md runs as written, and needs no mixing" {
+  section = readme.utf8_lossy().cut_text("## A bead cleanup").1 else panic("it has no cleanup")
+  [_, script, _, report, ..] = section.split_text("\n\n").list() else panic("it's too short")
+  skips_mixes = each(false, true)
+  var deck = Deck.new()
+  for line in script.lines() {
+    is_skipped = line.trim().starts_with("#") or (skips_mixes and line.trim().starts_with("MIX"))
+    if not is_skipped { perform(edit deck, [line]) }
+  }
+
+  expect send(edit deck, "WELL 4:C1") == report.replace("    ", "")
+}
+
 test "DNA is bound only with beads, and from just a third of binder" {
   (lane, added, drawn, expected) = each(
     ("2:A1", "25", "75", "reagent ampure 25, sample ann 50"),
