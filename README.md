@@ -75,7 +75,7 @@ A command's reply is `OK`, and a report's is `OK n` followed by n lines. A refus
 | `trough1` | 1 | a flat tray | 189 mL |
 | `tips20`, `tips200`, `tips1000` | 8 × 12 | tips | 20, 200 or 1,000 µL |
 
-A run can have 20,000 different samples and reagents. Time and memory grow with the size of a pool: pooling 3,840 samples takes about a second, and all 20,000 about 20 seconds. A plate with that largest pool in all 384 wells takes 400 MB. `STET_MEMORY=2G` limits the server's memory, and near the limit it replies `ERR memory`.
+A run can have 20,000 different samples and reagents. Time and memory grow with the size of a pool: pooling 3,840 samples takes about a second, and all 20,000 about 20 seconds. A plate with that largest pool in all 384 wells takes 400 MB, or 800 MB if every sample has DNA. `STET_MEMORY=2G` limits the server's memory, and near the limit it replies `ERR memory`.
 
 Each ingredient is counted in whole nanoliters. Repeated small draws from a large pool round the same way, so one sample's amount can drift, though the totals are exact. After 1,000 draws of 1 µL from a pool with 5 µL each of 3,840 samples, reports show 4 to 5 µL where 4.74 is right.
 
@@ -138,16 +138,27 @@ These aren't modeled, so a script that passes here can still fail at the bench:
 - **Imperfect binding.** A well's DNA is all bound or all free. Beads never fill up, and none escape the magnet.
 
 ## What's proved
-These hold for every deck and every command, once its line has been parsed. src/rules.stet defines the terms of the claims. A *step* is a `DRAW`, a `DISPENSE` or a `MIX`.
+These hold for every deck and every command, once its line has been parsed. src/rules.stet defines the terms of the claims. A *step* is a `DRAW`, a `DISPENSE` or a `MIX`. A rule on which wells a tip may enter also covers dispensing from above.
 
 **Liquid**
 - The wells, the tips and the waste always add up to what was loaded, to the nanoliter, in all and for each ingredient. Only loading or a `RESET` changes that total, and each portion that is loaded goes into its own well and is counted once.
 - When liquid is split, each ingredient's part is less than a nanoliter from its exact share.
 - No well or tip holds more than its capacity.
 
+**DNA, beads and the magnet**
+- The wells, the tips and the waste always add up to what was loaded, to the thousandth, for the beads and for each sample's DNA.
+- A well or a tip that has a sample's DNA holds that sample, so the rules on samples below cover its DNA.
+- When liquid is split, the DNA and the beads that aren't kept back are each less than a thousandth from their exact share.
+- No step leaves a well on the magnet with fewer beads than it had, or with less of any DNA that was bound. That DNA which isn't bound does go with the liquid is only tested.
+- `MAGNET` is accepted exactly when its slot has a plate. It switches that magnet as asked, and moves nothing. A magnet is off for a new plate, and no other command switches it while the plate is there.
+
+**Dispensing from above**
+- A tip that dispenses from above gains no trace.
+- A dispense is accepted with `ABOVE` exactly when it is without, and leaves every well just the same.
+
 **Steps**
 - A refused command leaves the deck exactly as it was, so if one tip can't perform a step, none does.
-- In an accepted step, every tip with a volume touches the well under it. A draw or a dispense moves just that volume between the two, and a mix leaves both volumes as they were. The other tips, the other wells and the waste don't change.
+- In an accepted step, every tip with a volume has a well under it. A draw or a dispense moves just that volume between the two, and a mix leaves both volumes as they were. The other tips, the other wells and the waste don't change.
 - No tip draws air. After a draw or a mix, the liquid in each of its wells stands at least as high as the caller asked, even with all eight tips in one trough. A mix is only accepted if that also holds while all the tips have drawn.
 - A step is refused only if it names no plate, doesn't match the tips on the head, goes off the plate, overfills a tip, asks a tip for more than it holds, spills, draws air, or breaks a rule on samples or shared reagents below.
 
@@ -158,12 +169,12 @@ These hold for every deck and every command, once its line has been parsed. src/
 - No tip enters a shared well with a reagent that the well has no trace of. No step gives a shared well an ingredient that it didn't have, even as a trace.
 
 **Samples and traces**
-- A tip and the well that it enters both end with a trace of all that either had.
+- A tip and the well that it enters both end with a trace of all that either had. After a dispense from above, that goes only for the well.
 - No command takes a trace off a tip or swaps the tip for another, except that `DROP` and `RESET` leave the head empty. A well keeps its traces, and a shared reagent or a pool stays one, until its plate is discarded or the deck is reset.
 - A tip with samples stays out of a well that has different ones, and doesn't share a trough with a tip that has, unless it's dispensing into a pool.
 - A well that has a sample gains another only if it's a pool, and then only by a dispense. Only `POOL` makes a pool, and only of the wells that it names.
 - Two samples that are in no well or tip together can first meet only in a pool that is being dispensed into, and on the tips in it. The waste doesn't count.
-- A well whose liquid has a sample has no trace of one that only came by touch, or was left when the well ran dry. A step gives a pool a new sample only if it's in the liquid of a tip that dispenses or mixes there. Both are checked on every step's result, and it's proved that the check refuses nothing else.
+- A well whose liquid has a sample has no trace of one that only came by touch, or was left when the well ran out of both liquid and DNA. A step gives a pool a new sample only if it's in the liquid of a tip that dispenses or mixes there. Both are checked on every step's result, and it's proved that the check refuses nothing else.
 - No two samples are loaded under one name between resets.
 - Tips are picked up clean, and each leaves its place in the rack empty.
 
@@ -173,9 +184,10 @@ These hold for every deck and every command, once its line has been parsed. src/
 - They start at a parsed command, and end at the deck. The server can also refuse a safe step with `ERR memory`.
 
 ## What's only tested
-- Reading requests and writing reports, and that a command other than a step, `POOL` or `SHARE` reaches the right operation on the deck. That includes turning a `SAMPLE` or a `REAGENT` into one portion for each well of its block.
-- How much of each ingredient a whole step moves, and so that a mix really blends the tip's liquid with the well's. Likewise, which samples count as being in a tip's liquid after a step, and which it has only touched.
-- That a valid `PLACE`, `SAMPLE`, `REAGENT`, `POOL` or `PICKUP` is accepted, and which reason, tip and well a refusal gives. That includes `ERR foreign` giving way to every other refusal.
+- Reading requests and writing reports, and that a command other than a step, `POOL`, `SHARE` or `MAGNET` reaches the right operation on the deck. That includes turning a `SAMPLE` or a `REAGENT` into one portion for each well of its block.
+- How much of each ingredient, and of the DNA and the beads, a whole step moves, and so that a mix really blends the tip's liquid with the well's. Likewise, which samples count as being in a tip's liquid after a step, and which it has only touched.
+- That a valid `PLACE`, `SAMPLE`, `REAGENT`, `POOL` or `PICKUP` is accepted, and which reason, tip and well a refusal gives. That includes `ERR foreign` giving way to every other refusal, and `ABOVE` not changing the reason.
+- That a reagent's name is always loaded the same way.
 - The formulas that turn a well's shape into its capacity and heights, which are compared with a sum of thin slices at every micrometer.
 - Callers that act at the same time, and the built server with a pool of 3,072 samples and too little memory.
 
