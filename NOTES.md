@@ -1,7 +1,10 @@
 # Notes
 
+## Open questions
+- May a tip be returned with liquid in it? The ticket for `RETURN` lists no refusal for that, so it's accepted, and the liquid stays in the tip. At the bench it could drip.
+
 ## Rules that must always hold
-1. No liquid appears or vanishes. For every ingredient, the wells, the tips and the waste add up to what was loaded, to the nanoliter.
+1. No liquid appears or vanishes. For every ingredient, the wells, the tips and the waste add up to what was loaded, to the nanoliter. Here and below, the tips include those in racks.
 2. A tip that has touched a sample never enters a shared reagent.
 3. If any of the eight tips can't perform a step, none of them does, and the deck stays as it was.
 4. Nothing spills. No well or tip ever holds more than fits in it.
@@ -15,6 +18,9 @@
 12. A well or a tip that has a sample's DNA holds that sample.
 13. No step on the magnet takes beads or bound DNA out of a well.
 14. A tip that dispenses from above gains no trace, and nothing gets into a well that way that an ordinary dispense couldn't put there.
+15. `RETURN` neither makes nor loses a tip, and never puts one where there is another.
+16. If any of the tips can't be put back, none of them is.
+17. A rack never cleans a tip. It's picked up just as it was returned, with its liquid, DNA, beads and traces.
 
 ## Other rules
 - A tip touches every well that it draws from, dispenses into or mixes, however low the liquid is. Both then have a trace of all that either had.
@@ -43,5 +49,7 @@
 - Liquids blend at once, so mixing only changes a well's makeup if the tip already holds something.
 - A well spills only above its brim. Tips displace nothing, and nothing evaporates or clings.
 - The volume that reaches a height is rounded up to a nanoliter, and a reported height is rounded down to a micrometer.
-- A tip is used once, and the head has to drop its tips before it picks up more.
+- The head has to drop or return its tips before it picks up more.
+- `TOTALS` counts the liquid in returned tips under `tips`, though `TIPS` lists only those on the head. Discarding a rack puts what its tips hold in the waste.
+- A tip in a rack touches nothing, so it leaves no trace on its neighbors, or on the next tip in its place.
 - Blank lines and comments get no reply. After a refusal that leaves the connection open, a script's later lines still run.
