@@ -278,17 +278,19 @@ pub fn Deck.pick_up(edit self, first: Address, count: TipCount) {
   if not @tips.is_empty() { fail Reason.has_tips }
   :rack(before) = @slots[first.slot - 1] else fail Reason.no_rack
 
-  var rack = copy before
+  var rack = copy before, tips = List<Tip>()
   for index in 0..count {
     invariant rules.is_taken(first.position, index, before, rack)
 
     place = first.rows_down(index) else fail Refusal { reason: :reach, tip: index + 1 }
-    rack.take_tip(place.position) catch reason {
+    tip = rack.take_tip(place.position) catch reason {
       fail Refusal { reason, tip: index + 1, well: place }
     }
+
+    tips.push(tip)
   }
 
-  @tips = List.filled(count, Tip.new(rack.model))
+  @tips = tips
   @slots[first.slot - 1] = :rack(rack)
 }
 

@@ -1,27 +1,41 @@
-// A rack of fresh tips, laid out like a 96-well plate. Used tips never go back in it.
+// A rack of tips, laid out like a 96-well plate.
 import ./address { Position }
 import ./labware { RackModel }
 import ./refusal { Reason }
+import ./tip { Tip }
 
 const rows = 8
 const columns = 12
 
-pub type Rack { pub readonly model: RackModel, taken: Set<Position> = Set() }
+// The places go column by column. Every change drafts a copy of the deck, which shares them.
+pub type Rack { pub readonly model: RackModel, pub readonly places: Frozen<List<Tip?>> }
+  claim @places.value.size == rows * columns
+  claim every place in @places.value {
+    if place is some(tip) { tip.model == @model }
+  }
 
-pub fn Rack.new(model: RackModel) -> Rack { Rack { model } }
-
-pub fn Rack.tips_left(self) -> Int { rows * columns - @taken.size }
-
-pub spec fn Rack.has_tip(self, position: Position) -> Bool {
-  position.row < rows and position.column < columns and not @taken.has(position)
+pub fn Rack.new(model: RackModel) -> Rack {
+  fresh: Tip? = Tip.new(model)
+  Rack { model, places: Frozen.of(List.filled(rows * columns, fresh)) }
 }
 
-pub fn Rack.take_tip(edit self, position: Position) {
+pub fn Rack.tips_left(self) -> Int { @places.value.count(place => place is not none) }
+
+pub spec fn Rack.has_tip(self, position: Position) -> Bool {
+  position.row < rows and @places.value.get(position.column * rows + position.row) is some(some(_))
+}
+
+fn index_of(position: Position) -> Size {
+  if position.row >= rows or position.column >= columns { fail Reason.reach }
+  position.column * rows + position.row
+}
+
+pub fn Rack.take_tip(edit self, position: Position) -> Tip {
   claim succeeds == (old self).has_tip(position)
   claim every each: Position {
     @has_tip(each) == ((old self).has_tip(each) and each != position)
   }
 
-  if position.row >= rows or position.column >= columns { fail Reason.reach }
-  if not @taken.add(position) { fail Reason.used }
+  index = index_of(position)
+  @places.edit_value(places => places[index].take()) else fail Reason.used
 }
