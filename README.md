@@ -47,7 +47,8 @@ Volumes are in microliters and heights in millimeters, with up to three decimals
 | `SHARE wells` | Marks wells as shared, such as a master mix that the robot made. Unless it's shared already, each needs some liquid, and can't be a pool or have a trace of a sample. |
 | `POOL wells` | Allows different samples to be dispensed into these wells. A tip that has only touched a sample can't bring it in. |
 | `MAGNET slot ON`, `MAGNET slot OFF` | Switches the magnet under any plate. While it's on, that slot's line in `DECK` ends with `magnet`. |
-| `PICKUP well [count]` | Takes eight tips from a rack, or fewer, going down the column. |
+| `PICKUP well [count]` | Takes eight tips from a rack, or fewer, going down the column. They may be new, returned or some of each. |
+| `RETURN well` | Puts all the tips in empty places of any rack of their own model, going down the column. Each keeps its liquid and its traces. Another model of rack gets `ERR size`, and a place that has a tip gets `ERR filled`. |
 | `DRAW well volumes [AT height]` | Draws with the tips' ends at that height above the bottom, or at 0.5. |
 | `DISPENSE well volumes [ABOVE]` | Dispenses into the wells, which the tips touch. With `ABOVE` the tips stay over the rim and gain no trace, and all else is the same. |
 | `MIX well volumes [AT height]` | Draws, and dispenses the same volume back. |

@@ -85,6 +85,7 @@ pub fn run(edit deck: Deck, command: Command) {
     :share(wells) => deck.share(wells)
     :set_magnet(slot, is_on) => deck.set_magnet(slot, is_on)
     :pick_up(first, count) => deck.pick_up(first, count)
+    :return_tips(first) => deck.return_tips(first)
     :blow_out => deck.blow_out()
     :drop_tips => deck.drop_tips()
     :pipette(step) => deck.pipette(step)
@@ -101,6 +102,7 @@ pub fn may_grow_deck(command: Command) -> Bool {
       | :share(_)
       | :set_magnet(_, _)
       | :pick_up(_, _)
+      | :return_tips(_)
       | :blow_out
       | :drop_tips
       | :reset => false

@@ -570,6 +570,7 @@ test "any arguments get a reply, and none makes a request panic" (text: Text, nu
       "REAGENT 2:A1 water {word}",
       "MAGNET {word} ON",
       "PICKUP 1:A2 {word}",
+      "RETURN 1:B{word}",
       "DRAW {word} 1",
       "MIX 2:A1 1 AT {word}",
       "DISPENSE 4:A2 1,{word}",

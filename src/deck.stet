@@ -294,6 +294,24 @@ pub fn Deck.pick_up(edit self, first: Address, count: TipCount) {
   @slots[first.slot - 1] = :rack(rack)
 }
 
+// Puts all the tips in one column of a rack, starting at `first`, with whatever they hold.
+pub fn Deck.return_tips(edit self, first: Address) {
+  if @tips.is_empty() { fail Reason.no_tips }
+  :rack(before) = @slots[first.slot - 1] else fail Reason.no_rack
+  if @tips.any(tip => tip.model != before.model) { fail Reason.size }
+
+  var rack = copy before
+  for index, tip in @tips {
+    place = first.rows_down(index) else fail Refusal { reason: :reach, tip: index + 1 }
+    rack.put_tip(place.position, tip) catch reason {
+      fail Refusal { reason, tip: index + 1, well: place }
+    }
+  }
+
+  @tips = []
+  @slots[first.slot - 1] = :rack(rack)
+}
+
 // Empties the tips from above the waste, so that they touch nothing.
 pub fn Deck.blow_out(edit self) {
   claim succeeds == not (old @tips).is_empty()

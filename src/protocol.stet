@@ -24,6 +24,7 @@ pub type Command =
   | share(Block)
   | set_magnet(slot: SlotNumber, is_on: Bool)
   | pick_up(first: Address, count: TipCount)
+  | return_tips(first: Address)
   | blow_out
   | drop_tips
   | pipette(Step)
@@ -52,6 +53,7 @@ pub fn parse(line: [u8]) -> Request? {
     "SHARE" => :command(:share(parse_block(only_argument(arguments))))
     "MAGNET" => :command(parse_magnet(arguments))
     "PICKUP" => :command(parse_pick_up(arguments))
+    "RETURN" => :command(:return_tips(parse_address(only_argument(arguments))))
     "DRAW" => {
       (rest, height) = split_height(arguments)
       :command(parse_step(:draw(height), rest))

@@ -1,4 +1,4 @@
-// A rack of tips, laid out like a 96-well plate.
+// A rack of tips, laid out like a 96-well plate. A tip that is put back stays just as it was.
 import ./address { Position }
 import ./labware { RackModel }
 import ./refusal { Reason }
@@ -38,4 +38,12 @@ pub fn Rack.take_tip(edit self, position: Position) -> Tip {
 
   index = index_of(position)
   @places.edit_value(places => places[index].take()) else fail Reason.used
+}
+
+pub fn Rack.put_tip(edit self, position: Position, take tip: Tip) {
+  require tip.model == @model
+
+  index = index_of(position)
+  if @places.value[index] is not none { fail Reason.filled }
+  @places.edit_value(places => places[index] = tip)
 }

@@ -19,6 +19,8 @@ pub table Reason | message: Str {
   no_plate       | "there is no plate in that slot"
   no_rack        | "there is no tip rack in that slot"
   used           | "that tip has already been taken"
+  size           | "that rack is for another model of tip"
+  filled         | "there is already a tip in that place"
   has_tips       | "the head already has tips"
   no_tips        | "the head has no tips"
   mismatch       | "the list needs one volume for each tip on the head"

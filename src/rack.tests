@@ -1,0 +1,120 @@
+// Putting tips back in a rack, from the caller's side.
+import ./deck { Deck }
+import ./driver { deck_after, ingredients, perform, send }
+
+// Has tips in slot 1, ampure in 2:A1, ethanol in 2:A2 and ann in 3:A1.
+fn bench(then: [Str]) -> Deck {
+  var deck = deck_after([
+    "PLACE 1 tips200",
+    "PLACE 2 trough12",
+    "PLACE 3 pcr96",
+    "REAGENT 2:A1 ampure 5000 BEADS",
+    "REAGENT 2:A2 ethanol 5000 BINDS",
+    "SAMPLE 3:A1 ann 50 DNA 500",
+  ])
+  perform(edit deck, then)
+  deck
+}
+
+// The lines of DECK that are about racks.
+fn racks(edit deck: Deck) -> Text {
+  send(edit deck, "DECK").lines().filter(line => line.contains(" tips=")).join(", ")
+}
+
+// ## Where tips can go
+
+test "tips can be returned again and again, until they're dropped" {
+  var deck = bench(["PICKUP 1:A1"])
+  expect racks(edit deck) == "slot 1 tips200 tips=88"
+  perform(edit deck, ["RETURN 1:A1"])
+  expect racks(edit deck) == "slot 1 tips200 tips=96"
+  expect send(edit deck, "TIPS") == "OK 0"
+  perform(edit deck, ["PICKUP 1:A1", "RETURN 1:A1", "PICKUP 1:A1", "DROP"])
+  expect send(edit deck, "PICKUP 1:A1") == "ERR used tip=1 well=1:A1"
+}
+
+test "tips can go in another rack of their model" {
+  var deck = bench(["PLACE 4 tips200", "PICKUP 4:A3", "DROP", "PICKUP 1:A1 3", "RETURN 4:F3"])
+  expect racks(edit deck) == "slot 1 tips200 tips=93, slot 4 tips200 tips=91"
+  expect send(edit deck, "PICKUP 4:E3 2") == "ERR used tip=1 well=4:E3"
+  perform(edit deck, ["PICKUP 4:G3 2"])
+  expect racks(edit deck) == "slot 1 tips200 tips=93, slot 4 tips200 tips=89"
+}
+
+test "new tips and returned ones can be picked up together" {
+  var deck = bench(["PICKUP 1:C1 3", "RETURN 1:C1", "PICKUP 1:A1"])
+  expect send(edit deck, "TIPS").lines()[0] == "OK 8"
+  expect racks(edit deck) == "slot 1 tips200 tips=88"
+}
+
+test "if one tip has no empty place, they all stay on the head" {
+  var deck = bench(["PICKUP 1:A1 3"])
+  expect send(edit deck, "RETURN 1:B1") == "ERR filled tip=3 well=1:D1"
+  expect send(edit deck, "TIPS").lines()[0] == "OK 3"
+  expect racks(edit deck) == "slot 1 tips200 tips=93"
+  perform(edit deck, ["DROP", "PICKUP 1:G1 2"])
+  expect send(edit deck, "RETURN 1:H1") == "ERR reach tip=2 well=1:I1"
+  expect send(edit deck, "RETURN 1:H2") == "ERR filled tip=1 well=1:H2"
+  expect send(edit deck, "RETURN 1:A13") == "ERR reach tip=1 well=1:A13"
+  expect send(edit deck, "RETURN 1:Z99") == "ERR reach tip=1 well=1:Z99"
+  perform(edit deck, ["RETURN 1:B1"])
+}
+
+test "RETURN needs tips, then a rack, then one of their model" {
+  var deck = bench([])
+  expect send(edit deck, "RETURN 3:A1") == "ERR no_tips"
+  perform(edit deck, ["PLACE 4 {each("tips20", "tips1000")}", "PICKUP 1:A1"])
+  for (line, reason) in [
+    ("RETURN 3:A1", "no_rack"),
+    ("RETURN 5:A1", "no_rack"),
+    ("RETURN 4:A1", "size"),
+    ("RETURN 4:A13", "size"),
+    ("RETURN", "syntax"),
+    ("RETURN 1:A1 8", "syntax"),
+    ("RETURN 1:A1-H1", "address"),
+    ("RETURN 13:A1", "slot"),
+  ] {
+    expect (line, send(edit deck, line)) == (line, "ERR {reason}")
+  }
+}
+
+// ## What a returned tip keeps
+
+test "a wash can be done with parked tips" {
+  var deck = bench(["PICKUP 1:A1 1", "DRAW 2:A1 50", "DISPENSE 3:A1 50", "MAGNET 3 ON"])
+  perform(edit deck, ["DRAW 3:A1 90", "BLOWOUT", "RETURN 1:A1"])
+  perform(edit deck, ["PICKUP 1:B1 1", "DRAW 2:A2 190", "DISPENSE 3:A1 190 ABOVE", "RETURN 1:B1"])
+  perform(edit deck, ["PICKUP 1:A1 1", "DRAW 3:A1 196", "DROP"])
+  expect ingredients(edit deck, "3:A1")
+    == "beads 50, dna ann 500, reagent ampure 0.1, reagent ethanol 3.8, sample ann 0.1"
+  perform(edit deck, ["PICKUP 1:B1 1", "DRAW 2:A2 190"])
+  expect racks(edit deck) == "slot 1 tips200 tips=94"
+}
+
+test "a used tip is still refused after a stay in the rack, and its neighbors are still clean" {
+  var deck = bench(["SAMPLE 3:C2 bob 50", "POOL 3:C3", "PICKUP 1:C1 1", "DRAW 2:A2 20"])
+  perform(edit deck, ["DISPENSE 3:A1 10", "RETURN 1:C1"])
+  perform(edit deck, ["PICKUP 1:B1 1", "MIX 2:A1 10", "RETURN 1:B1", "PICKUP 1:A1 4"])
+  expect send(edit deck, "DRAW 2:A2 10") == "ERR shared tip=3 well=2:A2"
+  expect send(edit deck, "DRAW 2:A2 10,10,0,10") == "ERR foreign tip=2 well=2:A2"
+  expect send(edit deck, "DRAW 3:A2 0,0,10,0") == "ERR mixup tip=3 well=3:C2"
+  expect send(edit deck, "DISPENSE 3:A3 0,0,10,0") == "ERR carryover well=3:C3"
+  perform(edit deck, ["DRAW 2:A2 10,0,0,10"])
+}
+
+test "a used tip leaves no trace for the next one in its place" {
+  var deck = bench(["PICKUP 1:A1 1", "DRAW 3:A1 10", "RETURN 1:A1", "PICKUP 1:A1 1", "DROP"])
+  perform(edit deck, ["PICKUP 1:B1 1", "RETURN 1:A1", "PICKUP 1:A1 1"])
+  expect send(edit deck, "TIPS") == "OK 1\ntip 1 volume=0 capacity=200"
+}
+
+test "tips come back in the same order, with their liquid, DNA and beads" {
+  var deck = bench(["PLACE 4 tips200", "PICKUP 4:A12", "DROP", "PICKUP 1:A1 3"])
+  perform(edit deck, ["DRAW 3:A1 10,0,0", "DRAW 2:A1 0,20,0"])
+  before = send(edit deck, "TIPS")
+  perform(edit deck, ["RETURN 4:F12", "DISCARD 1", "PICKUP 4:F12 3"])
+  expect send(edit deck, "TIPS") == before
+  perform(edit deck, ["POOL 3:A2", "DISPENSE 3:A2 10,20,0"])
+  expect ingredients(edit deck, "3:A2") == "dna ann 100, sample ann 10"
+  expect ingredients(edit deck, "3:B2") == "beads 20, reagent ampure 20"
+}
