@@ -57,7 +57,7 @@ Volumes are in microliters and heights in millimeters, with up to three decimals
 | `DISCARD slot` | Puts a plate or a rack in the waste, with what it holds. |
 | `RESET` | Starts again with a bare deck. |
 | `WELL well`, `TIPS`, `WASTE` | Report volumes, ingredients, DNA and beads. A `trace` was touched, or is under a nanoliter. |
-| `DECK`, `TOTALS` | Report what's in each slot, and where all the loaded liquid is. |
+| `DECK`, `TOTALS` | Report what's in each slot, and where all the loaded liquid is. What's in returned tips counts under `tips`. |
 
 In `DRAW`, `DISPENSE` and `MIX`, the well is the one under the first tip. The others go to the next rows, to every other row of a 384-well plate, or to the same lane of a trough. `volumes` is one number for all the tips, or a list with one for each, such as `10,12.5,0`, in which 0 keeps a tip up.
 

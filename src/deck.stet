@@ -17,7 +17,11 @@ const max_ingredients = 20_000
 pub type Slot = vacant | plate(Plate) | rack(Rack)
 
 pub spec fn Slot.quantity(self, measure: Measure) -> Int {
-  if self is :plate(plate) { plate.quantity(measure) } else { 0 }
+  match self {
+    :vacant => 0
+    :plate(plate) => plate.quantity(measure)
+    :rack(rack) => rack.quantity(measure)
+  }
 }
 
 pub type Deck {
@@ -101,12 +105,14 @@ pub data Totals { loaded: Int, wells: Int, tips: Int, waste: Int }
 pub fn Deck.totals(self) -> Totals {
   claim result.wells + result.tips + result.waste == result.loaded
   claim result.loaded == @loaded.volume and result.waste == @waste.volume
-  claim result.wells == @slots.sum(slot => slot.quantity(:everything))
+  claim result.wells
+    == @slots.sum(slot => if slot is :plate(plate) { plate.quantity(:everything) } else { 0 })
 
+  in_racks = @slots.sum(slot => if slot is :rack(rack) { rack.volume() } else { 0 })
   Totals {
     loaded: @loaded.volume,
     wells: @slots.sum(slot => if slot is :plate(plate) { plate.volume() } else { 0 }),
-    tips: @tips.sum(tip => tip.liquid.volume),
+    tips: @tips.sum(tip => tip.liquid.volume) + in_racks,
     waste: @waste.volume,
   }
 }
@@ -121,7 +127,7 @@ pub fn Deck.place(edit self, slot: SlotNumber, model: Model) {
   }
 }
 
-// Whatever a plate holds goes in the waste with it.
+// Whatever a plate's wells or a rack's tips hold goes in the waste with it.
 pub fn Deck.discard(edit self, slot: SlotNumber) {
   claim succeeds == ((old @slots)[slot - 1] is not :vacant) and identical(@tips, old @tips)
   claim if succeeds {
@@ -131,7 +137,7 @@ pub fn Deck.discard(edit self, slot: SlotNumber) {
   match @slots[slot - 1] {
     :vacant => fail Reason.vacant
     :plate(plate) => @waste.add(plate.contents())
-    :rack(_) => {}
+    :rack(rack) => @waste.add(rack.contents())
   }
 
   @slots[slot - 1] = :vacant

@@ -1,6 +1,7 @@
 // A rack of tips, laid out like a 96-well plate. A tip that is put back stays just as it was.
 import ./address { Position }
 import ./labware { RackModel }
+import ./liquid { Liquid, Measure }
 import ./refusal { Reason }
 import ./tip { Tip }
 
@@ -20,6 +21,36 @@ pub fn Rack.new(model: RackModel) -> Rack {
 }
 
 pub fn Rack.tips_left(self) -> Int { @places.value.count(place => place is not none) }
+
+spec fn quantity_in(place: Tip?, measure: Measure) -> Int {
+  if place is some(tip) { tip.liquid.quantity(measure) } else { 0 }
+}
+
+pub spec fn Rack.quantity(self, measure: Measure) -> Int {
+  @places.value.sum(place => quantity_in(place, measure))
+}
+
+// All that's in the tips, poured together.
+pub fn Rack.contents(self) -> Liquid {
+  claim every measure: Measure { result.quantity(measure) == @quantity(measure) }
+
+  var contents = Liquid.empty()
+  for index, place in @places.value {
+    invariant every measure: Measure {
+      contents.quantity(measure) == @places.value[..index].sum(each => quantity_in(each, measure))
+    }
+
+    if place is some(tip) { contents.add(tip.liquid) }
+  }
+
+  contents
+}
+
+pub fn Rack.volume(self) -> Int {
+  claim result == @quantity(:everything)
+
+  @places.value.sum(place => if place is some(tip) { tip.liquid.volume } else { 0 })
+}
 
 pub spec fn Rack.has_tip(self, position: Position) -> Bool {
   position.row < rows and @places.value.get(position.column * rows + position.row) is some(some(_))

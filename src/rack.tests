@@ -118,3 +118,61 @@ test "tips come back in the same order, with their liquid, DNA and beads" {
   expect ingredients(edit deck, "3:A2") == "dna ann 100, sample ann 10"
   expect ingredients(edit deck, "3:B2") == "beads 20, reagent ampure 20"
 }
+
+test "what returned tips hold is counted under tips, until their rack is discarded" {
+  var deck = bench(["PICKUP 1:A1 1", "DRAW 3:A1 10", "RETURN 1:A1"])
+  perform(edit deck, ["PICKUP 1:G12 2", "MIX 2:A2 5,0", "DRAW 2:A1 0,20.001", "RETURN 1:G12"])
+  perform(edit deck, ["PICKUP 1:A2 1", "DRAW 2:A2 3"])
+  expect send(edit deck, "TIPS") == "OK 2\ntip 1 volume=3 capacity=200\nreagent ethanol 3"
+  expect send(edit deck, "TOTALS") == "OK 4\nloaded 10050\nwells 10016.999\ntips 33.001\nwaste 0"
+  perform(edit deck, ["DISCARD 1"])
+  expect send(edit deck, "TOTALS") == "OK 4\nloaded 10050\nwells 10016.999\ntips 3\nwaste 30.001"
+  expect send(edit deck, "WASTE").lines()[2..].join(", ")
+    == "beads 20.001, dna ann 100, reagent ampure 20.001, reagent ethanol trace, sample ann 10"
+}
+
+// ## A whole plate
+
+// Runs the lines for each column in turn, with its number in place of a star.
+fn for_each_column(edit deck: Deck, lines: [Str]) {
+  for column in 1..=12 {
+    for line in lines { perform(edit deck, [line.replace("*", "{column}")]) }
+  }
+}
+
+test "96 samples can be cleaned up with 200 tips" {
+  var deck = deck_after([
+    "PLACE 2 trough12",
+    "PLACE 3 pcr96",
+    "PLACE 4 pcr96",
+    "PLACE 5 tips200",  // These take off the supernatant and the washes.
+    "PLACE 6 tips200",  // These add the ethanol.
+    "PLACE 7 tips200",  // These elute.
+    "REAGENT 2:A1 ampure 5000 BEADS",
+    "REAGENT 2:A2-A3 ethanol 10000 BINDS",
+    "REAGENT 2:A4 water 5000",
+    "SAMPLE 3:A1-H12 lib 50 DNA 500",
+  ])
+  for_each_column(edit deck, ["PICKUP 5:A*", "DRAW 2:A1 50", "DISPENSE 3:A* 50", "RETURN 5:A*"])
+  perform(edit deck, ["MAGNET 3 ON"])
+  take_off = ["PICKUP 5:A*", "DRAW 3:A* 96", "BLOWOUT", "RETURN 5:A*"]
+  for_each_column(edit deck, take_off)
+  for lane in 2..=3 {
+    perform(edit deck, ["PICKUP 6:A1"])
+    for_each_column(edit deck, ["DRAW 2:A{lane} 96", "DISPENSE 3:A* 96 ABOVE"])
+    perform(edit deck, ["RETURN 6:A1"])
+    for_each_column(edit deck, take_off)
+  }
+
+  perform(edit deck, ["MAGNET 3 OFF"])
+  for_each_column(edit deck, ["PICKUP 7:A*", "DRAW 2:A4 36", "DISPENSE 3:A* 36", "RETURN 7:A*"])
+  perform(edit deck, ["MAGNET 3 ON", "PICKUP 7:A2"])
+  expect send(edit deck, "DRAW 3:A1 30") == "ERR mixup tip=1 well=3:A1"
+  perform(edit deck, ["RETURN 7:A2"])
+  for_each_column(edit deck, ["PICKUP 7:A*", "DRAW 3:A* 30", "DISPENSE 4:A* 30", "DROP"])
+  for column in 1..=12 {
+    for row in "ABCDEFGH".chars {
+      expect ingredients(edit deck, "4:{row}{column}").starts_with("dna lib-{row}{column} 375, ")
+    }
+  }
+}
