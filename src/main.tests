@@ -131,6 +131,20 @@ test "when one caller switches the magnet on as another draws, all eight tips ge
   })
 }
 
+test "when callers return or drop the same tips at once, all eight go to one place" {
+  with_server(() => {
+    simulate(only: [], () => {
+      expect send("owner", "PLACE 1 tips200\nPICKUP 1:A1\nDROP\nPICKUP 1:A2\n") == "OK\n".repeat(4)
+      requests = ["RETURN 1:A1\n", "RETURN 1:A2\n", "DROP\n"]
+      replies = tasks.map_index(3, i => send("c{i}", requests[i]))
+      expect replies.count(reply => reply == "OK\n") == 1
+      expect replies.count(reply => reply.starts_with("ERR no_tips")) == 2
+      left = if replies[2] == "OK\n" { 80 } else { 88 }
+      expect send("owner", "DECK\n") == "OK 1\nslot 1 tips200 tips={left}\n"
+    })
+  })
+}
+
 test "a shutdown doesn't wait for an idle caller" {
   with_server(() => {
     expect send("a", "DECK\n") == "OK 0\n"

@@ -74,6 +74,7 @@ pub type Command =
   | share(Block)
   | magnet(Int, Bool)
   | pick_up(Spot, Int)
+  | put_back(Spot)
   | move(Move)
   | blow_out
   | drop
@@ -105,6 +106,7 @@ pub fn Command.line(self) -> Text {
     :share(block) => "SHARE {block.address()}"
     :magnet(slot, is_on) => "MAGNET {slot} {if is_on { "ON" } else { "OFF" }}"
     :pick_up(first, count) => "PICKUP {first.address()} {count}"
+    :put_back(first) => "RETURN {first.address()}"
     :move(move) => move.line()
     :blow_out => "BLOWOUT"
     :drop => "DROP"
@@ -195,7 +197,8 @@ pub data Model {
   racks: Map<Int, Rack> = Map(),
   wells: Map<Spot, Vessel> = Map(),  // Only those that have been used.
   magnets: Set<Int> = Set(),
-  taken_tips: Set<Spot> = Set(),
+  taken_tips: Set<Spot> = Set(),  // The places whose new tips are gone.
+  returned_tips: Map<Spot, Vessel> = Map(),
   tips: List<Vessel> = [],
   waste: Vessel = Vessel { capacity: 0 },
   names: Set<Text> = Set(),
@@ -235,9 +238,18 @@ pub fn Model.after(self, command: Command) -> Model? {
     :pick_up(first, count) => {
       if not @tips.is_empty() or first.row + count > 8 or first.column > 12 { return none }
       next.tips = List.filled(count, Vessel { capacity: (try @racks.get(first.slot)).capacity })
-      for spot in (Block { first, rows: count }).spots() {
-        if not next.taken_tips.add(spot) { return none }
+      for index, spot in (Block { first, rows: count }).spots() {
+        if next.taken_tips.add(spot) { continue }
+        next.tips[index] = try next.returned_tips.swap_remove(spot)
       }
+    }
+    :put_back(first) if @return_refusal(first) is not none => return none
+    :put_back(first) => {
+      for index, tip in @tips {
+        next.returned_tips[Spot { ..first, row: first.row + index }] = tip
+      }
+
+      next.tips = []
     }
     :move(move) if @foreign_refusal(move) is not none => return none
     :move(move) => return @after_safe_move(move)
@@ -252,11 +264,16 @@ pub fn Model.after(self, command: Command) -> Model? {
         next.wells[spot].pour(edit next.waste, @wells[spot].volume)
       }
 
+      for spot in @returned_tips.keys().filter(spot => spot.slot == slot) {
+        next.returned_tips[spot].pour(edit next.waste, @returned_tips[spot].volume)
+      }
+
       next.plates.retain((each, _) => each != slot)
       next.magnets.retain(each => each != slot)
       next.racks.retain((each, _) => each != slot)
       next.wells.retain((spot, _) => spot.slot != slot)
       next.taken_tips.retain(spot => spot.slot != slot)
+      next.returned_tips.retain((spot, _) => spot.slot != slot)
     }
     :reset => return Model {}
   }
@@ -265,6 +282,19 @@ pub fn Model.after(self, command: Command) -> Model? {
 }
 
 fn Model.has_labware(self, slot: Int) -> Bool { @plates.has(slot) or @racks.has(slot) }
+
+fn Model.return_refusal(self, first: Spot) -> Text? {
+  if @tips.is_empty() { return "ERR no_tips" }
+  rack = @racks.get(first.slot) else return "ERR no_rack"
+  if rack.capacity != @tips[0].capacity { return "ERR size" }
+  for index, spot in (Block { first, rows: @tips.size }).spots() {
+    place = "tip={index + 1} well={spot.address()}"
+    if spot.row >= 8 or spot.column > 12 { return "ERR reach {place}" }
+    if not @taken_tips.has(spot) or @returned_tips.has(spot) { return "ERR filled {place}" }
+  }
+
+  none
+}
 
 // Whether the only fault is a reagent that was loaded another way before.
 fn Model.is_wrong_kind(self, load: Load) -> Bool {
@@ -409,14 +439,21 @@ pub fn Model.run_with(edit self, edit deck: Deck, command: Command) -> Bool {
   }
 
   expect reply.starts_with("ERR kind") == (command is :load(load) and @is_wrong_kind(load))
+  if command is :put_back(first) { expect reply == (@return_refusal(first) else "OK") }
   next = expected else return false
 
   changed = next.wells.keys().filter(spot => next.wells.get(spot) != @wells.get(spot))
   self = copy next
   for spot in changed { @expect_well(edit deck, spot) }
 
-  marked = send(edit deck, "DECK").lines().filter(each => each.ends_with(" magnet"))
+  slots = send(edit deck, "DECK")
+  marked = slots.lines().filter(each => each.ends_with(" magnet"))
   expect Set.of(marked.filter_map(each => each.words().list()[1].to_int())) == @magnets
+  for slot, rack in @racks {
+    taken = @taken_tips.count(spot => spot.slot == slot)
+    returned = @returned_tips.count((spot, _) => spot.slot == slot)
+    expect slots.lines().has("slot {slot} {rack.name} tips={96 - taken + returned}")
+  }
 
   report = send(edit deck, "TIPS")
   tips = report.split_text("\ntip ").list()[1..]
@@ -427,7 +464,7 @@ pub fn Model.run_with(edit self, edit deck: Deck, command: Command) -> Bool {
   totals = [
     @loaded,
     @wells.values().sum(well => well.volume),
-    @tips.sum(tip => tip.volume),
+    (@tips + @returned_tips.values()).sum(tip => tip.volume),
     @waste.volume,
   ]
   expect send(edit deck, "TOTALS").lines()[1..].map(each => nanoliters(each.cut(' ').1 else ""))

@@ -220,6 +220,16 @@ fn likely_move(edit rng: Rng, model: Model) -> Move {
   random_close_move(edit rng, model)
 }
 
+// Most often, this is a place that a tip has been taken from.
+fn random_place(edit rng: Rng, model: Model) -> Spot {
+  taken = model.taken_tips.keys()
+  if taken.is_empty() or rng.below(5) == 0 {
+    return Spot { slot: 1 + rng.below(5), row: rng.below(9), column: 1 + rng.below(13) }
+  }
+
+  taken[rng.below(taken.size)]
+}
+
 fn random_command(edit rng: Rng, model: Model) -> Command {
   slot = 1 + rng.below(3)
   is_vacant = not model.plates.has(slot) and not model.racks.has(slot)
@@ -233,7 +243,7 @@ fn random_command(edit rng: Rng, model: Model) -> Command {
     return :pick_up(first, [1, 2, 3, 8][rng.below(4)])
   }
 
-  match rng.below(400) {
+  match rng.below(430) {
     0 => :reset
     1..=8 => :discard(1 + rng.below(4))  // Slot 4 is always vacant.
     9..=20 => :blow_out
@@ -242,6 +252,7 @@ fn random_command(edit rng: Rng, model: Model) -> Command {
     61..=130 => random_load(edit rng, model)
     131..=145 => random_share(edit rng, model)
     146..=165 => :magnet(1 + rng.below(4), rng.below(3) > 0)
+    166..=195 => :put_back(random_place(edit rng, model))
     _ if model.tips.is_empty() => random_load(edit rng, model)
     else => :move(likely_move(edit rng, model))
   }
@@ -287,7 +298,8 @@ test "the model stays exact in a script that discards a tray with 120 mL" {
 test "a long script has every command accepted, and all but RESET refused" {
   set_time_limit(120s)
   outcomes = run_random_script(each(1, 2), 5_000)
-  verbs = "PLACE SAMPLE REAGENT POOL SHARE MAGNET PICKUP DRAW DISPENSE MIX BLOWOUT DROP DISCARD"
+  verbs =
+    "PLACE SAMPLE REAGENT POOL SHARE MAGNET PICKUP RETURN DRAW DISPENSE MIX BLOWOUT DROP DISCARD"
   for verb in verbs.words() {
     expect outcomes.has((copy verb, true)) and outcomes.has((copy verb, false))
   }
@@ -370,4 +382,40 @@ test "random cleanups often leave DNA in a dry well" {
       .filled_by(30, seed => run_random_cleanup(u64(seed)))
       .count(has_dried_dna => has_dried_dna)
     >= 10
+}
+
+// ## Parked tips
+
+// The scripts above seldom come back for a used tip. Returns how often this one did.
+fn run_random_parking(seed: u64) -> Int {
+  var rng = random.new(seed), deck = Deck.new(), model = Model {}, reuses = 0
+  racks: List<Command> = [:place_rack(4, :tips200), :place_rack(5, :tips1000)]
+  for command in layout() + racks { expect model.run_with(edit deck, command) }
+  for _ in 0..200 {
+    command: Command = if model.tips.is_empty() {
+      :pick_up(random_place(edit rng, model), [1, 2, 3, 8][rng.below(4)])
+    } else {
+      match rng.below(20) {
+        0 => :drop
+        1 => :blow_out
+        2..=7 => :move(likely_move(edit rng, model))
+        else => :put_back(random_place(edit rng, model))
+      }
+    }
+
+    is_pickup = model.run_with(edit deck, command) and command is :pick_up(_, _)
+    if is_pickup and model.tips.any(tip => not tip.amounts.is_empty()) { reuses += 1 }
+  }
+
+  model.expect_all_wells(edit deck)
+  for slot in 1..=5 { expect model.run_with(edit deck, :discard(slot)) }
+  reuses
+}
+
+test "the robot agrees with the model on a script that parks its tips" (seed: u64) {
+  _ = run_random_parking(seed)
+}
+
+test "scripts that park their tips often pick up used ones" {
+  expect List.filled_by(10, seed => run_random_parking(u64(seed))).sum() >= 50
 }

@@ -84,8 +84,8 @@ fn pool_thousands_of_samples(edit client: Client) {
 
 // Every well that gets some of the pool has thousands of ingredients.
 fn spread_until_memory_is_short(edit client: Client) {
-  client.perform(["PLACE 1 tips200", "PICKUP 1:A1", "DISCARD 1", "DRAW 12:A1 200"])
-  for slot in 1..=11 {
+  client.perform(["PLACE 10 tips200", "PICKUP 10:A1", "DRAW 12:A1 200"])
+  for slot in 1..=9 {
     client.perform(["PLACE {slot} flat384"])
     for step in 0..48 {
       reply = client.send("DISPENSE {slot}:{first_well(step)} 0.3")
@@ -117,7 +117,8 @@ fn main() {
     if not client.send(request).starts_with("ERR memory") { panic("{request} ignored the limit") }
   }
 
-  // A full server still reports, and discarding a plate lets the work go on.
+  // A full server still parks tips and reports, and discarding a plate lets the work go on.
+  client.perform(["RETURN 10:A1", "PICKUP 10:A1"])
   if client.report("TIPS").size != 8 * (1 + plate_count * 384) { panic("the tips lost a sample") }
   client.perform(["DISCARD 1", "PLACE 1 flat384", "DISPENSE 1:A1 0.3", "DROP"])
   for slot in 1..=12 { _ = client.send("DISCARD {slot}") }
