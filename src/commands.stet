@@ -62,11 +62,21 @@ pub fn run(edit deck: Deck, command: Command) {
     else => rules.keeps_magnets(old deck, deck)
   }
 
+  claim match command {
+    :pick_up(first, count) => succeeds == rules.can_take_tips(first, count, old deck)
+      and (if succeeds { rules.takes_tips(first, count, old deck, deck) })
+    :return_tips(first) => succeeds == rules.can_return_tips(first, old deck)
+      and (if succeeds { rules.returns_tips(first, old deck, deck) })
+      and rules.tips_on(deck) == rules.tips_on(old deck)
+    :discard(_) | :reset => true
+    else => rules.keeps_racks(old deck, deck)
+  }
+
   claim if command is not :load(_, _, _, _) | :reset { identical(deck.loaded, old deck.loaded) }
 
   // No command swaps a used tip or well for a clean one.
   claim rules.keeps_tip_traces(old deck.tips, deck.tips)
-    or (command is :drop_tips | :reset and deck.tips.is_empty())
+    or (command is :drop_tips | :return_tips(_) | :reset and deck.tips.is_empty())
   claim if succeeds {
     match command {
       :discard(slot) =>

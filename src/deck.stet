@@ -51,8 +51,9 @@ pub type Deck {
     if fails { identical(self, old self) }
   }
 
-  // The only way to get a clean tip is to drop them all, and a clean well, to discard its plate.
-  claim every method except [drop_tips] { rules.keeps_tip_traces(old @tips, @tips) }
+  // A clean tip only comes with a new rack, and a clean well with a new plate.
+  claim every method except [drop_tips, return_tips] { rules.keeps_tip_traces(old @tips, @tips) }
+  claim every method except [discard, pick_up, return_tips] { rules.keeps_racks(old self, self) }
   claim every method except [discard] { rules.keeps_plates(old self, self) }
 
   // Only a step can bring samples together, and `pipette` claims which steps do.
@@ -279,6 +280,7 @@ pub fn Deck.set_magnet(edit self, slot: SlotNumber, is_on: Bool) {
 
 // Takes tips from one column of a rack, starting at `first`.
 pub fn Deck.pick_up(edit self, first: Address, count: TipCount) {
+  claim succeeds == rules.can_take_tips(first, count, old self)
   claim if succeeds { rules.takes_tips(first, count, old self, self) }
 
   if not @tips.is_empty() { fail Reason.has_tips }
@@ -286,7 +288,12 @@ pub fn Deck.pick_up(edit self, first: Address, count: TipCount) {
 
   var rack = copy before, tips = List<Tip>()
   for index in 0..count {
-    invariant rules.is_taken(first.position, index, before, rack)
+    invariant tips.size == index and rules.differ_by(tips, first.position, rack, before)
+    invariant index == 0 or rules.has_places(before, first.position, index, are_filled: true)
+    invariant every measure: Measure {
+      rack.quantity(measure) + tips.sum(each => each.liquid.quantity(measure))
+        == before.quantity(measure)
+    }
 
     place = first.rows_down(index) else fail Refusal { reason: :reach, tip: index + 1 }
     tip = rack.take_tip(place.position) catch reason {
@@ -302,12 +309,24 @@ pub fn Deck.pick_up(edit self, first: Address, count: TipCount) {
 
 // Puts all the tips in one column of a rack, starting at `first`, with whatever they hold.
 pub fn Deck.return_tips(edit self, first: Address) {
+  claim succeeds == rules.can_return_tips(first, old self)
+  claim if succeeds { rules.returns_tips(first, old self, self) }
+  claim rules.tips_on(self) == rules.tips_on(old self)
+
   if @tips.is_empty() { fail Reason.no_tips }
   :rack(before) = @slots[first.slot - 1] else fail Reason.no_rack
   if @tips.any(tip => tip.model != before.model) { fail Reason.size }
 
   var rack = copy before
   for index, tip in @tips {
+    invariant rules.differ_by(@tips[..index], first.position, before, rack)
+    invariant index == 0 or rules.has_places(before, first.position, index, are_filled: false)
+    invariant rules.tips_in(rack) == rules.tips_in(before) + index
+    invariant every measure: Measure {
+      rack.quantity(measure)
+        == before.quantity(measure) + @tips[..index].sum(each => each.liquid.quantity(measure))
+    }
+
     place = first.rows_down(index) else fail Refusal { reason: :reach, tip: index + 1 }
     rack.put_tip(place.position, tip) catch reason {
       fail Refusal { reason, tip: index + 1, well: place }

@@ -52,21 +52,12 @@ pub fn Rack.volume(self) -> Int {
   @places.value.sum(place => if place is some(tip) { tip.liquid.volume } else { 0 })
 }
 
-pub spec fn Rack.has_tip(self, position: Position) -> Bool {
-  position.row < rows and @places.value.get(position.column * rows + position.row) is some(some(_))
-}
-
 fn index_of(position: Position) -> Size {
   if position.row >= rows or position.column >= columns { fail Reason.reach }
   position.column * rows + position.row
 }
 
 pub fn Rack.take_tip(edit self, position: Position) -> Tip {
-  claim succeeds == (old self).has_tip(position)
-  claim every each: Position {
-    @has_tip(each) == ((old self).has_tip(each) and each != position)
-  }
-
   index = index_of(position)
   @places.edit_value(places => places[index].take()) else fail Reason.used
 }
