@@ -76,7 +76,7 @@ A command's reply is `OK`, and a report's is `OK n` followed by n lines. A refus
 | `trough1` | 1 | a flat tray | 189 mL |
 | `tips20`, `tips200`, `tips1000` | 8 × 12 | tips | 20, 200 or 1,000 µL |
 
-A run can have 20,000 different samples and reagents. Time and memory grow with the size of a pool: pooling 3,840 samples takes about a second, and all 20,000 about 20 seconds. A plate with that largest pool in all 384 wells takes 400 MB, or 800 MB if every sample has DNA. `STET_MEMORY=2G` limits the server's memory, and near the limit it replies `ERR memory`.
+A run can have 20,000 different samples and reagents. Time and memory grow with the size of a pool: pooling 3,840 samples takes about a second, and all 20,000 about 20 seconds. A plate with that largest pool in all 384 wells takes 400 MB, or 800 MB if every sample has DNA. A rack with it in 96 returned tips takes a quarter of that. `STET_MEMORY=2G` limits the server's memory, and near the limit it replies `ERR memory`.
 
 Each ingredient is counted in whole nanoliters. Repeated small draws from a large pool round the same way, so one sample's amount can drift, though the totals are exact. After 1,000 draws of 1 µL from a pool with 5 µL each of 3,840 samples, reports show 4 to 5 µL where 4.74 is right.
 
@@ -139,7 +139,7 @@ These aren't modeled, so a script that passes here can still fail at the bench:
 - **Imperfect binding.** A well's DNA is all bound or all free. Beads never fill up, and none escape the magnet.
 
 ## What's proved
-These hold for every deck and every command, once its line has been parsed. src/rules.stet defines the terms of the claims. A *step* is a `DRAW`, a `DISPENSE` or a `MIX`. A rule on which wells a tip may enter also covers dispensing from above.
+These hold for every deck and every command, once its line has been parsed. src/rules.stet defines the terms of the claims. A *step* is a `DRAW`, a `DISPENSE` or a `MIX`. A rule on which wells a tip may enter also covers dispensing from above. Where liquid, DNA or beads are added up, the tips include those in racks.
 
 **Liquid**
 - The wells, the tips and the waste always add up to what was loaded, to the nanoliter, in all and for each ingredient. Only loading or a `RESET` changes that total, and each portion that is loaded goes into its own well and is counted once.
@@ -157,6 +157,12 @@ These hold for every deck and every command, once its line has been parsed. src/
 - A tip that dispenses from above gains no trace.
 - A dispense is accepted with `ABOVE` exactly when it is without, and leaves every well just the same.
 
+**Tips and racks**
+- `RETURN` is accepted exactly when the head has tips, the slot has a rack of their model, and each tip's place is on the rack and empty. `PICKUP` is accepted exactly when the head is empty, and each place is on a rack and has a tip.
+- `RETURN` neither makes nor loses a tip, and never puts one where there is another. It puts back all the tips, or none.
+- Both move each tip between the head and its own place just as it is, with its liquid, DNA, beads and traces. No other place changes.
+- A new rack is full of clean tips. Until it's discarded or the deck is reset, only `PICKUP` and `RETURN` change it.
+
 **Steps**
 - A refused command leaves the deck exactly as it was, so if one tip can't perform a step, none does.
 - In an accepted step, every tip with a volume has a well under it. A draw or a dispense moves just that volume between the two, and a mix leaves both volumes as they were. The other tips, the other wells and the waste don't change.
@@ -171,13 +177,12 @@ These hold for every deck and every command, once its line has been parsed. src/
 
 **Samples and traces**
 - A tip and the well that it enters both end with a trace of all that either had. After a dispense from above, that goes only for the well.
-- No command takes a trace off a tip or swaps the tip for another, except that `DROP` and `RESET` leave the head empty. A well keeps its traces, and a shared reagent or a pool stays one, until its plate is discarded or the deck is reset.
+- No command takes a trace off a tip, on the head or in a rack, or swaps the tip for another. Tips leave the head only by `RETURN`, `DROP` or `RESET`. A well keeps its traces, and a shared reagent or a pool stays one, until its plate is discarded or the deck is reset.
 - A tip with samples stays out of a well that has different ones, and doesn't share a trough with a tip that has, unless it's dispensing into a pool.
 - A well that has a sample gains another only if it's a pool, and then only by a dispense. Only `POOL` makes a pool, and only of the wells that it names.
-- Two samples that are in no well or tip together can first meet only in a pool that is being dispensed into, and on the tips in it. The waste doesn't count.
+- Two samples that are in no well or tip together, even a returned one, can first meet only in a pool that is being dispensed into, and on the tips in it. The waste doesn't count.
 - A well whose liquid has a sample has no trace of one that only came by touch, or was left when the well ran out of both liquid and DNA. A step gives a pool a new sample only if it's in the liquid of a tip that dispenses or mixes there. Both are checked on every step's result, and it's proved that the check refuses nothing else.
 - No two samples are loaded under one name between resets.
-- Tips are picked up clean, and each leaves its place in the rack empty.
 
 ## Where the proofs stop
 - They take the labware's sizes, and the formula for the volume below a height, as given. That a greater height never takes less liquid is proved.
@@ -185,11 +190,11 @@ These hold for every deck and every command, once its line has been parsed. src/
 - They start at a parsed command, and end at the deck. The server can also refuse a safe step with `ERR memory`.
 
 ## What's only tested
-- Reading requests and writing reports, and that a command other than a step, `POOL`, `SHARE` or `MAGNET` reaches the right operation on the deck. That includes turning a `SAMPLE` or a `REAGENT` into one portion for each well of its block.
+- Reading requests and writing reports, and that a command other than a step, `POOL`, `SHARE`, `MAGNET`, `PICKUP` or `RETURN` reaches the right operation on the deck. That includes turning a `SAMPLE` or a `REAGENT` into one portion for each well of its block.
 - How much of each ingredient, and of the DNA and the beads, a whole step moves, and so that a mix really blends the tip's liquid with the well's. Likewise, which samples count as being in a tip's liquid after a step, and which it has only touched.
-- That a valid `PLACE`, `SAMPLE`, `REAGENT`, `POOL` or `PICKUP` is accepted, and which reason, tip and well a refusal gives. That includes `ERR foreign` giving way to every other refusal, and `ABOVE` not changing the reason.
+- That a valid `PLACE`, `SAMPLE`, `REAGENT` or `POOL` is accepted, and which reason, tip and well a refusal gives. That includes `ERR foreign` giving way to every other refusal, and `ABOVE` not changing the reason.
 - That a reagent's name is always loaded the same way.
 - The formulas that turn a well's shape into its capacity and heights, which are compared with a sum of thin slices at every micrometer.
 - Callers that act at the same time, and the built server with a pool of 3,072 samples and too little memory.
 
-Random scripts are compared with a plain model, which shares no code with the robot. They have every command that changes the deck, every model of labware and seven heights, and they often aim at a limit or a nanoliter past it. After each accepted command, they compare the amount of every ingredient in the tips, the waste and the wells that changed.
+Random scripts are compared with a plain model, which shares no code with the robot. They have every command that changes the deck, every model of labware and seven heights, and they often aim at a limit or a nanoliter past it. After each accepted command, they compare the amount of every ingredient in the tips on the head, the waste and the wells that changed, and each rack's count of tips.
