@@ -139,18 +139,20 @@ These aren't modeled, so a script that passes here can still fail at the bench:
 - **Imperfect binding.** A well's DNA is all bound or all free. Beads never fill up, and none escape the magnet.
 
 ## What's proved
-These hold for every deck and every command, once its line has been parsed. src/rules.stet defines the terms of the claims. A *step* is a `DRAW`, a `DISPENSE` or a `MIX`. A rule on which wells a tip may enter also covers dispensing from above. Where liquid, DNA or beads are added up, the tips include those in racks.
+These hold for every deck and every command, once its line has been parsed. src/rules.stet defines the terms of the claims.
+- A *step* is a `DRAW`, a `DISPENSE` or a `MIX`. A rule on which wells a tip may enter also covers dispensing from above.
+- A well or a tip *holds* a sample that was loaded, drawn or poured into it, however diluted, until it has neither liquid nor DNA. It *has* a sample if it holds it, or has any trace of it.
+- Where liquid, DNA or beads are added up, the tips include those in racks.
 
 **Liquid**
-- The wells, the tips and the waste always add up to what was loaded, to the nanoliter, in all and for each ingredient. Only loading or a `RESET` changes that total, and each portion that is loaded goes into its own well and is counted once.
-- When liquid is split, each ingredient's part is less than a nanoliter from its exact share.
+- The wells, the tips and the waste always add up to what was loaded, to the nanoliter, in all and for each ingredient. Only `SAMPLE`, `REAGENT` and `RESET` change that total, and loading adds to it just what it adds to the wells. That these are the amounts you typed is only tested.
+- When liquid is split, each ingredient's part is less than a nanoliter from its exact share. For DNA and beads that the magnet doesn't keep, it's less than a thousandth of a ng or µg. This is proved of the arithmetic, and it's only tested that a step moves those parts. The rounding can add up over many samples or many draws.
 - No well or tip holds more than its capacity.
 
 **DNA, beads and the magnet**
 - The wells, the tips and the waste always add up to what was loaded, to the thousandth, for the beads and for each sample's DNA.
 - A well or a tip that has a sample's DNA holds that sample, so the rules on samples below cover its DNA.
-- When liquid is split, the DNA and the beads that aren't kept back are each less than a thousandth from their exact share.
-- No step leaves a well on the magnet with fewer beads than it had, or with less of any DNA that was bound. That DNA which isn't bound does go with the liquid is only tested.
+- No step leaves a well on the magnet with fewer beads than it had, or with less of any DNA that was bound just before that step. DNA isn't proved to stay bound. At just a third of binder, one draw's rounding can set it free for the next, as REVIEWS.md shows.
 - `MAGNET` is accepted exactly when its slot has a plate. It switches that magnet as asked, and moves nothing. A magnet is off for a new plate, and no other command switches it while the plate is there.
 
 **Dispensing from above**
@@ -160,7 +162,7 @@ These hold for every deck and every command, once its line has been parsed. src/
 **Tips and racks**
 - `RETURN` is accepted exactly when the head has tips, the slot has a rack of their model, and each tip's place is on the rack and empty. `PICKUP` is accepted exactly when the head is empty, and each place is on a rack and has a tip.
 - `RETURN` neither makes nor loses a tip, and never puts one where there is another. It puts back all the tips, or none.
-- Both move each tip between the head and its own place just as it is, with its liquid, DNA, beads and traces. No other place changes.
+- `RETURN` and `PICKUP` move each tip between the head and its own place just as it is, with its liquid, DNA, beads and traces. No other place changes.
 - A new rack is full of clean tips. Until it's discarded or the deck is reset, only `PICKUP` and `RETURN` change it.
 
 **Steps**
@@ -178,20 +180,22 @@ These hold for every deck and every command, once its line has been parsed. src/
 **Samples and traces**
 - A tip and the well that it enters both end with a trace of all that either had. After a dispense from above, that goes only for the well.
 - No command takes a trace off a tip, on the head or in a rack, or swaps the tip for another. Tips leave the head only by `RETURN`, `DROP` or `RESET`. A well keeps its traces, and a shared reagent or a pool stays one, until its plate is discarded or the deck is reset.
-- A tip with samples stays out of a well that has different ones, and doesn't share a trough with a tip that has, unless it's dispensing into a pool.
+- If a tip and the well that it enters both have samples, they have just the same ones. So do two tips with samples in one trough. The exception is a dispense into a pool.
 - A well that has a sample gains another only if it's a pool, and then only by a dispense. Only `POOL` makes a pool, and only of the wells that it names.
-- Two samples that are in no well or tip together, even a returned one, can first meet only in a pool that is being dispensed into, and on the tips in it. The waste doesn't count.
-- A well whose liquid has a sample has no trace of one that only came by touch, or was left when the well ran out of both liquid and DNA. A step gives a pool a new sample only if it's in the liquid of a tip that dispenses or mixes there. Both are checked on every step's result, and it's proved that the check refuses nothing else.
+- Two samples can first meet only in a pool that is being dispensed into, and on the tips in it. This covers tips in racks, but not the waste.
+- No sample is carried over. A well that holds a sample has no trace of one that it doesn't hold, and a step gives a pool a new sample only from a tip that holds it. Both are checked on every step's result, and it's proved that the check refuses nothing else. The check relies on knowing which samples a tip holds and which it has only touched, and that is only tested.
 - No two samples are loaded under one name between resets.
 
 ## Where the proofs stop
 - They take the labware's sizes, and the formula for the volume below a height, as given. That a greater height never takes less liquid is proved.
-- They cover calls that return, so they don't rule out a panic. Indexes and sums that aren't proved safe are checked at run time. A command runs on a draft of the deck, so a failed check ends only that connection.
+- They don't rule out an internal error. Indexes and sums that aren't proved safe are checked at run time, and a failed check closes that caller's connection and leaves the deck as it was.
 - They start at a parsed command, and end at the deck. The server can also refuse a safe step with `ERR memory`.
 
 ## What's only tested
-- Reading requests and writing reports, and that a command other than a step, `POOL`, `SHARE`, `MAGNET`, `PICKUP` or `RETURN` reaches the right operation on the deck. That includes turning a `SAMPLE` or a `REAGENT` into one portion for each well of its block.
-- How much of each ingredient, and of the DNA and the beads, a whole step moves, and so that a mix really blends the tip's liquid with the well's. Likewise, which samples count as being in a tip's liquid after a step, and which it has only touched.
+Besides the parts named above:
+- Reading requests and writing reports.
+- That `PLACE`, `SAMPLE`, `REAGENT`, `BLOWOUT`, `DROP`, `DISCARD` and `RESET` do all that you asked, such as giving each well of a block its own sample.
+- That a mix really blends the tip's liquid with the well's.
 - That a valid `PLACE`, `SAMPLE`, `REAGENT` or `POOL` is accepted, and which reason, tip and well a refusal gives. That includes `ERR foreign` giving way to every other refusal, and `ABOVE` not changing the reason.
 - That a reagent's name is always loaded the same way.
 - The formulas that turn a well's shape into its capacity and heights, which are compared with a sum of thin slices at every micrometer.
