@@ -18,9 +18,9 @@ fn bench(then: [Str]) -> Deck {
   deck
 }
 
-// Also has 50 µL of ampure in with ann. The tip that added it is still on the head.
-fn bench_after_binding(then: [Str]) -> Deck {
-  var deck = bench(["PICKUP 1:A1 1", "DRAW 2:A1 50", "DISPENSE 3:A1 50"])
+// Also has this much ampure in with ann. The tip that added it is still on the head.
+fn bench_with_beads(volume: Str, then: [Str]) -> Deck {
+  var deck = bench(["PICKUP 1:A1 1", "DRAW 2:A1 {volume}", "DISPENSE 3:A1 {volume}"])
   perform(edit deck, then)
   deck
 }
@@ -79,8 +79,11 @@ test "DNA goes with the liquid to the nearest thousandth, and leaves no trace" {
 }
 
 test "beads come with their reagent, and go with the liquid into the waste" {
-  var deck =
-    bench_after_binding(["DRAW 3:A1 90", each("BLOWOUT", "DROP"), "REAGENT 2:A1 ampure 1.5 BEADS"])
+  var deck = bench_with_beads("50", [
+    "DRAW 3:A1 90",
+    each("BLOWOUT", "DROP"),
+    "REAGENT 2:A1 ampure 1.5 BEADS",
+  ])
   expect listed(edit deck, "WASTE") == "beads 45, dna ann 450, reagent ampure 45, sample ann 45"
   expect ingredients(edit deck, "2:A1") == "beads 4951.5, reagent ampure 4951.5"
   expect ingredients(edit deck, "2:A2") == "reagent ethanol 5000"
@@ -113,8 +116,9 @@ test "any other refusal outranks a reagent's kind, and a refused line doesn't se
 // ## The magnet
 
 test "the magnet shows in DECK, and a plate's beads and DNA are discarded with it, even when dry" {
-  var deck =
-    bench_after_binding(["DRAW 3:A1 90", "BLOWOUT", "MAGNET 3 ON", "MAGNET 3 ON", "MAGNET 4 OFF"])
+  var deck = bench_with_beads("50", [
+    "DRAW 3:A1 90", "BLOWOUT", "MAGNET 3 ON", "MAGNET 3 ON", "MAGNET 4 OFF",
+  ])
   expect send(edit deck, "DECK").lines()[2..].join(", ")
     == "slot 2 trough12, slot 3 pcr96 magnet, slot 4 pcr96"
   perform(edit deck, ["DRAW 3:A1 10 AT 0", "DISCARD 3"])
@@ -141,7 +145,7 @@ test "a magnet needs a plate" {
 // ## Bound DNA
 
 test "a whole cleanup takes the DNA to a new plate, and none of it to the waste" {
-  var deck = bench_after_binding(["MAGNET 3 ON", "DRAW 3:A1 90", "DROP"])
+  var deck = bench_with_beads("50", ["MAGNET 3 ON", "DRAW 3:A1 90", "DROP"])
   perform(edit deck, ["PICKUP 1:B1 1", "DRAW 2:A2 190", "DISPENSE 3:A1 190 ABOVE", "DRAW 3:A1 196"])
   perform(edit deck, ["DROP", "MAGNET 3 OFF", "PICKUP 1:C1 1", "DRAW 2:A3 36", "DISPENSE 3:A1 36"])
   perform(edit deck, ["MIX 3:A1 30", "MAGNET 3 ON", "DRAW 3:A1 30", "DISPENSE 4:A1 30"])
@@ -202,7 +206,7 @@ test "in a trough, DNA is bound for all the tips or for none, however the first 
 }
 
 test "a mix on the magnet draws no beads or bound DNA, and gives back part of the tip's" {
-  var deck = bench_after_binding(["DRAW 3:A1 20", "MAGNET 3 ON", "MIX 3:A1 20"])
+  var deck = bench_with_beads("50", ["DRAW 3:A1 20", "MAGNET 3 ON", "MIX 3:A1 20"])
   expect listed(edit deck, "TIPS") == "beads 5, dna ann 50, reagent ampure 10, sample ann 10"
   expect ingredients(edit deck, "3:A1") == "beads 45, dna ann 450, reagent ampure 40, sample ann 40"
   perform(edit deck, ["DROP", "MAGNET 2 ON", "PICKUP 1:A2", "DRAW 2:A1 100"])
@@ -245,6 +249,48 @@ test "a dry pool holds even its samples that have no DNA, until the DNA has left
   perform(edit deck, ["DISPENSE 4:A1 10", "DRAW 3:A1 10 AT 0", "DROP", "SAMPLE 3:C1 cy 10"])
   perform(edit deck, ["PICKUP 1:C1 1", "DRAW 3:C1 5"])
   expect send(edit deck, "DISPENSE 3:A1 5") == "ERR carryover well=3:A1"
+}
+
+// ## Just a third of binder
+
+test "DNA stays bound though a draw leaves a report with under a third of binder" {
+  var deck = bench_with_beads("25", ["MAGNET 3 ON", "DRAW 3:A1 50"])
+  expect ingredients(edit deck, "3:A1")
+    == "beads 25, dna ann 500, reagent ampure 8.333, sample ann 16.667"
+  perform(edit deck, ["DRAW 3:A1 25 AT 0", "DROP"])
+  expect listed(edit deck, "WASTE") == "reagent ampure 25, sample ann 50"
+}
+
+test "the supernatant can be taken off in any two draws" {
+  first = each(1..75)
+  var deck = bench_with_beads("25", ["MAGNET 3 ON"])
+  perform(edit deck, ["DRAW 3:A1 {first}", "DRAW 3:A1 {75 - first} AT 0", "DROP"])
+  expect listed(edit deck, "WASTE") == "reagent ampure 25, sample ann 50"
+}
+
+test "a liquid that binds still does after it's moved in two portions" {
+  var deck = bench_with_beads("25", ["DRAW 3:A1 25", "DISPENSE 4:A1 25", "DRAW 3:A1 10"])
+  perform(edit deck, ["DISPENSE 4:A1 10", "MAGNET 4 ON", "DRAW 4:A1 35 AT 0"])
+  expect listed(edit deck, "TIPS") == "reagent ampure 11.666, sample ann 23.334"
+}
+
+test "DNA stays free though a draw leaves a report with a third of binder" {
+  var deck = bench_with_beads("24.999", ["MAGNET 3 ON", "DRAW 3:A1 71.999"])
+  expect ingredients(edit deck, "3:A1")
+    == "beads 24.999, dna ann 20, reagent ampure 1, sample ann 2"
+  perform(edit deck, ["DRAW 3:A1 3 AT 0"])
+  expect listed(edit deck, "TIPS") == "dna ann 500, reagent ampure 24.999, sample ann 50"
+}
+
+test "water frees bound DNA, and ethanol binds it again" {
+  var deck = bench_with_beads("25", ["MAGNET 3 ON", "DRAW 3:A1 50", "DROP"])
+  perform(edit deck, ["PICKUP 1:B1 1", "DRAW 2:A3 5", "DISPENSE 3:A1 5", "DRAW 3:A1 12"])
+  expect listed(edit deck, "TIPS")
+    == "dna ann 200, reagent ampure 3.333, reagent water 2, sample ann 6.667"
+  perform(edit deck, ["DROP", "PICKUP 1:C1 1", "DRAW 2:A2 2", "DISPENSE 3:A1 2"])
+  perform(edit deck, ["DRAW 3:A1 20 AT 0"])
+  expect listed(edit deck, "TIPS")
+    == "reagent ampure 5, reagent ethanol 2, reagent water 3, sample ann 10"
 }
 
 // ## Bad lines
