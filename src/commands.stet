@@ -62,6 +62,13 @@ pub fn run(edit deck: Deck, command: Command) {
     else => rules.keeps_magnets(old deck, deck)
   }
 
+  // Bound DNA stays bound until something is added, or is drawn with the magnet off.
+  claim match command {
+    :load(_, _, _, _) => true
+    :pipette(step) if not rules.draws_on_magnet(step, old deck) => true
+    else => rules.keeps_dna_bound(old deck, deck)
+  }
+
   claim match command {
     :pick_up(first, count) => succeeds == rules.can_take_tips(first, count, old deck)
       and (if succeeds { rules.takes_tips(first, count, old deck, deck) })

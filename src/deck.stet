@@ -72,6 +72,9 @@ pub type Deck {
   // A magnet is off for a new plate, and stays as a caller set it until the plate is discarded.
   claim every method except [discard, set_magnet] { rules.keeps_magnets(old self, self) }
 
+  // Only loading or a step can free DNA, and `pipette` claims that a draw on the magnet doesn't.
+  claim every method except [load, pipette] { rules.keeps_dna_bound(old self, self) }
+
 pub fn Deck.new() -> Deck {
   Deck {
     slots: List.filled(address.slot_count, Slot.vacant),
@@ -388,6 +391,7 @@ pub fn Deck.pipette(edit self, step: Step) {
   claim if succeeds { rules.pools_only_what_is_poured(step, old self, self) }
   claim rules.keeps_reagents_pure(old self, self)
   claim rules.keeps_pellets(old self, self)
+  claim if rules.draws_on_magnet(step, old self) { rules.keeps_dna_bound(old self, self) }
   claim rules.spares_tips_above(step, old self, self)
 
   slot = step.address.slot

@@ -464,6 +464,26 @@ pub spec fn keeps_pellets(before: Deck, after: Deck) -> Bool {
   }
 }
 
+pub spec fn draws_on_magnet(step: Step, deck: Deck) -> Bool {
+  step.action is :draw(_) and has_magnet(deck.slots[step.address.slot - 1])
+}
+
+// A well whose DNA was bound still has it all, and it's still bound, so the same goes for the next
+// draw, and for any number after that.
+pub spec fn keeps_dna_bound(before: Deck, after: Deck) -> Bool {
+  every index, slot in before.slots {
+    if slot is :plate(plate) and after.slots[index] is :plate(later) {
+      every at, well in plate.wells {
+        if is_bound(well.liquid) {
+          later.wells.get(at) is some(changed) and is_bound(changed.liquid) and every solid: Solid {
+            changed.liquid.solids.mass(solid) >= well.liquid.solids.mass(solid)
+          }
+        }
+      }
+    }
+  }
+}
+
 // ## Which steps are accepted
 
 // There's a volume for each tip on the head, and those that go down are over the plate.
