@@ -129,7 +129,11 @@ This script cleans up a column of eight samples. Send it as it is, and each comm
 
 - Reports give DNA in nanograms and beads in micrograms, as `dna lib-C1 375` and `beads 50`. Both are counted in whole thousandths, take up no volume and leave no trace. `TOTALS` counts only liquid.
 - They go with the liquid in proportion, except on the magnet. There a `DRAW`, or the drawing half of a `MIX`, takes no beads and no bound DNA. The magnet never acts on what's in a tip.
-- All of a well's DNA is *bound* if, before the step, the well has beads and binders make up at least a third of its volume. So ethanol keeps DNA on the beads, and water sets it free.
+- All of a well's DNA is *bound* if, before the step, the well has beads and its liquid *binds*. So ethanol keeps DNA on the beads, and water sets it free.
+  - A binder that you load binds, and a sample or a plain reagent doesn't.
+  - When liquid is split, both parts are as the whole was, whatever their reports show. Going into a dry well or tip doesn't change it.
+  - Two liquids that bind make a blend that binds, and two that don't make one that doesn't.
+  - If only one binds, the blend binds when binders are at least a third of it, in whole nanoliters. Rounding in an earlier split can still decide this, so leave a margin when you dilute a blend.
 - A well that's drawn dry but keeps some DNA still holds its samples, so its eluate can be pooled.
 
 These aren't modeled, so a script that passes here can still fail at the bench:
@@ -152,7 +156,9 @@ These hold for every deck and every command, once its line has been parsed. src/
 **DNA, beads and the magnet**
 - The wells, the tips and the waste always add up to what was loaded, to the thousandth, for the beads and for each sample's DNA.
 - A well or a tip that has a sample's DNA holds that sample, so the rules on samples below cover its DNA.
-- No step leaves a well on the magnet with fewer beads than it had, or with less of any DNA that was bound just before that step. DNA isn't proved to stay bound. At just a third of binder, one draw's rounding can set it free for the next, as REVIEWS.md shows.
+- No step leaves a well on the magnet with fewer beads than it had, or with less of any DNA that was bound just before that step.
+- DNA that's bound is still bound after a draw on the magnet, and after any command that isn't a step or a load, so no number of such draws takes any of it.
+- Loading, splitting and blending follow the rules above on which liquids bind. This is proved of the arithmetic, and it's only tested that a command blends the right liquids.
 - `MAGNET` is accepted exactly when its slot has a plate. It switches that magnet as asked, and moves nothing. A magnet is off for a new plate, and no other command switches it while the plate is there.
 
 **Dispensing from above**

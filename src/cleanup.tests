@@ -293,6 +293,20 @@ test "water frees bound DNA, and ethanol binds it again" {
     == "reagent ampure 5, reagent ethanol 2, reagent water 3, sample ann 10"
 }
 
+test "a mix with an empty tip leaves DNA as it was, and so does putting a draw back" {
+  (beads, drawn, is_bound) = each(("25", "50", true), ("24.999", "71.999", false))
+  var deck = bench_with_beads(beads, ["MAGNET 3 ON", "DRAW 3:A1 {drawn}", "BLOWOUT"])
+  perform(edit deck, ["MIX 3:A1 1.5", "DRAW 3:A1 1.5", "DISPENSE 3:A1 1.5", "DRAW 3:A1 1.5"])
+  expect listed(edit deck, "TIPS").contains("dna ann") == not is_bound
+}
+
+test "a sample that is loaded onto beads is bound from just a third of binder" {
+  (volume, is_bound) = each(("50", true), ("50.001", false))
+  var deck = bench(["PICKUP 1:A1 1", "DRAW 2:A1 25", "DISPENSE 4:A1 25", "MAGNET 4 ON"])
+  perform(edit deck, ["SAMPLE 4:A1 bob {volume} DNA 500", "DRAW 4:A1 10"])
+  expect listed(edit deck, "TIPS").contains("dna bob") == not is_bound
+}
+
 // ## Bad lines
 
 test "a mass is 0.001 to 1000000, with up to three decimals" {

@@ -36,6 +36,9 @@ pub type Liquid {
   // Those, and whatever was used up or only rubbed off here. Nothing is ever forgotten.
   pub readonly ingredients: Frozen<Set<Ingredient>>,
   pub readonly solids: Solids,
+  // Whether the liquid keeps DNA on beads. This can't be worked out from the amounts, since a split
+  // can round the binders to either side of a third.
+  pub readonly binds: Bool,
 }
   claim @volume == @amounts.value.values().sum()
   claim every ingredient: Ingredient {
@@ -53,6 +56,7 @@ pub fn Liquid.empty() -> Liquid {
     amounts: Frozen.of(Map()),
     ingredients: Frozen.of(Set()),
     solids: Solids.empty(),
+    binds: false,
   }
 }
 
@@ -60,6 +64,7 @@ pub fn Liquid.of(ingredient: Ingredient, volume: Nanoliters, dna: Mass = 0) -> L
   claim result.volume == volume and result.amount(ingredient) == volume
   claim every other: Ingredient { result.has(other) == (other == ingredient) }
   claim result.holds(ingredient) == (volume > 0 or dna > 0)
+  claim result.binds == (ingredient.binding is :binds | :beads)
 
   var amounts = Map<Ingredient, Nanoliters>()
   if volume > 0 or dna > 0 { amounts[ingredient] = volume }
@@ -69,6 +74,7 @@ pub fn Liquid.of(ingredient: Ingredient, volume: Nanoliters, dna: Mass = 0) -> L
     amounts: Frozen.of(amounts),
     ingredients: Frozen.of(Set.of([ingredient])),
     solids: Solids.of(beads, ingredient, dna),
+    binds: ingredient.binding is not :plain,
   }
 }
 
@@ -149,17 +155,28 @@ pub fn Liquid.holds_sample(self) -> Bool {
   @amounts.value.any((ingredient, _) => ingredient.kind is :sample)
 }
 
-// Whether there are beads, and binders are at least a third of the volume.
-pub fn Liquid.binds_dna(self) -> Bool {
+pub fn Liquid.is_dna_bound(self) -> Bool {
   claim result == rules.is_bound(self)
 
-  if @solids.mass(:beads) == 0 { return false }
+  @binds and @solids.mass(:beads) > 0
+}
+
+// Whether the two would bind if they were poured together.
+fn Liquid.binds_with(self, other: Liquid) -> Bool {
+  if other.volume == 0 { return @binds }
+  if @volume == 0 or @binds == other.binds { return other.binds }
+  3 * (@binder_volume() + other.binder_volume()) >= @volume + other.volume
+}
+
+fn Liquid.binder_volume(self) -> Int {
+  claim result == rules.binder_volume(self)
+
   var binders = 0
   for ingredient, amount in @amounts.value {
     if ingredient.binding is not :plain { binders += amount }
   }
 
-  3 * binders >= @volume
+  binders
 }
 
 // Whether the ingredient's name is here with another binding.
@@ -197,6 +214,13 @@ pub fn Liquid.add(edit self, other: Liquid) {
     @solids.mass(solid) == old @solids.mass(solid) + other.solids.mass(solid)
   }
 
+  // Rounding can only matter where a liquid that binds meets one that doesn't.
+  claim if other.volume == 0 or other.binds == old @binds { @binds == old @binds }
+  claim if other.volume > 0 and old @volume == 0 { @binds == other.binds }
+  claim if other.volume > 0 and old @volume > 0 and other.binds != old @binds {
+    @binds == (3 * (rules.binder_volume(old self) + rules.binder_volume(other)) >= @volume)
+  }
+
   ingredients = union(@ingredients, other.ingredients)
   if other.amounts.value.is_empty() {
     @solids.add(other.solids)
@@ -217,12 +241,14 @@ pub fn Liquid.add(edit self, other: Liquid) {
     amounts.get_or_insert(ingredient, 0) += amount
   }
 
+  binds = @binds_with(other)
   @solids.add(other.solids)
   self = Liquid {
     volume: @volume + other.volume,
     amounts: Frozen.of(amounts),
     ingredients,
     solids: @solids,
+    binds,
   }
 }
 
@@ -245,7 +271,7 @@ pub fn Liquid.traces(self) -> Liquid {
 
   claim every solid: Solid { result.solids.mass(solid) == 0 }
 
-  Liquid { volume: 0, amounts: Frozen.of(Map()), ingredients: @ingredients, solids: Solids.empty() }
+  Liquid { ..self, volume: 0, amounts: Frozen.of(Map()), solids: Solids.empty() }
 }
 
 // Takes out a portion that has the same makeup, as nearly as whole nanoliters allow. Both parts
@@ -254,6 +280,7 @@ pub fn Liquid.withdraw(edit self, volume: Nanoliters, pellet: Pellet = :nothing)
   require 0 < volume <= @volume
 
   claim result.volume == volume and @volume == old @volume - volume
+  claim result.binds == old @binds and @binds == old @binds
   claim every ingredient: Ingredient {
     @amount(ingredient) + result.amount(ingredient) == old @amount(ingredient)
       and @has(ingredient) == old @has(ingredient)
@@ -318,5 +345,5 @@ pub fn Liquid.withdraw(edit self, volume: Nanoliters, pellet: Pellet = :nothing)
 
   @volume -= volume
   @amounts = Frozen.of(left)
-  Liquid { volume, amounts: Frozen.of(taken), ingredients: @ingredients, solids: carried }
+  Liquid { ..self, volume, amounts: Frozen.of(taken), solids: carried }
 }

@@ -147,6 +147,26 @@ pub data Vessel {
   // How many splits have affected the amounts since they were last compared. The robot may round
   // each by less than a nanoliter.
   splits: Int = 0,
+  // The names in `amounts` that were loaded as binders.
+  binders: Set<Text> = Set(),
+  // This is none if the robot's rounding decides it, until the two are next compared.
+  binds: Bool? = false,
+}
+
+// Call this once the volume and the amounts include what was added.
+fn Vessel.blend(edit self, added: Int, binds: Bool?) {
+  if added == 0 or binds == @binds { return }
+  if added == @volume {
+    @binds = binds
+    return
+  }
+
+  excess = @binders.keys().sum(name => @amounts[name]) - F64(@volume) / 3.0
+  is_clear = excess.abs() >= F64(@splits * @binders.size)
+
+  // If one of the two is in doubt, the blend is too, unless it comes out like the other.
+  has_third = excess >= 0.0
+  @binds = if is_clear and (binds == has_third or @binds == has_third) { has_third } else { none }
 }
 
 fn Vessel.samples(self) -> Set<Text> {
@@ -175,6 +195,8 @@ fn Vessel.pour(edit self, edit target: Vessel, volume: Int, kept: [Text] = []) {
 
   @volume -= volume
   target.volume += volume
+  target.binders.add_all(@binders)
+  target.blend(volume, @binds)
   target.poured.add_all(@poured)
   has_dna = @solids.any((name, mass) => name != "beads" and mass > 0.0)
   if @volume == 0 and not has_dna { @poured.clear() }
@@ -319,6 +341,8 @@ fn Model.after_loading(self, load: Load) -> Model? {
     if kind is :sample { well.poured.add(label) }
     well.volume += volume
     well.amounts.get_or_insert(label, 0.0) += F64(volume)
+    if way != "" { well.binders.add(label) }
+    well.blend(volume, way != "")
     if dna > 0 { well.solids["dna {label.trim_prefix("sample ")}"] = F64(dna) }
     if way == "BEADS" { well.solids.get_or_insert("beads", 0.0) += F64(volume) }
     if kind is :reagent { next.ways[label] = way }
@@ -392,10 +416,7 @@ fn Model.after_safe_move(self, move: Move) -> Model? {
 fn Model.on_magnet(self, spot: Spot) -> List<Text> {
   if not @magnets.has(spot.slot) { return [] }
   well = @wells[spot]
-  binders = well.amounts.keys().filter(name => @ways.get(name) is some("BINDS" | "BEADS"))
-  is_bound =
-    well.solids.has("beads") and binders.sum(name => well.amounts[name]) >= F64(well.volume) / 3.0
-  if is_bound { well.solids.keys() } else { ["beads"] }
+  if well.solids.has("beads") and well.binds == true { well.solids.keys() } else { ["beads"] }
 }
 
 fn Model.after_moving(self, move: Move) -> Model {
@@ -458,9 +479,11 @@ pub fn Model.run_with(edit self, edit deck: Deck, command: Command) -> Bool {
   report = send(edit deck, "TIPS")
   tips = report.split_text("\ntip ").list()[1..]
   expect tips.size == @tips.size
-  for index, tip in tips { @tips[index].expect_report(tip.lines()) }
+  for index, tip in tips {
+    @tips[index].expect_report(tip.lines(), deck.tips[index].liquid.binds)
+  }
 
-  @waste.expect_report(send(edit deck, "WASTE").lines()[1..])
+  @waste.expect_report(send(edit deck, "WASTE").lines()[1..], deck.waste.binds)
   totals = [
     @loaded,
     @wells.values().sum(well => well.volume),
@@ -486,7 +509,8 @@ fn Model.expect_well(edit self, edit deck: Deck, spot: Spot) {
   var well = @well(spot) else panic("there is no such well")
   report = send(edit deck, "WELL {spot.address()}")
   expect report.lines()[1].starts_with("well {spot.address()} {well.role} ")
-  well.expect_report(report.lines()[1..])
+  index = (spot.column - 1) * @plates[spot.slot].rows + spot.row
+  well.expect_report(report.lines()[1..], deck.plate(spot.slot).wells[index].liquid.binds)
   if @wells.has(spot) { @wells[spot] = well }
 }
 
@@ -495,9 +519,9 @@ fn nanoliters(word: Str) -> F64 {
   ((word.to_float() else panic("{word} isn't a volume")) * 1000.0).round()
 }
 
-// Checks a report's heading and its list. The model then takes on the robot's rounding, so that
-// the allowance for it never builds up.
-fn Vessel.expect_report(edit self, lines: [Str]) {
+// Checks a report's heading and its list, and whether the liquid binds, which no report shows. The
+// model then takes on the robot's rounding, so that the allowance for it never builds up.
+fn Vessel.expect_report(edit self, lines: [Str], binds: Bool) {
   volume = lines[0].words().first_where(word => word.starts_with("volume=")) else panic("no volume")
   expect nanoliters(volume.trim_prefix("volume=")) == F64(@volume)
   expect lines[1..].is_sorted()
@@ -516,6 +540,8 @@ fn Vessel.expect_report(edit self, lines: [Str]) {
   expect Set.of(amounts.keys()) == Set.of(@amounts.keys())
   for name, exact in @amounts { expect @is_close(amounts[name], exact) }
   for name, exact in @solids { expect @is_close(solids.get(name) else 0.0, exact) }
+  if @volume > 0 and @binds is some(expected) { expect binds == expected }
+  @binds = binds
   @amounts = amounts
   @solids = solids
   @splits = 0

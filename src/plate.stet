@@ -33,7 +33,7 @@ pub fn Plate.pellet(self, well: Well) -> Pellet {
   }
 
   if not @is_on_magnet { return :nothing }
-  if well.liquid.binds_dna() { :beads_and_dna } else { :beads }
+  if well.liquid.is_dna_bound() { :beads_and_dna } else { :beads }
 }
 
 pub spec fn Plate.quantity(self, measure: Measure) -> Int {

@@ -441,9 +441,7 @@ pub spec fn binder_volume(liquid: Liquid) -> Int {
   })
 }
 
-pub spec fn is_bound(liquid: Liquid) -> Bool {
-  liquid.solids.mass(:beads) > 0 and 3 * binder_volume(liquid) >= liquid.volume
-}
+pub spec fn is_bound(liquid: Liquid) -> Bool { liquid.solids.mass(:beads) > 0 and liquid.binds }
 
 pub spec fn is_in_pellet(plate: Plate, well: Well, solid: Solid) -> Bool {
   plate.is_on_magnet and (solid is :beads or is_bound(well.liquid))

@@ -148,6 +148,11 @@ pub spec fn keeps_pellets(wells: [Well], old_wells: [Well], strokes: [Stroke]) -
   }
 }
 
+pub spec fn binds_as_before(wells: [Well], old_wells: [Well]) -> Bool {
+  wells.size == old_wells.size
+    and every index, well in wells { well.liquid.binds == old_wells[index].liquid.binds }
+}
+
 // Whether a well ends with no samples but those of any tip that brought some, and those that it
 // had, if it had any. `may_pool` lets the pools off.
 pub spec fn has_no_mixup(

@@ -113,6 +113,7 @@ pub fn perform(edit wells: List<Well>, edit tips: List<Tip>, strokes: [Stroke], 
   claim rules.keeps_tip_traces(old tips, tips) and rules.keeps_well_traces(old wells, wells)
 
   claim if succeeds { keeps_pellets(wells, old wells, strokes) }
+  claim if action is :draw(_) { binds_as_before(wells, old wells) }
 
   // No tip draws air, however many share its well.
   claim if succeeds and action is :draw(height) | :mix(height) {
@@ -220,7 +221,7 @@ fn leave_traces(edit wells: List<Well>, tips: [Tip], strokes: [Stroke], arrival:
   claim succeeds == may_enter(old wells, tips, strokes, arrival is :dispensed)
   claim wells.size == (old wells).size
   claim is_conserved(wells, tips, old wells, tips) and keeps_pellets(wells, old wells, [])
-  claim keeps_idle_wells(wells, old wells, strokes)
+  claim keeps_idle_wells(wells, old wells, strokes) and binds_as_before(wells, old wells)
   claim every index, well in wells { well.liquid.volume == (old wells)[index].liquid.volume }
   claim every index, well in wells { well.liquid.holds_same_as((old wells)[index].liquid) }
   claim every index, well in wells {
@@ -317,7 +318,7 @@ fn draw(edit wells: List<Well>, edit tips: List<Tip>, strokes: [Stroke], height:
     is_moved(wells, tips, old wells, old tips, strokes, :draw(height))
   }
 
-  claim keeps_pellets(wells, old wells, strokes)
+  claim keeps_pellets(wells, old wells, strokes) and binds_as_before(wells, old wells)
   claim if succeeds {
     every stroke in strokes { wells[stroke.well].reaches(height) }
   }

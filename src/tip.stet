@@ -42,6 +42,7 @@ pub fn Tip.draw(
       and is_transfer(volume, (old well).liquid, well.liquid, old @liquid, @liquid)
   }
 
+  claim well.liquid.binds == (old well).liquid.binds
   claim every solid: Solid {
     if solids.keeps(pellet, solid) {
       well.liquid.solids.mass(solid) == (old well).liquid.solids.mass(solid)

@@ -49,6 +49,7 @@ pub fn Well.height(self) -> Micrometers {
 // Adds liquid by hand.
 pub fn Well.load(edit self, ingredient: Ingredient, volume: Nanoliters, dna: Mass) {
   claim if succeeds and ingredient.kind is :reagent { @role is :shared }
+  claim rules.joins_no_samples(old @liquid, @liquid)
   claim if succeeds {
     every measure: Measure {
       @liquid.quantity(measure)
