@@ -1,6 +1,7 @@
 // A bead cleanup and its parts, from the caller's side.
 import ./deck { Deck }
 import ./driver { deck_after, ingredients, perform, send }
+import ./units
 
 // Has tips in slot 1, three reagents in 2:A1-A3, ann in 3:A1, and an empty plate in slot 4.
 fn bench(then: [Str]) -> Deck {
@@ -305,6 +306,61 @@ test "a sample that is loaded onto beads is bound from just a third of binder" {
   var deck = bench(["PICKUP 1:A1 1", "DRAW 2:A1 25", "DISPENSE 4:A1 25", "MAGNET 4 ON"])
   perform(edit deck, ["SAMPLE 4:A1 bob {volume} DNA 500", "DRAW 4:A1 10"])
   expect listed(edit deck, "TIPS").contains("dna bob") == not is_bound
+}
+
+// ## A pool's DNA
+
+// The masses on a report's lines of DNA, in thousandths.
+fn dna_masses(edit deck: Deck, request: Str) -> List<Int> {
+  send(edit deck, request).lines().filter(line => line.starts_with("dna ")).map(line => {
+    units.parse_thousandths(line.words().list()[2]) else panic("{line} has no mass")
+  })
+}
+
+// Has a pool in 3:A1, with this volume and mass of each sample from some 384-well plates.
+fn deck_with_pool(plates: Int, volume: Int, mass: Int) -> Deck {
+  var deck = deck_after(["PLACE 3 trough1", "POOL 3:A1"])
+  for plate in 0..plates {
+    perform(edit deck, ["PLACE 2 flat384", "SAMPLE 2:A1-P24 p{plate} {volume} DNA {mass}"])
+    for column in 1..=24 {
+      for row in ["A", "B"] {
+        perform(edit deck, ["PLACE 1 tips20", "PICKUP 1:A1", "DRAW 2:{row}{column} {volume} AT 0"])
+        perform(edit deck, ["DISPENSE 3:A1 {volume} ABOVE", "DROP", "DISCARD 1"])
+      }
+    }
+
+    perform(edit deck, ["DISCARD 2"])
+  }
+
+  perform(edit deck, ["PLACE 1 tips1000", "PICKUP 1:A1 1"])
+  deck
+}
+
+test "a draw from a weak pool gets its share of all the DNA" {
+  (volume, thousandths) = each((8, 3), (10, 4))
+  var deck = bench(["SAMPLE 4:A1-H1 s 10 DNA 0.004", "POOL 2:A4", "PICKUP 1:A1"])
+  perform(edit deck, ["DRAW 4:A1 10 AT 0", "DISPENSE 2:A4 10", "DROP", "PICKUP 1:A2 1"])
+  perform(edit deck, ["DRAW 2:A4 {volume} AT 0"])
+  expect dna_masses(edit deck, "TIPS") == List.filled(thousandths, 1)
+}
+
+test "a microliter of a pool of 384 samples has its share of DNA, when it's drawn or dispensed" {
+  var deck = deck_with_pool(plates: 1, volume: 10, mass: 1)
+  perform(edit deck, ["DRAW 3:A1 1 AT 0"])
+  expect dna_masses(edit deck, "TIPS").sum() == 100
+  perform(edit deck, ["DRAW 3:A1 99 AT 0", "PLACE 4 pcr96", "DISPENSE 4:A1 1"])
+  expect dna_masses(edit deck, "WELL 4:A1").sum() == 100
+}
+
+test "each of 1,000 small draws from a pool of 3,840 samples takes its share of DNA" {
+  set_time_limit(120s)
+  var deck = deck_with_pool(plates: 10, volume: 5, mass: 5)
+  for draws in 1..=1_000 {
+    perform(edit deck, ["DRAW 3:A1 1"])
+    expect deck.tips[0].liquid.solids.masses.value.values().sum() == draws * 1_000
+  }
+
+  expect dna_masses(edit deck, "WELL 3:A1").sum() == 18_200_000
 }
 
 // ## Bad lines
