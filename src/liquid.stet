@@ -308,6 +308,16 @@ pub fn Liquid.withdraw(edit self, volume: Nanoliters, pellet: Pellet = :nothing)
       }
   }
 
+  // However many samples there are, their rounding doesn't add up in the DNA as a whole.
+  claim if pellet is not :beads_and_dna {
+    solids.is_nearest_share(
+      result.solids.total_dna(),
+      (old @solids).total_dna(),
+      volume,
+      old @volume,
+    )
+  }
+
   carried = @solids.withdraw(volume, @volume, pellet)
   if volume == @volume and not @solids.has_dna() {
     whole = replace(edit self, Liquid { ..@traces(), solids: @solids })

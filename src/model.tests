@@ -540,6 +540,12 @@ fn Vessel.expect_report(edit self, lines: [Str], binds: Bool) {
   expect Set.of(amounts.keys()) == Set.of(@amounts.keys())
   for name, exact in @amounts { expect @is_close(amounts[name], exact) }
   for name, exact in @solids { expect @is_close(solids.get(name) else 0.0, exact) }
+
+  // Each split rounds all the DNA together to the nearest thousandth. 0.0001 allows for floats.
+  dna = @solids.keys().filter(name => name != "beads")
+  dna_error = dna.sum(name => (solids.get(name) else 0.0) - @solids[name])
+  expect dna_error.abs() <= F64(@splits) / 2.0 + 0.0001
+
   if @volume > 0 and @binds is some(expected) { expect binds == expected }
   @binds = binds
   @amounts = amounts

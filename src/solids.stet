@@ -44,6 +44,17 @@ pub fn Solids.of(beads: Mass, sample: Ingredient, dna: Mass) -> Solids {
 
 pub fn Solids.mass(self, solid: Solid) -> Mass { @masses.value.get(solid) else 0 }
 
+pub spec fn Solids.total_dna(self) -> Int { dna_in(@masses.value) }
+
+spec fn dna_in(masses: Map<Solid, Mass>) -> Int {
+  masses.entry_list().sum(entry => if entry.key is :dna(_) { entry.value } else { 0 })
+}
+
+// Whether `share` is `total * part / whole` to the nearest whole number, with halves going up.
+pub spec fn is_nearest_share(share: Int, total: Int, part: Int, whole: Int) -> Bool {
+  -whole < 2 * (share * whole - total * part) <= whole
+}
+
 pub fn Solids.has_dna(self) -> Bool {
   claim result == any sample: Ingredient { @mass(:dna(sample)) > 0 }
 
@@ -70,6 +81,10 @@ pub fn Solids.withdraw(edit self, part: Nanoliters, whole: Nanoliters, pellet: P
     } else {
       -whole < result.mass(solid) * whole - old @mass(solid) * part < whole
     }
+  }
+
+  claim if pellet is not :beads_and_dna {
+    is_nearest_share(result.total_dna(), (old self).total_dna(), part, whole)
   }
 
   if @masses.value.is_empty() { return self }
