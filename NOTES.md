@@ -22,6 +22,7 @@
 16. If any of the tips can't be put back, none of them is.
 17. A rack never cleans a tip. It's picked up just as it was returned, with its liquid, DNA, beads and traces.
 18. If a well's DNA is bound, no number of draws on the magnet takes any of it, until something is added.
+19. When liquid is split, the free DNA that goes with it is less than a thousandth from exact, for each sample and in all.
 
 ## Other rules
 - A tip touches every well that it draws from, dispenses into or mixes, however low the liquid is. Both then have a trace of all that either had.
@@ -43,7 +44,7 @@
 - Each sample needs a name of its own, which stays taken until a reset.
 - A reagent's name is always loaded the same way until a reset: plain, `BINDS` or `BEADS`. `ERR kind` names no well, and any other refusal comes first. A refused line settles nothing, and a sample with a binder's name isn't a binder.
 - DNA and beads aren't ingredients. They take up no volume, leave no trace, and don't count toward the 20,000 samples and reagents. So beads are never foreign to a shared well, though the reagent that brought them can be.
-- Except on the magnet, DNA and beads go with the liquid in proportion, to the nearest thousandth. Tips that share a trough take their parts one after another.
+- Except on the magnet, DNA and beads go with the liquid in proportion. The beads, and all the DNA together, are each rounded to the nearest thousandth, with halves going up. Any samples may get the odd thousandths, but the same script always gives the same answer. Tips that share a trough take their parts one after another.
 - Whether DNA is *bound* goes by the well before the step, for every tip in a trough.
 - README.md's rules on which blends bind also cover loading onto a well's liquid, and drawing into a tip that has some. Tips that dispense into one trough blend with it one after another.
 - On the magnet, a draw or the drawing half of a mix takes no beads and no bound DNA. The magnet never acts on what's in a tip, and it's off for a newly placed plate.

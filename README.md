@@ -78,7 +78,7 @@ A command's reply is `OK`, and a report's is `OK n` followed by n lines. A refus
 
 A run can have 20,000 different samples and reagents. Time and memory grow with the size of a pool: pooling 3,840 samples takes about a second, and all 20,000 about 20 seconds. A plate with that largest pool in all 384 wells takes 400 MB, or 800 MB if every sample has DNA. A rack with it in 96 returned tips takes a quarter of that. `STET_MEMORY=2G` limits the server's memory, and near the limit it replies `ERR memory`.
 
-Each ingredient is counted in whole nanoliters. Repeated small draws from a large pool round the same way, so one sample's amount can drift, though the totals are exact. After 1,000 draws of 1 µL from a pool with 5 µL each of 3,840 samples, reports show 4 to 5 µL where 4.74 is right.
+Each ingredient is counted in whole nanoliters, and DNA in whole thousandths of a nanogram. Repeated small draws from a large pool round the same way, so one sample's volume and DNA can both drift, though none is lost. After 1,000 draws of 1 µL from a pool with 5 µL and 5 ng each of 3,840 samples, reports show 4 to 5 µL and 4 to 5 ng, where 4.74 is right for both.
 
 ## A bead cleanup
 This script cleans up a column of eight samples. Send it as it is, and each command gets `OK`.
@@ -150,7 +150,7 @@ These hold for every deck and every command, once its line has been parsed. src/
 
 **Liquid**
 - The wells, the tips and the waste always add up to what was loaded, to the nanoliter, in all and for each ingredient. Only `SAMPLE`, `REAGENT` and `RESET` change that total, and loading adds to it just what it adds to the wells. That these are the amounts you typed is only tested.
-- When liquid is split, each ingredient's part is less than a nanoliter from its exact share. For DNA and beads that the magnet doesn't keep, it's less than a thousandth of a ng or µg. This is proved of the arithmetic, and it's only tested that a step moves those parts. The rounding can add up over many samples or many draws.
+- When liquid is split, each ingredient's part is less than a nanoliter from its exact share. For DNA and beads that the magnet doesn't keep, it's less than a thousandth of a ng or µg. That DNA, for all samples together, is its exact share to the nearest thousandth, with halves going up. This is proved of the arithmetic, and it's only tested that a step moves those parts. The rounding can add up over many draws.
 - No well or tip holds more than its capacity.
 
 **DNA, beads and the magnet**

@@ -44,10 +44,10 @@ pub fn Solids.of(beads: Mass, sample: Ingredient, dna: Mass) -> Solids {
 
 pub fn Solids.mass(self, solid: Solid) -> Mass { @masses.value.get(solid) else 0 }
 
-pub spec fn Solids.total_dna(self) -> Int { dna_in(@masses.value) }
+pub spec fn Solids.total_dna(self) -> Int { dna_in(@masses.value.entry_list()) }
 
-spec fn dna_in(masses: Map<Solid, Mass>) -> Int {
-  masses.entry_list().sum(entry => if entry.key is :dna(_) { entry.value } else { 0 })
+spec fn dna_in(entries: [MapEntry<Solid, Mass>]) -> Int {
+  entries.sum(entry => if entry.key is :dna(_) { entry.value } else { 0 })
 }
 
 // Whether `share` is `total * part / whole` to the nearest whole number, with halves going up.
@@ -70,7 +70,7 @@ pub fn Solids.add(edit self, other: Solids) {
   @masses = Frozen.of(masses)
 }
 
-// Takes out what goes with a part of the liquid, to the nearest thousandth. The pellet stays.
+// Takes out what goes with a part of the liquid. The pellet stays.
 pub fn Solids.withdraw(edit self, part: Nanoliters, whole: Nanoliters, pellet: Pellet) -> Solids {
   require 0 < part <= whole
 
@@ -88,9 +88,48 @@ pub fn Solids.withdraw(edit self, part: Nanoliters, whole: Nanoliters, pellet: P
   }
 
   if @masses.value.is_empty() { return self }
+
+  // What one sample's DNA loses by rounding is carried to the next, or in an even pool they would
+  // all round the same way. Starting from a half rounds their total to the nearest thousandth.
   var taken = Map<Solid, Mass>(), left = Map<Solid, Mass>()
+  var carry = whole / 2
+  spec var dna_seen = 0
+  spec var dna_taken = 0
   for solid, mass in @masses.value {
-    share = if keeps(pellet, solid) { 0 } else { mass.mul_div(part, whole, :half_up) else never }
+    invariant 0 <= carry < whole
+    invariant if pellet is not :beads_and_dna {
+      dna_taken * whole + carry == dna_seen * part + whole / 2
+        and dna_taken == dna_in(taken.entry_list())
+        and dna_seen == @total_dna() - dna_in(_rest.entry_list())
+    }
+
+    invariant every each: Solid {
+      (gone, kept) = (taken.get(each) else 0, left.get(each) else 0)
+      if _rest.has(each) {
+        not taken.has(each) and not left.has(each)
+      } else {
+        gone + kept == @mass(each)
+          and if keeps(pellet, each) {
+            gone == 0
+          } else {
+            -whole < gone * whole - @mass(each) * part < whole
+          }
+      }
+    }
+
+    share = match solid {
+      _ if keeps(pellet, solid) => 0
+      :beads => mass.mul_div(part, whole, :half_up) else never
+      :dna(_) => {
+        due = mass * part + carry
+        carry = due % whole
+        prove 0 <= due / whole <= mass
+        spec dna_seen += mass
+        spec dna_taken += due / whole
+        due / whole
+      }
+    }
+
     if share > 0 { taken[solid] = share }
     if share < mass { left[solid] = mass - share }
   }
