@@ -529,6 +529,35 @@ test "a stock that is used up still takes no other reagent" {
   expect send(edit deck, "DISPENSE 4:H1 10") == "ERR foreign tip=1 well=4:H1"
 }
 
+test "an old trace doesn't let a tip pour its reagent into a stock of another" {
+  var deck = bench_with_stocks(["REAGENT 4:A1 ethanol 100 BINDS", "PICKUP 1:A1 1"])
+  perform(edit deck, ["DRAW 4:A1 100 AT 0", "DISPENSE 4:A1 100", "DRAW 4:A1 100 AT 0"])
+  perform(edit deck, ["REAGENT 4:A1 water 100"])
+  for line in ["DISPENSE 4:A1 100", "DISPENSE 4:A1 100 ABOVE", "MIX 4:A1 10", "DRAW 4:A1 10"] {
+    expect (line, send(edit deck, line)) == (line, "ERR foreign tip=1 well=4:A1")
+  }
+
+  expect send(edit deck, "DISPENSE 4:A1 101") == "ERR short tip=1 well=4:A1"
+  perform(edit deck, ["BLOWOUT", "DRAW 4:A1 10", "DISPENSE 4:A1 10"])
+  expect ingredients(edit deck, "4:A1") == "reagent ethanol trace, reagent water 100"
+}
+
+test "the first tip that is foreign in either way is named" {
+  (tris, enzyme) = each(("50,0", "0,10"), ("0,50", "10,0"))
+  var deck = bench_with_stocks(["REAGENT 2:A3 tris 50", "PICKUP 1:A1 2", "DRAW 2:A3 {tris} AT 0"])
+  perform(edit deck, ["DRAW 2:A2 {enzyme}", "REAGENT 2:A3 water 100"])
+  expect send(edit deck, "DISPENSE 2:A3 5") == "ERR foreign tip=1 well=2:A3"
+  expect send(edit deck, "DISPENSE 2:A3 0,5") == "ERR foreign tip=2 well=2:A3"
+}
+
+test "a tip or a shared well holds a reagent that is diluted to a trace" {
+  var deck = bench_with_stocks(["REAGENT 2:A1 tris 0.001", "PICKUP 1:A1 1", "DRAW 2:A1 100"])
+  perform(edit deck, ["DISPENSE 4:A1 50", "SHARE 4:A1", "DISPENSE 4:A1 50"])
+  expect ingredients(edit deck, "4:A1") == "reagent tris trace, reagent water 100"
+  perform(edit deck, ["DRAW 4:A1 100 AT 0", "REAGENT 4:A1 water 10"])
+  expect send(edit deck, "DISPENSE 4:A1 50") == "ERR foreign tip=1 well=4:A1"
+}
+
 // ## Waste
 
 test "all that was loaded is in the wells, the tips or the waste" {
