@@ -121,6 +121,12 @@ pub spec fn Liquid.has_all_of(self, other: Liquid) -> Bool {
   }
 }
 
+pub spec fn Liquid.holds_all_of(self, other: Liquid) -> Bool {
+  every ingredient: Ingredient {
+    if other.holds(ingredient) { @holds(ingredient) }
+  }
+}
+
 pub spec fn Liquid.holds_same_as(self, other: Liquid) -> Bool {
   every ingredient: Ingredient { @holds(ingredient) == other.holds(ingredient) }
 }

@@ -193,13 +193,16 @@ pub spec fn avoids_foreign_reagents(step: Step, before: Deck) -> Bool {
   }
 }
 
-// The harm itself is that a shared well, anywhere on the deck, gains an ingredient of either kind.
+// The harm itself is that a shared well, anywhere on the deck, gains an ingredient of either kind,
+// or that one which it only had a trace of gets into its liquid.
 pub spec fn keeps_reagents_pure(before: Deck, after: Deck) -> Bool {
   every index, slot in before.slots {
     if slot is :plate(plate) {
       after.slots[index] is :plate(later) and every at, well in plate.wells {
         if well.role is :shared {
-          later.wells.get(at) is some(changed) and well.liquid.has_all_of(changed.liquid)
+          later.wells.get(at) is some(changed)
+            and well.liquid.has_all_of(changed.liquid)
+            and (if well.liquid.volume > 0 { well.liquid.holds_all_of(changed.liquid) })
         }
       }
     }
