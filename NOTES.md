@@ -23,13 +23,14 @@
 17. A rack never cleans a tip. It's picked up just as it was returned, with its liquid, DNA, beads and traces.
 18. If a well's DNA is bound, no number of draws on the magnet takes any of it, until something is added.
 19. When liquid is split, the free DNA that goes with it is less than a thousandth from exact, for each sample and in all.
+20. No step makes a shared well that has liquid hold a reagent that it didn't hold.
 
 ## Other rules
 - A tip touches every well that it draws from, dispenses into or mixes, however low the liquid is. Both then have a trace of all that either had.
 - The exception is `ABOVE`. That dispense is refused just as it would be without, and leaves the wells just the same, so they still get the tips' traces. The tips gain none, from the wells or from each other.
 - If a tip and a well both have samples, they have to be the same ones, unless the tip is dispensing into a pool. That goes for tips that share a trough, too.
 - A pool's first sample can be loaded, dispensed or mixed in. Later ones have to be dispensed.
-- A well or a tip *holds* a sample that was loaded or poured into it, however diluted, until it has neither liquid nor DNA. Liquid that's drawn from a well holds all that the well did. Any other trace of a sample is *stray*, and a step that would break rule 7 with one gets `ERR carryover`. A report shows both as `trace`.
+- A well or a tip *holds* a sample or a reagent that was loaded or poured into it, however diluted, until it has neither liquid nor DNA. Liquid that's drawn from a well holds all that the well did. Any other trace of a sample is *stray*, and a step that would break rule 7 with one gets `ERR carryover`. A report shows both as `trace`.
 - So a well that was emptied of one sample, even a pool, can't start a pool of others. Stray traces may go into a plain well that holds no sample.
 - Samples do meet in the waste, which nothing is ever drawn from.
 - A step whose volumes are all 0 keeps every tip up, and is accepted without changing anything.
@@ -37,7 +38,7 @@
 - A portion of a pool can be drawn and moved to another well, which doesn't become a pool.
 - `SHARE` moves and loads nothing, and makes each well a shared reagent in every way. Until then, a mix that the robot made is a plain well, and a used tip may go back into it.
 - `SHARE` gets `ERR shared` for a pool or a well with any trace of a sample, and `ERR empty` for any other well that has no liquid. But a well that's already shared is always accepted. A refusal names the first well at fault, going down each column in turn.
-- A step gets `ERR foreign` if a tip would enter a shared well with a reagent, even a trace, that the well's report didn't list before the step. It names the first tip that brings one. Any other reason to refuse the step comes first, whichever tip is the cause.
+- A step gets `ERR foreign` if a tip would enter a shared well with a reagent, even a trace, that the well's report didn't list before the step. So does one in which a tip holds a reagent, and its shared well has liquid but doesn't hold that reagent before the step. It names the first tip that's foreign in either way. Any other reason to refuse the step comes first, whichever tip is the cause.
 - Reagents with the same name are the same, wherever they were loaded. `REAGENT` may add a different one to a shared well, and steps may combine them in wells that aren't shared.
 - Emptying a well doesn't clean it, and a shared reagent or a pool stays one until its plate is discarded.
 - A reagent can't be loaded into a pool or a well that has a sample, and a sample can't be loaded where there is another.

@@ -61,7 +61,7 @@ Volumes are in microliters and heights in millimeters, with up to three decimals
 
 In `DRAW`, `DISPENSE` and `MIX`, the well is the one under the first tip. The others go to the next rows, to every other row of a 384-well plate, or to the same lane of a trough. `volumes` is one number for all the tips, or a list with one for each, such as `10,12.5,0`, in which 0 keeps a tip up.
 
-A tip may enter a shared well, or dispense into it from above, only if that well's report already lists every sample and reagent that the tip has, even as a trace. A sample gets `ERR shared`. Another reagent gets `ERR foreign`, if nothing else is wrong with the step. So make a master mix in a plain well, with new tips for each stock, and then `SHARE` it.
+A tip may enter a shared well, or dispense into it from above, only if that well's report already lists every sample and reagent that the tip has, even as a trace. If the well has liquid, it also has to *hold* every reagent that the tip holds, so an old trace isn't enough. A well or a tip holds what was loaded, drawn or poured into it, however diluted, until it has neither liquid nor DNA. A sample gets `ERR shared`. Another reagent gets `ERR foreign`, if nothing else is wrong with the step. So make a master mix in a plain well, with new tips for each stock, and then `SHARE` it.
 
 A command's reply is `OK`, and a report's is `OK n` followed by n lines. A refusal is `ERR reason [tip=n] [well=w] - message`, and src/refusal.stet lists the reasons. The connection is closed after `ERR unknown`, `ERR long` (a line of over 1,024 bytes), `ERR busy` (the server is full), `ERR unfinished` (a request whose newline didn't come before the input ended, or within 30 seconds) or ten idle minutes. A first line that looks like an HTTP request, even the comment `# see HTTP/1.1`, may close the connection with no reply.
 
@@ -145,7 +145,7 @@ These aren't modeled, so a script that passes here can still fail at the bench:
 ## What's proved
 These hold for every deck and every command, once its line has been parsed. src/rules.stet defines the terms of the claims.
 - A *step* is a `DRAW`, a `DISPENSE` or a `MIX`. A rule on which wells a tip may enter also covers dispensing from above.
-- A well or a tip *holds* a sample that was loaded, drawn or poured into it, however diluted, until it has neither liquid nor DNA. It *has* a sample if it holds it, or has any trace of it.
+- A well or a tip *holds* a sample or a reagent that was loaded, drawn or poured into it, however diluted, until it has neither liquid nor DNA. It *has* one if it holds it, or has any trace of it.
 - Where liquid, DNA or beads are added up, the tips include those in racks.
 
 **Liquid**
@@ -182,6 +182,7 @@ These hold for every deck and every command, once its line has been parsed. src/
 - `SHARE` is accepted exactly when each of its wells is on a plate, and either is shared already or has liquid, has no trace of a sample and isn't a pool. It moves and loads nothing.
 - A tip that has touched a sample never enters a shared reagent, and a shared reagent never has a trace of a sample.
 - No tip enters a shared well with a reagent that the well has no trace of. No step gives a shared well an ingredient that it didn't have, even as a trace.
+- If a shared well has liquid, no tip enters it holding a reagent that it doesn't hold, and no step makes it hold a new one. A dry one can be refilled with any reagent that it has a trace of.
 
 **Samples and traces**
 - A tip and the well that it enters both end with a trace of all that either had. After a dispense from above, that goes only for the well.

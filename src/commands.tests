@@ -515,12 +515,13 @@ test "a shared mix takes more of what it has, and a stock takes a new reagent on
   expect send(edit deck, "DISPENSE 4:A1 20") == "ERR foreign tip=1 well=4:A1"
 }
 
-test "a reagent isn't foreign to a shared well that lists it as a trace" {
+test "a shared well that has only touched a reagent takes a trace of it, but no more" {
   var deck = bench_with_mix(["REAGENT 2:A3 tris 100", "DROP", "PICKUP 1:C1 1", "DRAW 2:A3 10"])
   perform(edit deck, ["DRAW 4:A1 20", "SHARE 4:A1"])
   expect ingredients(edit deck, "4:A1")
     == "reagent enzyme 45, reagent tris trace, reagent water 135"
-  perform(edit deck, ["DISPENSE 4:A1 30"])
+  expect send(edit deck, "DISPENSE 4:A1 30") == "ERR foreign tip=1 well=4:A1"
+  perform(edit deck, ["BLOWOUT", "DRAW 4:A1 30", "DISPENSE 4:A1 30"])
 }
 
 test "a stock that is used up still takes no other reagent" {

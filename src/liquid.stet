@@ -198,6 +198,12 @@ pub fn Liquid.has_ingredients_of(self, other: Liquid) -> Bool {
   @ingredients.value.has_all(other.ingredients.value)
 }
 
+pub fn Liquid.holds_ingredients_of(self, other: Liquid) -> Bool {
+  claim result == @holds_all_of(other)
+
+  other.amounts.value.all((ingredient, _) => @holds(ingredient))
+}
+
 pub fn Liquid.has_same_samples(self, other: Liquid) -> Bool {
   claim result == (@has_samples_of(other) and other.has_samples_of(self))
 

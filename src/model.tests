@@ -144,6 +144,7 @@ pub data Vessel {
   solids: Map<Text, F64> = Map(),
   // The samples that were loaded or poured here since it last had neither liquid nor DNA.
   poured: Set<Text> = Set(),
+  held_reagents: Set<Text> = Set(),  // The same for reagents.
   // How many splits have affected the amounts since they were last compared. The robot may round
   // each by less than a nanoliter.
   splits: Int = 0,
@@ -198,8 +199,12 @@ fn Vessel.pour(edit self, edit target: Vessel, volume: Int, kept: [Text] = []) {
   target.binders.add_all(@binders)
   target.blend(volume, @binds)
   target.poured.add_all(@poured)
+  target.held_reagents.add_all(@held_reagents)
   has_dna = @solids.any((name, mass) => name != "beads" and mass > 0.0)
-  if @volume == 0 and not has_dna { @poured.clear() }
+  if @volume == 0 and not has_dna {
+    @poured.clear()
+    @held_reagents.clear()
+  }
 }
 
 // A sample that only came by touch spoils any that was put here on purpose, and a pool that it's
@@ -338,7 +343,7 @@ fn Model.after_loading(self, load: Load) -> Model? {
       :reagent => well.role = "shared"
     }
 
-    if kind is :sample { well.poured.add(label) }
+    if kind is :sample { well.poured.add(label) } else { well.held_reagents.add(label) }
     well.volume += volume
     well.amounts.get_or_insert(label, 0.0) += F64(volume)
     if way != "" { well.binders.add(label) }
@@ -385,14 +390,16 @@ pub fn Model.allows(self, move: Move) -> Bool {
   })
 }
 
-// The reply to a move whose only fault is a reagent that a shared well doesn't list.
+// The reply to a move whose only fault is a reagent that is foreign to a shared well.
 fn Model.foreign_refusal(self, move: Move) -> Text? {
   if not @allows(move) { return none }
   for index in move.active_tips() {
     spot = move.spot_under(@plates[move.first.slot], index)
     well = try @well(spot)
     reagents = @tips[index].amounts.keys().filter(name => name.starts_with("reagent"))
-    if well.role == "shared" and reagents.any(name => not well.amounts.has(name)) {
+    is_unlisted = reagents.any(name => not well.amounts.has(name))
+    is_unheld = well.volume > 0 and not well.held_reagents.has_all(@tips[index].held_reagents)
+    if well.role == "shared" and (is_unlisted or is_unheld) {
       if @after_safe_move(move) is none { return none }
       return "ERR foreign tip={index + 1} well={spot.address()}"
     }

@@ -179,7 +179,8 @@ pub spec fn spares_reagents(step: Step, before: Deck) -> Bool {
 
 // ## Keeping shared reagents pure
 
-// No tip goes into a shared well with a reagent that the well has no trace of.
+// No tip goes into a shared well with a reagent that the well has no trace of. If the well
+// has liquid, it also has to hold each reagent that the tip holds.
 pub spec fn avoids_foreign_reagents(step: Step, before: Deck) -> Bool {
   :plate(plate) = before.slots[step.address.slot - 1] else return false
   every index, tip in before.tips {
@@ -187,7 +188,10 @@ pub spec fn avoids_foreign_reagents(step: Step, before: Deck) -> Bool {
         and plate.wells.get(well_under(step, plate.model, index)) is some(well)
         and well.role is :shared {
       every each: Ingredient {
-        if each.kind is :reagent and tip.liquid.has(each) { well.liquid.has(each) }
+        if each.kind is :reagent and tip.liquid.has(each) {
+          well.liquid.has(each)
+            and (if tip.liquid.holds(each) and well.liquid.volume > 0 { well.liquid.holds(each) })
+        }
       }
     }
   }

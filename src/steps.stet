@@ -203,13 +203,17 @@ pub fn check_foreign_reagents(wells: [Well], tips: [Tip], strokes: [Stroke]) {
 
   claim succeeds == every stroke in strokes {
     if wells[stroke.well].role is :shared {
-      wells[stroke.well].liquid.has_all_of(tips[stroke.tip].liquid)
+      (stock, brought) = (wells[stroke.well].liquid, tips[stroke.tip].liquid)
+      stock.has_all_of(brought) and (stock.volume == 0 or stock.holds_all_of(brought))
     }
   }
 
   for stroke in strokes {
-    well = wells[stroke.well]
-    if well.role is :shared and not well.liquid.has_ingredients_of(tips[stroke.tip].liquid) {
+    if wells[stroke.well].role is not :shared { continue }
+    stock = wells[stroke.well].liquid
+    brought = tips[stroke.tip].liquid
+    if not stock.has_ingredients_of(brought) { fail stroke.refusal(:foreign) }
+    if stock.volume > 0 and not stock.holds_ingredients_of(brought) {
       fail stroke.refusal(:foreign)
     }
   }
