@@ -13,6 +13,10 @@ fn send(connection: Str, text: Str) -> Text {
   write_bytes(connection, text, 1s).bytes().utf8_lossy()
 }
 
+fn without_messages(replies: [u8]) -> List<Text> {
+  replies.utf8_lossy().lines().map(line => copy line.cut_text(" - ").0)
+}
+
 test "callers share one deck" {
   with_server(() => {
     expect send("a", "PLACE 2 pcr96\nPLACE 12 tips200\n") == "OK\nOK\n"
@@ -73,8 +77,39 @@ test "wherever a script breaks off, each request gets a reply, and no part of on
 
   with_server(() => {
     replies = send("a", sent) + write_bytes("a", "", 1m).bytes().utf8_lossy()
-    expect replies.lines().map(line => copy line.cut_text(" - ").0) == expected
+    expect without_messages(replies) == expected
     expect send("b", "DECK\n") == if is_placed { "OK 1\nslot 1 pcr96\n" } else { "OK 0\n" }
+  })
+}
+
+test "a line with a carriage return inside it isn't run, and closes the connection" {
+  (script, reason) = each(
+    ("# note\rRESET\rDROP\r", "unfinished"),
+    ("# note\rRESET\r\nTIPS\n", "newline"),
+    ("RESET # go\rDROP\n", "newline"),
+    ("RESET\rDROP\n", "newline"),
+    ("DISCARD\r1\n", "newline"),
+  )
+
+  with_server(() => {
+    expect send("owner", "PLACE 1 pcr96\n") == "OK\n"
+    reply = write_bytes("a", script, 1m)
+    expect without_messages(reply.bytes()) == ["ERR {reason}"] and reply.is_closed()
+    expect send("owner", "DECK\n") == "OK 1\nslot 1 pcr96\n"
+  })
+}
+
+test "a carriage return may be at either end of a line" {
+  with_server(() => {
+    expect send("a", "TIPS\r\nTIPS\r\r\n \rTIPS\r\t\n# done\r") == "OK 0\n".repeat(3)
+    expect write_bytes("a", "", 1m).bytes() == ""
+  })
+}
+
+test "a line's length outranks its carriage returns" {
+  ending = each("", "\n")
+  with_server(() => {
+    expect without_messages(send("a", "RESET\r".repeat(200) + ending)) == ["ERR long"]
   })
 }
 

@@ -18,6 +18,13 @@ fn Client.read_line(edit self) -> Text {
   @lines.line().utf8_lossy()
 }
 
+// Returns the lines that come before the server hangs up, without any refusal's message.
+fn Client.read_to_end(edit self) -> List<Text> {
+  var lines = List<Text>()
+  while @socket.next_line(edit @lines) { lines.push(@lines.line().utf8_lossy().cut_text(" - ").0) }
+  lines
+}
+
 // Returns the first line of the reply.
 fn Client.send(edit self, request: Str) -> Text {
   @socket.add("{request}\n".bytes)
@@ -52,12 +59,19 @@ fn race_for_a_slot(port: net.Port) {
   if placed != 1 { panic("{placed} plates are in one slot") }
 }
 
-fn end_a_script_without_a_newline(port: net.Port) {
-  var client = Client.new(port)
-  client.socket.add("TIPS\nDISCARD 12".bytes)
-  _ = Net.shutdown(client.socket)
-  if client.read_line() != "OK 0" { panic("the whole line got the wrong reply") }
-  if not client.read_line().starts_with("ERR unfinished") { panic("the last line wasn't refused") }
+fn send_odd_line_endings(port: net.Port) {
+  for (script, expected) in [
+    ("TIPS\nDISCARD 12", "OK 0, ERR unfinished"),
+    ("# note\rRESET\rDROP\r", "ERR unfinished"),
+    ("# note\rRESET\r\nTIPS\n", "ERR newline"),
+    ("TIPS\r\nTIPS\r\r\n# done\r", "OK 0, OK 0"),
+  ] {
+    var client = Client.new(port)
+    client.socket.add(script.bytes)
+    _ = Net.shutdown(client.socket)
+    replies = client.read_to_end().join(", ")
+    if replies != expected { panic("a script got [{replies}] in place of [{expected}]") }
+  }
 }
 
 fn pool_thousands_of_samples(edit client: Client) {
@@ -107,7 +121,7 @@ fn main() {
   if Exec.stream(server, :output)?.next() is none { panic("the server didn't start") }
 
   race_for_a_slot(port)
-  end_a_script_without_a_newline(port)
+  send_odd_line_endings(port)
 
   var client = Client.new(port)
   pool_thousands_of_samples(edit client)
