@@ -1,6 +1,6 @@
 // These tests run the real main on a simulated network and clock.
 import tasks
-import server/scenarios { checkpoint, send_sigterm, write_bytes }
+import server/scenarios { checkpoint, send_sigterm, write_bytes, write_bytes_until }
 
 with scenarios
 
@@ -110,6 +110,34 @@ test "a line's length outranks its carriage returns" {
   ending = each("", "\n")
   with_server(() => {
     expect without_messages(send("a", "RESET\r".repeat(200) + ending)) == ["ERR long"]
+  })
+}
+
+table Line | written: Str  | is_request: Bool {
+  blank    | " "           | false
+  comment  | "# note"      | false
+  request  | "TIPS"        | true
+  both     | "TIPS # note" | true
+}
+
+table Ending | written: Str {
+  lf         | "\n"
+  crlf       | "\r\n"
+  cr         | "\r"
+}
+
+test "however its lines end, a script gets a reply to each request, or is refused" (
+  lines: List<(Line, Ending)>,
+) {
+  script = lines.map(((line, ending)) => line.written + ending.written).join("")
+  all_passed = List.filled(lines.count(((line, _)) => line.is_request), copy "OK 0")
+  with_server(() => {
+    reply = write_bytes_until("a", script, 1m, _ => false)
+    var replies = without_messages(reply.bytes())
+    if replies == all_passed { return }
+    expect lines.any(((_, ending)) => ending is :cr) and reply.is_closed()
+    expect replies.pop() is some("ERR newline" | "ERR unfinished")
+    expect replies == all_passed[..replies.size]
   })
 }
 
