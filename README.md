@@ -63,7 +63,9 @@ In `DRAW`, `DISPENSE` and `MIX`, the well is the one under the first tip. The ot
 
 A tip may enter a shared well, or dispense into it from above, only if that well's report already lists every sample and reagent that the tip has, even as a trace. If the well has liquid, it also has to *hold* every reagent that the tip holds, so an old trace isn't enough. A well or a tip holds what was loaded, drawn or poured into it, however diluted, until it has neither liquid nor DNA. A sample gets `ERR shared`. Another reagent gets `ERR foreign`, if nothing else is wrong with the step. So make a master mix in a plain well, with new tips for each stock, and then `SHARE` it.
 
-A command's reply is `OK`, and a report's is `OK n` followed by n lines. A refusal is `ERR reason [tip=n] [well=w] - message`, and src/refusal.stet lists the reasons. The connection is closed after `ERR unknown`, `ERR long` (a line of over 1,024 bytes), `ERR busy` (the server is full), `ERR unfinished` (a request whose newline didn't come before the input ended, or within 30 seconds) or ten idle minutes. A first line that looks like an HTTP request, even the comment `# see HTTP/1.1`, may close the connection with no reply.
+A command's reply is `OK`, and a report's is `OK n` followed by n lines. A refusal is `ERR reason [tip=n] [well=w] - message`, and src/refusal.stet lists the reasons. The connection is closed after `ERR unknown`, `ERR long` (a line of over 1,024 bytes), `ERR newline`, `ERR busy` (the server is full), `ERR unfinished` (a request whose newline didn't come before the input ended, or within 30 seconds) or ten idle minutes. A first line that looks like an HTTP request, even the comment `# see HTTP/1.1`, may close the connection with no reply.
+
+End each line with LF or CRLF. Ignoring white space at its ends, a line with a carriage return isn't run, even if that's in a comment. It gets `ERR newline`, or `ERR unfinished` if its newline never comes. `ERR long` comes before either.
 
 | Model | Wells | Shape | Each holds about |
 |-|-|-|-|

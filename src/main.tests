@@ -136,7 +136,9 @@ test "however its lines end, a script gets a reply to each request, or is refuse
     var replies = without_messages(reply.bytes())
     if replies == all_passed { return }
     expect lines.any(((_, ending)) => ending is :cr) and reply.is_closed()
-    expect replies.pop() is some("ERR newline" | "ERR unfinished")
+    refusal = replies.pop()
+    expect refusal is some("ERR newline" | "ERR unfinished")
+      or (refusal == "ERR long" and script.lines().any(line => line.size > 1_024))
     expect replies == all_passed[..replies.size]
   })
 }

@@ -34,10 +34,16 @@ pub type Query = deck | well(Address) | tips | waste | totals
 
 fn without_comment(line: [u8]) -> [u8] { line.cut('#').0 }
 
-pub fn has_request(line: [u8]) -> Bool { not without_comment(line).trim().is_empty() }
+// The caller may have meant such a line as several, so even its comment could hide a request.
+fn has_inner_carriage_return(line: [u8]) -> Bool { line.trim().has('\r') }
+
+pub fn needs_reply(line: [u8]) -> Bool {
+  has_inner_carriage_return(line) or not without_comment(line).trim().is_empty()
+}
 
 // Returns none for a line that is blank, or has only a comment.
 pub fn parse(line: [u8]) -> Request? {
+  if has_inner_carriage_return(line) { fail Reason.newline }
   words = (without_comment(line).utf8() else fail Reason.unknown).words().list()
   verb = try words.first()
   arguments = words[1..]

@@ -6,6 +6,7 @@ pub table Reason | message: Str {
   unknown        | "there is no such command"
   syntax         | "the arguments don't fit the command"
   unfinished     | "the last line has no newline, so it wasn't run"
+  newline        | "the line has a carriage return inside it, so it wasn't run"
   slot           | "a slot is a number from 1 to 12"
   model          | "there is no such labware"
   address        | "a well is written as 2:A1, and a block of wells as 2:A1-H12"

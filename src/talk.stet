@@ -38,8 +38,9 @@ pub fn handle_connection(edit connection: listener.Connection) {
 
       connection.send("{refusal.line()}\n")
 
-      // The client may be speaking another protocol, so its later lines mustn't run as commands.
-      if refusal.reason is :unknown { return }
+      // The client may be speaking another protocol, or ending its lines another way, so its later
+      // lines mustn't run as commands.
+      if refusal.reason is :unknown | :newline { return }
       continue
     }
 
@@ -50,7 +51,7 @@ pub fn handle_connection(edit connection: listener.Connection) {
 // A line without its newline may have been cut short, so it isn't run. But the caller has to be
 // told, or a script would seem to pass without its last step.
 fn refuse_unfinished_line(edit connection: listener.Connection) {
-  if not protocol.has_request(connection.buffered()) { return }
+  if not protocol.needs_reply(connection.buffered()) { return }
   connection.send("{Refusal { reason: :unfinished }.line()}\n")
   connection.mark_idle()
   connection.flush()
