@@ -210,7 +210,7 @@ test "when callers return or drop the same tips at once, all eight go to one pla
   })
 }
 
-test "a shutdown doesn't wait for an idle caller" {
+test "a shutdown tells an idle caller, and doesn't wait for it" {
   with_server(() => {
     expect send("a", "DECK\n") == "OK 0\n"
     since = checkpoint()
@@ -218,5 +218,7 @@ test "a shutdown doesn't wait for an idle caller" {
     expect since.exit_codes() == [0]
     elapsed_ms = checkpoint().at - since.at
     expect elapsed_ms < 1000
+    reply = write_bytes("a", "", 1s)
+    expect reply.bytes() == "ERR stopping - the server is shutting down\n" and reply.is_closed()
   })
 }

@@ -4,6 +4,7 @@ import exec
 import net
 import settings
 import streams
+import tasks
 
 const plate_count = 8  // With 384 samples on each.
 
@@ -74,24 +75,29 @@ fn send_odd_line_endings(port: net.Port) {
   }
 }
 
-fn pool_thousands_of_samples(edit client: Client) {
-  client.perform(["POOL 12:A1"])
-  for plate in 0..plate_count {
-    client.perform(["PLACE 2 flat384", "SAMPLE 2:A1-P24 plate{plate} 20"])
+fn pooling_script(plates: Int) -> List<Text> {
+  var script: List<Text> = ["POOL 12:A1"]
+  for plate in 0..plates {
+    script.append(["PLACE 2 flat384", "SAMPLE 2:A1-P24 plate{plate} 20"])
     for step in 0..48 {
-      if step % 12 == 0 { client.perform(["PLACE 1 tips20"]) }
-      client.perform([
+      if step % 12 == 0 { script.push("PLACE 1 tips20") }
+      script.append([
         "PICKUP 1:A{step % 12 + 1}",
         "DRAW 2:{first_well(step)} 5",
         "DISPENSE 12:A1 5",
         "DROP",
       ])
-      if step % 12 == 11 { client.perform(["DISCARD 1"]) }
+      if step % 12 == 11 { script.push("DISCARD 1") }
     }
 
-    client.perform(["DISCARD 2"])
+    script.push("DISCARD 2")
   }
 
+  script
+}
+
+fn pool_thousands_of_samples(edit client: Client) {
+  client.perform(pooling_script(plate_count))
   shares = client.report("WELL 12:A1").count(line => line.ends_with(" 5"))
   if shares != plate_count * 384 { panic("the pool has 5 µL of only {shares} samples") }
 }
@@ -109,6 +115,18 @@ fn spread_until_memory_is_short(edit client: Client) {
   }
 
   panic("the memory never ran short")
+}
+
+// Pooling 19,200 samples takes several times as long as a shutdown allows.
+fn stop_during_a_script(edit client: Client, server: exec.Child) {
+  client.perform(["RESET", "PLACE 12 trough1"])
+  client.socket.add("{pooling_script(50).join("\n")}\n".bytes)
+  _ = tasks.sleep(1s)
+  if exec.stop(server, :term, 10s) is not :exited(0) { panic("the server didn't stop cleanly") }
+
+  var replies = client.read_to_end()
+  replies.dedup()
+  if replies != ["OK", "ERR stopping"] { panic("a script that was cut off got {replies}") }
 }
 
 fn main() {
@@ -139,5 +157,5 @@ fn main() {
   totals = client.report("TOTALS").join(", ")
   if totals != "loaded 61440, wells 0, tips 0, waste 61440" { panic("the totals are {totals}") }
 
-  if exec.stop(server, :term, 10s) is not :exited(0) { panic("the server didn't stop cleanly") }
+  stop_during_a_script(edit client, server)
 }
