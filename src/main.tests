@@ -1,4 +1,5 @@
 // These tests run the real main on a simulated network and clock.
+import net
 import tasks
 import server/scenarios { checkpoint, send_sigterm, write_bytes, write_bytes_until }
 
@@ -220,5 +221,41 @@ test "a shutdown tells an idle caller, and doesn't wait for it" {
     expect elapsed_ms < 1000
     reply = write_bytes("a", "", 1s)
     expect reply.bytes() == "ERR stopping - the server is shutting down\n" and reply.is_closed()
+  })
+}
+
+// Returns all that arrives before a normal close, or none if the connection is reset.
+fn read_to_end(socket: net.Conn) -> List<u8>? {
+  var received = List<u8>()
+  loop {
+    _ = Net.wait_for_any([socket.id()], [])
+    match Net.read_some(socket, edit received, 65_536) {
+      :ok(_) => {}
+      :closed => return received
+      :broken => return none
+    }
+  }
+}
+
+test "whatever a caller is doing, a shutdown gives it its replies and ERR stopping, or a reset" {
+  // The simulated network holds 13,107 unread replies, so from 13,099 the last line doesn't fit.
+  requests = each(0, 1, 13_098, 13_099, 13_107, 13_108, 20_000)
+  unfinished = each("", "TI", "# note")
+  with_server(() => {
+    socket = net.connect("127.0.0.1", 8090)
+    socket.add(("TIPS\n".repeat(requests) + unfinished).bytes)
+    _ = tasks.sleep(1s)
+    since = checkpoint()
+    send_sigterm()
+    expect since.exit_codes() == [0]
+    elapsed_ms = checkpoint().at - since.at
+    expect elapsed_ms < 3_500
+    if read_to_end(socket) is some(received) {
+      var replies = without_messages(received)
+      expect replies.pop() == "ERR stopping"
+      expect replies.size == requests and replies.all(reply => reply == "OK 0")
+    } else {
+      expect requests >= 13_099
+    }
   })
 }
