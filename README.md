@@ -67,6 +67,8 @@ A command's reply is `OK`, and a report's is `OK n` followed by n lines. A refus
 
 End each line with LF or CRLF. Ignoring white space at its ends, a line with a carriage return isn't run, even if that's in a comment. It gets `ERR newline`, or `ERR unfinished` if its newline never comes. `ERR long` comes before either.
 
+After SIGTERM, the server stops within four seconds. Each connection that it closes, idle or not, gets `ERR stopping` after its last whole reply, or is reset if that can't be sent.
+
 | Model | Wells | Shape | Each holds about |
 |-|-|-|-|
 | `pcr96` | 8 × 12 | round, with a cone below | 205 µL |

@@ -80,6 +80,14 @@ pub fn send_goodbye(socket: net.Conn, reason: listener.EndReason) {
   match reason {
     :full => _ = Net.write(socket, "ERR busy - the server is full\n")
     :too_long => _ = Net.write(socket, "ERR long - a line has at most {max_line_size} bytes\n")
-    :draining | :idle | :stopped(_) | :closed | :aborted => {}
+    :draining => say_stopping(socket)
+    :idle | :stopped(_) | :closed | :aborted => {}
   }
+}
+
+// A script that is cut off mustn't seem to pass, so it gets this line or a reset. Waiting for room
+// to send it would make the shutdown longer.
+fn say_stopping(socket: net.Conn) {
+  line = "ERR stopping - the server is shutting down\n"
+  if Net.write_some(socket, line) != :sent(line.size) { net.reset(socket) }
 }
