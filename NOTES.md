@@ -1,7 +1,7 @@
 # Notes
 
 ## Open questions
-- May a tip be returned with liquid in it? The ticket for `RETURN` lists no refusal for that, so it's accepted, and the liquid stays in the tip. At the bench it could drip.
+- Should a first line that looks like HTTP get a reply? It closes the connection with none, even if it has a carriage return inside it, as `# see HTTP/1.1\rRESET` does. The server library does that to keep web pages out, so a reply would mean turning that check off.
 
 ## Rules that must always hold
 1. No liquid appears or vanishes. For every ingredient, the wells, the tips and the waste add up to what was loaded, to the nanoliter. Here and below, the tips include those in racks.

@@ -34,7 +34,7 @@ Send it lines of text, as with `nc 127.0.0.1 7000`. Here `>` marks what you type
     reagent water 30
     sample dna-C1 20
 
-All callers share one robot, which is kept in memory and never saved. There's no sign-in, so listen only where you trust everyone.
+All callers share one robot, which is kept in memory and never saved. Their lines interleave, so scripts that are checked at once need a server each. There's no sign-in, so listen only where you trust everyone.
 
 ## Commands
 Volumes are in microliters and heights in millimeters, with up to three decimals. The slots are 1 to 12. `3:C1` is the well in slot 3, row C and column 1, and `3:A1-H2` is a block of wells. `#` starts a comment.
@@ -48,7 +48,7 @@ Volumes are in microliters and heights in millimeters, with up to three decimals
 | `POOL wells` | Allows different samples to be dispensed into these wells. A tip that has only touched a sample can't bring it in. |
 | `MAGNET slot ON`, `MAGNET slot OFF` | Switches the magnet under any plate. While it's on, that slot's line in `DECK` ends with `magnet`. |
 | `PICKUP well [count]` | Takes eight tips from a rack, or fewer, going down the column. They may be new, returned or some of each. |
-| `RETURN well` | Puts all the tips in empty places of any rack of their own model, going down the column. Each keeps its liquid and its traces. Another model of rack gets `ERR size`, and a place that has a tip gets `ERR filled`. |
+| `RETURN well` | Puts all the tips in empty places of any rack of their own model, going down the column. A tip may be returned with liquid, and keeps that and its traces. Another model of rack gets `ERR size`, and a place that has a tip gets `ERR filled`. |
 | `DRAW well volumes [AT height]` | Draws with the tips' ends at that height above the bottom, or at 0.5. |
 | `DISPENSE well volumes [ABOVE]` | Dispenses into the wells, which the tips touch. With `ABOVE` the tips stay over the rim and gain no trace, and all else is the same. |
 | `MIX well volumes [AT height]` | Draws, and dispenses the same volume back. |
@@ -61,13 +61,15 @@ Volumes are in microliters and heights in millimeters, with up to three decimals
 
 In `DRAW`, `DISPENSE` and `MIX`, the well is the one under the first tip. The others go to the next rows, to every other row of a 384-well plate, or to the same lane of a trough. `volumes` is one number for all the tips, or a list with one for each, such as `10,12.5,0`, in which 0 keeps a tip up.
 
-A tip may enter a shared well, or dispense into it from above, only if that well's report already lists every sample and reagent that the tip has, even as a trace. If the well has liquid, it also has to *hold* every reagent that the tip holds, so an old trace isn't enough. A well or a tip holds what was loaded, drawn or poured into it, however diluted, until it has neither liquid nor DNA. A sample gets `ERR shared`. Another reagent gets `ERR foreign`, if nothing else is wrong with the step. So make a master mix in a plain well, with new tips for each stock, and then `SHARE` it.
+A tip may enter a shared well, or dispense into it from above, only if that well's report already lists every sample and reagent that the tip has, even as a trace. If the well has liquid, it also has to *hold* every reagent that the tip holds, so an old trace isn't enough. A well or a tip holds what was loaded, drawn or poured into it, however diluted, until it has neither liquid nor DNA. A sample gets `ERR shared`. Another reagent gets `ERR foreign`, if nothing else is wrong with the step. So make a master mix in a plain well, with new tips for each stock, and then `SHARE` it. A tip may still dilute a shared mix with one of the mix's own reagents.
+
+To guard a negative control, load it with `SAMPLE`. A used tip may leave a sample's trace in a plain well that has no sample.
 
 A command's reply is `OK`, and a report's is `OK n` followed by n lines. A refusal is `ERR reason [tip=n] [well=w] - message`, and src/refusal.stet lists the reasons. The connection is closed after `ERR unknown`, `ERR long` (a line of over 1,024 bytes), `ERR newline`, `ERR busy` (the server is full), `ERR unfinished` (a request whose newline didn't come before the input ended, or within 30 seconds) or ten idle minutes. A first line that looks like an HTTP request, even the comment `# see HTTP/1.1`, may close the connection with no reply.
 
 End each line with LF or CRLF. Ignoring white space at its ends, a line with a carriage return isn't run, even if that's in a comment. It gets `ERR newline`, or `ERR unfinished` if its newline never comes. `ERR long` comes before either.
 
-After SIGTERM, the server stops within four seconds. Each connection that it closes, idle or not, gets `ERR stopping` after its last whole reply, or is reset if that can't be sent.
+After SIGTERM, scripts may run for about three more seconds. Each connection that the shutdown closes, idle or not, gets `ERR stopping` after its last whole reply, or is reset if that can't be sent.
 
 | Model | Wells | Shape | Each holds about |
 |-|-|-|-|
@@ -145,6 +147,7 @@ These aren't modeled, so a script that passes here can still fail at the bench:
 - **The need to mix.** Liquids and beads blend at once, so the script above gives the same result without its `MIX` lines.
 - **Fragment sizes.** All DNA binds alike, so the ratio of beads to sample selects no size.
 - **Imperfect binding.** A well's DNA is all bound or all free. Beads never fill up, and none escape the magnet.
+- **Dripping, clinging and displacement.** No tip drips, even in a rack. No liquid clings to a tip or a well, and a tip displaces none.
 
 ## What's proved
 These hold for every deck and every command, once its line has been parsed. src/rules.stet defines the terms of the claims.
@@ -204,7 +207,8 @@ These hold for every deck and every command, once its line has been parsed. src/
 
 ## What's only tested
 Besides the parts named above:
-- Reading requests and writing reports.
+- Reading requests, including their line endings, and writing reports.
+- What a shutdown sends to each caller.
 - That `PLACE`, `SAMPLE`, `REAGENT`, `BLOWOUT`, `DROP`, `DISCARD` and `RESET` do all that you asked, such as giving each well of a block its own sample.
 - That a mix really blends the tip's liquid with the well's.
 - That a valid `PLACE`, `SAMPLE`, `REAGENT` or `POOL` is accepted, and which reason, tip and well a refusal gives. That includes `ERR foreign` giving way to every other refusal, and `ABOVE` not changing the reason.
@@ -212,4 +216,4 @@ Besides the parts named above:
 - The formulas that turn a well's shape into its capacity and heights, which are compared with a sum of thin slices at every micrometer.
 - Callers that act at the same time, and the built server with a pool of 3,072 samples and too little memory.
 
-Random scripts are compared with a plain model, which shares no code with the robot. They have every command that changes the deck, every model of labware and seven heights, and they often aim at a limit or a nanoliter past it. After each accepted command, they compare the amount of every ingredient in the tips on the head, the waste and the wells that changed, and each rack's count of tips.
+Random scripts are compared with a plain model, which shares no code with the robot. They have every command that changes the deck, every model of labware and seven heights, and they often aim at a limit or a nanoliter past it. After each accepted command, they compare the amount of every ingredient in the tips on the head, the waste and the wells that changed, whether each of those liquids binds, and each rack's count of tips. Where rounding could decide whether a blend binds, the model takes the robot's answer.
