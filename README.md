@@ -65,9 +65,9 @@ A tip may enter a shared well, or dispense into it from above, only if that well
 
 To guard a negative control, load it with `SAMPLE`. A used tip may leave a sample's trace in a plain well that has no sample.
 
-A command's reply is `OK`, and a report's is `OK n` followed by n lines. A refusal is `ERR reason [tip=n] [well=w] - message`, and src/refusal.stet lists the reasons. The connection is closed after `ERR unknown`, `ERR long` (a line of over 1,024 bytes), `ERR newline`, `ERR busy` (the server is full), `ERR unfinished` (a request whose newline didn't come before the input ended, or within 30 seconds) or ten idle minutes. A first line that looks like an HTTP request, even the comment `# see HTTP/1.1`, may close the connection with no reply.
+A command's reply is `OK`, and a report's is `OK n` followed by n lines. A refusal is `ERR reason [tip=n] [well=w] - message`, and src/refusal.stet lists the reasons. The connection is closed after `ERR unknown`, `ERR long` (a line of over 1,024 bytes), `ERR newline`, `ERR busy` (the server is full), `ERR unfinished` (a request whose newline didn't come before the input ended, or within 30 seconds) or ten idle minutes. A first line that looks like an HTTP request, even the comment `# see HTTP/1.1`, may close the connection with no reply, even if it has a carriage return inside it.
 
-End each line with LF or CRLF. Ignoring white space at its ends, a line with a carriage return isn't run, even if that's in a comment. It gets `ERR newline`, or `ERR unfinished` if its newline never comes. `ERR long` comes before either.
+End each line with LF or CRLF. Ignoring white space at its ends, a line with a carriage return isn't run, even if that's in a comment. It gets `ERR newline`, or `ERR unfinished` if its newline never comes. `ERR long` comes before either, but exactly 1,025 bytes with no newline gets `ERR unfinished`.
 
 After SIGTERM, scripts may run for about three more seconds. Each connection that the shutdown closes, idle or not, gets `ERR stopping` after its last whole reply, or is reset if that can't be sent.
 
