@@ -1,27 +1,12 @@
 // A bead cleanup and its parts, from the caller's side.
+import ./benches { cleanup_bench }
 import ./deck { Deck }
 import ./driver { deck_after, ingredients, perform, send }
 import ./units
 
-// Has tips in slot 1, three reagents in 2:A1-A3, ann in 3:A1, and an empty plate in slot 4.
-fn bench(then: [Str]) -> Deck {
-  var deck = deck_after([
-    "PLACE 1 tips200",
-    "PLACE 2 trough12",
-    "PLACE 3 pcr96",
-    "PLACE 4 pcr96",
-    "REAGENT 2:A1 ampure 5000 BEADS",
-    "REAGENT 2:A2 ethanol 5000 BINDS",
-    "REAGENT 2:A3 water 5000",
-    "SAMPLE 3:A1 ann 50 DNA 500",
-  ])
-  perform(edit deck, then)
-  deck
-}
-
 // Also has this much ampure in with ann. The tip that added it is still on the head.
 fn bench_with_beads(volume: Str, then: [Str]) -> Deck {
-  var deck = bench(["PICKUP 1:A1 1", "DRAW 2:A1 {volume}", "DISPENSE 3:A1 {volume}"])
+  var deck = cleanup_bench(["PICKUP 1:A1 1", "DRAW 2:A1 {volume}", "DISPENSE 3:A1 {volume}"])
   perform(edit deck, then)
   deck
 }
@@ -34,7 +19,7 @@ fn listed(edit deck: Deck, request: Str) -> Text {
 // ## Dispensing from above
 
 test "one tip serves two samples from above, and is refused as if it went in" {
-  var deck = bench(["SAMPLE 3:A2 bob 50", "PICKUP 1:A1 1", "DRAW 2:A2 200"])
+  var deck = cleanup_bench(["SAMPLE 3:A2 bob 50", "PICKUP 1:A1 1", "DRAW 2:A2 200"])
   perform(edit deck, ["DISPENSE 3:A1 100 ABOVE", "DISPENSE 3:A2 100 ABOVE"])
   expect listed(edit deck, "TIPS") == "reagent ethanol trace"
   perform(edit deck, ["DRAW 2:A2 100"])
@@ -46,14 +31,15 @@ test "one tip serves two samples from above, and is refused as if it went in" {
 }
 
 test "two tips over one pool gain nothing from each other" {
-  var deck = bench(["SAMPLE 3:B1 bob 50 DNA 100", "POOL 2:A4", "PICKUP 1:A1 2", "DRAW 3:A1 20"])
+  var deck =
+    cleanup_bench(["SAMPLE 3:B1 bob 50 DNA 100", "POOL 2:A4", "PICKUP 1:A1 2", "DRAW 3:A1 20"])
   perform(edit deck, ["DISPENSE 2:A4 10 ABOVE", "DISPENSE 4:A1 10"])
   expect ingredients(edit deck, "2:A4") == "dna ann 100, dna bob 20, sample ann 10, sample bob 10"
   expect ingredients(edit deck, "4:B1") == "dna bob 20, sample bob 10"
 }
 
 test "a tip's traces still get into a well from above, so they can't be carried over that way" {
-  var deck = bench(["POOL 4:A2", "PICKUP 1:A1 1", "DRAW 2:A3 30", "DISPENSE 3:A1 10"])
+  var deck = cleanup_bench(["POOL 4:A2", "PICKUP 1:A1 1", "DRAW 2:A3 30", "DISPENSE 3:A1 10"])
   expect send(edit deck, "DISPENSE 4:A2 10 ABOVE") == "ERR carryover well=4:A2"
   perform(edit deck, ["DISPENSE 4:A1 10 ABOVE"])
   expect ingredients(edit deck, "4:A1") == "reagent water 10, sample ann trace"
@@ -62,14 +48,14 @@ test "a tip's traces still get into a well from above, so they can't be carried 
 // ## DNA and beads
 
 test "each sample of a block gets the whole mass of DNA, which isn't counted as liquid" {
-  var deck = bench(["SAMPLE 4:A1-B1 lib 10 DNA 1000000", "SAMPLE 4:C1 cy 10 DNA 0.001"])
+  var deck = cleanup_bench(["SAMPLE 4:A1-B1 lib 10 DNA 1000000", "SAMPLE 4:C1 cy 10 DNA 0.001"])
   expect ingredients(edit deck, "4:B1") == "dna lib-B1 1000000, sample lib-B1 10"
   expect ingredients(edit deck, "4:C1") == "dna cy 0.001, sample cy 10"
   expect send(edit deck, "TOTALS") == "OK 4\nloaded 15080\nwells 15080\ntips 0\nwaste 0"
 }
 
 test "DNA goes with the liquid to the nearest thousandth, and leaves no trace" {
-  var deck = bench(["SAMPLE 4:A1 cy 10 DNA 0.001", "PICKUP 1:A1 1", "DRAW 4:A1 4"])
+  var deck = cleanup_bench(["SAMPLE 4:A1 cy 10 DNA 0.001", "PICKUP 1:A1 1", "DRAW 4:A1 4"])
   expect listed(edit deck, "TIPS") == "sample cy 4"
   perform(edit deck, ["DRAW 4:A1 4"])
   expect ingredients(edit deck, "4:A1") == "sample cy 2"
@@ -91,7 +77,7 @@ test "beads come with their reagent, and go with the liquid into the waste" {
 }
 
 test "a reagent is always loaded the same way until a reset, even once it's all in the waste" {
-  var deck = bench(["DISCARD 2", "PLACE 2 trough12"])
+  var deck = cleanup_bench(["DISCARD 2", "PLACE 2 trough12"])
   for line in ["ethanol 10", "ethanol 10 BEADS", "water 10 BINDS", "ampure 10 BINDS", "ampure 10"] {
     expect (line, send(edit deck, "REAGENT 2:A5 {line}")) == (line, "ERR kind")
   }
@@ -105,7 +91,7 @@ test "a reagent is always loaded the same way until a reset, even once it's all 
 }
 
 test "any other refusal outranks a reagent's kind, and a refused line doesn't settle it" {
-  var deck = bench(["REAGENT 4:B1 water 200"])
+  var deck = cleanup_bench(["REAGENT 4:B1 water 200"])
   expect send(edit deck, "REAGENT 3:A1 ethanol 10") == "ERR shared well=3:A1"
   expect send(edit deck, "REAGENT 4:A1-B1 ethanol 10") == "ERR spill well=4:B1"
   expect send(edit deck, "REAGENT 4:H1-I1 ethanol 10") == "ERR reach well=4:I1"
@@ -129,7 +115,7 @@ test "the magnet shows in DECK, and a plate's beads and DNA are discarded with i
 }
 
 test "the magnet keeps beads in a trough, but doesn't act on a tip or on another plate" {
-  var deck = bench([
+  var deck = cleanup_bench([
     "PICKUP 1:A1", "MAGNET 3 ON", "DRAW 2:A1 10", "DISPENSE 3:A2 5", "MAGNET 2 ON", "DRAW 2:A1 100",
   ])
   expect ingredients(edit deck, "3:H2") == "beads 5, reagent ampure 5"
@@ -137,7 +123,7 @@ test "the magnet keeps beads in a trough, but doesn't act on a tip or on another
 }
 
 test "a magnet needs a plate" {
-  var deck = bench([])
+  var deck = cleanup_bench([])
   expect send(edit deck, "MAGNET 1 ON") == "ERR no_plate"
   expect send(edit deck, "MAGNET 5 OFF") == "ERR no_plate"
   expect send(edit deck, "MAGNET 13 ON") == "ERR slot"
@@ -182,14 +168,15 @@ test "DNA is bound only with beads, and from just a third of binder" {
     ("2:A2", "25", "75", "dna ann 500, reagent ethanol 25, sample ann 50"),
   )
 
-  var deck = bench(["PICKUP 1:A1 1", "DRAW {lane} {added}", "DISPENSE 3:A1 {added}", "MAGNET 3 ON"])
+  var deck =
+    cleanup_bench(["PICKUP 1:A1 1", "DRAW {lane} {added}", "DISPENSE 3:A1 {added}", "MAGNET 3 ON"])
   perform(edit deck, ["DRAW 3:A1 {drawn} AT 0"])
   expect listed(edit deck, "TIPS") == expected
 }
 
 test "binders count together, and a sample with a binder's name isn't one" {
   var deck =
-    bench(["SAMPLE 3:A2 ethanol 50 DNA 70", "MAGNET 3 ON", "PICKUP 1:A1 1", "DRAW 2:A1 40"])
+    cleanup_bench(["SAMPLE 3:A2 ethanol 50 DNA 70", "MAGNET 3 ON", "PICKUP 1:A1 1", "DRAW 2:A1 40"])
   perform(edit deck, ["DISPENSE 3:A1 20 ABOVE", "DISPENSE 3:A2 20", "DRAW 3:A2 7"])
   expect listed(edit deck, "TIPS") == "dna ethanol 7, reagent ampure 2, sample ethanol 5"
   perform(edit deck, ["DROP", "PICKUP 1:B1 1", "DRAW 2:A2 5", "DISPENSE 3:A1 5", "DRAW 3:A1 15"])
@@ -199,7 +186,8 @@ test "binders count together, and a sample with a binder's name isn't one" {
 test "in a trough, DNA is bound for all the tips or for none, however the first one's part rounds" {
   // In both cases, what the first tip leaves is on the other side of a third.
   (sample, ampure, is_bound) = each(("50.001", "25", false), ("0.002", "0.001", true))
-  var deck = bench(["SAMPLE 2:A4 bob {sample} DNA 900", "PICKUP 1:A1 1", "DRAW 2:A1 {ampure}"])
+  var deck =
+    cleanup_bench(["SAMPLE 2:A4 bob {sample} DNA 900", "PICKUP 1:A1 1", "DRAW 2:A1 {ampure}"])
   perform(edit deck, ["DISPENSE 2:A4 {ampure}", "DROP", "MAGNET 2 ON", "PICKUP 1:A2 2"])
   perform(edit deck, ["DRAW 2:A4 {if is_bound { "0.002,0.001" } else { "0.001,10" }} AT 0"])
   expect listed(edit deck, "TIPS").contains("dna bob") == not is_bound
@@ -224,7 +212,7 @@ fn dry_and_elute(edit deck: Deck, well: Str, pellet: Str) {
 }
 
 test "a dry pellet still holds its sample, so its eluate can be pooled" {
-  var deck = bench(["SAMPLE 4:A1 bob 10 DNA 20", "POOL 4:A1"])
+  var deck = cleanup_bench(["SAMPLE 4:A1 bob 10 DNA 20", "POOL 4:A1"])
   dry_and_elute(edit deck, "3:A1", "beads 50, dna ann 500, reagent ampure trace, sample ann trace")
   perform(edit deck, ["DISPENSE 4:A1 10"])
   expect ingredients(edit deck, "4:A1")
@@ -233,14 +221,14 @@ test "a dry pellet still holds its sample, so its eluate can be pooled" {
 }
 
 test "dry beads with no DNA hold no sample" {
-  var deck = bench(["SAMPLE 4:A1 bob 10 DNA 20", "POOL 4:A1", "SAMPLE 3:A2 cy 50"])
+  var deck = cleanup_bench(["SAMPLE 4:A1 bob 10 DNA 20", "POOL 4:A1", "SAMPLE 3:A2 cy 50"])
   dry_and_elute(edit deck, "3:A2", "beads 50, reagent ampure trace, sample cy trace")
   expect send(edit deck, "DISPENSE 4:A1 10") == "ERR carryover well=4:A1"
 }
 
 test "a dry pool holds even its samples that have no DNA, until the DNA has left too" {
   var deck =
-    bench(["SAMPLE 3:B1 bob 50", "POOL 3:A1", "POOL 4:A1", "PICKUP 1:A2 1", "DRAW 3:B1 10"])
+    cleanup_bench(["SAMPLE 3:B1 bob 50", "POOL 3:A1", "POOL 4:A1", "PICKUP 1:A2 1", "DRAW 3:B1 10"])
   perform(edit deck, ["DISPENSE 3:A1 10", "DRAW 3:A1 10", "DROP"])
   dry_and_elute(
     edit deck,
@@ -303,7 +291,7 @@ test "a mix with an empty tip leaves DNA as it was, and so does putting a draw b
 
 test "a sample that is loaded onto beads is bound from just a third of binder" {
   (volume, is_bound) = each(("50", true), ("50.001", false))
-  var deck = bench(["PICKUP 1:A1 1", "DRAW 2:A1 25", "DISPENSE 4:A1 25", "MAGNET 4 ON"])
+  var deck = cleanup_bench(["PICKUP 1:A1 1", "DRAW 2:A1 25", "DISPENSE 4:A1 25", "MAGNET 4 ON"])
   perform(edit deck, ["SAMPLE 4:A1 bob {volume} DNA 500", "DRAW 4:A1 10"])
   expect listed(edit deck, "TIPS").contains("dna bob") == not is_bound
 }
@@ -338,7 +326,7 @@ fn deck_with_pool(plates: Int, volume: Int, mass: Int) -> Deck {
 
 test "a draw from a weak pool gets its share of all the DNA" {
   (volume, thousandths) = each((8, 3), (10, 4))
-  var deck = bench(["SAMPLE 4:A1-H1 s 10 DNA 0.004", "POOL 2:A4", "PICKUP 1:A1"])
+  var deck = cleanup_bench(["SAMPLE 4:A1-H1 s 10 DNA 0.004", "POOL 2:A4", "PICKUP 1:A1"])
   perform(edit deck, ["DRAW 4:A1 10 AT 0", "DISPENSE 2:A4 10", "DROP", "PICKUP 1:A2 1"])
   perform(edit deck, ["DRAW 2:A4 {volume} AT 0"])
   expect dna_masses(edit deck, "TIPS") == List.filled(thousandths, 1)
@@ -366,13 +354,13 @@ test "each of 1,000 small draws from a pool of 3,840 samples takes its share of 
 // ## Bad lines
 
 test "a mass is 0.001 to 1000000, with up to three decimals" {
-  var deck = bench([])
+  var deck = cleanup_bench([])
   mass = each("0", "1000000.001", "-1", "0.0001", "1.0005", "much", "99999999999999999999")
   expect send(edit deck, "SAMPLE 4:C1 cy 10 DNA {mass}") == "ERR mass"
 }
 
 test "a word that doesn't belong after the arguments is refused" {
-  var deck = bench(["PICKUP 1:A1 1", "DRAW 2:A3 20"])
+  var deck = cleanup_bench(["PICKUP 1:A1 1", "DRAW 2:A3 20"])
   for line in [
     "DRAW 2:A3 10 ABOVE",
     "MIX 2:A3 10 ABOVE",

@@ -1,3 +1,4 @@
+import ./benches { column_bench, stock_bench }
 import ./deck { Deck }
 import ./driver { deck_after, ingredients, perform, role, send }
 
@@ -129,22 +130,8 @@ test "if the eighth tip isn't there, the other seven stay in the rack" {
 
 // ## Drawing and dispensing
 
-// Has tips in slot 1, water in 2:A1, eight samples in column 1 of slot 3, and an empty plate in 4.
-fn bench(then: [Str]) -> Deck {
-  var deck = deck_after([
-    "PLACE 1 tips200",
-    "PLACE 2 trough12",
-    "PLACE 3 pcr96",
-    "PLACE 4 flat96",
-    "REAGENT 2:A1 water 10000",
-    "SAMPLE 3:A1-H1 dna 50",
-  ])
-  perform(edit deck, then)
-  deck
-}
-
 test "eight tips draw from one trough, and each dispenses into its own well" {
-  var deck = bench(["PICKUP 1:A1", "DRAW 2:A1 100", "DISPENSE 3:A1 30.5"])
+  var deck = column_bench(["PICKUP 1:A1", "DRAW 2:A1 100", "DISPENSE 3:A1 30.5"])
   expect ingredients(edit deck, "2:A1") == "reagent water 9200"
   expect ingredients(edit deck, "3:A1") == "reagent water 30.5, sample dna-A1 50"
   expect ingredients(edit deck, "3:H1") == "reagent water 30.5, sample dna-H1 50"
@@ -152,7 +139,7 @@ test "eight tips draw from one trough, and each dispenses into its own well" {
 }
 
 test "on a 384-well plate the tips reach every other row" {
-  var deck = bench(["PLACE 5 flat384", "PICKUP 1:A1", "DRAW 3:A1 10", "DISPENSE 5:B24 4"])
+  var deck = column_bench(["PLACE 5 flat384", "PICKUP 1:A1", "DRAW 3:A1 10", "DISPENSE 5:B24 4"])
   expect ingredients(edit deck, "5:B24") == "sample dna-A1 4"
   expect ingredients(edit deck, "5:C24") == ""
   expect ingredients(edit deck, "5:P24") == "sample dna-H1 4"
@@ -160,7 +147,7 @@ test "on a 384-well plate the tips reach every other row" {
 }
 
 test "each tip can have its own volume, and one with 0 stays up, even past the plate's edge" {
-  var deck = bench(["PICKUP 1:A1 3", "DRAW 3:A1 5,6,7", "DISPENSE 4:G1 0,6,0"])
+  var deck = column_bench(["PICKUP 1:A1 3", "DRAW 3:A1 5,6,7", "DISPENSE 4:G1 0,6,0"])
   expect ingredients(edit deck, "4:G1") == ""
   expect ingredients(edit deck, "4:H1") == "sample dna-B1 6"
   expect send(edit deck, "DISPENSE 4:A2 1,1") == "ERR mismatch"
@@ -168,20 +155,20 @@ test "each tip can have its own volume, and one with 0 stays up, even past the p
 }
 
 test "a step with every tip up changes nothing" {
-  var deck = bench(["PICKUP 1:A1 2", "DRAW 3:A1 5"])
+  var deck = column_bench(["PICKUP 1:A1 2", "DRAW 3:A1 5"])
   before = copy deck
   perform(edit deck, ["DRAW 2:A1 0,0", "DISPENSE 3:B1 0,0", "MIX 4:Z99 0,0 AT 1000"])
   expect deck == before
 }
 
 test "a tip beyond row Z has no address, and is off the edge" {
-  var deck = bench(["PICKUP 1:A1 2"])
+  var deck = column_bench(["PICKUP 1:A1 2"])
   expect send(edit deck, "DRAW 3:Z1 0,5") == "ERR reach tip=2"
 }
 
 test "a draw is refused if the liquid would fall below the tip" {
   // In this well, 16.592 µL reach the usual height of 0.5 mm, and 66.367 µL reach 2 mm.
-  var deck = bench(["REAGENT 4:A1 tris 100", "PICKUP 1:A1 1"])
+  var deck = column_bench(["REAGENT 4:A1 tris 100", "PICKUP 1:A1 1"])
   expect send(edit deck, "DRAW 4:A1 33.634 AT 2") == "ERR air tip=1 well=4:A1"
   perform(edit deck, ["DRAW 4:A1 33.633 AT 2"])
   expect send(edit deck, "DRAW 4:A1 49.776") == "ERR air tip=1 well=4:A1"
@@ -193,14 +180,14 @@ test "a draw is refused if the liquid would fall below the tip" {
 }
 
 test "a tip takes no more than fits, and gives no more than it holds" {
-  var deck = bench(["PICKUP 1:A1", "DRAW 2:A1 150", "DRAW 2:A1 50"])
+  var deck = column_bench(["PICKUP 1:A1", "DRAW 2:A1 150", "DRAW 2:A1 50"])
   expect send(edit deck, "DRAW 2:A1 0.001") == "ERR overfill tip=1 well=2:A1"
   expect send(edit deck, "DRAW 2:A1 9223372036854775.807") == "ERR overfill tip=1 well=2:A1"
   expect send(edit deck, "DISPENSE 4:A1 200.001") == "ERR short tip=1 well=4:A1"
 }
 
 test "if the eighth tip can't draw or dispense, none does" {
-  var deck = bench(["REAGENT 2:A2 tris 700", "REAGENT 4:H1 tris 300", "PICKUP 1:A1"])
+  var deck = column_bench(["REAGENT 2:A2 tris 700", "REAGENT 4:H1 tris 300", "PICKUP 1:A1"])
   expect send(edit deck, "DRAW 2:A2 90") == "ERR air tip=8 well=2:A2"
   expect ingredients(edit deck, "2:A2") == "reagent tris 700"
   perform(edit deck, ["DRAW 2:A1 100"])
@@ -209,7 +196,7 @@ test "if the eighth tip can't draw or dispense, none does" {
 }
 
 test "what eight tips dispense into one trough adds up" {
-  var deck = bench(["REAGENT 2:A1 water 5000", "PICKUP 1:A1", "DRAW 2:A1 100"])
+  var deck = column_bench(["REAGENT 2:A1 water 5000", "PICKUP 1:A1", "DRAW 2:A1 100"])
   perform(edit deck, ["REAGENT 2:A1 water 200"])
   expect send(edit deck, "DISPENSE 2:A1 100") == "ERR spill tip=8 well=2:A1"
 }
@@ -217,7 +204,7 @@ test "what eight tips dispense into one trough adds up" {
 // ## What the tips have touched
 
 test "a tip that has touched a sample never enters a shared reagent, even when it's empty" {
-  var deck = bench(["PICKUP 1:A1", "DRAW 2:A1 20", "DISPENSE 3:A1 10"])
+  var deck = column_bench(["PICKUP 1:A1", "DRAW 2:A1 20", "DISPENSE 3:A1 10"])
   expect send(edit deck, "DISPENSE 2:A1 10") == "ERR shared tip=1 well=2:A1"
   perform(edit deck, ["DISPENSE 3:A1 10"])
   expect send(edit deck, "TIPS").lines()[1..4].join(", ")
@@ -227,21 +214,21 @@ test "a tip that has touched a sample never enters a shared reagent, even when i
 }
 
 test "one used tip keeps the whole row out of a reagent, unless it stays up" {
-  var deck = bench(["PICKUP 1:A1", "DRAW 3:A1 0,0,0,0,0,0,0,1"])
+  var deck = column_bench(["PICKUP 1:A1", "DRAW 3:A1 0,0,0,0,0,0,0,1"])
   expect send(edit deck, "DRAW 2:A1 20") == "ERR shared tip=8 well=2:A1"
   perform(edit deck, ["DRAW 2:A1 20,20,20,20,20,20,20,0"])
   expect ingredients(edit deck, "2:A1") == "reagent water 9860"
 }
 
 test "a tip can go back to its own sample, but not to another" {
-  var deck = bench(["PICKUP 1:A1 2", "DRAW 3:A1 5", "DISPENSE 4:A1 5", "DRAW 3:A1 5"])
+  var deck = column_bench(["PICKUP 1:A1 2", "DRAW 3:A1 5", "DISPENSE 4:A1 5", "DRAW 3:A1 5"])
   expect send(edit deck, "DRAW 3:B1 5") == "ERR mixup tip=1 well=3:B1"
   expect send(edit deck, "DISPENSE 4:B1 5") == "ERR mixup tip=1 well=4:B1"
   expect send(edit deck, "DISPENSE 2:A2 5") == "ERR mixup tip=2 well=2:A2"
 }
 
 test "a sample is followed through a well that a used tip only drew from" {
-  var deck = bench(["PICKUP 1:A1 1", "DRAW 2:A1 100", "DISPENSE 4:A1 100", "DRAW 3:A1 1"])
+  var deck = column_bench(["PICKUP 1:A1 1", "DRAW 2:A1 100", "DISPENSE 4:A1 100", "DRAW 3:A1 1"])
   perform(edit deck, ["DRAW 4:A1 1", "DROP", "PICKUP 1:B1 1", "DRAW 4:A1 1"])
   expect ingredients(edit deck, "4:A1") == "reagent water 98, sample dna-A1 trace"
   expect send(edit deck, "DRAW 2:A1 1") == "ERR shared tip=1 well=2:A1"
@@ -249,14 +236,14 @@ test "a sample is followed through a well that a used tip only drew from" {
 }
 
 test "in a trough, the first tip picks up what the last one brings" {
-  var deck = bench(["PICKUP 1:A1", "DRAW 2:A1 200", "DISPENSE 2:A2 200"])
+  var deck = column_bench(["PICKUP 1:A1", "DRAW 2:A1 200", "DISPENSE 2:A2 200"])
   perform(edit deck, ["DRAW 3:A1 0,0,0,0,0,0,0,1", "DRAW 2:A2 1"])
   expect send(edit deck, "DRAW 2:A1 1,0,0,0,0,0,0,0") == "ERR shared tip=1 well=2:A1"
 }
 
 test "an emptied well is still a reagent's or a sample's" {
   var deck =
-    bench(["REAGENT 4:A1 tris 5", "PICKUP 1:A1 1", "DRAW 4:A1 5 AT 0", "DRAW 3:A1 50 AT 0"])
+    column_bench(["REAGENT 4:A1 tris 5", "PICKUP 1:A1 1", "DRAW 4:A1 5 AT 0", "DRAW 3:A1 50 AT 0"])
   expect send(edit deck, "DISPENSE 4:A1 5") == "ERR shared tip=1 well=4:A1"
   expect send(edit deck, "SAMPLE 3:A1 bob 5") == "ERR mixup well=3:A1"
   expect send(edit deck, "REAGENT 3:A1 tris 5") == "ERR shared well=3:A1"
@@ -265,34 +252,35 @@ test "an emptied well is still a reagent's or a sample's" {
 // ## Mixing and pooling
 
 test "mixing with an empty tip leaves the well as it was, and the tip used" {
-  var deck = bench(["PICKUP 1:A1", "DRAW 2:A1 33.333", "DISPENSE 3:A1 33.333", "MIX 3:A1 71"])
+  var deck =
+    column_bench(["PICKUP 1:A1", "DRAW 2:A1 33.333", "DISPENSE 3:A1 33.333", "MIX 3:A1 71"])
   expect ingredients(edit deck, "3:C1") == "reagent water 33.333, sample dna-C1 50"
   perform(edit deck, ["DROP", "PICKUP 1:A2", "MIX 3:A1 20"])
   expect send(edit deck, "MIX 2:A1 20") == "ERR shared tip=1 well=2:A1"
 }
 
 test "mixing blends in what the tip already holds" {
-  var deck = bench(["PICKUP 1:A1", "DRAW 2:A1 20", "MIX 3:A1 20"])
+  var deck = column_bench(["PICKUP 1:A1", "DRAW 2:A1 20", "MIX 3:A1 20"])
   expect ingredients(edit deck, "3:A1") == "reagent water 10, sample dna-A1 40"
   expect send(edit deck, "MIX 3:A1 181") == "ERR overfill tip=1 well=3:A1"
 }
 
 test "a mix needs enough liquid for all the tips at once" {
-  var deck = bench(["REAGENT 2:A2 tris 700", "PICKUP 1:A1"])
+  var deck = column_bench(["REAGENT 2:A2 tris 700", "PICKUP 1:A1"])
   expect send(edit deck, "MIX 2:A2 90") == "ERR air tip=8 well=2:A2"
   expect send(edit deck, "MIX 3:A1 40 AT 6") == "ERR air tip=1 well=3:A1"
   perform(edit deck, ["MIX 3:A1 40 AT 5"])
 }
 
 test "samples can be dispensed into a pool, and portions taken from it" {
-  var deck = bench(["POOL 2:A2", "PICKUP 1:A1 2", "DRAW 3:A1 30,10", "DISPENSE 2:A2 30,10"])
+  var deck = column_bench(["POOL 2:A2", "PICKUP 1:A1 2", "DRAW 3:A1 30,10", "DISPENSE 2:A2 30,10"])
   expect send(edit deck, "DRAW 3:A1 1") == "ERR mixup tip=1 well=3:A1"
   perform(edit deck, ["MIX 2:A2 1", "DRAW 2:A2 2 AT 0", "DISPENSE 4:A1 2"])
   expect ingredients(edit deck, "4:A1") == "sample dna-A1 1.5, sample dna-B1 0.5"
 }
 
 test "a pool takes a new sample only from a dispense, and a portion of it isn't a pool" {
-  var deck = bench(["POOL 3:A1", "PICKUP 1:A1 1", "DRAW 3:B1 10"])
+  var deck = column_bench(["POOL 3:A1", "PICKUP 1:A1 1", "DRAW 3:B1 10"])
   expect send(edit deck, "DRAW 3:A1 1") == "ERR mixup tip=1 well=3:A1"
   expect send(edit deck, "MIX 3:A1 1") == "ERR mixup tip=1 well=3:A1"
   expect send(edit deck, "SAMPLE 3:A1 bob 1") == "ERR mixup well=3:A1"
@@ -302,7 +290,7 @@ test "a pool takes a new sample only from a dispense, and a portion of it isn't 
 }
 
 test "a pool's first sample can be loaded, but can't come on a tip that only draws" {
-  var deck = bench(["POOL 4:A1-A2", "SAMPLE 4:A1 ann 5", "PICKUP 1:A1 1", "DRAW 2:A1 100"])
+  var deck = column_bench(["POOL 4:A1-A2", "SAMPLE 4:A1 ann 5", "PICKUP 1:A1 1", "DRAW 2:A1 100"])
   perform(edit deck, ["DISPENSE 4:A2 100", "DRAW 3:A1 1"])
   expect send(edit deck, "DRAW 4:A2 1") == "ERR carryover well=4:A2"
   perform(edit deck, ["DISPENSE 4:A2 1"])
@@ -311,7 +299,7 @@ test "a pool's first sample can be loaded, but can't come on a tip that only dra
 }
 
 test "a well can't be both a pool and a shared reagent" {
-  var deck = bench(["POOL 2:A2", "REAGENT 2:A4 tris 5"])
+  var deck = column_bench(["POOL 2:A2", "REAGENT 2:A4 tris 5"])
   expect send(edit deck, "POOL 2:A3-A4") == "ERR shared well=2:A4"
   expect send(edit deck, "REAGENT 2:A2 tris 5") == "ERR shared well=2:A2"
 }
@@ -321,7 +309,8 @@ test "a well can't be both a pool and a shared reagent" {
 // Also has three pools: 4:A1 with dna-A1, 4:A2 with dna-B1, and 4:A3, which is empty. There's one
 // new tip on the head.
 fn bench_with_pools(then: [Str]) -> Deck {
-  var deck = bench(["POOL 4:A1-A3", "PICKUP 1:A1 1", "DRAW 3:A1 40", "DISPENSE 4:A1 40", "DROP"])
+  var deck =
+    column_bench(["POOL 4:A1-A3", "PICKUP 1:A1 1", "DRAW 3:A1 40", "DISPENSE 4:A1 40", "DROP"])
   perform(edit deck, ["PICKUP 1:B1 1", "DRAW 3:B1 40", "DISPENSE 4:A2 40", "DROP", "PICKUP 1:C1 1"])
   perform(edit deck, then)
   deck
@@ -357,7 +346,7 @@ test "a well that was emptied of one sample can't start a pool of others" {
 }
 
 test "eight samples can be split between two pools" {
-  var deck = bench(["POOL 2:A2-A3", "PICKUP 1:A1", "DRAW 3:A1 20", "DISPENSE 2:A2 10"])
+  var deck = column_bench(["POOL 2:A2-A3", "PICKUP 1:A1", "DRAW 3:A1 20", "DISPENSE 2:A2 10"])
   expect send(edit deck, "DISPENSE 2:A3 10,10,10,10,10,10,10,0") == "ERR carryover well=2:A3"
   perform(edit deck, ["DISPENSE 2:A3 10"])
 }
@@ -370,24 +359,9 @@ test "a sample that is diluted to under a nanoliter can still be pooled" {
 
 // ## Sharing a master mix
 
-// Has tips in slot 1, water in 2:A1, enzyme in 2:A2, ann in 3:A1, and an empty plate in 4.
-fn bench_with_stocks(then: [Str]) -> Deck {
-  var deck = deck_after([
-    "PLACE 1 tips200",
-    "PLACE 2 trough12",
-    "PLACE 3 pcr96",
-    "PLACE 4 deep96",
-    "REAGENT 2:A1 water 5000",
-    "REAGENT 2:A2 enzyme 1000",
-    "SAMPLE 3:A1 ann 20",
-  ])
-  perform(edit deck, then)
-  deck
-}
-
 // Also has a mix of water and enzyme in 4:A1. The tip that added the enzyme is still on the head.
 fn bench_with_mix(then: [Str]) -> Deck {
-  var deck = bench_with_stocks(["PICKUP 1:A1 1", "DRAW 2:A1 150", "DISPENSE 4:A1 150", "DROP"])
+  var deck = stock_bench(["PICKUP 1:A1 1", "DRAW 2:A1 150", "DISPENSE 4:A1 150", "DROP"])
   perform(edit deck, ["PICKUP 1:B1 1", "DRAW 2:A2 50", "DISPENSE 4:A1 50"])
   perform(edit deck, then)
   deck
@@ -424,7 +398,7 @@ test "a refused SHARE names the first well at fault, going down each column, and
 }
 
 test "a block is shared whole, and the wells beside it aren't" {
-  var deck = bench_with_stocks(["PICKUP 1:A1 3", "DRAW 2:A1 30", "DISPENSE 4:A1 10"])
+  var deck = stock_bench(["PICKUP 1:A1 3", "DRAW 2:A1 30", "DISPENSE 4:A1 10"])
   perform(edit deck, ["DISPENSE 4:A2 0.001", "DISPENSE 4:A3 10", "SHARE 4:A1-B2"])
   for well in ["4:A1", "4:B1", "4:A2", "4:B2"] { expect role(edit deck, well) == "shared" }
   for well in ["4:C1", "4:A3", "3:A1"] { expect role(edit deck, well) == "plain" }
@@ -444,7 +418,7 @@ test "a mix that is used up can't be shared" {
 }
 
 test "sharing a shared well changes nothing, even if it's empty" {
-  var deck = bench_with_stocks(["REAGENT 4:H1 water 30", "PICKUP 1:A1 1", "DRAW 4:H1 30 AT 0"])
+  var deck = stock_bench(["REAGENT 4:H1 water 30", "PICKUP 1:A1 1", "DRAW 4:H1 30 AT 0"])
   before = copy deck
   perform(edit deck, ["SHARE 4:H1", "SHARE 2:A1-A2"])
   expect deck == before
@@ -454,7 +428,7 @@ test "sharing a shared well changes nothing, even if it's empty" {
 // ## Keeping a shared reagent pure
 
 test "a tip can't take one reagent into another's stock, even as a trace" {
-  var deck = bench_with_stocks(["PICKUP 1:A1 1", "DRAW 2:A2 50"])
+  var deck = stock_bench(["PICKUP 1:A1 1", "DRAW 2:A2 50"])
   expect send(edit deck, "DISPENSE 2:A1 50") == "ERR foreign tip=1 well=2:A1"
   expect send(edit deck, "DISPENSE 2:A1 51") == "ERR short tip=1 well=2:A1"
   perform(edit deck, ["BLOWOUT"])
@@ -464,7 +438,7 @@ test "a tip can't take one reagent into another's stock, even as a trace" {
 }
 
 test "the first tip that brings a foreign reagent is named, unless it stays up" {
-  var deck = bench_with_stocks(["PICKUP 1:A1 3", "DRAW 2:A2 0,10,10"])
+  var deck = stock_bench(["PICKUP 1:A1 3", "DRAW 2:A2 0,10,10"])
   expect send(edit deck, "DRAW 2:A1 10") == "ERR foreign tip=2 well=2:A1"
   expect send(edit deck, "TIPS").lines()[1..3].join(", ")
     == "tip 1 volume=0 capacity=200, tip 2 volume=10 capacity=200"
@@ -473,13 +447,13 @@ test "the first tip that brings a foreign reagent is named, unless it stays up" 
 }
 
 test "each tip can go back to its own primer, but not on to the next" {
-  var deck = bench_with_stocks(["REAGENT 4:A1-B1 i701 50", "REAGENT 4:C1 i702 50", "PICKUP 1:A1 2"])
+  var deck = stock_bench(["REAGENT 4:A1-B1 i701 50", "REAGENT 4:C1 i702 50", "PICKUP 1:A1 2"])
   perform(edit deck, ["DRAW 4:B1 5", "DRAW 4:B1 5"])
   expect send(edit deck, "DRAW 4:A1 5") == "ERR foreign tip=2 well=4:B1"
 }
 
 test "any other refusal outranks a foreign reagent, even if a later tip is its cause" {
-  var deck = bench_with_stocks(["SAMPLE 3:B1 bob 20", "PICKUP 1:A1 2"])
+  var deck = stock_bench(["SAMPLE 3:B1 bob 20", "PICKUP 1:A1 2"])
   perform(edit deck, ["DRAW 2:A2 10,0", "DRAW 3:A1 0,5"])
   expect send(edit deck, "DRAW 2:A1 10") == "ERR shared tip=2 well=2:A1"
 
@@ -498,7 +472,7 @@ test "any other refusal outranks a foreign reagent, even if a later tip is its c
 }
 
 test "a later tip's spill or carryover outranks a foreign reagent too" {
-  var deck = bench_with_stocks(["REAGENT 3:A2-A3 water 50", "REAGENT 3:B2 water 205", "POOL 3:B3"])
+  var deck = stock_bench(["REAGENT 3:A2-A3 water 50", "REAGENT 3:B2 water 205", "POOL 3:B3"])
   perform(edit deck, ["SAMPLE 3:B1 bob 20", "PICKUP 1:A1 2", "DRAW 2:A2 10,0", "DRAW 2:A1 0,10"])
   expect send(edit deck, "DISPENSE 3:A2 5") == "ERR spill tip=2 well=3:B2"
   perform(edit deck, ["DISPENSE 3:A1 0,5"])
@@ -525,13 +499,13 @@ test "a shared well that has only touched a reagent takes a trace of it, but no 
 }
 
 test "a stock that is used up still takes no other reagent" {
-  var deck = bench_with_stocks(["REAGENT 4:H1 water 30", "PICKUP 1:A1 1", "DRAW 4:H1 30 AT 0"])
+  var deck = stock_bench(["REAGENT 4:H1 water 30", "PICKUP 1:A1 1", "DRAW 4:H1 30 AT 0"])
   perform(edit deck, ["DROP", "PICKUP 1:B1 1", "DRAW 2:A2 10"])
   expect send(edit deck, "DISPENSE 4:H1 10") == "ERR foreign tip=1 well=4:H1"
 }
 
 test "an old trace doesn't let a tip pour its reagent into a stock of another" {
-  var deck = bench_with_stocks(["REAGENT 4:A1 ethanol 100 BINDS", "PICKUP 1:A1 1"])
+  var deck = stock_bench(["REAGENT 4:A1 ethanol 100 BINDS", "PICKUP 1:A1 1"])
   perform(edit deck, ["DRAW 4:A1 100 AT 0", "DISPENSE 4:A1 100", "DRAW 4:A1 100 AT 0"])
   perform(edit deck, ["REAGENT 4:A1 water 100"])
   for line in ["DISPENSE 4:A1 100", "DISPENSE 4:A1 100 ABOVE", "MIX 4:A1 10", "DRAW 4:A1 10"] {
@@ -545,14 +519,14 @@ test "an old trace doesn't let a tip pour its reagent into a stock of another" {
 
 test "the first tip that is foreign in either way is named" {
   (tris, enzyme) = each(("50,0", "0,10"), ("0,50", "10,0"))
-  var deck = bench_with_stocks(["REAGENT 2:A3 tris 50", "PICKUP 1:A1 2", "DRAW 2:A3 {tris} AT 0"])
+  var deck = stock_bench(["REAGENT 2:A3 tris 50", "PICKUP 1:A1 2", "DRAW 2:A3 {tris} AT 0"])
   perform(edit deck, ["DRAW 2:A2 {enzyme}", "REAGENT 2:A3 water 100"])
   expect send(edit deck, "DISPENSE 2:A3 5") == "ERR foreign tip=1 well=2:A3"
   expect send(edit deck, "DISPENSE 2:A3 0,5") == "ERR foreign tip=2 well=2:A3"
 }
 
 test "a tip or a shared well holds a reagent that is diluted to a trace" {
-  var deck = bench_with_stocks(["REAGENT 2:A1 tris 0.001", "PICKUP 1:A1 1", "DRAW 2:A1 100"])
+  var deck = stock_bench(["REAGENT 2:A1 tris 0.001", "PICKUP 1:A1 1", "DRAW 2:A1 100"])
   perform(edit deck, ["DISPENSE 4:A1 50", "SHARE 4:A1", "DISPENSE 4:A1 50"])
   expect ingredients(edit deck, "4:A1") == "reagent tris trace, reagent water 100"
   perform(edit deck, ["DRAW 4:A1 100 AT 0", "REAGENT 4:A1 water 10"])
@@ -562,7 +536,7 @@ test "a tip or a shared well holds a reagent that is diluted to a trace" {
 // ## Waste
 
 test "all that was loaded is in the wells, the tips or the waste" {
-  var deck = bench(["PICKUP 1:A1 2", "DRAW 3:A1 10", "BLOWOUT", "DRAW 3:A1 1", "DROP"])
+  var deck = column_bench(["PICKUP 1:A1 2", "DRAW 3:A1 10", "BLOWOUT", "DRAW 3:A1 1", "DROP"])
   perform(edit deck, ["PICKUP 1:A2 1", "DRAW 2:A1 0.007"])
   expect send(edit deck, "WASTE") == "OK 3\nwaste volume=22\nsample dna-A1 11\nsample dna-B1 11"
   expect send(edit deck, "TOTALS") == "OK 4\nloaded 10400\nwells 10377.993\ntips 0.007\nwaste 22"
@@ -572,13 +546,13 @@ test "all that was loaded is in the wells, the tips or the waste" {
 }
 
 test "blowing out a tip doesn't clean it, or make a clean one dirty" {
-  var deck = bench(["PICKUP 1:A1", "DRAW 3:A1 10", "BLOWOUT"])
+  var deck = column_bench(["PICKUP 1:A1", "DRAW 3:A1 10", "BLOWOUT"])
   expect send(edit deck, "DRAW 2:A1 10") == "ERR shared tip=1 well=2:A1"
   perform(edit deck, ["DROP", "PICKUP 1:A2", "DRAW 2:A1 10", "BLOWOUT", "DRAW 2:A1 10"])
 }
 
 test "a sample's name stays taken after its plate is discarded, until a reset" {
-  var deck = bench(["PICKUP 1:A1", "DRAW 3:A1 10", "DISCARD 3"])
+  var deck = column_bench(["PICKUP 1:A1", "DRAW 3:A1 10", "DISCARD 3"])
   expect send(edit deck, "SAMPLE 4:A1-H1 dna 5") == "ERR duplicate well=4:A1"
   perform(edit deck, ["RESET"])
   expect deck == Deck.new()
@@ -588,7 +562,7 @@ test "a sample's name stays taken after its plate is discarded, until a reset" {
 
 // `send` fails the test if a refusal changes the deck.
 test "any arguments get a reply, and none makes a request panic" (text: Text, number: Int) {
-  var deck = bench(["PICKUP 1:A1 2", "DRAW 2:A1 20"])
+  var deck = column_bench(["PICKUP 1:A1 2", "DRAW 2:A1 20"])
   for word in [text, "{number}", "{number}.5"] {
     for line in [
       "PLACE {word} pcr96",

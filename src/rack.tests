@@ -1,20 +1,7 @@
 // Putting tips back in a rack, from the caller's side.
+import ./benches { cleanup_bench }
 import ./deck { Deck }
 import ./driver { deck_after, ingredients, perform, send }
-
-// Has tips in slot 1, ampure in 2:A1, ethanol in 2:A2 and ann in 3:A1.
-fn bench(then: [Str]) -> Deck {
-  var deck = deck_after([
-    "PLACE 1 tips200",
-    "PLACE 2 trough12",
-    "PLACE 3 pcr96",
-    "REAGENT 2:A1 ampure 5000 BEADS",
-    "REAGENT 2:A2 ethanol 5000 BINDS",
-    "SAMPLE 3:A1 ann 50 DNA 500",
-  ])
-  perform(edit deck, then)
-  deck
-}
 
 // The lines of DECK that are about racks.
 fn racks(edit deck: Deck) -> Text {
@@ -24,7 +11,7 @@ fn racks(edit deck: Deck) -> Text {
 // ## Where tips can go
 
 test "tips can be returned again and again, until they're dropped" {
-  var deck = bench(["PICKUP 1:A1"])
+  var deck = cleanup_bench(["PICKUP 1:A1"])
   expect racks(edit deck) == "slot 1 tips200 tips=88"
   perform(edit deck, ["RETURN 1:A1"])
   expect racks(edit deck) == "slot 1 tips200 tips=96"
@@ -34,21 +21,22 @@ test "tips can be returned again and again, until they're dropped" {
 }
 
 test "tips can go in another rack of their model" {
-  var deck = bench(["PLACE 4 tips200", "PICKUP 4:A3", "DROP", "PICKUP 1:A1 3", "RETURN 4:F3"])
-  expect racks(edit deck) == "slot 1 tips200 tips=93, slot 4 tips200 tips=91"
-  expect send(edit deck, "PICKUP 4:E3 2") == "ERR used tip=1 well=4:E3"
-  perform(edit deck, ["PICKUP 4:G3 2"])
-  expect racks(edit deck) == "slot 1 tips200 tips=93, slot 4 tips200 tips=89"
+  var deck =
+    cleanup_bench(["PLACE 6 tips200", "PICKUP 6:A3", "DROP", "PICKUP 1:A1 3", "RETURN 6:F3"])
+  expect racks(edit deck) == "slot 1 tips200 tips=93, slot 6 tips200 tips=91"
+  expect send(edit deck, "PICKUP 6:E3 2") == "ERR used tip=1 well=6:E3"
+  perform(edit deck, ["PICKUP 6:G3 2"])
+  expect racks(edit deck) == "slot 1 tips200 tips=93, slot 6 tips200 tips=89"
 }
 
 test "new tips and returned ones can be picked up together" {
-  var deck = bench(["PICKUP 1:C1 3", "RETURN 1:C1", "PICKUP 1:A1"])
+  var deck = cleanup_bench(["PICKUP 1:C1 3", "RETURN 1:C1", "PICKUP 1:A1"])
   expect send(edit deck, "TIPS").lines()[0] == "OK 8"
   expect racks(edit deck) == "slot 1 tips200 tips=88"
 }
 
 test "if one tip has no empty place, they all stay on the head" {
-  var deck = bench(["PICKUP 1:A1 3"])
+  var deck = cleanup_bench(["PICKUP 1:A1 3"])
   expect send(edit deck, "RETURN 1:B1") == "ERR filled tip=3 well=1:D1"
   expect send(edit deck, "TIPS").lines()[0] == "OK 3"
   expect racks(edit deck) == "slot 1 tips200 tips=93"
@@ -61,14 +49,14 @@ test "if one tip has no empty place, they all stay on the head" {
 }
 
 test "RETURN needs tips, then a rack, then one of their model" {
-  var deck = bench([])
+  var deck = cleanup_bench([])
   expect send(edit deck, "RETURN 3:A1") == "ERR no_tips"
-  perform(edit deck, ["PLACE 4 {each("tips20", "tips1000")}", "PICKUP 1:A1"])
+  perform(edit deck, ["PLACE 6 {each("tips20", "tips1000")}", "PICKUP 1:A1"])
   for (line, reason) in [
     ("RETURN 3:A1", "no_rack"),
     ("RETURN 5:A1", "no_rack"),
-    ("RETURN 4:A1", "size"),
-    ("RETURN 4:A13", "size"),
+    ("RETURN 6:A1", "size"),
+    ("RETURN 6:A13", "size"),
     ("RETURN", "syntax"),
     ("RETURN 1:A1 8", "syntax"),
     ("RETURN 1:A1-H1", "address"),
@@ -81,7 +69,7 @@ test "RETURN needs tips, then a rack, then one of their model" {
 // ## What a returned tip keeps
 
 test "a wash can be done with parked tips" {
-  var deck = bench(["PICKUP 1:A1 1", "DRAW 2:A1 50", "DISPENSE 3:A1 50", "MAGNET 3 ON"])
+  var deck = cleanup_bench(["PICKUP 1:A1 1", "DRAW 2:A1 50", "DISPENSE 3:A1 50", "MAGNET 3 ON"])
   perform(edit deck, ["DRAW 3:A1 90", "BLOWOUT", "RETURN 1:A1"])
   perform(edit deck, ["PICKUP 1:B1 1", "DRAW 2:A2 190", "DISPENSE 3:A1 190 ABOVE", "RETURN 1:B1"])
   perform(edit deck, ["PICKUP 1:A1 1", "DRAW 3:A1 196", "DROP"])
@@ -92,7 +80,7 @@ test "a wash can be done with parked tips" {
 }
 
 test "a used tip is still refused after a stay in the rack, and its neighbors are still clean" {
-  var deck = bench(["SAMPLE 3:C2 bob 50", "POOL 3:C3", "PICKUP 1:C1 1", "DRAW 2:A2 20"])
+  var deck = cleanup_bench(["SAMPLE 3:C2 bob 50", "POOL 3:C3", "PICKUP 1:C1 1", "DRAW 2:A2 20"])
   perform(edit deck, ["DISPENSE 3:A1 10", "RETURN 1:C1"])
   perform(edit deck, ["PICKUP 1:B1 1", "MIX 2:A1 10", "RETURN 1:B1", "PICKUP 1:A1 4"])
   expect send(edit deck, "DRAW 2:A2 10") == "ERR shared tip=3 well=2:A2"
@@ -103,16 +91,17 @@ test "a used tip is still refused after a stay in the rack, and its neighbors ar
 }
 
 test "a used tip leaves no trace for the next one in its place" {
-  var deck = bench(["PICKUP 1:A1 1", "DRAW 3:A1 10", "RETURN 1:A1", "PICKUP 1:A1 1", "DROP"])
+  var deck =
+    cleanup_bench(["PICKUP 1:A1 1", "DRAW 3:A1 10", "RETURN 1:A1", "PICKUP 1:A1 1", "DROP"])
   perform(edit deck, ["PICKUP 1:B1 1", "RETURN 1:A1", "PICKUP 1:A1 1"])
   expect send(edit deck, "TIPS") == "OK 1\ntip 1 volume=0 capacity=200"
 }
 
 test "tips come back in the same order, with their liquid, DNA and beads" {
-  var deck = bench(["PLACE 4 tips200", "PICKUP 4:A12", "DROP", "PICKUP 1:A1 3"])
+  var deck = cleanup_bench(["PLACE 6 tips200", "PICKUP 6:A12", "DROP", "PICKUP 1:A1 3"])
   perform(edit deck, ["DRAW 3:A1 10,0,0", "DRAW 2:A1 0,20,0"])
   before = send(edit deck, "TIPS")
-  perform(edit deck, ["RETURN 4:F12", "DISCARD 1", "PICKUP 4:F12 3"])
+  perform(edit deck, ["RETURN 6:F12", "DISCARD 1", "PICKUP 6:F12 3"])
   expect send(edit deck, "TIPS") == before
   perform(edit deck, ["POOL 3:A2", "DISPENSE 3:A2 10,20,0"])
   expect ingredients(edit deck, "3:A2") == "dna ann 100, sample ann 10"
@@ -120,13 +109,13 @@ test "tips come back in the same order, with their liquid, DNA and beads" {
 }
 
 test "what returned tips hold is counted under tips, until their rack is discarded" {
-  var deck = bench(["PICKUP 1:A1 1", "DRAW 3:A1 10", "RETURN 1:A1"])
+  var deck = cleanup_bench(["PICKUP 1:A1 1", "DRAW 3:A1 10", "RETURN 1:A1"])
   perform(edit deck, ["PICKUP 1:G12 2", "MIX 2:A2 5,0", "DRAW 2:A1 0,20.001", "RETURN 1:G12"])
   perform(edit deck, ["PICKUP 1:A2 1", "DRAW 2:A2 3"])
   expect send(edit deck, "TIPS") == "OK 2\ntip 1 volume=3 capacity=200\nreagent ethanol 3"
-  expect send(edit deck, "TOTALS") == "OK 4\nloaded 10050\nwells 10016.999\ntips 33.001\nwaste 0"
+  expect send(edit deck, "TOTALS") == "OK 4\nloaded 15050\nwells 15016.999\ntips 33.001\nwaste 0"
   perform(edit deck, ["DISCARD 1"])
-  expect send(edit deck, "TOTALS") == "OK 4\nloaded 10050\nwells 10016.999\ntips 3\nwaste 30.001"
+  expect send(edit deck, "TOTALS") == "OK 4\nloaded 15050\nwells 15016.999\ntips 3\nwaste 30.001"
   expect send(edit deck, "WASTE").lines()[2..].join(", ")
     == "beads 20.001, dna ann 100, reagent ampure 20.001, reagent ethanol trace, sample ann 10"
 }
