@@ -1,7 +1,7 @@
 // A bead cleanup and its parts, from the caller's side.
 import ./benches { cleanup_bench }
 import ./deck { Deck }
-import ./driver { deck_after, ingredients, perform, send }
+import ./driver { deck_after, listed, perform, send }
 import ./units
 
 // Also has this much ampure in with ann. The tip that added it is still on the head.
@@ -9,11 +9,6 @@ fn bench_with_beads(volume: Str, then: [Str]) -> Deck {
   var deck = cleanup_bench(["PICKUP 1:A1 1", "DRAW 2:A1 {volume}", "DISPENSE 3:A1 {volume}"])
   perform(edit deck, then)
   deck
-}
-
-// The lines of a report that come after its first heading.
-fn listed(edit deck: Deck, request: Str) -> Text {
-  send(edit deck, request).lines()[2..].join(", ")
 }
 
 // ## Dispensing from above
@@ -34,23 +29,23 @@ test "two tips over one pool gain nothing from each other" {
   var deck =
     cleanup_bench(["SAMPLE 3:B1 bob 50 DNA 100", "POOL 2:A4", "PICKUP 1:A1 2", "DRAW 3:A1 20"])
   perform(edit deck, ["DISPENSE 2:A4 10 ABOVE", "DISPENSE 4:A1 10"])
-  expect ingredients(edit deck, "2:A4") == "dna ann 100, dna bob 20, sample ann 10, sample bob 10"
-  expect ingredients(edit deck, "4:B1") == "dna bob 20, sample bob 10"
+  expect listed(edit deck, "WELL 2:A4") == "dna ann 100, dna bob 20, sample ann 10, sample bob 10"
+  expect listed(edit deck, "WELL 4:B1") == "dna bob 20, sample bob 10"
 }
 
 test "a tip's traces still get into a well from above, so they can't be carried over that way" {
   var deck = cleanup_bench(["POOL 4:A2", "PICKUP 1:A1 1", "DRAW 2:A3 30", "DISPENSE 3:A1 10"])
   expect send(edit deck, "DISPENSE 4:A2 10 ABOVE") == "ERR carryover well=4:A2"
   perform(edit deck, ["DISPENSE 4:A1 10 ABOVE"])
-  expect ingredients(edit deck, "4:A1") == "reagent water 10, sample ann trace"
+  expect listed(edit deck, "WELL 4:A1") == "reagent water 10, sample ann trace"
 }
 
 // ## DNA and beads
 
 test "each sample of a block gets the whole mass of DNA, which isn't counted as liquid" {
   var deck = cleanup_bench(["SAMPLE 4:A1-B1 lib 10 DNA 1000000", "SAMPLE 4:C1 cy 10 DNA 0.001"])
-  expect ingredients(edit deck, "4:B1") == "dna lib-B1 1000000, sample lib-B1 10"
-  expect ingredients(edit deck, "4:C1") == "dna cy 0.001, sample cy 10"
+  expect listed(edit deck, "WELL 4:B1") == "dna lib-B1 1000000, sample lib-B1 10"
+  expect listed(edit deck, "WELL 4:C1") == "dna cy 0.001, sample cy 10"
   expect send(edit deck, "TOTALS") == "OK 4\nloaded 15080\nwells 15080\ntips 0\nwaste 0"
 }
 
@@ -58,7 +53,7 @@ test "DNA goes with the liquid to the nearest thousandth, and leaves no trace" {
   var deck = cleanup_bench(["SAMPLE 4:A1 cy 10 DNA 0.001", "PICKUP 1:A1 1", "DRAW 4:A1 4"])
   expect listed(edit deck, "TIPS") == "sample cy 4"
   perform(edit deck, ["DRAW 4:A1 4"])
-  expect ingredients(edit deck, "4:A1") == "sample cy 2"
+  expect listed(edit deck, "WELL 4:A1") == "sample cy 2"
   expect listed(edit deck, "TIPS") == "dna cy 0.001, sample cy 8"
   perform(edit deck, ["BLOWOUT"])
   expect listed(edit deck, "TIPS") == "sample cy trace"
@@ -72,8 +67,8 @@ test "beads come with their reagent, and go with the liquid into the waste" {
     "REAGENT 2:A1 ampure 1.5 BEADS",
   ])
   expect listed(edit deck, "WASTE") == "beads 45, dna ann 450, reagent ampure 45, sample ann 45"
-  expect ingredients(edit deck, "2:A1") == "beads 4951.5, reagent ampure 4951.5"
-  expect ingredients(edit deck, "2:A2") == "reagent ethanol 5000"
+  expect listed(edit deck, "WELL 2:A1") == "beads 4951.5, reagent ampure 4951.5"
+  expect listed(edit deck, "WELL 2:A2") == "reagent ethanol 5000"
 }
 
 test "a reagent is always loaded the same way until a reset, even once it's all in the waste" {
@@ -106,8 +101,8 @@ test "the magnet shows in DECK, and a plate's beads and DNA are discarded with i
   var deck = bench_with_beads("50", [
     "DRAW 3:A1 90", "BLOWOUT", "MAGNET 3 ON", "MAGNET 3 ON", "MAGNET 4 OFF",
   ])
-  expect send(edit deck, "DECK").lines()[2..].join(", ")
-    == "slot 2 trough12, slot 3 pcr96 magnet, slot 4 pcr96"
+  expect send(edit deck, "DECK")
+    == "OK 4\nslot 1 tips200 tips=95\nslot 2 trough12\nslot 3 pcr96 magnet\nslot 4 pcr96"
   perform(edit deck, ["DRAW 3:A1 10 AT 0", "DISCARD 3"])
   expect listed(edit deck, "WASTE") == "beads 50, dna ann 500, reagent ampure 45, sample ann 45"
   perform(edit deck, ["PLACE 3 pcr96"])
@@ -118,8 +113,8 @@ test "the magnet keeps beads in a trough, but doesn't act on a tip or on another
   var deck = cleanup_bench([
     "PICKUP 1:A1", "MAGNET 3 ON", "DRAW 2:A1 10", "DISPENSE 3:A2 5", "MAGNET 2 ON", "DRAW 2:A1 100",
   ])
-  expect ingredients(edit deck, "3:H2") == "beads 5, reagent ampure 5"
-  expect ingredients(edit deck, "2:A1") == "beads 4920, reagent ampure 4120"
+  expect listed(edit deck, "WELL 3:H2") == "beads 5, reagent ampure 5"
+  expect listed(edit deck, "WELL 2:A1") == "beads 4920, reagent ampure 4120"
 }
 
 test "a magnet needs a plate" {
@@ -137,9 +132,9 @@ test "a whole cleanup takes the DNA to a new plate, and none of it to the waste"
   perform(edit deck, ["DROP", "MAGNET 3 OFF", "PICKUP 1:C1 1", "DRAW 2:A3 36", "DISPENSE 3:A1 36"])
   perform(edit deck, ["MIX 3:A1 30", "MAGNET 3 ON", "DRAW 3:A1 30", "DISPENSE 4:A1 30"])
   expect send(edit deck, "WELL 4:A1").lines()[0] == "OK 6"
-  expect ingredients(edit deck, "4:A1")
+  expect listed(edit deck, "WELL 4:A1")
     == "dna ann 375, reagent ampure 0.075, reagent ethanol 2.85, reagent water 27, sample ann 0.075"
-  expect ingredients(edit deck, "3:A1")
+  expect listed(edit deck, "WELL 3:A1")
     == "beads 50, dna ann 125, reagent ampure 0.025, reagent ethanol 0.95, reagent water 9, "
       + "sample ann 0.025"
   expect listed(edit deck, "WASTE") == "reagent ampure 49.9, reagent ethanol 186.2, sample ann 49.9"
@@ -197,9 +192,9 @@ test "in a trough, DNA is bound for all the tips or for none, however the first 
 test "a mix on the magnet draws no beads or bound DNA, and gives back part of the tip's" {
   var deck = bench_with_beads("50", ["DRAW 3:A1 20", "MAGNET 3 ON", "MIX 3:A1 20"])
   expect listed(edit deck, "TIPS") == "beads 5, dna ann 50, reagent ampure 10, sample ann 10"
-  expect ingredients(edit deck, "3:A1") == "beads 45, dna ann 450, reagent ampure 40, sample ann 40"
+  expect listed(edit deck, "WELL 3:A1") == "beads 45, dna ann 450, reagent ampure 40, sample ann 40"
   perform(edit deck, ["DROP", "MAGNET 2 ON", "PICKUP 1:A2", "DRAW 2:A1 100"])
-  expect ingredients(edit deck, "2:A1") == "beads 4950, reagent ampure 4150"
+  expect listed(edit deck, "WELL 2:A1") == "beads 4950, reagent ampure 4150"
 }
 
 // Draws the sample in this well dry on the magnet, and then takes 10 µL of eluate from it.
@@ -207,7 +202,7 @@ fn dry_and_elute(edit deck: Deck, well: Str, pellet: Str) {
   perform(edit deck, ["PICKUP 1:A1 1", "DRAW 2:A1 50", "DISPENSE {well} 50", "MAGNET 3 ON"])
   perform(edit deck, ["DRAW {well} 100 AT 0", "DROP"])
   expect send(edit deck, "WELL {well}").contains(" volume=0 ")
-  expect ingredients(edit deck, well) == pellet
+  expect listed(edit deck, "WELL {well}") == pellet
   perform(edit deck, ["PICKUP 1:B1 1", "DRAW 2:A3 20", "DISPENSE {well} 20", "DRAW {well} 10"])
 }
 
@@ -215,7 +210,7 @@ test "a dry pellet still holds its sample, so its eluate can be pooled" {
   var deck = cleanup_bench(["SAMPLE 4:A1 bob 10 DNA 20", "POOL 4:A1"])
   dry_and_elute(edit deck, "3:A1", "beads 50, dna ann 500, reagent ampure trace, sample ann trace")
   perform(edit deck, ["DISPENSE 4:A1 10"])
-  expect ingredients(edit deck, "4:A1")
+  expect listed(edit deck, "WELL 4:A1")
     == "dna ann 250, dna bob 20, reagent ampure trace, reagent water 10, sample ann trace, "
       + "sample bob 10"
 }
@@ -244,7 +239,7 @@ test "a dry pool holds even its samples that have no DNA, until the DNA has left
 
 test "DNA stays bound though a draw leaves a report with under a third of binder" {
   var deck = bench_with_beads("25", ["MAGNET 3 ON", "DRAW 3:A1 50"])
-  expect ingredients(edit deck, "3:A1")
+  expect listed(edit deck, "WELL 3:A1")
     == "beads 25, dna ann 500, reagent ampure 8.333, sample ann 16.667"
   perform(edit deck, ["DRAW 3:A1 25 AT 0", "DROP"])
   expect listed(edit deck, "WASTE") == "reagent ampure 25, sample ann 50"
@@ -265,7 +260,7 @@ test "a liquid that binds still does after it's moved in two portions" {
 
 test "DNA stays free though a draw leaves a report with a third of binder" {
   var deck = bench_with_beads("24.999", ["MAGNET 3 ON", "DRAW 3:A1 71.999"])
-  expect ingredients(edit deck, "3:A1")
+  expect listed(edit deck, "WELL 3:A1")
     == "beads 24.999, dna ann 20, reagent ampure 1, sample ann 2"
   perform(edit deck, ["DRAW 3:A1 3 AT 0"])
   expect listed(edit deck, "TIPS") == "dna ann 500, reagent ampure 24.999, sample ann 50"

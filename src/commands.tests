@@ -1,6 +1,6 @@
 import ./benches { column_bench, stock_bench }
 import ./deck { Deck }
-import ./driver { deck_after, ingredients, perform, role, send }
+import ./driver { deck_after, listed, perform, role, send }
 
 // ## Laying out
 
@@ -22,11 +22,11 @@ test "each well of a block gets its own sample, or the same reagent" {
     "SAMPLE 1:A1 control 0.001",
     "REAGENT 1:O24-P24 water 7",
   ])
-  expect ingredients(edit deck, "1:B2") == "sample dna-B2 5"
-  expect ingredients(edit deck, "1:C3") == "sample dna-C3 5"
-  expect ingredients(edit deck, "1:D2") == ""
-  expect ingredients(edit deck, "1:A1") == "sample control 0.001"
-  expect ingredients(edit deck, "1:P24") == "reagent water 7"
+  expect listed(edit deck, "WELL 1:B2") == "sample dna-B2 5"
+  expect listed(edit deck, "WELL 1:C3") == "sample dna-C3 5"
+  expect listed(edit deck, "WELL 1:D2") == ""
+  expect listed(edit deck, "WELL 1:A1") == "sample control 0.001"
+  expect listed(edit deck, "WELL 1:P24") == "reagent water 7"
 }
 
 test "a well can be loaded to the brim, and not a nanoliter more" {
@@ -132,24 +132,24 @@ test "if the eighth tip isn't there, the other seven stay in the rack" {
 
 test "eight tips draw from one trough, and each dispenses into its own well" {
   var deck = column_bench(["PICKUP 1:A1", "DRAW 2:A1 100", "DISPENSE 3:A1 30.5"])
-  expect ingredients(edit deck, "2:A1") == "reagent water 9200"
-  expect ingredients(edit deck, "3:A1") == "reagent water 30.5, sample dna-A1 50"
-  expect ingredients(edit deck, "3:H1") == "reagent water 30.5, sample dna-H1 50"
+  expect listed(edit deck, "WELL 2:A1") == "reagent water 9200"
+  expect listed(edit deck, "WELL 3:A1") == "reagent water 30.5, sample dna-A1 50"
+  expect listed(edit deck, "WELL 3:H1") == "reagent water 30.5, sample dna-H1 50"
   expect send(edit deck, "TIPS").lines()[1] == "tip 1 volume=69.5 capacity=200"
 }
 
 test "on a 384-well plate the tips reach every other row" {
   var deck = column_bench(["PLACE 5 flat384", "PICKUP 1:A1", "DRAW 3:A1 10", "DISPENSE 5:B24 4"])
-  expect ingredients(edit deck, "5:B24") == "sample dna-A1 4"
-  expect ingredients(edit deck, "5:C24") == ""
-  expect ingredients(edit deck, "5:P24") == "sample dna-H1 4"
+  expect listed(edit deck, "WELL 5:B24") == "sample dna-A1 4"
+  expect listed(edit deck, "WELL 5:C24") == ""
+  expect listed(edit deck, "WELL 5:P24") == "sample dna-H1 4"
   expect send(edit deck, "DISPENSE 5:C1 4") == "ERR reach tip=8 well=5:Q1"
 }
 
 test "each tip can have its own volume, and one with 0 stays up, even past the plate's edge" {
   var deck = column_bench(["PICKUP 1:A1 3", "DRAW 3:A1 5,6,7", "DISPENSE 4:G1 0,6,0"])
-  expect ingredients(edit deck, "4:G1") == ""
-  expect ingredients(edit deck, "4:H1") == "sample dna-B1 6"
+  expect listed(edit deck, "WELL 4:G1") == ""
+  expect listed(edit deck, "WELL 4:H1") == "sample dna-B1 6"
   expect send(edit deck, "DISPENSE 4:A2 1,1") == "ERR mismatch"
   expect send(edit deck, "DISPENSE 4:A2 1,1,1,1") == "ERR mismatch"
 }
@@ -175,7 +175,7 @@ test "a draw is refused if the liquid would fall below the tip" {
   perform(edit deck, ["DRAW 4:A1 49.775"])
   expect send(edit deck, "DRAW 4:A1 16.593 AT 0") == "ERR air tip=1 well=4:A1"
   perform(edit deck, ["DRAW 4:A1 16.592 AT 0"])
-  expect ingredients(edit deck, "4:A1") == "reagent tris trace"
+  expect listed(edit deck, "WELL 4:A1") == "reagent tris trace"
   expect send(edit deck, "DRAW 2:A1 1 AT 1000") == "ERR air tip=1 well=2:A1"
 }
 
@@ -189,10 +189,10 @@ test "a tip takes no more than fits, and gives no more than it holds" {
 test "if the eighth tip can't draw or dispense, none does" {
   var deck = column_bench(["REAGENT 2:A2 tris 700", "REAGENT 4:H1 tris 300", "PICKUP 1:A1"])
   expect send(edit deck, "DRAW 2:A2 90") == "ERR air tip=8 well=2:A2"
-  expect ingredients(edit deck, "2:A2") == "reagent tris 700"
+  expect listed(edit deck, "WELL 2:A2") == "reagent tris 700"
   perform(edit deck, ["DRAW 2:A1 100"])
   expect send(edit deck, "DISPENSE 4:A1 100") == "ERR spill tip=8 well=4:H1"
-  expect ingredients(edit deck, "4:A1") == ""
+  expect listed(edit deck, "WELL 4:A1") == ""
 }
 
 test "what eight tips dispense into one trough adds up" {
@@ -217,7 +217,7 @@ test "one used tip keeps the whole row out of a reagent, unless it stays up" {
   var deck = column_bench(["PICKUP 1:A1", "DRAW 3:A1 0,0,0,0,0,0,0,1"])
   expect send(edit deck, "DRAW 2:A1 20") == "ERR shared tip=8 well=2:A1"
   perform(edit deck, ["DRAW 2:A1 20,20,20,20,20,20,20,0"])
-  expect ingredients(edit deck, "2:A1") == "reagent water 9860"
+  expect listed(edit deck, "WELL 2:A1") == "reagent water 9860"
 }
 
 test "a tip can go back to its own sample, but not to another" {
@@ -230,7 +230,7 @@ test "a tip can go back to its own sample, but not to another" {
 test "a sample is followed through a well that a used tip only drew from" {
   var deck = column_bench(["PICKUP 1:A1 1", "DRAW 2:A1 100", "DISPENSE 4:A1 100", "DRAW 3:A1 1"])
   perform(edit deck, ["DRAW 4:A1 1", "DROP", "PICKUP 1:B1 1", "DRAW 4:A1 1"])
-  expect ingredients(edit deck, "4:A1") == "reagent water 98, sample dna-A1 trace"
+  expect listed(edit deck, "WELL 4:A1") == "reagent water 98, sample dna-A1 trace"
   expect send(edit deck, "DRAW 2:A1 1") == "ERR shared tip=1 well=2:A1"
   expect send(edit deck, "DISPENSE 3:B1 1") == "ERR mixup tip=1 well=3:B1"
 }
@@ -254,14 +254,14 @@ test "an emptied well is still a reagent's or a sample's" {
 test "mixing with an empty tip leaves the well as it was, and the tip used" {
   var deck =
     column_bench(["PICKUP 1:A1", "DRAW 2:A1 33.333", "DISPENSE 3:A1 33.333", "MIX 3:A1 71"])
-  expect ingredients(edit deck, "3:C1") == "reagent water 33.333, sample dna-C1 50"
+  expect listed(edit deck, "WELL 3:C1") == "reagent water 33.333, sample dna-C1 50"
   perform(edit deck, ["DROP", "PICKUP 1:A2", "MIX 3:A1 20"])
   expect send(edit deck, "MIX 2:A1 20") == "ERR shared tip=1 well=2:A1"
 }
 
 test "mixing blends in what the tip already holds" {
   var deck = column_bench(["PICKUP 1:A1", "DRAW 2:A1 20", "MIX 3:A1 20"])
-  expect ingredients(edit deck, "3:A1") == "reagent water 10, sample dna-A1 40"
+  expect listed(edit deck, "WELL 3:A1") == "reagent water 10, sample dna-A1 40"
   expect send(edit deck, "MIX 3:A1 181") == "ERR overfill tip=1 well=3:A1"
 }
 
@@ -276,7 +276,7 @@ test "samples can be dispensed into a pool, and portions taken from it" {
   var deck = column_bench(["POOL 2:A2", "PICKUP 1:A1 2", "DRAW 3:A1 30,10", "DISPENSE 2:A2 30,10"])
   expect send(edit deck, "DRAW 3:A1 1") == "ERR mixup tip=1 well=3:A1"
   perform(edit deck, ["MIX 2:A2 1", "DRAW 2:A2 2 AT 0", "DISPENSE 4:A1 2"])
-  expect ingredients(edit deck, "4:A1") == "sample dna-A1 1.5, sample dna-B1 0.5"
+  expect listed(edit deck, "WELL 4:A1") == "sample dna-A1 1.5, sample dna-B1 0.5"
 }
 
 test "a pool takes a new sample only from a dispense, and a portion of it isn't a pool" {
@@ -294,7 +294,7 @@ test "a pool's first sample can be loaded, but can't come on a tip that only dra
   perform(edit deck, ["DISPENSE 4:A2 100", "DRAW 3:A1 1"])
   expect send(edit deck, "DRAW 4:A2 1") == "ERR carryover well=4:A2"
   perform(edit deck, ["DISPENSE 4:A2 1"])
-  expect ingredients(edit deck, "4:A2") == "reagent water 100, sample dna-A1 1"
+  expect listed(edit deck, "WELL 4:A2") == "reagent water 100, sample dna-A1 1"
   expect send(edit deck, "SAMPLE 4:A2 bob 5") == "ERR mixup well=4:A2"
 }
 
@@ -354,7 +354,7 @@ test "eight samples can be split between two pools" {
 test "a sample that is diluted to under a nanoliter can still be pooled" {
   var deck = bench_with_pools(["DRAW 2:A1 100", "DRAW 3:C1 0.001", "DISPENSE 4:A4 100", "DROP"])
   perform(edit deck, ["PICKUP 1:D1 1", "DRAW 4:A4 1", "DISPENSE 4:A1 1"])
-  expect ingredients(edit deck, "4:A1") == "reagent water 1, sample dna-A1 40, sample dna-C1 trace"
+  expect listed(edit deck, "WELL 4:A1") == "reagent water 1, sample dna-A1 40, sample dna-C1 trace"
 }
 
 // ## Sharing a master mix
@@ -434,7 +434,7 @@ test "a tip can't take one reagent into another's stock, even as a trace" {
   perform(edit deck, ["BLOWOUT"])
   expect send(edit deck, "DRAW 2:A1 10") == "ERR foreign tip=1 well=2:A1"
   expect send(edit deck, "MIX 2:A1 10") == "ERR foreign tip=1 well=2:A1"
-  expect ingredients(edit deck, "2:A1") == "reagent water 5000"
+  expect listed(edit deck, "WELL 2:A1") == "reagent water 5000"
 }
 
 test "the first tip that brings a foreign reagent is named, unless it stays up" {
@@ -492,7 +492,7 @@ test "a shared mix takes more of what it has, and a stock takes a new reagent on
 test "a shared well that has only touched a reagent takes a trace of it, but no more" {
   var deck = bench_with_mix(["REAGENT 2:A3 tris 100", "DROP", "PICKUP 1:C1 1", "DRAW 2:A3 10"])
   perform(edit deck, ["DRAW 4:A1 20", "SHARE 4:A1"])
-  expect ingredients(edit deck, "4:A1")
+  expect listed(edit deck, "WELL 4:A1")
     == "reagent enzyme 45, reagent tris trace, reagent water 135"
   expect send(edit deck, "DISPENSE 4:A1 30") == "ERR foreign tip=1 well=4:A1"
   perform(edit deck, ["BLOWOUT", "DRAW 4:A1 30", "DISPENSE 4:A1 30"])
@@ -514,7 +514,7 @@ test "an old trace doesn't let a tip pour its reagent into a stock of another" {
 
   expect send(edit deck, "DISPENSE 4:A1 101") == "ERR short tip=1 well=4:A1"
   perform(edit deck, ["BLOWOUT", "DRAW 4:A1 10", "DISPENSE 4:A1 10"])
-  expect ingredients(edit deck, "4:A1") == "reagent ethanol trace, reagent water 100"
+  expect listed(edit deck, "WELL 4:A1") == "reagent ethanol trace, reagent water 100"
 }
 
 test "the first tip that is foreign in either way is named" {
@@ -528,7 +528,7 @@ test "the first tip that is foreign in either way is named" {
 test "a tip or a shared well holds a reagent that is diluted to a trace" {
   var deck = stock_bench(["REAGENT 2:A1 tris 0.001", "PICKUP 1:A1 1", "DRAW 2:A1 100"])
   perform(edit deck, ["DISPENSE 4:A1 50", "SHARE 4:A1", "DISPENSE 4:A1 50"])
-  expect ingredients(edit deck, "4:A1") == "reagent tris trace, reagent water 100"
+  expect listed(edit deck, "WELL 4:A1") == "reagent tris trace, reagent water 100"
   perform(edit deck, ["DRAW 4:A1 100 AT 0", "REAGENT 4:A1 water 10"])
   expect send(edit deck, "DISPENSE 4:A1 50") == "ERR foreign tip=1 well=4:A1"
 }

@@ -41,9 +41,9 @@ pub fn deck_after(lines: [Str]) -> Deck {
   deck
 }
 
-// The lines of a well's report that list its ingredients.
-pub fn ingredients(edit deck: Deck, well: Str) -> Text {
-  send(edit deck, "WELL {well}").lines()[2..].join(", ")
+// What a report on a well, the tips or the waste lists under its first heading.
+pub fn listed(edit deck: Deck, request: Str) -> Text {
+  send(edit deck, request).lines()[2..].join(", ")
 }
 
 // Whether a well's report calls it plain, shared or a pool.

@@ -1,7 +1,7 @@
 // Putting tips back in a rack, from the caller's side.
 import ./benches { cleanup_bench }
 import ./deck { Deck }
-import ./driver { deck_after, ingredients, perform, send }
+import ./driver { deck_after, listed, perform, send }
 
 // The lines of DECK that are about racks.
 fn racks(edit deck: Deck) -> Text {
@@ -73,7 +73,7 @@ test "a wash can be done with parked tips" {
   perform(edit deck, ["DRAW 3:A1 90", "BLOWOUT", "RETURN 1:A1"])
   perform(edit deck, ["PICKUP 1:B1 1", "DRAW 2:A2 190", "DISPENSE 3:A1 190 ABOVE", "RETURN 1:B1"])
   perform(edit deck, ["PICKUP 1:A1 1", "DRAW 3:A1 196", "DROP"])
-  expect ingredients(edit deck, "3:A1")
+  expect listed(edit deck, "WELL 3:A1")
     == "beads 50, dna ann 500, reagent ampure 0.1, reagent ethanol 3.8, sample ann 0.1"
   perform(edit deck, ["PICKUP 1:B1 1", "DRAW 2:A2 190"])
   expect racks(edit deck) == "slot 1 tips200 tips=94"
@@ -104,8 +104,8 @@ test "tips come back in the same order, with their liquid, DNA and beads" {
   perform(edit deck, ["RETURN 6:F12", "DISCARD 1", "PICKUP 6:F12 3"])
   expect send(edit deck, "TIPS") == before
   perform(edit deck, ["POOL 3:A2", "DISPENSE 3:A2 10,20,0"])
-  expect ingredients(edit deck, "3:A2") == "dna ann 100, sample ann 10"
-  expect ingredients(edit deck, "3:B2") == "beads 20, reagent ampure 20"
+  expect listed(edit deck, "WELL 3:A2") == "dna ann 100, sample ann 10"
+  expect listed(edit deck, "WELL 3:B2") == "beads 20, reagent ampure 20"
 }
 
 test "what returned tips hold is counted under tips, until their rack is discarded" {
@@ -116,7 +116,7 @@ test "what returned tips hold is counted under tips, until their rack is discard
   expect send(edit deck, "TOTALS") == "OK 4\nloaded 15050\nwells 15016.999\ntips 33.001\nwaste 0"
   perform(edit deck, ["DISCARD 1"])
   expect send(edit deck, "TOTALS") == "OK 4\nloaded 15050\nwells 15016.999\ntips 3\nwaste 30.001"
-  expect send(edit deck, "WASTE").lines()[2..].join(", ")
+  expect listed(edit deck, "WASTE")
     == "beads 20.001, dna ann 100, reagent ampure 20.001, reagent ethanol trace, sample ann 10"
 }
 
@@ -161,7 +161,7 @@ test "96 samples can be cleaned up with 200 tips" {
   for_each_column(edit deck, ["PICKUP 7:A*", "DRAW 3:A* 30", "DISPENSE 4:A* 30", "DROP"])
   for column in 1..=12 {
     for row in "ABCDEFGH".chars {
-      expect ingredients(edit deck, "4:{row}{column}").starts_with("dna lib-{row}{column} 375, ")
+      expect listed(edit deck, "WELL 4:{row}{column}").starts_with("dna lib-{row}{column} 375, ")
     }
   }
 }
