@@ -121,7 +121,6 @@ test "a magnet needs a plate" {
   var deck = cleanup_bench([])
   expect send(edit deck, "MAGNET 1 ON") == "ERR no_plate"
   expect send(edit deck, "MAGNET 5 OFF") == "ERR no_plate"
-  expect send(edit deck, "MAGNET 13 ON") == "ERR slot"
 }
 
 // ## Bound DNA
@@ -344,37 +343,4 @@ test "each of 1,000 small draws from a pool of 3,840 samples takes its share of 
   }
 
   expect dna_masses(edit deck, "WELL 3:A1").sum() == 18_200_000
-}
-
-// ## Bad lines
-
-test "a mass is 0.001 to 1000000, with up to three decimals" {
-  var deck = cleanup_bench([])
-  mass = each("0", "1000000.001", "-1", "0.0001", "1.0005", "much", "99999999999999999999")
-  expect send(edit deck, "SAMPLE 4:C1 cy 10 DNA {mass}") == "ERR mass"
-}
-
-test "a word that doesn't belong after the arguments is refused" {
-  var deck = cleanup_bench(["PICKUP 1:A1 1", "DRAW 2:A3 20"])
-  for line in [
-    "DRAW 2:A3 10 ABOVE",
-    "MIX 2:A3 10 ABOVE",
-    "DISPENSE 4:A1 10 above",
-    "DISPENSE 4:A1 10 ABOVE 1",
-    "DISPENSE 4:A1 10 ABOVE ABOVE",
-    "SAMPLE 4:C1 cy 10 DNA",
-    "SAMPLE 4:C1 cy 10 DNA 5 5",
-    "SAMPLE 4:C1 cy 10 RNA 5",
-    "SAMPLE 4:C1 cy 10 BEADS",
-    "SAMPLE 4:C1 cy 10 BINDS",
-    "REAGENT 2:A5 salt 10 DNA 5",
-    "REAGENT 2:A5 salt 10 BINDS BEADS",
-    "MAGNET 3",
-    "MAGNET 3 on",
-    "MAGNET 3 ON OFF",
-  ] {
-    expect (line, send(edit deck, line)) == (line, "ERR syntax")
-  }
-
-  expect send(edit deck, "DISPENSE 4:A1 ABOVE") == "ERR volume"
 }

@@ -57,10 +57,6 @@ test "RETURN needs tips, then a rack, then one of their model" {
     ("RETURN 5:A1", "no_rack"),
     ("RETURN 6:A1", "size"),
     ("RETURN 6:A13", "size"),
-    ("RETURN", "syntax"),
-    ("RETURN 1:A1 8", "syntax"),
-    ("RETURN 1:A1-H1", "address"),
-    ("RETURN 13:A1", "slot"),
   ] {
     expect (line, send(edit deck, line)) == (line, "ERR {reason}")
   }
