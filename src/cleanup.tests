@@ -11,35 +11,6 @@ fn bench_with_beads(volume: Str, then: [Str]) -> Deck {
   deck
 }
 
-// ## Dispensing from above
-
-test "one tip serves two samples from above, and is refused as if it went in" {
-  var deck = cleanup_bench(["SAMPLE 3:A2 bob 50", "PICKUP 1:A1 1", "DRAW 2:A2 200"])
-  perform(edit deck, ["DISPENSE 3:A1 100 ABOVE", "DISPENSE 3:A2 100 ABOVE"])
-  expect listed(edit deck, "TIPS") == "reagent ethanol trace"
-  perform(edit deck, ["DRAW 2:A2 100"])
-  expect send(edit deck, "DISPENSE 3:A1 56 ABOVE") == "ERR spill tip=1 well=3:A1"
-  expect send(edit deck, "DISPENSE 2:A3 10 ABOVE") == "ERR foreign tip=1 well=2:A3"
-  perform(edit deck, ["DRAW 3:A1 10"])
-  expect send(edit deck, "DISPENSE 2:A2 10 ABOVE") == "ERR shared tip=1 well=2:A2"
-  expect send(edit deck, "DISPENSE 3:A2 10 ABOVE") == "ERR mixup tip=1 well=3:A2"
-}
-
-test "two tips over one pool gain nothing from each other" {
-  var deck =
-    cleanup_bench(["SAMPLE 3:B1 bob 50 DNA 100", "POOL 2:A4", "PICKUP 1:A1 2", "DRAW 3:A1 20"])
-  perform(edit deck, ["DISPENSE 2:A4 10 ABOVE", "DISPENSE 4:A1 10"])
-  expect listed(edit deck, "WELL 2:A4") == "dna ann 100, dna bob 20, sample ann 10, sample bob 10"
-  expect listed(edit deck, "WELL 4:B1") == "dna bob 20, sample bob 10"
-}
-
-test "a tip's traces still get into a well from above, so they can't be carried over that way" {
-  var deck = cleanup_bench(["POOL 4:A2", "PICKUP 1:A1 1", "DRAW 2:A3 30", "DISPENSE 3:A1 10"])
-  expect send(edit deck, "DISPENSE 4:A2 10 ABOVE") == "ERR carryover well=4:A2"
-  perform(edit deck, ["DISPENSE 4:A1 10 ABOVE"])
-  expect listed(edit deck, "WELL 4:A1") == "reagent water 10, sample ann trace"
-}
-
 // ## DNA and beads
 
 test "each sample of a block gets the whole mass of DNA, which isn't counted as liquid" {

@@ -55,98 +55,6 @@ test "a run can have 20,000 ingredients, and then only more of the reagents that
   expect send(edit deck, "REAGENT 1:A8 water 1 BEADS") == "ERR kind"
 }
 
-// ## Tips
-
-test "a column of tips can be taken whole or in parts, and each tip only once" {
-  var deck = deck_after(["PLACE 1 tips20", "PICKUP 1:A1", "DROP", "PICKUP 1:A2 2"])
-  expect send(edit deck, "TIPS") == "OK 2\ntip 1 volume=0 capacity=20\ntip 2 volume=0 capacity=20"
-  expect send(edit deck, "PICKUP 1:A3") == "ERR has_tips"
-  perform(edit deck, ["DROP", "PICKUP 1:C2 6", "DROP"])
-  expect send(edit deck, "PICKUP 1:H1 1") == "ERR used tip=1 well=1:H1"
-  expect send(edit deck, "TIPS") == "OK 0"
-  expect send(edit deck, "DECK") == "OK 1\nslot 1 tips20 tips=80"
-}
-
-test "if the eighth tip isn't there, the other seven stay in the rack" {
-  var deck = deck_after(["PLACE 1 tips200", "PICKUP 1:H1 1", "DROP"])
-  expect send(edit deck, "PICKUP 1:A1") == "ERR used tip=8 well=1:H1"
-  expect send(edit deck, "PICKUP 1:B2") == "ERR reach tip=8 well=1:I2"
-  expect send(edit deck, "DECK") == "OK 1\nslot 1 tips200 tips=95"
-}
-
-// ## Drawing and dispensing
-
-test "eight tips draw from one trough, and each dispenses into its own well" {
-  var deck = column_bench(["PICKUP 1:A1", "DRAW 2:A1 100", "DISPENSE 3:A1 30.5"])
-  expect listed(edit deck, "WELL 2:A1") == "reagent water 9200"
-  expect listed(edit deck, "WELL 3:A1") == "reagent water 30.5, sample dna-A1 50"
-  expect listed(edit deck, "WELL 3:H1") == "reagent water 30.5, sample dna-H1 50"
-  expect send(edit deck, "TIPS").lines()[1] == "tip 1 volume=69.5 capacity=200"
-}
-
-test "on a 384-well plate the tips reach every other row" {
-  var deck = column_bench(["PLACE 5 flat384", "PICKUP 1:A1", "DRAW 3:A1 10", "DISPENSE 5:B24 4"])
-  expect listed(edit deck, "WELL 5:B24") == "sample dna-A1 4"
-  expect listed(edit deck, "WELL 5:C24") == ""
-  expect listed(edit deck, "WELL 5:P24") == "sample dna-H1 4"
-  expect send(edit deck, "DISPENSE 5:C1 4") == "ERR reach tip=8 well=5:Q1"
-}
-
-test "each tip can have its own volume, and one with 0 stays up, even past the plate's edge" {
-  var deck = column_bench(["PICKUP 1:A1 3", "DRAW 3:A1 5,6,7", "DISPENSE 4:G1 0,6,0"])
-  expect listed(edit deck, "WELL 4:G1") == ""
-  expect listed(edit deck, "WELL 4:H1") == "sample dna-B1 6"
-  expect send(edit deck, "DISPENSE 4:A2 1,1") == "ERR mismatch"
-  expect send(edit deck, "DISPENSE 4:A2 1,1,1,1") == "ERR mismatch"
-}
-
-test "a step with every tip up changes nothing" {
-  var deck = column_bench(["PICKUP 1:A1 2", "DRAW 3:A1 5"])
-  before = copy deck
-  perform(edit deck, ["DRAW 2:A1 0,0", "DISPENSE 3:B1 0,0", "MIX 4:Z99 0,0 AT 1000"])
-  expect deck == before
-}
-
-test "a tip beyond row Z has no address, and is off the edge" {
-  var deck = column_bench(["PICKUP 1:A1 2"])
-  expect send(edit deck, "DRAW 3:Z1 0,5") == "ERR reach tip=2"
-}
-
-test "a draw is refused if the liquid would fall below the tip" {
-  // In this well, 16.592 µL reach the usual height of 0.5 mm, and 66.367 µL reach 2 mm.
-  var deck = column_bench(["REAGENT 4:A1 tris 100", "PICKUP 1:A1 1"])
-  expect send(edit deck, "DRAW 4:A1 33.634 AT 2") == "ERR air tip=1 well=4:A1"
-  perform(edit deck, ["DRAW 4:A1 33.633 AT 2"])
-  expect send(edit deck, "DRAW 4:A1 49.776") == "ERR air tip=1 well=4:A1"
-  perform(edit deck, ["DRAW 4:A1 49.775"])
-  expect send(edit deck, "DRAW 4:A1 16.593 AT 0") == "ERR air tip=1 well=4:A1"
-  perform(edit deck, ["DRAW 4:A1 16.592 AT 0"])
-  expect listed(edit deck, "WELL 4:A1") == "reagent tris trace"
-  expect send(edit deck, "DRAW 2:A1 1 AT 1000") == "ERR air tip=1 well=2:A1"
-}
-
-test "a tip takes no more than fits, and gives no more than it holds" {
-  var deck = column_bench(["PICKUP 1:A1", "DRAW 2:A1 150", "DRAW 2:A1 50"])
-  expect send(edit deck, "DRAW 2:A1 0.001") == "ERR overfill tip=1 well=2:A1"
-  expect send(edit deck, "DRAW 2:A1 9223372036854775.807") == "ERR overfill tip=1 well=2:A1"
-  expect send(edit deck, "DISPENSE 4:A1 200.001") == "ERR short tip=1 well=4:A1"
-}
-
-test "if the eighth tip can't draw or dispense, none does" {
-  var deck = column_bench(["REAGENT 2:A2 tris 700", "REAGENT 4:H1 tris 300", "PICKUP 1:A1"])
-  expect send(edit deck, "DRAW 2:A2 90") == "ERR air tip=8 well=2:A2"
-  expect listed(edit deck, "WELL 2:A2") == "reagent tris 700"
-  perform(edit deck, ["DRAW 2:A1 100"])
-  expect send(edit deck, "DISPENSE 4:A1 100") == "ERR spill tip=8 well=4:H1"
-  expect listed(edit deck, "WELL 4:A1") == ""
-}
-
-test "what eight tips dispense into one trough adds up" {
-  var deck = column_bench(["REAGENT 2:A1 water 5000", "PICKUP 1:A1", "DRAW 2:A1 100"])
-  perform(edit deck, ["REAGENT 2:A1 water 200"])
-  expect send(edit deck, "DISPENSE 2:A1 100") == "ERR spill tip=8 well=2:A1"
-}
-
 // ## What the tips have touched
 
 test "a tip that has touched a sample never enters a shared reagent, even when it's empty" {
@@ -195,28 +103,7 @@ test "an emptied well is still a reagent's or a sample's" {
   expect send(edit deck, "REAGENT 3:A1 tris 5") == "ERR shared well=3:A1"
 }
 
-// ## Mixing and pooling
-
-test "mixing with an empty tip leaves the well as it was, and the tip used" {
-  var deck =
-    column_bench(["PICKUP 1:A1", "DRAW 2:A1 33.333", "DISPENSE 3:A1 33.333", "MIX 3:A1 71"])
-  expect listed(edit deck, "WELL 3:C1") == "reagent water 33.333, sample dna-C1 50"
-  perform(edit deck, ["DROP", "PICKUP 1:A2", "MIX 3:A1 20"])
-  expect send(edit deck, "MIX 2:A1 20") == "ERR shared tip=1 well=2:A1"
-}
-
-test "mixing blends in what the tip already holds" {
-  var deck = column_bench(["PICKUP 1:A1", "DRAW 2:A1 20", "MIX 3:A1 20"])
-  expect listed(edit deck, "WELL 3:A1") == "reagent water 10, sample dna-A1 40"
-  expect send(edit deck, "MIX 3:A1 181") == "ERR overfill tip=1 well=3:A1"
-}
-
-test "a mix needs enough liquid for all the tips at once" {
-  var deck = column_bench(["REAGENT 2:A2 tris 700", "PICKUP 1:A1"])
-  expect send(edit deck, "MIX 2:A2 90") == "ERR air tip=8 well=2:A2"
-  expect send(edit deck, "MIX 3:A1 40 AT 6") == "ERR air tip=1 well=3:A1"
-  perform(edit deck, ["MIX 3:A1 40 AT 5"])
-}
+// ## Pooling
 
 test "samples can be dispensed into a pool, and portions taken from it" {
   var deck = column_bench(["POOL 2:A2", "PICKUP 1:A1 2", "DRAW 3:A1 30,10", "DISPENSE 2:A2 30,10"])

@@ -1,4 +1,4 @@
-// Putting tips back in a rack, from the caller's side.
+// Taking tips from a rack and putting them back, from the caller's side.
 import ./benches { cleanup_bench }
 import ./deck { Deck }
 import ./driver { deck_after, listed, perform, send }
@@ -8,7 +8,26 @@ fn racks(edit deck: Deck) -> Text {
   send(edit deck, "DECK").lines().filter(line => line.contains(" tips=")).join(", ")
 }
 
-// ## Where tips can go
+// ## Picking up
+
+test "a column of tips can be taken whole or in parts, and each tip only once" {
+  var deck = deck_after(["PLACE 1 tips20", "PICKUP 1:A1", "DROP", "PICKUP 1:A2 2"])
+  expect send(edit deck, "TIPS") == "OK 2\ntip 1 volume=0 capacity=20\ntip 2 volume=0 capacity=20"
+  expect send(edit deck, "PICKUP 1:A3") == "ERR has_tips"
+  perform(edit deck, ["DROP", "PICKUP 1:C2 6", "DROP"])
+  expect send(edit deck, "PICKUP 1:H1 1") == "ERR used tip=1 well=1:H1"
+  expect send(edit deck, "TIPS") == "OK 0"
+  expect send(edit deck, "DECK") == "OK 1\nslot 1 tips20 tips=80"
+}
+
+test "if the eighth tip isn't there, the other seven stay in the rack" {
+  var deck = deck_after(["PLACE 1 tips200", "PICKUP 1:H1 1", "DROP"])
+  expect send(edit deck, "PICKUP 1:A1") == "ERR used tip=8 well=1:H1"
+  expect send(edit deck, "PICKUP 1:B2") == "ERR reach tip=8 well=1:I2"
+  expect send(edit deck, "DECK") == "OK 1\nslot 1 tips200 tips=95"
+}
+
+// ## Where tips can be returned
 
 test "tips can be returned again and again, until they're dropped" {
   var deck = cleanup_bench(["PICKUP 1:A1"])
