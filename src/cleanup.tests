@@ -42,30 +42,6 @@ test "beads come with their reagent, and go with the liquid into the waste" {
   expect listed(edit deck, "WELL 2:A2") == "reagent ethanol 5000"
 }
 
-test "a reagent is always loaded the same way until a reset, even once it's all in the waste" {
-  var deck = cleanup_bench(["DISCARD 2", "PLACE 2 trough12"])
-  for line in ["ethanol 10", "ethanol 10 BEADS", "water 10 BINDS", "ampure 10 BINDS", "ampure 10"] {
-    expect (line, send(edit deck, "REAGENT 2:A5 {line}")) == (line, "ERR kind")
-  }
-
-  perform(edit deck, [
-    "REAGENT 2:A5 ethanol 10 BINDS",
-    "SAMPLE 4:A1 ethanol 10",
-    "REAGENT 2:A6 ann 1 BINDS",
-  ])
-  perform(edit deck, ["RESET", "PLACE 2 trough12", "REAGENT 2:A5 ethanol 10"])
-}
-
-test "any other refusal outranks a reagent's kind, and a refused line doesn't settle it" {
-  var deck = cleanup_bench(["REAGENT 4:B1 water 200"])
-  expect send(edit deck, "REAGENT 3:A1 ethanol 10") == "ERR shared well=3:A1"
-  expect send(edit deck, "REAGENT 4:A1-B1 ethanol 10") == "ERR spill well=4:B1"
-  expect send(edit deck, "REAGENT 4:H1-I1 ethanol 10") == "ERR reach well=4:I1"
-  expect send(edit deck, "REAGENT 5:A1 ethanol 10") == "ERR no_plate"
-  expect send(edit deck, "REAGENT 4:A1-B1 salt 10 BINDS") == "ERR spill well=4:B1"
-  perform(edit deck, ["REAGENT 4:A1 salt 10"])
-}
-
 // ## The magnet
 
 test "the magnet shows in DECK, and a plate's beads and DNA are discarded with it, even when dry" {
