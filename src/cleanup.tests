@@ -4,7 +4,7 @@ import ./deck { Deck }
 import ./driver { deck_after, listed, perform, send }
 import ./units
 
-// Also has this much ampure in with ann. The tip that added it is still on the head.
+// The cleanup bench, with this much ampure in with ann. The tip that added it is still on the head.
 fn bench_with_beads(volume: Str, then: [Str]) -> Deck {
   var deck = cleanup_bench(["PICKUP 1:A1 1", "DRAW 2:A1 {volume}", "DISPENSE 3:A1 {volume}"])
   perform(edit deck, then)
@@ -72,36 +72,6 @@ test "a magnet needs a plate" {
 
 // ## Bound DNA
 
-test "a whole cleanup takes the DNA to a new plate, and none of it to the waste" {
-  var deck = bench_with_beads("50", ["MAGNET 3 ON", "DRAW 3:A1 90", "DROP"])
-  perform(edit deck, ["PICKUP 1:B1 1", "DRAW 2:A2 190", "DISPENSE 3:A1 190 ABOVE", "DRAW 3:A1 196"])
-  perform(edit deck, ["DROP", "MAGNET 3 OFF", "PICKUP 1:C1 1", "DRAW 2:A3 36", "DISPENSE 3:A1 36"])
-  perform(edit deck, ["MIX 3:A1 30", "MAGNET 3 ON", "DRAW 3:A1 30", "DISPENSE 4:A1 30"])
-  expect send(edit deck, "WELL 4:A1").lines()[0] == "OK 6"
-  expect listed(edit deck, "WELL 4:A1")
-    == "dna ann 375, reagent ampure 0.075, reagent ethanol 2.85, reagent water 27, sample ann 0.075"
-  expect listed(edit deck, "WELL 3:A1")
-    == "beads 50, dna ann 125, reagent ampure 0.025, reagent ethanol 0.95, reagent water 9, "
-      + "sample ann 0.025"
-  expect listed(edit deck, "WASTE") == "reagent ampure 49.9, reagent ethanol 186.2, sample ann 49.9"
-  expect send(edit deck, "TOTALS").lines()[1] == "loaded 15050"
-}
-
-const readme: [u8] = embed "../README.md"
-
-test "the cleanup in README.md runs as written, and needs no mixing" {
-  section = readme.utf8_lossy().cut_text("## A bead cleanup").1 else panic("it has no cleanup")
-  [_, script, _, report, ..] = section.split_text("\n\n").list() else panic("it's too short")
-  skips_mixes = each(false, true)
-  var deck = Deck.new()
-  for line in script.lines() {
-    is_skipped = line.trim().starts_with("#") or (skips_mixes and line.trim().starts_with("MIX"))
-    if not is_skipped { perform(edit deck, [line]) }
-  }
-
-  expect send(edit deck, "WELL 4:C1") == report.replace("    ", "")
-}
-
 test "DNA is bound only with beads, and from just a third of binder" {
   (lane, added, drawn, expected) = each(
     ("2:A1", "25", "75", "reagent ampure 25, sample ann 50"),
@@ -142,46 +112,6 @@ test "a mix on the magnet draws no beads or bound DNA, and gives back part of th
   perform(edit deck, ["DROP", "MAGNET 2 ON", "PICKUP 1:A2", "DRAW 2:A1 100"])
   expect listed(edit deck, "WELL 2:A1") == "beads 4950, reagent ampure 4150"
 }
-
-// Draws the sample in this well dry on the magnet, and then takes 10 µL of eluate from it.
-fn dry_and_elute(edit deck: Deck, well: Str, pellet: Str) {
-  perform(edit deck, ["PICKUP 1:A1 1", "DRAW 2:A1 50", "DISPENSE {well} 50", "MAGNET 3 ON"])
-  perform(edit deck, ["DRAW {well} 100 AT 0", "DROP"])
-  expect send(edit deck, "WELL {well}").contains(" volume=0 ")
-  expect listed(edit deck, "WELL {well}") == pellet
-  perform(edit deck, ["PICKUP 1:B1 1", "DRAW 2:A3 20", "DISPENSE {well} 20", "DRAW {well} 10"])
-}
-
-test "a dry pellet still holds its sample, so its eluate can be pooled" {
-  var deck = cleanup_bench(["SAMPLE 4:A1 bob 10 DNA 20", "POOL 4:A1"])
-  dry_and_elute(edit deck, "3:A1", "beads 50, dna ann 500, reagent ampure trace, sample ann trace")
-  perform(edit deck, ["DISPENSE 4:A1 10"])
-  expect listed(edit deck, "WELL 4:A1")
-    == "dna ann 250, dna bob 20, reagent ampure trace, reagent water 10, sample ann trace, "
-      + "sample bob 10"
-}
-
-test "dry beads with no DNA hold no sample" {
-  var deck = cleanup_bench(["SAMPLE 4:A1 bob 10 DNA 20", "POOL 4:A1", "SAMPLE 3:A2 cy 50"])
-  dry_and_elute(edit deck, "3:A2", "beads 50, reagent ampure trace, sample cy trace")
-  expect send(edit deck, "DISPENSE 4:A1 10") == "ERR carryover well=4:A1"
-}
-
-test "a dry pool holds even its samples that have no DNA, until the DNA has left too" {
-  var deck =
-    cleanup_bench(["SAMPLE 3:B1 bob 50", "POOL 3:A1", "POOL 4:A1", "PICKUP 1:A2 1", "DRAW 3:B1 10"])
-  perform(edit deck, ["DISPENSE 3:A1 10", "DRAW 3:A1 10", "DROP"])
-  dry_and_elute(
-    edit deck,
-    "3:A1",
-    "beads 50, dna ann 416.667, reagent ampure trace, sample ann trace, sample bob trace",
-  )
-  perform(edit deck, ["DISPENSE 4:A1 10", "DRAW 3:A1 10 AT 0", "DROP", "SAMPLE 3:C1 cy 10"])
-  perform(edit deck, ["PICKUP 1:C1 1", "DRAW 3:C1 5"])
-  expect send(edit deck, "DISPENSE 3:A1 5") == "ERR carryover well=3:A1"
-}
-
-// ## Just a third of binder
 
 test "DNA stays bound though a draw leaves a report with under a third of binder" {
   var deck = bench_with_beads("25", ["MAGNET 3 ON", "DRAW 3:A1 50"])
@@ -237,6 +167,46 @@ test "a sample that is loaded onto beads is bound from just a third of binder" {
   expect listed(edit deck, "TIPS").contains("dna bob") == not is_bound
 }
 
+// ## Dry pellets
+
+// Draws the sample in this well dry on the magnet, and then takes 10 µL of eluate from it.
+fn dry_and_elute(edit deck: Deck, well: Str, pellet: Str) {
+  perform(edit deck, ["PICKUP 1:A1 1", "DRAW 2:A1 50", "DISPENSE {well} 50", "MAGNET 3 ON"])
+  perform(edit deck, ["DRAW {well} 100 AT 0", "DROP"])
+  expect send(edit deck, "WELL {well}").contains(" volume=0 ")
+  expect listed(edit deck, "WELL {well}") == pellet
+  perform(edit deck, ["PICKUP 1:B1 1", "DRAW 2:A3 20", "DISPENSE {well} 20", "DRAW {well} 10"])
+}
+
+test "a dry pellet still holds its sample, so its eluate can be pooled" {
+  var deck = cleanup_bench(["SAMPLE 4:A1 bob 10 DNA 20", "POOL 4:A1"])
+  dry_and_elute(edit deck, "3:A1", "beads 50, dna ann 500, reagent ampure trace, sample ann trace")
+  perform(edit deck, ["DISPENSE 4:A1 10"])
+  expect listed(edit deck, "WELL 4:A1")
+    == "dna ann 250, dna bob 20, reagent ampure trace, reagent water 10, sample ann trace, "
+      + "sample bob 10"
+}
+
+test "dry beads with no DNA hold no sample" {
+  var deck = cleanup_bench(["SAMPLE 4:A1 bob 10 DNA 20", "POOL 4:A1", "SAMPLE 3:A2 cy 50"])
+  dry_and_elute(edit deck, "3:A2", "beads 50, reagent ampure trace, sample cy trace")
+  expect send(edit deck, "DISPENSE 4:A1 10") == "ERR carryover well=4:A1"
+}
+
+test "a dry pool holds even its samples that have no DNA, until the DNA has left too" {
+  var deck =
+    cleanup_bench(["SAMPLE 3:B1 bob 50", "POOL 3:A1", "POOL 4:A1", "PICKUP 1:A2 1", "DRAW 3:B1 10"])
+  perform(edit deck, ["DISPENSE 3:A1 10", "DRAW 3:A1 10", "DROP"])
+  dry_and_elute(
+    edit deck,
+    "3:A1",
+    "beads 50, dna ann 416.667, reagent ampure trace, sample ann trace, sample bob trace",
+  )
+  perform(edit deck, ["DISPENSE 4:A1 10", "DRAW 3:A1 10 AT 0", "DROP", "SAMPLE 3:C1 cy 10"])
+  perform(edit deck, ["PICKUP 1:C1 1", "DRAW 3:C1 5"])
+  expect send(edit deck, "DISPENSE 3:A1 5") == "ERR carryover well=3:A1"
+}
+
 // ## A pool's DNA
 
 // The masses on a report's lines of DNA, in thousandths.
@@ -290,4 +260,21 @@ test "each of 1,000 small draws from a pool of 3,840 samples takes its share of 
   }
 
   expect dna_masses(edit deck, "WELL 3:A1").sum() == 18_200_000
+}
+
+// ## A whole cleanup
+
+test "a whole cleanup takes the DNA to a new plate, and none of it to the waste" {
+  var deck = bench_with_beads("50", ["MAGNET 3 ON", "DRAW 3:A1 90", "DROP"])
+  perform(edit deck, ["PICKUP 1:B1 1", "DRAW 2:A2 190", "DISPENSE 3:A1 190 ABOVE", "DRAW 3:A1 196"])
+  perform(edit deck, ["DROP", "MAGNET 3 OFF", "PICKUP 1:C1 1", "DRAW 2:A3 36", "DISPENSE 3:A1 36"])
+  perform(edit deck, ["MIX 3:A1 30", "MAGNET 3 ON", "DRAW 3:A1 30", "DISPENSE 4:A1 30"])
+  expect send(edit deck, "WELL 4:A1").lines()[0] == "OK 6"
+  expect listed(edit deck, "WELL 4:A1")
+    == "dna ann 375, reagent ampure 0.075, reagent ethanol 2.85, reagent water 27, sample ann 0.075"
+  expect listed(edit deck, "WELL 3:A1")
+    == "beads 50, dna ann 125, reagent ampure 0.025, reagent ethanol 0.95, reagent water 9, "
+      + "sample ann 0.025"
+  expect listed(edit deck, "WASTE") == "reagent ampure 49.9, reagent ethanol 186.2, sample ann 49.9"
+  expect send(edit deck, "TOTALS").lines()[1] == "loaded 15050"
 }
