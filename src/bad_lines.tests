@@ -61,6 +61,20 @@ test "a request that makes no sense is told why" {
   }
 }
 
+test "a line with several bad words gets the refusal that ranks first" {
+  var deck = cleanup_bench([])
+  for (line, reason) in [
+    ("SAMPLE 13:A1 a=b 0 BEADS", "syntax"),
+    ("SAMPLE 13:A1 a=b 0 DNA 0", "slot"),
+    ("SAMPLE 4:A1 a=b 0 DNA 0", "name"),
+    ("SAMPLE 4:A1 a 0 DNA 0", "volume"),
+    ("DRAW 13:a1 0 AT x", "height"),
+    ("DRAW 13:a1 0", "address"),
+  ] {
+    expect (line, send(edit deck, line)) == (line, "ERR {reason}")
+  }
+}
+
 test "a mass is 0.001 to 1000000, with up to three decimals" {
   var deck = cleanup_bench([])
   mass = each("0", "1000000.001", "-1", "0.0001", "1.0005", "much", "99999999999999999999")

@@ -167,6 +167,17 @@ test "a sample that is loaded onto beads is bound from just a third of binder" {
   expect listed(edit deck, "TIPS").contains("dna bob") == not is_bound
 }
 
+test "a blend that is made in the tip binds from just a third of binder" {
+  (ampure, blend, expected) = each(
+    ("20", "60", "reagent ampure 20, sample ann 40"),
+    ("19.999", "59.999", "dna ann 400, reagent ampure 19.999, sample ann 40"),
+  )
+
+  var deck = cleanup_bench(["PICKUP 1:A1 1", "DRAW 2:A1 {ampure}", "DRAW 3:A1 40"])
+  perform(edit deck, ["DISPENSE 4:A1 {blend}", "MAGNET 4 ON", "DRAW 4:A1 {blend} AT 0"])
+  expect listed(edit deck, "TIPS") == expected
+}
+
 // ## Dry pellets
 
 // Draws the sample in this well dry on the magnet, and then takes 10 µL of eluate from it.

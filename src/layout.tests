@@ -30,6 +30,14 @@ test "each well of a block gets its own sample, or the same reagent" {
   expect listed(edit deck, "WELL 1:P24") == "reagent water 7"
 }
 
+test "a block is refused if it would make a name that is taken" {
+  var deck = cleanup_bench(["SAMPLE 4:A1-A1 lib-C2 5"])
+  expect listed(edit deck, "WELL 4:A1") == "sample lib-C2 5"
+  expect send(edit deck, "SAMPLE 4:A2-H2 lib 5") == "ERR duplicate well=4:C2"
+  expect listed(edit deck, "WELL 4:A2") == ""
+  perform(edit deck, ["SAMPLE 4:A2-B2 lib 5", "SAMPLE 4:C2 lib 5"])
+}
+
 test "a well can be loaded to the brim, and not a nanoliter more" {
   var deck = deck_after(["PLACE 1 flat96", "REAGENT 1:B1 water 358.378"])
   expect send(edit deck, "REAGENT 1:A1-C1 water 0.001") == "ERR spill well=1:B1"

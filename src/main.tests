@@ -18,6 +18,27 @@ fn without_messages(replies: [u8]) -> List<Text> {
   replies.utf8_lossy().lines().map(line => copy line.cut_text(" - ").0)
 }
 
+// Returns all that arrives before a normal close, or none if the connection is reset.
+fn read_to_end(socket: net.Conn) -> List<u8>? {
+  var received = List<u8>()
+  loop {
+    _ = Net.wait_for_any([socket.id()], [])
+    match Net.read_some(socket, edit received, 65_536) {
+      :ok(_) => {}
+      :closed => return received
+      :broken => return none
+    }
+  }
+}
+
+// Sends a script on a new connection, closes its sending side, and returns all the replies.
+fn replies_to(script: Str) -> List<Text> {
+  socket = net.connect("127.0.0.1", 8090)
+  socket.add(script.bytes)
+  _ = Net.shutdown(socket)
+  without_messages(read_to_end(socket) else panic("the connection was reset"))
+}
+
 test "callers share one deck" {
   with_server(() => {
     expect send("a", "PLACE 2 pcr96\nPLACE 12 tips200\n") == "OK\nOK\n"
@@ -42,11 +63,17 @@ test "a line that isn't a command closes the connection, and the lines after it 
 }
 
 test "a first line that looks like an HTTP request closes the connection with no reply" {
-  first = each("POST / HTTP/1.1", "# see HTTP/1.1")
+  first = each("POST / HTTP/1.1", "# see HTTP/1.1", "# see HTTP/1.1\rRESET")
   with_server(() => {
     reply = write_bytes("browser", "{first}\r\nPLACE 1 pcr96\n", 1s)
     expect reply.bytes() == "" and reply.is_closed()
     expect send("a", "DECK\n") == "OK 0\n"
+  })
+}
+
+test "a later line that looks like an HTTP request is only a comment" {
+  with_server(() => {
+    expect replies_to("TIPS\n# see HTTP/1.1\nTIPS\n") == ["OK 0", "OK 0"]
   })
 }
 
@@ -64,6 +91,18 @@ test "a line that is too long closes the connection" {
     expect reply.bytes() == "ERR long - a line has at most 1024 bytes\n"
     expect reply.is_closed()
   })
+}
+
+test "a line can have 1,024 bytes, and one more with no newline is only unfinished" {
+  (size, ending, reply) = each(
+    (1_024, "\n", "OK 0"),
+    (1_024, "\r\n", "OK 0"),
+    (1_025, "\n", "ERR long"),
+    (1_025, "", "ERR unfinished"),
+    (1_026, "", "ERR long"),
+  )
+
+  with_server(() => { expect replies_to("TIPS".pad_end(size) + ending) == [reply] })
 }
 
 test "wherever a script breaks off, each request gets a reply, and no part of one runs" {
@@ -222,19 +261,6 @@ test "a shutdown tells an idle caller, and doesn't wait for it" {
     reply = write_bytes("a", "", 1s)
     expect reply.bytes() == "ERR stopping - the server is shutting down\n" and reply.is_closed()
   })
-}
-
-// Returns all that arrives before a normal close, or none if the connection is reset.
-fn read_to_end(socket: net.Conn) -> List<u8>? {
-  var received = List<u8>()
-  loop {
-    _ = Net.wait_for_any([socket.id()], [])
-    match Net.read_some(socket, edit received, 65_536) {
-      :ok(_) => {}
-      :closed => return received
-      :broken => return none
-    }
-  }
 }
 
 test "whatever a caller is doing, a shutdown gives it its replies and ERR stopping, or a reset" {

@@ -1,5 +1,5 @@
 // Drawing, dispensing and mixing, from the caller's side.
-import ./benches { cleanup_bench, column_bench }
+import ./benches { cleanup_bench, column_bench, stock_bench }
 import ./driver { listed, perform, send }
 
 // ## Drawing and dispensing
@@ -125,4 +125,47 @@ test "a mix needs enough liquid for all the tips at once" {
   expect send(edit deck, "MIX 2:A2 90") == "ERR air tip=8 well=2:A2"
   expect send(edit deck, "MIX 3:A1 40 AT 6") == "ERR air tip=1 well=3:A1"
   perform(edit deck, ["MIX 3:A1 40 AT 5"])
+}
+
+// ## Which refusal wins
+
+test "a step with several faults gets the refusal that ranks first" {
+  var deck = cleanup_bench([])
+  expect send(edit deck, "DRAW 5:A1 5") == "ERR no_plate"
+  expect send(edit deck, "DRAW 3:A13 5,5") == "ERR no_tips"
+  perform(edit deck, ["PICKUP 1:A1 2"])
+  expect send(edit deck, "DRAW 3:A13 5,5,5") == "ERR mismatch"
+  expect send(edit deck, "DRAW 3:H1 201,1") == "ERR reach tip=2 well=3:I1"
+  expect send(edit deck, "DRAW 3:A1 201") == "ERR overfill tip=1 well=3:A1"
+  expect send(edit deck, "DRAW 3:A1 50,201") == "ERR air tip=1 well=3:A1"
+  perform(edit deck, ["SAMPLE 3:B1 bob 50", "DRAW 3:A1 10"])
+  expect send(edit deck, "DRAW 2:A3 201") == "ERR shared tip=1 well=2:A3"
+  expect send(edit deck, "DISPENSE 2:A4 11") == "ERR mixup tip=2 well=2:A4"
+}
+
+test "any other refusal outranks a foreign reagent, even if a later tip is its cause" {
+  var deck = stock_bench(["SAMPLE 3:B1 bob 20", "PICKUP 1:A1 2"])
+  perform(edit deck, ["DRAW 2:A2 10,0", "DRAW 3:A1 0,5"])
+  expect send(edit deck, "DRAW 2:A1 10") == "ERR shared tip=2 well=2:A1"
+
+  // The first tip has enzyme, and is over water in each of these steps.
+  perform(edit deck, ["REAGENT 3:A2-A4 water 50", "SAMPLE 3:B3 cat 20"])
+  perform(edit deck, ["DISPENSE 3:A4 0,5"])
+  for (line, refusal) in [
+    ("DRAW 3:A4 1", "foreign tip=1 well=3:A4"),
+    ("DRAW 3:A4 1,6", "air tip=2 well=3:B4"),
+    ("MIX 3:A4 1,201", "overfill tip=2 well=3:B4"),
+    ("DISPENSE 3:A4 1", "short tip=2 well=3:B4"),
+    ("DRAW 3:A3 1", "mixup tip=2 well=3:B3"),
+  ] {
+    expect send(edit deck, line) == "ERR {refusal}"
+  }
+}
+
+test "a later tip's spill or carryover outranks a foreign reagent too" {
+  var deck = stock_bench(["REAGENT 3:A2-A3 water 50", "REAGENT 3:B2 water 205", "POOL 3:B3"])
+  perform(edit deck, ["SAMPLE 3:B1 bob 20", "PICKUP 1:A1 2", "DRAW 2:A2 10,0", "DRAW 2:A1 0,10"])
+  expect send(edit deck, "DISPENSE 3:A2 5") == "ERR spill tip=2 well=3:B2"
+  perform(edit deck, ["DISPENSE 3:A1 0,5"])
+  expect send(edit deck, "DISPENSE 3:A3 5") == "ERR carryover well=3:B3"
 }

@@ -81,6 +81,16 @@ test "RETURN needs tips, then a rack, then one of their model" {
   }
 }
 
+test "a tip that is out when its rack is replaced has no place to go back to" {
+  var deck = cleanup_bench(["PICKUP 1:A1 2", "DRAW 3:A1 10,0", "RETURN 1:A1"])
+  perform(edit deck, ["PICKUP 1:B1 1", "DRAW 2:A2 5", "DISCARD 1"])
+  expect send(edit deck, "RETURN 1:B1") == "ERR no_rack"
+  perform(edit deck, ["PLACE 1 tips200"])
+  expect send(edit deck, "RETURN 1:B1") == "ERR filled tip=1 well=1:B1"
+  perform(edit deck, ["DROP"])
+  expect listed(edit deck, "WASTE") == "dna ann 100, reagent ethanol 5, sample ann 10"
+}
+
 // ## What a returned tip keeps
 
 test "a wash can be done with parked tips" {

@@ -1,5 +1,5 @@
 // Shared reagents, from the caller's side.
-import ./benches { stock_bench }
+import ./benches { cleanup_bench, stock_bench }
 import ./deck { Deck }
 import ./driver { listed, perform, role, send }
 
@@ -99,33 +99,6 @@ test "each tip can go back to its own primer, but not on to the next" {
   expect send(edit deck, "DRAW 4:A1 5") == "ERR foreign tip=2 well=4:B1"
 }
 
-test "any other refusal outranks a foreign reagent, even if a later tip is its cause" {
-  var deck = stock_bench(["SAMPLE 3:B1 bob 20", "PICKUP 1:A1 2"])
-  perform(edit deck, ["DRAW 2:A2 10,0", "DRAW 3:A1 0,5"])
-  expect send(edit deck, "DRAW 2:A1 10") == "ERR shared tip=2 well=2:A1"
-
-  // The first tip has enzyme, and is over water in each of these steps.
-  perform(edit deck, ["REAGENT 3:A2-A4 water 50", "SAMPLE 3:B3 cat 20"])
-  perform(edit deck, ["DISPENSE 3:A4 0,5"])
-  for (line, refusal) in [
-    ("DRAW 3:A4 1", "foreign tip=1 well=3:A4"),
-    ("DRAW 3:A4 1,6", "air tip=2 well=3:B4"),
-    ("MIX 3:A4 1,201", "overfill tip=2 well=3:B4"),
-    ("DISPENSE 3:A4 1", "short tip=2 well=3:B4"),
-    ("DRAW 3:A3 1", "mixup tip=2 well=3:B3"),
-  ] {
-    expect send(edit deck, line) == "ERR {refusal}"
-  }
-}
-
-test "a later tip's spill or carryover outranks a foreign reagent too" {
-  var deck = stock_bench(["REAGENT 3:A2-A3 water 50", "REAGENT 3:B2 water 205", "POOL 3:B3"])
-  perform(edit deck, ["SAMPLE 3:B1 bob 20", "PICKUP 1:A1 2", "DRAW 2:A2 10,0", "DRAW 2:A1 0,10"])
-  expect send(edit deck, "DISPENSE 3:A2 5") == "ERR spill tip=2 well=3:B2"
-  perform(edit deck, ["DISPENSE 3:A1 0,5"])
-  expect send(edit deck, "DISPENSE 3:A3 5") == "ERR carryover well=3:B3"
-}
-
 test "a shared mix takes more of what it has, and a stock takes a new reagent only by hand" {
   var deck = bench_with_mix(["SHARE 4:A1"])
   expect send(edit deck, "DRAW 2:A2 10") == "ERR foreign tip=1 well=2:A2"
@@ -178,4 +151,14 @@ test "a tip or a shared well holds a reagent that is diluted to a trace" {
   expect listed(edit deck, "WELL 4:A1") == "reagent tris trace, reagent water 100"
   perform(edit deck, ["DRAW 4:A1 100 AT 0", "REAGENT 4:A1 water 10"])
   expect send(edit deck, "DISPENSE 4:A1 50") == "ERR foreign tip=1 well=4:A1"
+}
+
+test "dry beads don't make a shared well hold the reagent that brought them" {
+  var deck = cleanup_bench(["REAGENT 2:A4 ampure 30 BEADS", "MAGNET 2 ON"])
+  perform(edit deck, ["PICKUP 1:A1 1", "DRAW 2:A4 30 AT 0"])
+  expect listed(edit deck, "WELL 2:A4") == "beads 30, reagent ampure trace"
+  perform(edit deck, ["REAGENT 2:A4 water 60"])
+  expect send(edit deck, "DISPENSE 2:A4 30") == "ERR foreign tip=1 well=2:A4"
+  perform(edit deck, ["BLOWOUT", "MAGNET 2 OFF", "DRAW 2:A4 20 AT 0"])
+  expect listed(edit deck, "TIPS") == "beads 10, reagent ampure trace, reagent water 20"
 }

@@ -1,5 +1,5 @@
 // Keeping samples apart, and pooling them, from the caller's side.
-import ./benches { column_bench }
+import ./benches { cleanup_bench, column_bench }
 import ./deck { Deck }
 import ./driver { listed, perform, send }
 
@@ -83,6 +83,13 @@ test "a well can't be both a pool and a shared reagent" {
   var deck = column_bench(["POOL 2:A2", "REAGENT 2:A4 tris 5"])
   expect send(edit deck, "POOL 2:A3-A4") == "ERR shared well=2:A4"
   expect send(edit deck, "REAGENT 2:A2 tris 5") == "ERR shared well=2:A2"
+}
+
+test "a refused POOL marks nothing, and a pool can be marked again" {
+  var deck = cleanup_bench(["REAGENT 4:C1 water 5"])
+  expect send(edit deck, "POOL 4:B1-I1") == "ERR shared well=4:C1"
+  expect send(edit deck, "POOL 4:D1-I1") == "ERR reach well=4:I1"
+  perform(edit deck, ["REAGENT 4:B1-H1 water 5", "POOL 3:A1", "POOL 3:A1"])
 }
 
 // ## Carrying a sample over on a tip
