@@ -150,7 +150,7 @@ These aren't modeled, so a script that passes here can still fail at the bench:
 - **Dripping, clinging and displacement.** No tip drips, even in a rack. No liquid clings to a tip or a well, and a tip displaces none.
 
 ## What's proved
-These hold for every deck and every command, once its line has been parsed. src/rules.stet defines the terms of the claims.
+These hold for every deck and every command, once its line has been parsed. The files in src/rules/ define the terms of the claims.
 - A *step* is a `DRAW`, a `DISPENSE` or a `MIX`. A rule on which wells a tip may enter also covers dispensing from above.
 - A well or a tip *holds* a sample or a reagent that was loaded, drawn or poured into it, however diluted, until it has neither liquid nor DNA. It *has* one if it holds it, or has any trace of it.
 - Where liquid, DNA or beads are added up, the tips include those in racks.
