@@ -136,8 +136,16 @@ pub spec fn has_drawn(tip: Tip, old_tip: Tip, old_well: Well) -> Bool {
   }
 }
 
-// Whether each well has at least as much as before of any solid that all its strokes leave behind.
-pub spec fn keeps_pellets(wells: [Well], old_wells: [Well], strokes: [Stroke]) -> Bool {
+pub spec fn loses_no_solid(wells: [Well], old_wells: [Well]) -> Bool {
+  wells.size == old_wells.size and every index, well in wells {
+    every solid: Solid {
+      well.liquid.solids.mass(solid) >= old_wells[index].liquid.solids.mass(solid)
+    }
+  }
+}
+
+// Whether a well has less of a solid only if it has a stroke, and the solid isn't in the pellet.
+pub spec fn loses_only_loose_solids(wells: [Well], old_wells: [Well], strokes: [Stroke]) -> Bool {
   wells.size == old_wells.size and every index, well in wells {
     every solid: Solid {
       well.liquid.solids.mass(solid) >= old_wells[index].liquid.solids.mass(solid)
@@ -193,7 +201,12 @@ pub spec fn may_enter(wells: [Well], tips: [Tip], strokes: [Stroke], may_pool: B
 }
 
 // Whether the tips and the wells have enough liquid, and enough room, for all the strokes.
-pub spec fn can_move(wells: [Well], tips: [Tip], strokes: [Stroke], action: Action) -> Bool {
+pub spec fn has_liquid_and_room(
+  wells: [Well],
+  tips: [Tip],
+  strokes: [Stroke],
+  action: Action,
+) -> Bool {
   every index, tip in tips { rules.can_move(action, tip, volume_by_tip(strokes, index)) }
     and every index, well in wells {
       volume = volume_by_well(strokes, index)

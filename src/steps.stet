@@ -104,7 +104,7 @@ pub fn perform(edit wells: List<Well>, edit tips: List<Tip>, strokes: [Stroke], 
 
   claim succeeds
     == (may_enter(old wells, old tips, strokes, action is :dispense(_))
-      and can_move(old wells, old tips, strokes, action))
+      and has_liquid_and_room(old wells, old tips, strokes, action))
 
   claim tips.size == (old tips).size
   claim if succeeds { is_conserved(wells, tips, old wells, old tips) }
@@ -112,7 +112,7 @@ pub fn perform(edit wells: List<Well>, edit tips: List<Tip>, strokes: [Stroke], 
   claim keeps_idle_tips(tips, old tips, strokes) and keeps_idle_wells(wells, old wells, strokes)
   claim rules.keeps_tip_traces(old tips, tips) and rules.keeps_well_traces(old wells, wells)
 
-  claim if succeeds { keeps_pellets(wells, old wells, strokes) }
+  claim if succeeds { loses_only_loose_solids(wells, old wells, strokes) }
   claim if action is :draw(_) { binds_as_before(wells, old wells) }
 
   // No tip draws air, however many share its well.
@@ -224,7 +224,7 @@ fn leave_traces(edit wells: List<Well>, tips: [Tip], strokes: [Stroke], arrival:
 
   claim succeeds == may_enter(old wells, tips, strokes, arrival is :dispensed)
   claim wells.size == (old wells).size
-  claim is_conserved(wells, tips, old wells, tips) and keeps_pellets(wells, old wells, [])
+  claim is_conserved(wells, tips, old wells, tips) and loses_no_solid(wells, old wells)
   claim keeps_idle_wells(wells, old wells, strokes) and binds_as_before(wells, old wells)
   claim every index, well in wells { well.liquid.volume == (old wells)[index].liquid.volume }
   claim every index, well in wells { well.liquid.holds_same_as((old wells)[index].liquid) }
@@ -245,7 +245,7 @@ fn leave_traces(edit wells: List<Well>, tips: [Tip], strokes: [Stroke], arrival:
 
   for at, stroke in strokes {
     invariant is_conserved(wells, tips, old wells, tips)
-    invariant keeps_pellets(wells, old wells, [])
+    invariant loses_no_solid(wells, old wells)
     invariant rules.keeps_well_traces(old wells, wells)
     invariant has_known_traces(wells, old wells, tips, strokes[..at])
     invariant has_no_mixup(wells, old wells, tips, strokes[..at], arrival is :dispensed)
@@ -302,7 +302,7 @@ fn draw(edit wells: List<Well>, edit tips: List<Tip>, strokes: [Stroke], height:
 
   proved require has_distinct_tips(strokes)
 
-  claim succeeds == can_move(old wells, old tips, strokes, :draw(height))
+  claim succeeds == has_liquid_and_room(old wells, old tips, strokes, :draw(height))
   claim if succeeds {
     has_known_contents(wells, old wells, old tips, strokes, false)
   }
@@ -322,7 +322,7 @@ fn draw(edit wells: List<Well>, edit tips: List<Tip>, strokes: [Stroke], height:
     is_moved(wells, tips, old wells, old tips, strokes, :draw(height))
   }
 
-  claim keeps_pellets(wells, old wells, strokes) and binds_as_before(wells, old wells)
+  claim loses_only_loose_solids(wells, old wells, strokes) and binds_as_before(wells, old wells)
   claim if succeeds {
     every stroke in strokes { wells[stroke.well].reaches(height) }
   }
@@ -336,7 +336,7 @@ fn draw(edit wells: List<Well>, edit tips: List<Tip>, strokes: [Stroke], height:
       has_drawn(tips[each.tip], (old tips)[each.tip], (old wells)[each.well])
     }
 
-    invariant can_move(old wells, old tips, strokes[..at], :draw(height))
+    invariant has_liquid_and_room(old wells, old tips, strokes[..at], :draw(height))
 
     tips[stroke.tip].draw(
       edit wells[stroke.well],
@@ -359,8 +359,8 @@ fn dispense(edit wells: List<Well>, edit tips: List<Tip>, strokes: [Stroke]) {
 
   proved require has_distinct_tips(strokes)
 
-  claim succeeds == can_move(old wells, old tips, strokes, :dispense(:above))
-  claim keeps_pellets(wells, old wells, [])
+  claim succeeds == has_liquid_and_room(old wells, old tips, strokes, :dispense(:above))
+  claim loses_no_solid(wells, old wells)
   claim if succeeds {
     has_known_contents(wells, old wells, old tips, strokes, true)
   }
