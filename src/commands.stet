@@ -35,7 +35,7 @@ pub fn run(edit deck: Deck, command: Command) {
     if command is :make_pools(block) {
       rules.marks_block(block, :pool, old deck, deck)
     } else {
-      rules.makes_no_pool(old deck, deck)
+      rules.marks_no_well(:pool, old deck, deck)
     }
   }
 
@@ -51,7 +51,7 @@ pub fn run(edit deck: Deck, command: Command) {
       :share(block) => rules.marks_block(block, :shared, old deck, deck)
       :load(block, ingredient, _, _) if ingredient.kind is :reagent =>
         rules.shares_block(block, old deck, deck)
-      else => rules.shares_no_well(old deck, deck)
+      else => rules.marks_no_well(:shared, old deck, deck)
     }
   }
 

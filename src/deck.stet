@@ -64,10 +64,10 @@ pub type Deck {
   claim every method except [blow_out, discard, drop_tips] { identical(@waste, old @waste) }
 
   // The rules let pools off, so only a caller may make one.
-  claim every method except [make_pools] { rules.makes_no_pool(old self, self) }
+  claim every method except [make_pools] { rules.marks_no_well(:pool, old self, self) }
 
   // A well is only shared because a caller said so.
-  claim every method except [load, share] { rules.shares_no_well(old self, self) }
+  claim every method except [load, share] { rules.marks_no_well(:shared, old self, self) }
 
   // A magnet is off for a new plate, and stays as a caller set it until the plate is discarded.
   claim every method except [discard, set_magnet] { rules.keeps_magnets(old self, self) }
@@ -96,7 +96,7 @@ pub fn Deck.well(self, address: Address) -> read Well {
       and address.position.row < found.model.rows
       and identical(
         result,
-        found.wells[address.position.column * found.model.rows + address.position.row],
+        found.wells[rules.well_index(found.model, address.position.row, address.position.column)],
       )
   }
 

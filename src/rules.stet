@@ -17,8 +17,13 @@ import ./steps { Action, Step }
 import ./tip { Tip }
 import ./well { Role, Well }
 
+// An index into a plate's wells, which go column by column, if the plate has that row and column.
+pub spec fn well_index(model: PlateModel, row: Int, column: Int) -> Int {
+  column * model.rows + row
+}
+
 pub spec fn is_well_at(model: PlateModel, index: Int, position: Position) -> Bool {
-  position.row < model.rows and index == position.column * model.rows + position.row
+  position.row < model.rows and index == well_index(model, position.row, position.column)
 }
 
 pub spec fn is_in_block(model: PlateModel, index: Int, block: Block) -> Bool {

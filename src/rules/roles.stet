@@ -1,28 +1,16 @@
 // Which wells become pools or shared.
 part of rules
 
-// Whether the well with this index is a pool.
-pub spec fn has_pool(slot: Slot, index: Int) -> Bool {
-  slot is :plate(plate) and plate.wells.get(index) is some(well) and well.role is :pool
+// Whether the slot has a plate, whose well with this index has this role.
+pub spec fn has_role(slot: Slot, index: Int, role: Role) -> Bool {
+  slot is :plate(plate) and plate.wells.get(index) is some(well) and well.role == role
 }
 
-pub spec fn makes_no_pool(before: Deck, after: Deck) -> Bool {
+// Every well that has this role had it before.
+pub spec fn marks_no_well(role: Role, before: Deck, after: Deck) -> Bool {
   every index, slot in after.slots {
     every at: Int {
-      if has_pool(slot, at) { has_pool(before.slots[index], at) }
-    }
-  }
-}
-
-// Whether the well with this index is shared.
-pub spec fn has_shared_well(slot: Slot, index: Int) -> Bool {
-  slot is :plate(plate) and plate.wells.get(index) is some(well) and well.role is :shared
-}
-
-pub spec fn shares_no_well(before: Deck, after: Deck) -> Bool {
-  every index, slot in after.slots {
-    every at: Int {
-      if has_shared_well(slot, at) { has_shared_well(before.slots[index], at) }
+      if has_role(slot, at, role) { has_role(before.slots[index], at, role) }
     }
   }
 }
@@ -57,7 +45,7 @@ pub spec fn can_be_shared(well: Well) -> Bool {
 pub spec fn can_share_at(plate: Plate, position: Position) -> Bool {
   position.row < plate.model.rows
     and position.column < plate.model.columns
-    and plate.wells.get(position.column * plate.model.rows + position.row) is some(well)
+    and plate.wells.get(well_index(plate.model, position.row, position.column)) is some(well)
     and can_be_shared(well)
 }
 

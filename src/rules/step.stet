@@ -20,7 +20,7 @@ pub spec fn is_over_plate(step: Step, model: PlateModel, tip: Int) -> Bool {
 
 // An index into the plate's wells, if the tip is over the plate.
 pub spec fn well_under(step: Step, model: PlateModel, tip: Int) -> Int {
-  step.address.position.column * model.rows + row_under(step, model, tip)
+  well_index(model, row_under(step, model, tip), step.address.position.column)
 }
 
 // The volumes of all the tips that go into one well, which in a trough can be eight.
