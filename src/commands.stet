@@ -12,21 +12,7 @@ pub fn run(edit deck: Deck, command: Command) {
   // Deck's own claims wouldn't stop this from calling the wrong method, or replacing the deck.
   claim if fails { identical(deck, old deck) }
   claim if command is :pipette(step) { succeeds == rules.is_safe(step, old deck) }
-  claim if succeeds and command is :pipette(step) {
-    rules.is_carried_out(step, old deck, deck)
-      and rules.draws_no_air(step, old deck)
-      and rules.leaves_tips_covered(step, deck)
-      and rules.spares_reagents(step, old deck)
-      and rules.exchanges_traces(step, deck)
-      and rules.avoids_mixups(step, old deck)
-      and rules.adds_only_to_pools(step, old deck, deck)
-      and rules.joins_samples_only_in_pools(step, old deck, deck)
-      and rules.pools_only_what_is_poured(step, old deck, deck)
-      and rules.keeps_reagents_pure(old deck, deck)
-      and rules.keeps_pellets(old deck, deck)
-      and rules.spares_tips_above(step, old deck, deck)
-  }
-
+  claim if succeeds and command is :pipette(step) { rules.obeys_step_rules(step, old deck, deck) }
   claim if command is not :pipette(_) {
     rules.adds_to_no_sample(old deck, deck) and rules.keeps_samples_apart(old deck, deck)
   }

@@ -376,23 +376,8 @@ pub fn Deck.drop_tips(edit self) {
 
 pub fn Deck.pipette(edit self, step: Step) {
   claim succeeds == rules.is_safe(step, old self)
-  claim if succeeds { rules.is_carried_out(step, old self, self) }
-  claim if succeeds {
-    rules.draws_no_air(step, old self) and rules.leaves_tips_covered(step, self)
-  }
-
-  claim if succeeds {
-    rules.spares_reagents(step, old self) and rules.exchanges_traces(step, self)
-  }
-
-  claim if succeeds { rules.avoids_mixups(step, old self) }
-  claim if succeeds { rules.adds_only_to_pools(step, old self, self) }
-  claim if succeeds { rules.joins_samples_only_in_pools(step, old self, self) }
-  claim if succeeds { rules.pools_only_what_is_poured(step, old self, self) }
-  claim rules.keeps_reagents_pure(old self, self)
-  claim rules.keeps_pellets(old self, self)
+  claim if succeeds { rules.obeys_step_rules(step, old self, self) }
   claim if rules.draws_on_magnet(step, old self) { rules.keeps_dna_bound(old self, self) }
-  claim rules.spares_tips_above(step, old self, self)
 
   slot = step.address.slot
   var plate = copy @plate(slot), tips = copy @tips

@@ -1,4 +1,4 @@
-// What a step asks for, when it's accepted, and how much liquid it then moves.
+// What a step asks for, when it's accepted, and what it then does.
 part of rules
 
 // ## What a step asks for
@@ -92,6 +92,22 @@ pub spec fn draws_no_air(step: Step, before: Deck) -> Bool {
 }
 
 // ## What an accepted step does
+
+// `Deck.pipette` and `commands.run` both claim this, so a new rule on steps goes here.
+pub spec fn obeys_step_rules(step: Step, before: Deck, after: Deck) -> Bool {
+  is_carried_out(step, before, after)
+    and draws_no_air(step, before)
+    and leaves_tips_covered(step, after)
+    and exchanges_traces(step, after)
+    and spares_tips_above(step, before, after)
+    and spares_reagents(step, before)
+    and keeps_reagents_pure(before, after)
+    and avoids_mixups(step, before)
+    and adds_only_to_pools(step, before, after)
+    and joins_samples_only_in_pools(step, before, after)
+    and pools_only_what_is_poured(step, before, after)
+    and keeps_pellets(before, after)
+}
 
 // The step did all that the caller asked for, and nothing else.
 pub spec fn is_carried_out(step: Step, before: Deck, after: Deck) -> Bool {
