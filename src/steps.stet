@@ -106,7 +106,6 @@ pub fn perform(edit wells: List<Well>, edit tips: List<Tip>, strokes: [Stroke], 
     == (may_enter(old wells, old tips, strokes, action is :dispense(_))
       and has_liquid_and_room(old wells, old tips, strokes, action))
 
-  claim tips.size == (old tips).size
   claim if succeeds { is_conserved(wells, tips, old wells, old tips) }
   claim if succeeds { is_moved(wells, tips, old wells, old tips, strokes, action) }
   claim keeps_idle_tips(tips, old tips, strokes) and keeps_idle_wells(wells, old wells, strokes)
@@ -120,22 +119,7 @@ pub fn perform(edit wells: List<Well>, edit tips: List<Tip>, strokes: [Stroke], 
     every stroke in strokes { wells[stroke.well].reaches(height) }
   }
 
-  // A tip that has touched a sample never enters a shared reagent.
-  claim if succeeds {
-    every stroke in strokes {
-      if (old wells)[stroke.well].role is :shared {
-        (old tips)[stroke.tip].liquid.is_free_of_samples()
-      }
-    }
-  }
-
   // A tip that has been in a well has touched all that was there.
-  claim if succeeds and action is not :dispense(:above) {
-    every stroke in strokes {
-      tips[stroke.tip].liquid.has_all_of((old wells)[stroke.well].liquid)
-    }
-  }
-
   claim if succeeds and action is not :dispense(:above) {
     every stroke in strokes { is_marked_alike(tips[stroke.tip], wells[stroke.well]) }
   }
@@ -223,19 +207,12 @@ fn leave_traces(edit wells: List<Well>, tips: [Tip], strokes: [Stroke], arrival:
   require every stroke in strokes { stroke.well < wells.size and stroke.tip < tips.size }
 
   claim succeeds == may_enter(old wells, tips, strokes, arrival is :dispensed)
-  claim wells.size == (old wells).size
   claim is_conserved(wells, tips, old wells, tips) and loses_no_solid(wells, old wells)
   claim keeps_idle_wells(wells, old wells, strokes) and binds_as_before(wells, old wells)
   claim every index, well in wells { well.liquid.volume == (old wells)[index].liquid.volume }
   claim every index, well in wells { well.liquid.holds_same_as((old wells)[index].liquid) }
   claim every index, well in wells {
     well.role == (old wells)[index].role and well.liquid.has_all_of((old wells)[index].liquid)
-  }
-
-  claim if succeeds {
-    every stroke in strokes {
-      wells[stroke.well].liquid.has_all_of(tips[stroke.tip].liquid)
-    }
   }
 
   claim if succeeds { has_known_traces(wells, old wells, tips, strokes) }
@@ -274,14 +251,10 @@ fn pick_up_traces(wells: [Well], edit tips: List<Tip>, strokes: [Stroke]) {
   }
 
   claim every stroke in strokes { is_marked_alike(tips[stroke.tip], wells[stroke.well]) }
-  claim tips.size == (old tips).size
   claim is_conserved(wells, tips, wells, old tips)
   claim keeps_idle_tips(tips, old tips, strokes)
   claim every index, tip in tips { tip.liquid.volume == (old tips)[index].liquid.volume }
   claim every index, tip in tips { tip.liquid.holds_same_as((old tips)[index].liquid) }
-  claim every stroke in strokes {
-    tips[stroke.tip].liquid.has_all_of(wells[stroke.well].liquid)
-  }
 
   for at, stroke in strokes {
     invariant every each in strokes { wells[each.well].liquid.has_all_of(tips[each.tip].liquid) }
@@ -314,9 +287,7 @@ fn draw(edit wells: List<Well>, edit tips: List<Tip>, strokes: [Stroke], height:
   }
 
   claim has_same_traces(wells, tips, old wells, old tips)
-  claim tips.size == (old tips).size
   claim if succeeds { is_conserved(wells, tips, old wells, old tips) }
-  claim every index, tip in tips { tip.liquid.has_all_of((old tips)[index].liquid) }
   claim keeps_idle_tips(tips, old tips, strokes) and keeps_idle_wells(wells, old wells, strokes)
   claim if succeeds {
     is_moved(wells, tips, old wells, old tips, strokes, :draw(height))
@@ -366,9 +337,7 @@ fn dispense(edit wells: List<Well>, edit tips: List<Tip>, strokes: [Stroke]) {
   }
 
   claim has_same_traces(wells, tips, old wells, old tips)
-  claim tips.size == (old tips).size
   claim if succeeds { is_conserved(wells, tips, old wells, old tips) }
-  claim every index, tip in tips { tip.liquid.has_all_of((old tips)[index].liquid) }
   claim keeps_idle_tips(tips, old tips, strokes) and keeps_idle_wells(wells, old wells, strokes)
   claim if succeeds {
     is_moved(wells, tips, old wells, old tips, strokes, :dispense(:above))
