@@ -379,17 +379,28 @@ pub fn Deck.pipette(edit self, step: Step) {
   claim if succeeds { rules.obeys_step_rules(step, old self, self) }
   claim if rules.draws_on_magnet(step, old self) { rules.keeps_dna_bound(old self, self) }
 
+  // The first stage that fails gives the refusal. Each goes through the tips in order.
+  // 1. no_plate, then no_tips, then mismatch, then reach.
   slot = step.address.slot
-  var plate = copy @plate(slot), tips = copy @tips
-  strokes = step.strokes(plate, tips.size)
-  steps.perform(edit plate.wells, edit tips, strokes, step.action)
-  spec original = @plate(slot)
-  proof steps.strokes_pass_ingredients(step, original, @tips, strokes, plate)
-  proof steps.carryover_shows(step, self, original, plate)
-  steps.check_carryover(@plate(slot).wells, plate.wells, strokes)
+  before = @plate(slot)
+  strokes = step.strokes(before, @tips.size)
 
-  // This comes last, since any other reason to refuse the step outranks it.
-  steps.check_foreign_reagents(@plate(slot).wells, @tips, strokes)
+  // 2. shared or mixup.
+  var plate = copy before, tips = copy @tips
+  steps.leave_traces(edit plate.wells, tips, strokes, step.action.arrival())
+
+  // 3. overfill or else air for a draw or a mix, and short or else spill for a dispense.
+  steps.move_liquid(edit plate.wells, edit tips, strokes, step.action)
+
+  // 4. carryover.
+  proof steps.strokes_pass_ingredients(step, before, @tips, strokes, plate)
+  proof steps.carryover_shows(step, self, before, plate)
+  steps.check_carryover(before.wells, plate.wells, strokes)
+
+  // 5. foreign.
+  steps.check_foreign_reagents(before.wells, @tips, strokes)
+
   @slots[slot - 1] = :plate(plate)
   @tips = tips
+  proof steps.samples_meet_only_in_pools(step, old self, self)
 }

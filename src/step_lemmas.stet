@@ -1,4 +1,4 @@
-// Why looking at the wells after a step refuses just the steps that would carry a sample over.
+// The lemmas that take `Deck.pipette` from the claims about strokes to those about whole steps.
 part of steps
 
 pub proof fn strokes_pass_ingredients(
@@ -29,6 +29,7 @@ pub proof fn strokes_pass_ingredients(
   claim rules.passes_ingredients(step, tips, before, after)
 }
 
+// Looking at the wells after a step refuses just the steps that would carry a sample over.
 pub proof fn carryover_shows(step: Step, deck: Deck, before: Plate, after: Plate) {
   require deck.slots[step.address.slot - 1] is :plate(plate) and identical(plate, before)
   require rules.passes_ingredients(step, deck.tips, before, after)
@@ -40,4 +41,17 @@ pub proof fn carryover_shows(step: Step, deck: Deck, before: Plate, after: Plate
 
   claim rules.avoids_carryover(step, deck)
     == every at, well in after.wells { not rules.shows_carryover(before.wells[at], well) }
+}
+
+// Outside a pool, one of the liquids that met in a well already had all of its samples.
+pub proof fn samples_meet_only_in_pools(step: Step, before: Deck, after: Deck) {
+  require rules.avoids_mixups(step, before) and rules.moved_tips(step, before.tips, after.tips)
+  require rules.exchanges_traces(step, after) and rules.spares_tips_above(step, before, after)
+  require before.slots[step.address.slot - 1] is :plate(plate)
+    and after.slots[step.address.slot - 1] is :plate(later)
+    and later.model == plate.model
+    and rules.passes_ingredients(step, before.tips, plate, later)
+    and every at, well in later.wells { well.role == plate.wells[at].role }
+
+  claim rules.joins_samples_only_in_pools(step, before, after)
 }

@@ -1,4 +1,5 @@
-// One step of the head, in which each tip goes into a well and moves some liquid.
+// One step of the head, in which each tip goes into a well and moves some liquid. `Deck.pipette`
+// runs its stages, in the order that they have here.
 part step_terms, step_lemmas
 
 import ./address { Address }
@@ -18,6 +19,10 @@ pub type Level = inside | above
 // A height is that of the tips' ends, above the lowest point of their wells.
 pub type Action = draw(height: Micrometers) | dispense(Level) | mix(height: Micrometers)
 
+pub fn Action.arrival(self) -> Arrival {
+  if self is :dispense(_) { :dispensed } else { :touched }
+}
+
 // In a list, 0 keeps that tip up and out of the plate.
 pub type Volumes = same(Nanoliters) | per_tip(List<Nanoliters>)
 
@@ -27,6 +32,12 @@ pub data Step { action: Action, address: Address, volumes: Volumes }
 // One tip's part in a step. `tip` and `well` are indexes into the head and the plate. The
 // pellet goes by the well before the step, so that in a trough it's the same for every tip.
 pub data Stroke { tip: Size, well: Size, address: Address, volume: Nanoliters, pellet: Pellet }
+
+fn Stroke.refusal(self, reason: Reason) -> Refusal {
+  Refusal { reason, tip: @tip + 1, well: @address }
+}
+
+// ## The stages of a step
 
 // Finds the well under each tip that takes part. In a trough, they're all over the same one.
 pub fn Step.strokes(self, plate: Plate, tip_count: Size) -> List<Stroke> {
@@ -93,117 +104,9 @@ pub fn Step.strokes(self, plate: Plate, tip_count: Size) -> List<Stroke> {
   strokes
 }
 
-fn Stroke.refusal(self, reason: Reason) -> Refusal {
-  Refusal { reason, tip: @tip + 1, well: @address }
-}
-
-// If this fails, discard the wells and the tips, since some strokes may have been made.
-pub fn perform(edit wells: List<Well>, edit tips: List<Tip>, strokes: [Stroke], action: Action) {
-  require every stroke in strokes { stroke.well < wells.size and stroke.tip < tips.size }
-  proved require has_distinct_tips(strokes)
-
-  claim succeeds
-    == (may_enter(old wells, old tips, strokes, action is :dispense(_))
-      and has_liquid_and_room(old wells, old tips, strokes, action))
-
-  claim if succeeds { is_conserved(wells, tips, old wells, old tips) }
-  claim if succeeds { is_moved(wells, tips, old wells, old tips, strokes, action) }
-  claim keeps_idle_tips(tips, old tips, strokes) and keeps_idle_wells(wells, old wells, strokes)
-  claim rules.keeps_tip_traces(old tips, tips) and rules.keeps_well_traces(old wells, wells)
-
-  claim if succeeds { loses_only_loose_solids(wells, old wells, strokes) }
-  claim if action is :draw(_) { binds_as_before(wells, old wells) }
-
-  // No tip draws air, however many share its well.
-  claim if succeeds and action is :draw(height) | :mix(height) {
-    every stroke in strokes { wells[stroke.well].reaches(height) }
-  }
-
-  // A tip that has been in a well has touched all that was there.
-  claim if succeeds and action is not :dispense(:above) {
-    every stroke in strokes { is_marked_alike(tips[stroke.tip], wells[stroke.well]) }
-  }
-
-  claim if action is :dispense(:above) {
-    every index, tip in tips { (old tips)[index].liquid.has_all_of(tip.liquid) }
-  }
-
-  // Samples meet only in a pool that is being dispensed into.
-  claim every index, well in wells { well.role == (old wells)[index].role }
-  claim if succeeds { has_known_traces(wells, old wells, old tips, strokes) }
-  claim if succeeds {
-    has_no_mixup(wells, old wells, old tips, strokes, action is :dispense(_))
-  }
-
-  claim if succeeds {
-    has_known_contents(wells, old wells, old tips, strokes, action is not :draw(_))
-  }
-
-  // The tips go down together, so in a trough the first tip also picks up what the last one brings.
-  leave_traces(
-    edit wells,
-    tips,
-    strokes,
-    if action is :dispense(_) { :dispensed } else { :touched },
-  )
-  match action {
-    :draw(height) => {
-      pick_up_traces(wells, edit tips, strokes)
-      draw(edit wells, edit tips, strokes, height)
-    }
-    :dispense(level) => {
-      // The level matters only once the wells are done, so it can't change them or a refusal.
-      dispense(edit wells, edit tips, strokes)
-      if level is :inside { pick_up_traces(wells, edit tips, strokes) }
-    }
-    :mix(height) => {
-      pick_up_traces(wells, edit tips, strokes)
-      draw(edit wells, edit tips, strokes, height)
-      dispense(edit wells, edit tips, strokes)
-    }
-  }
-}
-
-// This looks at the finished step, since in a trough one tip may pour in the sample that another
-// has only touched. For the same reason, a refusal names no tip.
-pub fn check_carryover(before: [Well], after: [Well], strokes: [Stroke]) {
-  require every stroke in strokes { stroke.well < before.size and stroke.well < after.size }
-
-  claim succeeds == every stroke in strokes {
-    not rules.shows_carryover(before[stroke.well], after[stroke.well])
-  }
-
-  for stroke in strokes {
-    if after[stroke.well].has_carryover(before[stroke.well]) {
-      fail Refusal { reason: :carryover, well: stroke.address }
-    }
-  }
-}
-
-// Give this the wells and the tips from before the step, since in a trough a clean tip picks up
-// what another brings. `perform` keeps samples out, so anything new here is a reagent.
-pub fn check_foreign_reagents(wells: [Well], tips: [Tip], strokes: [Stroke]) {
-  require every stroke in strokes { stroke.well < wells.size and stroke.tip < tips.size }
-
-  claim succeeds == every stroke in strokes {
-    if wells[stroke.well].role is :shared {
-      (stock, brought) = (wells[stroke.well].liquid, tips[stroke.tip].liquid)
-      stock.has_all_of(brought) and (stock.volume == 0 or stock.holds_all_of(brought))
-    }
-  }
-
-  for stroke in strokes {
-    if wells[stroke.well].role is not :shared { continue }
-    stock = wells[stroke.well].liquid
-    brought = tips[stroke.tip].liquid
-    if not stock.has_ingredients_of(brought) { fail stroke.refusal(:foreign) }
-    if stock.volume > 0 and not stock.holds_ingredients_of(brought) {
-      fail stroke.refusal(:foreign)
-    }
-  }
-}
-
-fn leave_traces(edit wells: List<Well>, tips: [Tip], strokes: [Stroke], arrival: Arrival) {
+// The tips go down together, so every well gets its tips' traces before any tip gets its well's.
+// In a trough, the first tip then picks up what the last one brings.
+pub fn leave_traces(edit wells: List<Well>, tips: [Tip], strokes: [Stroke], arrival: Arrival) {
   require every stroke in strokes { stroke.well < wells.size and stroke.tip < tips.size }
 
   claim succeeds == may_enter(old wells, tips, strokes, arrival is :dispensed)
@@ -242,6 +145,111 @@ fn leave_traces(edit wells: List<Well>, tips: [Tip], strokes: [Stroke], arrival:
     prove is_pooling or tip.liquid.is_free_of_samples() or tip.liquid.has_samples_of(after.liquid)
   }
 }
+
+// If this fails, discard the wells and the tips, since some strokes may have been made.
+pub fn move_liquid(
+  edit wells: List<Well>,
+  edit tips: List<Tip>,
+  strokes: [Stroke],
+  action: Action,
+) {
+  proved require has_distinct_tips(strokes)
+
+  // The wells have already taken the tips' traces.
+  proved require every stroke in strokes {
+    stroke.well < wells.size
+      and stroke.tip < tips.size
+      and tips[stroke.tip].is_admitted(wells[stroke.well])
+  }
+
+  claim succeeds == has_liquid_and_room(old wells, old tips, strokes, action)
+  claim if succeeds { is_conserved(wells, tips, old wells, old tips) }
+  claim if succeeds { is_moved(wells, tips, old wells, old tips, strokes, action) }
+  claim keeps_idle_tips(tips, old tips, strokes) and keeps_idle_wells(wells, old wells, strokes)
+  claim rules.keeps_tip_traces(old tips, tips) and rules.keeps_well_traces(old wells, wells)
+  claim every index, well in wells {
+    well.role == (old wells)[index].role and (old wells)[index].liquid.has_all_of(well.liquid)
+  }
+
+  claim if succeeds { loses_only_loose_solids(wells, old wells, strokes) }
+  claim if action is :draw(_) { binds_as_before(wells, old wells) }
+
+  // No tip draws air, however many share its well.
+  claim if succeeds and action is :draw(height) | :mix(height) {
+    every stroke in strokes { wells[stroke.well].reaches(height) }
+  }
+
+  // A tip that has been in a well has touched all that was there.
+  claim if succeeds and action is not :dispense(:above) {
+    every stroke in strokes { is_marked_alike(tips[stroke.tip], wells[stroke.well]) }
+  }
+
+  claim if action is :dispense(:above) {
+    every index, tip in tips { (old tips)[index].liquid.has_all_of(tip.liquid) }
+  }
+
+  claim if succeeds {
+    has_known_contents(wells, old wells, old tips, strokes, action is not :draw(_))
+  }
+
+  match action {
+    :draw(height) => {
+      pick_up_traces(wells, edit tips, strokes)
+      draw(edit wells, edit tips, strokes, height)
+    }
+    :dispense(level) => {
+      // The level matters only once the wells are done, so it can't change them or a refusal.
+      dispense(edit wells, edit tips, strokes)
+      if level is :inside { pick_up_traces(wells, edit tips, strokes) }
+    }
+    :mix(height) => {
+      pick_up_traces(wells, edit tips, strokes)
+      draw(edit wells, edit tips, strokes, height)
+      dispense(edit wells, edit tips, strokes)
+    }
+  }
+}
+
+// This looks at the finished step, since in a trough one tip may pour in the sample that another
+// has only touched. For the same reason, a refusal names no tip.
+pub fn check_carryover(before: [Well], after: [Well], strokes: [Stroke]) {
+  require every stroke in strokes { stroke.well < before.size and stroke.well < after.size }
+
+  claim succeeds == every stroke in strokes {
+    not rules.shows_carryover(before[stroke.well], after[stroke.well])
+  }
+
+  for stroke in strokes {
+    if after[stroke.well].has_carryover(before[stroke.well]) {
+      fail Refusal { reason: :carryover, well: stroke.address }
+    }
+  }
+}
+
+// Give this the wells and the tips from before the step, since in a trough a clean tip picks up
+// what another brings. `leave_traces` keeps samples out, so anything new here is a reagent.
+pub fn check_foreign_reagents(wells: [Well], tips: [Tip], strokes: [Stroke]) {
+  require every stroke in strokes { stroke.well < wells.size and stroke.tip < tips.size }
+
+  claim succeeds == every stroke in strokes {
+    if wells[stroke.well].role is :shared {
+      (stock, brought) = (wells[stroke.well].liquid, tips[stroke.tip].liquid)
+      stock.has_all_of(brought) and (stock.volume == 0 or stock.holds_all_of(brought))
+    }
+  }
+
+  for stroke in strokes {
+    if wells[stroke.well].role is not :shared { continue }
+    stock = wells[stroke.well].liquid
+    brought = tips[stroke.tip].liquid
+    if not stock.has_ingredients_of(brought) { fail stroke.refusal(:foreign) }
+    if stock.volume > 0 and not stock.holds_ingredients_of(brought) {
+      fail stroke.refusal(:foreign)
+    }
+  }
+}
+
+// ## The parts of move_liquid
 
 fn pick_up_traces(wells: [Well], edit tips: List<Tip>, strokes: [Stroke]) {
   require every stroke in strokes { stroke.well < wells.size and stroke.tip < tips.size }
