@@ -2,7 +2,10 @@
 import random { Rng }
 import ./deck { Deck }
 import ./driver { send }
-import ./model { Block, Command, Height, Labware, Load, Model, Move, Rack, Spot, Verb }
+import ./model/commands { Block, Command, Load, Move, Spot, Verb }
+import ./model/compare { Pair }
+import ./model/labware { Height, Labware, Rack }
+import ./model/robot { Model }
 
 fn block(slot: Int, row: Int, column: Int, rows: Int = 1) -> Block {
   Block { first: Spot { slot, row, column }, rows }
@@ -50,18 +53,18 @@ fn random_move(edit rng: Rng, tip_count: Int) -> Move {
 }
 
 test "the robot accepts the same moves as the model, and ends in the same state" {
-  var rng = random.new(each(0..40)), deck = Deck.new(), model = Model {}, accepted = 0
-  for command in layout() { expect model.run_with(edit deck, command) }
+  var rng = random.new(each(0..40)), pair = Pair {}, accepted = 0
+  for command in layout() { expect pair.run(command) }
   for column in 1..=12 {
-    expect model.run_with(edit deck, :magnet(2 + rng.below(2), rng.below(2) == 0))
+    expect pair.run(:magnet(2 + rng.below(2), rng.below(2) == 0))
     count = [1, 2, 3, 8][rng.below(4)]
-    expect model.run_with(edit deck, :pick_up(Spot { slot: 1, row: 0, column }, count))
+    expect pair.run(:pick_up(Spot { slot: 1, row: 0, column }, count))
     for _ in 0..40 {
-      if model.run_with(edit deck, :move(random_move(edit rng, count))) { accepted += 1 }
+      if pair.run(:move(random_move(edit rng, count))) { accepted += 1 }
     }
 
-    expect model.run_with(edit deck, :drop)
-    model.expect_all_wells(edit deck)
+    expect pair.run(:drop)
+    pair.expect_all_wells()
   }
 
   expect accepted >= 20  // Or the script would show little.
@@ -79,19 +82,16 @@ test "eight tips can draw or mix down to any height in any labware, and not a na
     :pick_up(Spot { slot: 1, row: 0, column: 1 }, 8),
   ]
 
-  var deck = Deck.new(), model = Model {}
-  for command in setup { expect model.run_with(edit deck, command) }
+  var pair = Pair {}
+  for command in setup { expect pair.run(command) }
 
   move = Move { verb, first, volumes: List.filled(8, 1_000), height }
-  expect not model.run_with(edit deck, :move(Move {
-    ..move,
-    volumes: List.filled(7, 1_000) + [1_001],
-  }))
+  expect not pair.run(:move(Move { ..move, volumes: List.filled(7, 1_000) + [1_001] }))
 
-  expect model.run_with(edit deck, :move(move)) == (needed <= labware.capacity)
+  expect pair.run(:move(move)) == (needed <= labware.capacity)
 
   if verb is :draw and needed <= labware.capacity {
-    expect reported(edit deck, "height") >= height.micrometers
+    expect reported(edit pair.deck, "height") >= height.micrometers
   }
 }
 
@@ -107,14 +107,14 @@ test "a report gives any labware's capacity, and a height from the nanoliter tha
   needed = labware.volume_below(height)
   if not (0 < needed <= labware.capacity) { return }
 
-  var deck = Deck.new(), model = Model {}
-  expect model.run_with(edit deck, :place(2, labware))
-  expect reported(edit deck, "capacity") == labware.capacity
+  var pair = Pair {}
+  expect pair.run(:place(2, labware))
+  expect reported(edit pair.deck, "capacity") == labware.capacity
 
-  expect model.run_with(edit deck, reagent(block(2, 0, 1), "water", needed - 1))
-  expect reported(edit deck, "height") < height.micrometers
-  expect model.run_with(edit deck, reagent(block(2, 0, 1), "water", 1))
-  expect reported(edit deck, "height") >= height.micrometers
+  expect pair.run(reagent(block(2, 0, 1), "water", needed - 1))
+  expect reported(edit pair.deck, "height") < height.micrometers
+  expect pair.run(reagent(block(2, 0, 1), "water", 1))
+  expect reported(edit pair.deck, "height") >= height.micrometers
 }
 
 test "a full well's liquid is as high as its brim" {
@@ -128,10 +128,10 @@ test "a full well's liquid is as high as its brim" {
     (Labware.trough1, 25_000),
   )
 
-  var deck = Deck.new(), model = Model {}
-  expect model.run_with(edit deck, :place(2, labware))
-  expect model.run_with(edit deck, reagent(block(2, 0, 1), "water", labware.capacity))
-  expect reported(edit deck, "height") == depth
+  var pair = Pair {}
+  expect pair.run(:place(2, labware))
+  expect pair.run(reagent(block(2, 0, 1), "water", labware.capacity))
+  expect reported(edit pair.deck, "height") == depth
 }
 
 // ## Every kind of command
@@ -268,15 +268,15 @@ fn expect_same_as_from_inside(deck: Deck, move: Move) {
 
 // Returns the verb of each command, and whether it was accepted.
 fn run_random_script(seed: u64, length: Int) -> Set<(Text, Bool)> {
-  var rng = random.new(seed), deck = Deck.new(), model = Model {}, outcomes = Set<(Text, Bool)>()
+  var rng = random.new(seed), pair = Pair {}, outcomes = Set<(Text, Bool)>()
   for _ in 0..length {
-    command = random_command(edit rng, model)
-    if command is :discard(_) | :reset { model.expect_all_wells(edit deck) }
-    if command is :move(move) and move.is_above { expect_same_as_from_inside(deck, move) }
-    outcomes.add((copy command.line().cut(' ').0, model.run_with(edit deck, command)))
+    command = random_command(edit rng, pair.model)
+    if command is :discard(_) | :reset { pair.expect_all_wells() }
+    if command is :move(move) and move.is_above { expect_same_as_from_inside(pair.deck, move) }
+    outcomes.add((copy command.line().cut(' ').0, pair.run(command)))
   }
 
-  model.expect_all_wells(edit deck)
+  pair.expect_all_wells()
   outcomes
 }
 
@@ -291,8 +291,8 @@ test "the model stays exact in a script that discards a tray with 120 mL" {
     :discard(2),
   ]
 
-  var deck = Deck.new(), model = Model {}
-  for command in script { expect model.run_with(edit deck, command) }
+  var pair = Pair {}
+  for command in script { expect pair.run(command) }
 }
 
 test "a long script has every command accepted, and all but RESET refused" {
@@ -345,31 +345,31 @@ fn random_cleanup_move(edit rng: Rng, model: Model, verb: Verb, first: Spot) -> 
 
 // Returns whether a dry well ever had DNA.
 fn run_random_cleanup(seed: u64) -> Bool {
-  var rng = random.new(seed), deck = Deck.new(), model = Model {}, has_dried_dna = false
-  for command in cleanup_layout() { expect model.run_with(edit deck, command) }
+  var rng = random.new(seed), pair = Pair {}, has_dried_dna = false
+  for command in cleanup_layout() { expect pair.run(command) }
   for column in 1..=12 {
-    expect model.run_with(edit deck, :pick_up(Spot { slot: 1, row: 0, column }, 1 + rng.below(3)))
+    expect pair.run(:pick_up(Spot { slot: 1, row: 0, column }, 1 + rng.below(3)))
     stock = Spot { slot: 2, row: 0, column: if column < 4 { 1 } else { 1 + rng.below(3) } }
-    _ = model.run_with(edit deck, :move(random_cleanup_move(edit rng, model, :draw, stock)))
+    _ = pair.run(:move(random_cleanup_move(edit rng, pair.model, :draw, stock)))
     for turn in 0..6 {
       (slot, lane) = [(3, 1), (3, 1), (3, 1), (3, 2), (3, 3), (2, 4)][rng.below(6)]
-      expect model.run_with(edit deck, :magnet(slot, rng.below(4) > 0))
+      expect pair.run(:magnet(slot, rng.below(4) > 0))
       verb = if turn == 0 { Verb.dispense } else { Verb.all[rng.below(3)] }
-      move = random_cleanup_move(edit rng, model, verb, Spot { slot, row: 0, column: lane })
-      if move.is_above { expect_same_as_from_inside(deck, move) }
-      _ = model.run_with(edit deck, :move(move))
-      for _, well in model.wells {
+      move = random_cleanup_move(edit rng, pair.model, verb, Spot { slot, row: 0, column: lane })
+      if move.is_above { expect_same_as_from_inside(pair.deck, move) }
+      _ = pair.run(:move(move))
+      for _, well in pair.model.wells {
         if well.volume == 0 and well.solids.any((name, _) => name != "beads") {
           has_dried_dna = true
         }
       }
     }
 
-    expect model.run_with(edit deck, :drop)
+    expect pair.run(:drop)
   }
 
-  model.expect_all_wells(edit deck)
-  for slot in 2..=3 { expect model.run_with(edit deck, :discard(slot)) }
+  pair.expect_all_wells()
+  for slot in 2..=3 { expect pair.run(:discard(slot)) }
   has_dried_dna
 }
 
@@ -388,27 +388,27 @@ test "random cleanups often leave DNA in a dry well" {
 
 // The scripts above seldom come back for a used tip. Returns how often this one did.
 fn run_random_parking(seed: u64) -> Int {
-  var rng = random.new(seed), deck = Deck.new(), model = Model {}, reuses = 0
+  var rng = random.new(seed), pair = Pair {}, reuses = 0
   racks: List<Command> = [:place_rack(4, :tips200), :place_rack(5, :tips1000)]
-  for command in layout() + racks { expect model.run_with(edit deck, command) }
+  for command in layout() + racks { expect pair.run(command) }
   for _ in 0..200 {
-    command: Command = if model.tips.is_empty() {
-      :pick_up(random_place(edit rng, model), [1, 2, 3, 8][rng.below(4)])
+    command: Command = if pair.model.tips.is_empty() {
+      :pick_up(random_place(edit rng, pair.model), [1, 2, 3, 8][rng.below(4)])
     } else {
       match rng.below(20) {
         0 => :drop
         1 => :blow_out
-        2..=7 => :move(likely_move(edit rng, model))
-        else => :put_back(random_place(edit rng, model))
+        2..=7 => :move(likely_move(edit rng, pair.model))
+        else => :put_back(random_place(edit rng, pair.model))
       }
     }
 
-    is_pickup = model.run_with(edit deck, command) and command is :pick_up(_, _)
-    if is_pickup and model.tips.any(tip => not tip.amounts.is_empty()) { reuses += 1 }
+    is_pickup = pair.run(command) and command is :pick_up(_, _)
+    if is_pickup and pair.model.tips.any(tip => not tip.amounts.is_empty()) { reuses += 1 }
   }
 
-  model.expect_all_wells(edit deck)
-  for slot in 1..=5 { expect model.run_with(edit deck, :discard(slot)) }
+  pair.expect_all_wells()
+  for slot in 1..=5 { expect pair.run(:discard(slot)) }
   reuses
 }
 

@@ -1,138 +1,7 @@
 // A plain model of the rules, which scripts.tests compares the robot with. It knows each vessel's
 // volume and ingredients, and shares no code with the robot.
-import ./deck { Deck }
-import ./driver { send }
-
-// ## Labware
-
-// The volumes here are in nanoliters, and were worked out apart from the robot, from the wells'
-// sizes.
-pub table Labware | rows: Int | columns: Int | rows_per_tip: Int | capacity: Int {
-  pcr96           | 8         | 12           | 1                 | 205_906
-  flat96          | 8         | 12           | 1                 | 358_378
-  round96         | 8         | 12           | 1                 | 360_841
-  deep96          | 8         | 12           | 1                 | 2_241_334
-  flat384         | 16        | 24           | 2                 | 125_235
-  trough12        | 1         | 12           | 0                 | 15_137_200
-  trough1         | 1         | 1            | 0                 | 189_925_000
-}
-
-// Several are at the top of one well's narrow bottom, or next to it. Two are above some brims.
-pub table Height | micrometers: Int {
-  bottom         | 0
-  usual          | 500
-  in_groove      | 1_999
-  top_of_bowl    | 3_450
-  middle         | 7_000
-  above_cone     | 11_001
-  high           | 26_000
-}
-
-// The liquid below a tip at each of those heights, as if the walls went on above the brim.
-table volumes_below(labware: Labware) -> [Int; 7] {
-  :pcr96    => [0, 9, 523, 2_688, 22_450, 87_138, 443_489]
-  :flat96   => [0, 16_592, 66_333, 114_482, 232_282, 365_047, 862_760]
-  :round96  => [0, 2_579, 34_946, 86_004, 218_748, 368_357, 929_212]
-  :deep96   => [0, 176, 11_190, 57_524, 291_374, 560_401, 1_568_934]
-  :flat384  => [0, 5_445, 21_770, 37_571, 76_230, 119_801, 283_140]
-  :trough12 => [0, 36_388, 581_618, 1_426_390, 3_493_200, 5_822_583, 14_555_000]
-  :trough1  => [0, 3_798_500, 15_186_403, 26_209_650, 53_179_000, 83_574_597, 197_522_000]
-}
-
-pub fn Labware.volume_below(self, height: Height) -> Int { volumes_below(self)[Int(height)] }
-
-pub table Rack | capacity: Int {
-  tips20       | 20_000
-  tips200      | 200_000
-  tips1000     | 1_000_000
-}
-
-// ## Commands
-
-// Rows count from 0, and columns from 1.
-pub data Spot { slot: Int, row: Int, column: Int }
-pub data Block { first: Spot, rows: Int = 1, columns: Int = 1 }
-pub type Kind = sample | reagent
-
-// The way that a reagent is loaded is "", "BINDS" or "BEADS".
-pub data Load { kind: Kind, block: Block, name: Text, volume: Int, dna: Int = 0, way: Text = "" }
-pub type Verb = draw | dispense | mix
-
-pub data Move {
-  verb: Verb,
-  first: Spot,
-  volumes: List<Int>,
-  height: Height,
-  is_above: Bool = false,
-}
-
-pub type Command =
-  | place(Int, Labware)
-  | place_rack(Int, Rack)
-  | load(Load)
-  | pool(Block)
-  | share(Block)
-  | magnet(Int, Bool)
-  | pick_up(Spot, Int)
-  | put_back(Spot)
-  | move(Move)
-  | blow_out
-  | drop
-  | discard(Int)
-  | reset
-
-fn thousandths(count: Int) -> Text { "{count / 1000}.{(count % 1000).zero_pad(3)}" }
-
-fn Spot.position(self) -> Text { "{Char('A' + u8(@row))}{@column}" }
-
-fn Spot.address(self) -> Text { "{@slot}:{@position()}" }
-
-fn Block.spots(self) -> List<Spot> {
-  List.filled_by(@rows * @columns, index => {
-    Spot { ..@first, row: @first.row + index % @rows, column: @first.column + index / @rows }
-  })
-}
-
-fn Block.address(self) -> Text {
-  "{@first.address()}-{@spots()[@rows * @columns - 1].position()}"
-}
-
-pub fn Command.line(self) -> Text {
-  match self {
-    :place(slot, labware) => "PLACE {slot} {labware.name}"
-    :place_rack(slot, rack) => "PLACE {slot} {rack.name}"
-    :load(load) => load.line()
-    :pool(block) => "POOL {block.address()}"
-    :share(block) => "SHARE {block.address()}"
-    :magnet(slot, is_on) => "MAGNET {slot} {if is_on { "ON" } else { "OFF" }}"
-    :pick_up(first, count) => "PICKUP {first.address()} {count}"
-    :put_back(first) => "RETURN {first.address()}"
-    :move(move) => move.line()
-    :blow_out => "BLOWOUT"
-    :drop => "DROP"
-    :discard(slot) => "DISCARD {slot}"
-    :reset => "RESET"
-  }
-}
-
-fn Load.line(self) -> Text {
-  line = "{@kind.name.upper_ascii()} {@block.address()} {@name} {thousandths(@volume)}"
-  if @dna > 0 { "{line} DNA {thousandths(@dna)}" } else { "{line} {@way}" }
-}
-
-fn Move.line(self) -> Text {
-  volumes = @volumes.map(volume => thousandths(volume)).join(",")
-  line = "{@verb.name.upper_ascii()} {@first.address()} {volumes}"
-  if @is_above { return "{line} ABOVE" }
-  if @verb is :dispense or @height is :usual { return line }
-  "{line} AT {thousandths(@height.micrometers)}"
-}
-
-pub fn Move.spot_under(self, labware: Labware, tip: Int) -> Spot {
-  Spot { ..@first, row: @first.row + tip * labware.rows_per_tip }
-}
-
-// ## The rules
+import ./commands { Block, Command, Load, Move, Spot }
+import ./labware { Labware, Rack }
 
 pub data Vessel {
   capacity: Int,
@@ -310,7 +179,7 @@ pub fn Model.after(self, command: Command) -> Model? {
 
 fn Model.has_labware(self, slot: Int) -> Bool { @plates.has(slot) or @racks.has(slot) }
 
-fn Model.return_refusal(self, first: Spot) -> Text? {
+pub fn Model.return_refusal(self, first: Spot) -> Text? {
   if @tips.is_empty() { return "ERR no_tips" }
   rack = @racks.get(first.slot) else return "ERR no_rack"
   if rack.capacity != @tips[0].capacity { return "ERR size" }
@@ -324,7 +193,7 @@ fn Model.return_refusal(self, first: Spot) -> Text? {
 }
 
 // Whether the only fault is a reagent that was loaded another way before.
-fn Model.is_wrong_kind(self, load: Load) -> Bool {
+pub fn Model.is_wrong_kind(self, load: Load) -> Bool {
   way = @ways.get("{load.kind.name} {load.name}") else return false
   way != load.way and @after_loading(load) is not none
 }
@@ -391,7 +260,7 @@ pub fn Model.allows(self, move: Move) -> Bool {
 }
 
 // The reply to a move whose only fault is a reagent that is foreign to a shared well.
-fn Model.foreign_refusal(self, move: Move) -> Text? {
+pub fn Model.foreign_refusal(self, move: Move) -> Text? {
   if not @allows(move) { return none }
   for index in move.active_tips() {
     spot = move.spot_under(@plates[move.first.slot], index)
@@ -450,116 +319,4 @@ fn Model.after_moving(self, move: Move) -> Model {
   }
 
   next
-}
-
-// ## Comparing it with the robot
-
-// Gives the command to both, and returns whether they accepted it.
-pub fn Model.run_with(edit self, edit deck: Deck, command: Command) -> Bool {
-  expected = @after(command)
-  line = command.line()
-  reply = send(edit deck, line)
-  expect (line, reply == "OK") == (line, expected is not none)
-  if command is :move(move) and @foreign_refusal(move) is some(refusal) {
-    expect reply == refusal
-  } else {
-    expect not reply.starts_with("ERR foreign")
-  }
-
-  expect reply.starts_with("ERR kind") == (command is :load(load) and @is_wrong_kind(load))
-  if command is :put_back(first) { expect reply == (@return_refusal(first) else "OK") }
-  next = expected else return false
-
-  changed = next.wells.keys().filter(spot => next.wells.get(spot) != @wells.get(spot))
-  self = copy next
-  for spot in changed { @expect_well(edit deck, spot) }
-
-  slots = send(edit deck, "DECK")
-  marked = slots.lines().filter(each => each.ends_with(" magnet"))
-  expect Set.of(marked.filter_map(each => each.words().list()[1].to_int())) == @magnets
-  for slot, rack in @racks {
-    taken = @taken_tips.count(spot => spot.slot == slot)
-    returned = @returned_tips.count((spot, _) => spot.slot == slot)
-    expect slots.lines().has("slot {slot} {rack.name} tips={96 - taken + returned}")
-  }
-
-  report = send(edit deck, "TIPS")
-  tips = report.split_text("\ntip ").list()[1..]
-  expect tips.size == @tips.size
-  for index, tip in tips {
-    @tips[index].expect_report(tip.lines(), deck.tips[index].liquid.binds)
-  }
-
-  @waste.expect_report(send(edit deck, "WASTE").lines()[1..], deck.waste.binds)
-  totals = [
-    @loaded,
-    @wells.values().sum(well => well.volume),
-    (@tips + @returned_tips.values()).sum(tip => tip.volume),
-    @waste.volume,
-  ]
-  expect send(edit deck, "TOTALS").lines()[1..].map(each => nanoliters(each.cut(' ').1 else ""))
-    == totals.map(total => F64(total))
-  true
-}
-
-// Compares every well, even those that no command was meant to reach.
-pub fn Model.expect_all_wells(edit self, edit deck: Deck) {
-  for slot, labware in copy @plates {
-    first = Spot { slot, row: 0, column: 1 }
-    for spot in (Block { first, rows: labware.rows, columns: labware.columns }).spots() {
-      @expect_well(edit deck, spot)
-    }
-  }
-}
-
-fn Model.expect_well(edit self, edit deck: Deck, spot: Spot) {
-  var well = @well(spot) else panic("there is no such well")
-  report = send(edit deck, "WELL {spot.address()}")
-  expect report.lines()[1].starts_with("well {spot.address()} {well.role} ")
-  index = (spot.column - 1) * @plates[spot.slot].rows + spot.row
-  well.expect_report(report.lines()[1..], deck.plate(spot.slot).wells[index].liquid.binds)
-  if @wells.has(spot) { @wells[spot] = well }
-}
-
-fn nanoliters(word: Str) -> F64 {
-  if word == "trace" { return 0.0 }
-  ((word.to_float() else panic("{word} isn't a volume")) * 1000.0).round()
-}
-
-// Checks a report's heading and its list, and whether the liquid binds, which no report shows. The
-// model then takes on the robot's rounding, so that the allowance for it never builds up.
-fn Vessel.expect_report(edit self, lines: [Str], binds: Bool) {
-  volume = lines[0].words().first_where(word => word.starts_with("volume=")) else panic("no volume")
-  expect nanoliters(volume.trim_prefix("volume=")) == F64(@volume)
-  expect lines[1..].is_sorted()
-  var amounts = Map<Text, F64>(), solids = Map<Text, F64>()
-  for line in lines[1..] {
-    (name, amount) = line.cut_last(' ')
-    real = nanoliters(amount else panic("no amount"))
-    if name.starts_with("sample ") or name.starts_with("reagent ") {
-      amounts[name] = real
-    } else {
-      expect real > 0.0 and @solids.has(name)
-      solids[name] = real
-    }
-  }
-
-  expect Set.of(amounts.keys()) == Set.of(@amounts.keys())
-  for name, exact in @amounts { expect @is_close(amounts[name], exact) }
-  for name, exact in @solids { expect @is_close(solids.get(name) else 0.0, exact) }
-
-  // Each split rounds all the DNA together to the nearest thousandth. 0.0001 allows for floats.
-  dna = @solids.keys().filter(name => name != "beads")
-  dna_error = dna.sum(name => (solids.get(name) else 0.0) - @solids[name])
-  expect dna_error.abs() <= F64(@splits) / 2.0 + 0.0001
-
-  if @volume > 0 and @binds is some(expected) { expect binds == expected }
-  @binds = binds
-  @amounts = amounts
-  @solids = solids
-  @splits = 0
-}
-
-fn Vessel.is_close(self, real: F64, exact: F64) -> Bool {
-  real == exact or (real - exact).abs() < F64(@splits)
 }
