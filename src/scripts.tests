@@ -2,7 +2,7 @@
 import random { Rng }
 import ./deck { Deck }
 import ./driver { send }
-import ./model/commands { Block, Command, Load, Move, Spot, Verb }
+import ./model/commands { Block, Command, Load, Move, Spot, Verb, Way }
 import ./model/compare { Pair }
 import ./model/labware { Height, Labware, Rack }
 import ./model/robot { Model }
@@ -11,7 +11,7 @@ fn block(slot: Int, row: Int, column: Int, rows: Int = 1) -> Block {
   Block { first: Spot { slot, row, column }, rows }
 }
 
-fn reagent(wells: Block, name: Str, volume: Int, way: Str = "") -> Command {
+fn reagent(wells: Block, name: Str, volume: Int, way: Way = :plain) -> Command {
   :load(Load { kind: :reagent, block: wells, name, volume, way })
 }
 
@@ -29,7 +29,7 @@ fn layout() -> List<Command> {
     reagent(block(2, 0, 1), "water", 2_000_000),
     :pool(block(2, 0, 2)),
     sample(block(3, 0, 1, rows: 16), "dna", 100_000, dna: 777_777),
-    reagent(block(3, 0, 2, rows: 8), "ampure", 100_000, "BEADS"),
+    reagent(block(3, 0, 2, rows: 8), "ampure", 100_000, :beads),
     :pool(block(3, 8, 2, rows: 8)),
   ]
 }
@@ -168,7 +168,7 @@ fn random_load(edit rng: Rng, model: Model) -> Command {
   number = rng.below(12)
   name = "n{number}"
   if rng.below(2) == 0 {
-    way = ["", "BINDS", "BEADS"][if rng.below(8) == 0 { rng.below(3) } else { number % 3 }]
+    way = Way.all[if rng.below(8) == 0 { rng.below(3) } else { number % 3 }]
     return reagent(wells, name, max(volume, 1), way)
   }
 
@@ -178,7 +178,7 @@ fn random_load(edit rng: Rng, model: Model) -> Command {
 // Few random blocks can be shared, so this often aims at a plain well that has been used.
 fn random_share(edit rng: Rng, model: Model) -> Command {
   used = model.wells.keys().filter(spot => {
-    model.wells[spot].role == "plain" and model.wells[spot].poured.is_empty()
+    model.wells[spot].role is :plain and not model.wells[spot].holds_sample()
   })
 
   if used.is_empty() or rng.below(3) == 0 { return :share(random_block(edit rng, model)) }
@@ -316,8 +316,8 @@ fn cleanup_layout() -> List<Command> {
     :place_rack(1, :tips200),
     :place(2, :trough12),
     :place(3, :pcr96),
-    reagent(block(2, 0, 1), "ampure", 9_000_000, "BEADS"),
-    reagent(block(2, 0, 2), "ethanol", 9_000_000, "BINDS"),
+    reagent(block(2, 0, 1), "ampure", 9_000_000, :beads),
+    reagent(block(2, 0, 2), "ethanol", 9_000_000, :binder),
     reagent(block(2, 0, 3), "water", 9_000_000),
     sample(block(2, 0, 4), "bulk", 60_000, dna: 1_000_000_000),
     sample(block(3, 0, 1, rows: 2), "lib", 30_000, dna: 333_333),
@@ -335,7 +335,7 @@ fn random_cleanup_move(edit rng: Rng, model: Model, verb: Verb, first: Spot) -> 
     well = model.well(move.spot_under(labware, index)) else panic("the tips are over the plate")
     others = if labware.rows_per_tip == 0 { move.volumes[..index].sum() } else { 0 }
     limit = if verb is :dispense { tip.volume } else { well.volume - others }
-    is_stock = well.role == "shared"
+    is_stock = well.role is :shared
     wanted = if is_stock or rng.below(2) == 0 { random_volume(edit rng, 40_000) } else { limit }
     move.volumes[index] = max(min(wanted, limit), if index == 0 { 1 } else { 0 })
   }

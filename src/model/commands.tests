@@ -6,8 +6,15 @@ pub data Spot { slot: Int, row: Int, column: Int }
 pub data Block { first: Spot, rows: Int = 1, columns: Int = 1 }
 pub type Kind = sample | reagent
 
-// The way that a reagent is loaded is "", "BINDS" or "BEADS".
-pub data Load { kind: Kind, block: Block, name: Text, volume: Int, dna: Int = 0, way: Text = "" }
+// How a reagent is loaded, and the word that ends its line.
+pub table Way | word: Str {
+  plain       | ""
+  binder      | "BINDS"
+  beads       | "BEADS"
+}
+
+pub data Load { kind: Kind, block: Block, name: Text, volume: Int, dna: Int = 0, way: Way = :plain }
+
 pub type Verb = draw | dispense | mix
 
 pub data Move {
@@ -69,7 +76,7 @@ pub fn Command.line(self) -> Text {
 
 fn Load.line(self) -> Text {
   line = "{@kind.name.upper_ascii()} {@block.address()} {@name} {thousandths(@volume)}"
-  if @dna > 0 { "{line} DNA {thousandths(@dna)}" } else { "{line} {@way}" }
+  if @dna > 0 { "{line} DNA {thousandths(@dna)}" } else { "{line} {@way.word}" }
 }
 
 fn Move.line(self) -> Text {

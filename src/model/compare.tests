@@ -67,7 +67,7 @@ pub fn Pair.expect_all_wells(edit self) {
 fn Pair.expect_well(edit self, spot: Spot) {
   var well = @model.well(spot) else panic("there is no such well")
   report = send(edit @deck, "WELL {spot.address()}")
-  expect report.lines()[1].starts_with("well {spot.address()} {well.role} ")
+  expect report.lines()[1].starts_with("well {spot.address()} {well.role.name} ")
   index = (spot.column - 1) * @model.plates[spot.slot].rows + spot.row
   well.expect_report(report.lines()[1..], @deck.plate(spot.slot).wells[index].liquid.binds)
   if @model.wells.has(spot) { @model.wells[spot] = well }

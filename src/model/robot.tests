@@ -1,19 +1,20 @@
 // A plain model of the rules, which scripts.tests compares the robot with. It knows each vessel's
 // volume and ingredients, and shares no code with the robot.
-import ./commands { Block, Command, Load, Move, Spot }
+import ./commands { Block, Command, Kind, Load, Move, Spot, Way }
 import ./labware { Labware, Rack }
+
+pub type Role = plain | shared | pool
 
 pub data Vessel {
   capacity: Int,
-  role: Text = "plain",
+  role: Role = :plain,
   volume: Int = 0,
   // In nanoliters, and not rounded. A name is written as in a report, and a trace is 0.
   amounts: Map<Text, F64> = Map(),
   // The same for DNA and beads, in thousandths. One that isn't in a report is 0, or isn't here.
   solids: Map<Text, F64> = Map(),
-  // The samples that were loaded or poured here since it last had neither liquid nor DNA.
-  poured: Set<Text> = Set(),
-  held_reagents: Set<Text> = Set(),  // The same for reagents.
+  // The ingredients that were loaded or poured here since it last had neither liquid nor DNA.
+  held: Set<Text> = Set(),
   // How many splits have affected the amounts since they were last compared. The robot may round
   // each by less than a nanoliter.
   splits: Int = 0,
@@ -39,9 +40,16 @@ fn Vessel.blend(edit self, added: Int, binds: Bool?) {
   @binds = if is_clear and (binds == has_third or @binds == has_third) { has_third } else { none }
 }
 
-fn Vessel.samples(self) -> Set<Text> {
-  Set.of(@amounts.keys().filter(name => name.starts_with("sample")))
+fn of_kind(names: [Text], kind: Kind) -> Set<Text> {
+  Set.of(names.filter(name => name.starts_with(kind.name)))
 }
+
+// Those that it holds, and those that it has only a trace of.
+fn Vessel.samples(self) -> Set<Text> { of_kind(@amounts.keys(), :sample) }
+
+fn Vessel.reagents(self) -> Set<Text> { of_kind(@amounts.keys(), :reagent) }
+
+pub fn Vessel.holds_sample(self) -> Bool { not of_kind(@held.keys(), :sample).is_empty() }
 
 fn Vessel.touch(edit self, other: Vessel) {
   for name, _ in other.amounts { _ = @amounts.get_or_insert(name, 0.0) }
@@ -67,20 +75,16 @@ fn Vessel.pour(edit self, edit target: Vessel, volume: Int, kept: [Text] = []) {
   target.volume += volume
   target.binders.add_all(@binders)
   target.blend(volume, @binds)
-  target.poured.add_all(@poured)
-  target.held_reagents.add_all(@held_reagents)
+  target.held.add_all(@held)
   has_dna = @solids.any((name, mass) => name != "beads" and mass > 0.0)
-  if @volume == 0 and not has_dna {
-    @poured.clear()
-    @held_reagents.clear()
-  }
+  if @volume == 0 and not has_dna { @held.clear() }
 }
 
 // A sample that only came by touch spoils any that was put here on purpose, and a pool that it's
 // new to.
 fn Vessel.is_spoiled(self, before: Vessel) -> Bool {
-  @samples().difference(@poured).any(stray => {
-    not @poured.is_empty() or (@role == "pool" and not before.amounts.has(stray))
+  @samples().difference(@held).any(stray => {
+    @holds_sample() or (@role is :pool and not before.amounts.has(stray))
   })
 }
 
@@ -98,7 +102,7 @@ pub data Model {
   tips: List<Vessel> = [],
   waste: Vessel = Vessel { capacity: 0 },
   names: Set<Text> = Set(),
-  ways: Map<Text, Text> = Map(),  // How each reagent was loaded, by its name in a report.
+  ways: Map<Text, Way> = Map(),  // How each reagent was loaded, by its name in a report.
   loaded: Int = 0,
 }
 
@@ -119,14 +123,14 @@ pub fn Model.after(self, command: Command) -> Model? {
     :load(load) => return @after_loading(load)
     :pool(block) => for spot in block.spots() {
       well = try @well(spot)
-      if well.role == "shared" { return none }
-      next.wells[spot] = Vessel { ..well, role: "pool" }
+      if well.role is :shared { return none }
+      next.wells[spot] = Vessel { ..well, role: :pool }
     }
     :share(block) => for spot in block.spots() {
       well = try @well(spot)
-      is_mix = well.role == "plain" and well.samples().is_empty() and well.volume > 0
-      if well.role != "shared" and not is_mix { return none }
-      next.wells[spot] = Vessel { ..well, role: "shared" }
+      is_mix = well.role is :plain and well.samples().is_empty() and well.volume > 0
+      if well.role is not :shared and not is_mix { return none }
+      next.wells[spot] = Vessel { ..well, role: :shared }
     }
     :magnet(slot, _) if not @plates.has(slot) => return none
     :magnet(slot, true) => _ = next.magnets.add(slot)
@@ -207,18 +211,18 @@ fn Model.after_loading(self, load: Load) -> Model? {
     var well = try @well(spot)
     if not well.samples().is_empty() or well.volume + volume > well.capacity { return none }
     match kind {
-      :sample => if well.role == "shared" or not next.names.add(label) { return none }
-      :reagent if well.role == "pool" => return none
-      :reagent => well.role = "shared"
+      :sample => if well.role is :shared or not next.names.add(label) { return none }
+      :reagent if well.role is :pool => return none
+      :reagent => well.role = :shared
     }
 
-    if kind is :sample { well.poured.add(label) } else { well.held_reagents.add(label) }
+    well.held.add(label)
     well.volume += volume
     well.amounts.get_or_insert(label, 0.0) += F64(volume)
-    if way != "" { well.binders.add(label) }
-    well.blend(volume, way != "")
+    if way is not :plain { well.binders.add(label) }
+    well.blend(volume, way is not :plain)
     if dna > 0 { well.solids["dna {label.trim_prefix("sample ")}"] = F64(dna) }
-    if way == "BEADS" { well.solids.get_or_insert("beads", 0.0) += F64(volume) }
+    if way is :beads { well.solids.get_or_insert("beads", 0.0) += F64(volume) }
     if kind is :reagent { next.ways[label] = way }
     next.wells[spot] = well
     next.loaded += volume
@@ -246,9 +250,9 @@ pub fn Model.allows(self, move: Move) -> Bool {
     together = move.tips_with(labware, index)
     moved = together.sum(other => move.volumes[other])
 
-    if well.role == "shared" and not tip.samples().is_empty() { return false }
+    if well.role is :shared and not tip.samples().is_empty() { return false }
     are_apart = may_meet(tip, well) and together.all(other => may_meet(tip, @tips[other]))
-    if not are_apart and not (well.role == "pool" and move.verb is :dispense) { return false }
+    if not are_apart and not (well.role is :pool and move.verb is :dispense) { return false }
 
     if move.verb is :dispense {
       volume <= tip.volume and well.volume + moved <= well.capacity
@@ -265,10 +269,10 @@ pub fn Model.foreign_refusal(self, move: Move) -> Text? {
   for index in move.active_tips() {
     spot = move.spot_under(@plates[move.first.slot], index)
     well = try @well(spot)
-    reagents = @tips[index].amounts.keys().filter(name => name.starts_with("reagent"))
-    is_unlisted = reagents.any(name => not well.amounts.has(name))
-    is_unheld = well.volume > 0 and not well.held_reagents.has_all(@tips[index].held_reagents)
-    if well.role == "shared" and (is_unlisted or is_unheld) {
+    is_unlisted = not well.reagents().has_all(@tips[index].reagents())
+    is_unheld =
+      well.volume > 0 and not well.held.has_all(of_kind(@tips[index].held.keys(), :reagent))
+    if well.role is :shared and (is_unlisted or is_unheld) {
       if @after_safe_move(move) is none { return none }
       return "ERR foreign tip={index + 1} well={spot.address()}"
     }
