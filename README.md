@@ -216,4 +216,4 @@ Besides the parts named above:
 - The formulas that turn a well's shape into its capacity and heights, which are compared with a sum of thin slices at every micrometer.
 - Callers that act at the same time, and the built server with a pool of 3,072 samples and too little memory.
 
-Random scripts are compared with a plain model, which shares no code with the robot. They have every command that changes the deck, every model of labware and seven heights, and they often aim at a limit or a nanoliter past it. After each accepted command, they compare the amount of every ingredient in the tips on the head, the waste and the wells that changed, whether each of those liquids binds, and each rack's count of tips. Where rounding could decide whether a blend binds, the model takes the robot's answer.
+Random scripts are compared with a plain model, which shares no code with the robot. They have every command that changes the deck, every model of labware and seven heights, and they often aim at a limit or a nanoliter past it. Each refusal has to have the model's reason, tip and well. After each accepted command, they compare the amount of every ingredient in the tips on the head, the waste and the wells that changed, whether each of those liquids binds, and each rack's count of tips. Where rounding could decide whether a blend binds, the model takes the robot's answer.

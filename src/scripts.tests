@@ -210,11 +210,17 @@ fn random_close_move(edit rng: Rng, model: Model) -> Move {
   move
 }
 
-// Most random moves are refused, so half of the time this looks for one that isn't.
+// Whether the move is accepted, or gets as far as the last two checks, which few random moves do.
+fn gets_far(model: Model, move: Move) -> Bool {
+  _ = model.after(:move(move)) catch refusal { return refusal.reason is :carryover | :foreign }
+  true
+}
+
+// Most random moves are refused early, so half of the time this looks for one that isn't.
 fn likely_move(edit rng: Rng, model: Model) -> Move {
   for _ in 0..20 * rng.below(2) {
     move = random_close_move(edit rng, model)
-    if model.allows(move) { return move }
+    if gets_far(model, move) { return move }
   }
 
   random_close_move(edit rng, model)
@@ -258,7 +264,7 @@ fn random_command(edit rng: Rng, model: Model) -> Command {
   }
 }
 
-// The model doesn't know most refusals' reasons, so this compares the robot with itself.
+// This compares the robot with itself, so the wells have to match exactly, rounding and all.
 fn expect_same_as_from_inside(deck: Deck, move: Move) {
   var above = copy deck, inside = copy deck
   expect send(edit above, Command.move(move).line())

@@ -1,4 +1,4 @@
-// The commands that the model takes, and the lines that give them to the robot.
+// The model's commands and refusals, and the lines that stand for them.
 import ./labware { Height, Labware, Rack }
 
 // Rows count from 0, and columns from 1.
@@ -39,6 +39,33 @@ pub type Command =
   | drop
   | discard(Int)
   | reset
+
+pub type Reason =
+  | occupied
+  | vacant
+  | no_plate
+  | no_rack
+  | used
+  | size
+  | filled
+  | has_tips
+  | no_tips
+  | mismatch
+  | reach
+  | duplicate
+  | kind
+  | empty
+  | spill
+  | overfill
+  | air
+  | short
+  | shared
+  | foreign
+  | mixup
+  | carryover
+
+// The tip is an index into the head.
+pub data Refusal { reason: Reason, tip: Int? = none, spot: Spot? = none }
 
 fn thousandths(count: Int) -> Text { "{count / 1000}.{(count % 1000).zero_pad(3)}" }
 
@@ -85,6 +112,14 @@ fn Move.line(self) -> Text {
   if @is_above { return "{line} ABOVE" }
   if @verb is :dispense or @height is :usual { return line }
   "{line} AT {thousandths(@height.micrometers)}"
+}
+
+// Without its message. A spot beyond row Z has no address.
+pub fn Refusal.line(self) -> Text {
+  var line = "ERR {@reason.name}"
+  if @tip is some(index) { line.add(" tip={index + 1}") }
+  if @spot is some(spot) and spot.row < 26 { line.add(" well={spot.address()}") }
+  line
 }
 
 pub fn Move.spot_under(self, labware: Labware, tip: Int) -> Spot {

@@ -8,24 +8,25 @@ pub data Pair { deck: Deck = Deck.new(), model: Model = Model {} }
 
 // Gives the command to both, and returns whether they accepted it.
 pub fn Pair.run(edit self, command: Command) -> Bool {
-  expected = @model.after(command)
   line = command.line()
   reply = send(edit @deck, line)
-  expect (line, reply == "OK") == (line, expected is not none)
-  if command is :move(move) and @model.foreign_refusal(move) is some(refusal) {
-    expect reply == refusal
-  } else {
-    expect not reply.starts_with("ERR foreign")
+  next = @model.after(command) catch refusal {
+    expect (line, reply) == (line, refusal.line())
+    return false
   }
 
-  expect reply.starts_with("ERR kind") == (command is :load(load) and @model.is_wrong_kind(load))
-  if command is :put_back(first) { expect reply == (@model.return_refusal(first) else "OK") }
-  next = expected else return false
-
+  expect (line, reply) == (line, "OK")
   changed = next.wells.keys().filter(spot => next.wells.get(spot) != @model.wells.get(spot))
-  @model = copy next
+  @model = next
   for spot in changed { @expect_well(spot) }
+  @expect_slots()
+  @expect_tips()
+  @model.waste.expect_report(send(edit @deck, "WASTE").lines()[1..], @deck.waste.binds)
+  @expect_totals()
+  true
+}
 
+fn Pair.expect_slots(edit self) {
   slots = send(edit @deck, "DECK")
   marked = slots.lines().filter(each => each.ends_with(" magnet"))
   expect Set.of(marked.filter_map(each => each.words().list()[1].to_int())) == @model.magnets
@@ -34,15 +35,18 @@ pub fn Pair.run(edit self, command: Command) -> Bool {
     returned = @model.returned_tips.count((spot, _) => spot.slot == slot)
     expect slots.lines().has("slot {slot} {rack.name} tips={96 - taken + returned}")
   }
+}
 
+fn Pair.expect_tips(edit self) {
   report = send(edit @deck, "TIPS")
   tips = report.split_text("\ntip ").list()[1..]
   expect tips.size == @model.tips.size
   for index, tip in tips {
     @model.tips[index].expect_report(tip.lines(), @deck.tips[index].liquid.binds)
   }
+}
 
-  @model.waste.expect_report(send(edit @deck, "WASTE").lines()[1..], @deck.waste.binds)
+fn Pair.expect_totals(edit self) {
   totals = [
     @model.loaded,
     @model.wells.values().sum(well => well.volume),
@@ -51,7 +55,6 @@ pub fn Pair.run(edit self, command: Command) -> Bool {
   ]
   expect send(edit @deck, "TOTALS").lines()[1..].map(each => nanoliters(each.cut(' ').1 else ""))
     == totals.map(total => F64(total))
-  true
 }
 
 // Compares every well, even those that no command was meant to reach.

@@ -1,7 +1,9 @@
 // A plain model of the rules, which scripts.tests compares the robot with. It knows each vessel's
 // volume and ingredients, and shares no code with the robot.
-import ./commands { Block, Command, Kind, Load, Move, Spot, Way }
+import ./commands { Block, Command, Kind, Load, Move, Reason, Refusal, Spot, Way }
 import ./labware { Labware, Rack }
+
+// ## Wells and tips
 
 pub type Role = plain | shared | pool
 
@@ -49,6 +51,8 @@ fn Vessel.samples(self) -> Set<Text> { of_kind(@amounts.keys(), :sample) }
 
 fn Vessel.reagents(self) -> Set<Text> { of_kind(@amounts.keys(), :reagent) }
 
+fn Vessel.has_sample(self) -> Bool { not @samples().is_empty() }
+
 pub fn Vessel.holds_sample(self) -> Bool { not of_kind(@held.keys(), :sample).is_empty() }
 
 fn Vessel.touch(edit self, other: Vessel) {
@@ -88,9 +92,19 @@ fn Vessel.is_spoiled(self, before: Vessel) -> Bool {
   })
 }
 
-fn may_meet(first: Vessel, second: Vessel) -> Bool {
-  first.samples().is_empty() or second.samples().is_empty() or first.samples() == second.samples()
+// Whether a shared well doesn't list one of this tip's reagents, or has liquid that doesn't hold
+// one that the tip holds.
+fn Vessel.is_foreign_to(self, well: Vessel) -> Bool {
+  is_unlisted = not well.reagents().has_all(@reagents())
+  is_unheld = well.volume > 0 and not well.held.has_all(of_kind(@held.keys(), :reagent))
+  well.role is :shared and (is_unlisted or is_unheld)
 }
+
+fn may_meet(first: Vessel, second: Vessel) -> Bool {
+  not first.has_sample() or not second.has_sample() or first.samples() == second.samples()
+}
+
+// ## Commands
 
 pub data Model {
   plates: Map<Int, Labware> = Map(),
@@ -102,7 +116,7 @@ pub data Model {
   tips: List<Vessel> = [],
   waste: Vessel = Vessel { capacity: 0 },
   names: Set<Text> = Set(),
-  ways: Map<Text, Way> = Map(),  // How each reagent was loaded, by its name in a report.
+  ways: Map<Text, Way> = Map(),  // How each reagent was loaded.
   loaded: Int = 0,
 }
 
@@ -112,69 +126,39 @@ pub fn Model.well(self, spot: Spot) -> Vessel? {
   if @wells.get(spot) is some(well) { well } else { Vessel { capacity: labware.capacity } }
 }
 
-// Returns none if the command has to be refused.
-pub fn Model.after(self, command: Command) -> Model? {
+// Fails with the refusal that the robot has to give.
+pub fn Model.after(self, command: Command) -> Model {
   var next = copy self
   match command {
-    :place(slot, _) | :place_rack(slot, _) if @has_labware(slot) => return none
+    :place(slot, _) | :place_rack(slot, _) if @has_labware(slot) => fail Refusal {
+      reason: :occupied,
+    }
     :place(slot, labware) => next.plates[slot] = labware
     :place_rack(slot, rack) => next.racks[slot] = rack
-    :load(load) if @is_wrong_kind(load) => return none
-    :load(load) => return @after_loading(load)
+    :load(load) => next.load(load)
     :pool(block) => for spot in block.spots() {
-      well = try @well(spot)
-      if well.role is :shared { return none }
+      well = @named_well(spot)
+      if well.role is :shared { fail Refusal { reason: :shared, spot } }
       next.wells[spot] = Vessel { ..well, role: :pool }
     }
     :share(block) => for spot in block.spots() {
-      well = try @well(spot)
-      is_mix = well.role is :plain and well.samples().is_empty() and well.volume > 0
-      if well.role is not :shared and not is_mix { return none }
+      well = @named_well(spot)
+      if well.role is :pool or well.has_sample() { fail Refusal { reason: :shared, spot } }
+      if well.role is :plain and well.volume == 0 { fail Refusal { reason: :empty, spot } }
       next.wells[spot] = Vessel { ..well, role: :shared }
     }
-    :magnet(slot, _) if not @plates.has(slot) => return none
+    :magnet(slot, _) if not @plates.has(slot) => fail Refusal { reason: :no_plate }
     :magnet(slot, true) => _ = next.magnets.add(slot)
     :magnet(slot, false) => _ = next.magnets.swap_remove(slot)
-    :pick_up(first, count) => {
-      if not @tips.is_empty() or first.row + count > 8 or first.column > 12 { return none }
-      next.tips = List.filled(count, Vessel { capacity: (try @racks.get(first.slot)).capacity })
-      for index, spot in (Block { first, rows: count }).spots() {
-        if next.taken_tips.add(spot) { continue }
-        next.tips[index] = try next.returned_tips.swap_remove(spot)
-      }
-    }
-    :put_back(first) if @return_refusal(first) is not none => return none
-    :put_back(first) => {
-      for index, tip in @tips {
-        next.returned_tips[Spot { ..first, row: first.row + index }] = tip
-      }
-
-      next.tips = []
-    }
-    :move(move) if @foreign_refusal(move) is not none => return none
-    :move(move) => return @after_safe_move(move)
+    :pick_up(first, count) => next.pick_up(first, count)
+    :put_back(first) => next.put_back(first)
+    :move(move) => return @after_move(move)
     :blow_out | :drop => {
-      if @tips.is_empty() { return none }
+      if @tips.is_empty() { fail Refusal { reason: :no_tips } }
       for edit tip in next.tips { tip.pour(edit next.waste, tip.volume) }
       if command is :drop { next.tips = [] }
     }
-    :discard(slot) => {
-      if not @has_labware(slot) { return none }
-      for spot in @wells.keys().filter(spot => spot.slot == slot) {
-        next.wells[spot].pour(edit next.waste, @wells[spot].volume)
-      }
-
-      for spot in @returned_tips.keys().filter(spot => spot.slot == slot) {
-        next.returned_tips[spot].pour(edit next.waste, @returned_tips[spot].volume)
-      }
-
-      next.plates.retain((each, _) => each != slot)
-      next.magnets.retain(each => each != slot)
-      next.racks.retain((each, _) => each != slot)
-      next.wells.retain((spot, _) => spot.slot != slot)
-      next.taken_tips.retain(spot => spot.slot != slot)
-      next.returned_tips.retain((spot, _) => spot.slot != slot)
-    }
+    :discard(slot) => next.discard(slot)
     :reset => return Model {}
   }
 
@@ -183,39 +167,28 @@ pub fn Model.after(self, command: Command) -> Model? {
 
 fn Model.has_labware(self, slot: Int) -> Bool { @plates.has(slot) or @racks.has(slot) }
 
-pub fn Model.return_refusal(self, first: Spot) -> Text? {
-  if @tips.is_empty() { return "ERR no_tips" }
-  rack = @racks.get(first.slot) else return "ERR no_rack"
-  if rack.capacity != @tips[0].capacity { return "ERR size" }
-  for index, spot in (Block { first, rows: @tips.size }).spots() {
-    place = "tip={index + 1} well={spot.address()}"
-    if spot.row >= 8 or spot.column > 12 { return "ERR reach {place}" }
-    if not @taken_tips.has(spot) or @returned_tips.has(spot) { return "ERR filled {place}" }
-  }
-
-  none
+fn Model.named_well(self, spot: Spot) -> Vessel {
+  if not @plates.has(spot.slot) { fail Refusal { reason: :no_plate } }
+  @well(spot) else fail Refusal { reason: :reach, spot }
 }
 
-// Whether the only fault is a reagent that was loaded another way before.
-pub fn Model.is_wrong_kind(self, load: Load) -> Bool {
-  way = @ways.get("{load.kind.name} {load.name}") else return false
-  way != load.way and @after_loading(load) is not none
-}
-
-fn Model.after_loading(self, load: Load) -> Model? {
+fn Model.load(edit self, load: Load) {
   Load { kind, block, name, volume, dna, way } = load
-  var next = copy self
   for spot in block.spots() {
     is_numbered = kind is :sample and block.spots().size > 1
     label = if is_numbered { "sample {name}-{spot.position()}" } else { "{kind.name} {name}" }
-    var well = try @well(spot)
-    if not well.samples().is_empty() or well.volume + volume > well.capacity { return none }
-    match kind {
-      :sample => if well.role is :shared or not next.names.add(label) { return none }
-      :reagent if well.role is :pool => return none
-      :reagent => well.role = :shared
+    var well = @named_well(spot)
+    fault: Reason? = match kind {
+      :sample if @names.has(label) => :duplicate
+      :sample if well.role is :shared => :shared
+      :sample if well.has_sample() => :mixup
+      :reagent if well.role is :pool or well.has_sample() => :shared
+      _ if well.volume + volume > well.capacity => :spill
+      else => none
     }
 
+    if fault is some(reason) { fail Refusal { reason, spot } }
+    if kind is :sample { @names.add(label) } else { well.role = :shared }
     well.held.add(label)
     well.volume += volume
     well.amounts.get_or_insert(label, 0.0) += F64(volume)
@@ -223,13 +196,61 @@ fn Model.after_loading(self, load: Load) -> Model? {
     well.blend(volume, way is not :plain)
     if dna > 0 { well.solids["dna {label.trim_prefix("sample ")}"] = F64(dna) }
     if way is :beads { well.solids.get_or_insert("beads", 0.0) += F64(volume) }
-    if kind is :reagent { next.ways[label] = way }
-    next.wells[spot] = well
-    next.loaded += volume
+    @wells[spot] = well
+    @loaded += volume
   }
 
-  next
+  if kind is :reagent and @ways.get_or_insert(name, way) != way { fail Refusal { reason: :kind } }
 }
+
+fn is_on_rack(spot: Spot) -> Bool { spot.row < 8 and spot.column <= 12 }
+
+fn Model.pick_up(edit self, first: Spot, count: Int) {
+  if not @tips.is_empty() { fail Refusal { reason: :has_tips } }
+  rack = @racks.get(first.slot) else fail Refusal { reason: :no_rack }
+  for tip, spot in (Block { first, rows: count }).spots() {
+    if not is_on_rack(spot) { fail Refusal { reason: :reach, tip, spot } }
+    if @taken_tips.add(spot) {
+      @tips.push(Vessel { capacity: rack.capacity })
+    } else {
+      @tips.push(@returned_tips.swap_remove(spot) else fail Refusal { reason: :used, tip, spot })
+    }
+  }
+}
+
+fn Model.put_back(edit self, first: Spot) {
+  if @tips.is_empty() { fail Refusal { reason: :no_tips } }
+  rack = @racks.get(first.slot) else fail Refusal { reason: :no_rack }
+  if rack.capacity != @tips[0].capacity { fail Refusal { reason: :size } }
+  for tip, spot in (Block { first, rows: @tips.size }).spots() {
+    if not is_on_rack(spot) { fail Refusal { reason: :reach, tip, spot } }
+    is_filled = not @taken_tips.has(spot) or @returned_tips.has(spot)
+    if is_filled { fail Refusal { reason: :filled, tip, spot } }
+    @returned_tips[spot] = @tips[tip]
+  }
+
+  @tips = []
+}
+
+fn Model.discard(edit self, slot: Int) {
+  if not @has_labware(slot) { fail Refusal { reason: :vacant } }
+  for spot in @wells.keys().filter(spot => spot.slot == slot) {
+    @wells[spot].pour(edit @waste, @wells[spot].volume)
+  }
+
+  for spot in @returned_tips.keys().filter(spot => spot.slot == slot) {
+    @returned_tips[spot].pour(edit @waste, @returned_tips[spot].volume)
+  }
+
+  @plates.retain((each, _) => each != slot)
+  @magnets.retain(each => each != slot)
+  @racks.retain((each, _) => each != slot)
+  @wells.retain((spot, _) => spot.slot != slot)
+  @taken_tips.retain(spot => spot.slot != slot)
+  @returned_tips.retain((spot, _) => spot.slot != slot)
+}
+
+// ## Moves
 
 fn Move.active_tips(self) -> List<Int> {
   List.filled_by(@volumes.size, tip => tip).filter(tip => @volumes[tip] > 0)
@@ -240,55 +261,52 @@ fn Move.tips_with(self, labware: Labware, tip: Int) -> List<Int> {
   @active_tips().filter(other => @spot_under(labware, other) == @spot_under(labware, tip))
 }
 
-// Judges the move by looking at all the tips at once. `after` also looks for foreign reagents, and
-// at what the move leaves behind.
-pub fn Model.allows(self, move: Move) -> Bool {
-  labware = @plates.get(move.first.slot) else return false
-  move.volumes.size == @tips.size and move.active_tips().all(index => {
+// Fails for the first tip in which `fault` finds one. It's given the tip's index and its well.
+fn Model.check_tips(self, move: Move, fault: fn(Int, Vessel) -> Reason?) {
+  for tip in move.active_tips() {
+    spot = move.spot_under(@plates[move.first.slot], tip)
+    well = @well(spot) else fail Refusal { reason: :reach, tip, spot }
+    if fault(tip, well) is some(reason) { fail Refusal { reason, tip, spot } }
+  }
+}
+
+// Judges the move, with its refusals in the order that they rank. Only carryover goes by the wells
+// as the move leaves them.
+fn Model.after_move(self, move: Move) -> Model {
+  labware = @plates.get(move.first.slot) else fail Refusal { reason: :no_plate }
+  if @tips.is_empty() { fail Refusal { reason: :no_tips } }
+  if move.volumes.size != @tips.size { fail Refusal { reason: :mismatch } }
+
+  @check_tips(move, (_, _) => none)  // Every tip has to reach a well.
+
+  @check_tips(move, (index, well) => {
+    tip = @tips[index]
+    if well.role is :shared and tip.has_sample() { return :shared }
+    if well.role is :pool and move.verb is :dispense { return none }
+    earlier = move.tips_with(labware, index).filter(other => other < index)
+    are_apart = may_meet(tip, well) and earlier.all(other => may_meet(tip, @tips[other]))
+    if are_apart { none } else { :mixup }
+  })
+
+  @check_tips(move, (index, well) => {
     (tip, volume) = (@tips[index], move.volumes[index])
-    well = @well(move.spot_under(labware, index)) else return false
-    together = move.tips_with(labware, index)
-    moved = together.sum(other => move.volumes[other])
-
-    if well.role is :shared and not tip.samples().is_empty() { return false }
-    are_apart = may_meet(tip, well) and together.all(other => may_meet(tip, @tips[other]))
-    if not are_apart and not (well.role is :pool and move.verb is :dispense) { return false }
-
-    if move.verb is :dispense {
-      volume <= tip.volume and well.volume + moved <= well.capacity
-    } else {
-      tip.volume + volume <= tip.capacity
-        and well.volume - moved >= labware.volume_below(move.height)
+    so_far = move.tips_with(labware, index).filter(other => other <= index)
+    moved = so_far.sum(other => move.volumes[other])
+    match move.verb {
+      :dispense if volume > tip.volume => :short
+      :dispense if well.volume + moved > well.capacity => :spill
+      :draw | :mix if tip.volume + volume > tip.capacity => :overfill
+      :draw | :mix if well.volume - moved < labware.volume_below(move.height) => :air
+      else => none
     }
   })
-}
 
-// The reply to a move whose only fault is a reagent that is foreign to a shared well.
-pub fn Model.foreign_refusal(self, move: Move) -> Text? {
-  if not @allows(move) { return none }
-  for index in move.active_tips() {
-    spot = move.spot_under(@plates[move.first.slot], index)
-    well = try @well(spot)
-    is_unlisted = not well.reagents().has_all(@tips[index].reagents())
-    is_unheld =
-      well.volume > 0 and not well.held.has_all(of_kind(@tips[index].held.keys(), :reagent))
-    if well.role is :shared and (is_unlisted or is_unheld) {
-      if @after_safe_move(move) is none { return none }
-      return "ERR foreign tip={index + 1} well={spot.address()}"
-    }
+  next = @with_liquid_moved(move)
+  for spot in move.active_tips().map(tip => move.spot_under(labware, tip)) {
+    if next.wells[spot].is_spoiled(@named_well(spot)) { fail Refusal { reason: :carryover, spot } }
   }
 
-  none
-}
-
-// Returns none if the move has any fault other than a foreign reagent.
-fn Model.after_safe_move(self, move: Move) -> Model? {
-  if not @allows(move) { return none }
-  next = @after_moving(move)
-  for spot, well in next.wells {
-    if well.is_spoiled(try @well(spot)) { return none }
-  }
-
+  @check_tips(move, (index, well) => if @tips[index].is_foreign_to(well) { :foreign } else { none })
   next
 }
 
@@ -299,7 +317,7 @@ fn Model.on_magnet(self, spot: Spot) -> List<Text> {
   if well.solids.has("beads") and well.binds == true { well.solids.keys() } else { ["beads"] }
 }
 
-fn Model.after_moving(self, move: Move) -> Model {
+fn Model.with_liquid_moved(self, move: Move) -> Model {
   labware = @plates[move.first.slot]
   var next = copy self
   for index in move.active_tips() {
