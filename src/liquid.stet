@@ -1,4 +1,6 @@
 // A liquid and its ingredients, counted in whole nanoliters.
+part liquid_terms
+
 import ./rules
 import ./solids { Mass, Pellet, Solid, Solids }
 
@@ -88,62 +90,6 @@ pub fn Liquid.amount(self, ingredient: Ingredient) -> Nanoliters {
   @amounts.value.get(ingredient) else 0
 }
 
-// What a claim about conservation counts.
-pub type Measure = everything | only(Ingredient) | solid(Solid)
-
-pub spec fn Liquid.quantity(self, measure: Measure) -> Int {
-  match measure {
-    :everything => @volume
-    :only(ingredient) => @amount(ingredient)
-    :solid(solid) => @solids.mass(solid)
-  }
-}
-
-pub spec fn Liquid.is_used_up(self) -> Bool {
-  @volume == 0 and every sample: Ingredient { @solids.mass(:dna(sample)) == 0 }
-}
-
-pub spec fn Liquid.is_clean(self) -> Bool {
-  @volume == 0
-    and every ingredient: Ingredient { not @has(ingredient) }
-    and every solid: Solid { @solids.mass(solid) == 0 }
-}
-
-pub spec fn Liquid.is_free_of_samples(self) -> Bool {
-  every ingredient: Ingredient {
-    if @has(ingredient) { ingredient.kind is not :sample }
-  }
-}
-
-pub spec fn Liquid.has_all_of(self, other: Liquid) -> Bool {
-  every ingredient: Ingredient {
-    if other.has(ingredient) { @has(ingredient) }
-  }
-}
-
-pub spec fn Liquid.holds_all_of(self, other: Liquid) -> Bool {
-  every ingredient: Ingredient {
-    if other.holds(ingredient) { @holds(ingredient) }
-  }
-}
-
-pub spec fn Liquid.holds_same_as(self, other: Liquid) -> Bool {
-  every ingredient: Ingredient { @holds(ingredient) == other.holds(ingredient) }
-}
-
-pub spec fn Liquid.has_samples_of(self, other: Liquid) -> Bool {
-  every ingredient: Ingredient {
-    if ingredient.kind is :sample and other.has(ingredient) { @has(ingredient) }
-  }
-}
-
-// Whether the two can touch without either's samples meeting a new one.
-pub spec fn Liquid.may_meet(self, other: Liquid) -> Bool {
-  @is_free_of_samples()
-    or other.is_free_of_samples()
-    or (@has_samples_of(other) and other.has_samples_of(self))
-}
-
 pub fn Liquid.has_sample(self) -> Bool {
   claim result == not @is_free_of_samples()
 
@@ -192,26 +138,31 @@ pub fn Liquid.has_variant_of(self, ingredient: Ingredient) -> Bool {
   )
 }
 
-pub fn Liquid.has_ingredients_of(self, other: Liquid) -> Bool {
-  claim result == @has_all_of(other)
+// Whether the other has an ingredient, even as a trace, that this has no trace of.
+pub fn Liquid.lacks_trace_of(self, other: Liquid) -> Bool {
+  claim result == not @has_all_of(other)
 
-  @ingredients.value.has_all(other.ingredients.value)
+  not @ingredients.value.has_all(other.ingredients.value)
 }
 
-pub fn Liquid.holds_ingredients_of(self, other: Liquid) -> Bool {
-  claim result == @holds_all_of(other)
+// Whether the other holds an ingredient that this doesn't hold.
+pub fn Liquid.lacks_content_of(self, other: Liquid) -> Bool {
+  claim result == not @holds_all_of(other)
 
-  other.amounts.value.all((ingredient, _) => @holds(ingredient))
+  other.amounts.value.any((ingredient, _) => not @holds(ingredient))
+}
+
+// Whether the other has a sample, even as a trace, that this has no trace of.
+fn Liquid.lacks_sample_of(self, other: Liquid) -> Bool {
+  claim result == not @has_samples_of(other)
+
+  other.ingredients.value.any(ingredient => ingredient.kind is :sample and not @has(ingredient))
 }
 
 pub fn Liquid.has_same_samples(self, other: Liquid) -> Bool {
   claim result == (@has_samples_of(other) and other.has_samples_of(self))
 
-  @has_all_samples_of(other) and other.has_all_samples_of(self)
-}
-
-fn Liquid.has_all_samples_of(self, other: Liquid) -> Bool {
-  other.ingredients.value.all(ingredient => ingredient.kind is not :sample or @has(ingredient))
+  not @lacks_sample_of(other) and not other.lacks_sample_of(self)
 }
 
 pub fn Liquid.add(edit self, other: Liquid) {

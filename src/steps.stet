@@ -242,8 +242,7 @@ pub fn check_foreign_reagents(wells: [Well], tips: [Tip], strokes: [Stroke]) {
     if wells[stroke.well].role is not :shared { continue }
     stock = wells[stroke.well].liquid
     brought = tips[stroke.tip].liquid
-    if not stock.has_ingredients_of(brought) { fail stroke.refusal(:foreign) }
-    if stock.volume > 0 and not stock.holds_ingredients_of(brought) {
+    if stock.lacks_trace_of(brought) or (stock.volume > 0 and stock.lacks_content_of(brought)) {
       fail stroke.refusal(:foreign)
     }
   }
