@@ -217,7 +217,7 @@ pub fn Deck.load(edit self, slot: SlotNumber, portions: [Portion]) {
   loaded.add(added)
 
   // Any well's refusal outranks this. The quota doesn't apply, since the name isn't new.
-  if portions.any(portion => loaded.has_variant_of(portion.ingredient)) { fail Reason.kind }
+  if portions.any(portion => loaded.has_other_way_of(portion.ingredient)) { fail Reason.kind }
   if loaded.ingredients.value.size > max_ingredients { fail Reason.quota }
   @loaded = loaded
   @slots[slot - 1] = :plate(plate)

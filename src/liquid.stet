@@ -9,14 +9,15 @@ pub type Nanoliters = Int where it >= 0
 pub type Kind = sample | reagent
 type Name = Text where is_name(it)
 
-// A binder keeps DNA on beads. With `beads` it also brings them, at 1 µg in each µL.
-pub type Binding = plain | binds | beads
+// How an ingredient was loaded. A binder keeps DNA on beads, and `beads` is a binder that brings
+// them too, at 1 µg in each µL.
+pub type Way = plain | binder | beads
 
 // A pooled ingredient can be in thousands of wells, which all share one copy of its name.
-pub data Ingredient { kind: Kind, binding: Binding, name: Frozen<Name> }
+pub data Ingredient { kind: Kind, way: Way, name: Frozen<Name> }
 
-pub fn Ingredient.new(kind: Kind, name: Str, binding: Binding = :plain) -> Ingredient? {
-  Ingredient { kind, binding, name: Frozen.of(try Name.of(name)) }
+pub fn Ingredient.new(kind: Kind, name: Str, way: Way = :plain) -> Ingredient? {
+  Ingredient { kind, way, name: Frozen.of(try Name.of(name)) }
 }
 
 pub Ingredient is Shown {
@@ -66,17 +67,17 @@ pub fn Liquid.of(ingredient: Ingredient, volume: Nanoliters, dna: Mass = 0) -> L
   claim result.volume == volume and result.amount(ingredient) == volume
   claim every other: Ingredient { result.has(other) == (other == ingredient) }
   claim result.holds(ingredient) == (volume > 0 or dna > 0)
-  claim result.binds == (ingredient.binding is :binds | :beads)
+  claim result.binds == (ingredient.way is :binder | :beads)
 
   var amounts = Map<Ingredient, Nanoliters>()
   if volume > 0 or dna > 0 { amounts[ingredient] = volume }
-  beads = if ingredient.binding is :beads { volume } else { 0 }
+  beads = if ingredient.way is :beads { volume } else { 0 }
   Liquid {
     volume,
     amounts: Frozen.of(amounts),
     ingredients: Frozen.of(Set.of([ingredient])),
     solids: Solids.of(beads, ingredient, dna),
-    binds: ingredient.binding is not :plain,
+    binds: ingredient.way is not :plain,
   }
 }
 
@@ -125,17 +126,15 @@ fn Liquid.binder_volume(self) -> Int {
 
   var binders = 0
   for ingredient, amount in @amounts.value {
-    if ingredient.binding is not :plain { binders += amount }
+    if ingredient.way is not :plain { binders += amount }
   }
 
   binders
 }
 
-// Whether the ingredient's name is here with another binding.
-pub fn Liquid.has_variant_of(self, ingredient: Ingredient) -> Bool {
-  Binding.all.any(
-    binding => binding != ingredient.binding and @has(Ingredient { ..ingredient, binding })
-  )
+// Whether the ingredient's name is here, but was loaded another way.
+pub fn Liquid.has_other_way_of(self, ingredient: Ingredient) -> Bool {
+  Way.all.any(way => way != ingredient.way and @has(Ingredient { ..ingredient, way }))
 }
 
 // Whether the other has an ingredient, even as a trace, that this has no trace of.

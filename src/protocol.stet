@@ -1,7 +1,7 @@
 // Parses a line into a request. README.md lists the commands.
 import ./address { Address, Block, Column, Position, Row, SlotNumber }
 import ./labware { Model }
-import ./liquid { Binding, Ingredient, Kind, Nanoliters }
+import ./liquid { Ingredient, Kind, Nanoliters, Way }
 import ./refusal { Reason }
 import ./shape { Micrometers }
 import ./solids { Mass }
@@ -96,17 +96,17 @@ fn only_argument(arguments: [Str]) -> Str {
 
 fn parse_load(kind: Kind, arguments: [Str]) -> Command {
   [wells, name, volume, ..] = arguments else fail Reason.syntax
-  var binding = Binding.plain, mass: Str? = none
+  var way = Way.plain, mass: Str? = none
   match arguments[3..] {
     [] => {}
     ["DNA", word] if kind is :sample => mass = word
-    ["BINDS"] if kind is :reagent => binding = :binds
-    ["BEADS"] if kind is :reagent => binding = :beads
+    ["BINDS"] if kind is :reagent => way = :binder
+    ["BEADS"] if kind is :reagent => way = :beads
     else => fail Reason.syntax
   }
 
   block = parse_block(wells)
-  ingredient = Ingredient.new(kind, name, binding) else fail Reason.name
+  ingredient = Ingredient.new(kind, name, way) else fail Reason.name
   :load(
     block,
     ingredient,

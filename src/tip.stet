@@ -1,4 +1,4 @@
-// One tip on the robot's head.
+// One tip, which may be on the robot's head or in a rack.
 import ./labware { RackModel }
 import ./liquid { Ingredient, Liquid, Measure, Nanoliters }
 import ./refusal { Reason }

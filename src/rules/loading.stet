@@ -14,7 +14,7 @@ pub spec fn loaded_quantity(
   match measure {
     :everything => volume
     :only(counted) => if counted == ingredient { volume } else { 0 }
-    :solid(:beads) => if ingredient.binding is :beads { volume } else { 0 }
+    :solid(:beads) => if ingredient.way is :beads { volume } else { 0 }
     :solid(:dna(sample)) => if sample == ingredient { dna } else { 0 }
   }
 }

@@ -19,7 +19,7 @@ pub spec fn sets_magnet(slot: Int, is_on: Bool, before: Deck, after: Deck) -> Bo
 
 pub spec fn binder_volume(liquid: Liquid) -> Int {
   liquid.amounts.value.entry_list().sum(entry => {
-    if entry.key.binding is :binds | :beads { entry.value } else { 0 }
+    if entry.key.way is :binder | :beads { entry.value } else { 0 }
   })
 }
 
