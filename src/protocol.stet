@@ -9,6 +9,8 @@ import ./steps { Action, Level, Step, Volumes }
 import ./tip { TipCount }
 import ./units
 
+pub const max_line_size = 1_024
+
 // How far above the bottom of a well the tips stop, unless the caller says.
 const default_height: Micrometers = 500
 

@@ -1,12 +1,16 @@
-// Why the robot refused a request.
+// Why the server refused a request, or closed a connection. Every ERR line is written here.
 import ./address { Address }
+import ./protocol { max_line_size }
 
 // The caller gets the case's name, for scripts, and its message, for people.
 pub table Reason | message: Str {
-  unknown        | "there is no such command"
-  syntax         | "the arguments don't fit the command"
+  busy           | "the server is full"
+  stopping       | "the server is shutting down"
+  long           | "a line has at most {max_line_size} bytes"
   unfinished     | "the last line has no newline, so it wasn't run"
   newline        | "the line has a carriage return inside it, so it wasn't run"
+  unknown        | "there is no such command"
+  syntax         | "the arguments don't fit the command"
   slot           | "a slot is a number from 1 to 12"
   model          | "there is no such labware"
   address        | "a well is written as 2:A1, and a block of wells as 2:A1-H12"

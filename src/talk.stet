@@ -9,8 +9,6 @@ import ./protocol
 import ./refusal { Reason, Refusal }
 import ./reports
 
-const max_line_size = 1_024
-
 // All connections drive the same robot, one whole request at a time.
 pub shared port Robot = SharedState<Deck>
 
@@ -24,7 +22,7 @@ pub const options: listener.Options = listener.Options {
 pub fn handle_connection(edit connection: listener.Connection) {
   loop {
     connection.mark_idle()  // A shutdown doesn't wait for a connection that is between requests.
-    line = connection.read_line(max_line_size) catch end {
+    line = connection.read_line(protocol.max_line_size) catch end {
       if end is :closed | :idle { refuse_unfinished_line(edit connection) }
       fail end
     }
@@ -52,7 +50,7 @@ pub fn handle_connection(edit connection: listener.Connection) {
 // told, or a script would seem to pass without its last step.
 fn refuse_unfinished_line(edit connection: listener.Connection) {
   if not protocol.needs_reply(connection.buffered()) { return }
-  connection.send("{Refusal { reason: :unfinished }.line()}\n")
+  connection.send(closing_line(:unfinished))
   connection.mark_idle()
   connection.flush()
 }
@@ -78,8 +76,8 @@ fn has_room_to_grow() -> Bool {
 
 pub fn send_goodbye(socket: net.Conn, reason: listener.EndReason) {
   match reason {
-    :full => _ = Net.write(socket, "ERR busy - the server is full\n")
-    :too_long => _ = Net.write(socket, "ERR long - a line has at most {max_line_size} bytes\n")
+    :full => _ = Net.write(socket, closing_line(:busy))
+    :too_long => _ = Net.write(socket, closing_line(:long))
     :draining => say_stopping(socket)
     :idle | :stopped(_) | :closed | :aborted => {}
   }
@@ -88,6 +86,10 @@ pub fn send_goodbye(socket: net.Conn, reason: listener.EndReason) {
 // A script that is cut off mustn't seem to pass, so it gets this line or a reset. Waiting for room
 // to send it would make the shutdown longer.
 fn say_stopping(socket: net.Conn) {
-  line = "ERR stopping - the server is shutting down\n"
+  line = closing_line(:stopping)
   if Net.write_some(socket, line) != :sent(line.size) { net.reset(socket) }
 }
+
+fn closing_line(reason: Reason) -> Text { "{Refusal { reason }.line()}\n" }
+
+expect closing_line(:busy) == "ERR busy - the server is full\n"
