@@ -9,7 +9,7 @@ import ./rules
 import ./solids { Mass }
 import ./steps { Step }
 import ./tip { Tip, TipCount }
-import ./well { Role, Well }
+import ./well { Well }
 
 // This bounds the time that one step can take, since a well may hold every ingredient.
 const max_ingredients = 20_000
@@ -226,23 +226,7 @@ pub fn Deck.load(edit self, slot: SlotNumber, portions: [Portion]) {
 pub fn Deck.make_pools(edit self, block: Block) {
   claim if succeeds { rules.marks_block(block, :pool, old self, self) }
 
-  slot = block.slot
-  var plate = copy @plate(slot)
-  spec original = plate
-  positions = block.positions()
-  for done, position in positions {
-    invariant every at, each in plate.wells {
-      is_named = any named in positions[..done] { rules.is_well_at(plate.model, at, named) }
-      each.role == (if is_named { Role.pool } else { original.wells[at].role })
-        and identical(each.liquid, original.wells[at].liquid)
-    }
-
-    well = Address { slot, position }
-    index = plate.index_of(position) else fail Refusal { reason: :reach, well }
-    plate.wells[index].make_pool() catch reason { fail Refusal { reason, well } }
-  }
-
-  @slots[slot - 1] = :plate(plate)
+  @slots[block.slot - 1] = :plate(@plate(block.slot).marked(block, :pool))
 }
 
 // Makes shared reagents of what the wells already have, such as a mix that the robot made.
@@ -251,24 +235,7 @@ pub fn Deck.share(edit self, block: Block) {
   claim if succeeds { rules.marks_block(block, :shared, old self, self) }
   claim identical(@tips, old @tips)
 
-  slot = block.slot
-  var plate = copy @plate(slot)
-  spec original = plate
-  positions = block.positions()
-  for done, position in positions {
-    invariant every named in positions[..done] { rules.can_share_at(original, named) }
-    invariant every at, each in plate.wells {
-      is_named = any named in positions[..done] { rules.is_well_at(plate.model, at, named) }
-      each.role == (if is_named { Role.shared } else { original.wells[at].role })
-        and identical(each.liquid, original.wells[at].liquid)
-    }
-
-    well = Address { slot, position }
-    index = plate.index_of(position) else fail Refusal { reason: :reach, well }
-    plate.wells[index].share() catch reason { fail Refusal { reason, well } }
-  }
-
-  @slots[slot - 1] = :plate(plate)
+  @slots[block.slot - 1] = :plate(@plate(block.slot).marked(block, :shared))
 }
 
 pub fn Deck.set_magnet(edit self, slot: SlotNumber, is_on: Bool) {

@@ -19,9 +19,13 @@ pub spec fn marks_no_well(role: Role, before: Deck, after: Deck) -> Bool {
 pub spec fn marks_block(block: Block, role: Role, before: Deck, after: Deck) -> Bool {
   :plate(plate) = before.slots[block.slot - 1] else return false
   :plate(later) = after.slots[block.slot - 1] else return false
-  keeps_other_slots(block.slot, before, after) and every index, well in plate.wells {
-    later.wells.get(index) is some(changed)
-      and changed.role == (if is_in_block(plate.model, index, block) { role } else { well.role })
+  keeps_other_slots(block.slot, before, after) and marks_wells(block, role, plate, later)
+}
+
+pub spec fn marks_wells(block: Block, role: Role, before: Plate, after: Plate) -> Bool {
+  every index, well in before.wells {
+    after.wells.get(index) is some(changed)
+      and changed.role == (if is_in_block(before.model, index, block) { role } else { well.role })
       and identical(changed.liquid, well.liquid)
   }
 }
