@@ -1,7 +1,8 @@
 // The requests that change the deck.
 import ./address { Address, Block, Position }
-import ./deck { Deck, Portion }
+import ./deck { Deck }
 import ./liquid { Ingredient, Nanoliters }
+import ./loading { Portion }
 import ./protocol { Command }
 import ./refusal { Reason }
 import ./rules

@@ -1,18 +1,15 @@
 // The whole robot, and the commands that change it.
-import ./address { Address, Block, Position, SlotNumber }
+import ./address { Address, Block, SlotNumber }
 import ./labware { Model }
-import ./liquid { Ingredient, Liquid, Measure, Nanoliters }
+import ./liquid { Liquid, Measure }
+import ./loading { Portion }
 import ./plate { Plate }
 import ./rack { Rack }
 import ./refusal { Reason, Refusal }
 import ./rules
-import ./solids { Mass }
 import ./steps { Step }
 import ./tip { Tip, TipCount }
 import ./well { Well }
-
-// This bounds the time that one step can take, since a well may hold every ingredient.
-const max_ingredients = 20_000
 
 pub type Slot = vacant | plate(Plate) | rack(Rack)
 
@@ -147,8 +144,6 @@ pub fn Deck.discard(edit self, slot: SlotNumber) {
   @slots[slot - 1] = :vacant
 }
 
-pub data Portion { position: Position, ingredient: Ingredient, volume: Nanoliters, dna: Mass }
-
 // Puts liquid in a plate's wells by hand.
 pub fn Deck.load(edit self, slot: SlotNumber, portions: [Portion]) {
   // The total that liquid is conserved against is what callers really loaded.
@@ -177,48 +172,13 @@ pub fn Deck.load(edit self, slot: SlotNumber, portions: [Portion]) {
 
   claim @loaded.has_all_of(old @loaded)
 
-  var plate = copy @plate(slot), added = Liquid.empty()
-  spec original = plate
-  for done, Portion { position, ingredient, volume, dna } in portions {
-    invariant every measure: Measure {
-      plate.quantity(measure) == @slots[slot - 1].quantity(measure) + added.quantity(measure)
-    }
+  // The first of these that fails gives the refusal. A name that's loaded another way would count
+  // as one more ingredient, so its kind has to be checked before the quota.
+  var plate = copy @plate(slot), loaded = copy @loaded
+  loaded.add(loading.fill_wells(edit plate, slot, portions, @loaded))
+  loading.check_kinds(loaded, portions)
+  loading.check_quota(loaded)
 
-    invariant every measure: Measure {
-      added.quantity(measure)
-        == portions[..done].sum(portion => rules.portion_quantity(portion, measure))
-    }
-
-    invariant every portion in portions[..done] { added.has(portion.ingredient) }
-    invariant rules.has_portions(original, plate, portions[..done])
-    invariant rules.shares_only_reagents(original, plate, portions[..done])
-    invariant every at, each in plate.wells {
-      if each.role is :pool { original.wells[at].role is :pool }
-    }
-
-    invariant rules.keeps_well_traces(original.wells, plate.wells)
-    invariant every at, each in plate.wells { rules.gains_no_sample(original.wells[at], each) }
-    invariant every at, each in plate.wells {
-      rules.joins_no_samples(original.wells[at].liquid, each.liquid)
-    }
-
-    well = Address { slot, position }
-    index = plate.index_of(position) else fail Refusal { reason: :reach, well }
-
-    // Samples are told apart by their names, so a second one with this name could hide a mix-up.
-    is_known = @loaded.has(ingredient) or added.has(ingredient)
-    if ingredient.kind is :sample and is_known { fail Refusal { reason: :duplicate, well } }
-
-    plate.wells[index].load(ingredient, volume, dna) catch reason { fail Refusal { reason, well } }
-    added.add(Liquid.of(ingredient, volume, dna))
-  }
-
-  var loaded = copy @loaded
-  loaded.add(added)
-
-  // Any well's refusal outranks this. The quota doesn't apply, since the name isn't new.
-  if portions.any(portion => loaded.has_other_way_of(portion.ingredient)) { fail Reason.kind }
-  if loaded.ingredients.value.size > max_ingredients { fail Reason.quota }
   @loaded = loaded
   @slots[slot - 1] = :plate(plate)
 }

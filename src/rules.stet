@@ -7,9 +7,10 @@ part rules/step, rules/traces, rules/reagents, rules/samples, rules/carryover
 part rules/magnet, rules/roles, rules/loading, rules/racks
 
 import ./address { Address, Block, Position }
-import ./deck { Deck, Portion, Slot }
+import ./deck { Deck, Slot }
 import ./labware { PlateModel }
 import ./liquid { Ingredient, Liquid, Measure }
+import ./loading { Portion }
 import ./plate { Plate }
 import ./rack { Rack }
 import ./solids { Solid }
