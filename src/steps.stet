@@ -153,14 +153,11 @@ pub fn move_liquid(
   strokes: [Stroke],
   action: Action,
 ) {
+  require every stroke in strokes { stroke.well < wells.size and stroke.tip < tips.size }
   proved require has_distinct_tips(strokes)
 
   // The wells have already taken the tips' traces.
-  proved require every stroke in strokes {
-    stroke.well < wells.size
-      and stroke.tip < tips.size
-      and tips[stroke.tip].is_admitted(wells[stroke.well])
-  }
+  proved require every stroke in strokes { tips[stroke.tip].is_admitted(wells[stroke.well]) }
 
   claim succeeds == has_liquid_and_room(old wells, old tips, strokes, action)
   claim if succeeds { is_conserved(wells, tips, old wells, old tips) }
