@@ -23,13 +23,13 @@ SPEC.md and README.md give the rest.
 
 **Steps**
 - A tip touches every well that it enters, however low the liquid is. One in a rack touches nothing, not even its neighbors or the next tip in its place.
+- A step with several faults gets the first of these: `no_plate`; `no_tips`; `mismatch`; `reach`; `shared` or `mixup`; `overfill`, `air`, `short` or `spill`; `carryover`; `foreign`. Within a group, the first tip at fault decides.
 - A step whose volumes are all 0 keeps every tip up, and is accepted without changing anything.
 - A well spills only above its brim.
 - The volume that reaches a height is rounded up to a nanoliter, and a reported height is rounded down to a micrometer.
-- Blank lines and comments get no reply. After a refusal that leaves the connection open, a script's later lines still run.
 
 **Samples and pools**
-- Liquid that's drawn from a well holds all that the well did. A trace of a sample that isn't held is *stray*, and a step that would break rule 9 with one gets `ERR carryover`.
+- Liquid that's drawn from a well holds all that the well did.
 - A pool's first sample can be loaded, dispensed or mixed in. Later ones have to be dispensed.
 - A well that was emptied of one sample, even a pool, can't start a pool of others.
 - A tip that has dispensed into a pool, unless from above, has touched the whole pool, so the rest of its sample can only go where those samples are poured too.
@@ -39,7 +39,7 @@ SPEC.md and README.md give the rest.
 **Reagents**
 - Reagents with the same name are the same, wherever they were loaded. `REAGENT` may add a different one to a shared well.
 - `SHARE` gets `ERR shared` for a pool or a well with any trace of a sample, and `ERR empty` for any other plain well that has no liquid. A refusal names the first well at fault, going down each column in turn.
-- `ERR foreign` goes by the wells and the tips before the step, and names the first tip that's foreign in either way.
+- `ERR foreign` goes by the wells and the tips as they were before the step.
 - `ERR kind` names no well, and any well's refusal comes first. A refused line doesn't settle how a name is loaded, and a sample with a binder's name isn't a binder.
 
 **DNA and beads**

@@ -1,40 +1,62 @@
 # Pipetting Robot Deck
-A TCP server that plays a liquid handling robot with a row of eight tips, so that scripts can be checked without wasting material. It tracks the contents of every well and tip, and refuses a step that would spill, draw air, mix up samples or spoil a shared reagent.
+This program checks a script for a liquid handling robot before you spend samples and reagents on it. It's a TCP server that plays a robot with a row of eight tips, and it tracks what's in every well and every tip. It refuses a step that would spill, draw air, mix up samples or spoil a shared reagent, and tells you which tip and well are at fault.
+
+The main rules are proved for every script. [What's proved](#whats-proved) lists them, and [What's only tested](#whats-only-tested) lists the rest.
+
+## Checking a script
+Build the server, and leave it running.
 
     stet build
     tmp/main --listen 127.0.0.1:7000
 
-Send it lines of text, as with `nc 127.0.0.1 7000`. Here `>` marks what you type.
+Save this script as dilute.txt. It adds water to a column of eight samples, and it has a mistake.
 
-    > PLACE 1 tips200
+    RESET
+    PLACE 1 tips200
+    PLACE 2 trough12
+    PLACE 3 pcr96
+    REAGENT 2:A1 water 5000
+    SAMPLE 3:A1-H1 dna 20
+    PICKUP 1:A1
+    DRAW 2:A1 30
+    DISPENSE 3:A1 30
+    MIX 3:A1 25
+    # The tips have now touched the samples, so they can't go back for more water.
+    DRAW 2:A1 30
+    WELL 3:C1
+
+In another terminal, send it to the server. Any TCP client will do, such as `nc -N 127.0.0.1 7000 < dilute.txt`, or this one in Python.
+
+    python3 -c '
+    import socket
+    robot = socket.create_connection(("127.0.0.1", 7000))
+    robot.sendall(open("dilute.txt", "rb").read())
+    robot.shutdown(socket.SHUT_WR)
+    print(robot.makefile().read(), end="")'
+
+Each line gets a reply, in order, unless it's blank or only a comment.
+
     OK
-    > PLACE 2 trough12
     OK
-    > PLACE 3 pcr96
     OK
-    > REAGENT 2:A1 water 5000
     OK
-    > SAMPLE 3:A1-H1 dna 20
     OK
-    > PICKUP 1:A1
     OK
-    > DRAW 2:A1 30
     OK
-    > DISPENSE 3:A1 30
     OK
-    > MIX 3:A1 25
     OK
-    > DRAW 2:A1 30
+    OK
     ERR shared tip=1 well=2:A1 - a sample would get into a shared reagent
-    > DRAW 3:A1 45 AT 5
-    ERR air tip=1 well=3:A1 - the liquid would fall below the tip, which would draw air
-    > WELL 3:C1
     OK 3
     well 3:C1 plain volume=50 height=9.141 capacity=205.906
     reagent water 30
     sample dna-C1 20
 
-All callers share one robot, which is kept in memory and never saved. Their lines interleave, so scripts that are checked at once need a server each. There's no sign-in, so listen only where you trust everyone.
+A command's reply is `OK`, and a report's is `OK n` followed by n lines. A refusal is `ERR reason [tip=n] [well=w] - message`, and src/refusal.stet lists the reasons. A refused line changes nothing, and the later lines still run unless [the connection is closed](#connections).
+
+A script has passed if every request got a reply and none of them is `ERR`. To mend this one, add `DROP` and `PICKUP 1:A2` before its last `DRAW`.
+
+All callers share one robot, which is kept in memory and never saved, so begin each script with `RESET`. Their lines interleave, so scripts that are checked at once need a server each. There's no sign-in, so listen only where you trust everyone.
 
 ## Commands
 Volumes are in microliters and heights in millimeters, with up to three decimals. The slots are 1 to 12. `3:C1` is the well in slot 3, row C and column 1, and `3:A1-H2` is a block of wells. `#` starts a comment.
@@ -59,17 +81,9 @@ Volumes are in microliters and heights in millimeters, with up to three decimals
 | `WELL well`, `TIPS`, `WASTE` | Report volumes, ingredients, DNA and beads. A `trace` was touched, or is under a nanoliter. |
 | `DECK`, `TOTALS` | Report what's in each slot, and where all the loaded liquid is. What's in returned tips counts under `tips`. |
 
-In `DRAW`, `DISPENSE` and `MIX`, the well is the one under the first tip. The others go to the next rows, to every other row of a 384-well plate, or to the same lane of a trough. `volumes` is one number for all the tips, or a list with one for each, such as `10,12.5,0`, in which 0 keeps a tip up.
+A *step* is a `DRAW`, a `DISPENSE` or a `MIX`. Its well is the one under the first tip. The others go to the next rows, to every other row of a 384-well plate, or to the same lane of a trough. `volumes` is one number for all the tips, or a list with one for each, such as `10,12.5,0`, in which 0 keeps a tip up.
 
-A tip may enter a shared well, or dispense into it from above, only if that well's report already lists every sample and reagent that the tip has, even as a trace. If the well has liquid, it also has to *hold* every reagent that the tip holds, so an old trace isn't enough. A well or a tip holds what was loaded, drawn or poured into it, however diluted, until it has neither liquid nor DNA. A sample gets `ERR shared`. Another reagent gets `ERR foreign`, if nothing else is wrong with the step. So make a master mix in a plain well, with new tips for each stock, and then `SHARE` it. A tip may still dilute a shared mix with one of the mix's own reagents.
-
-To guard a negative control, load it with `SAMPLE`. A used tip may leave a sample's trace in a plain well that has no sample.
-
-A command's reply is `OK`, and a report's is `OK n` followed by n lines. A refusal is `ERR reason [tip=n] [well=w] - message`, and src/refusal.stet lists the reasons. The connection is closed after `ERR unknown`, `ERR long` (a line of over 1,024 bytes), `ERR newline`, `ERR busy` (the server is full), `ERR unfinished` (a request whose newline didn't come before the input ended, or within 30 seconds) or ten idle minutes. A first line that looks like an HTTP request, even the comment `# see HTTP/1.1`, may close the connection with no reply, even if it has a carriage return inside it.
-
-End each line with LF or CRLF. Ignoring white space at its ends, a line with a carriage return isn't run, even if that's in a comment. It gets `ERR newline`, or `ERR unfinished` if its newline never comes. `ERR long` comes before either, but exactly 1,025 bytes with no newline gets `ERR unfinished`.
-
-After SIGTERM, scripts may run for about three more seconds. Each connection that the shutdown closes, idle or not, gets `ERR stopping` after its last whole reply, or is reset if that can't be sent.
+These are the models that you can place.
 
 | Model | Wells | Shape | Each holds about |
 |-|-|-|-|
@@ -82,9 +96,14 @@ After SIGTERM, scripts may run for about three more seconds. Each connection tha
 | `trough1` | 1 | a flat tray | 189 mL |
 | `tips20`, `tips200`, `tips1000` | 8 × 12 | tips | 20, 200 or 1,000 µL |
 
-A run can have 20,000 different samples and reagents. Time and memory grow with the size of a pool: pooling 3,840 samples takes about a second, and all 20,000 about 20 seconds. A plate with that largest pool in all 384 wells takes 400 MB, or 800 MB if every sample has DNA. A rack with it in 96 returned tips takes a quarter of that. `STET_MEMORY=2G` limits the server's memory, and near the limit it replies `ERR memory`.
+## Keeping samples and reagents clean
+A well or a tip *holds* a sample or a reagent that was loaded, drawn or poured into it, however diluted, until it has neither liquid nor DNA. It *has* one if it holds it, or has any trace of it. A tip and the well that it enters both get a trace of all that either had, and emptying them doesn't clean them.
 
-Each ingredient is counted in whole nanoliters, and DNA in whole thousandths of a nanogram. Repeated small draws from a large pool round the same way, so one sample's volume and DNA can both drift, though none is lost. After 1,000 draws of 1 µL from a pool with 5 µL and 5 ng each of 3,840 samples, reports show 4 to 5 µL and 4 to 5 ng, where 4.74 is right for both.
+**Samples stay apart.** If a tip and a well both have samples, they have to be the same ones, or the step gets `ERR mixup`. To combine samples, mark a well with `POOL` and dispense them into it.
+
+**A used tip carries no sample over.** A trace of a sample that a well doesn't hold is *stray*. A step gets `ERR carryover` if it would leave a stray trace in a well that holds a sample, or bring a new one into a pool. A stray trace may go into a plain well that holds no sample, so load a negative control with `SAMPLE` to guard it.
+
+**Shared reagents stay pure.** A tip that has a sample gets `ERR shared` at a shared well, even from above. It gets `ERR foreign` if it has a reagent that the well doesn't have, or if it holds one that the well's liquid doesn't hold. So make a master mix in a plain well, with new tips for each stock, and then `SHARE` it. A tip may still dilute a shared mix with one of the mix's own reagents, or refill a dry well with one that it has.
 
 ## A bead cleanup
 This script cleans up a column of eight samples. Send it as it is, and each command gets `OK`.
@@ -133,6 +152,7 @@ This script cleans up a column of eight samples. Send it as it is, and each comm
     reagent water 27
     sample lib-C1 0.075
 
+These are the rules for DNA and beads.
 - Reports give DNA in nanograms and beads in micrograms, as `dna lib-C1 375` and `beads 50`. Both are counted in whole thousandths, take up no volume and leave no trace. `TOTALS` counts only liquid.
 - They go with the liquid in proportion, except on the magnet. There a `DRAW`, or the drawing half of a `MIX`, takes no beads and no bound DNA. The magnet never acts on what's in a tip.
 - All of a well's DNA is *bound* if, before the step, the well has beads and its liquid *binds*. So ethanol keeps DNA on the beads, and water sets it free.
@@ -142,18 +162,39 @@ This script cleans up a column of eight samples. Send it as it is, and each comm
   - If only one binds, the blend binds when binders are at least a third of it, in whole nanoliters. Rounding in an earlier split can still decide this, so leave a margin when you dilute a blend.
 - A well that's drawn dry but keeps some DNA still holds its samples, so its eluate can be pooled.
 
-These aren't modeled, so a script that passes here can still fail at the bench:
-- **Waiting.** DNA binds and elutes at once, and beads reach the magnet at once. Nothing dries.
-- **The need to mix.** Liquids and beads blend at once, so the script above gives the same result without its `MIX` lines.
+## What isn't modeled
+A script that passes here can still fail at the bench, since the robot leaves these out.
+- **Waiting.** DNA binds and elutes at once, and beads reach the magnet at once. Nothing dries or evaporates.
+- **The need to mix.** Liquids and beads blend at once, so the cleanup above gives the same result without its `MIX` lines.
 - **Fragment sizes.** All DNA binds alike, so the ratio of beads to sample selects no size.
 - **Imperfect binding.** A well's DNA is all bound or all free. Beads never fill up, and none escape the magnet.
 - **Dripping, clinging and displacement.** No tip drips, even in a rack. No liquid clings to a tip or a well, and a tip displaces none.
 
+## Limits
+A run can have 20,000 different samples and reagents. Time and memory grow with the size of a pool. Pooling 3,840 samples takes about a second. Pooling all 20,000 takes 20 to 30 seconds, or about 50 if they have DNA.
+
+A plate with that largest pool in all 384 wells takes 400 MB, or up to 800 MB if every sample has DNA. A rack with it in 96 returned tips takes a quarter of that. `STET_MEMORY=2G` limits the server's memory, and near the limit it replies `ERR memory`.
+
+Each ingredient is counted in whole nanoliters, and DNA in whole thousandths of a nanogram. Repeated small draws from a large pool round the same way, so one sample's volume and DNA can both drift, though none is lost. After 1,000 draws of 1 µL from a pool with 5 µL and 5 ng each of 3,840 samples, reports show 4 to 5 µL and 4 to 5 ng, where 4.74 is right for both.
+
+## Connections
+End each line with LF or CRLF. The server closes a connection that's idle for ten minutes, and it closes one after any of these replies.
+
+| Reply | Cause |
+|-|-|
+| `ERR unknown` | The line isn't a command. |
+| `ERR long` | The line has over 1,024 bytes. This comes before any other reason. |
+| `ERR newline` | The line has a carriage return inside it, even in a comment, so it wasn't run. White space at its ends doesn't count. |
+| `ERR unfinished` | A request, or a line with a carriage return inside it, got no newline within 30 seconds or before the input ended. Exactly 1,025 bytes with no newline gets this, and not `ERR long`. |
+| `ERR busy` | The server is full. |
+| `ERR stopping` | The server is shutting down. |
+
+A first line that looks like an HTTP request, such as the comment `# see HTTP/1.1`, may close the connection with no reply, even if it has a carriage return inside it. That keeps web pages out.
+
+After SIGTERM, scripts may run for about three more seconds. Each connection that the shutdown closes, idle or not, gets `ERR stopping` after its last whole reply, or is reset if that can't be sent.
+
 ## What's proved
-These hold for every deck and every command, once its line has been parsed. The files in src/rules/ define the terms of the claims.
-- A *step* is a `DRAW`, a `DISPENSE` or a `MIX`. A rule on which wells a tip may enter also covers dispensing from above.
-- A well or a tip *holds* a sample or a reagent that was loaded, drawn or poured into it, however diluted, until it has neither liquid nor DNA. It *has* one if it holds it, or has any trace of it.
-- Where liquid, DNA or beads are added up, the tips include those in racks.
+These hold for every deck and every command, once its line has been parsed. The files in src/rules/ define the terms of the claims. A rule on which wells a tip may enter also covers dispensing from above. Where liquid, DNA or beads are added up, the tips include those in racks.
 
 **Liquid**
 - The wells, the tips and the waste always add up to what was loaded, to the nanoliter, in all and for each ingredient. Only `SAMPLE`, `REAGENT` and `RESET` change that total, and loading adds to it just what it adds to the wells. That these are the amounts you typed is only tested.
@@ -206,7 +247,7 @@ These hold for every deck and every command, once its line has been parsed. The 
 - They start at a parsed command, and end at the deck. The server can also refuse a safe step with `ERR memory`.
 
 ## What's only tested
-Besides the parts named above:
+Tests cover these jobs, as well as the parts named above, but no proof does.
 - Reading requests, including their line endings, and writing reports.
 - What a shutdown sends to each caller.
 - That `PLACE`, `SAMPLE`, `REAGENT`, `BLOWOUT`, `DROP`, `DISCARD` and `RESET` do all that you asked, such as giving each well of a block its own sample.

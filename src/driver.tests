@@ -5,9 +5,12 @@ import ./protocol
 import ./refusal { Reason, Refusal }
 import ./reports
 
-// Returns the reply, without a refusal's message. Unlike the server, this works on the deck itself
-// and not on a draft, so it also checks that a refused request leaves the deck alone.
-pub fn send(edit deck: Deck, line: Str) -> Text {
+// Returns the reply, without a refusal's message.
+pub fn send(edit deck: Deck, line: Str) -> Text { whole_reply(edit deck, line).cut_text(" - ").0 }
+
+// Unlike the server, this works on the deck itself and not on a draft, so it also checks that a
+// refused request leaves the deck alone.
+pub fn whole_reply(edit deck: Deck, line: Str) -> Text {
   before = copy deck
   respond(edit deck, line) catch failure {
     expect deck == before
@@ -16,7 +19,7 @@ pub fn send(edit deck: Deck, line: Str) -> Text {
       Refusal(located) => located
     }
 
-    refusal.line().cut_text(" - ").0
+    refusal.line()
   }
 }
 
