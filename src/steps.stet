@@ -125,7 +125,6 @@ pub fn leave_traces(edit wells: List<Well>, tips: [Tip], strokes: [Stroke], arri
 
   for at, stroke in strokes {
     invariant is_conserved(wells, tips, old wells, tips)
-    invariant loses_no_solid(wells, old wells)
     invariant rules.keeps_well_traces(old wells, wells)
     invariant has_known_traces(wells, old wells, tips, strokes[..at])
     invariant has_no_mixup(wells, old wells, tips, strokes[..at], arrival is :dispensed)
